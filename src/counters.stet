@@ -1,0 +1,26 @@
+// What a service keeps about some messages, in place of a list of them.
+
+pub const max_count = 1_000_000_000_000
+pub const max_id: i128 = 0xffff_ffff_ffff_ffff
+
+pub type Count = Int where 0 <= it <= max_count
+pub type Sum = i128 where 0 <= it <= max_count * max_id
+
+// The sums are exact, and don't wrap. Each copy of a message counts again.
+pub data Counter {
+  count: Count = 0,
+  ids: Sum = 0,     // the sum of the identifiers
+  hashes: Sum = 0,  // the sum of their hashes
+}
+
+// Returns none if no set of messages could have these sums.
+pub fn Counter.of(count: i128, ids: i128, hashes: i128) -> Counter? {
+  if not 0 <= count <= max_count { return none }
+  if not (0 <= ids <= count * max_id and 0 <= hashes <= count * max_id) { return none }
+  Counter { count: Int(count), ids, hashes }
+}
+
+expect Counter.of(1, max_id, max_id) is not none
+expect Counter.of(1, max_id + 1, 0) is none
+expect Counter.of(0, 0, 1) is none
+expect Counter.of(max_count + 1, 0, 0) is none

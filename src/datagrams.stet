@@ -1,0 +1,53 @@
+// The format of the datagrams that services send. README.md describes it.
+import time
+import ./counters { Counter }
+import ./minutes { Minute }
+import ./tallies { Name, Tally }
+
+pub const max_size = 1_200
+
+pub data Submission { stage: Name, sender: Name, minute: Minute, tally: Tally }
+
+// Anything else gets no reply, so that two servers can't answer each other forever.
+pub fn is_for_us(datagram: [u8]) -> Bool { datagram.starts_with("TALLY ") }
+
+// Every field is required, since a counter that was left out by mistake would look like a loss.
+pub fn parse(datagram: [u8]) -> Submission? {
+  ["TALLY", stage, sender, minute, last, at, received, copied, dropped, held, sent] =
+    (try datagram.utf8()).words().list()[..] else return none
+  tally = Tally {
+    taken_at: try parse_time(at, "at="),
+    last_counted_at: try parse_time(last, "last="),
+    received: try parse_counter(received, "in="),
+    copied: try parse_counter(copied, "copied="),
+    dropped: try parse_counter(dropped, "dropped="),
+    held: try parse_counter(held, "held="),
+    sent: try parse_counter(sent, "out="),
+  }
+
+  if tally.last_counted_at > tally.taken_at { return none }
+
+  Submission {
+    stage: try Name.of(stage),
+    sender: try Name.of(sender),
+    minute: try minutes.parse(minute),
+    tally,
+  }
+}
+
+fn parse_time(word: Str, label: Str) -> Moment? { time.parse(try word.strip_prefix(label)) }
+
+fn parse_counter(word: Str, label: Str) -> Counter? {
+  [count, ids, hashes] = (try word.strip_prefix(label)).split(':').list()[..] else return none
+  Counter.of(try parse_number(count), try parse_number(ids), try parse_number(hashes))
+}
+
+fn parse_number(digits: Str) -> i128? {
+  if not digits.bytes.all(b => b.is_digit()) { return none }
+  i128.parse(digits) catch _ { return none }
+}
+
+// Identifies the tally in a reply.
+pub fn Submission.label(self) -> Text {
+  "{@stage} {@sender} {minutes.text(@minute)} at={time.format(@tally.taken_at)}"
+}

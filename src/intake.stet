@@ -1,0 +1,44 @@
+// Receives tallies over UDP. Each is acknowledged only once it's on disk.
+import net
+import tasks
+import server/rules
+import ./datagrams
+import ./state { database }
+
+data Datagram { peer: net.Peer, bytes: List<u8> }
+
+// Returns when it's canceled, or if the socket fails.
+pub fn serve(socket: net.Socket) {
+  tasks.workers<Datagram>(
+    limits: tasks.request_limits,
+    () => next_datagram(socket),
+    datagram => handle_datagram(socket, datagram),
+  )
+}
+
+fn next_datagram(socket: net.Socket) -> tasks.Next<Datagram> {
+  var bytes = List<u8>()
+  match Udp.receive(socket, edit bytes, datagrams.max_size) {
+    :ok(_, peer) => :ok(Datagram { peer, bytes })
+    :refused | :timed_out => :not_yet
+    :closed | :canceled | :malformed => :done
+  }
+}
+
+fn handle_datagram(socket: net.Socket, datagram: Datagram) {
+  if not datagrams.is_for_us(datagram.bytes) { return }
+  reply = "{respond(datagram.bytes)}\n"
+
+  // The peer's address can be forged, so a longer reply could be used to flood someone else.
+  if reply.size <= datagram.bytes.size { _ = Udp.reply(socket, datagram.peer, reply) }
+}
+
+fn respond(datagram: [u8]) -> Text {
+  submission = datagrams.parse(datagram) else return "ERR malformed"
+  database.change(rules.no_caller(), (state, _) => state.record(submission)) catch e {
+    Log.line("can't save a tally: {e}")
+    return "ERR down {submission.label()}"
+  }
+
+  "OK {submission.label()}"
+}

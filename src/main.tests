@@ -1,0 +1,36 @@
+// These tests run the real main on a simulated network, disk and clock.
+import server/scenarios { power_loss, stored_rows, udp_connect_to, write_bytes }
+
+with scenarios
+
+const tally_port: net.Port = 8090
+
+fn with_server(scenario: fn()) {
+  scenarios.run(main, settings: ["--tallies", "127.0.0.1:{tally_port}"], scenario)
+}
+
+// Sends a datagram, and returns the reply, which is empty if there wasn't one.
+fn send(datagram: Str, client: Str = "service") -> Text {
+  udp_connect_to(client, tally_port)
+  write_bytes(client, datagram, 10s).bytes().utf8_lossy().trim_end()
+}
+
+const sample = "TALLY gateway g1 2027-03-01T08:30Z last=2027-03-01T08:31:00Z"
+  + " at=2027-03-01T08:40:00Z in=1:7:9 copied=0:0:0 dropped=0:0:0 held=0:0:0 out=1:7:9"
+
+test "an acknowledged tally is on disk" {
+  with_server(() => {
+    expect send(sample) == "OK gateway g1 2027-03-01T08:30Z at=2027-03-01T08:40:00.000Z"
+    power_loss()
+    expect stored_rows("tallies").size == 1
+  })
+}
+
+test "junk gets no reply, or one that's no longer than itself" {
+  with_server(() => {
+    expect send("TALLY gateway g1 yesterday") == "ERR malformed"
+    expect send("TALLY x") == ""
+    expect send("ERR malformed, says another server") == ""
+    expect stored_rows("tallies").is_empty()
+  })
+}

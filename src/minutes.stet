@@ -1,0 +1,22 @@
+// The minutes that messages are grouped by.
+import time
+
+// Minutes since 1970 in UTC, up to the end of the year 9999.
+pub type Minute = Int where 0 <= it < 4_223_371_680
+
+pub fn start(minute: Minute) -> Moment { Moment.from_seconds(minute * 60) }
+
+pub fn containing(moment: Moment) -> Minute? { Minute.of(moment.seconds().floor_div(60)) }
+
+// Reads a minute in the form 2027-01-09T12:34Z.
+pub fn parse(word: Str) -> Minute? {
+  containing(try time.parse("{try word.strip_suffix("Z")}:00Z"))
+}
+
+pub fn text(minute: Minute) -> Text { "{time.format(start(minute)).first_bytes(16)}Z" }
+
+expect parse("1970-01-01T01:01Z") == 61
+expect parse("1969-12-31T23:59Z") is none
+expect parse("2027-01-09T12:34:00Z") is none
+
+test "a minute reads back as it's written" (minute: Minute) { expect parse(text(minute)) == minute }
