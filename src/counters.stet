@@ -20,6 +20,11 @@ pub fn Counter.of(count: i128, ids: i128, hashes: i128) -> Counter? {
   Counter { count: Int(count), ids, hashes }
 }
 
+// Whether counting more messages, or none, could turn this counter into `later`.
+pub fn Counter.can_grow_into(self, later: Counter) -> Bool {
+  self == later or (@count < later.count and @ids <= later.ids and @hashes <= later.hashes)
+}
+
 expect Counter.of(1, max_id, max_id) is not none
 expect Counter.of(1, max_id + 1, 0) is none
 expect Counter.of(0, 0, 1) is none

@@ -6,14 +6,20 @@ import ./tallies { Name, Tally }
 
 pub const max_size = 1_200
 
-pub data Submission { stage: Name, sender: Name, minute: Minute, tally: Tally }
+pub data Submission {
+  stage: Name,
+  sender: Name,
+  minute: Minute,
+  counting_since: Moment,  // when the sender last lost its counts, as by a restart
+  tally: Tally,
+}
 
 // Anything else gets no reply, so that two servers can't answer each other forever.
 pub fn is_for_us(datagram: [u8]) -> Bool { datagram.starts_with("TALLY ") }
 
 // Every field is required, since a counter that was left out by mistake would look like a loss.
 pub fn parse(datagram: [u8]) -> Submission? {
-  ["TALLY", stage, sender, minute, last, at, received, copied, dropped, held, sent] =
+  ["TALLY", stage, sender, minute, since, last, at, received, copied, dropped, held, sent] =
     (try datagram.utf8()).words().list()[..] else return none
   tally = Tally {
     taken_at: try parse_time(at, "at="),
@@ -31,6 +37,7 @@ pub fn parse(datagram: [u8]) -> Submission? {
     stage: try Name.of(stage),
     sender: try Name.of(sender),
     minute: try minutes.parse(minute),
+    counting_since: try parse_time(since, "since="),
     tally,
   }
 }

@@ -1,5 +1,6 @@
-const sample = "TALLY fanout f-1 1970-01-01T00:02Z last=1970-01-01T00:03:00Z"
-  + " at=1970-01-01T00:05:00.250Z in=1:2:3 copied=4:5:6 dropped=7:8:9 held=10:11:12 out=13:14:15"
+const sample = "TALLY fanout f-1 1970-01-01T00:02Z since=1970-01-01T00:00:09Z"
+  + " last=1970-01-01T00:03:00Z at=1970-01-01T00:05:00.250Z"
+  + " in=1:2:3 copied=4:5:6 dropped=7:8:9 held=10:11:12 out=13:14:15"
 
 test "each field is read into its own place" {
   tally = Tally {
@@ -12,7 +13,9 @@ test "each field is read into its own place" {
     sent: Counter { count: 13, ids: 14, hashes: 15 },
   }
 
-  expect parse("{sample}\n") == Submission { stage: "fanout", sender: "f-1", minute: 2, tally }
+  counting_since = Moment.from_seconds(9)
+  expect parse("{sample}\n")
+    == Submission { stage: "fanout", sender: "f-1", minute: 2, counting_since, tally }
 }
 
 test "a tally with a missing, misplaced or impossible field isn't read" {

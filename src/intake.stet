@@ -35,10 +35,14 @@ fn handle_datagram(socket: net.Socket, datagram: Datagram) {
 
 fn respond(datagram: [u8]) -> Text {
   submission = datagrams.parse(datagram) else return "ERR malformed"
-  database.change(rules.no_caller(), (state, _) => state.record(submission)) catch e {
+  outcome = database.change(
+    rules.no_caller(),
+    (state, tx) => state.record(submission, tx.now),
+  ) catch e {
     Log.line("can't save a tally: {e}")
     return "ERR down {submission.label()}"
   }
 
-  "OK {submission.label()}"
+  status = if outcome is :accepted { "OK" } else { "ERR {outcome.name}" }
+  "{status} {submission.label()}"
 }

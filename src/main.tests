@@ -15,14 +15,15 @@ fn send(datagram: Str, client: Str = "service") -> Text {
   write_bytes(client, datagram, 10s).bytes().utf8_lossy().trim_end()
 }
 
-const sample = "TALLY gateway g1 2027-03-01T08:30Z last=2027-03-01T08:31:00Z"
-  + " at=2027-03-01T08:40:00Z in=1:7:9 copied=0:0:0 dropped=0:0:0 held=0:0:0 out=1:7:9"
+const sample = "TALLY gateway g1 2027-03-01T08:30Z since=2027-03-01T08:00:00Z"
+  + " last=2027-03-01T08:31:00Z at=2027-03-01T08:40:00Z"
+  + " in=1:7:9 copied=0:0:0 dropped=0:0:0 held=0:0:0 out=1:7:9"
 
 test "an acknowledged tally is on disk" {
   with_server(() => {
     expect send(sample) == "OK gateway g1 2027-03-01T08:30Z at=2027-03-01T08:40:00.000Z"
     power_loss()
-    expect stored_rows("tallies").size == 1
+    expect stored_rows("reports").size == 1
   })
 }
 
@@ -31,6 +32,25 @@ test "junk gets no reply, or one that's no longer than itself" {
     expect send("TALLY gateway g1 yesterday") == "ERR malformed"
     expect send("TALLY x") == ""
     expect send("ERR malformed, says another server") == ""
-    expect stored_rows("tallies").is_empty()
+    expect stored_rows("reports").is_empty()
+  })
+}
+
+test "a resent tally gets the same reply, and one that contradicts it is disputed" {
+  with_server(() => {
+    reply = send(sample)
+    expect send(sample) == reply
+    expect send(sample.replace("in=1:7", "in=1:8")).starts_with("ERR disputed gateway g1 ")
+    expect send(sample).starts_with("ERR disputed gateway g1 ")
+  })
+}
+
+test "a tally is refused if its sender missed part of the minute, or its clock is ahead" {
+  with_server(() => {
+    expect send(sample.replace("08:00:00Z", "08:30:01Z")).starts_with("ERR partial ")
+    expect send(sample.replace("08:40:00Z", "09:01:00Z")).starts_with("ERR future ")
+    expect send(sample.replace("08:30Z", "09:01Z")).starts_with("ERR future ")
+    expect stored_rows("reports").is_empty()
+    expect send(sample.replace("08:00:00Z", "08:30:00Z")).starts_with("OK ")
   })
 }

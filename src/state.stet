@@ -3,12 +3,15 @@ import server/saved_state
 import server/store
 import ./datagrams { Submission }
 import ./minutes { Minute }
-import ./tallies { Name, Tally }
+import ./tallies { Name, Report }
+
+// How far a sender's clock may be ahead of ours.
+const max_clock_lead = 10s
 
 // The minute, the stage and the sender.
 type Key = (Minute, Name, Name)
 
-pub type State { tallies: store.Table<Key, Tally> = store.Table() }
+pub type State { reports: store.Table<Key, Report> = store.Table() }
 
 pub State is store.Tables
 
@@ -18,10 +21,36 @@ pub State is saved_state.Stored {
 
 pub const database = saved_state.Database<State>.new()
 
-// Keeps each sender's newest tally of a minute.
-pub fn State.record(edit self, submission: Submission) {
-  Submission { stage, sender, minute, tally } = submission
+// What became of a tally. Only the first two can change the state.
+pub type Outcome = accepted | disputed | partial | future
+
+fn State.report(self, key: Key) -> Report { @reports.get(key) else :missing }
+
+pub fn State.record(edit self, submission: Submission, now: Moment) -> Outcome {
+  spec its_key = (submission.minute, submission.stage, submission.sender)
+
+  // **Resends.** They leave the whole state as it was.
+  claim if result is :accepted | :disputed { tallies.covers(@report(its_key), submission.tally) }
+  claim if tallies.covers((old self).report(its_key), submission.tally) {
+    identical(self, old self)
+  }
+
+  claim every key: Key {
+    @report(key) == (old self).report(key)
+      or (key == its_key and @report(key) == (old self).report(key).updated(submission.tally))
+  }
+
+  Submission { stage, sender, minute, counting_since, tally } = submission
+
+  // The messages that the sender counted before it restarted would look lost.
+  if counting_since > minutes.start(minute) { return :partial }
+
+  // A tally from the future would vouch for time that hasn't passed.
+  if max(tally.taken_at, minutes.start(minute)) > now + max_clock_lead { return :future }
+
   key = (minute, stage, sender)
-  if @tallies.get(key) is some(kept) and kept.taken_at >= tally.taken_at { return }
-  @tallies.put(key, tally)
+  before = @report(key)
+  after = before.updated(tally)
+  if after != before { @reports.put(key, after) }
+  if after is :disputed { :disputed } else { :accepted }
 }

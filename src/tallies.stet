@@ -18,3 +18,60 @@ pub data Tally {
   held: Counter,     // the messages that are in the sender's queue at `taken_at`
   sent: Counter,
 }
+
+// Whether one sender could have taken this tally, and then `later` or the same one again.
+fn Tally.leads_to(self, later: Tally) -> Bool {
+  self == later
+    or (@taken_at < later.taken_at
+      and @last_counted_at <= later.last_counted_at
+      and @received.can_grow_into(later.received)
+      and @copied.can_grow_into(later.copied)
+      and @dropped.can_grow_into(later.dropped)
+      and @sent.can_grow_into(later.sent))
+}
+
+// What's known from one sender about one minute. It's disputed for good once two of the sender's
+// tallies contradict each other, as when two processes share a name. Believing either of them could
+// report the other's messages as lost.
+pub type Report = missing | newest(Tally) | disputed
+
+// Whether the report has already taken this tally into account.
+pub spec fn covers(report: Report, tally: Tally) -> Bool {
+  report is :disputed or (report is :newest(kept) and tally.leads_to(kept))
+}
+
+pub fn Report.updated(self, tally: Tally) -> Report {
+  // **Resends.** Once a tally has arrived it stays covered, and a covered one changes nothing.
+  claim covers(result, tally)
+  claim every earlier: Tally {
+    if covers(self, earlier) { covers(result, earlier) }
+  }
+
+  claim if covers(self, tally) { result == self }
+
+  // A sender's first tally is kept, and so is each that follows from the last.
+  claim if self is :missing or (self is :newest(kept) and kept.leads_to(tally)) {
+    result == :newest(tally)
+  }
+
+  match self {
+    :missing => :newest(tally)
+    :newest(kept) if tally.leads_to(kept) => self
+    :newest(kept) if kept.leads_to(tally) => :newest(tally)
+    :newest(_) | :disputed => :disputed
+  }
+}
+
+spec fn report_after(history: [Tally]) -> Report {
+  claim every tally in history { covers(result, tally) }
+
+  latest = history.last() else return :missing
+  report_after(history[..history.size - 1]).updated(latest)
+}
+
+// **Resends.** Whatever has arrived, and in whatever order, none of it matters if it arrives again.
+pub proof fn resends_change_nothing(history: [Tally], resent: Tally) {
+  require history.has(resent)
+
+  claim report_after(history).updated(resent) == report_after(history)
+}
