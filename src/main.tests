@@ -6,7 +6,12 @@ with scenarios
 const tally_port: net.Port = 8090
 
 fn with_server(scenario: fn()) {
-  scenarios.run(main, settings: ["--tallies", "127.0.0.1:{tally_port}"], scenario)
+  scenarios.run(
+    main,
+    settings: ["--pipeline", "chat.txt", "--tallies", "127.0.0.1:{tally_port}"],
+    files: [("chat.txt", "gateway: g1 g2\nfanout: f1\npush: p1\n")],
+    scenario,
+  )
 }
 
 // Sends a datagram, and returns the reply, which is empty if there wasn't one.
@@ -52,5 +57,19 @@ test "a tally is refused if its sender missed part of the minute, or its clock i
     expect send(sample.replace("08:30Z", "09:01Z")).starts_with("ERR future ")
     expect stored_rows("reports").is_empty()
     expect send(sample.replace("08:00:00Z", "08:30:00Z")).starts_with("OK ")
+  })
+}
+
+test "a tally for a stage that isn't in the pipeline is refused" {
+  with_server(() => {
+    expect send(sample.replace("gateway", "gatewy")).starts_with("ERR unknown_stage gatewy g1 ")
+  })
+}
+
+test "the server doesn't start with a bad pipeline" {
+  scenarios.run(main, autostart: false, files: [("bad.txt", "gateway: g1\npush\n")], () => {
+    since = scenarios.checkpoint()
+    expect scenarios.run_command("--pipeline bad.txt --tallies 127.0.0.1:8090").exit_code == 2
+    expect since.was_logged("line 2: expected STAGE: SENDER...")
   })
 }

@@ -3,15 +3,24 @@ import server/saved_state
 import server/store
 import ./datagrams { Submission }
 import ./minutes { Minute }
+import ./pipelines { Pipeline }
 import ./tallies { Name, Report }
 
 // How far a sender's clock may be ahead of ours.
 const max_clock_lead = 10s
 
+// Once a minute has this many, it takes no more senders that the pipeline doesn't list.
+const max_senders_per_minute = 2 * pipelines.max_listed_senders
+
 // The minute, the stage and the sender.
 type Key = (Minute, Name, Name)
 
-pub type State { reports: store.Table<Key, Report> = store.Table() }
+pub type State {
+  // Each is in force from its minute until the next. If an old minute were balanced against today's
+  // pipeline, a stage or a sender that has since been removed would look like a loss.
+  pipelines: store.Table<Minute, Pipeline> = store.Table(),
+  reports: store.Table<Key, Report> = store.Table(),
+}
 
 pub State is store.Tables
 
@@ -21,8 +30,29 @@ pub State is saved_state.Stored {
 
 pub const database = saved_state.Database<State>.new()
 
+// ## Pipelines
+
+// Puts a pipeline in force from a minute on. The first one also covers all earlier minutes.
+pub fn State.adopt(edit self, pipeline: Pipeline, from: Minute) {
+  for minute in @pipelines.all().from(from).keys() { @pipelines.remove(minute) }
+
+  if @pipelines.size() == 0 {
+    @pipelines.put(0, pipeline)
+  } else if @pipeline_at(from) != pipeline {
+    @pipelines.put(from, pipeline)
+  }
+}
+
+fn State.pipeline_at(self, minute: Minute) -> Pipeline {
+  var earlier = @pipelines.all().through(minute).reversed()
+  latest = earlier.next() else panic("main adopts a pipeline before it serves")
+  latest.value()
+}
+
+// ## Tallies
+
 // What became of a tally. Only the first two can change the state.
-pub type Outcome = accepted | disputed | partial | future
+pub type Outcome = accepted | disputed | partial | future | unknown_stage | full
 
 fn State.report(self, key: Key) -> Report { @reports.get(key) else :missing }
 
@@ -48,8 +78,15 @@ pub fn State.record(edit self, submission: Submission, now: Moment) -> Outcome {
   // A tally from the future would vouch for time that hasn't passed.
   if max(tally.taken_at, minutes.start(minute)) > now + max_clock_lead { return :future }
 
+  pipeline = @pipeline_at(minute)
+  listed = pipeline.stages.first_where(each => each.name == stage) else return :unknown_stage
   key = (minute, stage, sender)
   before = @report(key)
+
+  // An unlisted sender is counted too, or the messages that it handled would look lost.
+  is_newcomer = before is :missing and not listed.senders.has(sender)
+  if is_newcomer and @reports.count_under(minute) >= max_senders_per_minute { return :full }
+
   after = before.updated(tally)
   if after != before { @reports.put(key, after) }
   if after is :disputed { :disputed } else { :accepted }

@@ -1,15 +1,9 @@
+import ./fixtures { empty_tally }
+
 // A tally of the messages 1 to `count`, which were all passed on.
 fn tally_at(seconds: u8, count: u8) -> Tally {
   counter = Counter { count, ids: Int(count) * (Int(count) + 1) / 2, hashes: count }
-  Tally {
-    taken_at: Moment.from_seconds(seconds),
-    last_counted_at: Moment.epoch(),
-    received: counter,
-    copied: Counter {},
-    dropped: Counter {},
-    held: Counter {},
-    sent: counter,
-  }
+  Tally { ..empty_tally(seconds), received: counter, sent: counter }
 }
 
 fn report_of(history: [Tally]) -> Report {

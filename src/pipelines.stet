@@ -1,0 +1,48 @@
+// The stages in order, and the senders that are expected to report for each.
+import ./tallies { Name }
+
+const max_stages = 32
+pub const max_listed_senders = 1_000
+
+pub data Stage { name: Name, senders: List<Name> }
+pub data Pipeline { stages: List<Stage> }
+
+pub data Invalid { reason: Text }
+
+// Reads a line for each stage, such as "gateway: g1 g2". A # starts a comment.
+pub fn parse(text: Str) -> Pipeline fails Invalid {
+  var stages = List<Stage>()
+  for index, line in text.lines() {
+    (content, _) = line.cut('#')
+    if content.is_blank() { continue }
+    stage = parse_stage(content) catch e { fail Invalid { reason: "line {index + 1}: {e.reason}" } }
+    if stages.any(earlier => earlier.name == stage.name) {
+      fail Invalid { reason: "line {index + 1}: the stage {stage.name} is listed twice" }
+    }
+
+    stages.push(stage)
+    if stages.size > max_stages { fail Invalid { reason: "more than {max_stages} stages" } }
+  }
+
+  if stages.is_empty() { fail Invalid { reason: "no stages" } }
+  if stages.sum(stage => stage.senders.size) > max_listed_senders {
+    fail Invalid { reason: "more than {max_listed_senders} senders" }
+  }
+
+  Pipeline { stages }
+}
+
+fn parse_stage(line: Str) -> Stage fails Invalid {
+  (before_colon, after_colon) = line.cut(':')
+  words = (after_colon else "").words().list()
+  if words.is_empty() { fail Invalid { reason: "expected STAGE: SENDER..." } }
+  if Set.of(words.map(word => copy word)).size < words.size {
+    fail Invalid { reason: "a sender is listed twice" }
+  }
+
+  Stage { name: parse_name(before_colon.trim()), senders: words.map(word => parse_name(word)) }
+}
+
+fn parse_name(word: Str) -> Name fails Invalid {
+  Name.of(word) else fail Invalid { reason: "a name has 1 to 64 letters, digits, '-', '_' or '.'" }
+}
