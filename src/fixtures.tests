@@ -14,3 +14,11 @@ pub fn empty_tally(at: Int) -> Tally {
     sent: Counter {},
   }
 }
+
+pub fn counter_of(ids: [u64]) -> Counter {
+  Counter {
+    count: ids.size,
+    ids: ids.sum(id => i128(id)),
+    hashes: ids.sum(id => i128(counters.hash(id))),
+  }
+}

@@ -6,6 +6,12 @@ pub type Minute = Int where 0 <= it < 4_223_371_680
 
 pub fn start(minute: Minute) -> Moment { Moment.from_seconds(minute * 60) }
 
+pub fn end(minute: Minute) -> Moment {
+  claim result.seconds() == (minute + 1) * 60
+
+  start(minute) + 1m
+}
+
 pub fn containing(moment: Moment) -> Minute? { Minute.of(moment.seconds().floor_div(60)) }
 
 // Reads a minute in the form 2027-01-09T12:34Z.

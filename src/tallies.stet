@@ -19,6 +19,18 @@ pub data Tally {
   sent: Counter,
 }
 
+pub type Flow = received | copied | dropped | held | sent
+
+pub fn Tally.counter(self, flow: Flow) -> Counter {
+  match flow {
+    :received => @received
+    :copied => @copied
+    :dropped => @dropped
+    :held => @held
+    :sent => @sent
+  }
+}
+
 // Whether one sender could have taken this tally, and then `later` or the same one again.
 fn Tally.leads_to(self, later: Tally) -> Bool {
   self == later

@@ -1,0 +1,128 @@
+// Balances one minute's reports, on the way into each stage and inside it.
+//
+// Senders take their tallies at different times, so the totals can't simply be compared. But if
+// every tally was taken at least `patience` after the last message that any of them counted, they
+// all describe the same quiet moment. Whatever is missing then is really missing, even if newer
+// tallies have gone astray.
+part balance_rules
+
+import ./counters { Total }
+import ./minutes { Minute }
+import ./tallies { Flow, Name, Report }
+
+pub data Source { stage: Name, sender: Name, report: Report }
+
+// A stage has a source for each sender that's expected, whether or not it has reported.
+pub data Stage { name: Name, sources: List<Source> }
+
+// A stale tally was taken too early to vouch for the end of the patience.
+pub type Gap = missing | disputed | stale
+
+pub data Awaited { stage: Name, sender: Name, gap: Gap }
+
+pub type Verdict =
+  | waiting(List<Awaited>)
+  | balanced
+  | lost(count: i128)
+  | doubled(count: i128)
+  | mismatched  // as many messages as there should be, but not the same ones
+
+// The first stage has nothing before it, and so no `arriving`.
+pub data Verdicts { arriving: Verdict?, inside: Verdict }
+
+// ## Whether the reports are complete
+
+// The end of the minute, or the time of the last message that was counted if that's later.
+fn quiet_since(sources: [Source], minute: Minute) -> Moment {
+  claim result >= minutes.end(minute)
+  claim every source in sources {
+    if source.report is :newest(tally) { result >= tally.last_counted_at }
+  }
+
+  claim result == minutes.end(minute) or any source in sources {
+    source.report is :newest(tally) and result == tally.last_counted_at
+  }
+
+  var latest = minutes.end(minute)
+  for source in sources {
+    if source.report is :newest(tally) { latest = max(latest, tally.last_counted_at) }
+  }
+
+  latest
+}
+
+fn gap(report: Report, deadline: Moment) -> Gap? {
+  match report {
+    :missing => :missing
+    :disputed => :disputed
+    :newest(tally) => if tally.taken_at < deadline { :stale } else { none }
+  }
+}
+
+fn awaited(sources: [Source], deadline: Moment) -> List<Awaited> {
+  claim result.is_empty() == every source in sources {
+    source.report is :newest(tally) and tally.taken_at >= deadline
+  }
+
+  sources.filter_map(source => {
+    Awaited { stage: source.stage, sender: source.sender, gap: try gap(source.report, deadline) }
+  })
+}
+
+// ## Verdicts
+
+// Adds up the tallies that there are.
+pub fn total(sources: [Source], flow: Flow) -> Total {
+  claim result.count == reported(sources, flow, :count)
+  claim result.ids == reported(sources, flow, :ids)
+  claim result.hashes == reported(sources, flow, :hashes)
+
+  var sum = Total {}
+  for source in sources {
+    if source.report is :newest(tally) { sum = sum.plus(tally.counter(flow).total()) }
+  }
+
+  sum
+}
+
+fn verdict_on(shortfall: Total) -> Verdict {
+  if shortfall.count > 0 { return :lost(shortfall.count) }
+  if shortfall.count < 0 { return :doubled(-shortfall.count) }
+  if shortfall.ids == 0 and shortfall.hashes == 0 { :balanced } else { :mismatched }
+}
+
+// Compares what a stage received with what the one before it really sent, so that an earlier loss
+// isn't charged again.
+fn judge_arriving(before: [Source], own: [Source], minute: Minute, patience: Duration) -> Verdict {
+  claim is_right_arriving(result, before, own, minute, patience)
+
+  deadline = max(quiet_since(before, minute), quiet_since(own, minute)) + patience
+  gaps = awaited(before, deadline) + awaited(own, deadline)
+  if not gaps.is_empty() { return :waiting(gaps) }
+  verdict_on(total(before, :sent).minus(total(own, :received)))
+}
+
+fn judge_inside(own: [Source], minute: Minute, patience: Duration) -> Verdict {
+  claim is_right_inside(result, own, minute, patience)
+
+  gaps = awaited(own, quiet_since(own, minute) + patience)
+  if not gaps.is_empty() { return :waiting(gaps) }
+  owed = total(own, :received).plus(total(own, :copied))
+  accounted_for = total(own, :sent).plus(total(own, :dropped)).plus(total(own, :held))
+  verdict_on(owed.minus(accounted_for))
+}
+
+pub fn judge(stages: [Stage], minute: Minute, patience: Duration) -> List<Verdicts> {
+  claim are_right(result, stages, minute, patience)
+
+  List.filled_by(stages.size, i => {
+    own = stages[i].sources
+    arriving: Verdict? = if i == 0 {
+      none
+    } else {
+      judge_arriving(stages[i - 1].sources, own, minute, patience)
+    }
+
+    Verdicts { arriving, inside: judge_inside(own, minute, patience) }
+  })
+}

@@ -1,0 +1,87 @@
+import ./fixtures { counter_of, empty_tally }
+
+const patience = 2m
+
+// A sender's report on the first minute of 1970, with its times in seconds.
+fn source(
+  received: [u64],
+  sent: [u64],
+  copied: [u64] = [],
+  dropped: [u64] = [],
+  held: [u64] = [],
+  last: Int = 50,
+  at: Int = 600,
+) -> Source {
+  tally = tallies.Tally {
+    ..empty_tally(at),
+    last_counted_at: Moment.from_seconds(last),
+    received: counter_of(received),
+    copied: counter_of(copied),
+    dropped: counter_of(dropped),
+    held: counter_of(held),
+    sent: counter_of(sent),
+  }
+
+  Source { stage: "stage", sender: "sender", report: :newest(tally) }
+}
+
+fn arriving(before: [Source], own: [Source]) -> Verdict { judge_arriving(before, own, 0, patience) }
+
+fn inside(own: [Source]) -> Verdict { judge_inside(own, 0, patience) }
+
+fn link(sent: [u64], received: [u64]) -> Verdict {
+  arriving([source(sent, sent)], [source(received, received)])
+}
+
+test "drops, copies and queued messages balance" {
+  expect inside([source([1, 2, 3], [1, 1, 1], copied: [1, 1], dropped: [2], held: [3])])
+    is :balanced
+  expect inside([source([1, 2, 3], [1, 1], copied: [1, 1], dropped: [2], held: [3])]) is :lost(1)
+  expect inside([source([1, 2], [2], dropped: [2])]) is :mismatched
+}
+
+test "it doesn't matter which of a stage's senders handles a message" {
+  expect arriving(
+    [source([1], [1]), source([2, 3], [2, 3])],
+    [source([3, 1], [3, 1]), source([2], [2])],
+  ) is :balanced
+}
+
+test "equal counts don't hide a swap, even if the identifiers add up the same" {
+  expect link([1, 2], [1, 1]) is :mismatched
+  expect link([1, 2, 3, 4], [2, 2, 3, 3]) is :mismatched
+}
+
+test "a loss or a duplicate is charged to the first stage where it appears" {
+  sources = [source([1, 2, 3], [1, 2, 3]), source([1], [1, 1]), source([1, 1], [1, 1])]
+  [first, second, third] = judge(
+    sources.map(each => Stage { name: "stage", sources: [each] }),
+    0,
+    patience,
+  )[..] else panic("there are three stages")
+  expect first == Verdicts { arriving: none, inside: :balanced }
+  expect second.arriving is some(:lost(2)) and second.inside is :doubled(1)
+  expect third == Verdicts { arriving: :balanced, inside: :balanced }
+}
+
+test "a sender without a tally is awaited, on either side" {
+  (report, reason) = each((Report.missing, Gap.missing), (Report.disputed, Gap.disputed))
+  silent = Source { stage: "push", sender: "p2", report }
+  waiting = Verdict.waiting([Awaited { stage: "push", sender: "p2", gap: reason }])
+  expect arriving([source([1, 2], [1, 2])], [source([1], [1]), silent]) == waiting
+  expect arriving([source([1], [1]), silent], [source([1, 2], [1, 2])]) == waiting
+  expect inside([source([1], []), silent]) == waiting
+}
+
+test "nothing is lost until the patience has run out after the minute" {
+  expect inside([source([1], [], at: 179)]) is :waiting(_)
+  expect inside([source([1], [], at: 180)]) is :lost(1)
+}
+
+test "a tally from before the other side's last message proves nothing" {
+  busy = source([1, 2], [1, 2], last: 500, at: 900)
+  expect arriving([busy], [source([1], [1], at: 619)]) is :waiting(_)
+  expect arriving([busy], [source([1], [1], at: 620)]) is :lost(1)
+  expect arriving([source([1], [1], at: 619)], [busy]) is :waiting(_)
+  expect arriving([source([1], [1], at: 620)], [busy]) is :doubled(1)
+}
