@@ -101,3 +101,89 @@ spec fn are_right(all: [Verdicts], stages: [Stage], minute: Minute, patience: Du
     }
   }
 }
+
+// ## The harm that must never happen
+
+spec fn lacks_a_tally(stage: Stage) -> Bool {
+  any source in stage.sources { source.report is not :newest(_) }
+}
+
+// **Missing tallies.** Nothing that depends on one gets a verdict.
+pub proof fn a_missing_tally_is_no_loss(
+  stages: [Stage],
+  minute: Minute,
+  patience: Duration,
+  at: Int,
+) {
+  require 0 <= at < stages.size, lacks_a_tally(stages[at])
+
+  spec all = judge(stages, minute, patience)
+  claim all[at].inside is :waiting(_)
+  claim all[at].arriving is none | some(:waiting(_))
+  claim if at + 1 < stages.size { all[at + 1].arriving is some(:waiting(_)) }
+}
+
+// **Different sums.** They never pass as balanced, whatever the counts are.
+pub proof fn different_sums_never_balance(
+  stages: [Stage],
+  minute: Minute,
+  patience: Duration,
+  at: Int,
+  measure: Measure,
+) {
+  require 0 <= at < stages.size
+
+  spec verdicts = judge(stages, minute, patience)[at]
+  spec own = stages[at].sources
+  claim if verdicts.arriving is some(:balanced) {
+    at > 0 and reported(stages[at - 1].sources, :sent, measure) == reported(own, :received, measure)
+  }
+
+  claim if verdicts.inside is :balanced {
+    reported(own, :received, measure) + reported(own, :copied, measure)
+      == reported(own, :sent, measure)
+        + reported(own, :dropped, measure)
+        + reported(own, :held, measure)
+  }
+}
+
+// A duplicate counts as a negative loss.
+spec fn charge(verdict: Verdict?) -> Int {
+  match verdict {
+    some(:lost(n)) => n
+    some(:doubled(n)) => -n
+    else => 0
+  }
+}
+
+spec fn charged_through(all: [Verdicts], at: Int) -> Int {
+  verdicts = all.get(at) else return 0
+  charged_through(all, at - 1) + charge(verdicts.arriving) + charge(verdicts.inside)
+}
+
+// How many messages a stage would have sent if nothing had gone wrong, there or earlier.
+spec fn due_from(stages: [Stage], at: Int) -> Int {
+  stage = stages.get(at) else return 0
+  entering = if at == 0 {
+    reported(stage.sources, :received, :count)
+  } else {
+    due_from(stages, at - 1)
+  }
+
+  entering + intended_change(stage.sources, :count)
+}
+
+// **First stage only.** At every stage, the charges so far add up to exactly what's missing there.
+// So a loss is charged where it first shows, and no later stage is charged for it again.
+pub proof fn a_loss_is_charged_once(stages: [Stage], minute: Minute, patience: Duration, at: Int) {
+  require 0 <= at < stages.size
+
+  spec all = judge(stages, minute, patience)
+  claim if every i in 0..=at {
+    all[i].inside is not :waiting(_) and all[i].arriving is not some(:waiting(_))
+  } {
+    charged_through(all, at) == due_from(stages, at) - reported(stages[at].sources, :sent, :count)
+  }
+
+  if at > 0 { a_loss_is_charged_once(stages, minute, patience, at - 1) }
+}
