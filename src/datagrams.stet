@@ -2,7 +2,7 @@
 import time
 import ./counters { Counter }
 import ./minutes { Minute }
-import ./tallies { Name, Tally }
+import ./tallies { Flow, Name, Tally }
 
 pub const max_size = 1_200
 
@@ -24,11 +24,11 @@ pub fn parse(datagram: [u8]) -> Submission? {
   tally = Tally {
     taken_at: try parse_time(at, "at="),
     last_counted_at: try parse_time(last, "last="),
-    received: try parse_counter(received, "in="),
-    copied: try parse_counter(copied, "copied="),
-    dropped: try parse_counter(dropped, "dropped="),
-    held: try parse_counter(held, "held="),
-    sent: try parse_counter(sent, "out="),
+    received: try parse_counter(received, :received),
+    copied: try parse_counter(copied, :copied),
+    dropped: try parse_counter(dropped, :dropped),
+    held: try parse_counter(held, :held),
+    sent: try parse_counter(sent, :sent),
   }
 
   if tally.last_counted_at > tally.taken_at { return none }
@@ -44,8 +44,9 @@ pub fn parse(datagram: [u8]) -> Submission? {
 
 fn parse_time(word: Str, label: Str) -> Moment? { time.parse(try word.strip_prefix(label)) }
 
-fn parse_counter(word: Str, label: Str) -> Counter? {
-  [count, ids, hashes] = (try word.strip_prefix(label)).split(':').list()[..] else return none
+fn parse_counter(word: Str, flow: Flow) -> Counter? {
+  [count, ids, hashes] =
+    (try word.strip_prefix("{flow.label}=")).split(':').list()[..] else return none
   Counter.of(try parse_number(count), try parse_number(ids), try parse_number(hashes))
 }
 

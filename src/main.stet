@@ -1,25 +1,30 @@
-// collector --pipeline FILE --tallies HOST:PORT [--data DIR]
+// collector --pipeline FILE --tallies HOST:PORT --queries HOST:PORT [OPTION]...
 //
 // Collects each stage's message tallies, to find where a pipeline loses or duplicates traffic.
 
 import cli
 import io
 import net
-import serving
 import system
 import tasks
 import server/config
+import server/listener
 import server/rules
 import server/saved_state
 import ./intake
 import ./minutes
 import ./pipelines { Pipeline }
 import ./state { database }
+import ./talk
+
+type Patience = Duration where it > 0s
 
 data Options is cli.Cli {
-  pipeline: cli.File,    // the file that lists the stages and their senders
-  tallies: net.Address,  // where services send their tallies, over UDP
-  data: cli.File?,       // the folder that holds the tallies (data by default)
+  pipeline: cli.File,       // the file that lists the stages and their senders
+  tallies: net.Address,     // where services send their tallies, over UDP
+  queries: net.Address,     // where the team asks about them, over TCP
+  patience: Patience = 2m,  // how long a message may be unaccounted for before it's lost
+  data: cli.File?,          // the folder that holds the tallies (data by default)
 }
 
 fn read_pipeline(file: cli.File) -> Pipeline {
@@ -37,13 +42,30 @@ fn adopt_from_next_minute(pipeline: Pipeline) {
   })
 }
 
-fn serve(options: Options) {
-  _serving = serving.begin()
-  socket = net.listen_udp(options.tallies.host, options.tallies.port)
-  Console.line("ready")
-  tasks.cancel_when(() => intake.serve(socket), () => { _ = Signal.wait_for_term() })
+fn receive_tallies(socket: net.Socket) {
+  intake.serve(socket)
+  if not tasks.is_canceled() {
+    Log.line("the socket for tallies failed")
+    tasks.quit(1)
+  }
 }
 
+fn serve(options: Options) {
+  socket = net.listen_udp(options.tallies.host, options.tallies.port)
+  has_listened = listener.serve(
+    options.queries.host,
+    options.queries.port,
+    talk.options,
+    port => Console.line("listening on {options.queries.line_with_port(port)}"),
+    connection => talk.handle_connection(edit connection, options.patience),
+    talk.send_goodbye,
+    background: () => receive_tallies(socket),
+  )
+  if not has_listened { tasks.quit(1) }
+}
+
+// The exit code is 2 for a bad option or pipeline, 3 if the data is in use, 4 if it's damaged, and
+// 1 for any other failure.
 fn main() {
   system.private_file_modes()  // so that this machine's other users can't read what it saves
   options = cli.read<Options>("collector")

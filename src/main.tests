@@ -1,24 +1,27 @@
 // These tests run the real main on a simulated network, disk and clock.
-import server/scenarios { power_loss, stored_rows, udp_connect_to, write_bytes }
+import tasks
+import server/scenarios { checkpoint, power_loss, send_sigterm, start, stored_rows, write_bytes }
+import ./scenes { ask, send, submit, tally, tally_port }
 
 with scenarios
-
-const tally_port: net.Port = 8090
 
 fn with_server(scenario: fn()) {
   scenarios.run(
     main,
-    settings: ["--pipeline", "chat.txt", "--tallies", "127.0.0.1:{tally_port}"],
+    settings: [
+      "--pipeline",
+      "chat.txt",
+      "--tallies",
+      "127.0.0.1:{tally_port}",
+      "--queries",
+      "127.0.0.1:8090",
+    ],
     files: [("chat.txt", "gateway: g1 g2\nfanout: f1\npush: p1\n")],
     scenario,
   )
 }
 
-// Sends a datagram, and returns the reply, which is empty if there wasn't one.
-fn send(datagram: Str, client: Str = "service") -> Text {
-  udp_connect_to(client, tally_port)
-  write_bytes(client, datagram, 10s).bytes().utf8_lossy().trim_end()
-}
+// ## Receiving tallies
 
 const sample = "TALLY gateway g1 2027-03-01T08:30Z since=2027-03-01T08:00:00Z"
   + " last=2027-03-01T08:31:00Z at=2027-03-01T08:40:00Z"
@@ -68,8 +71,93 @@ test "a tally for a stage that isn't in the pipeline is refused" {
 
 test "the server doesn't start with a bad pipeline" {
   scenarios.run(main, autostart: false, files: [("bad.txt", "gateway: g1\npush\n")], () => {
-    since = scenarios.checkpoint()
-    expect scenarios.run_command("--pipeline bad.txt --tallies 127.0.0.1:8090").exit_code == 2
+    since = checkpoint()
+    expect scenarios.run_command("--pipeline bad.txt --tallies :8125 --queries :8090").exit_code
+      == 2
     expect since.was_logged("line 2: expected STAGE: SENDER...")
+  })
+}
+
+// ## Reading a minute
+
+const show_minute = "MINUTE 2027-03-01T08:30Z"
+
+// Message 2 is filtered out, and message 3 goes to a group of three.
+fn submit_upstream() {
+  submit(tally("gateway g1", [1, 2], [1], dropped: [2]))
+  submit(tally("gateway g2", [3], [3]))
+  submit(tally("fanout f1", [1, 3], [1, 3, 3, 3], copied: [3, 3]))
+}
+
+test "a stage is awaited until its tally comes, and then charged" {
+  with_server(() => {
+    submit_upstream()
+    expect ask(show_minute) == """
+      gateway counted tallies=2/2 in=3 copied=0 dropped=1 held=0 out=2
+      gateway inside balanced
+      fanout counted tallies=1/1 in=2 copied=2 dropped=0 held=0 out=4
+      fanout arriving balanced
+      fanout inside balanced
+      push counted tallies=0/1 in=0 copied=0 dropped=0 held=0 out=0
+      push arriving waiting push/p1=missing
+      push inside waiting push/p1=missing
+      END
+      """
+
+    submit(tally("push p1", [3, 3], [3, 3]))
+    expect ask(show_minute).ends_with("push arriving lost 2\npush inside balanced\nEND")
+  })
+}
+
+test "a sender that isn't listed is counted" {
+  with_server(() => {
+    submit_upstream()
+    submit(tally("push p1", [3, 3], [3, 3]))
+    submit(tally("push spare", [1, 3], [1, 3]))
+    expect ask(show_minute).contains("push arriving balanced\n")
+  })
+}
+
+test "a bad query is refused, and anything else closes the connection" {
+  with_server(() => {
+    reply = write_bytes("team", "MINUTE soon\nMINUTE\nHELLO\n{show_minute}\n", 1s)
+    expect reply.bytes() == "ERR syntax\nERR syntax\nERR unknown\n"
+    expect reply.is_closed()
+  })
+}
+
+// ## Races and failures
+
+test "tallies that race each other and their own copies leave the newest" {
+  with_server(() => {
+    (older, newer) = (tally("push p1", [1], [1], at: "08:31:00"), tally("push p1", [1, 2], [1, 2]))
+    datagrams = [newer, older, newer, tally("push p2", [3], [3])]
+    replies = simulate(only: [], () => tasks.map_index(4, i => send(datagrams[i], "service-{i}")))
+    expect replies.all(reply => reply.starts_with("OK "))
+    expect ask(show_minute).contains("push counted tallies=2/2 in=3 ")
+  })
+}
+
+test "whatever fails, an acknowledged tally is kept, and an unsaved one is awaited" {
+  with_server(() => {
+    submit_upstream()
+    datagram = tally("push p1", [1, 3, 3, 3], [1, 3, 3, 3])
+    replies = simulate(() => tasks.map_index(2, i => send(datagram, "service-{i}")))
+    power_loss()
+    start([])
+
+    answer = ask(show_minute)
+    was_acknowledged = replies.any(reply => reply.starts_with("OK "))
+    expect answer.contains("push arriving balanced\n")
+      or (answer.contains("push arriving waiting push/p1=missing\n") and not was_acknowledged)
+  })
+}
+
+test "a shutdown doesn't wait for an idle client" {
+  with_server(() => {
+    _ = write_bytes("team", "{show_minute}\n", 1s)
+    since = checkpoint()
+    send_sigterm()
+    expect since.exit_codes() == [0] and checkpoint().at - since.at < 1000
   })
 }

@@ -1,6 +1,7 @@
 // The stored data.
 import server/saved_state
 import server/store
+import ./balance { Source }
 import ./datagrams { Submission }
 import ./minutes { Minute }
 import ./pipelines { Pipeline }
@@ -90,4 +91,28 @@ pub fn State.record(edit self, submission: Submission, now: Moment) -> Outcome {
   after = before.updated(tally)
   if after != before { @reports.put(key, after) }
   if after is :disputed { :disputed } else { :accepted }
+}
+
+// What's known about a minute, stage by stage.
+pub fn State.stages_at(self, minute: Minute) -> List<balance.Stage> {
+  @pipeline_at(minute).stages
+    .map(stage => balance.Stage { name: stage.name, sources: @sources(minute, stage) })
+}
+
+// The senders that are listed for a stage, followed by any others that have reported.
+fn State.sources(self, minute: Minute, stage: pipelines.Stage) -> List<Source> {
+  // **Missing tallies.** A listed sender is never left out, even if nothing has come from it.
+  claim result.size >= stage.senders.size
+  claim every at, sender in stage.senders {
+    result[at].report == @report((minute, stage.name, sender))
+  }
+
+  listed = Set.of(stage.senders)
+  reporters = @reports.all().under((minute, stage.name)).map(row => row.key().2)
+  senders = stage.senders + reporters.filter(sender => not listed.has(sender))
+  senders.map(sender => Source {
+    stage: stage.name,
+    sender,
+    report: @report((minute, stage.name, sender)),
+  })
 }

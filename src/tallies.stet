@@ -19,7 +19,14 @@ pub data Tally {
   sent: Counter,
 }
 
-pub type Flow = received | copied | dropped | held | sent
+// A tally's counters, with the labels that the protocol gives them.
+pub table Flow | label: Str {
+  received     | "in"
+  copied       | "copied"
+  dropped      | "dropped"
+  held         | "held"
+  sent         | "out"
+}
 
 pub fn Tally.counter(self, flow: Flow) -> Counter {
   match flow {

@@ -1,0 +1,46 @@
+// Helpers for tests that run the real main on a simulated network, disk and clock. The clock starts
+// just after 09:00 on 2027-03-01.
+import net
+import server/scenarios { udp_connect_to, write_bytes }
+import ./fixtures { counter_of }
+
+pub const tally_port: net.Port = 8125
+
+pub fn day_at(time_of_day: Str) -> Text { "2027-03-01T{time_of_day}Z" }
+
+// A tally's datagram. By default it's for 08:30, and was taken long after its last message.
+pub fn tally(
+  who: Str,
+  received: [u64],
+  sent: [u64],
+  copied: [u64] = [],
+  dropped: [u64] = [],
+  held: [u64] = [],
+  minute: Str = "08:30",
+  last: Str = "08:30:59",
+  at: Str = "08:40:00",
+) -> Text {
+  "TALLY {who} {day_at(minute)} since={day_at("08:00:00")} last={day_at(last)} at={day_at(at)}"
+    + " in={field(received)} copied={field(copied)} dropped={field(dropped)} held={field(held)}"
+    + " out={field(sent)}"
+}
+
+fn field(ids: [u64]) -> Text {
+  counter = counter_of(ids)
+  "{counter.count}:{counter.ids}:{counter.hashes}"
+}
+
+// Sends a datagram, and returns the reply, which is empty if there wasn't one.
+pub fn send(datagram: Str, client: Str = "service") -> Text {
+  udp_connect_to(client, tally_port)
+  write_bytes(client, datagram, 10s).bytes().utf8_lossy().trim_end()
+}
+
+pub fn submit(datagram: Str) { expect send(datagram).starts_with("OK ") }
+
+// Sends a query on a new connection, and returns the answer.
+pub fn ask(query: Str) -> Text {
+  answer = write_bytes("team", "{query}\n", 10s).bytes().utf8_lossy()
+  scenarios.close("team")
+  answer.trim_end()
+}

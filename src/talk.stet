@@ -1,0 +1,58 @@
+// Answers the messaging team's queries over TCP. They see only what's on disk.
+import net
+import tasks
+import server/listener
+import ./minutes { Minute }
+import ./state { database }
+import ./views
+
+const max_line_size = 256
+
+// A query holds one minute's reports at a time, which is about 1 MB at the limits.
+pub const options: listener.Options = listener.Options {
+  idle_timeout: 5m,
+  shutdown_timeout: 4s,
+  limits: tasks.Limits { cpu: :per_slice(10s), memory: 16 << 20 },
+}
+
+type Query = minute(Minute)
+
+// After :unknown the connection is closed, since the client may be speaking another protocol.
+type Refusal = unknown | syntax
+
+fn parse_query(line: Str) -> Query fails Refusal {
+  match line.words().list() {
+    ["MINUTE", minute] => :minute(parse_minute(minute))
+    ["MINUTE", ..] => fail :syntax
+    else => fail :unknown
+  }
+}
+
+fn parse_minute(word: Str) -> Minute fails Refusal { minutes.parse(word) else fail :syntax }
+
+pub fn handle_connection(edit connection: listener.Connection, patience: Duration) {
+  loop {
+    connection.mark_idle()  // A shutdown doesn't wait for a connection that is between requests.
+    line = connection.read_line(max_line_size).utf8_lossy()
+    query = parse_query(line) catch refusal {
+      connection.send("ERR {refusal.name}\n")
+      if refusal is :unknown { return }
+      continue
+    }
+
+    answer(edit connection, query, patience)
+    connection.send("END\n")
+  }
+}
+
+fn answer(edit connection: listener.Connection, query: Query, patience: Duration) {
+  match query {
+    :minute(minute) => {
+      lines = views.minute_lines(database.state().stages_at(minute), minute, patience)
+      connection.send(lines)
+    }
+  }
+}
+
+// The protocol has no message for the end of a connection.
+pub fn send_goodbye(_socket: net.Conn, _reason: listener.EndReason) {}
