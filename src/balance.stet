@@ -20,11 +20,12 @@ pub type Gap = missing | disputed | stale
 
 pub data Awaited { stage: Name, sender: Name, gap: Gap }
 
+// A difference has an `id` if copies of that one message make up all of it.
 pub type Verdict =
   | waiting(List<Awaited>)
   | balanced
-  | lost(count: i128)
-  | doubled(count: i128)
+  | lost(count: i128, id: u64?)
+  | doubled(count: i128, id: u64?)
   | mismatched  // as many messages as there should be, but not the same ones
 
 // The first stage has nothing before it, and so no `arriving`.
@@ -85,10 +86,20 @@ pub fn total(sources: [Source], flow: Flow) -> Total {
   sum
 }
 
-fn verdict_on(shortfall: Total) -> Verdict {
-  if shortfall.count > 0 { return :lost(shortfall.count) }
-  if shortfall.count < 0 { return :doubled(-shortfall.count) }
-  if shortfall.ids == 0 and shortfall.hashes == 0 { :balanced } else { :mismatched }
+fn compare(due: Total, found: Total) -> Verdict {
+  claim describes(result, due.count - found.count, due.ids - found.ids, due.hashes - found.hashes)
+
+  if due.count > found.count {
+    shortfall = due.minus(found)
+    return :lost(shortfall.count, shortfall.sole_message())
+  }
+
+  if due.count < found.count {
+    surplus = found.minus(due)
+    return :doubled(surplus.count, surplus.sole_message())
+  }
+
+  if due == found { :balanced } else { :mismatched }
 }
 
 // Compares what a stage received with what the one before it really sent, so that an earlier loss
@@ -99,7 +110,7 @@ fn judge_arriving(before: [Source], own: [Source], minute: Minute, patience: Dur
   deadline = max(quiet_since(before, minute), quiet_since(own, minute)) + patience
   gaps = awaited(before, deadline) + awaited(own, deadline)
   if not gaps.is_empty() { return :waiting(gaps) }
-  verdict_on(total(before, :sent).minus(total(own, :received)))
+  compare(total(before, :sent), total(own, :received))
 }
 
 fn judge_inside(own: [Source], minute: Minute, patience: Duration) -> Verdict {
@@ -109,7 +120,7 @@ fn judge_inside(own: [Source], minute: Minute, patience: Duration) -> Verdict {
   if not gaps.is_empty() { return :waiting(gaps) }
   owed = total(own, :received).plus(total(own, :copied))
   accounted_for = total(own, :sent).plus(total(own, :dropped)).plus(total(own, :held))
-  verdict_on(owed.minus(accounted_for))
+  compare(owed, accounted_for)
 }
 
 pub fn judge(stages: [Stage], minute: Minute, patience: Duration) -> List<Verdicts> {

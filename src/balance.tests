@@ -36,7 +36,7 @@ fn link(sent: [u64], received: [u64]) -> Verdict {
 test "drops, copies and queued messages balance" {
   expect inside([source([1, 2, 3], [1, 1, 1], copied: [1, 1], dropped: [2], held: [3])])
     is :balanced
-  expect inside([source([1, 2, 3], [1, 1], copied: [1, 1], dropped: [2], held: [3])]) is :lost(1)
+  expect inside([source([1, 2, 3], [1, 1], copied: [1, 1], dropped: [2], held: [3])]) is :lost(1, _)
   expect inside([source([1, 2], [2], dropped: [2])]) is :mismatched
 }
 
@@ -60,7 +60,7 @@ test "a loss or a duplicate is charged to the first stage where it appears" {
     patience,
   )[..] else panic("there are three stages")
   expect first == Verdicts { arriving: none, inside: :balanced }
-  expect second.arriving is some(:lost(2)) and second.inside is :doubled(1)
+  expect second.arriving is some(:lost(2, _)) and second.inside is :doubled(1, _)
   expect third == Verdicts { arriving: :balanced, inside: :balanced }
 }
 
@@ -75,13 +75,28 @@ test "a sender without a tally is awaited, on either side" {
 
 test "nothing is lost until the patience has run out after the minute" {
   expect inside([source([1], [], at: 179)]) is :waiting(_)
-  expect inside([source([1], [], at: 180)]) is :lost(1)
+  expect inside([source([1], [], at: 180)]) is :lost(1, _)
 }
 
 test "a tally from before the other side's last message proves nothing" {
   busy = source([1, 2], [1, 2], last: 500, at: 900)
   expect arriving([busy], [source([1], [1], at: 619)]) is :waiting(_)
-  expect arriving([busy], [source([1], [1], at: 620)]) is :lost(1)
+  expect arriving([busy], [source([1], [1], at: 620)]) is :lost(1, _)
   expect arriving([source([1], [1], at: 619)], [busy]) is :waiting(_)
-  expect arriving([source([1], [1], at: 620)], [busy]) is :doubled(1)
+  expect arriving([source([1], [1], at: 620)], [busy]) is :doubled(1, _)
+}
+
+test "a single message is named, however many of its copies are affected" (
+  others: List<u64>,
+  id: u64,
+) {
+  copies = List.filled(each(1, 2, 30), id)
+  expect link(others + copies, others) == :lost(copies.size, id)
+  expect link(others + [id], others + [id] + copies) == :doubled(copies.size, id)
+}
+
+test "no message is named when several are involved" {
+  expect link([1, 2, 3], [2]) == :lost(2, none)
+  expect link([1, 2, 3, 4], [1, 1, 2]) == :lost(1, none)
+  expect link([1, 2, 9], [9, 9]) == :lost(1, none)
 }

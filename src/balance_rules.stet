@@ -1,4 +1,4 @@
-// What the verdicts have to be. These definitions are only for claims, and share no logic with the
+// What the verdicts have to be. These definitions are only for claims. Keep them apart from the
 // code that they check.
 part of balance
 
@@ -51,13 +51,20 @@ spec fn gone_inside(own: [Source], measure: Measure) -> Int {
   reported(own, :received, measure) + intended_change(own, measure) - reported(own, :sent, measure)
 }
 
+// A message is named exactly when `count` copies of it have both of these sums.
+spec fn is_rightly_named(named: u64?, count: Int, ids: Int, hashes: Int) -> Bool {
+  every id: u64 {
+    (named == id) == (ids == count * id and hashes == count * counters.hash(id))
+  }
+}
+
 // Whether the verdict describes a shortfall of this count and these sums.
 spec fn describes(verdict: Verdict, count: Int, ids: Int, hashes: Int) -> Bool {
   match verdict {
     :waiting(_) => false
     :balanced => count == 0 and ids == 0 and hashes == 0
-    :lost(n) => n == count and n > 0
-    :doubled(n) => n == -count and n > 0
+    :lost(n, named) => n == count and n > 0 and is_rightly_named(named, count, ids, hashes)
+    :doubled(n, named) => n == -count and n > 0 and is_rightly_named(named, count, ids, hashes)
     :mismatched => count == 0 and (ids != 0 or hashes != 0)
   }
 }
@@ -150,8 +157,8 @@ pub proof fn different_sums_never_balance(
 // A duplicate counts as a negative loss.
 spec fn charge(verdict: Verdict?) -> Int {
   match verdict {
-    some(:lost(n)) => n
-    some(:doubled(n)) => -n
+    some(:lost(n, _)) => n
+    some(:doubled(n, _)) => -n
     else => 0
   }
 }

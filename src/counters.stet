@@ -53,3 +53,17 @@ pub fn Total.plus(self, other: Total) -> Total {
 pub fn Total.minus(self, other: Total) -> Total {
   Total { count: @count - other.count, ids: @ids - other.ids, hashes: @hashes - other.hashes }
 }
+
+// Returns the message that a total consists of, if there's just one.
+// The identifiers alone would turn the loss of 1 and 3 into two copies of 2, which is what the
+// hashes are for.
+pub fn Total.sole_message(self) -> u64? {
+  require @count > 0
+
+  claim every id: u64 {
+    (result == id) == (@ids == @count * id and @hashes == @count * hash(id))
+  }
+
+  id = try u64.of(@ids / @count)
+  if @ids == @count * id and @hashes == @count * hash(id) { id } else { none }
+}

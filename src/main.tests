@@ -109,6 +109,14 @@ test "a stage is awaited until its tally comes, and then charged" {
   })
 }
 
+test "a single missing message is named" {
+  with_server(() => {
+    submit_upstream()
+    submit(tally("push p1", [3, 3, 3], [3, 3, 3, 3]))
+    expect ask(show_minute).ends_with("push arriving lost 1 id=1\npush inside doubled 1 id=3\nEND")
+  })
+}
+
 test "a sender that isn't listed is counted" {
   with_server(() => {
     submit_upstream()

@@ -35,10 +35,14 @@ fn verdict_text(verdict: Verdict) -> Text {
   match verdict {
     :waiting(awaited) => "waiting {awaited_text(awaited)}"
     :balanced => "balanced"
-    :lost(count) => "lost {count}"
-    :doubled(count) => "doubled {count}"
+    :lost(count, id) => "lost {count}{id_text(id)}"
+    :doubled(count, id) => "doubled {count}{id_text(id)}"
     :mismatched => "mismatched"
   }
+}
+
+fn id_text(id: u64?) -> Text {
+  if id is some(known) { " id={known}" } else { "" }
 }
 
 fn awaited_text(awaited: [Awaited]) -> Text {
