@@ -34,7 +34,7 @@ pub data Verdicts { arriving: Verdict?, inside: Verdict }
 // ## Whether the reports are complete
 
 // The end of the minute, or the time of the last message that was counted if that's later.
-fn quiet_since(sources: [Source], minute: Minute) -> Moment {
+pub fn quiet_since(sources: [Source], minute: Minute) -> Moment {
   claim result >= minutes.end(minute)
   claim every source in sources {
     if source.report is :newest(tally) { result >= tally.last_counted_at }
@@ -60,7 +60,8 @@ fn gap(report: Report, deadline: Moment) -> Gap? {
   }
 }
 
-fn awaited(sources: [Source], deadline: Moment) -> List<Awaited> {
+// The senders that have no tally from the deadline or later.
+pub fn awaited(sources: [Source], deadline: Moment) -> List<Awaited> {
   claim result.is_empty() == every source in sources {
     source.report is :newest(tally) and tally.taken_at >= deadline
   }

@@ -1,29 +1,6 @@
-import ./fixtures { counter_of, empty_tally }
+import ./fixtures { source }
 
 const patience = 2m
-
-// A sender's report on the first minute of 1970, with its times in seconds.
-fn source(
-  received: [u64],
-  sent: [u64],
-  copied: [u64] = [],
-  dropped: [u64] = [],
-  held: [u64] = [],
-  last: Int = 50,
-  at: Int = 600,
-) -> Source {
-  tally = tallies.Tally {
-    ..empty_tally(at),
-    last_counted_at: Moment.from_seconds(last),
-    received: counter_of(received),
-    copied: counter_of(copied),
-    dropped: counter_of(dropped),
-    held: counter_of(held),
-    sent: counter_of(sent),
-  }
-
-  Source { stage: "stage", sender: "sender", report: :newest(tally) }
-}
 
 fn arriving(before: [Source], own: [Source]) -> Verdict { judge_arriving(before, own, 0, patience) }
 

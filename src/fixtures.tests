@@ -1,4 +1,5 @@
 // Values that several modules' tests use.
+import ./balance { Source }
 import ./counters { Counter }
 import ./tallies { Tally }
 
@@ -21,4 +22,27 @@ pub fn counter_of(ids: [u64]) -> Counter {
     ids: ids.sum(id => i128(id)),
     hashes: ids.sum(id => i128(counters.hash(id))),
   }
+}
+
+// A sender's report on the first minute of 1970, with its times in seconds.
+pub fn source(
+  received: [u64],
+  sent: [u64],
+  copied: [u64] = [],
+  dropped: [u64] = [],
+  held: [u64] = [],
+  last: Int = 50,
+  at: Int = 600,
+) -> Source {
+  tally = Tally {
+    ..empty_tally(at),
+    last_counted_at: Moment.from_seconds(last),
+    received: counter_of(received),
+    copied: counter_of(copied),
+    dropped: counter_of(dropped),
+    held: counter_of(held),
+    sent: counter_of(sent),
+  }
+
+  Source { stage: "stage", sender: "sender", report: :newest(tally) }
 }

@@ -11,20 +11,22 @@ import server/config
 import server/listener
 import server/rules
 import server/saved_state
+import ./audits { Timing }
 import ./intake
 import ./minutes
 import ./pipelines { Pipeline }
 import ./state { database }
 import ./talk
 
-type Patience = Duration where it > 0s
+type Period = Duration where it > 0s
 
 data Options is cli.Cli {
-  pipeline: cli.File,       // the file that lists the stages and their senders
-  tallies: net.Address,     // where services send their tallies, over UDP
-  queries: net.Address,     // where the team asks about them, over TCP
-  patience: Patience = 2m,  // how long a message may be unaccounted for before it's lost
-  data: cli.File?,          // the folder that holds the tallies (data by default)
+  pipeline: cli.File,     // the file that lists the stages and their senders
+  tallies: net.Address,   // where services send their tallies, over UDP
+  queries: net.Address,   // where the team asks about them, over TCP
+  patience: Period = 2m,  // how long a message may be unaccounted for before it's lost
+  slow: Period = 10s,     // how long a stage may trail the one before it without being late
+  data: cli.File?,        // the folder that holds the tallies (data by default)
 }
 
 fn read_pipeline(file: cli.File) -> Pipeline {
@@ -51,13 +53,14 @@ fn receive_tallies(socket: net.Socket) {
 }
 
 fn serve(options: Options) {
+  timing = Timing { patience: options.patience, slow: options.slow }
   socket = net.listen_udp(options.tallies.host, options.tallies.port)
   has_listened = listener.serve(
     options.queries.host,
     options.queries.port,
     talk.options,
     port => Console.line("listening on {options.queries.line_with_port(port)}"),
-    connection => talk.handle_connection(edit connection, options.patience),
+    connection => talk.handle_connection(edit connection, timing),
     talk.send_goodbye,
     background: () => receive_tallies(socket),
   )

@@ -117,6 +117,27 @@ test "a single missing message is named" {
   })
 }
 
+test "a straggler is behind, then lost, and in the end only delayed" {
+  with_server(() => {
+    submit_upstream()
+    submit(tally("push p1", [3, 3, 3], [3, 3], held: [3], at: "08:31:30"))
+    expect ask(show_minute).ends_with("""
+      push arriving waiting push/p1=stale
+      push inside waiting push/p1=stale
+      push behind 1
+      push holding 1
+      END
+      """)
+
+    submit(tally("push p1", [3, 3, 3], [3, 3, 3], last: "08:31:31", at: "08:34:00"))
+    expect ask(show_minute).contains("push arriving lost 1 id=1\n")
+
+    submit(tally("push p1", [1, 3, 3, 3], [1, 3, 3, 3], last: "08:36:00"))
+    expect ask(show_minute)
+      .ends_with("push arriving balanced\npush inside balanced\npush delayed 300s\nEND")
+  })
+}
+
 test "a sender that isn't listed is counted" {
   with_server(() => {
     submit_upstream()

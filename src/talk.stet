@@ -2,6 +2,7 @@
 import net
 import tasks
 import server/listener
+import ./audits { Timing }
 import ./minutes { Minute }
 import ./state { database }
 import ./views
@@ -30,7 +31,7 @@ fn parse_query(line: Str) -> Query fails Refusal {
 
 fn parse_minute(word: Str) -> Minute fails Refusal { minutes.parse(word) else fail :syntax }
 
-pub fn handle_connection(edit connection: listener.Connection, patience: Duration) {
+pub fn handle_connection(edit connection: listener.Connection, timing: Timing) {
   loop {
     connection.mark_idle()  // A shutdown doesn't wait for a connection that is between requests.
     line = connection.read_line(max_line_size).utf8_lossy()
@@ -40,15 +41,15 @@ pub fn handle_connection(edit connection: listener.Connection, patience: Duratio
       continue
     }
 
-    answer(edit connection, query, patience)
+    answer(edit connection, query, timing)
     connection.send("END\n")
   }
 }
 
-fn answer(edit connection: listener.Connection, query: Query, patience: Duration) {
+fn answer(edit connection: listener.Connection, query: Query, timing: Timing) {
   match query {
     :minute(minute) => {
-      lines = views.minute_lines(database.state().stages_at(minute), minute, patience)
+      lines = views.minute_lines(database.state().stages_at(minute), minute, timing)
       connection.send(lines)
     }
   }

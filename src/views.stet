@@ -1,24 +1,31 @@
 // The text that the messaging team reads. Every line ends with a newline.
+import ./audits { Audit, Timing }
 import ./balance { Awaited, Stage, Verdict }
 import ./minutes { Minute }
 import ./tallies
 
 const max_senders_named = 10
 
-// Each stage's counts and verdicts.
-pub fn minute_lines(stages: [Stage], minute: Minute, patience: Duration) -> Text {
+// Each stage's counts, verdicts and delays.
+pub fn minute_lines(stages: [Stage], minute: Minute, timing: Timing) -> Text {
   var out = ""
-  for at, verdicts in balance.judge(stages, minute, patience) {
+  for at, audit in audits.audit(stages, minute, timing) {
     stage = stages[at]
     out.add("{stage.name} counted {counts_text(stage)}\n")
-    if verdicts.arriving is some(verdict) {
-      out.add("{stage.name} arriving {verdict_text(verdict)}\n")
-    }
-
-    out.add("{stage.name} inside {verdict_text(verdicts.inside)}\n")
+    for finding in findings(audit) { out.add("{stage.name} {finding}\n") }
   }
 
   out
+}
+
+fn findings(audit: Audit) -> List<Text> {
+  var found = List<Text>()
+  if audit.verdicts.arriving is some(verdict) { found.push("arriving {verdict_text(verdict)}") }
+  found.push("inside {verdict_text(audit.verdicts.inside)}")
+  if audit.behind > 0 { found.push("behind {audit.behind}") }
+  if audit.holding > 0 { found.push("holding {audit.holding}") }
+  if audit.delay is some(delay) { found.push("delayed {delay}") }
+  found
 }
 
 fn counts_text(stage: Stage) -> Text {

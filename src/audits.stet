@@ -1,0 +1,57 @@
+// All that's known about each stage in one minute: its verdicts, and how far it's running late.
+//
+// A stage's lateness is measured from when the stage before it finished with the minute, so a delay
+// is charged where it begins, as a loss is.
+import ./balance { Source, Stage, Verdicts }
+import ./minutes { Minute }
+
+pub data Timing {
+  patience: Duration,  // after this, a message that's unaccounted for is lost
+  slow: Duration,      // after this, a stage that hasn't finished is late
+}
+
+pub data Audit {
+  verdicts: Verdicts,
+  behind: i128,      // messages that are late in arriving, while it's too early for a verdict
+  holding: i128,     // messages that are late in leaving the stage's queues
+  delay: Duration?,  // how long the stage took to finish, if that was slow
+}
+
+// Returns an audit for each stage.
+pub fn audit(stages: [Stage], minute: Minute, timing: Timing) -> List<Audit> {
+  all_verdicts = balance.judge(stages, minute, timing.patience)
+  List.filled_by(stages.size, at => {
+    before: [Source] = if at == 0 { [] } else { stages[at - 1].sources }
+    audit_stage(all_verdicts[at], before, stages[at].sources, minute, timing.slow)
+  })
+}
+
+fn audit_stage(
+  verdicts: Verdicts,
+  before: [Source],
+  own: [Source],
+  minute: Minute,
+  slow: Duration,
+) -> Audit {
+  handed_over_at = balance.quiet_since(before, minute)
+  due_at = handed_over_at + slow
+  finished_at = balance.quiet_since(own, minute)
+  is_complete = (verdicts.arriving else verdicts.inside) is not :waiting(_)
+  Audit {
+    verdicts,
+    behind: if is_complete { 0 } else { not_arrived_by(due_at, before, own) },
+    holding: own.sum(source => held_after(due_at, source)),
+    delay: if is_complete and finished_at > due_at { finished_at - handed_over_at } else { none },
+  }
+}
+
+// This is a lower bound. It's 0 unless each of the stage's senders has a tally from `due_at` or
+// later, and a tally that's missing upstream can only make it smaller.
+fn not_arrived_by(due_at: Moment, before: [Source], own: [Source]) -> i128 {
+  if not balance.awaited(own, due_at).is_empty() { return 0 }
+  max(balance.total(before, :sent).count - balance.total(own, :received).count, 0)
+}
+
+fn held_after(due_at: Moment, source: Source) -> i128 {
+  if source.report is :newest(tally) and tally.taken_at >= due_at { tally.held.count } else { 0 }
+}

@@ -1,0 +1,40 @@
+import ./fixtures { source }
+
+// Each list of sources is a stage. Their minute ends at 60 seconds.
+fn audits_of(sources: List<List<Source>>) -> List<Audit> {
+  audit(sources.map(own => Stage { name: "stage", sources: own }), 0, Timing {
+    patience: 2m,
+    slow: 10s,
+  })
+}
+
+fn finishing_at(last: Int) -> List<Source> { [source([1], [1], last: last)] }
+
+test "a delay is charged to the stage that caused it, and not to those after it" {
+  stages = [70, 115, 116, 127].map(last => finishing_at(last))
+  expect audits_of(stages).map(each => each.delay) == [none, some(45s), none, some(11s)]
+  expect audits_of([finishing_at(71)])[0].delay == 11s
+}
+
+test "a delay isn't charged while the stage before might have caused it" {
+  early = source([], [], at: 90)
+  expect audits_of([[early], finishing_at(300)])[1].delay is none
+}
+
+test "messages that haven't arrived are behind, until the patience runs out" {
+  (at, behind) = each((69, 0), (70, 2), (179, 2), (180, 0))
+  expect audits_of([[source([1, 2, 3], [1, 2, 3])], [source([1], [1], at: at)]])[1].behind == behind
+}
+
+test "a missing tally doesn't put a stage behind" {
+  silent = Source { stage: "stage", sender: "silent", report: :missing }
+  expect audits_of([[source([1, 2], [1, 2])], [source([1], [1]), silent]])[1].behind == 0
+  expect audits_of([[source([1], [1]), silent], [source([1, 2], [1, 2])]])[1].behind == 0
+}
+
+test "queued messages are shown once they're late, and aren't lost" {
+  expect audits_of([[source([1, 2], [], held: [1, 2], at: 69)]])[0].holding == 0
+  stuck = audits_of([[source([1, 2], [], held: [1, 2])], [source([], [])]])
+  expect stuck[0].holding == 2 and stuck[0].verdicts.inside is :balanced
+  expect stuck[1].verdicts.arriving is some(:balanced)
+}
