@@ -3,16 +3,17 @@ import net
 import tasks
 import server/rules
 import ./datagrams
+import ./minutes { Window }
 import ./state { database }
 
 data Datagram { peer: net.Peer, bytes: List<u8> }
 
 // Returns when it's canceled, or if the socket fails.
-pub fn serve(socket: net.Socket) {
+pub fn serve(socket: net.Socket, keep: Duration) {
   tasks.workers<Datagram>(
     limits: tasks.request_limits,
     () => next_datagram(socket),
-    datagram => handle_datagram(socket, datagram),
+    datagram => handle_datagram(socket, datagram, keep),
   )
 }
 
@@ -25,19 +26,19 @@ fn next_datagram(socket: net.Socket) -> tasks.Next<Datagram> {
   }
 }
 
-fn handle_datagram(socket: net.Socket, datagram: Datagram) {
+fn handle_datagram(socket: net.Socket, datagram: Datagram, keep: Duration) {
   if not datagrams.is_for_us(datagram.bytes) { return }
-  reply = "{respond(datagram.bytes)}\n"
+  reply = "{respond(datagram.bytes, keep)}\n"
 
   // The peer's address can be forged, so a longer reply could be used to flood someone else.
   if reply.size <= datagram.bytes.size { _ = Udp.reply(socket, datagram.peer, reply) }
 }
 
-fn respond(datagram: [u8]) -> Text {
+fn respond(datagram: [u8], keep: Duration) -> Text {
   submission = datagrams.parse(datagram) else return "ERR malformed"
   outcome = database.change(
     rules.no_caller(),
-    (state, tx) => state.record(submission, tx.now),
+    (state, tx) => state.record(submission, Window(tx.now, keep)),
   ) catch e {
     Log.line("can't save a tally: {e}")
     return "ERR down {submission.label()}"

@@ -12,6 +12,7 @@ import server/listener
 import server/rules
 import server/saved_state
 import ./audits { Timing }
+import ./expiry
 import ./intake
 import ./minutes
 import ./pipelines { Pipeline }
@@ -26,6 +27,7 @@ data Options is cli.Cli {
   queries: net.Address,   // where the team asks about them, over TCP
   patience: Period = 2m,  // how long a message may be unaccounted for before it's lost
   slow: Period = 10s,     // how long a stage may trail the one before it without being late
+  keep: Period = 24h,     // how long to keep a minute's tallies
   data: cli.File?,        // the folder that holds the tallies (data by default)
 }
 
@@ -44,8 +46,8 @@ fn adopt_from_next_minute(pipeline: Pipeline) {
   })
 }
 
-fn receive_tallies(socket: net.Socket) {
-  intake.serve(socket)
+fn receive_tallies(socket: net.Socket, keep: Duration) {
+  intake.serve(socket, keep)
   if not tasks.is_canceled() {
     Log.line("the socket for tallies failed")
     tasks.quit(1)
@@ -60,9 +62,11 @@ fn serve(options: Options) {
     options.queries.port,
     talk.options,
     port => Console.line("listening on {options.queries.line_with_port(port)}"),
-    connection => talk.handle_connection(edit connection, timing),
+    connection => talk.handle_connection(edit connection, timing, options.keep),
     talk.send_goodbye,
-    background: () => receive_tallies(socket),
+    background: () => {
+      _ = tasks.all(() => receive_tallies(socket, options.keep), () => expiry.run(options.keep))
+    },
   )
   if not has_listened { tasks.quit(1) }
 }

@@ -155,6 +155,22 @@ test "a bad query is refused, and anything else closes the connection" {
   })
 }
 
+test "a minute is forgotten after a day, and a resend doesn't bring it back" {
+  with_server(() => {
+    expect ask("MINUTE 2027-03-01T09:01Z") == "ERR future"
+    submit(sample)
+    scenarios.move_clock(23h + 25m)
+    scenarios.wait(2m)
+    expect ask(show_minute).starts_with("gateway counted tallies=1/2 ")
+
+    scenarios.move_clock(5m)
+    scenarios.wait(2m)
+    expect ask(show_minute) == "ERR expired"
+    expect send(sample).starts_with("ERR expired ")
+    expect stored_rows("reports").is_empty()
+  })
+}
+
 // ## Races and failures
 
 test "tallies that race each other and their own copies leave the newest" {

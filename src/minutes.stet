@@ -26,3 +26,15 @@ expect parse("1969-12-31T23:59Z") is none
 expect parse("2027-01-09T12:34:00Z") is none
 
 test "a minute reads back as it's written" (minute: Minute) { expect parse(text(minute)) == minute }
+
+// The minutes that are kept at some moment, from `oldest` up to the one that's under way.
+pub data Window { now: Moment, oldest: Minute, current: Minute }
+
+pub fn Window.new(now: Moment, keep: Duration) -> Window {
+  current = containing(now) else panic("the clock is between 1970 and 9999")
+  oldest = containing(max(now - keep, Moment.epoch())) else panic("`keep` isn't negative")
+  Window { now, oldest, current }
+}
+
+expect Window(Moment.from_seconds(3599), 10m) is Window { oldest: 49, current: 59, .. }
+expect Window(Moment.from_seconds(3600), forever) is Window { oldest: 0, current: 60, .. }

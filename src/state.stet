@@ -3,7 +3,7 @@ import server/saved_state
 import server/store
 import ./balance { Source }
 import ./datagrams { Submission }
-import ./minutes { Minute }
+import ./minutes { Minute, Window }
 import ./pipelines { Pipeline }
 import ./tallies { Name, Report }
 
@@ -53,11 +53,11 @@ fn State.pipeline_at(self, minute: Minute) -> Pipeline {
 // ## Tallies
 
 // What became of a tally. Only the first two can change the state.
-pub type Outcome = accepted | disputed | partial | future | unknown_stage | full
+pub type Outcome = accepted | disputed | partial | future | expired | unknown_stage | full
 
 fn State.report(self, key: Key) -> Report { @reports.get(key) else :missing }
 
-pub fn State.record(edit self, submission: Submission, now: Moment) -> Outcome {
+pub fn State.record(edit self, submission: Submission, window: Window) -> Outcome {
   spec its_key = (submission.minute, submission.stage, submission.sender)
 
   // **Resends.** They leave the whole state as it was.
@@ -77,7 +77,8 @@ pub fn State.record(edit self, submission: Submission, now: Moment) -> Outcome {
   if counting_since > minutes.start(minute) { return :partial }
 
   // A tally from the future would vouch for time that hasn't passed.
-  if max(tally.taken_at, minutes.start(minute)) > now + max_clock_lead { return :future }
+  if max(tally.taken_at, minutes.start(minute)) > window.now + max_clock_lead { return :future }
+  if minute < window.oldest { return :expired }
 
   pipeline = @pipeline_at(minute)
   listed = pipeline.stages.first_where(each => each.name == stage) else return :unknown_stage
@@ -92,6 +93,16 @@ pub fn State.record(edit self, submission: Submission, now: Moment) -> Outcome {
   if after != before { @reports.put(key, after) }
   if after is :disputed { :disputed } else { :accepted }
 }
+
+// Removes the oldest minute and returns true, if it has expired. It has to go all at once, since
+// what was left of it might not balance.
+pub fn State.expire_one(edit self, window: Window) -> Bool {
+  [(minute, _, _)] = @reports.all().before(window.oldest).limit(1).keys()[..] else return false
+  _ = @reports.remove_range(:under(minute))
+  true
+}
+
+// ## Reading
 
 // What's known about a minute, stage by stage.
 pub fn State.stages_at(self, minute: Minute) -> List<balance.Stage> {

@@ -1,6 +1,6 @@
 import ./fixtures { empty_tally }
 
-const now = Moment.from_seconds(3600)
+const window = Window(Moment.from_seconds(3600), 1h)
 
 fn state_with(file: Str) -> State {
   var state = State {}
@@ -10,7 +10,7 @@ fn state_with(file: Str) -> State {
 
 fn State.submit(edit self, stage: Name, sender: Name, minute: Minute = 0) -> Outcome {
   tally = empty_tally(3600)
-  @record(Submission { stage, sender, minute, counting_since: Moment.epoch(), tally }, now)
+  @record(Submission { stage, sender, minute, counting_since: Moment.epoch(), tally }, window)
 }
 
 test "the first pipeline covers the past, and a later one leaves the past alone" {
@@ -40,4 +40,16 @@ test "unlisted senders are accepted until the minute is full, and can't crowd ou
   expect state.submit("a", "another", 1) is :accepted
   expect state.submit("a", "s0") is :accepted
   expect state.submit("a", "listed") is :accepted
+}
+
+test "minutes expire one at a time, and only once they've left the window" {
+  var state = state_with("a: x y")
+  for minute in 0..3 {
+    for sender in ["x", "y"] { expect state.submit("a", sender, minute) is :accepted }
+  }
+
+  later = Window(window.now + 2m, 1h)
+  expect state.expire_one(later) and state.reports.size() == 4
+  expect state.expire_one(later) and not state.expire_one(later)
+  expect state.reports.all().keys() == [(2, "a", "x"), (2, "a", "y")]
 }

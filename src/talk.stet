@@ -3,7 +3,7 @@ import net
 import tasks
 import server/listener
 import ./audits { Timing }
-import ./minutes { Minute }
+import ./minutes { Minute, Window }
 import ./state { database }
 import ./views
 
@@ -19,23 +19,28 @@ pub const options: listener.Options = listener.Options {
 type Query = minute(Minute)
 
 // After :unknown the connection is closed, since the client may be speaking another protocol.
-type Refusal = unknown | syntax
+type Refusal = unknown | syntax | expired | future
 
-fn parse_query(line: Str) -> Query fails Refusal {
+fn parse_query(line: Str, window: Window) -> Query fails Refusal {
   match line.words().list() {
-    ["MINUTE", minute] => :minute(parse_minute(minute))
+    ["MINUTE", minute] => :minute(parse_minute(minute, window))
     ["MINUTE", ..] => fail :syntax
     else => fail :unknown
   }
 }
 
-fn parse_minute(word: Str) -> Minute fails Refusal { minutes.parse(word) else fail :syntax }
+fn parse_minute(word: Str, window: Window) -> Minute fails Refusal {
+  minute = minutes.parse(word) else fail :syntax
+  if minute < window.oldest { fail :expired }
+  if minute > window.current { fail :future }
+  minute
+}
 
-pub fn handle_connection(edit connection: listener.Connection, timing: Timing) {
+pub fn handle_connection(edit connection: listener.Connection, timing: Timing, keep: Duration) {
   loop {
     connection.mark_idle()  // A shutdown doesn't wait for a connection that is between requests.
     line = connection.read_line(max_line_size).utf8_lossy()
-    query = parse_query(line) catch refusal {
+    query = parse_query(line, Window(Clock.now(), keep)) catch refusal {
       connection.send("ERR {refusal.name}\n")
       if refusal is :unknown { return }
       continue
