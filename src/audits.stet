@@ -2,7 +2,7 @@
 //
 // A stage's lateness is measured from when the stage before it finished with the minute, so a delay
 // is charged where it begins, as a loss is.
-import ./balance { Source, Stage, Verdicts }
+import ./balance { Source, Stage, Verdict, Verdicts }
 import ./minutes { Minute }
 
 pub data Timing {
@@ -15,6 +15,14 @@ pub data Audit {
   behind: i128,      // messages that are late in arriving, while it's too early for a verdict
   holding: i128,     // messages that are late in leaving the stage's queues
   delay: Duration?,  // how long the stage took to finish, if that was slow
+}
+
+// Each verdict, with the name of the check that gave it.
+pub fn Audit.checks(self) -> List<(Text, Verdict)> {
+  var checks = List<(Text, Verdict)>()
+  if @verdicts.arriving is some(verdict) { checks.push(("arriving", verdict)) }
+  checks.push(("inside", @verdicts.inside))
+  checks
 }
 
 // Returns an audit for each stage.

@@ -171,6 +171,37 @@ test "a minute is forgotten after a day, and a resend doesn't bring it back" {
   })
 }
 
+// ## Reading many minutes
+
+// At 08:29 all is well, at 08:30 fanout loses a copy, and at 08:31 push is slow and g2 is silent.
+fn submit_three_minutes() {
+  for who in ["gateway g1", "fanout f1", "push p1"] {
+    submit(tally(who, [9], [9], minute: "08:29", last: "08:29:59"))
+  }
+
+  submit(tally("gateway g2", [], [], minute: "08:29", last: "08:00:00"))
+  submit(tally("gateway g1", [1, 2], [1], dropped: [2]))
+  submit(tally("gateway g2", [3], [3]))
+  submit(tally("fanout f1", [1, 3], [1, 3, 3], copied: [3, 3]))
+  submit(tally("push p1", [1, 3, 3], [1, 3, 3]))
+  submit(tally("gateway g1", [4], [4], minute: "08:31", last: "08:31:59"))
+  submit(tally("fanout f1", [4, 5], [4, 5], minute: "08:31", last: "08:31:59"))
+  submit(tally("push p1", [4, 5], [4, 5], minute: "08:31", last: "08:32:45"))
+}
+
+test "PROBLEMS lists what went wrong and who is awaited, and nothing else" {
+  with_server(() => {
+    submit_three_minutes()
+    expect ask("PROBLEMS 2027-03-01T08:29Z 2027-03-01T08:32Z") == """
+      2027-03-01T08:30Z fanout inside lost 1 id=3
+      2027-03-01T08:31Z push delayed 45s
+      2027-03-01T08:31Z * waiting gateway/g2=missing
+      2027-03-01T08:32Z * waiting gateway/g1=missing gateway/g2=missing fanout/f1=missing push/p1=missing
+      END
+      """
+  })
+}
+
 // ## Races and failures
 
 test "tallies that race each other and their own copies leave the newest" {

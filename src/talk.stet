@@ -3,7 +3,9 @@ import net
 import tasks
 import server/listener
 import ./audits { Timing }
+import ./balance { Stage }
 import ./minutes { Minute, Window }
+import ./queries { Query, Span }
 import ./state { database }
 import ./views
 
@@ -16,32 +18,14 @@ pub const options: listener.Options = listener.Options {
   limits: tasks.Limits { cpu: :per_slice(10s), memory: 16 << 20 },
 }
 
-type Query = minute(Minute)
-
-// After :unknown the connection is closed, since the client may be speaking another protocol.
-type Refusal = unknown | syntax | expired | future
-
-fn parse_query(line: Str, window: Window) -> Query fails Refusal {
-  match line.words().list() {
-    ["MINUTE", minute] => :minute(parse_minute(minute, window))
-    ["MINUTE", ..] => fail :syntax
-    else => fail :unknown
-  }
-}
-
-fn parse_minute(word: Str, window: Window) -> Minute fails Refusal {
-  minute = minutes.parse(word) else fail :syntax
-  if minute < window.oldest { fail :expired }
-  if minute > window.current { fail :future }
-  minute
-}
-
 pub fn handle_connection(edit connection: listener.Connection, timing: Timing, keep: Duration) {
   loop {
     connection.mark_idle()  // A shutdown doesn't wait for a connection that is between requests.
     line = connection.read_line(max_line_size).utf8_lossy()
-    query = parse_query(line, Window(Clock.now(), keep)) catch refusal {
+    query = queries.parse(line, Window(Clock.now(), keep)) catch refusal {
       connection.send("ERR {refusal.name}\n")
+
+      // The client may be speaking another protocol.
       if refusal is :unknown { return }
       continue
     }
@@ -57,6 +41,18 @@ fn answer(edit connection: listener.Connection, query: Query, timing: Timing) {
       lines = views.minute_lines(database.state().stages_at(minute), minute, timing)
       connection.send(lines)
     }
+    :problems(span) => visit_minutes(span, (stages, minute) => {
+      connection.send(views.problem_lines(stages, minute, timing))
+    })
+  }
+}
+
+// Other tasks run between minutes, so that a long query doesn't keep tallies out.
+fn visit_minutes(span: Span, visit: fn([Stage], Minute) fails listener.EndReason) {
+  for minute in span.first..span.end {
+    if not tasks.yield_now() { fail listener.EndReason.aborted }
+    stages = database.state().stages_at(minute)
+    visit(stages, minute)
   }
 }
 

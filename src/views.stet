@@ -12,20 +12,46 @@ pub fn minute_lines(stages: [Stage], minute: Minute, timing: Timing) -> Text {
   for at, audit in audits.audit(stages, minute, timing) {
     stage = stages[at]
     out.add("{stage.name} counted {counts_text(stage)}\n")
-    for finding in findings(audit) { out.add("{stage.name} {finding}\n") }
+    for (check, verdict) in audit.checks() {
+      out.add("{stage.name} {check} {verdict_text(verdict)}\n")
+    }
+
+    for lateness in lateness_texts(audit) { out.add("{stage.name} {lateness}\n") }
   }
 
   out
 }
 
-fn findings(audit: Audit) -> List<Text> {
-  var found = List<Text>()
-  if audit.verdicts.arriving is some(verdict) { found.push("arriving {verdict_text(verdict)}") }
-  found.push("inside {verdict_text(audit.verdicts.inside)}")
-  if audit.behind > 0 { found.push("behind {audit.behind}") }
-  if audit.holding > 0 { found.push("holding {audit.holding}") }
-  if audit.delay is some(delay) { found.push("delayed {delay}") }
-  found
+// Only what went wrong, and then a line for all the senders that are awaited.
+pub fn problem_lines(stages: [Stage], minute: Minute, timing: Timing) -> Text {
+  var out = "", all_awaited = Set<Awaited>()
+  for at, audit in audits.audit(stages, minute, timing) {
+    place = "{minutes.text(minute)} {stages[at].name}"
+    for (check, verdict) in audit.checks() {
+      match verdict {
+        :balanced => {}
+        :waiting(awaited) => all_awaited.extend(awaited)
+        :lost(_, _) | :doubled(_, _) | :mismatched =>
+          out.add("{place} {check} {verdict_text(verdict)}\n")
+      }
+    }
+
+    for lateness in lateness_texts(audit) { out.add("{place} {lateness}\n") }
+  }
+
+  if not all_awaited.is_empty() {
+    out.add("{minutes.text(minute)} * waiting {awaited_text(all_awaited.keys())}\n")
+  }
+
+  out
+}
+
+fn lateness_texts(audit: Audit) -> List<Text> {
+  var texts = List<Text>()
+  if audit.behind > 0 { texts.push("behind {audit.behind}") }
+  if audit.holding > 0 { texts.push("holding {audit.holding}") }
+  if audit.delay is some(delay) { texts.push("delayed {delay}") }
+  texts
 }
 
 fn counts_text(stage: Stage) -> Text {
