@@ -202,6 +202,18 @@ test "PROBLEMS lists what went wrong and who is awaited, and nothing else" {
   })
 }
 
+test "SUMMARY adds up each stage's last hour" {
+  with_server(() => {
+    submit_three_minutes()
+    expect ask("SUMMARY") == """
+      gateway in=5 lost=0 doubled=0 minutes=60 waiting=58 mismatched=0 late=0 worst_delay=0s
+      fanout in=5 lost=1 doubled=0 minutes=60 waiting=58 mismatched=0 late=0 worst_delay=0s
+      push in=6 lost=0 doubled=0 minutes=60 waiting=57 mismatched=0 late=1 worst_delay=45s
+      END
+      """
+  })
+}
+
 // ## Races and failures
 
 test "tallies that race each other and their own copies leave the newest" {

@@ -6,7 +6,7 @@ const default_span_minutes = 60
 // The minutes from `first` up to `end`, but not including it.
 pub data Span { first: Minute, end: Int }
 
-pub type Query = minute(Minute) | problems(Span)
+pub type Query = minute(Minute) | problems(Span) | summary(Span)
 
 pub type Refusal = unknown | syntax | expired | future
 
@@ -16,6 +16,7 @@ pub fn parse(line: Str, window: Window) -> Query fails Refusal {
     ["MINUTE", minute] => :minute(parse_minute(minute, window))
     ["MINUTE", ..] => fail :syntax
     ["PROBLEMS", ..] => :problems(parse_span(words[1..], window))
+    ["SUMMARY", ..] => :summary(parse_span(words[1..], window))
     else => fail :unknown
   }
 }

@@ -7,6 +7,7 @@ import ./balance { Stage }
 import ./minutes { Minute, Window }
 import ./queries { Query, Span }
 import ./state { database }
+import ./summaries { Summary }
 import ./views
 
 const max_line_size = 256
@@ -44,6 +45,11 @@ fn answer(edit connection: listener.Connection, query: Query, timing: Timing) {
     :problems(span) => visit_minutes(span, (stages, minute) => {
       connection.send(views.problem_lines(stages, minute, timing))
     })
+    :summary(span) => {
+      var summary = Summary()
+      visit_minutes(span, (stages, minute) => summary.add_minute(stages, minute, timing))
+      connection.send(summary.lines())
+    }
   }
 }
 
