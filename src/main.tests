@@ -155,6 +155,21 @@ test "a bad query is refused, and anything else closes the connection" {
   })
 }
 
+test "taking a stage and a sender out of the pipeline doesn't change the past" {
+  with_server(() => {
+    submit_upstream()
+    submit(tally("push p1", [1, 3, 3, 3], [1, 3, 3, 3]))
+    before = ask(show_minute)
+
+    scenarios.write_file("chat.txt", "gateway: g1\npush: p1\n")
+    start([])
+    scenarios.wait(1m)
+    expect ask(show_minute) == before
+    expect ask("PROBLEMS 2027-03-01T09:01Z 2027-03-01T09:01Z")
+      == "2027-03-01T09:01Z * waiting gateway/g1=missing push/p1=missing\nEND"
+  })
+}
+
 test "a minute is forgotten after a day, and a resend doesn't bring it back" {
   with_server(() => {
     expect ask("MINUTE 2027-03-01T09:01Z") == "ERR future"
