@@ -1,0 +1,139 @@
+// Runs the built server at its limits: 32 stages, 1,000 senders, the longest names and the largest
+// counters. It sends an hour of tallies, or as many minutes as MINUTES says, kills the server, and
+// checks each query's answer after a restart.
+import exec
+import io
+import net
+import settings
+import tasks
+import time
+
+const stage_count = 32
+const sender_count = 1_000
+const batch_size = 100
+
+const zero = "0:0:0"
+const largest = "1000000000000:18446744073709551615000000000000:18446744073709551615000000000000"
+
+// The first stage has all the senders that the others, with one each, leave over.
+const first_stage_senders = sender_count - (stage_count - 1)
+
+fn name(kind: Str, number: Int) -> Text { "{kind}{number}".pad_end(64, '_') }
+
+fn pipeline_file() -> Text {
+  List
+    .filled_by(stage_count, stage => {
+      senders = List.filled_by(if stage == 0 { first_stage_senders } else { 1 }, i => name("n", i))
+      "{name("s", stage)}: {senders.join(" ")}\n"
+    })
+    .join("")
+}
+
+fn minute_text(start: Moment) -> Text { "{time.format(start).first_bytes(16)}Z" }
+
+// Each stage's first sender passes everything on, apart from the last stage's, which loses it all.
+// The others drop all that they get.
+fn tally(stage: Int, sender: Int, start: Moment) -> Text {
+  dropped = if sender > 0 { largest } else { zero }
+  sent = if sender == 0 and stage < stage_count - 1 { largest } else { zero }
+  "TALLY {name("s", stage)} {name("n", sender)} {minute_text(start)} since={time.format(start)}"
+    + " last={time.format(start)} at={time.format(start + 3m)} in={largest} copied={zero}"
+    + " dropped={dropped} held={zero} out={sent}"
+}
+
+// Sends the batch again until a reply has come for each of its tallies.
+fn submit(socket: net.Socket, batch: [Text]) {
+  var unanswered = Set.of(batch.map(datagram => subject(datagram)))
+  for _ in 0..10 {
+    for datagram in batch { _ = Udp.write(socket, datagram) }
+
+    tasks.limit_waits(5s, () => {
+      while not unanswered.is_empty() {
+        var reply = List<u8>()
+        :ok(_, _) = Udp.receive(socket, edit reply, 1_200) else return
+        if not reply.starts_with("OK ") { panic("a tally was refused: {reply.utf8_lossy()}") }
+        unanswered.swap_remove(subject(reply.utf8_lossy()))
+      }
+    })
+
+    if unanswered.is_empty() { return }
+  }
+
+  panic("the server isn't answering")
+}
+
+// The stage, the sender and the minute of a tally or a reply.
+fn subject(line: Str) -> Text { line.words().list()[1..4].join(" ") }
+
+fn submit_minute(socket: net.Socket, start: Moment, unlisted_senders: Size) {
+  datagrams = List.filled_by(first_stage_senders + unlisted_senders, i => tally(0, i, start))
+    + List.filled_by(stage_count - 1, i => tally(i + 1, 0, start))
+  for batch in datagrams.chunks(batch_size) { submit(socket, batch) }
+}
+
+fn ask(port: net.Port, query: Str) -> List<Text> {
+  began = Clock.monotonic()
+  connection = net.connect("127.0.0.1", port)
+  connection.add("{query}\n".bytes)
+  var answer = List<u8>()
+  while not answer.ends_with("END\n") {
+    answer.extend(connection.next() else panic("{query} was cut off"))
+    if answer.starts_with("ERR") { panic("{query} was refused") }
+  }
+
+  Console.print("{query}: {Clock.monotonic() - began}")
+  answer.utf8_lossy().lines().map(line => copy line)
+}
+
+fn start_server(port: net.Port) -> exec.Child {
+  program = Env.get("PROGRAM") else panic("PROGRAM isn't set")
+  address = "127.0.0.1:{port}"
+  command = exec.any_program(program, [
+    "--pipeline",
+    "pipeline.txt",
+    "--tallies",
+    address,
+    "--queries",
+    address,
+    "--keep",
+    "25h",
+  ])
+  :started(server) = exec.start(command, exec.Start { output: :pipe, error: :inherit })
+    else panic("the server didn't start")
+  if Exec.stream(server, :output)?.next() is none { panic("the server didn't start") }
+  server
+}
+
+fn main() {
+  port = settings.port("PORT") else panic("PORT isn't set")
+  minutes = (Env.get("MINUTES") else "60").to_int() else panic("MINUTES isn't a number")
+  last = Clock.now().round_down(1m) - 5m
+  first = last - 1m * (minutes - 1)
+  io.save("pipeline.txt", pipeline_file())
+
+  server = start_server(port)
+  :ok(socket) = Udp.connect("127.0.0.1", port) else panic("there's no socket to send from")
+  began = Clock.monotonic()
+  for i in 0..minutes { submit_minute(socket, first + 1m * i, unlisted_senders: 0) }
+  submit_minute(socket, last, unlisted_senders: sender_count)
+  Console.print("{minutes} minutes of tallies: {Clock.monotonic() - began}")
+  _ = exec.stop(server, :kill, 10s)
+
+  restarted = start_server(port)
+  fullest = ask(port, "MINUTE {minute_text(last)}")
+  if not fullest[0].contains("tallies=1969/1969 in=1969000000000000 ") { panic("{fullest[0]}") }
+
+  span = "{minute_text(first)} {minute_text(last)}"
+  problems = ask(port, "PROBLEMS {span}")
+  loss = " {name("s", stage_count - 1)} inside lost 1000000000000"
+  if problems.size != minutes + 1 or problems.count(line => line.ends_with(loss)) != minutes {
+    panic("the problems begin with {problems[0]}")
+  }
+
+  last_stage = ask(port, "SUMMARY {span}")[stage_count - 1]
+  if not last_stage.contains(" lost={minutes}000000000000 doubled=0 minutes={minutes} waiting=0 ") {
+    panic("{last_stage}")
+  }
+
+  if exec.stop(restarted, :term, 30s) is not :exited(0) { panic("the server didn't stop cleanly") }
+}
