@@ -5,17 +5,13 @@ import ./scenes { ask, send, submit, tally, tally_port }
 
 with scenarios
 
+const required_flags =
+  "--pipeline chat.txt --tallies 127.0.0.1:{tally_port} --queries 127.0.0.1:8090"
+
 fn with_server(scenario: fn()) {
   scenarios.run(
     main,
-    settings: [
-      "--pipeline",
-      "chat.txt",
-      "--tallies",
-      "127.0.0.1:{tally_port}",
-      "--queries",
-      "127.0.0.1:8090",
-    ],
+    settings: required_flags.words().list(),
     files: [("chat.txt", "gateway: g1 g2\nfanout: f1\npush: p1\n")],
     scenario,
   )
@@ -183,6 +179,25 @@ test "a minute is forgotten after a day, and a resend doesn't bring it back" {
     expect ask(show_minute) == "ERR expired"
     expect send(sample).starts_with("ERR expired ")
     expect stored_rows("reports").is_empty()
+  })
+}
+
+fn restart_with(flags: Str) {
+  start("{required_flags} {flags}".words().map(word => copy word))
+}
+
+test "--patience, --slow and --keep each take effect" {
+  with_server(() => {
+    submit_upstream()
+    submit(tally("push p1", [3, 3, 3], [3, 3, 3], last: "08:31:05"))
+    expect ask(show_minute).ends_with("push arriving lost 1 id=1\npush inside balanced\nEND")
+
+    restart_with("--slow 4s")
+    expect ask(show_minute).ends_with("push delayed 5s\nEND")
+    restart_with("--patience 9m")
+    expect ask(show_minute).contains("push arriving waiting ")
+    restart_with("--keep 10m")
+    expect ask(show_minute) == "ERR expired"
   })
 }
 
