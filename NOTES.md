@@ -24,3 +24,22 @@ SPEC.md is a short brief. These are the answers chosen for now, for the owner to
    doubled, and every other difference is reported once the reports are complete.
 6. A message is named only if it alone explains the whole difference.
 7. A tally that was acknowledged survives a crash.
+
+## Other rules
+- Rule 1 covers the senders that the pipeline file lists. An unlisted one is counted once it reports
+  for a known stage, but nobody waits for its first tally. So list a sender a few minutes before it
+  takes traffic, and keep it reporting until it's been taken off the list.
+- The pipeline file is read at startup, and an edit applies from the next minute. Earlier minutes
+  keep the pipeline that they had, and the very first one covers all the time before it.
+- A pipeline has at most 32 stages and 1,000 senders. A name has 1 to 64 letters, digits, `-`, `_`
+  or `.`. In the file, `#` starts a comment. A count is at most 10^12.
+- A sender that loses its counts leaves its unfinished minutes `waiting` until they expire. To avoid
+  that, it has to save its counts across restarts.
+- Counts are net for each check and minute: three losses and a duplicate are `lost 2`. A loss and a
+  duplicate of the same message cancel out.
+- A stage that keeps releasing a minute's messages keeps that minute `waiting`. So a mailbox for
+  offline recipients should count as `out`, and not as `held`.
+- The first stage's lateness is measured from the end of the minute.
+- Verdicts are worked out at each query, so a new `--patience` or `--slow` applies to the past too.
+- A datagram gets no reply if it's too long, doesn't begin with `TALLY `, or is shorter than its
+  reply would be. A query of over 256 bytes, or five idle minutes, closes the connection.

@@ -1,4 +1,151 @@
 # Where the Messages Went Missing
 
-A collector of per-stage message tallies that finds where a delivery pipeline loses or duplicates
-traffic. SPEC.md has the brief, and NOTES.md the rules.
+A server that finds where a message pipeline delays, loses or duplicates traffic, without tracing
+each message. Every service sends it small tallies over UDP, one for each minute in which messages
+were created. The team asks over TCP, and gets lines like this one:
+
+    2027-01-09T12:30Z push arriving lost 1 id=102
+
+## Try it
+List the stages in order, each with the senders (the running instances) that must report for it.
+
+    stet build
+    printf 'gateway: g1\nfanout: f1\npush: p1 p2\n' > tmp/chat.txt
+    tmp/main --pipeline tmp/chat.txt --tallies 127.0.0.1:8125 --queries 127.0.0.1:8126
+
+Then run this in Python. It plays the services, and asks about a minute before and after the last
+tally has come.
+
+```python
+import socket, time
+
+def mix(x):  # SplitMix64
+    x = (x + 0x9E3779B97F4A7C15) % 2**64
+    x = (x ^ x >> 30) * 0xBF58476D1CE4E5B9 % 2**64
+    x = (x ^ x >> 27) * 0x94D049BB133111EB % 2**64
+    return x ^ x >> 31
+
+def counter(ids): return f"{len(ids)}:{sum(ids)}:{sum(map(mix, ids))}"
+def stamp(seconds): return time.strftime("%Y-%m-%dT%H:%M:%SZ", time.gmtime(seconds))
+
+start = time.time() // 60 * 60 - 300
+minute = stamp(start)[:16] + "Z"
+
+def tally(who, received, sent, copied=(), dropped=(), last=59):
+    udp = socket.socket(type=socket.SOCK_DGRAM)
+    udp.sendto(f"TALLY {who} {minute} since={stamp(0)} last={stamp(start + last)}"
+               f" at={stamp(start + 290)} in={counter(received)} copied={counter(copied)}"
+               f" dropped={counter(dropped)} held=0:0:0 out={counter(sent)}".encode(),
+               ("127.0.0.1", 8125))
+    assert udp.recv(1200).startswith(b"OK ")
+
+def ask(query):
+    with socket.create_connection(("127.0.0.1", 8126)) as tcp:
+        tcp.sendall(f"{query}\n".encode())
+        for line in tcp.makefile():
+            print(line, end="")
+            if line.startswith(("END", "ERR")): break
+
+tally("gateway g1", [101, 102, 103], [102, 103], dropped=[101])         # 101 is spam
+tally("fanout f1", [102, 103], [102, 103, 103, 103], copied=[103, 103])  # 103 is for a group
+tally("push p1", [103, 103], [103, 103])
+ask(f"PROBLEMS {minute} {minute}")
+tally("push p2", [103], [103], last=105)
+ask(f"PROBLEMS {minute} {minute}")
+```
+
+    2027-01-09T12:30Z * waiting push/p2=missing
+    END
+    2027-01-09T12:30Z push arriving lost 1 id=102
+    2027-01-09T12:30Z push delayed 45s
+    END
+
+| Option | Default | Meaning |
+|-|-|-|
+| `--patience` | `2m` | How long a message may be unaccounted for before it's lost. Keep it well above the time between two stages, plus any difference between their clocks. |
+| `--slow` | `10s` | How long a stage may trail the one before it without being late. |
+| `--keep` | `24h` | How long a minute's tallies are kept. |
+| `--data` | `data` | The folder that they're saved in. |
+
+There's no sign-in, so listen only on a network that you trust. With 1,000 senders, a day's tallies
+took about 220 MB of memory and 440 MB of disk, and a query over the whole day took a second.
+
+## Sending tallies
+A tally is one datagram of up to 1,200 bytes, with all of these fields, in this order:
+
+    TALLY stage sender minute since=T last=T at=T in=C copied=C dropped=C held=C out=C
+
+| Field | Meaning |
+|-|-|
+| `minute` | When the messages were *created*, as in `2027-01-09T12:30Z`. Each `T` is an RFC 3339 time. |
+| `since` | When the sender last lost its counts, as by a restart. Use 1970 if it never has. |
+| `last` | When one of this minute's counters last changed, or `since` if none has. |
+| `at` | When all the counters were read. Different tallies need different times. |
+| `in`, `out` | The messages received and passed on so far. |
+| `copied`, `dropped` | The extra copies made and the messages dropped on purpose so far. A message for a group of three is two copies. |
+| `held` | The messages that are in the sender's queues now. |
+
+Each `C` is `count:ids:hashes`, in decimal: how many messages, the sum of their unsigned 64-bit
+identifiers, and the sum of `mix` (above) of each. A copy keeps its message's identifier. The sums
+are exact, so keep them in 128 bits.
+
+Send a fresh tally regularly for every recent minute, **even if it's empty or unchanged**: say every
+30 seconds, for an hour. That's how the server learns that nothing more has come. Once you've
+forgotten a minute, don't count its stragglers.
+
+The reply is `OK` once the tally is on disk, or `ERR` and a reason. Either is followed by the stage,
+sender, minute and `at`, unless the tally was malformed. It's always safe to resend.
+
+| Reason | Meaning |
+|-|-|
+| `malformed` | A field is missing or impossible. |
+| `unknown_stage` | The pipeline had no such stage in that minute. |
+| `partial` | `since` is after the start of the minute, so the counts may be short. |
+| `future`, `expired` | A time is over 10 seconds ahead of the server's, or the minute is no longer kept. |
+| `disputed` | Two of this sender's tallies contradict each other, as when a count goes down. None is believed for that minute. |
+| `full` | The sender isn't listed, and the minute already has 2,000. |
+| `down` | It may not have been saved. Send it again. |
+
+## Reading
+A query is one line. The answer is some lines and then `END`, or else `ERR syntax`, `ERR expired`,
+`ERR future` or `ERR unknown`, which also closes the connection.
+
+| Query | Answer |
+|-|-|
+| `MINUTE minute` | Each stage's counts so far, and all of its findings. |
+| `PROBLEMS [first last]` | The findings that aren't `balanced`, with one line a minute for whoever is awaited. The default is the last 60 whole minutes. |
+| `SUMMARY [first last]` | For each stage, the messages received, lost and doubled, how many minutes were waiting, mismatched or late, and the worst delay. |
+
+Each stage has two checks. `arriving` compares its `in` with the `out` of the stage before it.
+`inside` compares `in + copied` with `out + dropped + held`. A check's reports are *complete* when
+each of its senders has a tally from at least the patience after the minute ended, and after the
+last message that any of them counted.
+
+| Finding | Meaning |
+|-|-|
+| `waiting push/p2=missing` | The reports aren't complete. That sender's is `missing`, `disputed`, or `stale`, which means taken too early. After ten senders, `+N` counts the rest. |
+| `balanced` | The counts and both sums agree. |
+| `lost N`, `doubled N` | There are N too few, or too many. `id=…` follows if they're all one message. |
+| `mismatched` | The counts agree, but not the sums: some messages were lost, and as many doubled. |
+| `behind N` | At least N messages are late in arriving, and it's too early to call them lost. |
+| `holding N` | N messages are late in leaving the stage's queues. |
+| `delayed 45s` | The stage finished with the minute that long after the stage before it did. |
+
+## What's proved
+The claims are in src/balance_rules.stet, src/tallies.stet and src/state.stet.
+- A check is `waiting` exactly when its reports aren't complete. So one that needs a missing tally
+  never reports a loss. Every sender that's listed for a stage is among its reports.
+- A complete check is `balanced` exactly when the counts and both sums agree, allowing for drops,
+  copies and queues. Otherwise it gives the exact difference in count, or `mismatched`.
+- Up to any stage, if no check is waiting, the losses charged less the duplicates equal what's
+  missing from that stage's output. So a loss is charged where it first shows, and never again.
+- A message is named exactly when copies of it match the difference in both sums. That doesn't rule
+  out other messages with the same two sums, which would take a collision of 64-bit hashes.
+- A tally that was accepted changes nothing if it comes again, whatever has been recorded since.
+
+The rest is only tested: reading datagrams and queries, which tallies are refused or disputed, the
+hash, choosing a minute's pipeline, finding unlisted senders, lateness, summaries, the text of
+answers, expiry, and that acknowledged tallies survive crashes and disk faults. It's also only
+tested that complete reports tell the truth about the messages: src/traffic.tests follows each one
+through a model pipeline, while tallies are lost, repeated and reordered. test/load.stet runs the
+built server at its limits.
