@@ -1,6 +1,8 @@
 // These tests run the real main on a simulated network, disk and clock.
 import tasks
-import server/scenarios { checkpoint, power_loss, send_sigterm, start, stored_rows, write_bytes }
+import server/scenarios {
+  checkpoint, kill, power_loss, send_sigterm, start, stored_rows, write_bytes,
+}
 import ./scenes { ask, send, submit, tally, tally_port }
 
 with scenarios
@@ -8,13 +10,17 @@ with scenarios
 const required_flags =
   "--pipeline chat.txt --tallies 127.0.0.1:{tally_port} --queries 127.0.0.1:8090"
 
-fn with_server(scenario: fn()) {
+fn with_pipeline(file: Str, scenario: fn()) {
   scenarios.run(
     main,
     settings: required_flags.words().list(),
-    files: [("chat.txt", "gateway: g1 g2\nfanout: f1\npush: p1\n")],
+    files: [("chat.txt", file)],
     scenario,
   )
+}
+
+fn with_server(scenario: fn()) {
+  with_pipeline("gateway: g1 g2\nfanout: f1\npush: p1\n", scenario)
 }
 
 // ## Receiving tallies
@@ -244,6 +250,96 @@ test "SUMMARY adds up each stage's last hour" {
   })
 }
 
+// ## Unlisted senders whose tallies are refused
+
+const show_problems = "PROBLEMS 2027-03-01T08:30Z 2027-03-01T08:30Z"
+const p2_is_awaited = "2027-03-01T08:30Z * waiting push/p2=missing\nEND"
+const message_is_lost = "2027-03-01T08:30Z push arriving lost 1 id=102\nEND"
+
+// The tally of a sender that passed on all that it got.
+fn relayed(who: Str, ids: [u64], since: Str = "08:00:00", at: Str = "08:35:00") -> Text {
+  tally(who, ids, ids, since: since, last: "08:30:30", at: at)
+}
+
+// The gateway sent 101 and 102, and push's only listed sender got 101.
+fn with_102_unaccounted_for(scenario: fn()) {
+  with_pipeline("gateway: g1\npush: p1\n", () => {
+    submit(relayed("gateway g1", [101, 102]))
+    submit(relayed("push p1", [101]))
+    scenario()
+  })
+}
+
+fn expect_all_queries_to_await_p2() {
+  expect ask(show_problems) == p2_is_awaited
+  expect ask(show_minute)
+    .contains("push counted tallies=1/2 in=1 copied=0 dropped=0 held=0 out=1\n")
+  expect ask("SUMMARY 2027-03-01T08:30Z 2027-03-01T08:30Z")
+    .contains("push in=1 lost=0 doubled=0 minutes=1 waiting=1 ")
+}
+
+test "an unlisted sender that missed part of the minute is awaited, even after a restart" {
+  with_102_unaccounted_for(() => {
+    expect send(relayed("push p2", [102], since: "08:30:05"))
+      == "ERR partial push p2 2027-03-01T08:30Z at=2027-03-01T08:35:00.000Z"
+    expect_all_queries_to_await_p2()
+
+    kill()
+    start([])
+    expect_all_queries_to_await_p2()
+  })
+}
+
+test "an accepted tally ends the wait, and resending the refused one doesn't bring it back" {
+  with_102_unaccounted_for(() => {
+    refused = relayed("push p2", [102], since: "08:30:05")
+    expect send(refused).starts_with("ERR partial ")
+    submit(relayed("push p2", [102], at: "08:35:30"))
+    expect ask(show_problems) == "END"
+
+    expect send(refused).starts_with("ERR partial ")
+    expect ask(show_problems) == "END"
+  })
+}
+
+test "an unlisted sender whose clock is ahead is awaited, until its tally is resent in time" {
+  with_102_unaccounted_for(() => {
+    early = relayed("push p2", [102], at: "09:01:00")
+    expect send(early).starts_with("ERR future ")
+    expect_all_queries_to_await_p2()
+
+    scenarios.wait(1m)
+    submit(early)
+    expect ask(show_problems) == "END"
+  })
+}
+
+test "a refused tally that's empty doesn't hide a loss" {
+  with_102_unaccounted_for(() => {
+    empty = tally("push p2", [], [], since: "08:33:20", last: "08:33:20", at: "08:35:00")
+    expect send(empty).starts_with("ERR partial ")
+    expect ask(show_problems) == message_is_lost
+    expect ask(show_minute).contains("push counted tallies=1/1 ")
+  })
+}
+
+test "an unlisted gateway's refused tally doesn't show as a duplicate downstream" {
+  with_pipeline("gateway: g1\npush: p1\n", () => {
+    submit(relayed("gateway g1", [101]))
+    submit(relayed("push p1", [101, 102]))
+    expect send(relayed("gateway g2", [102], since: "08:30:05")).starts_with("ERR partial ")
+    expect ask(show_problems) == "2027-03-01T08:30Z * waiting gateway/g2=missing\nEND"
+    expect ask(show_minute).contains("push inside balanced\n")
+  })
+}
+
+test "a refused tally for a stage that isn't in the pipeline doesn't hide a loss" {
+  with_102_unaccounted_for(() => {
+    expect send(relayed("mail m1", [102], since: "08:30:05")).starts_with("ERR partial mail m1 ")
+    expect ask(show_problems) == message_is_lost
+  })
+}
+
 // ## Races and failures
 
 test "tallies that race each other and their own copies leave the newest" {
@@ -268,6 +364,30 @@ test "whatever fails, an acknowledged tally is kept, and an unsaved one is await
     was_acknowledged = replies.any(reply => reply.starts_with("OK "))
     expect answer.contains("push arriving balanced\n")
       or (answer.contains("push arriving waiting push/p1=missing\n") and not was_acknowledged)
+  })
+}
+
+test "a refused tally that races an accepted one doesn't replace it" {
+  with_102_unaccounted_for(() => {
+    refused = relayed("push p2", [102], since: "08:30:05")
+    datagrams = [refused, relayed("push p2", [102], at: "08:35:30"), refused]
+    replies = simulate(only: [], () => tasks.map_index(3, i => send(datagrams[i], "service-{i}")))
+    expect replies[0].starts_with("ERR partial ") and replies[2] == replies[0]
+    expect replies[1].starts_with("OK ")
+    expect ask(show_problems) == "END"
+  })
+}
+
+test "whatever fails, an unlisted sender that was told of its refusal is awaited" {
+  with_102_unaccounted_for(() => {
+    datagram = relayed("push p2", [102], since: "08:30:05")
+    replies = simulate(() => tasks.map_index(2, i => send(datagram, "service-{i}")))
+    power_loss()
+    start([])
+
+    answer = ask(show_problems)
+    was_told = replies.any(reply => reply.starts_with("ERR partial "))
+    expect answer == p2_is_awaited or (answer == message_is_lost and not was_told)
   })
 }
 

@@ -17,10 +17,11 @@ pub fn tally(
   dropped: [u64] = [],
   held: [u64] = [],
   minute: Str = "08:30",
+  since: Str = "08:00:00",
   last: Str = "08:30:59",
   at: Str = "08:40:00",
 ) -> Text {
-  "TALLY {who} {day_at(minute)} since={day_at("08:00:00")} last={day_at(last)} at={day_at(at)}"
+  "TALLY {who} {day_at(minute)} since={day_at(since)} last={day_at(last)} at={day_at(at)}"
     + " in={field(received)} copied={field(copied)} dropped={field(dropped)} held={field(held)}"
     + " out={field(sent)}"
 }
