@@ -5,7 +5,7 @@ import ./balance { Source }
 import ./datagrams { Submission }
 import ./minutes { Minute, Window }
 import ./pipelines { Pipeline }
-import ./tallies { Name, Report }
+import ./tallies { Name, Report, Tally }
 
 // How far a sender's clock may be ahead of ours.
 const max_clock_lead = 10s
@@ -59,8 +59,42 @@ pub type Outcome = accepted | disputed | partial | future | expired | unknown_st
 
 fn State.report(self, key: Key) -> Report { @reports.get(key) else :missing }
 
+// Whether a tally shows that its sender handled messages of a minute that has begun and is kept.
+spec fn shows_traffic(submission: Submission, window: Window) -> Bool {
+  Tally { received, copied, dropped, held, sent, .. } = submission.tally
+  window.oldest <= submission.minute <= window.current
+    and received.count + copied.count + dropped.count + held.count + sent.count > 0
+}
+
+// Whether a stage of that minute's pipeline would be balanced without this sender.
+spec fn State.overlooks(self, key: Key) -> Bool {
+  (minute, name, sender) = key
+  stage = @pipeline_at(minute).stages.first_where(each => each.name == name) else return false
+  not stage.senders.has(sender) and not @reports.has(key)
+}
+
 pub fn State.record(edit self, submission: Submission, window: Window) -> Outcome {
   spec its_key = (submission.minute, submission.stage, submission.sender)
+  spec had_room = (old self).reports.count_under(submission.minute) < 2_000
+  spec was_overlooked = (old self).overlooks(its_key)
+
+  // **Missing tallies.** Whatever the outcome, a sender that has shown traffic isn't overlooked. No
+  // tally makes the server forget a sender, and one that it knows is never turned away as `full`.
+  claim if shows_traffic(submission, window) and had_room { not @overlooks(its_key) }
+  claim every key: Key {
+    @reports.has(key) == (old self).reports.has(key) or (key == its_key and @reports.has(key))
+  }
+
+  claim if result is :full { was_overlooked and not had_room }
+
+  // **Refusals.** The most that one does is to make such a sender awaited. It adds no counts.
+  claim if result is not :accepted | :disputed {
+    identical(self, old self)
+      or (shows_traffic(submission, window)
+        and had_room
+        and was_overlooked
+        and @report(its_key) is :missing)
+  }
 
   // **Resends.** They leave the whole state as it was.
   claim if result is :accepted | :disputed { tallies.covers(@report(its_key), submission.tally) }
@@ -112,7 +146,7 @@ pub fn State.stages_at(self, minute: Minute) -> List<balance.Stage> {
     .map(stage => balance.Stage { name: stage.name, sources: @sources(minute, stage) })
 }
 
-// The senders that are listed for a stage, followed by any others that have reported.
+// The senders that are listed for a stage, followed by any others that are remembered.
 fn State.sources(self, minute: Minute, stage: pipelines.Stage) -> List<Source> {
   // **Missing tallies.** A listed sender is never left out, even if nothing has come from it.
   claim result.size >= stage.senders.size
@@ -120,9 +154,30 @@ fn State.sources(self, minute: Minute, stage: pipelines.Stage) -> List<Source> {
     result[at].report == @report((minute, stage.name, sender))
   }
 
+  // Nor is an unlisted one that's remembered.
+  claim every sender: Name {
+    if @reports.has((minute, stage.name, sender)) {
+      result.has(Source {
+        stage: stage.name,
+        sender,
+        report: @report((minute, stage.name, sender)),
+      })
+    }
+  }
+
   listed = Set.of(stage.senders)
-  reporters = @reports.all().under((minute, stage.name)).map(row => row.key().2)
-  senders = stage.senders + reporters.filter(sender => not listed.has(sender))
+  keys = @reports.all().under((minute, stage.name)).keys()
+  prove every sender: Name {
+    if @reports.has((minute, stage.name, sender)) { keys.has((minute, stage.name, sender)) }
+  }
+
+  remembered = keys.map(key => key.2)
+  prove every sender: Name {
+    if keys.has((minute, stage.name, sender)) { remembered.has(sender) }
+  }
+
+  senders = stage.senders + remembered.filter(sender => not listed.has(sender))
+  prove every sender in remembered { senders.has(sender) }
   senders.map(sender => Source {
     stage: stage.name,
     sender,

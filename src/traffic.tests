@@ -6,7 +6,7 @@ import ./datagrams { Submission }
 import ./fixtures { counter_of }
 import ./minutes { Window }
 import ./pipelines
-import ./state { State }
+import ./state { Outcome, State }
 import ./tallies { Flow, Tally }
 
 // Times are in seconds, and every message is created in the first minute of 1970.
@@ -158,8 +158,23 @@ fn verdicts_of(state: State) -> List<(Int, Place, Verdict)> {
   found
 }
 
+const window = Window(Moment.from_seconds(long_afterward), 24h)
+
 fn deliver(edit state: State, submission: Submission) {
-  expect state.record(submission, Window(Moment.from_seconds(long_afterward), 24h)) is :accepted
+  expect state.record(submission, window) is :accepted
+}
+
+fn World.expect_last_tallies_to_find_every_fault(self, edit state: State) {
+  for stage in 0..stage_count {
+    for sender in 0..2 {
+      deliver(edit state, @submission(stage, sender, long_afterward))
+    }
+  }
+
+  for (stage, place, verdict) in verdicts_of(state) {
+    (lost, doubled) = @harm(stage, place)
+    expect verdict == true_verdict(lost, doubled)
+  }
 }
 
 // The senders' tallies of one moment. Any of them may go missing, and rounds come in any order.
@@ -195,14 +210,76 @@ test "whichever tallies arrive, no stage is blamed unfairly, and in the end ever
   for submission in delivered.reversed() { deliver(edit state, submission) }
   expect state.stages_at(0) == before_resends
 
+  world.expect_last_tallies_to_find_every_fault(edit state)
+}
+
+// ## Unlisted senders
+
+type Flaw = sound | restarted | clock_ahead
+type StageIndex = Int where 0 <= it < stage_count
+
+// A tally from a stage's second sender.
+data Attempt { stage: StageIndex, at: HalfMinutes, flaw: Flaw }
+
+fn World.attempted(self, attempt: Attempt) -> (Submission, Outcome) {
+  var submission = @submission(attempt.stage, 1, attempt.at * 30)
+  match attempt.flaw {
+    :sound => (submission, :accepted)
+    :restarted => {
+      submission.counting_since = Moment.from_seconds(5)
+      (submission, :partial)
+    }
+    :clock_ahead => {
+      submission.tally.taken_at += 24h
+      (submission, :future)
+    }
+  }
+}
+
+fn World.second_sender_has_traffic(self, stage: Int, by: Int) -> Bool {
+  @events.any(event => event.stage == stage and event.sender == 1 and event.at <= by)
+}
+
+test "an unlisted sender that has shown traffic gets no stage blamed, even if it was refused" (
+  messages: Messages,
+  attempts: List<Attempt>,
+) {
+  var world = World {}, state = State(), is_known = [false; stage_count]
+  state.adopt(pipelines.parse("s0: n0\ns1: n0\ns2: n0"), 0)
+  for message in messages { world.travel(message, 0, 30) }
   for stage in 0..stage_count {
-    for sender in 0..2 {
-      deliver(edit state, world.submission(stage, sender, long_afterward))
+    deliver(edit state, world.submission(stage, 0, long_afterward))
+  }
+
+  for attempt in attempts {
+    (submission, outcome) = world.attempted(attempt)
+    expect state.record(submission, window) == outcome
+    if outcome is :accepted or world.second_sender_has_traffic(attempt.stage, attempt.at * 30) {
+      is_known[attempt.stage] = true
+    }
+
+    // Only the traffic of a sender that the server can't know about may look lost or doubled.
+    has_stranger = List.filled_by(stage_count, stage => {
+      not is_known[stage] and world.second_sender_has_traffic(stage, long_afterward)
+    })
+
+    for (stage, place, verdict) in verdicts_of(state) {
+      if has_stranger[stage] or (place is :on_way and has_stranger[stage - 1]) { continue }
+      (lost, doubled) = world.harm(stage, place)
+      expect is_fair(verdict, lost, doubled)
+    }
+
+    for at, stage in state.stages_at(0) {
+      expect stage.sources.size == if is_known[at] { 2 } else { 1 }
     }
   }
 
-  for (stage, place, verdict) in verdicts_of(state) {
-    (lost, doubled) = world.harm(stage, place)
-    expect verdict == true_verdict(lost, doubled)
+  before_resends = state.stages_at(0)
+  for attempt in attempts.reversed() {
+    (submission, outcome) = world.attempted(attempt)
+    expect state.record(submission, window) == outcome
+    expect state.stages_at(0) == before_resends
   }
+
+  world.expect_last_tallies_to_find_every_fault(edit state)
 }
