@@ -20,6 +20,7 @@ pub type State {
   // Each is in force from its minute until the next. If an old minute were balanced against today's
   // pipeline, a stage or a sender that has since been removed would look like a loss.
   pipelines: store.Table<Minute, Pipeline> = store.Table(),
+  // A row that's `missing` is an unlisted sender that's known only from a refused tally.
   reports: store.Table<Key, Report> = store.Table(),
 }
 
@@ -54,7 +55,7 @@ fn State.pipeline_at(self, minute: Minute) -> Pipeline {
 
 // ## Tallies
 
-// What became of a tally. Only the first two can change the state.
+// What became of a tally. Only the first two put its counts to use.
 pub type Outcome = accepted | disputed | partial | future | expired | unknown_stage | full
 
 fn State.report(self, key: Key) -> Report { @reports.get(key) else :missing }
@@ -110,10 +111,15 @@ pub fn State.record(edit self, submission: Submission, window: Window) -> Outcom
   Submission { stage, sender, minute, counting_since, tally } = submission
 
   // The messages that the sender counted before it restarted would look lost.
-  if counting_since > minutes.start(minute) { return :partial }
+  is_partial = counting_since > minutes.start(minute)
 
   // A tally from the future would vouch for time that hasn't passed.
-  if max(tally.taken_at, minutes.start(minute)) > window.now + max_clock_lead { return :future }
+  is_future = max(tally.taken_at, minutes.start(minute)) > window.now + max_clock_lead
+  if is_partial or is_future {
+    @await_sender(submission, window)
+    return if is_partial { :partial } else { :future }
+  }
+
   if minute < window.oldest { return :expired }
 
   pipeline = @pipeline_at(minute)
@@ -122,12 +128,31 @@ pub fn State.record(edit self, submission: Submission, window: Window) -> Outcom
   before = @report(key)
 
   // An unlisted sender is counted too, or the messages that it handled would look lost.
-  is_newcomer = before is :missing and not listed.senders.has(sender)
-  if is_newcomer and @reports.count_under(minute) >= max_senders_per_minute { return :full }
+  if @is_newcomer(key, listed) and @is_full(minute) { return :full }
 
   after = before.updated(tally)
   if after != before { @reports.put(key, after) }
   if after is :disputed { :disputed } else { :accepted }
+}
+
+// A refused tally can still show that its sender handled messages. They would look lost or doubled
+// if the minute were balanced without it.
+fn State.await_sender(edit self, submission: Submission, window: Window) {
+  Submission { stage, sender, minute, tally, .. } = submission
+  if tally.is_empty() or not window.oldest <= minute <= window.current { return }
+
+  pipeline = @pipeline_at(minute)
+  listed = pipeline.stages.first_where(each => each.name == stage) else return
+  key = (minute, stage, sender)
+  if @is_newcomer(key, listed) and not @is_full(minute) { @reports.put(key, :missing) }
+}
+
+fn State.is_newcomer(self, key: Key, listed: pipelines.Stage) -> Bool {
+  not @reports.has(key) and not listed.senders.has(key.2)
+}
+
+fn State.is_full(self, minute: Minute) -> Bool {
+  @reports.count_under(minute) >= max_senders_per_minute
 }
 
 // Removes the oldest minute and returns true, if it has expired. It has to go all at once, since

@@ -1,4 +1,4 @@
-import ./fixtures { empty_tally }
+import ./fixtures { counter_of, empty_tally }
 
 const window = Window(Moment.from_seconds(3600), 1h)
 
@@ -52,4 +52,83 @@ test "minutes expire one at a time, and only once they've left the window" {
   expect state.expire_one(later) and state.reports.size() == 4
   expect state.expire_one(later) and not state.expire_one(later)
   expect state.reports.all().keys() == [(2, "a", "x"), (2, "a", "y")]
+}
+
+// ## Refused tallies
+
+const one_message = counter_of([7])
+const busy_tally = Tally { ..empty_tally(3600), received: one_message, sent: one_message }
+
+// Submits a tally for stage "a" from a sender that started during the minute.
+fn State.refuse(
+  edit self,
+  sender: Name,
+  minute: Minute = 0,
+  tally: Tally = busy_tally,
+  at: Window = window,
+) {
+  counting_since = minutes.start(minute) + 5s
+  expect @record(Submission { stage: "a", sender, minute, counting_since, tally }, at) is :partial
+}
+
+test "any one count is enough to make a refused sender awaited" {
+  empty = empty_tally(3600)
+  tally = each(
+    Tally { ..empty, received: one_message },
+    Tally { ..empty, copied: one_message },
+    Tally { ..empty, dropped: one_message },
+    Tally { ..empty, held: one_message },
+    Tally { ..empty, sent: one_message },
+  )
+  var state = state_with("a: listed")
+  state.refuse("new", 0, tally)
+  expect state.reports.all().to_list() == [((0, "a", "new"), :missing)]
+}
+
+test "a refused sender is awaited only in a minute that has begun and is still kept" {
+  (minute, is_awaited) = each((49, false), (50, true), (60, true), (61, false))
+  var state = state_with("a: listed")
+  state.refuse("new", minute, at: Window(Moment.from_seconds(3659), 10m))
+  expect state.reports.has((minute, "a", "new")) == is_awaited
+}
+
+test "a tally that's partial and came before its minute is judged afresh if it's resent" {
+  var state = state_with("a: listed")
+  tally = Tally { ..busy_tally, taken_at: Moment.from_seconds(3690) }
+  state.refuse("new", 61, tally)
+  expect state.reports.size() == 0
+  state.refuse("new", 61, tally, Window(window.now + 2m, 1h))
+  expect state.reports.has((61, "a", "new"))
+}
+
+test "whether a refused sender is listed goes by its minute's pipeline" {
+  var state = state_with("a: x")
+  state.adopt(pipelines.parse("a: y"), 20)
+  state.adopt(pipelines.parse("b: z"), 30)
+  for minute in [19, 20, 30] {
+    for sender in ["x", "y"] { state.refuse(sender, minute) }
+  }
+
+  expect state.reports.all().keys() == [(19, "a", "y"), (20, "a", "x")]
+}
+
+test "a refused tally leaves a report alone, even an empty or a disputed one" {
+  report = each(Report.newest(empty_tally(3600)), :disputed)
+  var state = state_with("a: listed")
+  state.reports.put((0, "a", "known"), report)
+  state.refuse("known")
+  expect state.report((0, "a", "known")) == report
+}
+
+test "awaited senders fill a minute too, keep their places in it, and expire with it" {
+  var state = state_with("a: listed")
+  for i in 0..max_senders_per_minute { state.refuse("s{i}") }
+
+  state.refuse("another")
+  expect state.submit("a", "another") is :full
+  expect state.reports.size() == 2_000
+  expect state.submit("a", "s0") is :accepted
+  expect state.submit("a", "listed") is :accepted
+
+  expect state.expire_one(Window(window.now + 1m, 1h)) and state.reports.size() == 0
 }

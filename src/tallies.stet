@@ -38,6 +38,8 @@ pub fn Tally.counter(self, flow: Flow) -> Counter {
   }
 }
 
+pub fn Tally.is_empty(self) -> Bool { Flow.all.all(flow => @counter(flow).count == 0) }
+
 // Whether one sender could have taken this tally, and then `later` or the same one again.
 fn Tally.leads_to(self, later: Tally) -> Bool {
   self == later
