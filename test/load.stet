@@ -1,6 +1,6 @@
 // Runs the built server at its limits: 32 stages, 1,000 senders, the longest names and the largest
-// counters. It sends an hour of tallies, or as many minutes as MINUTES says, kills the server, and
-// checks each query's answer after a restart.
+// counters. It sends an hour of tallies, or as many minutes as MINUTES says, and then a minute that
+// overflows with refused ones. It kills the server, and checks each query's answer after a restart.
 import exec
 import io
 import net
@@ -42,7 +42,7 @@ fn tally(stage: Int, sender: Int, start: Moment) -> Text {
 }
 
 // Sends the batch again until a reply has come for each of its tallies.
-fn submit(socket: net.Socket, batch: [Text]) {
+fn submit(socket: net.Socket, batch: [Text], status: Str = "OK") {
   var unanswered = Set.of(batch.map(datagram => subject(datagram)))
   for _ in 0..10 {
     for datagram in batch { _ = Udp.write(socket, datagram) }
@@ -51,8 +51,9 @@ fn submit(socket: net.Socket, batch: [Text]) {
       while not unanswered.is_empty() {
         var reply = List<u8>()
         :ok(_, _) = Udp.receive(socket, edit reply, 1_200) else return
-        if not reply.starts_with("OK ") { panic("a tally was refused: {reply.utf8_lossy()}") }
-        unanswered.swap_remove(subject(reply.utf8_lossy()))
+        line = reply.utf8_lossy()
+        if not line.starts_with("{status} ") { panic("expected {status}, but got {line}") }
+        unanswered.swap_remove(subject(line.trim_prefix("ERR ")))
       }
     })
 
@@ -69,6 +70,16 @@ fn submit_minute(socket: net.Socket, start: Moment, unlisted_senders: Size) {
   datagrams = List.filled_by(first_stage_senders + unlisted_senders, i => tally(0, i, start))
     + List.filled_by(stage_count - 1, i => tally(i + 1, 0, start))
   for batch in datagrams.chunks(batch_size) { submit(socket, batch) }
+}
+
+// These come from unlisted senders of the first stage, and there's room for only half of them.
+fn submit_partial_tallies(socket: net.Socket, start: Moment) {
+  datagrams = List.filled_by(2 * sender_count, i => {
+    tally(0, first_stage_senders + i, start)
+      .replace("since={time.format(start)}", "since={time.format(start + 5s)}")
+  })
+
+  for batch in datagrams.chunks(batch_size) { submit(socket, batch, "ERR partial") }
 }
 
 fn ask(port: net.Port, query: Str) -> List<Text> {
@@ -117,11 +128,19 @@ fn main() {
   for i in 0..minutes { submit_minute(socket, first + 1m * i, unlisted_senders: 0) }
   submit_minute(socket, last, unlisted_senders: sender_count)
   Console.print("{minutes} minutes of tallies: {Clock.monotonic() - began}")
+
+  crowded = first - 1m
+  submit_minute(socket, crowded, unlisted_senders: 0)
+  submit_partial_tallies(socket, crowded)
   _ = exec.stop(server, :kill, 10s)
 
   restarted = start_server(port)
   fullest = ask(port, "MINUTE {minute_text(last)}")
   if not fullest[0].contains("tallies=1969/1969 in=1969000000000000 ") { panic("{fullest[0]}") }
+
+  awaiting = ask(port, "MINUTE {minute_text(crowded)}")
+  if not awaiting[0].contains("tallies=969/1969 in=969000000000000 ") { panic("{awaiting[0]}") }
+  if not awaiting[1].ends_with("=missing +990") { panic("{awaiting[1]}") }
 
   span = "{minute_text(first)} {minute_text(last)}"
   problems = ask(port, "PROBLEMS {span}")
