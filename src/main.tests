@@ -391,6 +391,13 @@ test "whatever fails, an unlisted sender that was told of its refusal is awaited
   })
 }
 
+test "a refusal that can't be saved is answered with `down`" {
+  with_102_unaccounted_for(() => {
+    scenarios.set_disk_fault(:full)
+    expect send(relayed("push p2", [102], since: "08:30:05")).starts_with("ERR down push p2 ")
+  })
+}
+
 test "a shutdown doesn't wait for an idle client" {
   with_server(() => {
     _ = write_bytes("team", "{show_minute}\n", 1s)
