@@ -1,7 +1,13 @@
 # Notes
 
 ## Open questions
-SPEC.md is a short brief. These are the answers chosen for now, for the owner to confirm.
+- **Does rule 4's exception cover a `partial` tally that came before its minute began?** For now it
+  does. Such a tally is from the future too, though its reply says `partial`, and nothing is kept of
+  it. So if it's resent once the minute has begun, it can't be told from a new one, and its sender
+  is awaited.
+
+## Settled questions
+SPEC.md is a short brief. The owner has confirmed these answers.
 
 - **When are reports complete?** A service can't know that no straggler is still on its way, so it
   never declares a minute finished. It sends running totals, with the time of the last message that
@@ -16,19 +22,23 @@ SPEC.md is a short brief. These are the answers chosen for now, for the owner to
 - **Who may send and read?** Anyone who can reach the ports. The brief has no accounts.
 
 ## Rules that must always hold
-1. A missing tally is never reported as lost messages.
+1. A missing tally is never reported as lost messages. While the server remembers a sender whose
+   tally it lacks, no check that needs that tally reports a loss or a duplicate.
 2. Equal counts with different identifier sums never pass as balanced.
 3. A loss is charged only to the first stage where it appears.
-4. Resent tallies change nothing, whenever they arrive.
+4. Resent tallies, accepted or refused, change nothing, whenever they arrive, except that a `future`
+   one is judged afresh once its time has come.
 5. Deliberate drops, group copies and messages that are still queued are never called lost or
    doubled, and every other difference is reported once the reports are complete.
 6. A message is named only if it alone explains the whole difference.
-7. A tally that was acknowledged survives a crash.
+7. A tally that was acknowledged survives a crash. So does the wait for a sender whose tally was
+   refused, once the reply is sent.
+8. A refused tally's counts are never added in.
 
 ## Other rules
-- Rule 1 covers the senders that the pipeline file lists. An unlisted one is counted once it reports
-  for a known stage, but nobody waits for its first tally. So list a sender a few minutes before it
-  takes traffic, and keep it reporting until it's been taken off the list.
+- A listed sender counts toward a minute's 2,000 only once it has reported, and is never turned away.
+- If an unlisted sender can't be saved as awaited, the reply is `down` in place of `partial` or
+  `future`.
 - The pipeline file is read at startup, and an edit applies from the next minute. Earlier minutes
   keep the pipeline that they had, and the very first one covers all the time before it.
 - A pipeline has at most 32 stages and 1,000 senders. A name has 1 to 64 letters, digits, `-`, `_`

@@ -103,8 +103,22 @@ sender, minute and `at`, unless the tally was malformed. It's always safe to res
 | `partial` | `since` is after the start of the minute, so the counts may be short. |
 | `future`, `expired` | A time is over 10 seconds ahead of the server's, or the minute is no longer kept. |
 | `disputed` | Two of this sender's tallies contradict each other, as when a count goes down. None is believed for that minute. |
-| `full` | The sender isn't listed, and the minute already has 2,000. |
+| `full` | The sender isn't listed, counted or awaited, and the minute already has 2,000. |
 | `down` | It may not have been saved. Send it again. |
+
+### Senders that aren't listed
+An unlisted sender is *counted* in each minute for which a tally of its own is accepted.
+
+If its tally is refused as `partial` or `future`, but any of the five counts is above zero, it's
+*awaited* for that minute, just like a listed sender with no tally, until one is accepted. That's on
+disk before the reply is sent, and the refused counts are never added in. The minute has to have
+begun and still be kept, and its pipeline has to have that stage. Awaited senders count toward the
+minute's 2,000, and past that they aren't remembered. A refused tally changes nothing if it's empty,
+or if the minute already has that sender.
+
+**An unlisted sender's traffic can look lost or doubled in any minute for which it's neither counted
+nor awaited, even if it reported for other minutes.** So list a sender a few minutes before it takes
+traffic, and keep it reporting until it's been taken off the list.
 
 ## Reading
 A query is one line. The answer is some lines and then `END`, or else `ERR syntax`, `ERR expired`,
@@ -134,7 +148,13 @@ last message that any of them counted.
 ## What's proved
 The claims are in src/balance_rules.stet, src/tallies.stet and src/state.stet.
 - A check is `waiting` exactly when its reports aren't complete. So one that needs a missing tally
-  never reports a loss. Every sender that's listed for a stage is among its reports.
+  never reports a loss or a duplicate. A stage's reports include every sender that's listed for it,
+  and every unlisted one that's counted or awaited.
+- Once a tally with any count above zero has been recorded, accepted or not, its sender is listed,
+  counted or awaited for that minute, and no later tally undoes that. This holds for a stage of the
+  pipeline, in a minute that has begun, is kept and has fewer than 2,000 senders.
+- Making such a sender awaited is all that a refusal can change, apart from `disputed`. A sender
+  that's listed, counted or awaited is never refused as `full`.
 - A complete check is `balanced` exactly when the counts and both sums agree, allowing for drops,
   copies and queues. Otherwise it gives the exact difference in count, or `mismatched`.
 - Up to any stage, if no check is waiting, the losses charged less the duplicates equal what's
@@ -144,8 +164,8 @@ The claims are in src/balance_rules.stet, src/tallies.stet and src/state.stet.
 - A tally that was accepted changes nothing if it comes again, whatever has been recorded since.
 
 The rest is only tested: reading datagrams and queries, which tallies are refused or disputed, the
-hash, choosing a minute's pipeline, finding unlisted senders, lateness, summaries, the text of
-answers, expiry, and that acknowledged tallies survive crashes and disk faults. It's also only
-tested that complete reports tell the truth about the messages: src/traffic.tests follows each one
-through a model pipeline, while tallies are lost, repeated and reordered. test/load.stet runs the
+hash, choosing a minute's pipeline, lateness, summaries, the text of answers, expiry, and that
+acknowledged tallies and awaited senders survive crashes and disk faults. It's also only tested that
+complete reports tell the truth about the messages: src/traffic.tests follows each one through a
+model pipeline, while tallies are lost, refused, repeated and reordered. test/load.stet runs the
 built server at its limits.
