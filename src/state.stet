@@ -82,6 +82,7 @@ pub fn State.record(edit self, submission: Submission, window: Window) -> Outcom
   // **Missing tallies.** Whatever the outcome, a sender that has shown traffic isn't overlooked. No
   // tally makes the server forget a sender, and one that it knows is never turned away as `full`.
   claim if shows_traffic(submission, window) and had_room { not @overlooks(its_key) }
+  claim identical(@pipelines, old @pipelines)
   claim every key: Key {
     @reports.has(key) == (old self).reports.has(key) or (key == its_key and @reports.has(key))
   }
