@@ -1,4 +1,6 @@
 // The stored data.
+part state_rules
+
 import server/saved_state
 import server/store
 import ./balance { Source }
@@ -60,24 +62,24 @@ pub type Outcome = accepted | disputed | partial | future | expired | unknown_st
 
 fn State.report(self, key: Key) -> Report { @reports.get(key) else :missing }
 
-// Whether a tally shows that its sender handled messages of a minute that has begun and is kept.
-spec fn shows_traffic(submission: Submission, window: Window) -> Bool {
-  Tally { received, copied, dropped, held, sent, .. } = submission.tally
-  window.oldest <= submission.minute <= window.current
-    and received.count + copied.count + dropped.count + held.count + sent.count > 0
-}
-
-// Whether a stage of that minute's pipeline would be balanced without this sender.
-spec fn State.overlooks(self, key: Key) -> Bool {
-  (minute, name, sender) = key
-  stage = @pipeline_at(minute).stages.first_where(each => each.name == name) else return false
-  not stage.senders.has(sender) and not @reports.has(key)
-}
-
 pub fn State.record(edit self, submission: Submission, window: Window) -> Outcome {
   spec its_key = (submission.minute, submission.stage, submission.sender)
   spec had_room = (old self).reports.count_under(submission.minute) < 2_000
   spec was_overlooked = (old self).overlooks(its_key)
+
+  // **Outcomes.** A tally is refused exactly when there's a reason to, and the first one is given.
+  // Any other goes into its sender's report, and is accepted unless that's now disputed.
+  claim match (old self).due_refusal(submission, window) {
+    some(refusal) => result == refusal
+    none => @report(its_key) == (old self).report(its_key).updated(submission.tally)
+      and result == if @report(its_key) is :disputed { Outcome.disputed } else { :accepted }
+  }
+
+  // **False losses.** Counts that may be short, or that vouch for time that hasn't passed, are
+  // never added in, whatever the reply is.
+  claim if may_be_short(submission) or is_ahead(submission, window) {
+    every key: Key { @report(key) == (old self).report(key) }
+  }
 
   // **Missing tallies.** Whatever the outcome, a sender that has shown traffic isn't overlooked. No
   // tally makes the server forget a sender, and one that it knows is never turned away as `full`.

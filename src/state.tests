@@ -32,6 +32,34 @@ test "a pipeline that hasn't taken effect yet is replaced" {
   expect state.pipelines.size() == 1
 }
 
+test "each refusal begins exactly at its limit, and the first that applies is given" {
+  (stage, minute, since, at, outcome) = each(
+    ("a", 55, 3_300_000, 3_660_000, Outcome.accepted),
+    ("a", 55, 3_300_001, 3_660_000, Outcome.partial),
+    ("a", 55, 0, 3_660_001, Outcome.future),
+    ("a", 61, 0, 3_650_000, Outcome.accepted),
+    ("a", 62, 0, 3_650_000, Outcome.future),
+    ("a", 50, 0, 3_650_000, Outcome.accepted),
+    ("a", 49, 0, 3_650_000, Outcome.expired),
+    ("b", 55, 0, 3_650_000, Outcome.unknown_stage),
+    ("b", 49, 3_300_000, 3_660_001, Outcome.partial),
+    ("b", 49, 0, 3_660_001, Outcome.future),
+    ("b", 49, 0, 3_650_000, Outcome.expired),
+  )
+  tally = Tally { ..empty_tally(0), taken_at: Moment.from_ms(at) }
+  submission = Submission {
+    stage,
+    sender: "x",
+    minute,
+    counting_since: Moment.from_ms(since),
+    tally,
+  }
+
+  var state = state_with("a: x")
+  expect state.record(submission, Window(Moment.from_seconds(3650), 10m)) == outcome
+  expect state.reports.size() == if outcome is :accepted { 1 } else { 0 }
+}
+
 test "unlisted senders are accepted until the minute is full, and can't crowd out listed ones" {
   var state = state_with("a: listed")
   for i in 0..max_senders_per_minute { expect state.submit("a", "s{i}") is :accepted }
