@@ -30,7 +30,14 @@ test "a minute reads back as it's written" (minute: Minute) { expect parse(text(
 // The minutes that are kept at some moment, from `oldest` up to the one that's under way.
 pub data Window { now: Moment, oldest: Minute, current: Minute }
 
+spec fn includes(minute: Minute, moment: Moment) -> Bool {
+  minute * 60_000_000 <= moment.micros() < (minute + 1) * 60_000_000
+}
+
 pub fn Window.new(now: Moment, keep: Duration) -> Window {
+  claim result.now == now and includes(result.current, now)
+  claim includes(result.oldest, max(now - keep, Moment.epoch()))
+
   current = containing(now) else panic("the clock is between 1970 and 9999")
   oldest = containing(max(now - keep, Moment.epoch())) else panic("`keep` isn't negative")
   Window { now, oldest, current }

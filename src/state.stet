@@ -40,6 +40,19 @@ pub const database = saved_state.Database<State>.new()
 
 // Puts a pipeline in force from a minute on. The first one also covers all earlier minutes.
 pub fn State.adopt(edit self, pipeline: Pipeline, from: Minute) {
+  // **The past.** Earlier minutes keep the pipeline that they had.
+  claim every minute: Minute {
+    if minute >= from or (old @pipelines).size() == 0 { @is_in_force(pipeline, minute) }
+  }
+
+  claim every minute: Minute {
+    every earlier: Pipeline {
+      if minute < from and (old self).is_in_force(earlier, minute) { @is_in_force(earlier, minute) }
+    }
+  }
+
+  claim identical(@reports, old @reports)
+
   for minute in @pipelines.all().from(from).keys() { @pipelines.remove(minute) }
 
   if @pipelines.size() == 0 {
@@ -50,6 +63,8 @@ pub fn State.adopt(edit self, pipeline: Pipeline, from: Minute) {
 }
 
 fn State.pipeline_at(self, minute: Minute) -> Pipeline {
+  claim @is_in_force(result, minute)
+
   var earlier = @pipelines.all().through(minute).reversed()
   latest = earlier.next() else panic("main adopts a pipeline before it serves")
   latest.value()
@@ -161,7 +176,22 @@ fn State.is_full(self, minute: Minute) -> Bool {
 // Removes the oldest minute and returns true, if it has expired. It has to go all at once, since
 // what was left of it might not balance.
 pub fn State.expire_one(edit self, window: Window) -> Bool {
-  [(minute, _, _)] = @reports.all().before(window.oldest).limit(1).keys()[..] else return false
+  claim result == any key: Key { (old @reports).has(key) and key.0 < window.oldest }
+  claim identical(@pipelines, old @pipelines)
+
+  // **Missing tallies.** A report only goes once it has expired, and with all the rest of its
+  // minute.
+  claim every key: Key {
+    @reports.row(key) == (old @reports).row(key)
+      or (key.0 < window.oldest and every other: Key {
+        if other.0 == key.0 { not @reports.has(other) }
+      })
+  }
+
+  var rows = @reports.all()
+  first = rows.next() else return false
+  (minute, _, _) = first.key()
+  if minute >= window.oldest { return false }
   _ = @reports.remove_range(:under(minute))
   true
 }

@@ -2,6 +2,17 @@
 // code that they check, and write the limits out, so that one slip can't change both.
 part of state
 
+// ## Pipelines
+
+// Whether this is the last pipeline to have been adopted from that minute or an earlier one.
+spec fn State.is_in_force(self, pipeline: Pipeline, minute: Minute) -> Bool {
+  any from: Minute {
+    from <= minute and @pipelines.row(from) == pipeline and every later: Minute {
+      if from < later <= minute { not @pipelines.has(later) }
+    }
+  }
+}
+
 // ## Tallies
 
 spec fn beginning(minute: Minute) -> Moment { Moment.from_seconds(minute * 60) }
