@@ -1,11 +1,25 @@
 // The stages in order, and the senders that are expected to report for each.
+import server/store
 import ./tallies { Name }
 
 const max_stages = 32
 pub const max_listed_senders = 1_000
 
-pub data Stage { name: Name, senders: List<Name> }
-pub data Pipeline { stages: List<Stage> }
+// A sender that was listed twice would be counted twice.
+pub type Stage { pub readonly name: Name, pub readonly senders: List<Name> }
+  // allow(slow-guard): there are at most 1,000, and a saved pipeline is only read at startup.
+  claim every i in 0..@senders.size {
+    every j in 0..i { @senders[i] != @senders[j] }
+  }
+
+pub type Pipeline { pub readonly stages: List<Stage> }
+  // allow(slow-guard): there are at most 32.
+  claim every i in 0..@stages.size {
+    every j in 0..i { @stages[i].name != @stages[j].name }
+  }
+
+pub Stage is store.Row
+pub Pipeline is store.Row
 
 pub data Invalid { reason: Text }
 
