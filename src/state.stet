@@ -200,11 +200,17 @@ pub fn State.expire_one(edit self, window: Window) -> Bool {
 
 // What's known about a minute, stage by stage.
 pub fn State.stages_at(self, minute: Minute) -> List<balance.Stage> {
+  // They're the stages of that minute's own pipeline, in its order.
+  spec own = @pipeline_at(minute).stages
+  claim result.size == own.size
+  claim every at, stage in own {
+    result[at].name == stage.name and @are_sources_of(result[at].sources, minute, stage)
+  }
+
   @pipeline_at(minute).stages
     .map(stage => balance.Stage { name: stage.name, sources: @sources(minute, stage) })
 }
 
-// The senders that are listed for a stage, followed by any others that are remembered.
 fn State.sources(self, minute: Minute, stage: pipelines.Stage) -> List<Source> {
   // **Missing tallies.** A listed sender is never left out, even if nothing has come from it.
   claim result.size >= stage.senders.size
@@ -223,22 +229,45 @@ fn State.sources(self, minute: Minute, stage: pipelines.Stage) -> List<Source> {
     }
   }
 
+  // **Duplicates.** Each is there just once, and nobody else is.
+  claim @are_sources_of(result, minute, stage)
+
+  @senders_of(minute, stage).map(sender => Source {
+    stage: stage.name,
+    sender,
+    report: @report((minute, stage.name, sender)),
+  })
+}
+
+// The senders that are listed for a stage, followed by any others that are remembered.
+fn State.senders_of(self, minute: Minute, stage: pipelines.Stage) -> List<Name> {
+  claim stage.senders.is_prefix_of(result) and result.all_distinct(sender => sender)
+  claim every sender: Name { result.has(sender) == @knows(minute, stage, sender) }
+
   listed = Set.of(stage.senders)
   keys = @reports.all().under((minute, stage.name)).keys()
   prove every sender: Name {
     if @reports.has((minute, stage.name, sender)) { keys.has((minute, stage.name, sender)) }
   }
 
+  prove every key in keys {
+    key.0 == minute and key.1 == stage.name and @reports.has(key)
+  }
+
+  prove keys.all_distinct(key => key)
+
   remembered = keys.map(key => key.2)
   prove every sender: Name {
     if keys.has((minute, stage.name, sender)) { remembered.has(sender) }
   }
 
-  senders = stage.senders + remembered.filter(sender => not listed.has(sender))
+  prove every sender in remembered { @reports.has((minute, stage.name, sender)) }
+  prove remembered.all_distinct(sender => sender)
+
+  unlisted = remembered.filter(sender => not listed.has(sender))
+  prove unlisted.all_distinct(sender => sender)
+  prove every sender in unlisted { remembered.has(sender) and not stage.senders.has(sender) }
+  senders = stage.senders + unlisted
   prove every sender in remembered { senders.has(sender) }
-  senders.map(sender => Source {
-    stage: stage.name,
-    sender,
-    report: @report((minute, stage.name, sender)),
-  })
+  senders
 }

@@ -49,3 +49,51 @@ spec fn State.overlooks(self, key: Key) -> Bool {
   stage = @pipeline_at(minute).stages.first_where(each => each.name == name) else return false
   not stage.senders.has(sender) and not @reports.has(key)
 }
+
+// ## Reading
+
+spec fn State.knows(self, minute: Minute, stage: pipelines.Stage, sender: Name) -> Bool {
+  stage.senders.has(sender) or @reports.has((minute, stage.name, sender))
+}
+
+// Whether there's one source for each sender that's listed or remembered, with that sender's own
+// report, and no other source.
+spec fn State.are_sources_of(
+  self,
+  sources: [Source],
+  minute: Minute,
+  stage: pipelines.Stage,
+) -> Bool {
+  sources.all_distinct(source => source.sender)
+    and every sender: Name {
+      if @knows(minute, stage, sender) {
+        any source in sources { source.sender == sender }
+      }
+    }
+    and every source in sources {
+      source.stage == stage.name
+        and @knows(minute, stage, source.sender)
+        and source.report == (@reports.row((minute, stage.name, source.sender)) else :missing)
+    }
+}
+
+// **Missing tallies.** From the stored rows to the verdicts: while the server knows of a sender and
+// has no tally of its own that it believes, each check that needs one is waiting.
+pub proof fn a_known_sender_is_waited_for(
+  state: State,
+  minute: Minute,
+  patience: Duration,
+  at: Int,
+  sender: Name,
+) {
+  spec own = state.pipeline_at(minute).stages
+  claim if own.get(at) is some(stage)
+      and state.knows(minute, stage, sender)
+      and state.reports.row((minute, stage.name, sender)) is not some(:newest(_))
+      and state.stages_at(minute) returns stages
+      and balance.judge(stages, minute, patience) returns all {
+    all[at].inside is :waiting(_)
+      and all[at].arriving is none | some(:waiting(_))
+      and (at + 1 == own.size or all[at + 1].arriving is some(:waiting(_)))
+  }
+}
