@@ -41,6 +41,20 @@ test "a loss or a duplicate is charged to the first stage where it appears" {
   expect third == Verdicts { arriving: :balanced, inside: :balanced }
 }
 
+test "a loss that a waiting check can't charge isn't passed on, and doesn't hide a later one" {
+  silent = Source { stage: "stage", sender: "silent", report: :missing }
+  sources: List<List<Source>> = [
+    [source([1, 2, 3], [1, 2, 3])],
+    [source([1, 2], [1, 2]), silent],
+    [source([1, 2], [1, 2])],
+    [source([1], [1])],
+  ]
+  all = judge(sources.map(own => Stage { name: "stage", sources: own }), 0, patience)
+  expect all[1] is Verdicts { arriving: some(:waiting(_)), inside: :waiting(_) }
+  expect all[2] is Verdicts { arriving: some(:waiting(_)), inside: :balanced }
+  expect all[3] == Verdicts { arriving: :lost(1, 2), inside: :balanced }
+}
+
 test "a sender without a tally is awaited, on either side" {
   (report, reason) = each((Report.missing, Gap.missing), (Report.disputed, Gap.disputed))
   silent = Source { stage: "push", sender: "p2", report }

@@ -180,6 +180,20 @@ spec fn due_from(stages: [Stage], at: Int) -> Int {
   entering + intended_change(stage.sources, :count)
 }
 
+// The differences in count that are still with waiting checks, up to a stage.
+spec fn undecided_through(all: [Verdicts], stages: [Stage], at: Int) -> Int {
+  verdicts = all.get(at) else return 0
+  stage = stages.get(at) else return 0
+  arriving = if verdicts.arriving is some(:waiting(_)) and stages.get(at - 1) is some(before) {
+    gone_between(before.sources, stage.sources, :count)
+  } else {
+    0
+  }
+
+  inside = if verdicts.inside is :waiting(_) { gone_inside(stage.sources, :count) } else { 0 }
+  undecided_through(all, stages, at - 1) + arriving + inside
+}
+
 // **First stage only.** At every stage, the charges so far add up to exactly what's missing there.
 // So a loss is charged where it first shows, and no later stage is charged for it again.
 pub proof fn a_loss_is_charged_once(stages: [Stage], minute: Minute, patience: Duration, at: Int) {
@@ -192,5 +206,47 @@ pub proof fn a_loss_is_charged_once(stages: [Stage], minute: Minute, patience: D
     charged_through(all, at) == due_from(stages, at) - reported(stages[at].sources, :sent, :count)
   }
 
+  // If some checks are waiting, their differences stay with them. No later stage is charged
+  // instead.
+  claim charged_through(all, at) + undecided_through(all, stages, at)
+    == due_from(stages, at) - reported(stages[at].sources, :sent, :count)
+
   if at > 0 { a_loss_is_charged_once(stages, minute, patience, at - 1) }
+}
+
+// **First stage only.** A stage's verdicts rest on its own reports and those of the stage before.
+// They're the same whatever was lost, doubled or left unreported anywhere else.
+pub proof fn other_stages_dont_matter(
+  stages: [Stage],
+  altered: [Stage],
+  minute: Minute,
+  patience: Duration,
+  at: Int,
+) {
+  require 0 <= at < stages.size, at < altered.size
+  require identical(altered[at], stages[at]), at == 0 or identical(altered[at - 1], stages[at - 1])
+
+  claim judge(altered, minute, patience)[at] == judge(stages, minute, patience)[at]
+}
+
+// **First stage only.** A stage that gets all that it was sent, and accounts for all that it gets,
+// is never blamed, even if the stage before it has lost messages.
+pub proof fn a_faithful_stage_isnt_blamed(
+  stages: [Stage],
+  minute: Minute,
+  patience: Duration,
+  at: Int,
+) {
+  require 0 <= at < stages.size
+
+  spec verdicts = judge(stages, minute, patience)[at]
+  spec own = stages[at].sources
+  claim if at > 0
+      and every measure: Measure { gone_between(stages[at - 1].sources, own, measure) == 0 } {
+    verdicts.arriving is some(:balanced | :waiting(_))
+  }
+
+  claim if every measure: Measure { gone_inside(own, measure) == 0 } {
+    verdicts.inside is :balanced | :waiting(_)
+  }
 }
