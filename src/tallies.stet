@@ -61,6 +61,24 @@ pub spec fn covers(report: Report, tally: Tally) -> Bool {
   report is :disputed or (report is :newest(kept) and tally.leads_to(kept))
 }
 
+// Whether no one sender could have taken both of these. It's kept apart from `leads_to`, so that
+// one slip can't change both.
+spec fn contradict(earlier: Tally, later: Tally) -> Bool {
+  if earlier.taken_at == later.taken_at { return earlier != later }
+  later.last_counted_at < earlier.last_counted_at
+    or has_forgotten(earlier.received, later.received)
+    or has_forgotten(earlier.copied, later.copied)
+    or has_forgotten(earlier.dropped, later.dropped)
+    or has_forgotten(earlier.sent, later.sent)
+}
+
+spec fn has_forgotten(earlier: Counter, later: Counter) -> Bool {
+  later.count < earlier.count
+    or later.ids < earlier.ids
+    or later.hashes < earlier.hashes
+    or (later.count == earlier.count and later != earlier)
+}
+
 pub fn Report.updated(self, tally: Tally) -> Report {
   // **Resends.** Once a tally has arrived it stays covered, and a covered one changes nothing.
   claim covers(result, tally)
@@ -73,6 +91,12 @@ pub fn Report.updated(self, tally: Tally) -> Report {
   // A sender's first tally is kept, and so is each that follows from the last.
   claim if self is :missing or (self is :newest(kept) and kept.leads_to(tally)) {
     result == :newest(tally)
+  }
+
+  // **Disputes.** The later of two tallies is believed, unless they contradict each other.
+  claim if self is :newest(kept) {
+    (earlier, later) = if tally.taken_at < kept.taken_at { (tally, kept) } else { (kept, tally) }
+    result == if contradict(earlier, later) { Report.disputed } else { :newest(later) }
   }
 
   match self {
