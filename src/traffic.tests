@@ -1,129 +1,14 @@
-// Follows generated messages one by one through a model of a pipeline, and compares the verdicts
-// with what really happened to them. The model knows nothing of how the verdicts are reached.
+// Sends generated messages through a model of a pipeline, and compares the server's findings with
+// what really happened to them.
 import ./balance { Verdict }
-import ./counters { Counter }
 import ./datagrams { Submission }
-import ./fixtures { counter_of }
 import ./minutes { Window }
 import ./pipelines
 import ./state { Outcome, State }
-import ./tallies { Flow, Tally }
+import ./worlds { Message, Place, World, stage_count }
 
-// Times are in seconds, and every message is created in the first minute of 1970.
 const patience = 2m
 const long_afterward = 10_000
-const stage_count = 3
-
-// A link is always quicker than the patience, but a queue needn't be.
-table Transit    | seconds: Int {
-  instant        | 0
-  brief          | 20
-  barely_in_time | 119
-}
-
-table Wait | seconds: Int {
-  no_wait  | 0
-  short    | 50
-  long     | 400
-}
-
-type Fate =
-  | passed
-  | filtered
-  | sent_to_group
-  | lost_on_way
-  | doubled_on_way
-  | lost_inside
-  | doubled_inside
-
-data Hop { is_second_sender: Bool, transit: Transit, wait: Wait, fate: Fate }
-data Message { id: u64, hops: [Hop; stage_count] }
-
-// `releases` takes a message out of a queue, and the others add it to one of the counters.
-type Action = counts(Flow) | releases
-data Event { stage: Int, sender: Int, at: Int, action: Action, id: u64 }
-
-type Place = on_way | inside
-data Fault { stage: Int, place: Place, is_loss: Bool, id: u64 }
-
-type World { events: List<Event> = [], faults: List<Fault> = [] }
-
-// Takes one copy of a message from the time that it leaves for a stage.
-fn World.travel(edit self, message: Message, stage: Int, left_at: Int) {
-  hop = message.hops.get(stage) else return
-  var arrivals = 1
-  if stage > 0 and hop.fate is :lost_on_way | :doubled_on_way {
-    is_loss = hop.fate is :lost_on_way
-    @faults.push(Fault { stage, place: :on_way, is_loss, id: message.id })
-    arrivals = if is_loss { 0 } else { 2 }
-  }
-
-  for _ in 0..arrivals { @handle(message, stage, left_at + hop.transit.seconds) }
-}
-
-fn World.handle(edit self, message: Message, stage: Int, arrived_at: Int) {
-  hop = message.hops[stage]
-  sender = if hop.is_second_sender { 1 } else { 0 }
-  arrival = Event { stage, sender, at: arrived_at, action: :counts(:received), id: message.id }
-  departure = Event { ..arrival, at: arrived_at + hop.wait.seconds, action: :releases }
-  @events.extend([arrival, Event { ..arrival, action: :counts(:held) }, departure])
-
-  if hop.fate is :lost_inside | :doubled_inside {
-    @faults.push(Fault { stage, place: :inside, is_loss: hop.fate is :lost_inside, id: message.id })
-  }
-
-  flows: List<Flow> = match hop.fate {
-    :filtered => [:dropped]
-    :sent_to_group => [:copied, :copied, :sent, :sent, :sent]
-    :lost_inside => []
-    :doubled_inside => [:sent, :sent]
-    :passed | :lost_on_way | :doubled_on_way => [:sent]
-  }
-
-  for flow in flows {
-    @events.push(Event { ..departure, action: :counts(flow) })
-    if flow is :sent { @travel(message, stage + 1, departure.at) }
-  }
-}
-
-fn counted(events: [Event], action: Action) -> Counter {
-  counter_of(events.filter(event => event.action == action).map(event => event.id))
-}
-
-fn World.submission(self, stage: Int, sender: Int, at: Int) -> Submission {
-  past = @events.filter(event => event.stage == stage and event.sender == sender and event.at <= at)
-  (queued, released) = (counted(past, :counts(:held)), counted(past, :releases))
-  tally = Tally {
-    taken_at: Moment.from_seconds(at),
-    last_counted_at: Moment.from_seconds(past.map(event => event.at).max() else 0),
-    received: counted(past, :counts(:received)),
-    copied: counted(past, :counts(:copied)),
-    dropped: counted(past, :counts(:dropped)),
-    held: Counter {
-      count: queued.count - released.count,
-      ids: queued.ids - released.ids,
-      hashes: queued.hashes - released.hashes,
-    },
-    sent: counted(past, :counts(:sent)),
-  }
-
-  Submission {
-    stage: "s{stage}",
-    sender: "n{sender}",
-    minute: 0,
-    counting_since: Moment.epoch(),
-    tally,
-  }
-}
-
-// The messages that were really lost at a place, and those that were doubled.
-fn World.harm(self, stage: Int, place: Place) -> (List<u64>, List<u64>) {
-  here = @faults.filter(fault => fault.stage == stage and fault.place == place)
-  (
-    here.filter(fault => fault.is_loss).map(fault => fault.id),
-    here.filter(fault => not fault.is_loss).map(fault => fault.id),
-  )
-}
 
 // Whether a verdict blames a place for nothing but what has happened there.
 fn is_fair(verdict: Verdict, lost: [u64], doubled: [u64]) -> Bool {

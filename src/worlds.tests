@@ -1,0 +1,120 @@
+// A model of a pipeline, which follows messages one by one and says what each sender would report.
+// It knows nothing of how the findings are reached.
+import ./counters { Counter }
+import ./datagrams { Submission }
+import ./fixtures { counter_of }
+import ./tallies { Flow, Tally }
+
+// Times are in seconds, and every message is created in the first minute of 1970.
+pub const stage_count = 3
+
+// A link is always quicker than the patience, but a queue needn't be.
+pub table Transit    | seconds: Int {
+  instant        | 0
+  brief          | 20
+  barely_in_time | 119
+}
+
+pub table Wait | seconds: Int {
+  no_wait  | 0
+  short    | 50
+  long     | 400
+}
+
+pub type Fate =
+  | passed
+  | filtered
+  | sent_to_group
+  | lost_on_way
+  | doubled_on_way
+  | lost_inside
+  | doubled_inside
+
+pub data Hop { is_second_sender: Bool, transit: Transit, wait: Wait, fate: Fate }
+pub data Message { id: u64, hops: [Hop; stage_count] }
+
+// `releases` takes a message out of a queue, and the others add it to one of the counters.
+pub type Action = counts(Flow) | releases
+pub data Event { stage: Int, sender: Int, at: Int, action: Action, id: u64 }
+
+pub type Place = on_way | inside
+pub data Fault { stage: Int, place: Place, is_loss: Bool, id: u64 }
+
+pub data World { events: List<Event> = [], faults: List<Fault> = [] }
+
+// Takes one copy of a message from the time that it leaves for a stage.
+pub fn World.travel(edit self, message: Message, stage: Int, left_at: Int) {
+  hop = message.hops.get(stage) else return
+  var arrivals = 1
+  if stage > 0 and hop.fate is :lost_on_way | :doubled_on_way {
+    is_loss = hop.fate is :lost_on_way
+    @faults.push(Fault { stage, place: :on_way, is_loss, id: message.id })
+    arrivals = if is_loss { 0 } else { 2 }
+  }
+
+  for _ in 0..arrivals { @handle(message, stage, left_at + hop.transit.seconds) }
+}
+
+fn World.handle(edit self, message: Message, stage: Int, arrived_at: Int) {
+  hop = message.hops[stage]
+  sender = if hop.is_second_sender { 1 } else { 0 }
+  arrival = Event { stage, sender, at: arrived_at, action: :counts(:received), id: message.id }
+  departure = Event { ..arrival, at: arrived_at + hop.wait.seconds, action: :releases }
+  @events.extend([arrival, Event { ..arrival, action: :counts(:held) }, departure])
+
+  if hop.fate is :lost_inside | :doubled_inside {
+    @faults.push(Fault { stage, place: :inside, is_loss: hop.fate is :lost_inside, id: message.id })
+  }
+
+  flows: List<Flow> = match hop.fate {
+    :filtered => [:dropped]
+    :sent_to_group => [:copied, :copied, :sent, :sent, :sent]
+    :lost_inside => []
+    :doubled_inside => [:sent, :sent]
+    :passed | :lost_on_way | :doubled_on_way => [:sent]
+  }
+
+  for flow in flows {
+    @events.push(Event { ..departure, action: :counts(flow) })
+    if flow is :sent { @travel(message, stage + 1, departure.at) }
+  }
+}
+
+fn counted(events: [Event], action: Action) -> Counter {
+  counter_of(events.filter(event => event.action == action).map(event => event.id))
+}
+
+pub fn World.submission(self, stage: Int, sender: Int, at: Int) -> Submission {
+  past = @events.filter(event => event.stage == stage and event.sender == sender and event.at <= at)
+  (queued, released) = (counted(past, :counts(:held)), counted(past, :releases))
+  tally = Tally {
+    taken_at: Moment.from_seconds(at),
+    last_counted_at: Moment.from_seconds(past.map(event => event.at).max() else 0),
+    received: counted(past, :counts(:received)),
+    copied: counted(past, :counts(:copied)),
+    dropped: counted(past, :counts(:dropped)),
+    held: Counter {
+      count: queued.count - released.count,
+      ids: queued.ids - released.ids,
+      hashes: queued.hashes - released.hashes,
+    },
+    sent: counted(past, :counts(:sent)),
+  }
+
+  Submission {
+    stage: "s{stage}",
+    sender: "n{sender}",
+    minute: 0,
+    counting_since: Moment.epoch(),
+    tally,
+  }
+}
+
+// The messages that were really lost at a place, and those that were doubled.
+pub fn World.harm(self, stage: Int, place: Place) -> (List<u64>, List<u64>) {
+  here = @faults.filter(fault => fault.stage == stage and fault.place == place)
+  (
+    here.filter(fault => fault.is_loss).map(fault => fault.id),
+    here.filter(fault => not fault.is_loss).map(fault => fault.id),
+  )
+}
