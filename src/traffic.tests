@@ -1,5 +1,6 @@
 // Sends generated messages through a model of a pipeline, and compares the server's findings with
 // what really happened to them.
+import ./audits { Audit, Timing }
 import ./balance { Verdict }
 import ./datagrams { Submission }
 import ./minutes { Window }
@@ -49,10 +50,11 @@ fn deliver(edit state: State, submission: Submission) {
   expect state.record(submission, window) is :accepted
 }
 
-fn World.expect_last_tallies_to_find_every_fault(self, edit state: State) {
+fn World.expect_last_tallies_to_find_every_fault(edit self, edit state: State) {
   for stage in 0..stage_count {
     for sender in 0..2 {
       deliver(edit state, @submission(stage, sender, long_afterward))
+      @hear(stage, sender, long_afterward)
     }
   }
 
@@ -62,6 +64,63 @@ fn World.expect_last_tallies_to_find_every_fault(self, edit state: State) {
   }
 }
 
+// ## Lateness
+
+type Slow = Int where 0 < it <= 120
+
+// Checks every finding, and not only the verdicts, against the messages that have been heard of.
+fn World.expect_true_findings(self, state: State, slow: Slow) {
+  for (stage, place, verdict) in verdicts_of(state) {
+    (lost, doubled) = @harm(stage, place)
+    expect is_fair(verdict, lost, doubled)
+    expect (verdict is not :waiting(_)) == @is_complete(stage, place, patience.seconds())
+  }
+
+  timing = Timing { patience, slow: Duration.from_seconds(slow) }
+  for stage, audit in audits.audit(state.stages_at(0), 0, timing) {
+    @expect_exact_lateness(stage, audit, slow)
+    @expect_fair_lateness(stage, audit, slow)
+  }
+}
+
+// README.md's findings, worked out from the messages and not from the tallies.
+fn World.expect_exact_lateness(self, stage: Int, audit: Audit, slow: Slow) {
+  is_complete = @is_complete(stage, if stage == 0 { :inside } else { :on_way }, patience.seconds())
+  handed_over_at = @finished_at(stage - 1)
+  due_at = handed_over_at + slow
+  own = @heard_events(stage)
+
+  sent = @heard_events(stage - 1).count(event => event.action is :counts(:sent))
+  received = own.count(event => event.action is :counts(:received))
+  is_overdue = not is_complete and @has_heard_all_since(stage, due_at)
+  expect audit.behind == if is_overdue { max(sent - received, 0) } else { 0 }
+
+  overdue = own.filter(event => @has_heard_since(stage, event.sender, due_at))
+  expect audit.holding
+    == overdue.count(event => event.action is :counts(:held))
+      - overdue.count(event => event.action is :releases)
+
+  took = @finished_at(stage) - handed_over_at
+  delay: Duration? = if is_complete and took > slow { Duration.from_seconds(took) } else { none }
+  expect audit.delay == delay
+}
+
+// The harm would be to call a stage late for more than it has really taken over its own messages.
+fn World.expect_fair_lateness(self, stage: Int, audit: Audit, slow: Slow) {
+  trips = @trips.filter(trip => trip.stage == stage)
+  expect audit.behind <= trips.count(trip => not trip.arrives or trip.transit > slow)
+
+  times = trips.filter(trip => trip.arrives).map(trip => trip.transit + trip.wait)
+  if audit.delay is some(delay) { expect times.any(time => time >= delay.seconds()) }
+
+  // A queue is timed from the last message that the stage before has reported.
+  if @events.all(event => event.stage != stage - 1 or @has_heard_of(event)) {
+    expect audit.holding <= times.count(time => time > slow)
+  }
+}
+
+// ## Listed senders
+
 // The senders' tallies of one moment. Any of them may go missing, and rounds come in any order.
 type HalfMinutes = Int where 0 <= it <= 50
 data Round { at: HalfMinutes, goes_missing: [[Bool; 2]; stage_count] }
@@ -70,6 +129,7 @@ type Messages = List<Message> where it.size <= 6
 test "whichever tallies arrive, no stage is blamed unfairly, and in the end every fault is found" (
   messages: Messages,
   rounds: List<Round>,
+  slow: Slow,
 ) {
   var world = World {}, state = State(), delivered = List<Submission>()
   state.adopt(pipelines.parse("s0: n0 n1\ns1: n0 n1\ns2: n0 n1"), 0)
@@ -82,13 +142,11 @@ test "whichever tallies arrive, no stage is blamed unfairly, and in the end ever
         submission = world.submission(stage, sender, round.at * 30)
         deliver(edit state, submission)
         delivered.push(submission)
+        world.hear(stage, sender, round.at * 30)
       }
     }
 
-    for (stage, place, verdict) in verdicts_of(state) {
-      (lost, doubled) = world.harm(stage, place)
-      expect is_fair(verdict, lost, doubled)
-    }
+    world.expect_true_findings(state, slow)
   }
 
   before_resends = state.stages_at(0)
@@ -96,6 +154,7 @@ test "whichever tallies arrive, no stage is blamed unfairly, and in the end ever
   expect state.stages_at(0) == before_resends
 
   world.expect_last_tallies_to_find_every_fault(edit state)
+  world.expect_true_findings(state, slow)
 }
 
 // ## Unlisted senders

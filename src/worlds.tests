@@ -9,16 +9,16 @@ import ./tallies { Flow, Tally }
 pub const stage_count = 3
 
 // A link is always quicker than the patience, but a queue needn't be.
-pub table Transit    | seconds: Int {
-  instant        | 0
-  brief          | 20
-  barely_in_time | 119
+pub table Transit | seconds: Int {
+  instant         | 0
+  brief           | 20
+  barely_in_time  | 119
 }
 
 pub table Wait | seconds: Int {
-  no_wait  | 0
-  short    | 50
-  long     | 400
+  no_wait      | 0
+  short        | 50
+  long         | 400
 }
 
 pub type Fate =
@@ -40,7 +40,16 @@ pub data Event { stage: Int, sender: Int, at: Int, action: Action, id: u64 }
 pub type Place = on_way | inside
 pub data Fault { stage: Int, place: Place, is_loss: Bool, id: u64 }
 
-pub data World { events: List<Event> = [], faults: List<Fault> = [] }
+// One copy's way through a stage, from the time that it left the one before.
+pub data Trip { stage: Int, arrives: Bool, transit: Int, wait: Int }
+
+pub data World {
+  events: List<Event> = [],
+  faults: List<Fault> = [],
+  trips: List<Trip> = [],
+  // For each stage and sender, the time of the newest tally that has reached the server.
+  heard_at: Map<(Int, Int), Int> = Map(),
+}
 
 // Takes one copy of a message from the time that it leaves for a stage.
 pub fn World.travel(edit self, message: Message, stage: Int, left_at: Int) {
@@ -52,7 +61,9 @@ pub fn World.travel(edit self, message: Message, stage: Int, left_at: Int) {
     arrivals = if is_loss { 0 } else { 2 }
   }
 
-  for _ in 0..arrivals { @handle(message, stage, left_at + hop.transit.seconds) }
+  trip = Trip { stage, arrives: arrivals > 0, transit: hop.transit.seconds, wait: hop.wait.seconds }
+  @trips.grow_by(max(arrivals, 1), trip)
+  for _ in 0..arrivals { @handle(message, stage, left_at + trip.transit) }
 }
 
 fn World.handle(edit self, message: Message, stage: Int, arrived_at: Int) {
@@ -117,4 +128,38 @@ pub fn World.harm(self, stage: Int, place: Place) -> (List<u64>, List<u64>) {
     here.filter(fault => fault.is_loss).map(fault => fault.id),
     here.filter(fault => not fault.is_loss).map(fault => fault.id),
   )
+}
+
+// ## What the server has heard
+
+pub fn World.hear(edit self, stage: Int, sender: Int, at: Int) {
+  @heard_at[(stage, sender)] = max(@heard_at.get((stage, sender)) else at, at)
+}
+
+pub fn World.has_heard_of(self, event: Event) -> Bool {
+  @heard_at.get((event.stage, event.sender)) is some(at) and event.at <= at
+}
+
+pub fn World.heard_events(self, stage: Int) -> List<Event> {
+  @events.filter(event => event.stage == stage and @has_heard_of(event))
+}
+
+// When a stage finished with the minute, as far as anyone has heard.
+pub fn World.finished_at(self, stage: Int) -> Int {
+  max(@heard_events(stage).map(event => event.at).max() else 60, 60)
+}
+
+pub fn World.has_heard_since(self, stage: Int, sender: Int, time: Int) -> Bool {
+  @heard_at.get((stage, sender)) is some(at) and at >= time
+}
+
+pub fn World.has_heard_all_since(self, stage: Int, time: Int) -> Bool {
+  [0, 1].all(sender => @has_heard_since(stage, sender, time))
+}
+
+pub fn World.is_complete(self, stage: Int, place: Place, patience: Int) -> Bool {
+  concerned: List<Int> = if place is :on_way { [stage - 1, stage] } else { [stage] }
+  concerned.all(each => {
+    concerned.all(other => @has_heard_all_since(each, @finished_at(other) + patience))
+  })
 }
