@@ -6,9 +6,8 @@ import ./datagrams { Submission }
 import ./minutes { Window }
 import ./pipelines
 import ./state { Outcome, State }
-import ./worlds { Message, Place, World, stage_count }
+import ./worlds { Message, Place, Senders, World, stage_count }
 
-const patience = 2m
 const long_afterward = 10_000
 
 // Whether a verdict blames a place for nothing but what has happened there.
@@ -34,9 +33,9 @@ fn true_verdict(lost: [u64], doubled: [u64]) -> Verdict {
   if shortfalls.is_empty() { :balanced } else { :mismatched }
 }
 
-fn verdicts_of(state: State) -> List<(Int, Place, Verdict)> {
+fn World.verdicts(self, state: State) -> List<(Int, Place, Verdict)> {
   var found = List<(Int, Place, Verdict)>()
-  for stage, verdicts in balance.judge(state.stages_at(0), 0, patience) {
+  for stage, verdicts in balance.judge(state.stages_at(@minute), @minute, @patience()) {
     if verdicts.arriving is some(verdict) { found.push((stage, :on_way, verdict)) }
     found.push((stage, :inside, verdicts.inside))
   }
@@ -44,21 +43,20 @@ fn verdicts_of(state: State) -> List<(Int, Place, Verdict)> {
   found
 }
 
-const window = Window(Moment.from_seconds(long_afterward), 24h)
+fn World.window(self, at: Int = long_afterward) -> Window { Window(@moment(at), 24h) }
 
-fn deliver(edit state: State, submission: Submission) {
-  expect state.record(submission, window) is :accepted
+// A tally arrives the moment that it's taken, so a clock that's ahead has to be allowed for.
+fn World.deliver(edit self, edit state: State, stage: Int, sender: Int, at: Int) {
+  expect state.record(@submission(stage, sender, at), @window(at)) is :accepted
+  @hear(stage, sender, at)
 }
 
 fn World.expect_last_tallies_to_find_every_fault(edit self, edit state: State) {
   for stage in 0..stage_count {
-    for sender in 0..2 {
-      deliver(edit state, @submission(stage, sender, long_afterward))
-      @hear(stage, sender, long_afterward)
-    }
+    for sender in 0..2 { @deliver(edit state, stage, sender, long_afterward) }
   }
 
-  for (stage, place, verdict) in verdicts_of(state) {
+  for (stage, place, verdict) in @verdicts(state) {
     (lost, doubled) = @harm(stage, place)
     expect verdict == true_verdict(lost, doubled)
   }
@@ -70,14 +68,14 @@ type Slow = Int where 0 < it <= 120
 
 // Checks every finding, and not only the verdicts, against the messages that have been heard of.
 fn World.expect_true_findings(self, state: State, slow: Slow) {
-  for (stage, place, verdict) in verdicts_of(state) {
+  for (stage, place, verdict) in @verdicts(state) {
     (lost, doubled) = @harm(stage, place)
     expect is_fair(verdict, lost, doubled)
-    expect (verdict is not :waiting(_)) == @is_complete(stage, place, patience.seconds())
+    expect (verdict is not :waiting(_)) == @is_complete(stage, place)
   }
 
-  timing = Timing { patience, slow: Duration.from_seconds(slow) }
-  for stage, audit in audits.audit(state.stages_at(0), 0, timing) {
+  timing = Timing { patience: @patience(), slow: Duration.from_seconds(slow) }
+  for stage, audit in audits.audit(state.stages_at(@minute), @minute, timing) {
     @expect_exact_lateness(stage, audit, slow)
     @expect_fair_lateness(stage, audit, slow)
   }
@@ -85,7 +83,7 @@ fn World.expect_true_findings(self, state: State, slow: Slow) {
 
 // README.md's findings, worked out from the messages and not from the tallies.
 fn World.expect_exact_lateness(self, stage: Int, audit: Audit, slow: Slow) {
-  is_complete = @is_complete(stage, if stage == 0 { :inside } else { :on_way }, patience.seconds())
+  is_complete = @is_complete(stage, if stage == 0 { :inside } else { :on_way })
   handed_over_at = @finished_at(stage - 1)
   due_at = handed_over_at + slow
   own = @heard_events(stage)
@@ -105,12 +103,14 @@ fn World.expect_exact_lateness(self, stage: Int, audit: Audit, slow: Slow) {
   expect audit.delay == delay
 }
 
-// The harm would be to call a stage late for more than it has really taken over its own messages.
+// The harm would be to call a stage late for more than it has really taken over its own messages,
+// give or take the difference between the clocks.
 fn World.expect_fair_lateness(self, stage: Int, audit: Audit, slow: Slow) {
   trips = @trips.filter(trip => trip.stage == stage)
-  expect audit.behind <= trips.count(trip => not trip.arrives or trip.transit > slow)
+  error = @clock_spread()
+  expect audit.behind <= trips.count(trip => not trip.arrives or trip.transit + error > slow)
 
-  times = trips.filter(trip => trip.arrives).map(trip => trip.transit + trip.wait)
+  times = trips.filter(trip => trip.arrives).map(trip => trip.transit + trip.wait + error)
   if audit.delay is some(delay) { expect times.any(time => time >= delay.seconds()) }
 
   // A queue is timed from the last message that the stage before has reported.
@@ -128,30 +128,32 @@ type Messages = List<Message> where it.size <= 6
 
 test "whichever tallies arrive, no stage is blamed unfairly, and in the end every fault is found" (
   messages: Messages,
+  senders: Senders,
   rounds: List<Round>,
   slow: Slow,
 ) {
-  var world = World {}, state = State(), delivered = List<Submission>()
+  var world = World { senders }, state = State(), delivered = List<Submission>()
   state.adopt(pipelines.parse("s0: n0 n1\ns1: n0 n1\ns2: n0 n1"), 0)
-  for message in messages { world.travel(message, 0, 30) }
+  world.send(messages)
 
   for round in rounds {
     for stage in 0..stage_count {
       for sender in 0..2 {
         if round.goes_missing[stage][sender] { continue }
-        submission = world.submission(stage, sender, round.at * 30)
-        deliver(edit state, submission)
-        delivered.push(submission)
-        world.hear(stage, sender, round.at * 30)
+        world.deliver(edit state, stage, sender, round.at * 30)
+        delivered.push(world.submission(stage, sender, round.at * 30))
       }
     }
 
     world.expect_true_findings(state, slow)
   }
 
-  before_resends = state.stages_at(0)
-  for submission in delivered.reversed() { deliver(edit state, submission) }
-  expect state.stages_at(0) == before_resends
+  before_resends = state.stages_at(world.minute)
+  for submission in delivered.reversed() {
+    expect state.record(submission, world.window()) is :accepted
+  }
+
+  expect state.stages_at(world.minute) == before_resends
 
   world.expect_last_tallies_to_find_every_fault(edit state)
   world.expect_true_findings(state, slow)
@@ -170,7 +172,7 @@ fn World.attempted(self, attempt: Attempt) -> (Submission, Outcome) {
   match attempt.flaw {
     :sound => (submission, :accepted)
     :restarted => {
-      submission.counting_since = Moment.from_seconds(5)
+      submission.counting_since = @moment(5)
       (submission, :partial)
     }
     :clock_ahead => {
@@ -186,18 +188,17 @@ fn World.second_sender_has_traffic(self, stage: Int, by: Int) -> Bool {
 
 test "an unlisted sender that has shown traffic gets no stage blamed, even if it was refused" (
   messages: Messages,
+  senders: Senders,
   attempts: List<Attempt>,
 ) {
-  var world = World {}, state = State(), is_known = [false; stage_count]
+  var world = World { senders }, state = State(), is_known = [false; stage_count]
   state.adopt(pipelines.parse("s0: n0\ns1: n0\ns2: n0"), 0)
-  for message in messages { world.travel(message, 0, 30) }
-  for stage in 0..stage_count {
-    deliver(edit state, world.submission(stage, 0, long_afterward))
-  }
+  world.send(messages)
+  for stage in 0..stage_count { world.deliver(edit state, stage, 0, long_afterward) }
 
   for attempt in attempts {
     (submission, outcome) = world.attempted(attempt)
-    expect state.record(submission, window) == outcome
+    expect state.record(submission, world.window()) == outcome
     if outcome is :accepted or world.second_sender_has_traffic(attempt.stage, attempt.at * 30) {
       is_known[attempt.stage] = true
     }
@@ -207,22 +208,22 @@ test "an unlisted sender that has shown traffic gets no stage blamed, even if it
       not is_known[stage] and world.second_sender_has_traffic(stage, long_afterward)
     })
 
-    for (stage, place, verdict) in verdicts_of(state) {
+    for (stage, place, verdict) in world.verdicts(state) {
       if has_stranger[stage] or (place is :on_way and has_stranger[stage - 1]) { continue }
       (lost, doubled) = world.harm(stage, place)
       expect is_fair(verdict, lost, doubled)
     }
 
-    for at, stage in state.stages_at(0) {
+    for at, stage in state.stages_at(world.minute) {
       expect stage.sources.size == if is_known[at] { 2 } else { 1 }
     }
   }
 
-  before_resends = state.stages_at(0)
+  before_resends = state.stages_at(world.minute)
   for attempt in attempts.reversed() {
     (submission, outcome) = world.attempted(attempt)
-    expect state.record(submission, window) == outcome
-    expect state.stages_at(0) == before_resends
+    expect state.record(submission, world.window()) == outcome
+    expect state.stages_at(world.minute) == before_resends
   }
 
   world.expect_last_tallies_to_find_every_fault(edit state)

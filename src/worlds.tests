@@ -3,9 +3,10 @@
 import ./counters { Counter }
 import ./datagrams { Submission }
 import ./fixtures { counter_of }
+import ./minutes { Minute }
 import ./tallies { Flow, Tally }
 
-// Times are in seconds, and every message is created in the first minute of 1970.
+// Times are in seconds from the start of the minute, by the clock that dates the messages.
 pub const stage_count = 3
 
 // A link is always quicker than the patience, but a queue needn't be.
@@ -31,7 +32,13 @@ pub type Fate =
   | doubled_inside
 
 pub data Hop { is_second_sender: Bool, transit: Transit, wait: Wait, fate: Fate }
-pub data Message { id: u64, hops: [Hop; stage_count] }
+pub type Second = Int where 0 <= it < 60
+pub data Message { id: u64, created_at: Second, hops: [Hop; stage_count] }
+
+// How far a sender's clock is ahead.
+pub type Skew = Int where -10 <= it <= 10
+pub data Sender { skew: Skew = 0 }
+pub type Senders = [[Sender; 2]; stage_count]
 
 // `releases` takes a message out of a queue, and the others add it to one of the counters.
 pub type Action = counts(Flow) | releases
@@ -44,6 +51,8 @@ pub data Fault { stage: Int, place: Place, is_loss: Bool, id: u64 }
 pub data Trip { stage: Int, arrives: Bool, transit: Int, wait: Int }
 
 pub data World {
+  minute: Minute = 10,
+  senders: Senders = [[Sender {}; 2]; stage_count],
   events: List<Event> = [],
   faults: List<Fault> = [],
   trips: List<Trip> = [],
@@ -51,8 +60,27 @@ pub data World {
   heard_at: Map<(Int, Int), Int> = Map(),
 }
 
+pub fn World.send(edit self, messages: [Message]) {
+  for message in messages { @travel(message, 0, message.created_at) }
+}
+
+pub fn World.moment(self, at: Int) -> Moment { minutes.start(@minute) + Duration.from_seconds(at) }
+
+fn World.on_clock_of(self, stage: Int, sender: Int, at: Int) -> Int {
+  at + @senders[stage][sender].skew
+}
+
+// The most that any two clocks differ by.
+pub fn World.clock_spread(self) -> Int {
+  skews = @senders.flat_map(pair => pair.map(sender => Int(sender.skew)))
+  max(skews.max() else 0, 0) - min(skews.min() else 0, 0)
+}
+
+// The least that README.md allows: the slowest link, plus the difference between the clocks.
+pub fn World.patience(self) -> Duration { 2m + Duration.from_seconds(@clock_spread()) }
+
 // Takes one copy of a message from the time that it leaves for a stage.
-pub fn World.travel(edit self, message: Message, stage: Int, left_at: Int) {
+fn World.travel(edit self, message: Message, stage: Int, left_at: Int) {
   hop = message.hops.get(stage) else return
   var arrivals = 1
   if stage > 0 and hop.fate is :lost_on_way | :doubled_on_way {
@@ -99,8 +127,9 @@ pub fn World.submission(self, stage: Int, sender: Int, at: Int) -> Submission {
   past = @events.filter(event => event.stage == stage and event.sender == sender and event.at <= at)
   (queued, released) = (counted(past, :counts(:held)), counted(past, :releases))
   tally = Tally {
-    taken_at: Moment.from_seconds(at),
-    last_counted_at: Moment.from_seconds(past.map(event => event.at).max() else 0),
+    taken_at: @moment(@on_clock_of(stage, sender, at)),
+    last_counted_at: past.map(event => @moment(@on_clock_of(stage, sender, event.at))).max()
+      else Moment.epoch(),
     received: counted(past, :counts(:received)),
     copied: counted(past, :counts(:copied)),
     dropped: counted(past, :counts(:dropped)),
@@ -115,7 +144,7 @@ pub fn World.submission(self, stage: Int, sender: Int, at: Int) -> Submission {
   Submission {
     stage: "s{stage}",
     sender: "n{sender}",
-    minute: 0,
+    minute: @minute,
     counting_since: Moment.epoch(),
     tally,
   }
@@ -144,22 +173,23 @@ pub fn World.heard_events(self, stage: Int) -> List<Event> {
   @events.filter(event => event.stage == stage and @has_heard_of(event))
 }
 
-// When a stage finished with the minute, as far as anyone has heard.
+// When a stage finished with the minute, by its own clocks, as far as anyone has heard.
 pub fn World.finished_at(self, stage: Int) -> Int {
-  max(@heard_events(stage).map(event => event.at).max() else 60, 60)
+  times = @heard_events(stage).map(event => @on_clock_of(stage, event.sender, event.at))
+  max(times.max() else 60, 60)
 }
 
 pub fn World.has_heard_since(self, stage: Int, sender: Int, time: Int) -> Bool {
-  @heard_at.get((stage, sender)) is some(at) and at >= time
+  @heard_at.get((stage, sender)) is some(at) and @on_clock_of(stage, sender, at) >= time
 }
 
 pub fn World.has_heard_all_since(self, stage: Int, time: Int) -> Bool {
   [0, 1].all(sender => @has_heard_since(stage, sender, time))
 }
 
-pub fn World.is_complete(self, stage: Int, place: Place, patience: Int) -> Bool {
+pub fn World.is_complete(self, stage: Int, place: Place) -> Bool {
   concerned: List<Int> = if place is :on_way { [stage - 1, stage] } else { [stage] }
   concerned.all(each => {
-    concerned.all(other => @has_heard_all_since(each, @finished_at(other) + patience))
+    concerned.all(other => @has_heard_all_since(each, @finished_at(other) + @patience().seconds()))
   })
 }
