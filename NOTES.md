@@ -1,6 +1,13 @@
 # Notes
 
 ## Open questions
+- **Should `partial` begin ten seconds before the minute?** A sender whose clock is behind can handle
+  one of a minute's first messages, restart, and still give a `since` that's before the minute. Its
+  short tally is accepted, and the message shows as lost or doubled for good. The same datagram from
+  a sender with a right clock would be a real loss, so the server can't tell. For now the protocol
+  is unchanged, and README.md asks senders to allow for their clocks. If the server did that, one
+  restart in six would leave one more minute `waiting`, and a `since` at the very start of the
+  minute, which is accepted today, would be refused.
 - **Does rule 4's exception cover a `partial` tally that came before its minute began?** For now it
   does. Such a tally is from the future too, though its reply says `partial`, and nothing is kept of
   it. So if it's resent once the minute has begun, it can't be told from a new one, and its sender

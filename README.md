@@ -93,6 +93,10 @@ Send a fresh tally regularly for every recent minute, **even if it's empty or un
 30 seconds, for an hour. That's how the server learns that nothing more has come. Once you've
 forgotten a minute, don't count its stragglers.
 
+**If your clock may be behind the one that dates the messages, add that much to `since`,** but not to
+`last`. Otherwise a restart in a minute's first seconds can seem to come before it, and the messages
+that were forgotten look lost or doubled.
+
 The reply is `OK` once the tally is on disk, or `ERR` and a reason. Either is followed by the stage,
 sender, minute and `at`, unless the tally was malformed. It's always safe to resend.
 

@@ -340,6 +340,23 @@ test "a refused tally for a stage that isn't in the pipeline doesn't hide a loss
   })
 }
 
+// ## Clocks that differ
+
+// p1's clock is five seconds behind. It delivered 102 at 08:30:01, and restarted a second later.
+// Without the allowance, its tally is just what a sender that never got 102 would send. NOTES.md
+// asks whether the server should make the allowance itself.
+test "a restart that a slow clock dates before the minute looks like a loss, unless it's allowed for" {
+  (since, reply, answer) = each(
+    ("08:29:57", "OK ", message_is_lost),
+    ("08:30:02", "ERR partial ", "2027-03-01T08:30Z * waiting push/p1=missing\nEND"),
+  )
+  with_pipeline("gateway: g1\npush: p1\n", () => {
+    submit(relayed("gateway g1", [101, 102]))
+    expect send(relayed("push p1", [101], since: since)).starts_with(reply)
+    expect ask(show_problems) == answer
+  })
+}
+
 // ## Races and failures
 
 test "tallies that race each other and their own copies leave the newest" {

@@ -6,7 +6,7 @@ import ./datagrams { Submission }
 import ./minutes { Window }
 import ./pipelines
 import ./state { Outcome, State }
-import ./worlds { Message, Place, Senders, World, stage_count }
+import ./worlds { Message, Place, Senders, World, flawless, stage_count }
 
 const long_afterward = 10_000
 
@@ -47,18 +47,41 @@ fn World.window(self, at: Int = long_afterward) -> Window { Window(@moment(at), 
 
 // A tally arrives the moment that it's taken, so a clock that's ahead has to be allowed for.
 fn World.deliver(edit self, edit state: State, stage: Int, sender: Int, at: Int) {
-  expect state.record(@submission(stage, sender, at), @window(at)) is :accepted
-  @hear(stage, sender, at)
+  outcome = state.record(@submission(stage, sender, at), @window(at))
+  expect outcome == @due_outcome(stage, sender, at)
+  if outcome is :accepted { @hear(stage, sender, at) }
 }
 
-fn World.expect_last_tallies_to_find_every_fault(edit self, edit state: State) {
+fn World.due_outcome(self, stage: Int, sender: Int, at: Int) -> Outcome {
+  if @has_missed_some(stage, sender, at) { :partial } else { :accepted }
+}
+
+fn concerns(stage: Int, place: Place, stages: [Int]) -> Bool {
+  stages.has(stage) or (place is :on_way and stages.has(stage - 1))
+}
+
+fn World.has_all_counts(self, stage: Int) -> Bool {
+  [0, 1].all(sender => not @has_missed_some(stage, sender, long_afterward))
+}
+
+// Only a check whose sender has lost its counts may be left without the whole truth.
+fn World.expect_last_tallies_to_find_every_fault(
+  edit self,
+  edit state: State,
+  strangers: [Int] = [],
+) {
   for stage in 0..stage_count {
     for sender in 0..2 { @deliver(edit state, stage, sender, long_afterward) }
   }
 
   for (stage, place, verdict) in @verdicts(state) {
+    if concerns(stage, place, strangers) { continue }
     (lost, doubled) = @harm(stage, place)
-    expect verdict == true_verdict(lost, doubled)
+    if @has_all_counts(stage) and (place is :inside or @has_all_counts(stage - 1)) {
+      expect verdict == true_verdict(lost, doubled)
+    } else {
+      expect is_fair(verdict, lost, doubled)
+    }
   }
 }
 
@@ -132,16 +155,19 @@ test "whichever tallies arrive, no stage is blamed unfairly, and in the end ever
   rounds: List<Round>,
   slow: Slow,
 ) {
-  var world = World { senders }, state = State(), delivered = List<Submission>()
+  var world = World { senders: each(senders, flawless) }
+  var state = State()
+  var delivered = List<(Submission, Outcome)>()
   state.adopt(pipelines.parse("s0: n0 n1\ns1: n0 n1\ns2: n0 n1"), 0)
   world.send(messages)
 
   for round in rounds {
+    at = round.at * 30
     for stage in 0..stage_count {
       for sender in 0..2 {
         if round.goes_missing[stage][sender] { continue }
-        world.deliver(edit state, stage, sender, round.at * 30)
-        delivered.push(world.submission(stage, sender, round.at * 30))
+        world.deliver(edit state, stage, sender, at)
+        delivered.push((world.submission(stage, sender, at), world.due_outcome(stage, sender, at)))
       }
     }
 
@@ -149,8 +175,8 @@ test "whichever tallies arrive, no stage is blamed unfairly, and in the end ever
   }
 
   before_resends = state.stages_at(world.minute)
-  for submission in delivered.reversed() {
-    expect state.record(submission, world.window()) is :accepted
+  for (submission, outcome) in delivered.reversed() {
+    expect state.record(submission, world.window()) == outcome
   }
 
   expect state.stages_at(world.minute) == before_resends
@@ -169,21 +195,28 @@ data Attempt { stage: StageIndex, at: HalfMinutes, flaw: Flaw }
 
 fn World.attempted(self, attempt: Attempt) -> (Submission, Outcome) {
   var submission = @submission(attempt.stage, 1, attempt.at * 30)
+  outcome = @due_outcome(attempt.stage, 1, attempt.at * 30)
   match attempt.flaw {
-    :sound => (submission, :accepted)
+    :sound => (submission, outcome)
     :restarted => {
       submission.counting_since = @moment(5)
       (submission, :partial)
     }
     :clock_ahead => {
       submission.tally.taken_at += 24h
-      (submission, :future)
+      (submission, if outcome is :partial { :partial } else { :future })
     }
   }
 }
 
-fn World.second_sender_has_traffic(self, stage: Int, by: Int) -> Bool {
-  @events.any(event => event.stage == stage and event.sender == 1 and event.at <= by)
+// The stages whose second sender has traffic that the server can't know about. Only that may look
+// lost or doubled.
+fn World.strangers(self, is_known: [Bool]) -> List<Int> {
+  @events.filter(event => event.sender == 1 and not is_known[event.stage]).map(event => event.stage)
+}
+
+fn World.makes_known(self, stage: Int, at: Int, outcome: Outcome) -> Bool {
+  outcome is :accepted or @shows_traffic(stage, 1, at)
 }
 
 test "an unlisted sender that has shown traffic gets no stage blamed, even if it was refused" (
@@ -191,7 +224,9 @@ test "an unlisted sender that has shown traffic gets no stage blamed, even if it
   senders: Senders,
   attempts: List<Attempt>,
 ) {
-  var world = World { senders }, state = State(), is_known = [false; stage_count]
+  var world = World { senders: each(senders, flawless) }
+  var state = State()
+  var is_known = [false; stage_count]
   state.adopt(pipelines.parse("s0: n0\ns1: n0\ns2: n0"), 0)
   world.send(messages)
   for stage in 0..stage_count { world.deliver(edit state, stage, 0, long_afterward) }
@@ -199,17 +234,10 @@ test "an unlisted sender that has shown traffic gets no stage blamed, even if it
   for attempt in attempts {
     (submission, outcome) = world.attempted(attempt)
     expect state.record(submission, world.window()) == outcome
-    if outcome is :accepted or world.second_sender_has_traffic(attempt.stage, attempt.at * 30) {
-      is_known[attempt.stage] = true
-    }
-
-    // Only the traffic of a sender that the server can't know about may look lost or doubled.
-    has_stranger = List.filled_by(stage_count, stage => {
-      not is_known[stage] and world.second_sender_has_traffic(stage, long_afterward)
-    })
+    if world.makes_known(attempt.stage, attempt.at * 30, outcome) { is_known[attempt.stage] = true }
 
     for (stage, place, verdict) in world.verdicts(state) {
-      if has_stranger[stage] or (place is :on_way and has_stranger[stage - 1]) { continue }
+      if concerns(stage, place, world.strangers(is_known)) { continue }
       (lost, doubled) = world.harm(stage, place)
       expect is_fair(verdict, lost, doubled)
     }
@@ -226,5 +254,11 @@ test "an unlisted sender that has shown traffic gets no stage blamed, even if it
     expect state.stages_at(world.minute) == before_resends
   }
 
-  world.expect_last_tallies_to_find_every_fault(edit state)
+  // A sender stays unknown only if it lost its counts before it had shown any of them.
+  for stage in 0..stage_count {
+    outcome = world.due_outcome(stage, 1, long_afterward)
+    if world.makes_known(stage, long_afterward, outcome) { is_known[stage] = true }
+  }
+
+  world.expect_last_tallies_to_find_every_fault(edit state, world.strangers(is_known))
 }

@@ -37,8 +37,13 @@ pub data Message { id: u64, created_at: Second, hops: [Hop; stage_count] }
 
 // How far a sender's clock is ahead.
 pub type Skew = Int where -10 <= it <= 10
-pub data Sender { skew: Skew = 0 }
+
+// A sender that restarts loses its counts, but not its queue.
+pub type RestartTime = Int where -20 <= it <= 1_500
+pub data Sender { skew: Skew = 0, restarts_at: RestartTime? = none }
 pub type Senders = [[Sender; 2]; stage_count]
+
+pub const flawless: Senders = [[Sender {}; 2]; stage_count]
 
 // `releases` takes a message out of a queue, and the others add it to one of the counters.
 pub type Action = counts(Flow) | releases
@@ -52,7 +57,7 @@ pub data Trip { stage: Int, arrives: Bool, transit: Int, wait: Int }
 
 pub data World {
   minute: Minute = 10,
-  senders: Senders = [[Sender {}; 2]; stage_count],
+  senders: Senders = flawless,
   events: List<Event> = [],
   faults: List<Fault> = [],
   trips: List<Trip> = [],
@@ -123,31 +128,58 @@ fn counted(events: [Event], action: Action) -> Counter {
   counter_of(events.filter(event => event.action == action).map(event => event.id))
 }
 
+// When a sender last lost its counts, if it had done so by a time.
+fn World.restarted_at(self, stage: Int, sender: Int, by: Int) -> Int? {
+  at = try @senders[stage][sender].restarts_at
+  if at <= by { at } else { none }
+}
+
+// As README.md asks, a sender whose clock may be behind adds that much to its `since`.
+fn World.counting_since(self, stage: Int, sender: Int, by: Int) -> Moment {
+  at = @restarted_at(stage, sender, by) else return Moment.epoch()
+  @moment(@on_clock_of(stage, sender, at) + max(-@senders[stage][sender].skew, 0))
+}
+
+pub fn World.has_missed_some(self, stage: Int, sender: Int, by: Int) -> Bool {
+  @counting_since(stage, sender, by) > @moment(0)
+}
+
 pub fn World.submission(self, stage: Int, sender: Int, at: Int) -> Submission {
   past = @events.filter(event => event.stage == stage and event.sender == sender and event.at <= at)
+  restarted_at = @restarted_at(stage, sender, at)
+  remembered = past.filter(event => event.at >= (restarted_at else event.at))
+  changed_at = remembered.map(event => event.at).max() else restarted_at
   (queued, released) = (counted(past, :counts(:held)), counted(past, :releases))
   tally = Tally {
     taken_at: @moment(@on_clock_of(stage, sender, at)),
-    last_counted_at: past.map(event => @moment(@on_clock_of(stage, sender, event.at))).max()
+    last_counted_at: changed_at.map(time => @moment(@on_clock_of(stage, sender, time)))
       else Moment.epoch(),
-    received: counted(past, :counts(:received)),
-    copied: counted(past, :counts(:copied)),
-    dropped: counted(past, :counts(:dropped)),
+    received: counted(remembered, :counts(:received)),
+    copied: counted(remembered, :counts(:copied)),
+    dropped: counted(remembered, :counts(:dropped)),
     held: Counter {
       count: queued.count - released.count,
       ids: queued.ids - released.ids,
       hashes: queued.hashes - released.hashes,
     },
-    sent: counted(past, :counts(:sent)),
+    sent: counted(remembered, :counts(:sent)),
   }
 
   Submission {
     stage: "s{stage}",
     sender: "n{sender}",
     minute: @minute,
-    counting_since: Moment.epoch(),
+    counting_since: @counting_since(stage, sender, at),
     tally,
   }
+}
+
+// Whether a sender has a message in its queue, or has handled one since it last restarted.
+pub fn World.shows_traffic(self, stage: Int, sender: Int, at: Int) -> Bool {
+  since = @restarted_at(stage, sender, at) else 0
+  own = @events.filter(event => event.stage == stage and event.sender == sender and event.at <= at)
+  own.count(event => event.action is :counts(:held)) > own.count(event => event.action is :releases)
+    or own.any(event => event.at >= since and event.action is not :counts(:held) | :releases)
 }
 
 // The messages that were really lost at a place, and those that were doubled.
