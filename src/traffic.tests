@@ -3,10 +3,10 @@
 import ./audits { Audit, Timing }
 import ./balance { Verdict }
 import ./datagrams { Submission }
-import ./minutes { Window }
+import ./minutes { Minute, Window }
 import ./pipelines
 import ./state { Outcome, State }
-import ./worlds { Message, Place, Senders, World, flawless, stage_count }
+import ./worlds { Layout, Message, Place, Senders, World, flawless, stage_count }
 
 const long_afterward = 10_000
 
@@ -61,7 +61,7 @@ fn concerns(stage: Int, place: Place, stages: [Int]) -> Bool {
 }
 
 fn World.has_all_counts(self, stage: Int) -> Bool {
-  [0, 1].all(sender => not @has_missed_some(stage, sender, long_afterward))
+  every sender in 0..@layout.sender_count() { not @has_missed_some(stage, sender, long_afterward) }
 }
 
 // Only a check whose sender has lost its counts may be left without the whole truth.
@@ -70,8 +70,8 @@ fn World.expect_last_tallies_to_find_every_fault(
   edit state: State,
   strangers: [Int] = [],
 ) {
-  for stage in 0..stage_count {
-    for sender in 0..2 { @deliver(edit state, stage, sender, long_afterward) }
+  for stage in 0..@layout.stage_count() {
+    for sender in 0..@layout.sender_count() { @deliver(edit state, stage, sender, long_afterward) }
   }
 
   for (stage, place, verdict) in @verdicts(state) {
@@ -149,6 +149,21 @@ type HalfMinutes = Int where 0 <= it <= 50
 data Round { at: HalfMinutes, goes_missing: [[Bool; 2]; stage_count] }
 type Messages = List<Message> where it.size <= 6
 
+// Returns the tallies that arrived, and what became of each.
+fn World.deliver_round(edit self, edit state: State, round: Round) -> List<(Submission, Outcome)> {
+  at = round.at * 30
+  var delivered = List<(Submission, Outcome)>()
+  for stage in 0..@layout.stage_count() {
+    for sender in 0..@layout.sender_count() {
+      if round.goes_missing[stage][sender] { continue }
+      @deliver(edit state, stage, sender, at)
+      delivered.push((@submission(stage, sender, at), @due_outcome(stage, sender, at)))
+    }
+  }
+
+  delivered
+}
+
 test "whichever tallies arrive, no stage is blamed unfairly, and in the end every fault is found" (
   messages: Messages,
   senders: Senders,
@@ -158,19 +173,11 @@ test "whichever tallies arrive, no stage is blamed unfairly, and in the end ever
   var world = World { senders: each(senders, flawless) }
   var state = State()
   var delivered = List<(Submission, Outcome)>()
-  state.adopt(pipelines.parse("s0: n0 n1\ns1: n0 n1\ns2: n0 n1"), 0)
+  state.adopt(pipelines.parse(world.layout.pipeline_file()), 0)
   world.send(messages)
 
   for round in rounds {
-    at = round.at * 30
-    for stage in 0..stage_count {
-      for sender in 0..2 {
-        if round.goes_missing[stage][sender] { continue }
-        world.deliver(edit state, stage, sender, at)
-        delivered.push((world.submission(stage, sender, at), world.due_outcome(stage, sender, at)))
-      }
-    }
-
+    delivered.append(world.deliver_round(edit state, round))
     world.expect_true_findings(state, slow)
   }
 
@@ -183,6 +190,64 @@ test "whichever tallies arrive, no stage is blamed unfairly, and in the end ever
 
   world.expect_last_tallies_to_find_every_fault(edit state)
   world.expect_true_findings(state, slow)
+}
+
+// ## Changes of pipeline
+
+// A minute's traffic. The server is restarted with its layout during the minute before, perhaps
+// after a restart with another one that never takes effect.
+data Episode { layout: Layout, false_start: Layout?, messages: Messages, senders: Senders }
+
+type EpisodeIndex = Int where 0 <= it < 3
+type Step = next_minute | tallies(EpisodeIndex, Round)
+type Steps = List<Step> where it.size <= 12
+
+fn begin(edit state: State, episode: Episode, minute: Minute) -> World {
+  if episode.false_start is some(layout) {
+    state.adopt(pipelines.parse(layout.pipeline_file()), minute)
+  }
+
+  state.adopt(pipelines.parse(episode.layout.pipeline_file()), minute)
+  var world = World { layout: episode.layout, minute, senders: episode.senders }
+  world.send(episode.messages)
+  world
+}
+
+// A service that has been taken out of the pipeline may go on reporting.
+fn World.expect_retired_stages_to_be_refused(self, edit state: State) {
+  idle = World { minute: @minute }
+  for stage, name in idle.layout.names() {
+    if @layout.names().has(name) { continue }
+    expect state.record(idle.submission(stage, 0, long_afterward), @window()) is :unknown_stage
+  }
+}
+
+test "each minute is judged by the pipeline that its messages went through" (
+  episodes: [Episode; 3],
+  steps: Steps,
+  slow: Slow,
+) {
+  var state = State(), begun = List<World>()
+  for step in [Step.next_minute] + steps + [Step.next_minute, :next_minute] {
+    match step {
+      :next_minute => if episodes.get(begun.size) is some(episode) {
+        begun.push(begin(edit state, episode, 10 + begun.size))
+      }
+      :tallies(index, round) =>
+        _ = begun[min(index, begun.size - 1)].deliver_round(edit state, round)
+    }
+
+    for world in begun {
+      world.expect_retired_stages_to_be_refused(edit state)
+      expect state.stages_at(world.minute).map(stage => stage.name) == world.layout.names()
+      world.expect_true_findings(state, slow)
+    }
+  }
+
+  for edit world in begun {
+    world.expect_last_tallies_to_find_every_fault(edit state)
+    world.expect_true_findings(state, slow)
+  }
 }
 
 // ## Unlisted senders

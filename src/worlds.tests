@@ -55,7 +55,30 @@ pub data Fault { stage: Int, place: Place, is_loss: Bool, id: u64 }
 // One copy's way through a stage, from the time that it left the one before.
 pub data Trip { stage: Int, arrives: Bool, transit: Int, wait: Int }
 
+// Which services the messages pass through, in order. A stage is known by its position here.
+pub table Route | names: Text {
+  whole         | "s0 s1 s2"
+  reordered     | "s0 s2 s1"
+  shortened     | "s0 s2"
+  beheaded      | "s1 s2"
+}
+
+pub data Layout { route: Route = :whole, has_second_senders: Bool = true }
+
+pub fn Layout.names(self) -> List<Text> { @route.names.words().map(name => copy name) }
+pub fn Layout.stage_count(self) -> Int { @names().size }
+
+pub fn Layout.sender_count(self) -> Int {
+  if @has_second_senders { 2 } else { 1 }
+}
+
+pub fn Layout.pipeline_file(self) -> Text {
+  senders = List.filled_by(@sender_count(), sender => "n{sender}").join(" ")
+  @names().map(name => "{name}: {senders}").join("\n")
+}
+
 pub data World {
+  layout: Layout = Layout {},
   minute: Minute = 10,
   senders: Senders = flawless,
   events: List<Event> = [],
@@ -86,7 +109,8 @@ pub fn World.patience(self) -> Duration { 2m + Duration.from_seconds(@clock_spre
 
 // Takes one copy of a message from the time that it leaves for a stage.
 fn World.travel(edit self, message: Message, stage: Int, left_at: Int) {
-  hop = message.hops.get(stage) else return
+  if stage == @layout.stage_count() { return }
+  hop = message.hops[stage]
   var arrivals = 1
   if stage > 0 and hop.fate is :lost_on_way | :doubled_on_way {
     is_loss = hop.fate is :lost_on_way
@@ -101,7 +125,7 @@ fn World.travel(edit self, message: Message, stage: Int, left_at: Int) {
 
 fn World.handle(edit self, message: Message, stage: Int, arrived_at: Int) {
   hop = message.hops[stage]
-  sender = if hop.is_second_sender { 1 } else { 0 }
+  sender = if hop.is_second_sender and @layout.has_second_senders { 1 } else { 0 }
   arrival = Event { stage, sender, at: arrived_at, action: :counts(:received), id: message.id }
   departure = Event { ..arrival, at: arrived_at + hop.wait.seconds, action: :releases }
   @events.extend([arrival, Event { ..arrival, action: :counts(:held) }, departure])
@@ -166,7 +190,7 @@ pub fn World.submission(self, stage: Int, sender: Int, at: Int) -> Submission {
   }
 
   Submission {
-    stage: "s{stage}",
+    stage: @layout.names()[stage],
     sender: "n{sender}",
     minute: @minute,
     counting_since: @counting_since(stage, sender, at),
@@ -216,7 +240,7 @@ pub fn World.has_heard_since(self, stage: Int, sender: Int, time: Int) -> Bool {
 }
 
 pub fn World.has_heard_all_since(self, stage: Int, time: Int) -> Bool {
-  [0, 1].all(sender => @has_heard_since(stage, sender, time))
+  every sender in 0..@layout.sender_count() { @has_heard_since(stage, sender, time) }
 }
 
 pub fn World.is_complete(self, stage: Int, place: Place) -> Bool {
