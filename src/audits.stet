@@ -27,6 +27,12 @@ pub fn Audit.checks(self) -> List<(Text, Verdict)> {
 
 // Returns an audit for each stage.
 pub fn audit(stages: [Stage], minute: Minute, timing: Timing) -> List<Audit> {
+  // Every query gets its verdicts here, so they have to be the ones that are proved.
+  claim result.size == stages.size
+  claim every at, each in result {
+    each.verdicts == balance.judge(stages, minute, timing.patience)[at]
+  }
+
   all_verdicts = balance.judge(stages, minute, timing.patience)
   List.filled_by(stages.size, at => {
     before: [Source] = if at == 0 { [] } else { stages[at - 1].sources }

@@ -250,6 +250,47 @@ test "SUMMARY adds up each stage's last hour" {
   })
 }
 
+test "a swap, a duplicate, a backlog and a dispute each show in all three queries" {
+  with_pipeline("a: x\nb: x\nc: x\nd: x y\n", () => {
+    submit(tally("a x", [1, 4], [2, 3]))
+    submit(tally("b x", [2, 3, 3, 3], [2, 3, 3, 3]))
+    submit(tally("c x", [2], [2], at: "08:31:30"))
+    submit(tally("d x", [2], [2]))
+    submit(tally("d y", [], []))
+    expect send(tally("d y", [2], [2])).starts_with("ERR disputed ")
+
+    expect ask(show_minute) == """
+      a counted tallies=1/1 in=2 copied=0 dropped=0 held=0 out=2
+      a inside mismatched
+      b counted tallies=1/1 in=4 copied=0 dropped=0 held=0 out=4
+      b arriving doubled 2 id=3
+      b inside balanced
+      c counted tallies=1/1 in=1 copied=0 dropped=0 held=0 out=1
+      c arriving waiting c/x=stale
+      c inside waiting c/x=stale
+      c behind 3
+      d counted tallies=1/2 in=1 copied=0 dropped=0 held=0 out=1
+      d arriving waiting c/x=stale d/y=disputed
+      d inside waiting d/y=disputed
+      END
+      """
+    expect ask("PROBLEMS 2027-03-01T08:30Z 2027-03-01T08:30Z") == """
+      2027-03-01T08:30Z a inside mismatched
+      2027-03-01T08:30Z b arriving doubled 2 id=3
+      2027-03-01T08:30Z c behind 3
+      2027-03-01T08:30Z * waiting c/x=stale d/y=disputed
+      END
+      """
+    expect ask("SUMMARY 2027-03-01T08:30Z 2027-03-01T08:30Z") == """
+      a in=2 lost=0 doubled=0 minutes=1 waiting=0 mismatched=1 late=0 worst_delay=0s
+      b in=4 lost=0 doubled=2 minutes=1 waiting=0 mismatched=0 late=0 worst_delay=0s
+      c in=1 lost=0 doubled=0 minutes=1 waiting=1 mismatched=0 late=1 worst_delay=0s
+      d in=1 lost=0 doubled=0 minutes=1 waiting=1 mismatched=0 late=0 worst_delay=0s
+      END
+      """
+  })
+}
+
 // ## Unlisted senders whose tallies are refused
 
 const show_problems = "PROBLEMS 2027-03-01T08:30Z 2027-03-01T08:30Z"

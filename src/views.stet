@@ -65,6 +65,11 @@ fn counts_text(stage: Stage) -> Text {
 }
 
 fn verdict_text(verdict: Verdict) -> Text {
+  // No other verdict reads as one of these.
+  claim result.starts_with("balanced") == (verdict is :balanced)
+  claim result.starts_with("lost") == (verdict is :lost(_, _))
+  claim result.starts_with("doubled") == (verdict is :doubled(_, _))
+
   match verdict {
     :waiting(awaited) => "waiting {awaited_text(awaited)}"
     :balanced => "balanced"
