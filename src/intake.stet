@@ -2,9 +2,10 @@
 import net
 import tasks
 import server/rules
+import server/saved_state
 import ./datagrams
 import ./minutes { Window }
-import ./state { database }
+import ./state { Outcome, State, database }
 
 data Datagram { peer: net.Peer, bytes: List<u8> }
 
@@ -35,6 +36,13 @@ fn handle_datagram(socket: net.Socket, datagram: Datagram, keep: Duration) {
 }
 
 fn respond(datagram: [u8], keep: Duration) -> Text {
+  // **Crashes.** A tally is acknowledged exactly when the store has saved a change that accepted
+  // it.
+  claim result.starts_with("OK")
+    == any saved_state.Database<State>.change<Outcome>(_, _) returned outcome {
+      outcome is :accepted
+    }
+
   submission = datagrams.parse(datagram) else return "ERR malformed"
   outcome = database.change(
     rules.no_caller(),
