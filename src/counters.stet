@@ -38,6 +38,7 @@ pub fn Counter.can_grow_into(self, later: Counter) -> Bool {
 
 expect Counter.of(1, max_id, max_id) is not none
 expect Counter.of(1, max_id + 1, 0) is none
+expect Counter.of(1, 0, max_id + 1) is none
 expect Counter.of(0, 0, 1) is none
 expect Counter.of(max_count + 1, 0, 0) is none
 

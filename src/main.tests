@@ -46,6 +46,14 @@ test "junk gets no reply, or one that's no longer than itself" {
   })
 }
 
+test "a datagram of over 1,200 bytes is dropped, and isn't read in part" {
+  with_server(() => {
+    expect send(sample.pad_end(1_201)) == ""
+    expect stored_rows("reports").is_empty()
+    submit(sample.pad_end(1_200))
+  })
+}
+
 test "a resent tally gets the same reply, and one that contradicts it is disputed" {
   with_server(() => {
     reply = send(sample)
@@ -157,6 +165,28 @@ test "a bad query is refused, and anything else closes the connection" {
   })
 }
 
+test "a query of over 256 bytes closes the connection, and so do five idle minutes" {
+  with_server(() => {
+    expect ask(show_minute.pad_end(256)).ends_with("END")
+    too_long = write_bytes("wordy", "{show_minute.pad_end(257)}\n", 1s)
+    expect too_long.bytes().is_empty() and too_long.is_closed()
+
+    expect not write_bytes("idle", "{show_minute}\n", 1s).is_closed()
+    expect not write_bytes("idle", "", 4m + 50s).is_closed()
+    expect write_bytes("idle", "", 20s).is_closed()
+  })
+}
+
+test "a new pipeline leaves the minute that's under way alone" {
+  with_server(() => {
+    scenarios.write_file("chat.txt", "mail: m1\n")
+    start([])
+    scenarios.wait(1m)
+    expect ask("MINUTE 2027-03-01T09:00Z").starts_with("gateway counted ")
+    expect ask("MINUTE 2027-03-01T09:01Z").starts_with("mail counted ")
+  })
+}
+
 test "taking a stage and a sender out of the pipeline doesn't change the past" {
   with_server(() => {
     submit_upstream()
@@ -185,6 +215,27 @@ test "a minute is forgotten after a day, and a resend doesn't bring it back" {
     expect ask(show_minute) == "ERR expired"
     expect send(sample).starts_with("ERR expired ")
     expect stored_rows("reports").is_empty()
+  })
+}
+
+test "all the minutes that have expired are removed in one sweep" {
+  with_server(() => {
+    submit_three_minutes()
+    scenarios.move_clock(24h)
+    scenarios.wait(61s)
+    expect stored_rows("reports").is_empty()
+  })
+}
+
+test "by default, a message is lost after two minutes, and a stage is late after ten seconds" {
+  (last, at, findings) = each(
+    ("08:31:10", "08:33:09", "waiting gateway/g1=stale\n"),
+    ("08:31:10", "08:33:10", "lost 1 id=1\n"),
+    ("08:31:11", "08:33:11", "lost 1 id=1\ngateway delayed 11s\n"),
+  )
+  with_pipeline("gateway: g1\n", () => {
+    submit(tally("gateway g1", [1], [], last: last, at: at))
+    expect ask(show_minute).ends_with("gateway inside {findings}END")
   })
 }
 
