@@ -73,6 +73,14 @@ test "a tally is refused if its sender missed part of the minute, or its clock i
   })
 }
 
+test "a sender's clock may be ten seconds ahead, and it may take a tally as it counts a message" {
+  with_server(() => {
+    submit(tally("push p1", [1], [1], last: "09:00:10", at: "09:00:10"))
+    expect send(tally("push p1", [1], [1], last: "09:00:10", at: "09:00:12"))
+      .starts_with("ERR future ")
+  })
+}
+
 test "a tally for a stage that isn't in the pipeline is refused" {
   with_server(() => {
     expect send(sample.replace("gateway", "gatewy")).starts_with("ERR unknown_stage gatewy g1 ")
@@ -255,6 +263,17 @@ test "--patience, --slow and --keep each take effect" {
     expect ask(show_minute).contains("push arriving waiting ")
     restart_with("--keep 10m")
     expect ask(show_minute) == "ERR expired"
+  })
+}
+
+test "with a longer --keep, a minute is neither removed nor refused after a day" {
+  with_server(() => {
+    restart_with("--keep 48h")
+    submit(tally("gateway g1", [1], [1]))
+    scenarios.move_clock(30h)
+    scenarios.wait(2m)
+    submit(tally("gateway g2", [2], [2]))
+    expect ask(show_minute).starts_with("gateway counted tallies=2/2 ")
   })
 }
 
