@@ -53,7 +53,17 @@ pub fn State.adopt(edit self, pipeline: Pipeline, from: Minute) {
 
   claim identical(@reports, old @reports)
 
-  for minute in @pipelines.all().from(from).keys() { @pipelines.remove(minute) }
+  replaced = @pipelines.all().from(from).keys()
+  for minute in replaced {
+    // The proof passes without this, but only after a long search.
+    invariant every earlier: Minute {
+      if earlier < from {
+        identical(@pipelines.row(earlier), (old @pipelines).row(earlier))
+      }
+    }
+
+    @pipelines.remove(minute)
+  }
 
   if @pipelines.size() == 0 {
     @pipelines.put(0, pipeline)
