@@ -57,6 +57,9 @@ SPEC.md is a short brief. The owner has confirmed these answers.
 - A stage that keeps releasing a minute's messages keeps that minute `waiting`. So a mailbox for
   offline recipients should count as `out`, and not as `held`.
 - The first stage's lateness is measured from the end of the minute.
+- `holding` is timed from the last message that the stage before has reported. So while that stage's
+  tallies are missing or old, a message that it delayed can show as held late in the next one.
+- A tally is compared only with its sender's newest, so a contradiction of an older one is missed.
 - Verdicts are worked out at each query, so a new `--patience` or `--slow` applies to the past too.
 - A datagram gets no reply if it's too long, doesn't begin with `TALLY `, or is shorter than its
   reply would be. A query of over 256 bytes, or five idle minutes, closes the connection.

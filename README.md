@@ -150,26 +150,55 @@ last message that any of them counted.
 | `delayed 45s` | The stage finished with the minute that long after the stage before it did. |
 
 ## What's proved
-The claims are in src/balance_rules.stet, src/tallies.stet and src/state.stet.
-- A check is `waiting` exactly when its reports aren't complete. So one that needs a missing tally
-  never reports a loss or a duplicate. A stage's reports include every sender that's listed for it,
-  and every unlisted one that's counted or awaited.
+The claims are beside the code, and in src/balance_rules.stet and src/state_rules.stet. They cover
+the calls that return, and take the store's word for what its tables do.
+
+**Taking tallies in,** once a datagram has been read:
+- A tally is refused as `partial`, `future`, `expired`, `unknown_stage` or `full` exactly when that
+  reason applies, and gets the first that does, in that order. Its counts are then never added in.
+- Any other tally is accepted, and its sender's latest is the one that's kept, unless it contradicts
+  the one that was kept. Then that sender is `disputed` for the minute, and stays so.
+- A tally that was accepted changes nothing if it comes again, whatever has been recorded since.
 - Once a tally with any count above zero has been recorded, accepted or not, its sender is listed,
   counted or awaited for that minute, and no later tally undoes that. This holds for a stage of the
   pipeline, in a minute that has begun, is kept and has fewer than 2,000 senders.
 - Making such a sender awaited is all that a refusal can change, apart from `disputed`. A sender
   that's listed, counted or awaited is never refused as `full`.
+- The reply is `OK` exactly when the store has said that it saved a change that ended as accepted.
+- Expiry removes only minutes that are no longer kept, and each of them all at once.
+
+**Choosing what to balance:**
+- A new pipeline applies from the minute that it's adopted for, and earlier minutes keep theirs. No
+  pipeline has a stage twice, or a sender twice in a stage.
+- A minute is judged on the stages of its own pipeline, in order. Each stage has every sender that's
+  listed, counted or awaited, once, with that sender's own report, and nobody else.
+
+**Verdicts:**
+- A check is `waiting` exactly when its reports aren't complete. So while the server knows of a
+  sender whose tally is missing or disputed, no check that needs it reports a loss or a duplicate.
 - A complete check is `balanced` exactly when the counts and both sums agree, allowing for drops,
   copies and queues. Otherwise it gives the exact difference in count, or `mismatched`.
-- Up to any stage, if no check is waiting, the losses charged less the duplicates equal what's
-  missing from that stage's output. So a loss is charged where it first shows, and never again.
+- Up to any stage, the losses charged, less the duplicates, plus the differences at checks that are
+  still waiting, equal what's missing from that stage's output. So a loss is charged where it first
+  shows, and never again, even while an earlier check is waiting.
+- A stage's verdicts depend on no reports but its own and those of the stage before it. One that
+  gets all that it was sent, and accounts for all that it gets, is never blamed.
 - A message is named exactly when copies of it match the difference in both sums. That doesn't rule
   out other messages with the same two sums, which would take a collision of 64-bit hashes.
-- A tally that was accepted changes nothing if it comes again, whatever has been recorded since.
+- A verdict's text begins with `balanced`, `lost` or `doubled` exactly when that's what it is.
 
-The rest is only tested: reading datagrams and queries, which tallies are refused or disputed, the
-hash, choosing a minute's pipeline, lateness, summaries, the text of answers, expiry, and that
-acknowledged tallies and awaited senders survive crashes and disk faults. It's also only tested that
-complete reports tell the truth about the messages: src/traffic.tests follows each one through a
-model pipeline, while tallies are lost, refused, repeated and reordered. test/load.stet runs the
-built server at its limits.
+## What's only tested
+- **That complete reports tell the truth about the messages.** The proofs take each tally at its
+  word. src/traffic.tests follows each message through a model pipeline, while tallies are lost,
+  refused, repeated and reordered, senders restart, clocks are up to ten seconds off, and the
+  pipeline changes. Its senders allow for their clocks in `since`, and its links are quicker than
+  the patience. It leaves out the checks that need an unlisted sender that the server can't know of.
+- **`behind`, `holding` and `delayed`,** against the same model.
+- **What comes before and after the proved parts:** reading datagrams, queries and options, the hash,
+  passing on the clock and `--keep`, adopting a pipeline from the next minute, running expiry, naming
+  who is awaited, summaries, and the lines of each answer.
+- **That acknowledged tallies and awaited senders survive crashes and disk faults,** in simulation.
+  test/load.stet runs the built server at its limits, through a kill and a restart.
+
+Overflow and indexes are checked at run time, where the compiler hasn't ruled them out. So are saved
+pipelines, for repeated names, as they're loaded.
