@@ -468,6 +468,22 @@ test "a restart that a slow clock dates before the minute looks like a loss, unl
   })
 }
 
+// p2 delivered 102, and has been shut down since. The listed senders go on resending.
+test "a minute that was removed stays expired, if --keep is raised or the clock is put back" {
+  is_clock_wrong = each(false, true)
+  with_102_unaccounted_for(() => {
+    submit(relayed("push p2", [102]))
+    if is_clock_wrong { scenarios.move_clock(48h) } else { restart_with("--keep 10m") }
+    scenarios.wait(61s)
+    if is_clock_wrong { scenarios.move_clock(-48h) } else { restart_with("--keep 24h") }
+
+    replies = [send(relayed("gateway g1", [101, 102])), send(relayed("push p1", [101]))]
+    expect ask(show_problems) == "ERR expired"
+    expect replies.all(reply => reply.starts_with("ERR expired "))
+    submit(tally("push p1", [], [], minute: "08:31"))
+  })
+}
+
 // ## Races and failures
 
 test "tallies that race each other and their own copies leave the newest" {
