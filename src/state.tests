@@ -160,3 +160,47 @@ test "awaited senders fill a minute too, keep their places in it, and expire wit
 
   expect state.expire_one(Window(window.now + 1m, 1h)) and state.reports.size() == 0
 }
+
+// ## Clocks that jump
+
+type EarlyMinute = Int where 0 <= it <= 3
+
+table Sender | word: Name {
+  listed     | "listed"
+  spare      | "spare"
+}
+
+// The server's clock and --keep, which may be different at every step.
+data Setting { now: EarlyMinute, keep_minutes: EarlyMinute }
+
+fn Setting.window(self) -> Window { Window(minutes.start(@now), 1m * @keep_minutes + 1s) }
+
+data Arrival { minute: EarlyMinute, sender: Sender, is_partial: Bool }
+
+fn State.receive(edit self, arrival: Arrival, setting: Setting) {
+  Arrival { minute, sender, is_partial } = arrival
+  counting_since = minutes.start(minute) + if is_partial { 5s } else { 0s }
+  tally = Tally { ..busy_tally, taken_at: minutes.start(minute) }
+  submission = Submission { stage: "a", sender: sender.word, minute, counting_since, tally }
+  _ = @record(submission, setting.window())
+}
+
+type ExpiryStep = tally(Arrival) | sweep
+
+// A minute that had only some of them could be balanced without the rest.
+test "whatever the clock and --keep do, a minute has every sender that it ever had, or none" (
+  steps: List<(ExpiryStep, Setting)>,
+) {
+  var state = state_with("a: listed"), ever = Set<Key>()
+  for (step, setting) in steps {
+    match step {
+      :tally(arrival) => state.receive(arrival, setting)
+      :sweep => _ = state.expire_one(setting.window())
+    }
+
+    ever.extend(state.reports.all().keys())
+    for key in ever {
+      expect state.reports.has(key) or state.reports.count_under(key.0) == 0
+    }
+  }
+}
