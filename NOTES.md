@@ -59,6 +59,8 @@ SPEC.md is a short brief. The owner has confirmed these answers.
 - The first stage's lateness is measured from the end of the minute.
 - `holding` is timed from the last message that the stage before has reported. So while that stage's
   tallies are missing or old, a message that it delayed can show as held late in the next one.
+- Once a minute's tallies have been removed, it and all earlier minutes stay `expired`, even if the
+  clock goes back or `--keep` is raised. Until then, either of those makes it a kept minute again.
 - A tally is compared only with its sender's newest, so a contradiction of an older one is missed.
 - Verdicts are worked out at each query, so a new `--patience` or `--slow` applies to the past too.
 - A datagram gets no reply if it's too long, doesn't begin with `TALLY `, or is shorter than its

@@ -165,7 +165,8 @@ the calls that return, and take the store's word for what its tables do.
 - Making such a sender awaited is all that a refusal can change, apart from `disputed`. A sender
   that's listed, counted or awaited is never refused as `full`.
 - The reply is `OK` exactly when the store has said that it saved a change that ended as accepted.
-- Expiry removes only minutes that are no longer kept, and each of them all at once.
+- Expiry removes only minutes that are no longer kept, and each of them all at once. No tally brings
+  one back, whatever happens to the clock or to `--keep`.
 
 **Choosing what to balance:**
 - A new pipeline applies from the minute that it's adopted for, and earlier minutes keep theirs. No

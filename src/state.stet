@@ -24,6 +24,9 @@ pub type State {
   pipelines: store.Table<Minute, Pipeline> = store.Table(),
   // A row that's `missing` is an unlisted sender that's known only from a refused tally.
   reports: store.Table<Key, Report> = store.Table(),
+  // The minute after the last one that was removed. Earlier ones stay expired even if the clock
+  // goes back or --keep is raised, since resends might bring back only some of their senders.
+  kept_from: Minute = 0,
 }
 
 pub State is store.Tables
@@ -51,7 +54,7 @@ pub fn State.adopt(edit self, pipeline: Pipeline, from: Minute) {
     }
   }
 
-  claim identical(@reports, old @reports)
+  claim identical(@reports, old @reports) and @kept_from == old @kept_from
 
   replaced = @pipelines.all().from(from).keys()
   for minute in replaced {
@@ -85,12 +88,18 @@ fn State.pipeline_at(self, minute: Minute) -> Pipeline {
 // What became of a tally. Only the first two put its counts to use.
 pub type Outcome = accepted | disputed | partial | future | expired | unknown_stage | full
 
+// The part of the window that's still there.
+pub fn State.kept(self, window: Window) -> Window {
+  Window { ..window, oldest: max(window.oldest, @kept_from) }
+}
+
 fn State.report(self, key: Key) -> Report { @reports.get(key) else :missing }
 
 pub fn State.record(edit self, submission: Submission, window: Window) -> Outcome {
   spec its_key = (submission.minute, submission.stage, submission.sender)
   spec had_room = (old self).reports.count_under(submission.minute) < 2_000
   spec was_overlooked = (old self).overlooks(its_key)
+  spec shows_traffic = (old self).shows_traffic(submission, window)
 
   // **Outcomes.** A tally is refused exactly when there's a reason to, and the first one is given.
   // Any other goes into its sender's report, and is accepted unless that's now disputed.
@@ -108,21 +117,21 @@ pub fn State.record(edit self, submission: Submission, window: Window) -> Outcom
 
   // **Missing tallies.** Whatever the outcome, a sender that has shown traffic isn't overlooked. No
   // tally makes the server forget a sender, and one that it knows is never turned away as `full`.
-  claim if shows_traffic(submission, window) and had_room { not @overlooks(its_key) }
-  claim identical(@pipelines, old @pipelines)
+  claim if shows_traffic and had_room { not @overlooks(its_key) }
+  claim identical(@pipelines, old @pipelines) and @kept_from == old @kept_from
   claim every key: Key {
     @reports.has(key) == (old self).reports.has(key) or (key == its_key and @reports.has(key))
   }
 
   claim if result is :full { was_overlooked and not had_room }
 
+  // Nor does one bring back a part of a minute that was removed, whatever the window is.
+  claim if submission.minute < @kept_from { identical(self, old self) }
+
   // **Refusals.** The most that one does is to make such a sender awaited. It adds no counts.
   claim if result is not :accepted | :disputed {
     identical(self, old self)
-      or (shows_traffic(submission, window)
-        and had_room
-        and was_overlooked
-        and @report(its_key) is :missing)
+      or (shows_traffic and had_room and was_overlooked and @report(its_key) is :missing)
   }
 
   // **Resends.** They leave the whole state as it was.
@@ -144,11 +153,11 @@ pub fn State.record(edit self, submission: Submission, window: Window) -> Outcom
   // A tally from the future would vouch for time that hasn't passed.
   is_future = max(tally.taken_at, minutes.start(minute)) > window.now + max_clock_lead
   if is_partial or is_future {
-    @await_sender(submission, window)
+    @await_sender(submission, @kept(window))
     return if is_partial { :partial } else { :future }
   }
 
-  if minute < window.oldest { return :expired }
+  if minute < @kept(window).oldest { return :expired }
 
   pipeline = @pipeline_at(minute)
   listed = pipeline.stages.first_where(each => each.name == stage) else return :unknown_stage
@@ -198,11 +207,22 @@ pub fn State.expire_one(edit self, window: Window) -> Bool {
       })
   }
 
+  // That minute then stays expired, and nothing later has to.
+  claim every key: Key {
+    if (old @reports).has(key) and not @reports.has(key) { key.0 < @kept_from }
+  }
+
+  claim old @kept_from <= @kept_from
+  claim @kept_from == old @kept_from or any key: Key {
+    (old @reports).has(key) and not @reports.has(key) and @kept_from == key.0 + 1
+  }
+
   var rows = @reports.all()
   first = rows.next() else return false
   (minute, _, _) = first.key()
   if minute >= window.oldest { return false }
   _ = @reports.remove_range(:under(minute))
+  @kept_from = max(@kept_from, minute + 1)
   true
 }
 

@@ -25,21 +25,26 @@ spec fn is_ahead(submission: Submission, window: Window) -> Bool {
   submission.tally.taken_at > window.now + 10s or beginning(submission.minute) > window.now + 10s
 }
 
+spec fn State.has_expired(self, minute: Minute, window: Window) -> Bool {
+  minute < window.oldest or minute < @kept_from
+}
+
 // README.md's reasons for refusing a tally, in the order that they apply.
 spec fn State.due_refusal(self, submission: Submission, window: Window) -> Outcome? {
   Submission { stage, sender, minute, .. } = submission
   if may_be_short(submission) { return :partial }
   if is_ahead(submission, window) { return :future }
-  if minute < window.oldest { return :expired }
+  if @has_expired(minute, window) { return :expired }
   if not @pipeline_at(minute).stages.any(each => each.name == stage) { return :unknown_stage }
   if @overlooks((minute, stage, sender)) and @reports.count_under(minute) >= 2_000 { return :full }
   none
 }
 
 // Whether a tally shows that its sender handled messages of a minute that has begun and is kept.
-spec fn shows_traffic(submission: Submission, window: Window) -> Bool {
+spec fn State.shows_traffic(self, submission: Submission, window: Window) -> Bool {
   Tally { received, copied, dropped, held, sent, .. } = submission.tally
-  window.oldest <= submission.minute <= window.current
+  submission.minute <= window.current
+    and not @has_expired(submission.minute, window)
     and received.count + copied.count + dropped.count + held.count + sent.count > 0
 }
 

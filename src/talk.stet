@@ -23,7 +23,8 @@ pub fn handle_connection(edit connection: listener.Connection, timing: Timing, k
   loop {
     connection.mark_idle()  // A shutdown doesn't wait for a connection that is between requests.
     line = connection.read_line(max_line_size).utf8_lossy()
-    query = queries.parse(line, Window(Clock.now(), keep)) catch refusal {
+    window = database.state().kept(Window(Clock.now(), keep))
+    query = queries.parse(line, window) catch refusal {
       connection.send("ERR {refusal.name}\n")
 
       // The client may be speaking another protocol.
