@@ -484,6 +484,26 @@ test "a minute that was removed stays expired, if --keep is raised or the clock 
   })
 }
 
+// Without fanout, its two copies would look like duplicates.
+test "starting with a clock that's behind doesn't give the past a later pipeline" {
+  with_server(() => {
+    submit_upstream()
+    submit(tally("push p1", [1, 3, 3, 3], [1, 3, 3, 3]))
+    scenarios.write_file("chat.txt", "gateway: g1 g2\npush: p1\n")
+    start([])
+    scenarios.wait(2m)
+
+    error = each(1h, 24h * 365 * 50)
+    kill()
+    scenarios.move_clock(-error)
+    start([])
+    scenarios.move_clock(error)
+    expect ask(show_problems) == "END"
+    expect ask("PROBLEMS 2027-03-01T09:01Z 2027-03-01T09:01Z")
+      == "2027-03-01T09:01Z * waiting gateway/g1=missing gateway/g2=missing push/p1=missing\nEND"
+  })
+}
+
 // ## Races and failures
 
 test "tallies that race each other and their own copies leave the newest" {
