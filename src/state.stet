@@ -54,6 +54,15 @@ pub fn State.adopt(edit self, pipeline: Pipeline, from: Minute) {
     }
   }
 
+  // So does any minute that has a report, whatever the clock says.
+  claim every key: Key {
+    every earlier: Pipeline {
+      if @reports.has(key) and (old self).is_in_force(earlier, key.0) {
+        @is_in_force(earlier, key.0)
+      }
+    }
+  }
+
   claim identical(@reports, old @reports) and @kept_from == old @kept_from
 
   replaced = @pipelines.all().from(from).keys()
