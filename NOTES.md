@@ -48,6 +48,9 @@ SPEC.md is a short brief. The owner has confirmed these answers.
   `future`.
 - The pipeline file is read at startup, and an edit applies from the next minute. Earlier minutes
   keep the pipeline that they had, and the very first one covers all the time before it.
+- If tallies are already saved for the next minute or later, as when the clock is behind, the file
+  applies from after the last of those minutes, and the log says so. If the server and a sender once
+  had clocks that were both far ahead, edits wait that long, unless the data folder is cleared.
 - A pipeline has at most 32 stages and 1,000 senders. A name has 1 to 64 letters, digits, `-`, `_`
   or `.`. In the file, `#` starts a comment. A count is at most 10^12.
 - A sender that loses its counts leaves its unfinished minutes `waiting` until they expire. To avoid

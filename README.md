@@ -169,8 +169,10 @@ the calls that return, and take the store's word for what its tables do.
   one back, whatever happens to the clock or to `--keep`.
 
 **Choosing what to balance:**
-- A new pipeline applies from the minute that it's adopted for, and earlier minutes keep theirs. No
-  pipeline has a stage twice, or a sender twice in a stage.
+- A new pipeline applies from the minute that it's adopted for, or from after the last minute that
+  has a sender counted or awaited, if that's later. Earlier minutes keep theirs, so a wrong clock
+  can't change the pipeline of a saved tally.
+- No pipeline has a stage twice, or a sender twice in a stage.
 - A minute is judged on the stages of its own pipeline, in order. Each stage has every sender that's
   listed, counted or awaited, once, with that sender's own report, and nobody else.
 

@@ -42,7 +42,12 @@ fn read_pipeline(file: cli.File) -> Pipeline {
 
 fn adopt_from_next_minute(pipeline: Pipeline) {
   database.change(rules.no_caller(), (state, tx) => {
-    state.adopt(pipeline, minutes.containing(tx.now + 1m) else panic("the clock is out of range"))
+    next = minutes.containing(tx.now + 1m) else panic("the clock is out of range")
+    state.adopt(pipeline, next)
+    if state.end_of_reports() > next {
+      from = minutes.start(state.end_of_reports())
+      tx.log_after_commit("tallies are ahead of the clock, so the pipeline applies from {from}")
+    }
   })
 }
 

@@ -496,7 +496,9 @@ test "starting with a clock that's behind doesn't give the past a later pipeline
     error = each(1h, 24h * 365 * 50)
     kill()
     scenarios.move_clock(-error)
+    since = checkpoint()
     start([])
+    expect since.was_logged("so the pipeline applies from 2027-03-01T08:31:00")
     scenarios.move_clock(error)
     expect ask(show_problems) == "END"
     expect ask("PROBLEMS 2027-03-01T09:01Z 2027-03-01T09:01Z")

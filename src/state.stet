@@ -41,16 +41,21 @@ pub const database = saved_state.Database<State>.new()
 
 // ## Pipelines
 
-// Puts a pipeline in force from a minute on. The first one also covers all earlier minutes.
-pub fn State.adopt(edit self, pipeline: Pipeline, from: Minute) {
+// Puts a pipeline in force from `earliest` on, or from after the last minute that has a report if
+// that's later. The first pipeline also covers all earlier minutes.
+pub fn State.adopt(edit self, pipeline: Pipeline, earliest: Minute) {
+  spec first = max(earliest, (old self).end_of_reports())
+
   // **The past.** Earlier minutes keep the pipeline that they had.
   claim every minute: Minute {
-    if minute >= from or (old @pipelines).size() == 0 { @is_in_force(pipeline, minute) }
+    if minute >= first or (old @pipelines).size() == 0 { @is_in_force(pipeline, minute) }
   }
 
   claim every minute: Minute {
     every earlier: Pipeline {
-      if minute < from and (old self).is_in_force(earlier, minute) { @is_in_force(earlier, minute) }
+      if minute < first and (old self).is_in_force(earlier, minute) {
+        @is_in_force(earlier, minute)
+      }
     }
   }
 
@@ -65,6 +70,8 @@ pub fn State.adopt(edit self, pipeline: Pipeline, from: Minute) {
 
   claim identical(@reports, old @reports) and @kept_from == old @kept_from
 
+  from = max(earliest, @end_of_reports())
+  prove from == first
   replaced = @pipelines.all().from(from).keys()
   for minute in replaced {
     // The proof passes without this, but only after a long search.
@@ -77,11 +84,28 @@ pub fn State.adopt(edit self, pipeline: Pipeline, from: Minute) {
     @pipelines.remove(minute)
   }
 
+  prove every later: Minute {
+    if later >= from { not @pipelines.has(later) }
+  }
+
   if @pipelines.size() == 0 {
     @pipelines.put(0, pipeline)
   } else if @pipeline_at(from) != pipeline {
     @pipelines.put(from, pipeline)
   }
+}
+
+// The minute after the last one that has a report, or 0 if none has.
+pub fn State.end_of_reports(self) -> Minute {
+  claim every key: Key {
+    if @reports.has(key) { key.0 < result }
+  }
+
+  claim result == 0 or any key: Key { @reports.has(key) and key.0 + 1 == result }
+
+  var rows = @reports.all().reversed()
+  last = rows.next() else return 0
+  last.key().0 + 1
 }
 
 fn State.pipeline_at(self, minute: Minute) -> Pipeline {

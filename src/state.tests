@@ -32,6 +32,15 @@ test "a pipeline that hasn't taken effect yet is replaced" {
   expect state.pipelines.size() == 1
 }
 
+test "a new pipeline waits for the minutes that already have reports, and no longer" {
+  (earliest, from) = each((5, 21), (20, 21), (21, 21), (22, 22))
+  var state = state_with("a: x")
+  for minute in [10, 20] { expect state.submit("a", "x", minute) is :accepted }
+
+  state.adopt(pipelines.parse("b: x"), earliest)
+  expect state.pipelines.all().keys() == [0, from]
+}
+
 test "each refusal begins exactly at its limit, and the first that applies is given" {
   (stage, minute, since, at, outcome) = each(
     ("a", 55, 3_300_000, 3_660_000, Outcome.accepted),
