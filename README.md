@@ -94,8 +94,11 @@ Send a fresh tally regularly for every recent minute, **even if it's empty or un
 forgotten a minute, don't count its stragglers.
 
 **If your clock may be behind the one that dates the messages, add that much to `since`,** but not to
-`last`. Otherwise a restart in a minute's first seconds can seem to come before it, and the messages
-that were forgotten look lost or doubled.
+`last`, and never round `since` down. Otherwise a restart in a minute's first seconds can seem to come
+before it, and the messages that were forgotten look lost or doubled.
+
+**Give each running process its own name.** Two that share one aren't always noticed, and then one's
+tally replaces the other's, whose messages look lost or doubled.
 
 The reply is `OK` once the tally is on disk, or `ERR` and a reason. Either is followed by the stage,
 sender, minute and `at`, unless the tally was malformed. It's always safe to resend.
@@ -123,6 +126,11 @@ or if the minute already has that sender.
 **An unlisted sender's traffic can look lost or doubled in any minute for which it's neither counted
 nor awaited, even if it reported for other minutes.** So list a sender a few minutes before it takes
 traffic, and keep it reporting until it's been taken off the list.
+
+### Changing the pipeline
+Edit the file and restart. The edit applies to messages that are created from the next minute on.
+A message that takes another route than its minute's pipeline can look lost or doubled, as when a
+new filter drops one from an earlier minute. So distrust the minutes around a change of stages.
 
 ## Reading
 A query is one line. The answer is some lines and then `END`, or else `ERR syntax`, `ERR expired`,
@@ -157,7 +165,9 @@ the calls that return, and take the store's word for what its tables do.
 - A tally is refused as `partial`, `future`, `expired`, `unknown_stage` or `full` exactly when that
   reason applies, and gets the first that does, in that order. Its counts are then never added in.
 - Any other tally is accepted, and its sender's latest is the one that's kept, unless it contradicts
-  the one that was kept. Then that sender is `disputed` for the minute, and stays so.
+  the one that was kept. Then that sender is `disputed` for the minute, and stays so. Only these are
+  contradictions: two different tallies have the same `at`, or in the later one, `last` or a running
+  count or sum has gone down, or a running sum has changed without its count.
 - A tally that was accepted changes nothing if it comes again, whatever has been recorded since.
 - Once a tally with any count above zero has been recorded, accepted or not, its sender is listed,
   counted or awaited for that minute, and no later tally undoes that. This holds for a stage of the
@@ -198,8 +208,8 @@ the calls that return, and take the store's word for what its tables do.
   the patience. It leaves out the checks that need an unlisted sender that the server can't know of.
 - **`behind`, `holding` and `delayed`,** against the same model.
 - **What comes before and after the proved parts:** reading datagrams, queries and options, the hash,
-  passing on the clock and `--keep`, adopting a pipeline from the next minute, running expiry, naming
-  who is awaited, summaries, and the lines of each answer.
+  passing on the clock and `--keep`, adopting a pipeline from the next minute, running expiry,
+  refusing queries about expired minutes, naming who is awaited, summaries, and each answer's lines.
 - **That acknowledged tallies and awaited senders survive crashes and disk faults,** in simulation.
   test/load.stet runs the built server at its limits, through a kill and a restart.
 

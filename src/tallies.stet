@@ -40,7 +40,7 @@ pub fn Tally.counter(self, flow: Flow) -> Counter {
 
 pub fn Tally.is_empty(self) -> Bool { Flow.all.all(flow => @counter(flow).count == 0) }
 
-// Whether one sender could have taken this tally, and then `later` or the same one again.
+// Whether `later` is this tally again, or a later one in which nothing has gone back.
 fn Tally.leads_to(self, later: Tally) -> Bool {
   self == later
     or (@taken_at < later.taken_at
@@ -61,8 +61,8 @@ pub spec fn covers(report: Report, tally: Tally) -> Bool {
   report is :disputed or (report is :newest(kept) and tally.leads_to(kept))
 }
 
-// Whether no one sender could have taken both of these. It's kept apart from `leads_to`, so that
-// one slip can't change both.
+// The contradictions that are looked for. NOTES.md asks about one that isn't. This is kept apart
+// from `leads_to`, so that one slip can't change both.
 spec fn contradict(earlier: Tally, later: Tally) -> Bool {
   if earlier.taken_at == later.taken_at { return earlier != later }
   later.last_counted_at < earlier.last_counted_at
