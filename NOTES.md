@@ -12,6 +12,22 @@
   does. Such a tally is from the future too, though its reply says `partial`, and nothing is kept of
   it. So if it's resent once the minute has begun, it can't be told from a new one, and its sender
   is awaited.
+- **Should a tally be `disputed` if its counts have grown, but its `last` is before the previous
+  tally's `at`?** No one sender that keeps to the protocol could send both. For now it's accepted, so
+  two processes with one name can show a false loss until the one with the smaller counts reports
+  again, and so can a sender that doesn't update `last`. Disputing it would catch some of those, but
+  would also shut out senders whose `last` only lags, which work today.
+- **Should a loss be withdrawn when a sender that has restarted reports traffic for that minute?** If
+  a message turns up after the patience, at a sender that has lost its counts since its last tally,
+  the new tally is `partial` and the message stays `lost`. That follows the confirmed rule that a
+  refusal changes nothing if the minute has that sender. The minute could go back to `waiting`
+  instead, but that would hide its real losses too.
+- **Should a minute wait once it has turned away traffic as `full` or `unknown_stage`?** For now it's
+  judged without that sender, whose messages or drops can look lost. Anyone who can reach the port can
+  fill a minute with 2,000 names. If it waited, one mistyped stage would hide every finding.
+- **Should `holding` wait for the stage before?** For now it doesn't, so while that stage's tallies
+  are missing, a message that arrived a second ago can show as held late. Waiting would hide a queue
+  that's really stuck for as long as a tally upstream is missing.
 
 ## Settled questions
 SPEC.md is a short brief. The owner has confirmed these answers.
