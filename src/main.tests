@@ -484,6 +484,20 @@ test "a minute that was removed stays expired, if --keep is raised or the clock 
   })
 }
 
+test "after a leap of the clock has removed the minute that's under way, the next one works" {
+  with_pipeline("gateway: g1\n", () => {
+    submit(tally("gateway g1", [], [], minute: "09:00", last: "08:00:00", at: "09:00:00"))
+    scenarios.move_clock(48h)
+    scenarios.wait(61s)
+    scenarios.move_clock(-48h - 1m)
+    expect ask("PROBLEMS") == "END" and ask("SUMMARY") == "END"
+
+    scenarios.wait(4m)
+    submit(tally("gateway g1", [1], [], minute: "09:01", last: "09:01:30", at: "09:04:00"))
+    expect ask("PROBLEMS").starts_with("2027-03-01T09:01Z gateway inside lost 1 id=1\n")
+  })
+}
+
 // Without fanout, its two copies would look like duplicates.
 test "starting with a clock that's behind doesn't give the past a later pipeline" {
   with_server(() => {
