@@ -451,6 +451,76 @@ test "a refused tally for a stage that isn't in the pipeline doesn't hide a loss
   })
 }
 
+// ## Backlogs
+
+fn with_two_stages(scenario: fn()) { with_pipeline("gateway: g1\npush: p1\n", scenario) }
+
+// What PROBLEMS says of 08:30 if it has these findings.
+fn problems(findings: [Str]) -> Text {
+  findings.map(finding => "2027-03-01T08:30Z {finding}\n").join("") + "END"
+}
+
+const both_are_stale = "* waiting gateway/g1=stale push/p1=stale"
+
+// Push got 102 at 08:31:54, and still has it.
+fn push_with_102(at: Str) -> Text {
+  tally("push p1", [101, 102], [101], held: [102], last: "08:31:54", at: at)
+}
+
+test "a stage isn't holding a message that has just come from a backlog before it" {
+  with_two_stages(() => {
+    submit(
+      tally(
+        "gateway g1",
+        [101, 102, 103],
+        [101],
+        held: [102, 103],
+        last: "08:31:40",
+        at: "08:31:40",
+      )
+    )
+    submit(push_with_102(at: "08:31:55"))
+    expect ask(show_problems) == problems(["gateway holding 2", both_are_stale])
+    expect ask("SUMMARY 2027-03-01T08:30Z 2027-03-01T08:30Z") == """
+      gateway in=3 lost=0 doubled=0 minutes=1 waiting=1 mismatched=0 late=1 worst_delay=0s
+      push in=2 lost=0 doubled=0 minutes=1 waiting=1 mismatched=0 late=0 worst_delay=0s
+      END
+      """
+  })
+}
+
+test "with no tally from the stage before, a queue is holding once it has stood still" {
+  with_two_stages(() => {
+    waiting = "* waiting gateway/g1=missing push/p1=stale"
+    submit(push_with_102(at: "08:32:03"))
+    expect ask(show_problems) == problems([waiting])
+    submit(push_with_102(at: "08:32:04"))
+    expect ask(show_problems) == problems(["push holding 1", waiting])
+  })
+}
+
+test "a queue that's still moving is holding once the stage before has gone quiet" {
+  with_two_stages(() => {
+    submit(relayed("gateway g1", [101, 102, 103], at: "08:31:09"))
+    submit(
+      tally("push p1", [101, 102, 103], [101], held: [102, 103], last: "08:31:54", at: "08:31:55")
+    )
+    expect ask(show_problems) == problems([both_are_stale])
+    submit(relayed("gateway g1", [101, 102, 103], at: "08:31:10"))
+    expect ask(show_problems) == problems(["push holding 2", both_are_stale])
+  })
+}
+
+test "a queue that has stood still isn't holding until the stage before's last message is old" {
+  with_two_stages(() => {
+    submit(tally("gateway g1", [101, 102], [101], held: [102], last: "08:31:40", at: "08:31:40"))
+    submit(tally("push p1", [101], [], held: [101], last: "08:31:30", at: "08:31:49"))
+    expect ask(show_problems) == problems(["gateway holding 1", both_are_stale])
+    submit(tally("push p1", [101], [], held: [101], last: "08:31:30", at: "08:31:50"))
+    expect ask(show_problems) == problems(["gateway holding 1", "push holding 1", both_are_stale])
+  })
+}
+
 // ## Clocks that differ
 
 // p1's clock is five seconds behind. It delivered 102 at 08:30:01, and restarted a second later.
