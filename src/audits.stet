@@ -69,3 +69,27 @@ fn not_arrived_by(due_at: Moment, before: [Source], own: [Source]) -> i128 {
 fn held_after(due_at: Moment, source: Source) -> i128 {
   if source.report is :newest(tally) and tally.taken_at >= due_at { tally.held.count } else { 0 }
 }
+
+// ## The harm that must never happen
+
+// Whether, for all that its report shows, a sender may still be passing messages on.
+spec fn may_be_sending(source: Source, minute: Minute, slow: Duration) -> Bool {
+  :newest(tally) = source.report else return true
+  tally.taken_at < minutes.end(minute) + slow or tally.taken_at < tally.last_counted_at + slow
+}
+
+// The messages that a sender's own tally shows to have been in its queues for at least `slow`.
+spec fn stuck_in(source: Source, slow: Duration) -> Int {
+  :newest(tally) = source.report else return 0
+  if tally.last_counted_at + slow <= tally.taken_at { tally.held.count } else { 0 }
+}
+
+// **Backlogs.** While the stage before may still be sending, a stage isn't blamed for any message
+// that might have only just come.
+pub proof fn a_backlog_isnt_passed_on(stages: [Stage], minute: Minute, timing: Timing, at: Int) {
+  require 0 < at < stages.size
+  require any source in stages[at - 1].sources { may_be_sending(source, minute, timing.slow) }
+
+  claim audit(stages, minute, timing)[at].holding
+    <= stages[at].sources.sum(source => stuck_in(source, timing.slow))
+}

@@ -136,10 +136,15 @@ fn World.expect_fair_lateness(self, stage: Int, audit: Audit, slow: Slow) {
   times = trips.filter(trip => trip.arrives).map(trip => trip.transit + trip.wait + error)
   if audit.delay is some(delay) { expect times.any(time => time >= delay.seconds()) }
 
-  // A queue is timed from the last message that the stage before has reported.
-  if @events.all(event => event.stage != stage - 1 or @has_heard_of(event)) {
+  if not @has_resumed_unheard(stage - 1, slow) {
     expect audit.holding <= times.count(time => time > slow)
   }
+}
+
+// README.md's limit on `holding`: a stage was heard to be quiet, and has started again since.
+fn World.has_resumed_unheard(self, stage: Int, slow: Slow) -> Bool {
+  @has_heard_all_since(stage, @finished_at(stage) + slow)
+    and @events.any(event => event.stage == stage and not @has_heard_of(event))
 }
 
 // ## Listed senders
@@ -190,6 +195,34 @@ test "whichever tallies arrive, no stage is blamed unfairly, and in the end ever
 
   world.expect_last_tallies_to_find_every_fault(edit state)
   world.expect_true_findings(state, slow)
+}
+
+// How old a sender's newest tally is.
+type Age = Int where 0 <= it <= 30
+
+// Rounds seldom catch a message in a queue that it's about to leave, so these tallies are timed to.
+test "a stage that has just been sent a message isn't late, however old the tallies before it are" (
+  messages: Messages,
+  senders: Senders,
+  ages: [[Age?; 2]; stage_count],
+  slow: Slow,
+) {
+  var world = World { senders: each(senders, flawless) }
+  var state = State()
+  state.adopt(pipelines.parse(world.layout.pipeline_file()), 0)
+  world.send(messages)
+
+  arrivals = world.events.filter(event => event.stage > 0 and event.action is :counts(:received))
+  for arrival in Set.of(arrivals).keys().sorted_by(event => event.at) {
+    world.deliver(edit state, arrival.stage, arrival.sender, arrival.at)
+    for sender, age in ages[arrival.stage - 1] {
+      if age is some(seconds) and seconds <= arrival.at {
+        world.deliver(edit state, arrival.stage - 1, sender, arrival.at - seconds)
+      }
+    }
+
+    world.expect_true_findings(state, slow)
+  }
 }
 
 // ## Changes of pipeline

@@ -18,6 +18,7 @@ pub table Transit | seconds: Int {
 
 pub table Wait | seconds: Int {
   no_wait      | 0
+  momentary    | 1
   short        | 50
   long         | 400
 }
