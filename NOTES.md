@@ -25,9 +25,6 @@
 - **Should a minute wait once it has turned away traffic as `full` or `unknown_stage`?** For now it's
   judged without that sender, whose messages or drops can look lost. Anyone who can reach the port can
   fill a minute with 2,000 names. If it waited, one mistyped stage would hide every finding.
-- **Should `holding` wait for the stage before?** For now it doesn't, so while that stage's tallies
-  are missing, a message that arrived a second ago can show as held late. Waiting would hide a queue
-  that's really stuck for as long as a tally upstream is missing.
 
 ## Settled questions
 SPEC.md is a short brief. The owner has confirmed these answers.
@@ -57,6 +54,8 @@ SPEC.md is a short brief. The owner has confirmed these answers.
 7. A tally that was acknowledged survives a crash. So does the wait for a sender whose tally was
    refused, once the reply is sent.
 8. A refused tally's counts are never added in.
+9. A stage is never shown as `holding` merely because the tallies of the stage before it are missing,
+   or were taken while that stage was still sending.
 
 ## Other rules
 - A listed sender counts toward a minute's 2,000 only once it has reported, and is never turned away.
@@ -76,8 +75,6 @@ SPEC.md is a short brief. The owner has confirmed these answers.
 - A stage that keeps releasing a minute's messages keeps that minute `waiting`. So a mailbox for
   offline recipients should count as `out`, and not as `held`.
 - The first stage's lateness is measured from the end of the minute.
-- `holding` is timed from the last message that the stage before has reported. So while that stage's
-  tallies are missing or old, a message that it delayed can show as held late in the next one.
 - Once a minute's tallies have been removed, it and all earlier minutes stay `expired`, even if the
   clock goes back or `--keep` is raised. Until then, either of those makes it a kept minute again.
 - A tally is compared only with its sender's newest, so a contradiction of an older one is missed.

@@ -157,6 +157,17 @@ last message that any of them counted.
 | `holding N` | N messages are late in leaving the stage's queues. |
 | `delayed 45s` | The stage finished with the minute that long after the stage before it did. |
 
+A sender's `held` counts toward `holding` once its tally is from at least `--slow` after the minute
+ended, and after the last message that the stage before has reported. Past the first stage, one of
+these has to be true as well:
+- **Its queue has stood still:** the tally's `at` is at least `--slow` after its own `last`. So a
+  stuck queue shows even while tallies upstream are missing, but one that's still moving doesn't.
+- **The stage before has gone quiet:** each of its senders has a believed tally from at least
+  `--slow` after the minute ended, and after the last message that any of them counted.
+
+If a quiet stage starts sending again, the next one can show `holding` until the first has reported
+again.
+
 ## What's proved
 The claims are beside the code, and in src/balance_rules.stet and src/state_rules.stet. They cover
 the calls that return, and take the store's word for what its tables do.
@@ -199,6 +210,8 @@ the calls that return, and take the store's word for what its tables do.
 - A message is named exactly when copies of it match the difference in both sums. That doesn't rule
   out other messages with the same two sums, which would take a collision of 64-bit hashes.
 - A verdict's text begins with `balanced`, `lost` or `doubled` exactly when that's what it is.
+- While a sender of the stage before has no believed tally, or one from less than `--slow` after the
+  minute's end or its own `last`, `holding` is at most what's in the queues that have stood still.
 
 ## What's only tested
 - **That complete reports tell the truth about the messages.** The proofs take each tally at its
@@ -206,7 +219,7 @@ the calls that return, and take the store's word for what its tables do.
   refused, repeated and reordered, senders restart, clocks are up to ten seconds off, and the
   pipeline changes. Its senders allow for their clocks in `since`, and its links are quicker than
   the patience. It leaves out the checks that need an unlisted sender that the server can't know of.
-- **`behind`, `holding` and `delayed`,** against the same model.
+- **`behind`, `delayed` and the rest of `holding`,** against the same model.
 - **What comes before and after the proved parts:** reading datagrams, queries and options, the hash,
   passing on the clock and `--keep`, adopting a pipeline from the next minute, running expiry,
   refusing queries about expired minutes, naming who is awaited, summaries, and each answer's lines.

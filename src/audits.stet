@@ -51,23 +51,33 @@ fn audit_stage(
   due_at = handed_over_at + slow
   finished_at = balance.quiet_since(own, minute)
   is_complete = (verdicts.arriving else verdicts.inside) is not :waiting(_)
+  has_handover_ended = have_all_reported(before, due_at)
   Audit {
     verdicts,
     behind: if is_complete { 0 } else { not_arrived_by(due_at, before, own) },
-    holding: own.sum(source => held_after(due_at, source)),
+    holding: own.sum(source => held_late(source, due_at, slow, has_handover_ended)),
     delay: if is_complete and finished_at > due_at { finished_at - handed_over_at } else { none },
   }
+}
+
+fn have_all_reported(sources: [Source], since: Moment) -> Bool {
+  sources.all(source => source.report is :newest(tally) and tally.taken_at >= since)
 }
 
 // This is a lower bound. It's 0 unless each of the stage's senders has a tally from `due_at` or
 // later, and a tally that's missing upstream can only make it smaller.
 fn not_arrived_by(due_at: Moment, before: [Source], own: [Source]) -> i128 {
-  if not balance.awaited(own, due_at).is_empty() { return 0 }
+  if not have_all_reported(own, due_at) { return 0 }
   max(balance.total(before, :sent).count - balance.total(own, :received).count, 0)
 }
 
-fn held_after(due_at: Moment, source: Source) -> i128 {
-  if source.report is :newest(tally) and tally.taken_at >= due_at { tally.held.count } else { 0 }
+// Until the stage before has gone quiet, a message in a queue may have only just come. Then only a
+// queue that has stood still is known to be late.
+fn held_late(source: Source, due_at: Moment, slow: Duration, has_handover_ended: Bool) -> i128 {
+  :newest(tally) = source.report else return 0
+  has_stood_still = tally.taken_at >= tally.last_counted_at + slow
+  is_late = tally.taken_at >= due_at and (has_handover_ended or has_stood_still)
+  if is_late { tally.held.count } else { 0 }
 }
 
 // ## The harm that must never happen

@@ -1,4 +1,5 @@
 import ./fixtures { source }
+import ./tallies { Report }
 
 // Each list of sources is a stage. Their minute ends at 60 seconds.
 fn audits_of(sources: List<List<Source>>) -> List<Audit> {
@@ -30,6 +31,26 @@ test "a missing tally doesn't put a stage behind" {
   silent = Source { stage: "stage", sender: "silent", report: :missing }
   expect audits_of([[source([1, 2], [1, 2])], [source([1], [1]), silent]])[1].behind == 0
   expect audits_of([[source([1], [1]), silent], [source([1, 2], [1, 2])]])[1].behind == 0
+}
+
+test "a stage has gone quiet only if each of its senders has, since the last message of any" {
+  (other, holding) = each(
+    (source([], [], at: 110).report, 1),
+    (source([], [], at: 109).report, 0),
+    (Report.missing, 0),
+    (Report.disputed, 0),
+  )
+  before = [source([1], [1], last: 100), Source { stage: "stage", sender: "other", report: other }]
+  own = [source([1], [], held: [1], last: 114, at: 115)]
+  expect audits_of([before, own])[1].holding == holding
+}
+
+test "each sender's queue is timed by its own tally" {
+  own = [
+    source([1], [], held: [1], last: 90, at: 100),
+    source([2], [], held: [2], last: 99, at: 100),
+  ]
+  expect audits_of([[source([1, 2], [1, 2], at: 60)], own])[1].holding == 1
 }
 
 test "queued messages are shown once they're late, and aren't lost" {

@@ -61,7 +61,7 @@ fn gap(report: Report, deadline: Moment) -> Gap? {
 }
 
 // The senders that have no tally from the deadline or later.
-pub fn awaited(sources: [Source], deadline: Moment) -> List<Awaited> {
+fn awaited(sources: [Source], deadline: Moment) -> List<Awaited> {
   claim result.is_empty() == every source in sources {
     source.report is :newest(tally) and tally.taken_at >= deadline
   }

@@ -116,7 +116,12 @@ fn World.expect_exact_lateness(self, stage: Int, audit: Audit, slow: Slow) {
   is_overdue = not is_complete and @has_heard_all_since(stage, due_at)
   expect audit.behind == if is_overdue { max(sent - received, 0) } else { 0 }
 
-  overdue = own.filter(event => @has_heard_since(stage, event.sender, due_at))
+  is_timed = stage == 0 or @has_heard_all_since(stage - 1, due_at)
+  overdue = own.filter(event => {
+    @has_heard_since(stage, event.sender, due_at)
+      and (is_timed or @has_stood_still(stage, event.sender, slow))
+  })
+
   expect audit.holding
     == overdue.count(event => event.action is :counts(:held))
       - overdue.count(event => event.action is :releases)

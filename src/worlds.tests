@@ -244,6 +244,14 @@ pub fn World.has_heard_all_since(self, stage: Int, time: Int) -> Bool {
   every sender in 0..@layout.sender_count() { @has_heard_since(stage, sender, time) }
 }
 
+// Whether nothing happened at a sender in the seconds before its newest tally.
+pub fn World.has_stood_still(self, stage: Int, sender: Int, seconds: Int) -> Bool {
+  at = @heard_at.get((stage, sender)) else return false
+  not @events.any(event => {
+    event.stage == stage and event.sender == sender and at - seconds < event.at <= at
+  })
+}
+
 pub fn World.is_complete(self, stage: Int, place: Place) -> Bool {
   concerned: List<Int> = if place is :on_way { [stage - 1, stage] } else { [stage] }
   concerned.all(each => {
