@@ -385,8 +385,7 @@ fn expect_all_queries_to_await_p2() {
   expect ask(show_problems) == p2_is_awaited
   expect ask(show_minute)
     .contains("push counted tallies=1/2 in=1 copied=0 dropped=0 held=0 out=1\n")
-  expect ask("SUMMARY 2027-03-01T08:30Z 2027-03-01T08:30Z")
-    .contains("push in=1 lost=0 doubled=0 minutes=1 waiting=1 ")
+  expect ask(show_summary).contains("push in=1 lost=0 doubled=0 minutes=1 waiting=1 ")
 }
 
 test "an unlisted sender that missed part of the minute is awaited, even after a restart" {
@@ -451,6 +450,66 @@ test "a refused tally for a stage that isn't in the pipeline doesn't hide a loss
   })
 }
 
+// ## Full minutes
+
+const show_summary = "SUMMARY 2027-03-01T08:30Z 2027-03-01T08:30Z"
+const push_is_marked = "2027-03-01T08:30Z * waiting push/*=full\nEND"
+
+// Unlisted gateways with no traffic take all the places that are left.
+fn with_full_minute(scenario: fn()) {
+  with_102_unaccounted_for(() => {
+    for i in 0..1_998 { submit(relayed("gateway idle{i}", [])) }
+    scenario()
+  })
+}
+
+fn expect_all_queries_to_await_the_mark() {
+  expect ask(show_problems) == push_is_marked
+  expect ask(show_minute) == """
+    gateway counted tallies=1999/1999 in=2 copied=0 dropped=0 held=0 out=2
+    gateway inside balanced
+    push counted tallies=1/2 in=1 copied=0 dropped=0 held=0 out=1
+    push arriving waiting push/*=full
+    push inside waiting push/*=full
+    END
+    """
+  expect ask(show_summary).contains("push in=1 lost=0 doubled=0 minutes=1 waiting=1 ")
+}
+
+test "traffic that a full minute turns away is awaited, even after a restart" {
+  with_full_minute(() => {
+    expect send(relayed("push p2", [])).starts_with("ERR full push p2 ")
+    expect ask(show_problems) == message_is_lost
+
+    for (who, id) in [("push p2", u64(102)), ("push p2", 102), ("push p3", 103)] {
+      expect send(relayed(who, [id]))
+        == "ERR full {who} 2027-03-01T08:30Z at=2027-03-01T08:35:00.000Z"
+      expect_all_queries_to_await_the_mark()
+    }
+
+    kill()
+    start([])
+    expect_all_queries_to_await_the_mark()
+  })
+}
+
+test "a sender that a full minute has no room to await leaves its stage waiting" {
+  with_full_minute(() => {
+    expect send(relayed("gateway g2", [103], since: "08:30:05")).starts_with("ERR partial ")
+    expect ask(show_problems) == problems(["push behind 1", "* waiting gateway/*=full"])
+    answer = ask(show_minute)
+    expect answer.starts_with("gateway counted tallies=1999/2000 ")
+    expect answer.contains("push inside balanced\n")
+  })
+}
+
+test "a stage that isn't in the pipeline makes nothing wait, even in a full minute" {
+  with_full_minute(() => {
+    expect send(relayed("mail m1", [102])).starts_with("ERR unknown_stage ")
+    expect ask(show_problems) == message_is_lost
+  })
+}
+
 // ## Backlogs
 
 fn with_two_stages(scenario: fn()) { with_pipeline("gateway: g1\npush: p1\n", scenario) }
@@ -481,7 +540,7 @@ test "a stage isn't holding a message that has just come from a backlog before i
     )
     submit(push_with_102(at: "08:31:55"))
     expect ask(show_problems) == problems(["gateway holding 2", both_are_stale])
-    expect ask("SUMMARY 2027-03-01T08:30Z 2027-03-01T08:30Z") == """
+    expect ask(show_summary) == """
       gateway in=3 lost=0 doubled=0 minutes=1 waiting=1 mismatched=0 late=1 worst_delay=0s
       push in=2 lost=0 doubled=0 minutes=1 waiting=1 mismatched=0 late=0 worst_delay=0s
       END
