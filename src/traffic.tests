@@ -322,6 +322,14 @@ fn World.makes_known(self, stage: Int, at: Int, outcome: Outcome) -> Bool {
   outcome is :accepted or @shows_traffic(stage, 1, at)
 }
 
+fn World.expect_only_strangers_to_mislead(self, state: State, is_known: [Bool]) {
+  for (stage, place, verdict) in @verdicts(state) {
+    if concerns(stage, place, @strangers(is_known)) { continue }
+    (lost, doubled) = @harm(stage, place)
+    expect is_fair(verdict, lost, doubled)
+  }
+}
+
 test "an unlisted sender that has shown traffic gets no stage blamed, even if it was refused" (
   messages: Messages,
   senders: Senders,
@@ -339,12 +347,7 @@ test "an unlisted sender that has shown traffic gets no stage blamed, even if it
     expect state.record(submission, world.window()) == outcome
     if world.makes_known(attempt.stage, attempt.at * 30, outcome) { is_known[attempt.stage] = true }
 
-    for (stage, place, verdict) in world.verdicts(state) {
-      if concerns(stage, place, world.strangers(is_known)) { continue }
-      (lost, doubled) = world.harm(stage, place)
-      expect is_fair(verdict, lost, doubled)
-    }
-
+    world.expect_only_strangers_to_mislead(state, is_known)
     for at, stage in state.stages_at(world.minute) {
       expect stage.sources.size == if is_known[at] { 2 } else { 1 }
     }
@@ -364,4 +367,48 @@ test "an unlisted sender that has shown traffic gets no stage blamed, even if it
   }
 
   world.expect_last_tallies_to_find_every_fault(edit state, world.strangers(is_known))
+}
+
+// ## Full minutes
+
+// How many more senders a minute can take. It's never enough for every stage's second one.
+type Room = Int where 0 <= it < stage_count
+type Attempts = List<Attempt> where it.size <= 8
+
+// Each stage's first sender reports, and senders with no traffic take the other places.
+fn World.fill(edit self, edit state: State, room: Room) {
+  for stage in 0..stage_count { @deliver(edit state, stage, 0, long_afterward) }
+
+  idle = World {}.submission(0, 0, long_afterward)
+  for i in stage_count + room..2_000 {
+    expect state.record(Submission { ..idle, sender: "idle{i}" }, @window()) is :accepted
+  }
+}
+
+test "a sender that has shown traffic gets no stage blamed, even if there was no room for it" (
+  messages: Messages,
+  senders: Senders,
+  room: Room,
+  attempts: Attempts,
+) {
+  var world = World { senders: each(senders, flawless) }
+  var state = State()
+  var is_known = [false; stage_count]
+  state.adopt(pipelines.parse("s0: n0\ns1: n0\ns2: n0"), 0)
+  world.send(messages)
+  world.fill(edit state, room)
+
+  for attempt in attempts {
+    outcome = state.record(world.attempted(attempt).0, world.window())
+    if world.makes_known(attempt.stage, attempt.at * 30, outcome) { is_known[attempt.stage] = true }
+
+    world.expect_only_strangers_to_mislead(state, is_known)
+  }
+
+  before_resends = state.stages_at(world.minute)
+  for attempt in attempts.reversed() {
+    _ = state.record(world.attempted(attempt).0, world.window())
+  }
+
+  expect state.stages_at(world.minute) == before_resends
 }
