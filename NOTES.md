@@ -22,9 +22,9 @@
   the new tally is `partial` and the message stays `lost`. That follows the confirmed rule that a
   refusal changes nothing if the minute has that sender. The minute could go back to `waiting`
   instead, but that would hide its real losses too.
-- **Should a minute wait once it has turned away traffic as `full` or `unknown_stage`?** For now it's
-  judged without that sender, whose messages or drops can look lost. Anyone who can reach the port can
-  fill a minute with 2,000 names. If it waited, one mistyped stage would hide every finding.
+- **Should a minute wait once it has turned away traffic as `unknown_stage`?** For now it's judged
+  without that sender, whose drops can look lost. If it waited, one mistyped stage would hide every
+  finding.
 
 ## Settled questions
 SPEC.md is a short brief. The owner has confirmed these answers.
@@ -43,7 +43,8 @@ SPEC.md is a short brief. The owner has confirmed these answers.
 
 ## Rules that must always hold
 1. A missing tally is never reported as lost messages. While the server remembers a sender whose
-   tally it lacks, no check that needs that tally reports a loss or a duplicate.
+   tally it lacks, or that it turned a stage's traffic away for want of room, no check that needs
+   that tally reports a loss or a duplicate.
 2. Equal counts with different identifier sums never pass as balanced.
 3. A loss is charged only to the first stage where it appears.
 4. Resent tallies, accepted or refused, change nothing, whenever they arrive, except that a `future`
@@ -52,15 +53,16 @@ SPEC.md is a short brief. The owner has confirmed these answers.
    doubled, and every other difference is reported once the reports are complete.
 6. A message is named only if it alone explains the whole difference.
 7. A tally that was acknowledged survives a crash. So does the wait for a sender whose tally was
-   refused, once the reply is sent.
+   refused, or its stage's mark, once the reply is sent.
 8. A refused tally's counts are never added in.
 9. A stage is never shown as `holding` merely because the tallies of the stage before it are missing,
    or were taken while that stage was still sending.
 
 ## Other rules
 - A listed sender counts toward a minute's 2,000 only once it has reported, and is never turned away.
-- If an unlisted sender can't be saved as awaited, the reply is `down` in place of `partial` or
-  `future`.
+- If an awaited sender or a mark can't be saved, the reply is `down` in place of `partial`, `future`
+  or `full`.
+- A mark counts as one of the ten senders that a `waiting` line names, so it may be among the `+N`.
 - The pipeline file is read at startup, and an edit applies from the next minute. Earlier minutes
   keep the pipeline that they had, and the very first one covers all the time before it.
 - If tallies are already saved for the next minute or later, as when the clock is behind, the file

@@ -120,12 +120,18 @@ If its tally is refused as `partial` or `future`, but any of the five counts is 
 *awaited* for that minute, just like a listed sender with no tally, until one is accepted. That's on
 disk before the reply is sent, and the refused counts are never added in. The minute has to have
 begun and still be kept, and its pipeline has to have that stage. Awaited senders count toward the
-minute's 2,000, and past that they aren't remembered. A refused tally changes nothing if it's empty,
-or if the minute already has that sender.
+minute's 2,000. A refused tally changes nothing if it's empty, or if the minute already has that
+sender.
+
+Once a minute has its 2,000, a stage is *marked* if one of its tallies has a count above zero, and is
+refused as `full` or would otherwise have made its sender awaited. A marked stage has one more awaited
+sender, however many were turned away. It's written `push/*=full`, comes after the stage's other
+senders, and doesn't count toward the 2,000. The mark is on disk before the reply is sent, and lasts
+until the minute expires, so the checks that need that stage never get a verdict.
 
 **An unlisted sender's traffic can look lost or doubled in any minute for which it's neither counted
-nor awaited, even if it reported for other minutes.** So list a sender a few minutes before it takes
-traffic, and keep it reporting until it's been taken off the list.
+nor awaited, and its stage isn't marked, even if it reported for other minutes.** So list a sender a
+few minutes before it takes traffic, and keep it reporting until it's been taken off the list.
 
 ### Changing the pipeline
 Edit the file and restart. The edit applies to messages that are created from the next minute on.
@@ -149,7 +155,7 @@ last message that any of them counted.
 
 | Finding | Meaning |
 |-|-|
-| `waiting push/p2=missing` | The reports aren't complete. That sender's is `missing`, `disputed`, or `stale`, which means taken too early. After ten senders, `+N` counts the rest. |
+| `waiting push/p2=missing` | The reports aren't complete. That sender's is `missing`, `disputed`, or `stale`, which means taken too early. `push/*=full` stands for those that a full minute turned away. After ten senders, `+N` counts the rest. |
 | `balanced` | The counts and both sums agree. |
 | `lost N`, `doubled N` | There are N too few, or too many. `id=…` follows if they're all one message. |
 | `mismatched` | The counts agree, but not the sums: some messages were lost, and as many doubled. |
@@ -181,13 +187,14 @@ the calls that return, and take the store's word for what its tables do.
   count or sum has gone down, or a running sum has changed without its count.
 - A tally that was accepted changes nothing if it comes again, whatever has been recorded since.
 - Once a tally with any count above zero has been recorded, accepted or not, its sender is listed,
-  counted or awaited for that minute, and no later tally undoes that. This holds for a stage of the
-  pipeline, in a minute that has begun, is kept and has fewer than 2,000 senders.
-- Making such a sender awaited is all that a refusal can change, apart from `disputed`. A sender
-  that's listed, counted or awaited is never refused as `full`.
+  counted or awaited for that minute, or else the minute is full and its stage is marked. No later
+  tally undoes that. This holds for a stage of the pipeline, in a minute that has begun and is kept.
+- A tally marks its stage exactly when "Senders that aren't listed" says that it does.
+- Making such a sender awaited, or marking its stage, is all that a refusal can change, apart from
+  `disputed`. A sender that's listed, counted or awaited is never refused as `full`.
 - The reply is `OK` exactly when the store has said that it saved a change that ended as accepted.
-- Expiry removes only minutes that are no longer kept, and each of them all at once. No tally brings
-  one back, whatever happens to the clock or to `--keep`.
+- Expiry removes only minutes that are no longer kept, and each of them all at once, with its
+  marks. No tally brings one back, whatever happens to the clock or to `--keep`.
 
 **Choosing what to balance:**
 - A new pipeline applies from the minute that it's adopted for, or from after the last minute that
@@ -195,11 +202,13 @@ the calls that return, and take the store's word for what its tables do.
   can't change the pipeline of a saved tally.
 - No pipeline has a stage twice, or a sender twice in a stage.
 - A minute is judged on the stages of its own pipeline, in order. Each stage has every sender that's
-  listed, counted or awaited, once, with that sender's own report, and nobody else.
+  listed, counted or awaited, once, with that sender's own report. If it's marked, one more with
+  no tally comes last. It has nobody else.
 
 **Verdicts:**
 - A check is `waiting` exactly when its reports aren't complete. So while the server knows of a
-  sender whose tally is missing or disputed, no check that needs it reports a loss or a duplicate.
+  sender whose tally is missing or disputed, or a stage is marked, no check that needs it reports a
+  loss or a duplicate.
 - A complete check is `balanced` exactly when the counts and both sums agree, allowing for drops,
   copies and queues. Otherwise it gives the exact difference in count, or `mismatched`.
 - Up to any stage, the losses charged, less the duplicates, plus the differences at checks that are

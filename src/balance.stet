@@ -10,15 +10,16 @@ import ./counters { Total }
 import ./minutes { Minute }
 import ./tallies { Flow, Name, Report }
 
-pub data Source { stage: Name, sender: Name, report: Report }
+// A source with no sender stands for all those that a full minute turned away, and has no tally.
+pub data Source { stage: Name, sender: Name?, report: Report }
 
 // A stage has a source for each sender that's expected, whether or not it has reported.
 pub data Stage { name: Name, sources: List<Source> }
 
 // A stale tally was taken too early to vouch for the end of the patience.
-pub type Gap = missing | disputed | stale
+pub type Gap = missing | disputed | stale | full
 
-pub data Awaited { stage: Name, sender: Name, gap: Gap }
+pub data Awaited { stage: Name, sender: Name?, gap: Gap }
 
 // A difference has an `id` if copies of that one message make up all of it.
 pub type Verdict =
@@ -52,9 +53,9 @@ pub fn quiet_since(sources: [Source], minute: Minute) -> Moment {
   latest
 }
 
-fn gap(report: Report, deadline: Moment) -> Gap? {
-  match report {
-    :missing => :missing
+fn gap(source: Source, deadline: Moment) -> Gap? {
+  match source.report {
+    :missing => if source.sender is none { :full } else { :missing }
     :disputed => :disputed
     :newest(tally) => if tally.taken_at < deadline { :stale } else { none }
   }
@@ -67,7 +68,7 @@ fn awaited(sources: [Source], deadline: Moment) -> List<Awaited> {
   }
 
   sources.filter_map(source => {
-    Awaited { stage: source.stage, sender: source.sender, gap: try gap(source.report, deadline) }
+    Awaited { stage: source.stage, sender: source.sender, gap: try gap(source, deadline) }
   })
 }
 

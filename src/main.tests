@@ -503,6 +503,20 @@ test "a sender that a full minute has no room to await leaves its stage waiting"
   })
 }
 
+// g1's tally is late enough for its own stage's check, but not for the next stage's.
+test "a mark comes after its stage's other senders, whichever checks are waiting for them" {
+  with_full_minute(() => {
+    for i in 0..1_998 { submit(relayed("gateway idle{i}", [], at: "08:40:00")) }
+    submit(tally("push p1", [101, 102], [101, 102], last: "08:34:00", at: "08:35:30"))
+    for who in ["push p2", "gateway g2"] {
+      expect send(relayed(who, [103])).starts_with("ERR full ")
+    }
+
+    expect ask(show_problems)
+      == problems(["* waiting gateway/g1=stale gateway/*=full push/p1=stale push/*=full"])
+  })
+}
+
 test "a stage that isn't in the pipeline makes nothing wait, even in a full minute" {
   with_full_minute(() => {
     expect send(relayed("mail m1", [102])).starts_with("ERR unknown_stage ")

@@ -18,12 +18,18 @@ const max_senders_per_minute = 2 * pipelines.max_listed_senders
 // The minute, the stage and the sender.
 type Key = (Minute, Name, Name)
 
+// The minute and the stage.
+type Mark = (Minute, Name)
+
 pub type State {
   // Each is in force from its minute until the next. If an old minute were balanced against today's
   // pipeline, a stage or a sender that has since been removed would look like a loss.
   pipelines: store.Table<Minute, Pipeline> = store.Table(),
   // A row that's `missing` is an unlisted sender that's known only from a refused tally.
   reports: store.Table<Key, Report> = store.Table(),
+  // The stages that had traffic turned away because the minute was full. They wait until it
+  // expires.
+  marks: store.Table<Mark, ()> = store.Table(),
   // The minute after the last one that was removed. Earlier ones stay expired even if the clock
   // goes back or --keep is raised, since resends might bring back only some of their senders.
   kept_from: Minute = 0,
@@ -69,6 +75,7 @@ pub fn State.adopt(edit self, pipeline: Pipeline, earliest: Minute) {
   }
 
   claim identical(@reports, old @reports) and @kept_from == old @kept_from
+  claim identical(@marks, old @marks)
 
   from = max(earliest, @end_of_reports())
   prove from == first
@@ -133,6 +140,8 @@ pub fn State.record(edit self, submission: Submission, window: Window) -> Outcom
   spec had_room = (old self).reports.count_under(submission.minute) < 2_000
   spec was_overlooked = (old self).overlooks(its_key)
   spec shows_traffic = (old self).shows_traffic(submission, window)
+  spec its_mark = (submission.minute, submission.stage)
+  spec is_crowded_out = (old self).crowds_out(submission, window)
 
   // **Outcomes.** A tally is refused exactly when there's a reason to, and the first one is given.
   // Any other goes into its sender's report, and is accepted unless that's now disputed.
@@ -161,10 +170,19 @@ pub fn State.record(edit self, submission: Submission, window: Window) -> Outcom
   // Nor does one bring back a part of a minute that was removed, whatever the window is.
   claim if submission.minute < @kept_from { identical(self, old self) }
 
-  // **Refusals.** The most that one does is to make such a sender awaited. It adds no counts.
+  // **Full minutes.** However full it is, traffic is never left out without a trace. Nothing else
+  // marks a stage, and no tally takes a mark away.
+  claim if shows_traffic and @overlooks(its_key) { @marks.has(its_mark) }
+  claim every mark: Mark {
+    @marks.has(mark) == ((old @marks).has(mark) or (mark == its_mark and is_crowded_out))
+  }
+
+  // **Refusals.** The most that one does is to make such a sender awaited, or to mark its stage for
+  // the first time. It adds no counts.
   claim if result is not :accepted | :disputed {
     identical(self, old self)
       or (shows_traffic and had_room and was_overlooked and @report(its_key) is :missing)
+      or (is_crowded_out and not (old @marks).has(its_mark) and identical(@reports, old @reports))
   }
 
   // **Resends.** They leave the whole state as it was.
@@ -198,7 +216,10 @@ pub fn State.record(edit self, submission: Submission, window: Window) -> Outcom
   before = @report(key)
 
   // An unlisted sender is counted too, or the messages that it handled would look lost.
-  if @is_newcomer(key, listed) and @is_full(minute) { return :full }
+  if @is_newcomer(key, listed) and @is_full(minute) {
+    if not tally.is_empty() { @mark(minute, stage) }
+    return :full
+  }
 
   after = before.updated(tally)
   if after != before { @reports.put(key, after) }
@@ -214,7 +235,13 @@ fn State.await_sender(edit self, submission: Submission, window: Window) {
   pipeline = @pipeline_at(minute)
   listed = pipeline.stages.first_where(each => each.name == stage) else return
   key = (minute, stage, sender)
-  if @is_newcomer(key, listed) and not @is_full(minute) { @reports.put(key, :missing) }
+  if not @is_newcomer(key, listed) { return }
+  if @is_full(minute) { @mark(minute, stage) } else { @reports.put(key, :missing) }
+}
+
+// A flood of refused tallies writes to the disk only once.
+fn State.mark(edit self, minute: Minute, stage: Name) {
+  if not @marks.has((minute, stage)) { @marks.put((minute, stage), ()) }
 }
 
 fn State.is_newcomer(self, key: Key, listed: pipelines.Stage) -> Bool {
@@ -240,6 +267,14 @@ pub fn State.expire_one(edit self, window: Window) -> Bool {
       })
   }
 
+  // A mark goes exactly when its minute's reports do.
+  claim every mark: Mark {
+    @marks.has(mark)
+      == ((old @marks).has(mark) and not any key: Key {
+        key.0 == mark.0 and (old @reports).has(key) and not @reports.has(key)
+      })
+  }
+
   // That minute then stays expired, and nothing later has to.
   claim every key: Key {
     if (old @reports).has(key) and not @reports.has(key) { key.0 < @kept_from }
@@ -255,6 +290,7 @@ pub fn State.expire_one(edit self, window: Window) -> Bool {
   (minute, _, _) = first.key()
   if minute >= window.oldest { return false }
   _ = @reports.remove_range(:under(minute))
+  _ = @marks.remove_range(:under(minute))
   @kept_from = max(@kept_from, minute + 1)
   true
 }
@@ -292,14 +328,20 @@ fn State.sources(self, minute: Minute, stage: pipelines.Stage) -> List<Source> {
     }
   }
 
-  // **Duplicates.** Each is there just once, and nobody else is.
+  // **Duplicates.** Each is there just once, and nobody else is, apart from the stage's mark.
   claim @are_sources_of(result, minute, stage)
 
-  @senders_of(minute, stage).map(sender => Source {
+  var sources = @senders_of(minute, stage).map(sender => Source {
     stage: stage.name,
     sender,
     report: @report((minute, stage.name, sender)),
   })
+
+  if @marks.has((minute, stage.name)) {
+    sources.push(Source { stage: stage.name, sender: none, report: :missing })
+  }
+
+  sources
 }
 
 // The senders that are listed for a stage, followed by any others that are remembered.

@@ -170,6 +170,54 @@ test "awaited senders fill a minute too, keep their places in it, and expire wit
   expect state.expire_one(Window(window.now + 1m, 1h)) and state.reports.size() == 0
 }
 
+// ## Full minutes
+
+fn full_state(minute: Minute) -> State {
+  var state = state_with("a: listed\nb: listed")
+  for i in 0..max_senders_per_minute { state.reports.put((minute, "b", "s{i}"), :missing) }
+  state
+}
+
+test "a full minute marks a stage only for traffic that's refused as full, or would be awaited" {
+  (minute, since, at, outcome, is_marked) = each(
+    (55, 0, 3_650, Outcome.full, true),
+    (55, 3_301, 3_650, Outcome.partial, true),
+    (55, 0, 3_661, Outcome.future, true),
+    (61, 0, 3_660, Outcome.full, true),
+    (61, 3_661, 3_660, Outcome.partial, false),
+    (61, 0, 3_661, Outcome.future, false),
+    (49, 0, 3_650, Outcome.expired, false),
+    (49, 3_301, 3_650, Outcome.partial, false),
+  )
+  has_traffic = each(true, false)
+  tally = Tally { ..empty_tally(at), held: if has_traffic { one_message } else { counter_of([]) } }
+  counting_since = Moment.from_seconds(since)
+  submission = Submission { stage: "a", sender: "new", minute, counting_since, tally }
+
+  var state = full_state(minute)
+  expect state.record(submission, Window(Moment.from_seconds(3650), 10m)) == outcome
+  expect state.marks.all().keys() == if is_marked and has_traffic { [(minute, "a")] } else { [] }
+  expect state.reports.size() == 2_000
+}
+
+test "a refused sender that a full minute already knows doesn't mark its stage" {
+  var state = full_state(0)
+  state.reports.put((0, "a", "awaited"), :missing)
+  for sender in ["listed", "awaited"] { state.refuse(sender) }
+
+  expect state.marks.size() == 0
+}
+
+test "a mark expires with its own minute" {
+  var state = full_state(1)
+  expect state.submit("a", "listed", 0) is :accepted
+  state.refuse("new", 1)
+
+  later = Window(window.now + 2m, 1h)
+  expect state.expire_one(later) and state.marks.size() == 1
+  expect state.expire_one(later) and state.marks.size() == 0
+}
+
 // ## Clocks that jump
 
 type EarlyMinute = Int where 0 <= it <= 3

@@ -40,12 +40,26 @@ spec fn State.due_refusal(self, submission: Submission, window: Window) -> Outco
   none
 }
 
+spec fn has_counts(tally: Tally) -> Bool {
+  Tally { received, copied, dropped, held, sent, .. } = tally
+  received.count + copied.count + dropped.count + held.count + sent.count > 0
+}
+
 // Whether a tally shows that its sender handled messages of a minute that has begun and is kept.
 spec fn State.shows_traffic(self, submission: Submission, window: Window) -> Bool {
-  Tally { received, copied, dropped, held, sent, .. } = submission.tally
   submission.minute <= window.current
     and not @has_expired(submission.minute, window)
-    and received.count + copied.count + dropped.count + held.count + sent.count > 0
+    and has_counts(submission.tally)
+}
+
+// Whether a tally with counts is refused as `full`, or would make its sender awaited if the minute
+// had room. Only the first can happen just before the minute begins.
+spec fn State.crowds_out(self, submission: Submission, window: Window) -> Bool {
+  Submission { stage, sender, minute, tally, .. } = submission
+  (has_counts(tally) and @due_refusal(submission, window) is some(:full))
+    or (@shows_traffic(submission, window)
+      and @overlooks((minute, stage, sender))
+      and @reports.count_under(minute) >= 2_000)
 }
 
 // Whether a stage of that minute's pipeline would be balanced without this sender.
@@ -62,7 +76,7 @@ spec fn State.knows(self, minute: Minute, stage: pipelines.Stage, sender: Name) 
 }
 
 // Whether there's one source for each sender that's listed or remembered, with that sender's own
-// report, and no other source.
+// report, then one with no tally if the stage is marked, and no other source.
 spec fn State.are_sources_of(
   self,
   sources: [Source],
@@ -75,10 +89,14 @@ spec fn State.are_sources_of(
         any source in sources { source.sender == sender }
       }
     }
-    and every source in sources {
-      source.stage == stage.name
-        and @knows(minute, stage, source.sender)
-        and source.report == (@reports.row((minute, stage.name, source.sender)) else :missing)
+    and @marks.has((minute, stage.name))
+      == (sources.size > 0 and sources[sources.size - 1].sender is none)
+    and every at, source in sources {
+      source.stage == stage.name and match source.sender {
+        some(sender) => @knows(minute, stage, sender)
+          and source.report == (@reports.row((minute, stage.name, sender)) else :missing)
+        none => at == sources.size - 1 and source.report is :missing
+      }
     }
 }
 
@@ -95,6 +113,24 @@ pub proof fn a_known_sender_is_waited_for(
   claim if own.get(at) is some(stage)
       and state.knows(minute, stage, sender)
       and state.reports.row((minute, stage.name, sender)) is not some(:newest(_))
+      and state.stages_at(minute) returns stages
+      and balance.judge(stages, minute, patience) returns all {
+    all[at].inside is :waiting(_)
+      and all[at].arriving is none | some(:waiting(_))
+      and (at + 1 == own.size or all[at + 1].arriving is some(:waiting(_)))
+  }
+}
+
+// **Full minutes.** So is each check that needs a stage whose traffic was turned away.
+pub proof fn a_marked_stage_is_waited_for(
+  state: State,
+  minute: Minute,
+  patience: Duration,
+  at: Int,
+) {
+  spec own = state.pipeline_at(minute).stages
+  claim if own.get(at) is some(stage)
+      and state.marks.has((minute, stage.name))
       and state.stages_at(minute) returns stages
       and balance.judge(stages, minute, patience) returns all {
     all[at].inside is :waiting(_)

@@ -398,11 +398,23 @@ test "a sender that has shown traffic gets no stage blamed, even if there was no
   world.send(messages)
   world.fill(edit state, room)
 
+  // The stages whose second senders got the last places.
+  var admitted = Set<Int>()
   for attempt in attempts {
-    outcome = state.record(world.attempted(attempt).0, world.window())
-    if world.makes_known(attempt.stage, attempt.at * 30, outcome) { is_known[attempt.stage] = true }
+    (submission, if_room) = world.attempted(attempt)
+    has_room = admitted.has(attempt.stage) or admitted.size < room
+    outcome: Outcome = if if_room is :accepted and not has_room { :full } else { if_room }
+    expect state.record(submission, world.window()) == outcome
+    if world.makes_known(attempt.stage, attempt.at * 30, outcome) {
+      is_known[attempt.stage] = true
+      if has_room { admitted.add(attempt.stage) }
+    }
 
     world.expect_only_strangers_to_mislead(state, is_known)
+    for at, stage in state.stages_at(world.minute) {
+      is_marked = is_known[at] and not admitted.has(at)
+      expect stage.sources.count(source => source.sender is none) == if is_marked { 1 } else { 0 }
+    }
   }
 
   before_resends = state.stages_at(world.minute)

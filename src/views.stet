@@ -40,10 +40,23 @@ pub fn problem_lines(stages: [Stage], minute: Minute, timing: Timing) -> Text {
   }
 
   if not all_awaited.is_empty() {
-    out.add("{minutes.text(minute)} * waiting {awaited_text(all_awaited.keys())}\n")
+    out.add(
+      "{minutes.text(minute)} * waiting {awaited_text(with_marks_last(all_awaited.keys()))}\n"
+    )
   }
 
   out
+}
+
+// A stage's senders are together, but a later check may have added some after its `*=full`.
+fn with_marks_last(take awaited: List<Awaited>) -> List<Awaited> {
+  for at in 1..awaited.size {
+    if awaited[at - 1].gap is :full and awaited[at - 1].stage == awaited[at].stage {
+      awaited.swap(at - 1, at)
+    }
+  }
+
+  awaited
 }
 
 fn lateness_texts(audit: Audit) -> List<Text> {
@@ -85,7 +98,7 @@ fn id_text(id: u64?) -> Text {
 
 fn awaited_text(awaited: [Awaited]) -> Text {
   named = awaited.first_items(max_senders_named)
-    .map(each => "{each.stage}/{each.sender}={each.gap.name}")
+    .map(each => "{each.stage}/{each.sender else "*"}={each.gap.name}")
     .join(" ")
   if awaited.size > max_senders_named {
     "{named} +{awaited.size - max_senders_named}"
