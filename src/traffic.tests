@@ -379,8 +379,9 @@ type Attempts = List<Attempt> where it.size <= 8
 fn World.fill(edit self, edit state: State, room: Room) {
   for stage in 0..stage_count { @deliver(edit state, stage, 0, long_afterward) }
 
+  // A listed sender whose tally was refused takes no place.
   idle = World {}.submission(0, 0, long_afterward)
-  for i in stage_count + room..2_000 {
+  for i in @heard_at.size + room..2_000 {
     expect state.record(Submission { ..idle, sender: "idle{i}" }, @window()) is :accepted
   }
 }
