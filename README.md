@@ -232,8 +232,8 @@ the calls that return, and take the store's word for what its tables do.
 - **What comes before and after the proved parts:** reading datagrams, queries and options, the hash,
   passing on the clock and `--keep`, adopting a pipeline from the next minute, running expiry,
   refusing queries about expired minutes, naming who is awaited, summaries, and each answer's lines.
-- **That acknowledged tallies and awaited senders survive crashes and disk faults,** in simulation.
-  test/load.stet runs the built server at its limits, through a kill and a restart.
+- **That acknowledged tallies, awaited senders and marks survive crashes and disk faults,** in
+  simulation. test/load.stet runs the built server at its limits, through a kill and a restart.
 
 Overflow and indexes are checked at run time, where the compiler hasn't ruled them out. So are saved
 pipelines, for repeated names, as they're loaded.

@@ -455,10 +455,17 @@ test "a refused tally for a stage that isn't in the pipeline doesn't hide a loss
 const show_summary = "SUMMARY 2027-03-01T08:30Z 2027-03-01T08:30Z"
 const push_is_marked = "2027-03-01T08:30Z * waiting push/*=full\nEND"
 
+fn submit_idle_gateways(count: Size, at: Str = "08:35:00") {
+  for numbers in List.filled_by(count, i => i).chunks(50) {
+    replies = tasks.map(numbers, i => send(relayed("gateway idle{i}", [], at: at), "idle-{i % 50}"))
+    expect replies.all(reply => reply.starts_with("OK "))
+  }
+}
+
 // Unlisted gateways with no traffic take all the places that are left.
 fn with_full_minute(scenario: fn()) {
   with_102_unaccounted_for(() => {
-    for i in 0..1_998 { submit(relayed("gateway idle{i}", [])) }
+    submit_idle_gateways(1_998)
     scenario()
   })
 }
@@ -506,7 +513,7 @@ test "a sender that a full minute has no room to await leaves its stage waiting"
 // g1's tally is late enough for its own stage's check, but not for the next stage's.
 test "a mark comes after its stage's other senders, whichever checks are waiting for them" {
   with_full_minute(() => {
-    for i in 0..1_998 { submit(relayed("gateway idle{i}", [], at: "08:40:00")) }
+    submit_idle_gateways(1_998, at: "08:40:00")
     submit(tally("push p1", [101, 102], [101, 102], last: "08:34:00", at: "08:35:30"))
     for who in ["push p2", "gateway g2"] {
       expect send(relayed(who, [103])).starts_with("ERR full ")
@@ -718,6 +725,41 @@ test "a refusal that can't be saved is answered with `down`" {
   with_102_unaccounted_for(() => {
     scenarios.set_disk_fault(:full)
     expect send(relayed("push p2", [102], since: "08:30:05")).starts_with("ERR down push p2 ")
+  })
+}
+
+test "of two senders that race for a minute's last place, one is counted and the other marked" {
+  with_102_unaccounted_for(() => {
+    submit_idle_gateways(1_997)
+    datagrams = [relayed("push p2", [102]), relayed("push p3", [103])]
+    replies = simulate(only: [], () => tasks.map_index(2, i => send(datagrams[i], "service-{i}")))
+    expect replies.count(reply => reply.starts_with("OK ")) == 1
+    expect replies.count(reply => reply.starts_with("ERR full ")) == 1
+    expect ask(show_problems) == push_is_marked
+    expect ask(show_minute).contains("push counted tallies=2/3 in=2 ")
+  })
+}
+
+test "whatever fails, a stage is marked once a sender has been told that the minute is full" {
+  with_full_minute(() => {
+    replies = simulate(() => tasks.map_index(2, i => {
+      send(relayed("push spare{i}", [102]), "service-{i}")
+    }))
+
+    power_loss()
+    start([])
+
+    answer = ask(show_problems)
+    was_told = replies.any(reply => reply.starts_with("ERR full "))
+    expect answer == push_is_marked or (answer == message_is_lost and not was_told)
+  })
+}
+
+test "a mark that can't be saved is answered with `down`" {
+  since = each("08:00:00", "08:30:05")
+  with_full_minute(() => {
+    scenarios.set_disk_fault(:full)
+    expect send(relayed("push p2", [102], since: since)).starts_with("ERR down push p2 ")
   })
 }
 
