@@ -132,6 +132,7 @@ fn main() {
   crowded = first - 1m
   submit_minute(socket, crowded, unlisted_senders: 0)
   submit_partial_tallies(socket, crowded)
+  submit(socket, List.filled_by(stage_count, stage => tally(stage, 9_999, crowded)), "ERR full")
   _ = exec.stop(server, :kill, 10s)
 
   restarted = start_server(port)
@@ -139,8 +140,12 @@ fn main() {
   if not fullest[0].contains("tallies=1969/1969 in=1969000000000000 ") { panic("{fullest[0]}") }
 
   awaiting = ask(port, "MINUTE {minute_text(crowded)}")
-  if not awaiting[0].contains("tallies=969/1969 in=969000000000000 ") { panic("{awaiting[0]}") }
-  if not awaiting[1].ends_with("=missing +990") { panic("{awaiting[1]}") }
+  if not awaiting[0].contains("tallies=969/1970 in=969000000000000 ") { panic("{awaiting[0]}") }
+  if not awaiting[1].ends_with("=missing +991") { panic("{awaiting[1]}") }
+
+  // Each later stage's inside check is waiting for nothing but its mark.
+  marked = awaiting.count(line => line.contains(" inside waiting ") and line.ends_with("/*=full"))
+  if marked != stage_count - 1 { panic("{marked} stages are waiting for their marks") }
 
   span = "{minute_text(first)} {minute_text(last)}"
   problems = ask(port, "PROBLEMS {span}")
