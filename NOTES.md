@@ -1,30 +1,7 @@
 # Notes
 
 ## Open questions
-- **Should `partial` begin ten seconds before the minute?** A sender whose clock is behind can handle
-  one of a minute's first messages, restart, and still give a `since` that's before the minute. Its
-  short tally is accepted, and the message shows as lost or doubled for good. The same datagram from
-  a sender with a right clock would be a real loss, so the server can't tell. For now the protocol
-  is unchanged, and README.md asks senders to allow for their clocks. If the server did that, one
-  restart in six would leave one more minute `waiting`, and a `since` at the very start of the
-  minute, which is accepted today, would be refused.
-- **Does rule 4's exception cover a `partial` tally that came before its minute began?** For now it
-  does. Such a tally is from the future too, though its reply says `partial`, and nothing is kept of
-  it. So if it's resent once the minute has begun, it can't be told from a new one, and its sender
-  is awaited.
-- **Should a tally be `disputed` if its counts have grown, but its `last` is before the previous
-  tally's `at`?** No one sender that keeps to the protocol could send both. For now it's accepted, so
-  two processes with one name can show a false loss until the one with the smaller counts reports
-  again, and so can a sender that doesn't update `last`. Disputing it would catch some of those, but
-  would also shut out senders whose `last` only lags, which work today.
-- **Should a loss be withdrawn when a sender that has restarted reports traffic for that minute?** If
-  a message turns up after the patience, at a sender that has lost its counts since its last tally,
-  the new tally is `partial` and the message stays `lost`. That follows the confirmed rule that a
-  refusal changes nothing if the minute has that sender. The minute could go back to `waiting`
-  instead, but that would hide its real losses too.
-- **Should a minute wait once it has turned away traffic as `unknown_stage`?** For now it's judged
-  without that sender, whose drops can look lost. If it waited, one mistyped stage would hide every
-  finding.
+None.
 
 ## Settled questions
 SPEC.md is a short brief. The owner has confirmed these answers.
@@ -40,6 +17,14 @@ SPEC.md is a short brief. The owner has confirmed these answers.
   carry both sums too, or nothing could be balanced across a filter or a group delivery.
 - **What shape is the pipeline?** One chain of stages, each with any number of senders.
 - **Who may send and read?** Anyone who can reach the ports. The brief has no accounts.
+- **Does `partial` begin ten seconds before the minute?** No. Senders allow for their clocks.
+- **What if a `partial` tally came before its minute began?** It's judged afresh when it's resent.
+- **Is a tally disputed just because its `last` is before the previous `at`?** No. That would shut out
+  senders whose `last` only lags.
+- **Does a `partial` tally withdraw a loss?** No. Going back to `waiting` would hide real losses too.
+- **Does `unknown_stage` make anything wait?** No, or one mistyped stage would hide every finding.
+- **What if the clock or `--keep` moves?** A minute that was removed stays expired, and one that has a
+  saved tally keeps its pipeline. "Other rules" has the details.
 
 ## Rules that must always hold
 1. A missing tally is never reported as lost messages. While the server remembers a sender whose
@@ -47,8 +32,8 @@ SPEC.md is a short brief. The owner has confirmed these answers.
    that tally reports a loss or a duplicate.
 2. Equal counts with different identifier sums never pass as balanced.
 3. A loss is charged only to the first stage where it appears.
-4. Resent tallies, accepted or refused, change nothing, whenever they arrive, except that a `future`
-   one is judged afresh once its time has come.
+4. Resent tallies, accepted or refused, change nothing, whenever they arrive, except that one that
+   came before its time is judged afresh once its time has come.
 5. Deliberate drops, group copies and messages that are still queued are never called lost or
    doubled, and every other difference is reported once the reports are complete.
 6. A message is named only if it alone explains the whole difference.

@@ -100,13 +100,21 @@ before it, and the messages that were forgotten look lost or doubled.
 **Give each running process its own name.** Two that share one aren't always noticed, and then one's
 tally replaces the other's, whose messages look lost or doubled.
 
+**Keep `last` up to date.** A tally isn't disputed just because its `last` is before the previous
+`at`, even if its counts have grown. A `last` that lags can show a false loss or `holding`.
+
+**A `partial` tally doesn't withdraw a loss.** A straggler that reaches a sender after it has lost its
+counts stays `lost`, if that sender's earlier tally had completed the check.
+
 The reply is `OK` once the tally is on disk, or `ERR` and a reason. Either is followed by the stage,
-sender, minute and `at`, unless the tally was malformed. It's always safe to resend.
+sender, minute and `at`, unless the tally was malformed. It's always safe to resend. A tally that
+came before its time is judged afresh once its time has come. So a `future` one can then be accepted,
+and a `partial` one from before its minute began can then make its sender awaited, or mark its stage.
 
 | Reason | Meaning |
 |-|-|
 | `malformed` | A field is missing or impossible. |
-| `unknown_stage` | The pipeline had no such stage in that minute. |
+| `unknown_stage` | The pipeline had no such stage in that minute. Nothing waits for it, so that sender's traffic can look lost or doubled. |
 | `partial` | `since` is after the start of the minute, so the counts may be short. |
 | `future`, `expired` | A time is over 10 seconds ahead of the server's, or the minute is no longer kept. |
 | `disputed` | Two of this sender's tallies contradict each other, as when a count goes down. None is believed for that minute. |

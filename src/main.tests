@@ -604,8 +604,7 @@ test "a queue that has stood still isn't holding until the stage before's last m
 // ## Clocks that differ
 
 // p1's clock is five seconds behind. It delivered 102 at 08:30:01, and restarted a second later.
-// Without the allowance, its tally is just what a sender that never got 102 would send. NOTES.md
-// asks whether the server should make the allowance itself.
+// Without the allowance, its tally is just what a sender that never got 102 would send.
 test "a restart that a slow clock dates before the minute looks like a loss, unless it's allowed for" {
   (since, reply, answer) = each(
     ("08:29:57", "OK ", message_is_lost),
