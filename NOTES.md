@@ -1,7 +1,11 @@
 # Notes
 
 ## Open questions
-None.
+- **Can a stage go quiet while a joined sender of its own has sent nothing?** It can, if the stage has
+  some believed tally, and that sender joined late enough: its JOIN stands as an empty tally, as it
+  does for `behind`. Otherwise each deploy would take `holding` away from all the minutes before it.
+- **Can a name join if an earlier pipeline listed it?** It can, unless it has a tally in a kept
+  minute. The minutes that list it go on waiting for it as a listed sender.
 
 ## Settled questions
 SPEC.md is a short brief. The owner has confirmed these answers.
@@ -29,22 +33,36 @@ SPEC.md is a short brief. The owner has confirmed these answers.
 ## Rules that must always hold
 1. A missing tally is never reported as lost messages. While the server remembers a sender whose
    tally it lacks, or that it turned a stage's traffic away for want of room, no check that needs
-   that tally reports a loss or a duplicate.
+   that tally reports a loss or a duplicate. Nor does one that needs a stage with no believed tally.
+   A check doesn't need the tally of a sender that joined after its patience had run out, or that
+   left before the minute began, unless that sender is counted or awaited.
 2. Equal counts with different identifier sums never pass as balanced.
 3. A loss is charged only to the first stage where it appears.
 4. Resent tallies, accepted or refused, change nothing, whenever they arrive, except that one that
-   came before its time is judged afresh once its time has come.
+   came before its time, or before its sender joined, is judged afresh.
 5. Deliberate drops, group copies and messages that are still queued are never called lost or
-   doubled, and every other difference is reported once the reports are complete.
+   doubled, and every other difference is reported once the reports are complete. What a sender
+   held when it left is no longer queued, unless another of its stage's senders counts it.
 6. A message is named only if it alone explains the whole difference.
 7. A tally that was acknowledged survives a crash. So does the wait for a sender whose tally was
    refused, or its stage's mark, once the reply is sent.
 8. A refused tally's counts are never added in.
 9. A stage is never shown as `holding` merely because the tallies of the stage before it are missing,
    or were taken while that stage was still sending.
+10. Once a JOIN is acknowledged, a missing or outdated tally of that sender's never shows as a loss
+    or a duplicate, if its LEAVE is truthful and messages reach it within the patience.
+11. When senders join, leave and report as README.md says, a deploy hides no loss or duplicate, and
+    invents none.
+12. An acknowledged JOIN or LEAVE survives a crash, and resending it changes nothing. Nor does one
+    that's refused change anything.
 
 ## Other rules
 - A listed sender counts toward a minute's 2,000 only once it has reported, and is never turned away.
+- A joined sender counts toward the 2,000 once it's counted or awaited, like any unlisted one.
+- A `waiting` line names joined senders among the unlisted ones, in the order of their names. If one
+  check names `push/*=missing` and another names a sender of push, `PROBLEMS` has both, with `*` last.
+- A JOIN never stands as a *final* tally, even if the LEAVE has the same time.
+- A JOIN or LEAVE from before 1970 is `expired`.
 - If an awaited sender or a mark can't be saved, the reply is `down` in place of `partial`, `future`
   or `full`.
 - A mark counts as one of the ten senders that a `waiting` line names, so it may be among the `+N`.
@@ -64,7 +82,10 @@ SPEC.md is a short brief. The owner has confirmed these answers.
 - The first stage's lateness is measured from the end of the minute.
 - Once a minute's tallies have been removed, it and all earlier minutes stay `expired`, even if the
   clock goes back or `--keep` is raised. Until then, either of those makes it a kept minute again.
+  The senders that left in a minute are removed with it, and count as its tallies do for this rule.
+  A JOIN that takes a forgotten sender's name has that sender's last minute removed at once.
 - A tally is compared only with its sender's newest, so a contradiction of an older one is missed.
 - Verdicts are worked out at each query, so a new `--patience` or `--slow` applies to the past too.
-- A datagram gets no reply if it's too long, doesn't begin with `TALLY `, or is shorter than its
-  reply would be. A query of over 256 bytes, or five idle minutes, closes the connection.
+- A datagram gets no reply if it's too long, doesn't begin with `TALLY `, `JOIN ` or `LEAVE `, or is
+  shorter than its reply would be. A query of over 256 bytes, or five idle minutes, closes the
+  connection.
