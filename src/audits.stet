@@ -50,8 +50,9 @@ fn audit_stage(
   handed_over_at = balance.quiet_since(before, minute)
   due_at = handed_over_at + slow
   finished_at = balance.quiet_since(own, minute)
+  is_first = verdicts.arriving is none
   is_complete = (verdicts.arriving else verdicts.inside) is not :waiting(_)
-  has_handover_ended = have_all_reported(before, due_at)
+  has_handover_ended = is_first or balance.have_all_reported(before, due_at)
   Audit {
     verdicts,
     behind: if is_complete { 0 } else { not_arrived_by(due_at, before, own) },
@@ -60,14 +61,10 @@ fn audit_stage(
   }
 }
 
-fn have_all_reported(sources: [Source], since: Moment) -> Bool {
-  sources.all(source => source.report is :newest(tally) and tally.taken_at >= since)
-}
-
 // This is a lower bound. It's 0 unless each of the stage's senders has a tally from `due_at` or
 // later, and a tally that's missing upstream can only make it smaller.
 fn not_arrived_by(due_at: Moment, before: [Source], own: [Source]) -> i128 {
-  if not have_all_reported(own, due_at) { return 0 }
+  if not balance.have_all_reported(own, due_at) { return 0 }
   max(balance.total(before, :sent).count - balance.total(own, :received).count, 0)
 }
 
@@ -98,7 +95,8 @@ spec fn stuck_in(source: Source, slow: Duration) -> Int {
 // that might have only just come.
 pub proof fn a_backlog_isnt_passed_on(stages: [Stage], minute: Minute, timing: Timing, at: Int) {
   require 0 < at < stages.size
-  require any source in stages[at - 1].sources { may_be_sending(source, minute, timing.slow) }
+  require not balance.is_heard_from(stages[at - 1].sources)
+    or any source in stages[at - 1].sources { may_be_sending(source, minute, timing.slow) }
 
   claim audit(stages, minute, timing)[at].holding
     <= stages[at].sources.sum(source => stuck_in(source, timing.slow))

@@ -45,6 +45,14 @@ test "a stage has gone quiet only if each of its senders has, since the last mes
   expect audits_of([before, own])[1].holding == holding
 }
 
+test "a stage with no senders isn't behind, and hasn't gone quiet" {
+  moving = [source([1], [], held: [1], last: 114, at: 115)]
+  audits = audits_of([moving, [], moving])
+  expect audits[1].behind == 0
+  expect audits.map(each => each.holding) == [1, 0, 0]
+  expect audits_of([finishing_at(50), []])[1].behind == 0
+}
+
 test "each sender's queue is timed by its own tally" {
   own = [
     source([1], [], held: [1], last: 90, at: 100),

@@ -19,6 +19,8 @@ pub data Stage { name: Name, sources: List<Source> }
 // A stale tally was taken too early to vouch for the end of the patience.
 pub type Gap = missing | disputed | stale | full
 
+// With no sender, it's a stage's mark if it's `full`, and otherwise a stage that has nobody to
+// name.
 pub data Awaited { stage: Name, sender: Name?, gap: Gap }
 
 // A difference has an `id` if copies of that one message make up all of it.
@@ -61,15 +63,32 @@ fn gap(source: Source, deadline: Moment) -> Gap? {
   }
 }
 
-// The senders that have no tally from the deadline or later.
-fn awaited(sources: [Source], deadline: Moment) -> List<Awaited> {
-  claim result.is_empty() == every source in sources {
-    source.report is :newest(tally) and tally.taken_at >= deadline
-  }
+fn has_believed_tally(sources: [Source]) -> Bool {
+  sources.any(source => source.report is :newest(_))
+}
 
-  sources.filter_map(source => {
+// Whether a stage has been heard from, and each of its senders has a tally from `since` or later.
+pub fn have_all_reported(sources: [Source], since: Moment) -> Bool {
+  has_believed_tally(sources) and sources.all(source => gap(source, since) is none)
+}
+
+// The senders that have no tally from the deadline or later. A stage that nobody has reported for
+// is awaited itself, or all that it was sent would look lost.
+fn awaited(stage: Stage, deadline: Moment) -> List<Awaited> {
+  claim result.is_empty()
+    == (is_heard_from(stage.sources) and every source in stage.sources {
+      source.report is :newest(tally) and tally.taken_at >= deadline
+    })
+
+  senders = stage.sources.filter_map(source => {
     Awaited { stage: source.stage, sender: source.sender, gap: try gap(source, deadline) }
   })
+
+  if senders.is_empty() and not has_believed_tally(stage.sources) {
+    return [Awaited { stage: stage.name, sender: none, gap: :missing }]
+  }
+
+  senders
 }
 
 // ## Verdicts
@@ -106,19 +125,20 @@ fn compare(due: Total, found: Total) -> Verdict {
 
 // Compares what a stage received with what the one before it really sent, so that an earlier loss
 // isn't charged again.
-fn judge_arriving(before: [Source], own: [Source], minute: Minute, patience: Duration) -> Verdict {
-  claim is_right_arriving(result, before, own, minute, patience)
+fn judge_arriving(before: Stage, own: Stage, minute: Minute, patience: Duration) -> Verdict {
+  claim is_right_arriving(result, before.sources, own.sources, minute, patience)
 
-  deadline = max(quiet_since(before, minute), quiet_since(own, minute)) + patience
+  deadline = max(quiet_since(before.sources, minute), quiet_since(own.sources, minute)) + patience
   gaps = awaited(before, deadline) + awaited(own, deadline)
   if not gaps.is_empty() { return :waiting(gaps) }
-  compare(total(before, :sent), total(own, :received))
+  compare(total(before.sources, :sent), total(own.sources, :received))
 }
 
-fn judge_inside(own: [Source], minute: Minute, patience: Duration) -> Verdict {
-  claim is_right_inside(result, own, minute, patience)
+fn judge_inside(stage: Stage, minute: Minute, patience: Duration) -> Verdict {
+  claim is_right_inside(result, stage.sources, minute, patience)
 
-  gaps = awaited(own, quiet_since(own, minute) + patience)
+  own = stage.sources
+  gaps = awaited(stage, quiet_since(own, minute) + patience)
   if not gaps.is_empty() { return :waiting(gaps) }
   owed = total(own, :received).plus(total(own, :copied))
   accounted_for = total(own, :sent).plus(total(own, :dropped)).plus(total(own, :held))
@@ -129,11 +149,11 @@ pub fn judge(stages: [Stage], minute: Minute, patience: Duration) -> List<Verdic
   claim are_right(result, stages, minute, patience)
 
   List.filled_by(stages.size, i => {
-    own = stages[i].sources
+    own = stages[i]
     arriving: Verdict? = if i == 0 {
       none
     } else {
-      judge_arriving(stages[i - 1].sources, own, minute, patience)
+      judge_arriving(stages[i - 1], own, minute, patience)
     }
 
     Verdicts { arriving, inside: judge_inside(own, minute, patience) }

@@ -2,9 +2,13 @@ import ./fixtures { source }
 
 const patience = 2m
 
-fn arriving(before: [Source], own: [Source]) -> Verdict { judge_arriving(before, own, 0, patience) }
+fn stage_of(sources: [Source]) -> Stage { Stage { name: "stage", sources } }
 
-fn inside(own: [Source]) -> Verdict { judge_inside(own, 0, patience) }
+fn arriving(before: [Source], own: [Source]) -> Verdict {
+  judge_arriving(stage_of(before), stage_of(own), 0, patience)
+}
+
+fn inside(own: [Source]) -> Verdict { judge_inside(stage_of(own), 0, patience) }
 
 fn link(sent: [u64], received: [u64]) -> Verdict {
   arriving([source(sent, sent)], [source(received, received)])
@@ -62,6 +66,18 @@ test "a sender without a tally is awaited, on either side" {
   expect arriving([source([1, 2], [1, 2])], [source([1], [1]), silent]) == waiting
   expect arriving([source([1], [1]), silent], [source([1, 2], [1, 2])]) == waiting
   expect inside([source([1], []), silent]) == waiting
+}
+
+test "a stage with no senders is awaited, on either side" {
+  waiting = Verdict.waiting([Awaited { stage: "stage", sender: none, gap: :missing }])
+  expect arriving([source([1], [1])], []) == waiting
+  expect arriving([], [source([1], [1])]) == waiting
+  expect inside([]) == waiting
+}
+
+test "a stage's mark is a sender to name, even if it has no other" {
+  mark = Source { stage: "stage", sender: none, report: :missing }
+  expect inside([mark]) == :waiting([Awaited { stage: "stage", sender: none, gap: :full }])
 }
 
 test "nothing is lost until the patience has run out after the minute" {

@@ -4,9 +4,13 @@ part of balance
 
 // ## The rules
 
+pub spec fn is_heard_from(sources: [Source]) -> Bool {
+  any source in sources { source.report is :newest(_) }
+}
+
 // Each of `sources` has a tally from `patience` after the minute, and after whatever `others` saw.
 spec fn vouch_for(sources: [Source], others: [Source], minute: Minute, patience: Duration) -> Bool {
-  every source in sources {
+  is_heard_from(sources) and every source in sources {
     source.report is :newest(tally)
       and tally.taken_at >= minutes.end(minute) + patience
       and every other in others {
@@ -112,7 +116,8 @@ spec fn are_right(all: [Verdicts], stages: [Stage], minute: Minute, patience: Du
 // ## The harm that must never happen
 
 spec fn lacks_a_tally(stage: Stage) -> Bool {
-  any source in stage.sources { source.report is not :newest(_) }
+  not is_heard_from(stage.sources)
+    or any source in stage.sources { source.report is not :newest(_) }
 }
 
 // **Missing tallies.** Nothing that depends on one gets a verdict.

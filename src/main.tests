@@ -601,6 +601,30 @@ test "a queue that has stood still isn't holding until the stage before's last m
   })
 }
 
+// ## Stages that list nobody
+
+// The gateway sent 101, 102 and 103.
+fn with_open_stage(scenario: fn()) {
+  with_pipeline("gateway: g1\npush:\n", () => {
+    submit(relayed("gateway g1", [101, 102, 103], at: "08:40:00"))
+    scenario()
+  })
+}
+
+fn expect_push_to_have_nobody() {
+  expect ask(show_problems) == problems(["* waiting push/*=missing"])
+  expect ask(show_minute).contains("push counted tallies=0/0 ")
+  expect ask(show_summary).contains("push in=0 lost=0 doubled=0 minutes=1 waiting=1 ")
+}
+
+test "a stage that lists nobody is awaited until somebody reports for it" {
+  with_open_stage(() => {
+    expect_push_to_have_nobody()
+    submit(relayed("push u", [101, 103]))
+    expect ask(show_problems) == message_is_lost
+  })
+}
+
 // ## Clocks that differ
 
 // p1's clock is five seconds behind. It delivered 102 at 08:30:01, and restarted a second later.

@@ -23,7 +23,7 @@ pub Pipeline is store.Row
 
 pub data Invalid { reason: Text }
 
-// Reads a line for each stage, such as "gateway: g1 g2". A # starts a comment.
+// Reads a line for each stage, such as "gateway: g1 g2" or "push:". A # starts a comment.
 pub fn parse(text: Str) -> Pipeline fails Invalid {
   var stages = List<Stage>()
   for index, line in text.lines() {
@@ -48,8 +48,8 @@ pub fn parse(text: Str) -> Pipeline fails Invalid {
 
 fn parse_stage(line: Str) -> Stage fails Invalid {
   (before_colon, after_colon) = line.cut(':')
-  words = (after_colon else "").words().list()
-  if words.is_empty() { fail Invalid { reason: "expected STAGE: SENDER..." } }
+  senders = after_colon else fail Invalid { reason: "expected STAGE: SENDER..." }
+  words = senders.words().list()
   if Set.of(words.map(word => copy word)).size < words.size {
     fail Invalid { reason: "a sender is listed twice" }
   }

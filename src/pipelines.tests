@@ -3,10 +3,12 @@ test "stages keep their order, and comments and blank lines are skipped" {
     == [Stage { name: "gateway", senders: ["g1", "g2"] }, Stage { name: "filter", senders: ["f1"] }]
 }
 
+expect parse("push: # they join\n").stages == [Stage { name: "push", senders: [] }]
+
 test "a mistake is reported with its line" {
   (text, reason) = each(
     ("# nothing\n", "no stages"),
-    ("a: x\nb:", "line 2: expected STAGE: SENDER..."),
+    ("a: x\nb", "line 2: expected STAGE: SENDER..."),
     ("a x", "line 1: expected STAGE: SENDER..."),
     ("a: x x", "line 1: a sender is listed twice"),
     ("a: x\n\na: y", "line 3: the stage a is listed twice"),

@@ -41,17 +41,17 @@ pub fn problem_lines(stages: [Stage], minute: Minute, timing: Timing) -> Text {
 
   if not all_awaited.is_empty() {
     out.add(
-      "{minutes.text(minute)} * waiting {awaited_text(with_marks_last(all_awaited.keys()))}\n"
+      "{minutes.text(minute)} * waiting {awaited_text(with_stars_last(all_awaited.keys()))}\n"
     )
   }
 
   out
 }
 
-// A stage's senders are together, but a later check may have added some after its `*=full`.
-fn with_marks_last(take awaited: List<Awaited>) -> List<Awaited> {
+// A stage's senders are together, but a later check may have added some after its `*`.
+fn with_stars_last(take awaited: List<Awaited>) -> List<Awaited> {
   for at in 1..awaited.size {
-    if awaited[at - 1].gap is :full and awaited[at - 1].stage == awaited[at].stage {
+    if awaited[at - 1].sender is none and awaited[at - 1].stage == awaited[at].stage {
       awaited.swap(at - 1, at)
     }
   }
