@@ -14,8 +14,19 @@ pub data Submission {
   tally: Tally,
 }
 
+pub table Verb | word: Str {
+  join         | "JOIN"
+  leave        | "LEAVE"
+}
+
+pub data Announcement { verb: Verb, stage: Name, sender: Name, at: Moment }
+
+pub fn is_tally(datagram: [u8]) -> Bool { datagram.starts_with("TALLY ") }
+
 // Anything else gets no reply, so that two servers can't answer each other forever.
-pub fn is_for_us(datagram: [u8]) -> Bool { datagram.starts_with("TALLY ") }
+pub fn is_for_us(datagram: [u8]) -> Bool {
+  is_tally(datagram) or Verb.all.any(verb => datagram.starts_with("{verb.word} "))
+}
 
 // Every field is required, since a counter that was left out by mistake would look like a loss.
 pub fn parse(datagram: [u8]) -> Submission? {
@@ -42,6 +53,16 @@ pub fn parse(datagram: [u8]) -> Submission? {
   }
 }
 
+pub fn parse_announcement(datagram: [u8]) -> Announcement? {
+  [word, stage, sender, at] = (try datagram.utf8()).words().list()[..] else return none
+  Announcement {
+    verb: try Verb.all.first_where(verb => verb.word == word),
+    stage: try Name.of(stage),
+    sender: try Name.of(sender),
+    at: try parse_time(at, "at="),
+  }
+}
+
 fn parse_time(word: Str, label: Str) -> Moment? { time.parse(try word.strip_prefix(label)) }
 
 fn parse_counter(word: Str, flow: Flow) -> Counter? {
@@ -59,3 +80,5 @@ fn parse_number(digits: Str) -> i128? {
 pub fn Submission.label(self) -> Text {
   "{@stage} {@sender} {minutes.text(@minute)} at={time.format(@tally.taken_at)}"
 }
+
+pub fn Announcement.label(self) -> Text { "{@verb.word} {@stage} {@sender}" }

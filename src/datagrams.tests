@@ -39,3 +39,24 @@ test "no damage to a tally makes the parser panic" (at: u8, junk: List<u8>) {
   cut = min(Int(at), sample.size)
   _ = parse(concat([sample.bytes[..cut], junk, sample.bytes[cut..]]))
 }
+
+const joining = "JOIN push p-1 at=1970-01-01T00:05:00.250Z"
+
+test "a JOIN and a LEAVE are read" {
+  (word, verb) = each(("JOIN", Verb.join), ("LEAVE", Verb.leave))
+  expect parse_announcement("{joining.replace("JOIN", word)}\n")
+    == Announcement { verb, stage: "push", sender: "p-1", at: Moment.from_ms(300_250) }
+}
+
+test "a JOIN with a missing, extra or impossible field isn't read" {
+  (good, bad) = each(
+    ("JOIN", "join"),
+    (" p-1", ""),
+    ("p-1", "p/1"),
+    ("push", "p".repeat(65)),
+    ("at=", ""),
+    ("250Z", "250"),
+    ("250Z", "250Z more"),
+  )
+  expect parse_announcement(joining.replace(good, bad)) is none
+}

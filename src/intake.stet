@@ -1,11 +1,11 @@
-// Receives tallies over UDP. Each is acknowledged only once it's on disk.
+// Receives tallies, JOINs and LEAVEs over UDP. Each is acknowledged only once it's on disk.
 import net
 import tasks
 import server/rules
 import server/saved_state
 import ./datagrams
 import ./minutes { Window }
-import ./state { Outcome, State, database }
+import ./state { Answer, Outcome, State, database }
 
 data Datagram { peer: net.Peer, bytes: List<u8> }
 
@@ -29,7 +29,13 @@ fn next_datagram(socket: net.Socket) -> tasks.Next<Datagram> {
 
 fn handle_datagram(socket: net.Socket, datagram: Datagram, keep: Duration) {
   if not datagrams.is_for_us(datagram.bytes) { return }
-  reply = "{respond(datagram.bytes, keep)}\n"
+  line = if datagrams.is_tally(datagram.bytes) {
+    respond(datagram.bytes, keep)
+  } else {
+    respond_to_announcement(datagram.bytes, keep)
+  }
+
+  reply = "{line}\n"
 
   // The peer's address can be forged, so a longer reply could be used to flood someone else.
   if reply.size <= datagram.bytes.size { _ = Udp.reply(socket, datagram.peer, reply) }
@@ -54,4 +60,22 @@ fn respond(datagram: [u8], keep: Duration) -> Text {
 
   status = if outcome is :accepted { "OK" } else { "ERR {outcome.name}" }
   "{status} {submission.label()}"
+}
+
+fn respond_to_announcement(datagram: [u8], keep: Duration) -> Text {
+  // **Crashes.** So is a JOIN or a LEAVE.
+  claim result.starts_with("OK")
+    == any saved_state.Database<State>.change<Answer>(_, _) returned answer { answer is :accepted }
+
+  announcement = datagrams.parse_announcement(datagram) else return "ERR malformed"
+  answer = database.change(
+    rules.no_caller(),
+    (state, tx) => state.announce(announcement, Window(tx.now, keep)),
+  ) catch e {
+    Log.line("can't save a {announcement.verb.word}: {e}")
+    return "ERR down {announcement.label()}"
+  }
+
+  status = if answer is :accepted { "OK" } else { "ERR {answer.name}" }
+  "{status} {announcement.label()}"
 }

@@ -3,7 +3,7 @@ import tasks
 import server/scenarios {
   checkpoint, kill, power_loss, send_sigterm, start, stored_rows, write_bytes,
 }
-import ./scenes { ask, send, submit, tally, tally_port }
+import ./scenes { ask, join, leave, send, submit, tally, tally_port }
 
 with scenarios
 
@@ -622,6 +622,57 @@ test "a stage that lists nobody is awaited until somebody reports for it" {
     expect_push_to_have_nobody()
     submit(relayed("push u", [101, 103]))
     expect ask(show_problems) == message_is_lost
+  })
+}
+
+// ## Joining and leaving
+
+test "a JOIN or a LEAVE is refused with its reason, and a repeat is acknowledged" {
+  with_open_stage(() => {
+    expect send(join("push a", "08:30:20")) == "OK JOIN push a"
+    for (datagram, reply) in [
+      (join("push a", "08:30:21"), "ERR conflict JOIN push a"),
+      (leave("push a", "08:30:19"), "ERR conflict LEAVE push a"),
+      (join("gateway g1", "08:30:20"), "ERR conflict JOIN gateway g1"),
+      (join("mail m1", "08:30:20"), "ERR unknown_stage JOIN mail m1"),
+      (leave("push z", "08:30:20"), "ERR unknown_sender LEAVE push z"),
+      (join("push z", "10:30:00"), "ERR future JOIN push z"),
+      (copy "JOIN push z at=2027-02-27T08:30:00Z", "ERR expired JOIN push z"),
+      (copy "JOIN push z at=yesterday", "ERR malformed"),
+      (copy "JOIN z", ""),
+      (join("push a", "08:30:20"), "OK JOIN push a"),
+    ] {
+      expect send(datagram) == reply
+    }
+
+    expect send(relayed("push a", [101], since: "08:30:21")).starts_with("ERR partial ")
+    submit(relayed("push u", [101]))
+    expect send(join("push u", "08:30:20")) == "ERR conflict JOIN push u"
+    expect stored_rows("members").size == 1
+  })
+}
+
+test "an acknowledged JOIN or LEAVE is on disk" {
+  with_open_stage(() => {
+    submit(join("push a", "08:30:20"))
+    power_loss()
+    start([])
+    expect send(leave("push a", "08:30:20")) == "OK LEAVE push a"
+    power_loss()
+    start([])
+    expect send(leave("push a", "08:30:21")) == "ERR conflict LEAVE push a"
+  })
+}
+
+test "a JOIN or a LEAVE that can't be saved is answered with `down`" {
+  (datagram, reply) = each(
+    (join("push b", "08:30:20"), "ERR down JOIN push b"),
+    (leave("push a", "08:30:25"), "ERR down LEAVE push a"),
+  )
+  with_open_stage(() => {
+    submit(join("push a", "08:30:20"))
+    scenarios.set_disk_fault(:full)
+    expect send(datagram) == reply
   })
 }
 

@@ -4,6 +4,8 @@ import time
 // Minutes since 1970 in UTC, up to the end of the year 9999.
 pub type Minute = Int where 0 <= it < 4_223_371_680
 
+pub const last: Minute = 4_223_371_679
+
 pub fn start(minute: Minute) -> Moment { Moment.from_seconds(minute * 60) }
 
 pub fn end(minute: Minute) -> Moment {

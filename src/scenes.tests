@@ -26,6 +26,9 @@ pub fn tally(
     + " out={field(sent)}"
 }
 
+pub fn join(who: Str, at: Str) -> Text { "JOIN {who} at={day_at(at)}" }
+pub fn leave(who: Str, at: Str) -> Text { "LEAVE {who} at={day_at(at)}" }
+
 fn field(ids: [u64]) -> Text {
   counter = counter_of(ids)
   "{counter.count}:{counter.ids}:{counter.hashes}"

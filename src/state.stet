@@ -1,10 +1,11 @@
 // The stored data.
-part state_rules
+part state_members, state_rules
 
 import server/saved_state
 import server/store
 import ./balance { Source }
-import ./datagrams { Submission }
+import ./datagrams { Announcement, Submission }
+import ./members { Member }
 import ./minutes { Minute, Window }
 import ./pipelines { Pipeline }
 import ./tallies { Name, Report, Tally }
@@ -30,6 +31,7 @@ pub type State {
   // The stages that had traffic turned away because the minute was full. They wait until it
   // expires.
   marks: store.Table<Mark, ()> = store.Table(),
+  members: store.Table<MemberKey, Member> = store.Table(),
   // The minute after the last one that was removed. Earlier ones stay expired even if the clock
   // goes back or --keep is raised, since resends might bring back only some of their senders.
   kept_from: Minute = 0,

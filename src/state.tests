@@ -218,6 +218,85 @@ test "a mark expires with its own minute" {
   expect state.expire_one(later) and state.marks.size() == 0
 }
 
+// ## Joining and leaving
+
+fn State.join(
+  edit self,
+  sender: Name,
+  at: Int,
+  during: Window = window,
+  stage: Name = "a",
+) -> Answer {
+  @announce(Announcement { verb: :join, stage, sender, at: Moment.from_seconds(at) }, during)
+}
+
+fn State.leave(edit self, sender: Name, at: Int, during: Window = window) -> Answer {
+  @announce(Announcement { verb: :leave, stage: "a", sender, at: Moment.from_seconds(at) }, during)
+}
+
+test "each refusal of a JOIN or a LEAVE begins exactly at its limit, and the first is given" {
+  (verb, stage, sender, at, answer) = each(
+    (datagrams.Verb.join, "a", "new", 3_660_000, Answer.accepted),
+    (:join, "a", "new", 3_660_001, :future),
+    (:join, "a", "new", 3_000_000, :accepted),
+    (:join, "a", "new", 2_999_999, :expired),
+    (:join, "a", "new", -1, :expired),
+    (:join, "b", "new", 3_660_001, :future),
+    (:join, "b", "new", 2_999_999, :expired),
+    (:join, "b", "new", 3_300_000, :unknown_stage),
+    (:join, "a", "listed", 3_300_000, :conflict),
+    (:join, "a", "gone", 3_500_000, :conflict),
+    (:leave, "a", "here", 3_300_000, :accepted),
+    (:leave, "a", "here", 3_299_999, :conflict),
+    (:leave, "a", "here", 2_999_999, :expired),
+    (:leave, "a", "gone", 3_400_001, :conflict),
+    (:leave, "a", "new", 3_660_001, :future),
+    (:leave, "a", "listed", 3_300_000, :unknown_sender),
+    (:leave, "b", "here", 3_300_000, :unknown_sender),
+  )
+  var state = state_with("a: listed")
+  for name in ["here", "gone"] { expect state.join(name, 3_300) is :accepted }
+  expect state.leave("gone", 3_400) is :accepted
+
+  before = state.members.all().to_list()
+  announcement = Announcement { verb, stage, sender, at: Moment.from_ms(at) }
+  expect state.announce(announcement, Window(Moment.from_seconds(3650), 10m)) == answer
+  expect (state.members.all().to_list() != before) == (answer is :accepted)
+}
+
+test "a repeat is acknowledged, even if it would now be refused" {
+  var state = state_with("a:")
+  expect state.join("x", 100) is :accepted and state.leave("x", 3_000) is :accepted
+  before = state.members.all().to_list()
+
+  state.adopt(pipelines.parse(each("b:", "a: x")), 61)
+  during = each(Window(window.now, 10m), Window(Moment.epoch(), 1h))
+  expect state.join("x", 100, during) is :accepted and state.leave("x", 3_000, during) is :accepted
+  expect state.members.all().to_list() == before
+}
+
+test "a JOIN goes by the pipeline file, even before that's in force, and a LEAVE doesn't" {
+  var state = state_with("a: old")
+  expect state.join("x", 3_000) is :accepted
+  state.adopt(pipelines.parse("a: new\nb:"), 61)
+  expect state.join("old", 3_000) is :accepted and state.join("new", 3_000) is :conflict
+  expect state.join("x", 3_000, stage: "b") is :accepted
+
+  state.adopt(pipelines.parse("b:"), 61)
+  expect state.join("y", 3_000) is :unknown_stage and state.leave("x", 3_000) is :accepted
+}
+
+test "a name can't join a stage that counts or awaits it in a kept minute" {
+  (minute, answer) = each((49, Answer.accepted), (50, :conflict), (54, :conflict), (61, :conflict))
+  var state = state_with("a:\nb:")
+  for other in [48, 51, 54, 58] { state.reports.put((other, "a", "other"), :missing) }
+  state.reports.put((minute, "a", "x"), each(Report.missing, :newest(busy_tally), :disputed))
+
+  during = Window(Moment.from_seconds(3650), 10m)
+  expect state.join("x", 3_600, during) == answer
+  expect state.join("x", 3_600, during, stage: "b") is :accepted
+}
+
 // ## Clocks that jump
 
 type EarlyMinute = Int where 0 <= it <= 3
