@@ -676,6 +676,18 @@ test "a JOIN or a LEAVE that can't be saved is answered with `down`" {
   })
 }
 
+test "a sender is removed a day after it has left, and one that hasn't left is kept" {
+  with_open_stage(() => {
+    for who in ["push a", "push b"] { submit(join(who, "08:20:00")) }
+    submit(leave("push a", "08:40:00"))
+    scenarios.move_clock(24h)
+    scenarios.wait(61s)
+    expect stored_rows("members").size == 1
+    expect send(join("push a", "08:20:00")) == "ERR expired JOIN push a"
+    submit(join("push b", "08:20:00"))
+  })
+}
+
 // ## Clocks that differ
 
 // p1's clock is five seconds behind. It delivered 102 at 08:30:01, and restarted a second later.

@@ -254,8 +254,8 @@ fn State.is_full(self, minute: Minute) -> Bool {
   @reports.count_under(minute) >= max_senders_per_minute
 }
 
-// Removes the oldest minute and returns true, if it has expired. It has to go all at once, since
-// what was left of it might not balance.
+// Removes the oldest minute and returns true, if it has expired. It has to go all at once, with the
+// senders that left in it, since what was left of it might not balance.
 pub fn State.expire_one(edit self, window: Window) -> Bool {
   claim result == any key: Key { (old @reports).has(key) and key.0 < window.oldest }
   claim identical(@pipelines, old @pipelines)
@@ -287,12 +287,11 @@ pub fn State.expire_one(edit self, window: Window) -> Bool {
     (old @reports).has(key) and not @reports.has(key) and @kept_from == key.0 + 1
   }
 
-  var rows = @reports.all()
-  first = rows.next() else return false
-  (minute, _, _) = first.key()
+  minute = @first_minute() else return false
   if minute >= window.oldest { return false }
   _ = @reports.remove_range(:under(minute))
   _ = @marks.remove_range(:under(minute))
+  @remove_members_through(minute)
   @kept_from = max(@kept_from, minute + 1)
   true
 }

@@ -297,6 +297,49 @@ test "a name can't join a stage that counts or awaits it in a kept minute" {
   expect state.join("x", 3_600, during, stage: "b") is :accepted
 }
 
+// ## Forgetting those that have left
+
+// At these times the oldest minute that's kept is the second, and then the third.
+const second_is_oldest = Window(Moment.from_seconds(3719), 1h)
+const third_is_oldest = Window(Moment.from_seconds(3720), 1h)
+
+test "no more than 10,000 senders are remembered, each until its LEAVE's minute expires" {
+  var state = state_with("a: listed")
+  for i in 0..10_000 { expect state.join("s{i}", 0) is :accepted }
+
+  expect state.join("s0", 0) is :accepted and state.join("s0", 1) is :conflict
+  expect state.leave("s0", 119) is :accepted
+  expect state.join("new", 3_600, second_is_oldest) is :full
+  expect state.join("new", 3_600, third_is_oldest) is :accepted
+  expect state.join("newer", 3_600, third_is_oldest) is :full
+}
+
+test "a sender is removed with its LEAVE's minute, which then stays expired" {
+  var state = state_with("a: listed")
+  for name in ["early", "late", "staying"] { expect state.join(name, 0) is :accepted }
+  expect state.leave("early", 119) is :accepted and state.leave("late", 120) is :accepted
+  expect not state.expire_one(second_is_oldest)
+
+  expect state.expire_one(third_is_oldest) and not state.expire_one(third_is_oldest)
+  expect state.members.all().keys() == [("a", "late"), ("a", "staying")]
+  expect state.submit("a", "listed", 1) is :expired and state.submit("a", "listed", 2) is :accepted
+  expect state.join("early", 0) is :expired and state.leave("early", 119) is :expired
+}
+
+test "a forgotten sender is unknown even before it's removed, and its name is free" {
+  var state = state_with("a: listed")
+  expect state.join("x", 0) is :accepted and state.leave("x", 119) is :accepted
+  for minute in 0..3 { expect state.submit("a", "listed", minute) is :accepted }
+
+  expect state.join("x", 0, third_is_oldest) is :expired
+  expect state.leave("x", 3_600, third_is_oldest) is :unknown_sender
+  expect state.reports.size() == 3
+
+  expect state.join("x", 3_600, third_is_oldest) is :accepted
+  expect state.reports.all().keys() == [(2, "a", "listed")]
+  expect state.submit("a", "listed", 1) is :expired
+}
+
 // ## Clocks that jump
 
 type EarlyMinute = Int where 0 <= it <= 3
