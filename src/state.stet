@@ -13,7 +13,7 @@ import ./tallies { Name, Report, Tally }
 // How far a sender's clock may be ahead of ours.
 const max_clock_lead = 10s
 
-// Once a minute has this many, it takes no more senders that the pipeline doesn't list.
+// Once a minute has this many, it takes no more senders, unless they're listed or have joined.
 const max_senders_per_minute = 2 * pipelines.max_listed_senders
 
 // The minute, the stage and the sender.
@@ -139,7 +139,7 @@ fn State.report(self, key: Key) -> Report { @reports.get(key) else :missing }
 
 pub fn State.record(edit self, submission: Submission, window: Window) -> Outcome {
   spec its_key = (submission.minute, submission.stage, submission.sender)
-  spec had_room = (old self).reports.count_under(submission.minute) < 2_000
+  spec had_room = (old self).has_room_for(its_key, window)
   spec was_overlooked = (old self).overlooks(its_key)
   spec shows_traffic = (old self).shows_traffic(submission, window)
   spec its_mark = (submission.minute, submission.stage)
@@ -155,7 +155,7 @@ pub fn State.record(edit self, submission: Submission, window: Window) -> Outcom
 
   // **False losses.** Counts that may be short, or that vouch for time that hasn't passed, are
   // never added in, whatever the reply is.
-  claim if may_be_short(submission) or is_ahead(submission, window) {
+  claim if (old self).may_be_short(submission, window) or is_ahead(submission, window) {
     every key: Key { @report(key) == (old self).report(key) }
   }
 
@@ -201,7 +201,8 @@ pub fn State.record(edit self, submission: Submission, window: Window) -> Outcom
   Submission { stage, sender, minute, counting_since, tally } = submission
 
   // The messages that the sender counted before it restarted would look lost.
-  is_partial = counting_since > minutes.start(minute)
+  is_partial =
+    counting_since > minutes.start(minute) and not @has_counted_since_joining(submission, window)
 
   // A tally from the future would vouch for time that hasn't passed.
   is_future = max(tally.taken_at, minutes.start(minute)) > window.now + max_clock_lead
@@ -218,7 +219,7 @@ pub fn State.record(edit self, submission: Submission, window: Window) -> Outcom
   before = @report(key)
 
   // An unlisted sender is counted too, or the messages that it handled would look lost.
-  if @is_newcomer(key, listed) and @is_full(minute) {
+  if @is_newcomer(key, listed) and @is_full_for(key, window) {
     if not tally.is_empty() { @mark(minute, stage) }
     return :full
   }
@@ -226,6 +227,14 @@ pub fn State.record(edit self, submission: Submission, window: Window) -> Outcom
   after = before.updated(tally)
   if after != before { @reports.put(key, after) }
   if after is :disputed { :disputed } else { :accepted }
+}
+
+// A joined sender had no messages before its JOIN. That isn't known of one that the minute lists.
+fn State.has_counted_since_joining(self, submission: Submission, window: Window) -> Bool {
+  Submission { stage, sender, minute, counting_since, .. } = submission
+  member = @member((stage, sender), window) else return false
+  counting_since <= member.joined_at
+    and not @pipeline_at(minute).stages.any(each => each.name == stage and each.senders.has(sender))
 }
 
 // A refused tally can still show that its sender handled messages. They would look lost or doubled
@@ -238,7 +247,7 @@ fn State.await_sender(edit self, submission: Submission, window: Window) {
   listed = pipeline.stages.first_where(each => each.name == stage) else return
   key = (minute, stage, sender)
   if not @is_newcomer(key, listed) { return }
-  if @is_full(minute) { @mark(minute, stage) } else { @reports.put(key, :missing) }
+  if @is_full_for(key, window) { @mark(minute, stage) } else { @reports.put(key, :missing) }
 }
 
 // A flood of refused tallies writes to the disk only once.
@@ -250,8 +259,10 @@ fn State.is_newcomer(self, key: Key, listed: pipelines.Stage) -> Bool {
   not @reports.has(key) and not listed.senders.has(key.2)
 }
 
-fn State.is_full(self, minute: Minute) -> Bool {
+fn State.is_full_for(self, key: Key, window: Window) -> Bool {
+  (minute, stage, sender) = key
   @reports.count_under(minute) >= max_senders_per_minute
+    and @member((stage, sender), window) is none
 }
 
 // Removes the oldest minute and returns true, if it has expired. It has to go all at once, with the

@@ -297,6 +297,45 @@ test "a name can't join a stage that counts or awaits it in a kept minute" {
   expect state.join("x", 3_600, during, stage: "b") is :accepted
 }
 
+// A tally with traffic from the sender "x".
+fn busy_submission(minute: Minute, since: Moment) -> Submission {
+  Submission { stage: "a", sender: "x", minute, counting_since: since, tally: busy_tally }
+}
+
+test "a joined sender's tally isn't partial if it has counted since its JOIN, unless it's listed" {
+  (minute, since, outcome) = each(
+    (30, 1_820_000, Outcome.accepted),
+    (30, 1_820_001, :partial),
+    (20, 1_820_000, :accepted),
+    (19, 1_820_000, :partial),
+    (31, 1_860_000, :accepted),
+  )
+  var state = state_with("a: x")
+  state.adopt(pipelines.parse("a:\nb: x"), 20)
+  expect state.join("x", 1_820) is :accepted
+  expect state.record(busy_submission(minute, Moment.from_ms(since)), window) == outcome
+}
+
+test "a tally that was partial before its sender joined is judged afresh" {
+  var state = state_with("a:")
+  early = Submission {
+    ..busy_submission(30, Moment.from_seconds(1_820)),
+    tally: empty_tally(1_830),
+  }
+
+  expect state.record(early, window) is :partial
+  expect state.join("x", 1_820) is :accepted
+  expect state.record(early, window) is :accepted
+}
+
+test "a full minute counts or awaits a joined sender, and doesn't mark its stage" {
+  (since, outcome) = each((1_820, Outcome.accepted), (1_821, :partial))
+  var state = full_state(30)
+  expect state.join("x", 1_820) is :accepted
+  expect state.record(busy_submission(30, Moment.from_seconds(since)), window) == outcome
+  expect state.reports.has((30, "a", "x")) and state.marks.size() == 0
+}
+
 // ## Forgetting those that have left
 
 // At these times the oldest minute that's kept is the second, and then the third.

@@ -13,12 +13,36 @@ spec fn State.is_in_force(self, pipeline: Pipeline, minute: Minute) -> Bool {
   }
 }
 
-// ## Tallies
+// ## Joined senders
 
 spec fn beginning(minute: Minute) -> Moment { Moment.from_seconds(minute * 60) }
 
-spec fn may_be_short(submission: Submission) -> Bool {
-  submission.counting_since > beginning(submission.minute)
+// Whether this time's minute is no longer kept.
+spec fn State.is_too_old(self, at: Moment, window: Window) -> Bool {
+  at < beginning(window.oldest) or at < beginning(@kept_from)
+}
+
+spec fn State.remembered(self, key: MemberKey, window: Window) -> Member? {
+  member = @members.row(key) else return none
+  if member.left_at is some(at) and @is_too_old(at, window) { none } else { member }
+}
+
+// ## Tallies
+
+spec fn State.may_be_short(self, submission: Submission, window: Window) -> Bool {
+  Submission { stage, sender, minute, counting_since, .. } = submission
+  is_listed = any each in @pipeline_at(minute).stages {
+    each.name == stage and each.senders.has(sender)
+  }
+
+  counting_since > beginning(minute) and match @remembered((stage, sender), window) {
+    some(member) => is_listed or counting_since > member.joined_at
+    none => true
+  }
+}
+
+spec fn State.has_room_for(self, key: Key, window: Window) -> Bool {
+  @reports.count_under(key.0) < 2_000 or @remembered((key.1, key.2), window) is not none
 }
 
 spec fn is_ahead(submission: Submission, window: Window) -> Bool {
@@ -32,11 +56,12 @@ spec fn State.has_expired(self, minute: Minute, window: Window) -> Bool {
 // README.md's reasons for refusing a tally, in the order that they apply.
 spec fn State.due_refusal(self, submission: Submission, window: Window) -> Outcome? {
   Submission { stage, sender, minute, .. } = submission
-  if may_be_short(submission) { return :partial }
+  if @may_be_short(submission, window) { return :partial }
   if is_ahead(submission, window) { return :future }
   if @has_expired(minute, window) { return :expired }
   if not @pipeline_at(minute).stages.any(each => each.name == stage) { return :unknown_stage }
-  if @overlooks((minute, stage, sender)) and @reports.count_under(minute) >= 2_000 { return :full }
+  key = (minute, stage, sender)
+  if @overlooks(key) and not @has_room_for(key, window) { return :full }
   none
 }
 
@@ -59,7 +84,7 @@ spec fn State.crowds_out(self, submission: Submission, window: Window) -> Bool {
   (has_counts(tally) and @due_refusal(submission, window) is some(:full))
     or (@shows_traffic(submission, window)
       and @overlooks((minute, stage, sender))
-      and @reports.count_under(minute) >= 2_000)
+      and not @has_room_for((minute, stage, sender), window))
 }
 
 // Whether a stage of that minute's pipeline would be balanced without this sender.
