@@ -81,7 +81,9 @@ fn held_late(source: Source, due_at: Moment, slow: Duration, has_handover_ended:
 
 // Whether, for all that its report shows, a sender may still be passing messages on.
 spec fn may_be_sending(source: Source, minute: Minute, slow: Duration) -> Bool {
-  :newest(tally) = source.report else return true
+  :newest(tally) = source.report
+    else return not (source.idle_until is some(joined_at)
+      and joined_at >= minutes.end(minute) + slow)
   tally.taken_at < minutes.end(minute) + slow or tally.taken_at < tally.last_counted_at + slow
 }
 

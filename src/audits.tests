@@ -53,6 +53,21 @@ test "a stage with no senders isn't behind, and hasn't gone quiet" {
   expect audits_of([finishing_at(50), []])[1].behind == 0
 }
 
+fn joining_at(at: Int) -> Source {
+  Source { stage: "stage", sender: "new", report: :missing, idle_until: Moment.from_seconds(at) }
+}
+
+test "a JOIN that's late enough stands as a tally, but only beside one that's believed" {
+  (own, has_reported) = each(
+    ([source([], [], at: 70), joining_at(70)], true),
+    ([source([], [], at: 70), joining_at(69)], false),
+    ([joining_at(70), joining_at(900)], false),
+  )
+  moving = [source([1], [], held: [1], last: 114, at: 115)]
+  audits = audits_of([finishing_at(50), own, moving])
+  expect (audits[1].behind, audits[2].holding) == if has_reported { (1, 1) } else { (0, 0) }
+}
+
 test "each sender's queue is timed by its own tally" {
   own = [
     source([1], [], held: [1], last: 90, at: 100),

@@ -11,7 +11,13 @@ import ./minutes { Minute }
 import ./tallies { Flow, Name, Report }
 
 // A source with no sender stands for all those that a full minute turned away, and has no tally.
-pub data Source { stage: Name, sender: Name?, report: Report }
+pub data Source {
+  stage: Name,
+  sender: Name?,
+  report: Report,
+  // The JOIN of a sender that's neither counted nor awaited. It stands as an empty tally from then.
+  idle_until: Moment? = none,
+}
 
 // A stage has a source for each sender that's expected, whether or not it has reported.
 pub data Stage { name: Name, sources: List<Source> }
@@ -57,6 +63,7 @@ pub fn quiet_since(sources: [Source], minute: Minute) -> Moment {
 
 fn gap(source: Source, deadline: Moment) -> Gap? {
   match source.report {
+    :missing if source.idle_until is some(joined_at) and joined_at >= deadline => none
     :missing => if source.sender is none { :full } else { :missing }
     :disputed => :disputed
     :newest(tally) => if tally.taken_at < deadline { :stale } else { none }
@@ -76,9 +83,8 @@ pub fn have_all_reported(sources: [Source], since: Moment) -> Bool {
 // is awaited itself, or all that it was sent would look lost.
 fn awaited(stage: Stage, deadline: Moment) -> List<Awaited> {
   claim result.is_empty()
-    == (is_heard_from(stage.sources) and every source in stage.sources {
-      source.report is :newest(tally) and tally.taken_at >= deadline
-    })
+    == (is_heard_from(stage.sources)
+      and every source in stage.sources { vouches_for(source, deadline) })
 
   senders = stage.sources.filter_map(source => {
     Awaited { stage: source.stage, sender: source.sender, gap: try gap(source, deadline) }

@@ -8,14 +8,21 @@ pub spec fn is_heard_from(sources: [Source]) -> Bool {
   any source in sources { source.report is :newest(_) }
 }
 
+// Whether a sender's tally is from this time or later, or else the JOIN that stands for it is.
+pub spec fn vouches_for(source: Source, time: Moment) -> Bool {
+  match source.report {
+    :newest(tally) => tally.taken_at >= time
+    :missing => source.idle_until is some(joined_at) and joined_at >= time
+    :disputed => false
+  }
+}
+
 // Each of `sources` has a tally from `patience` after the minute, and after whatever `others` saw.
 spec fn vouch_for(sources: [Source], others: [Source], minute: Minute, patience: Duration) -> Bool {
   is_heard_from(sources) and every source in sources {
-    source.report is :newest(tally)
-      and tally.taken_at >= minutes.end(minute) + patience
-      and every other in others {
-        if other.report is :newest(seen) { tally.taken_at >= seen.last_counted_at + patience }
-      }
+    vouches_for(source, minutes.end(minute) + patience) and every other in others {
+      if other.report is :newest(seen) { vouches_for(source, seen.last_counted_at + patience) }
+    }
   }
 }
 
@@ -115,9 +122,12 @@ spec fn are_right(all: [Verdicts], stages: [Stage], minute: Minute, patience: Du
 
 // ## The harm that must never happen
 
-spec fn lacks_a_tally(stage: Stage) -> Bool {
-  not is_heard_from(stage.sources)
-    or any source in stage.sources { source.report is not :newest(_) }
+// A sender that hadn't yet joined by this time can't have had any messages by then.
+spec fn lacks_a_tally(stage: Stage, by: Moment) -> Bool {
+  not is_heard_from(stage.sources) or any source in stage.sources {
+    source.report is not :newest(_)
+      and not (source.idle_until is some(joined_at) and joined_at >= by)
+  }
 }
 
 // **Missing tallies.** Nothing that depends on one gets a verdict.
@@ -127,7 +137,7 @@ pub proof fn a_missing_tally_is_no_loss(
   patience: Duration,
   at: Int,
 ) {
-  require 0 <= at < stages.size, lacks_a_tally(stages[at])
+  require 0 <= at < stages.size, lacks_a_tally(stages[at], minutes.end(minute) + patience)
 
   spec all = judge(stages, minute, patience)
   claim all[at].inside is :waiting(_)

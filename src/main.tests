@@ -688,6 +688,111 @@ test "a sender is removed a day after it has left, and one that hasn't left is k
   })
 }
 
+// ## Senders that have joined, and haven't reported
+
+// A joined sender of push, which has counted since its JOIN and passed on all that it got.
+fn pushed(
+  sender: Str,
+  joined_at: Str,
+  ids: [u64],
+  last: Str = "08:30:30",
+  at: Str = "08:40:00",
+  minute: Str = "08:30",
+) -> Text {
+  tally("push {sender}", ids, ids, minute: minute, since: joined_at, last: last, at: at)
+}
+
+fn with_103_unaccounted_for(scenario: fn()) {
+  with_open_stage(() => {
+    submit(join("push a", "08:20:00"))
+    submit(pushed("a", "08:20:00", [101, 102]))
+    scenario()
+  })
+}
+
+fn expect_push(tallies: Str, findings: [Str]) {
+  expect ask(show_problems) == problems(findings)
+  expect ask(show_minute).contains("push counted tallies={tallies} ")
+}
+
+test "a sender is awaited only if it joined before the patience ran out" {
+  with_103_unaccounted_for(() => {
+    submit(join("push b", "08:33:00"))
+    expect_push("1/1", ["push arriving lost 1 id=103"])
+
+    submit(join("push c", "08:32:59"))
+    expect_push("1/2", ["push behind 1", "* waiting push/c=missing"])
+  })
+}
+
+test "a sender that joined late is awaited once it has shown a straggler" {
+  with_103_unaccounted_for(() => {
+    submit(join("push b", "08:36:40"))
+    expect_push("1/1", ["push arriving lost 1 id=103"])
+
+    expect send(pushed("b", "08:36:40", [103], last: "08:36:50", at: "10:30:00"))
+      .starts_with("ERR future ")
+    expect_push("1/2", ["* waiting push/b=missing"])
+
+    submit(pushed("b", "08:36:40", [103], last: "08:36:50"))
+    expect_push("2/2", ["push delayed 350s"])
+  })
+}
+
+test "a sender that crashed is awaited until the minute of its LEAVE, and no longer" {
+  (left_at, is_awaited_next) = each(("08:30:59", false), ("08:31:00", true))
+  with_open_stage(() => {
+    submit(join("push a", "08:20:00"))
+    submit(pushed("a", "08:20:00", [101], last: "08:30:10", at: "08:30:15"))
+    submit(join("push b", "08:30:20"))
+    submit(pushed("b", "08:30:20", [103]))
+    submit(tally("gateway g1", [201], [201], minute: "08:31", last: "08:31:30"))
+    submit(pushed("b", "08:30:20", [201], last: "08:31:30", minute: "08:31"))
+
+    query = "PROBLEMS 2027-03-01T08:30Z 2027-03-01T08:31Z"
+    first = "2027-03-01T08:30Z * waiting push/a=stale\n"
+    second = "2027-03-01T08:31Z * waiting push/a=missing\n"
+    expect ask(query) == "{first}{second}END"
+    submit(leave("push a", left_at))
+    expect ask(query) == "{first}{if is_awaited_next { second } else { "" }}END"
+  })
+}
+
+test "a stage isn't heard from just because a sender has joined it since" {
+  with_open_stage(() => {
+    submit(join("push a", "08:45:00"))
+    expect_push_to_have_nobody()
+  })
+}
+
+test "joined senders are named among the unlisted ones, after the listed ones" {
+  with_pipeline("push: z\n", () => {
+    for who in ["push d", "push a"] { submit(join(who, "08:20:00")) }
+    submit(relayed("push b", [101], at: "08:31:00"))
+    expect_push("1/4", ["* waiting push/z=missing push/a=missing push/b=stale push/d=missing"])
+  })
+}
+
+// a joined late enough for its own stage's checks, but not for the next stage's.
+test "a sender that only the next stage waits for is in its own stage's count" {
+  with_pipeline("push:\nmail: m1\n", () => {
+    submit(join("push a", "08:33:00"))
+    submit(tally("mail m1", [101], [101], last: "08:31:05"))
+    expect_push("0/1", ["* waiting push/a=missing push/*=missing"])
+  })
+}
+
+test "a joined sender is awaited like any listed one in a minute that lists it" {
+  with_two_stages(() => {
+    submit(relayed("gateway g1", [101]))
+    submit(relayed("push u", []))
+    scenarios.write_file("chat.txt", "gateway: g1\npush:\n")
+    start([])
+    submit(join("push p1", "08:45:00"))
+    expect_push("1/2", ["* waiting push/p1=missing"])
+  })
+}
+
 // ## Clocks that differ
 
 // p1's clock is five seconds behind. It delivered 102 at 08:30:01, and restarted a second later.

@@ -310,19 +310,19 @@ pub fn State.expire_one(edit self, window: Window) -> Bool {
 // ## Reading
 
 // What's known about a minute, stage by stage.
-pub fn State.stages_at(self, minute: Minute) -> List<balance.Stage> {
+pub fn State.stages_at(self, minute: Minute, window: Window) -> List<balance.Stage> {
   // They're the stages of that minute's own pipeline, in its order.
   spec own = @pipeline_at(minute).stages
   claim result.size == own.size
   claim every at, stage in own {
-    result[at].name == stage.name and @are_sources_of(result[at].sources, minute, stage)
+    result[at].name == stage.name and @are_sources_of(result[at].sources, minute, stage, window)
   }
 
   @pipeline_at(minute).stages
-    .map(stage => balance.Stage { name: stage.name, sources: @sources(minute, stage) })
+    .map(stage => balance.Stage { name: stage.name, sources: @sources(minute, stage, window) })
 }
 
-fn State.sources(self, minute: Minute, stage: pipelines.Stage) -> List<Source> {
+fn State.sources(self, minute: Minute, stage: pipelines.Stage, window: Window) -> List<Source> {
   // **Missing tallies.** A listed sender is never left out, even if nothing has come from it.
   claim result.size >= stage.senders.size
   claim every at, sender in stage.senders {
@@ -341,12 +341,13 @@ fn State.sources(self, minute: Minute, stage: pipelines.Stage) -> List<Source> {
   }
 
   // **Duplicates.** Each is there just once, and nobody else is, apart from the stage's mark.
-  claim @are_sources_of(result, minute, stage)
+  claim @are_sources_of(result, minute, stage, window)
 
-  var sources = @senders_of(minute, stage).map(sender => Source {
-    stage: stage.name,
-    sender,
-    report: @report((minute, stage.name, sender)),
+  senders = @senders_of(minute, stage, window)
+  var sources = List.filled_by(senders.size, at => {
+    is_listed = at < stage.senders.size
+    member: Member? = if is_listed { none } else { @member((stage.name, senders[at]), window) }
+    @source((minute, stage.name, senders[at]), member)
   })
 
   if @marks.has((minute, stage.name)) {
@@ -356,10 +357,17 @@ fn State.sources(self, minute: Minute, stage: pipelines.Stage) -> List<Source> {
   sources
 }
 
-// The senders that are listed for a stage, followed by any others that are remembered.
-fn State.senders_of(self, minute: Minute, stage: pipelines.Stage) -> List<Name> {
+fn State.source(self, key: Key, member: Member?) -> Source {
+  (_, stage, sender) = key
+  report = @reports.get(key)
+    else return Source { stage, sender, report: :missing, idle_until: member?.joined_at }
+  Source { stage, sender, report }
+}
+
+// The senders that are listed for a stage, followed by the others in the order of their names.
+fn State.senders_of(self, minute: Minute, stage: pipelines.Stage, window: Window) -> List<Name> {
   claim stage.senders.is_prefix_of(result) and result.all_distinct(sender => sender)
-  claim every sender: Name { result.has(sender) == @knows(minute, stage, sender) }
+  claim every sender: Name { result.has(sender) == @knows(minute, stage, sender, window) }
 
   listed = Set.of(stage.senders)
   keys = @reports.all().under((minute, stage.name)).keys()
@@ -381,10 +389,11 @@ fn State.senders_of(self, minute: Minute, stage: pipelines.Stage) -> List<Name> 
   prove every sender in remembered { @reports.has((minute, stage.name, sender)) }
   prove remembered.all_distinct(sender => sender)
 
-  unlisted = remembered.filter(sender => not listed.has(sender))
+  others = remembered + @silent_members(minute, stage.name, window)
+  unlisted = others.filter(sender => not listed.has(sender)).sorted()
   prove unlisted.all_distinct(sender => sender)
-  prove every sender in unlisted { remembered.has(sender) and not stage.senders.has(sender) }
+  prove every sender in unlisted { others.has(sender) and not stage.senders.has(sender) }
   senders = stage.senders + unlisted
-  prove every sender in remembered { senders.has(sender) }
+  prove every sender in others { senders.has(sender) }
   senders
 }

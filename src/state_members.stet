@@ -67,6 +67,15 @@ fn State.has_kept_report(self, key: MemberKey, window: Window) -> Bool {
   }
 }
 
+// A stage's joined senders that a minute has no report for, though they hadn't left when it began.
+fn State.silent_members(self, minute: Minute, stage: Name, window: Window) -> List<Name> {
+  @members.all().under(stage).keys().map(key => key.1).filter(sender => {
+    @member((stage, sender), window) is some(member)
+      and not member.has_left_before(minute)
+      and not @reports.has((minute, stage, sender))
+  })
+}
+
 fn State.has_all_its_members(self, window: Window) -> Bool {
   oldest = @kept(window).oldest
   @members.size() >= max_members

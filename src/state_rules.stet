@@ -96,8 +96,29 @@ spec fn State.overlooks(self, key: Key) -> Bool {
 
 // ## Reading
 
-spec fn State.knows(self, minute: Minute, stage: pipelines.Stage, sender: Name) -> Bool {
-  stage.senders.has(sender) or @reports.has((minute, stage.name, sender))
+// The JOIN that stands as a sender's tally in a minute, if one does.
+spec fn State.stand_in(
+  self,
+  minute: Minute,
+  stage: pipelines.Stage,
+  sender: Name,
+  window: Window,
+) -> Moment? {
+  if stage.senders.has(sender) or @reports.has((minute, stage.name, sender)) { return none }
+  member = @remembered((stage.name, sender), window) else return none
+  if member.left_at is some(at) and beginning(minute) > at { none } else { member.joined_at }
+}
+
+spec fn State.knows(
+  self,
+  minute: Minute,
+  stage: pipelines.Stage,
+  sender: Name,
+  window: Window,
+) -> Bool {
+  stage.senders.has(sender)
+    or @reports.has((minute, stage.name, sender))
+    or @stand_in(minute, stage, sender, window) is not none
 }
 
 // Whether there's one source for each sender that's listed or remembered, with that sender's own
@@ -107,10 +128,11 @@ spec fn State.are_sources_of(
   sources: [Source],
   minute: Minute,
   stage: pipelines.Stage,
+  window: Window,
 ) -> Bool {
   sources.all_distinct(source => source.sender)
     and every sender: Name {
-      if @knows(minute, stage, sender) {
+      if @knows(minute, stage, sender, window) {
         any source in sources { source.sender == sender }
       }
     }
@@ -118,27 +140,32 @@ spec fn State.are_sources_of(
       == (sources.size > 0 and sources[sources.size - 1].sender is none)
     and every at, source in sources {
       source.stage == stage.name and match source.sender {
-        some(sender) => @knows(minute, stage, sender)
+        some(sender) => @knows(minute, stage, sender, window)
           and source.report == (@reports.row((minute, stage.name, sender)) else :missing)
-        none => at == sources.size - 1 and source.report is :missing
+          and source.idle_until == @stand_in(minute, stage, sender, window)
+        none => at == sources.size - 1 and source.report is :missing and source.idle_until is none
       }
     }
 }
 
 // **Missing tallies.** From the stored rows to the verdicts: while the server knows of a sender and
-// has no tally of its own that it believes, each check that needs one is waiting.
+// has no tally of its own that it believes, each check that needs one is waiting. That's so unless
+// it joined after the minute's patience, and has shown no traffic.
 pub proof fn a_known_sender_is_waited_for(
   state: State,
   minute: Minute,
+  window: Window,
   patience: Duration,
   at: Int,
   sender: Name,
 ) {
   spec own = state.pipeline_at(minute).stages
   claim if own.get(at) is some(stage)
-      and state.knows(minute, stage, sender)
+      and state.knows(minute, stage, sender, window)
       and state.reports.row((minute, stage.name, sender)) is not some(:newest(_))
-      and state.stages_at(minute) returns stages
+      and not (state.stand_in(minute, stage, sender, window) is some(joined_at)
+        and joined_at >= minutes.end(minute) + patience)
+      and state.stages_at(minute, window) returns stages
       and balance.judge(stages, minute, patience) returns all {
     all[at].inside is :waiting(_)
       and all[at].arriving is none | some(:waiting(_))
@@ -150,13 +177,14 @@ pub proof fn a_known_sender_is_waited_for(
 pub proof fn a_marked_stage_is_waited_for(
   state: State,
   minute: Minute,
+  window: Window,
   patience: Duration,
   at: Int,
 ) {
   spec own = state.pipeline_at(minute).stages
   claim if own.get(at) is some(stage)
       and state.marks.has((minute, stage.name))
-      and state.stages_at(minute) returns stages
+      and state.stages_at(minute, window) returns stages
       and balance.judge(stages, minute, patience) returns all {
     all[at].inside is :waiting(_)
       and all[at].arriving is none | some(:waiting(_))

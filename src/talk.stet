@@ -32,33 +32,33 @@ pub fn handle_connection(edit connection: listener.Connection, timing: Timing, k
       continue
     }
 
-    answer(edit connection, query, timing)
+    answer(edit connection, query, window, timing)
     connection.send("END\n")
   }
 }
 
-fn answer(edit connection: listener.Connection, query: Query, timing: Timing) {
+fn answer(edit connection: listener.Connection, query: Query, window: Window, timing: Timing) {
   match query {
     :minute(minute) => {
-      lines = views.minute_lines(database.state().stages_at(minute), minute, timing)
+      lines = views.minute_lines(database.state().stages_at(minute, window), minute, timing)
       connection.send(lines)
     }
-    :problems(span) => visit_minutes(span, (stages, minute) => {
+    :problems(span) => visit_minutes(span, window, (stages, minute) => {
       connection.send(views.problem_lines(stages, minute, timing))
     })
     :summary(span) => {
       var summary = Summary()
-      visit_minutes(span, (stages, minute) => summary.add_minute(stages, minute, timing))
+      visit_minutes(span, window, (stages, minute) => summary.add_minute(stages, minute, timing))
       connection.send(summary.lines())
     }
   }
 }
 
 // Other tasks run between minutes, so that a long query doesn't keep tallies out.
-fn visit_minutes(span: Span, visit: fn([Stage], Minute) fails listener.EndReason) {
+fn visit_minutes(span: Span, window: Window, visit: fn([Stage], Minute) fails listener.EndReason) {
   for minute in span.first..span.end {
     if not tasks.yield_now() { fail listener.EndReason.aborted }
-    stages = database.state().stages_at(minute)
+    stages = database.state().stages_at(minute, window)
     visit(stages, minute)
   }
 }

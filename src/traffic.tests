@@ -35,7 +35,7 @@ fn true_verdict(lost: [u64], doubled: [u64]) -> Verdict {
 
 fn World.verdicts(self, state: State) -> List<(Int, Place, Verdict)> {
   var found = List<(Int, Place, Verdict)>()
-  for stage, verdicts in balance.judge(state.stages_at(@minute), @minute, @patience()) {
+  for stage, verdicts in balance.judge(state.stages_at(@minute, @window()), @minute, @patience()) {
     if verdicts.arriving is some(verdict) { found.push((stage, :on_way, verdict)) }
     found.push((stage, :inside, verdicts.inside))
   }
@@ -98,7 +98,7 @@ fn World.expect_true_findings(self, state: State, slow: Slow) {
   }
 
   timing = Timing { patience: @patience(), slow: Duration.from_seconds(slow) }
-  for stage, audit in audits.audit(state.stages_at(@minute), @minute, timing) {
+  for stage, audit in audits.audit(state.stages_at(@minute, @window()), @minute, timing) {
     @expect_exact_lateness(stage, audit, slow)
     @expect_fair_lateness(stage, audit, slow)
   }
@@ -191,12 +191,12 @@ test "whichever tallies arrive, no stage is blamed unfairly, and in the end ever
     world.expect_true_findings(state, slow)
   }
 
-  before_resends = state.stages_at(world.minute)
+  before_resends = state.stages_at(world.minute, world.window())
   for (submission, outcome) in delivered.reversed() {
     expect state.record(submission, world.window()) == outcome
   }
 
-  expect state.stages_at(world.minute) == before_resends
+  expect state.stages_at(world.minute, world.window()) == before_resends
 
   world.expect_last_tallies_to_find_every_fault(edit state)
   world.expect_true_findings(state, slow)
@@ -277,7 +277,8 @@ test "each minute is judged by the pipeline that its messages went through" (
 
     for world in begun {
       world.expect_retired_stages_to_be_refused(edit state)
-      expect state.stages_at(world.minute).map(stage => stage.name) == world.layout.names()
+      expect state.stages_at(world.minute, world.window()).map(stage => stage.name)
+        == world.layout.names()
       world.expect_true_findings(state, slow)
     }
   }
@@ -348,16 +349,16 @@ test "an unlisted sender that has shown traffic gets no stage blamed, even if it
     if world.makes_known(attempt.stage, attempt.at * 30, outcome) { is_known[attempt.stage] = true }
 
     world.expect_only_strangers_to_mislead(state, is_known)
-    for at, stage in state.stages_at(world.minute) {
+    for at, stage in state.stages_at(world.minute, world.window()) {
       expect stage.sources.size == if is_known[at] { 2 } else { 1 }
     }
   }
 
-  before_resends = state.stages_at(world.minute)
+  before_resends = state.stages_at(world.minute, world.window())
   for attempt in attempts.reversed() {
     (submission, outcome) = world.attempted(attempt)
     expect state.record(submission, world.window()) == outcome
-    expect state.stages_at(world.minute) == before_resends
+    expect state.stages_at(world.minute, world.window()) == before_resends
   }
 
   // A sender stays unknown only if it lost its counts before it had shown any of them.
@@ -412,16 +413,16 @@ test "a sender that has shown traffic gets no stage blamed, even if there was no
     }
 
     world.expect_only_strangers_to_mislead(state, is_known)
-    for at, stage in state.stages_at(world.minute) {
+    for at, stage in state.stages_at(world.minute, world.window()) {
       is_marked = is_known[at] and not admitted.has(at)
       expect stage.sources.count(source => source.sender is none) == if is_marked { 1 } else { 0 }
     }
   }
 
-  before_resends = state.stages_at(world.minute)
+  before_resends = state.stages_at(world.minute, world.window())
   for attempt in attempts.reversed() {
     _ = state.record(world.attempted(attempt).0, world.window())
   }
 
-  expect state.stages_at(world.minute) == before_resends
+  expect state.stages_at(world.minute, world.window()) == before_resends
 }

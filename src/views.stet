@@ -8,10 +8,12 @@ const max_senders_named = 10
 
 // Each stage's counts, verdicts and delays.
 pub fn minute_lines(stages: [Stage], minute: Minute, timing: Timing) -> Text {
+  all_audits = audits.audit(stages, minute, timing)
+  awaited = all_awaited(all_audits)
   var out = ""
-  for at, audit in audits.audit(stages, minute, timing) {
+  for at, audit in all_audits {
     stage = stages[at]
-    out.add("{stage.name} counted {counts_text(stage)}\n")
+    out.add("{stage.name} counted {counts_text(stage, awaited)}\n")
     for (check, verdict) in audit.checks() {
       out.add("{stage.name} {check} {verdict_text(verdict)}\n")
     }
@@ -24,13 +26,13 @@ pub fn minute_lines(stages: [Stage], minute: Minute, timing: Timing) -> Text {
 
 // Only what went wrong, and then a line for all the senders that are awaited.
 pub fn problem_lines(stages: [Stage], minute: Minute, timing: Timing) -> Text {
-  var out = "", all_awaited = Set<Awaited>()
-  for at, audit in audits.audit(stages, minute, timing) {
+  all_audits = audits.audit(stages, minute, timing)
+  var out = ""
+  for at, audit in all_audits {
     place = "{minutes.text(minute)} {stages[at].name}"
     for (check, verdict) in audit.checks() {
       match verdict {
-        :balanced => {}
-        :waiting(awaited) => all_awaited.extend(awaited)
+        :balanced | :waiting(_) => {}
         :lost(_, _) | :doubled(_, _) | :mismatched =>
           out.add("{place} {check} {verdict_text(verdict)}\n")
       }
@@ -39,13 +41,22 @@ pub fn problem_lines(stages: [Stage], minute: Minute, timing: Timing) -> Text {
     for lateness in lateness_texts(audit) { out.add("{place} {lateness}\n") }
   }
 
-  if not all_awaited.is_empty() {
-    out.add(
-      "{minutes.text(minute)} * waiting {awaited_text(with_stars_last(all_awaited.keys()))}\n"
-    )
+  awaited = all_awaited(all_audits).keys()
+  if not awaited.is_empty() {
+    out.add("{minutes.text(minute)} * waiting {awaited_text(with_stars_last(awaited))}\n")
   }
 
   out
+}
+
+fn all_awaited(all_audits: [Audit]) -> Set<Awaited> {
+  var all = Set<Awaited>()
+  for audit in all_audits {
+    if audit.verdicts.arriving is some(:waiting(awaited)) { all.extend(awaited) }
+    if audit.verdicts.inside is :waiting(awaited) { all.extend(awaited) }
+  }
+
+  all
 }
 
 // A stage's senders are together, but a later check may have added some after its `*`.
@@ -67,9 +78,14 @@ fn lateness_texts(audit: Audit) -> List<Text> {
   texts
 }
 
-fn counts_text(stage: Stage) -> Text {
-  var out =
-    "tallies={stage.sources.count(source => source.report is :newest(_))}/{stage.sources.size}"
+// A sender whose JOIN stands as its tally is left out, unless a check is waiting for it.
+fn counts_text(stage: Stage, awaited: Set<Awaited>) -> Text {
+  expected = stage.sources.count(source => {
+    source.idle_until is none
+      or awaited.has(Awaited { stage: source.stage, sender: source.sender, gap: :missing })
+  })
+
+  var out = "tallies={stage.sources.count(source => source.report is :newest(_))}/{expected}"
   for flow in tallies.Flow.all {
     out.add(" {flow.label}={balance.total(stage.sources, flow).count}")
   }
