@@ -720,8 +720,11 @@ test "a sender is awaited only if it joined before the patience ran out" {
     submit(join("push b", "08:33:00"))
     expect_push("1/1", ["push arriving lost 1 id=103"])
 
+    submit(pushed("b", "08:33:00", [], last: "08:33:00", at: "08:33:20"))
+    expect_push("2/2", ["push arriving lost 1 id=103"])
+
     submit(join("push c", "08:32:59"))
-    expect_push("1/2", ["push behind 1", "* waiting push/c=missing"])
+    expect_push("2/3", ["push behind 1", "* waiting push/c=missing"])
   })
 }
 
@@ -790,6 +793,99 @@ test "a joined sender is awaited like any listed one in a minute that lists it" 
     start([])
     submit(join("push p1", "08:45:00"))
     expect_push("1/2", ["* waiting push/p1=missing"])
+  })
+}
+
+// ## Final tallies
+
+fn expect_the_deploy_to_have_lost_102() {
+  expect ask(show_problems) == message_is_lost
+  expect ask(show_minute)
+    .contains("push counted tallies=2/2 in=2 copied=0 dropped=0 held=0 out=2\n")
+  expect ask(show_summary).contains("push in=2 lost=1 doubled=0 minutes=1 waiting=0 ")
+}
+
+test "a deploy doesn't hide a loss, even after a restart and resends" {
+  handover = [
+    join("push a", "08:20:00"),
+    join("push b", "08:30:20"),
+    leave("push a", "08:30:25"),
+    pushed("b", "08:30:20", [103]),
+  ]
+  outdated = pushed("a", "08:20:00", [101], last: "08:30:10", at: "08:30:24")
+  final = pushed("a", "08:20:00", [101], last: "08:30:10", at: "08:30:25")
+  with_open_stage(() => {
+    for datagram in handover { submit(datagram) }
+    expect ask(show_problems) == problems(["* waiting push/a=missing"])
+    submit(outdated)
+    expect ask(show_problems) == problems(["* waiting push/a=stale"])
+    submit(final)
+    expect_the_deploy_to_have_lost_102()
+
+    kill()
+    start([])
+    expect_the_deploy_to_have_lost_102()
+
+    for datagram in handover[..] + [final, outdated] { submit(datagram) }
+    submit(relayed("gateway g1", [101, 102, 103], at: "08:40:00"))
+    expect_the_deploy_to_have_lost_102()
+  })
+}
+
+test "what a sender held when it left is lost, until another of the stage's senders counts it" {
+  with_open_stage(() => {
+    submit(join("push a", "08:20:00"))
+    submit(leave("push a", "08:31:40"))
+    submit(
+      tally(
+        "push a",
+        [101, 102, 103],
+        [101, 103],
+        held: [102],
+        since: "08:20:00",
+        last: "08:30:30",
+        at: "08:31:40",
+      )
+    )
+    expect ask(show_problems) == problems(["push inside lost 1 id=102", "push delayed 40s"])
+    expect ask(show_minute)
+      .contains("push counted tallies=1/1 in=3 copied=0 dropped=0 held=0 out=2\n")
+
+    submit(join("push b", "08:33:20"))
+    expect ask(show_problems) == problems(["* waiting push/b=missing"])
+    submit(tally("push b", [], [102], since: "08:33:20", last: "08:33:30"))
+    expect ask(show_problems) == problems(["push delayed 150s"])
+  })
+}
+
+test "a final tally is stale until the server's clock has passed the patience" {
+  with_pipeline("gateway: g1\npush:\n", () => {
+    submit(join("push a", "08:49:00"))
+    submit(leave("push a", "08:59:40"))
+    submit(pushed("a", "08:49:00", [101], last: "08:59:30", at: "08:59:40", minute: "08:59"))
+
+    query = "MINUTE 2027-03-01T08:59Z"
+    expect ask(query).contains("push inside waiting push/a=stale\n")
+    scenarios.wait(1m + 55s)
+    expect ask(query).contains("push inside waiting push/a=stale\n")
+    scenarios.wait(5s)
+    expect ask(query).contains("push inside balanced\n")
+  })
+}
+
+test "a tally isn't final in a minute that lists its sender" {
+  with_pipeline("push:\n", () => {
+    submit(join("push a", "08:20:00"))
+    scenarios.write_file("chat.txt", "push: a\n")
+    start([])
+    scenarios.wait(5m)
+    submit(leave("push a", "09:01:30"))
+    for minute in ["09:00", "09:01"] {
+      submit(pushed("a", "08:20:00", [101], last: "09:01:00", at: "09:01:30", minute: minute))
+    }
+
+    expect ask("PROBLEMS 2027-03-01T09:00Z 2027-03-01T09:01Z")
+      == "2027-03-01T09:01Z * waiting push/a=stale\nEND"
   })
 }
 

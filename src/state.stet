@@ -335,7 +335,7 @@ fn State.sources(self, minute: Minute, stage: pipelines.Stage, window: Window) -
       result.has(Source {
         stage: stage.name,
         sender,
-        report: @report((minute, stage.name, sender)),
+        report: @due_report(minute, stage, sender, window),
       })
     }
   }
@@ -347,7 +347,7 @@ fn State.sources(self, minute: Minute, stage: pipelines.Stage, window: Window) -
   var sources = List.filled_by(senders.size, at => {
     is_listed = at < stage.senders.size
     member: Member? = if is_listed { none } else { @member((stage.name, senders[at]), window) }
-    @source((minute, stage.name, senders[at]), member)
+    @source((minute, stage.name, senders[at]), member, window.now)
   })
 
   if @marks.has((minute, stage.name)) {
@@ -357,10 +357,14 @@ fn State.sources(self, minute: Minute, stage: pipelines.Stage, window: Window) -
   sources
 }
 
-fn State.source(self, key: Key, member: Member?) -> Source {
+fn State.source(self, key: Key, member: Member?, now: Moment) -> Source {
   (_, stage, sender) = key
   report = @reports.get(key)
     else return Source { stage, sender, report: :missing, idle_until: member?.joined_at }
+  if member is some(joined) and report is :newest(tally) {
+    return Source { stage, sender, report: :newest(joined.judged(tally, now)) }
+  }
+
   Source { stage, sender, report }
 }
 

@@ -2,6 +2,8 @@
 // code that they check, and write the limits out, so that one slip can't change both.
 part of state
 
+import ./counters
+
 // ## Pipelines
 
 // Whether this is the last pipeline to have been adopted from that minute or an earlier one.
@@ -96,6 +98,34 @@ spec fn State.overlooks(self, key: Key) -> Bool {
 
 // ## Reading
 
+// README.md's rules for the tally of a sender that has joined.
+spec fn as_judged(tally: Tally, member: Member, now: Moment) -> Tally {
+  last = if has_counts(tally) { tally.last_counted_at } else { Moment.epoch() }
+  match member.left_at {
+    some(left_at) if tally.last_counted_at <= left_at and tally.taken_at >= left_at => Tally {
+      ..tally,
+      taken_at: now,
+      last_counted_at: if tally.held.count == 0 { last } else { left_at },
+      held: counters.Counter { count: 0, ids: 0, hashes: 0 },
+    }
+    else => Tally { ..tally, last_counted_at: last }
+  }
+}
+
+// A sender's own report, which is as it was saved unless the sender has joined and isn't listed.
+spec fn State.due_report(
+  self,
+  minute: Minute,
+  stage: pipelines.Stage,
+  sender: Name,
+  window: Window,
+) -> Report {
+  saved = @reports.row((minute, stage.name, sender)) else return :missing
+  :newest(tally) = saved else return saved
+  member = @remembered((stage.name, sender), window) else return saved
+  if stage.senders.has(sender) { saved } else { :newest(as_judged(tally, member, window.now)) }
+}
+
 // The JOIN that stands as a sender's tally in a minute, if one does.
 spec fn State.stand_in(
   self,
@@ -141,7 +171,7 @@ spec fn State.are_sources_of(
     and every at, source in sources {
       source.stage == stage.name and match source.sender {
         some(sender) => @knows(minute, stage, sender, window)
-          and source.report == (@reports.row((minute, stage.name, sender)) else :missing)
+          and source.report == @due_report(minute, stage, sender, window)
           and source.idle_until == @stand_in(minute, stage, sender, window)
         none => at == sources.size - 1 and source.report is :missing and source.idle_until is none
       }
