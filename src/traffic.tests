@@ -2,11 +2,11 @@
 // what really happened to them.
 import ./audits { Audit, Timing }
 import ./balance { Verdict }
-import ./datagrams { Submission }
+import ./datagrams { Announcement, Submission, Verb }
 import ./minutes { Minute, Window }
 import ./pipelines
 import ./state { Outcome, State }
-import ./worlds { Layout, Message, Place, Senders, World, flawless, stage_count }
+import ./worlds { Layout, Message, Place, Senders, Shift, Skew, World, flawless, stage_count }
 
 const long_afterward = 10_000
 
@@ -33,9 +33,13 @@ fn true_verdict(lost: [u64], doubled: [u64]) -> Verdict {
   if shortfalls.is_empty() { :balanced } else { :mismatched }
 }
 
-fn World.verdicts(self, state: State) -> List<(Int, Place, Verdict)> {
+fn World.verdicts(self, state: State, at: Int = long_afterward) -> List<(Int, Place, Verdict)> {
   var found = List<(Int, Place, Verdict)>()
-  for stage, verdicts in balance.judge(state.stages_at(@minute, @window()), @minute, @patience()) {
+  for stage, verdicts in balance.judge(
+    state.stages_at(@minute, @window(at)),
+    @minute,
+    @patience(),
+  ) {
     if verdicts.arriving is some(verdict) { found.push((stage, :on_way, verdict)) }
     found.push((stage, :inside, verdicts.inside))
   }
@@ -425,4 +429,163 @@ test "a sender that has shown traffic gets no stage blamed, even if there was no
   }
 
   expect state.stages_at(world.minute, world.window()) == before_resends
+}
+
+// ## Deploys
+
+type Time = Int where -30 <= it <= 500
+type Lifetime = Int where 0 <= it <= 300
+
+// No sender is listed. A stage's first one is running already, and its second starts afresh.
+data Deploy { old_stops_at: Time?, new_starts_at: Time, new_runs_for: Lifetime?, skews: [Skew; 2] }
+
+type Deploys = [Deploy; stage_count]
+
+fn deployed(deploys: Deploys, messages: [Message]) -> World {
+  var world = World {}
+  for stage, deploy in deploys {
+    starts_at = Int(deploy.new_starts_at)
+    world.shifts[stage] = [
+      Shift { stops_at: deploy.old_stops_at.map(at => Int(at)) },
+      Shift { starts_at, stops_at: deploy.new_runs_for.map(time => starts_at + time) },
+    ]
+    for sender, skew in deploy.skews { world.senders[stage][sender].skew = skew }
+  }
+
+  world.send(messages)
+  world
+}
+
+fn World.announce(self, edit state: State, verb: Verb, stage: Int, sender: Int, at: Int, now: Int) {
+  announcement = Announcement {
+    verb,
+    stage: @layout.names()[stage],
+    sender: "n{sender}",
+    at: @moment(@on_clock_of(stage, sender, at)),
+  }
+
+  expect state.announce(announcement, @window(now)) is :accepted
+}
+
+// A sender's JOIN is acknowledged before it takes any traffic. Those that have joined resend it.
+fn World.join_all(self, edit state: State, now: Int) {
+  for stage, pair in @shifts {
+    for sender, shift in pair {
+      if shift.starts_at <= now {
+        @announce(edit state, :join, stage, sender, shift.starts_at, now)
+      }
+    }
+  }
+}
+
+// As README.md asks, a sender whose clock may be behind waits that long after it has stopped.
+fn World.leaves_at(self, stage: Int, sender: Int) -> Int? {
+  (try @shifts[stage][sender].stops_at) + max(-@senders[stage][sender].skew, 0)
+}
+
+fn World.leave(self, edit state: State, stage: Int, sender: Int, now: Int) {
+  if @leaves_at(stage, sender) is some(at) and at <= now {
+    @announce(edit state, :leave, stage, sender, at, now)
+  }
+}
+
+// Delivers the newest tally that a sender had taken by `at`. One that has crashed takes no last
+// one.
+fn World.report(
+  self,
+  edit state: State,
+  stage: Int,
+  sender: Int,
+  at: Int,
+  now: Int,
+  crashes: Bool,
+) {
+  shift = @shifts[stage][sender]
+  final_at = if crashes { shift.stops_at.map(time => time - 1) } else { @leaves_at(stage, sender) }
+  taken_at = min(at, final_at else at)
+  if taken_at < shift.starts_at { return }
+
+  var submission = @submission(stage, sender, taken_at)
+  submission.counting_since = @moment(@on_clock_of(stage, sender, shift.starts_at))
+  submission.tally.last_counted_at =
+    max(submission.tally.last_counted_at, submission.counting_since)
+  expect state.record(submission, @window(now)) is :accepted
+}
+
+// What reaches the server from a sender at some time. Anything else has gone missing so far.
+data News { tally_age: Lifetime?, has_leave: Bool }
+data Bulletin { at: HalfMinutes, news: [[News; 2]; stage_count] }
+
+fn World.expect_fair_verdicts(self, state: State, now: Int) {
+  for (stage, place, verdict) in @verdicts(state, now) {
+    (lost, doubled) = @harm(stage, place)
+    expect is_fair(verdict, lost, doubled)
+  }
+}
+
+fn World.expect_bulletins_to_blame_fairly(
+  self,
+  edit state: State,
+  bulletins: [Bulletin],
+  crashes: [[Bool; 2]; stage_count],
+) {
+  state.adopt(pipelines.parse("s0:\ns1:\ns2:"), 0)
+  for bulletin in bulletins.sorted_by(each => each.at) {
+    now = bulletin.at * 30
+    @join_all(edit state, now)
+    for stage, pair in bulletin.news {
+      for sender, news in pair {
+        if news.has_leave { @leave(edit state, stage, sender, now) }
+        if news.tally_age is some(age) {
+          @report(edit state, stage, sender, now - age, now, crashes[stage][sender])
+        }
+
+        @expect_fair_verdicts(state, now)
+      }
+    }
+  }
+}
+
+fn World.report_all(self, edit state: State, crashes: [[Bool; 2]; stage_count]) {
+  @join_all(edit state, long_afterward)
+  for stage in 0..stage_count {
+    for sender in 0..2 {
+      @leave(edit state, stage, sender, long_afterward)
+      @report(edit state, stage, sender, long_afterward, long_afterward, crashes[stage][sender])
+      @expect_fair_verdicts(state, long_afterward)
+    }
+  }
+}
+
+test "whatever goes missing, a deploy invents no fault, and in the end it hides none" (
+  messages: Messages,
+  deploys: Deploys,
+  bulletins: List<Bulletin>,
+) {
+  world = deployed(deploys, messages)
+  no_crashes = [[false; 2]; stage_count]
+  var state = State()
+  world.expect_bulletins_to_blame_fairly(edit state, bulletins, no_crashes)
+
+  world.report_all(edit state, no_crashes)
+  for (stage, place, verdict) in world.verdicts(state) {
+    (lost, doubled) = world.harm(stage, place)
+    expect verdict == true_verdict(lost, doubled)
+  }
+
+  before_resends = state.stages_at(world.minute, world.window())
+  world.report_all(edit state, no_crashes)
+  expect state.stages_at(world.minute, world.window()) == before_resends
+}
+
+test "a joined sender that crashes gets no stage blamed unfairly" (
+  messages: Messages,
+  deploys: Deploys,
+  bulletins: List<Bulletin>,
+  crashes: [[Bool; 2]; stage_count],
+) {
+  world = deployed(deploys, messages)
+  var state = State()
+  world.expect_bulletins_to_blame_fairly(edit state, bulletins, crashes)
+  world.report_all(edit state, crashes)
 }

@@ -46,6 +46,9 @@ pub type Senders = [[Sender; 2]; stage_count]
 
 pub const flawless: Senders = [[Sender {}; 2]; stage_count]
 
+// A sender takes messages from the second that it starts to the second that it stops.
+pub data Shift { starts_at: Int = -300, stops_at: Int? = none }
+
 // `releases` takes a message out of a queue, and the others add it to one of the counters.
 pub type Action = counts(Flow) | releases
 pub data Event { stage: Int, sender: Int, at: Int, action: Action, id: u64 }
@@ -82,6 +85,7 @@ pub data World {
   layout: Layout = Layout {},
   minute: Minute = 10,
   senders: Senders = flawless,
+  shifts: [[Shift; 2]; stage_count] = [[Shift {}; 2]; stage_count],
   events: List<Event> = [],
   faults: List<Fault> = [],
   trips: List<Trip> = [],
@@ -95,7 +99,7 @@ pub fn World.send(edit self, messages: [Message]) {
 
 pub fn World.moment(self, at: Int) -> Moment { minutes.start(@minute) + Duration.from_seconds(at) }
 
-fn World.on_clock_of(self, stage: Int, sender: Int, at: Int) -> Int {
+pub fn World.on_clock_of(self, stage: Int, sender: Int, at: Int) -> Int {
   at + @senders[stage][sender].skew
 }
 
@@ -124,13 +128,52 @@ fn World.travel(edit self, message: Message, stage: Int, left_at: Int) {
   for _ in 0..arrivals { @handle(message, stage, left_at + trip.transit) }
 }
 
+fn World.is_working(self, stage: Int, sender: Int, at: Int) -> Bool {
+  shift = @shifts[stage][sender]
+  shift.starts_at <= at <= (shift.stops_at else at)
+}
+
+// If its sender stops first, the stage's other one takes a message out of that queue, over the same
+// link that it came by. Returns how it then leaves, or none if nobody was there to see to it.
+fn World.handed_over(edit self, departure: Event, transit: Transit) -> Event? {
+  Event { stage, sender, .. } = departure
+  stopped_at = @shifts[stage][sender].stops_at else return departure
+  if departure.at <= stopped_at { return departure }
+
+  heir = 1 - sender
+  taken_at = stopped_at + transit.seconds
+  at = max(departure.at, taken_at)
+  if not (@is_working(stage, heir, taken_at) and @is_working(stage, heir, at)) { return none }
+  @events.push(Event { ..departure, sender: heir, at: taken_at, action: :counts(:held) })
+  Event { ..departure, sender: heir, at }
+}
+
 fn World.handle(edit self, message: Message, stage: Int, arrived_at: Int) {
   hop = message.hops[stage]
-  sender = if hop.is_second_sender and @layout.has_second_senders { 1 } else { 0 }
-  arrival = Event { stage, sender, at: arrived_at, action: :counts(:received), id: message.id }
-  departure = Event { ..arrival, at: arrived_at + hop.wait.seconds, action: :releases }
-  @events.extend([arrival, Event { ..arrival, action: :counts(:held) }, departure])
+  first_choice = if hop.is_second_sender and @layout.has_second_senders { 1 } else { 0 }
+  sender = if @is_working(stage, first_choice, arrived_at) {
+    first_choice
+  } else {
+    1 - first_choice
+  }
 
+  if not @is_working(stage, sender, arrived_at) {
+    if stage > 0 {
+      @faults.push(Fault { stage, place: :on_way, is_loss: true, id: message.id })
+    }
+
+    return
+  }
+
+  arrival = Event { stage, sender, at: arrived_at, action: :counts(:received), id: message.id }
+  @events.extend([arrival, Event { ..arrival, action: :counts(:held) }])
+  planned = Event { ..arrival, at: arrived_at + hop.wait.seconds, action: :releases }
+  departure = @handed_over(planned, hop.transit) else {
+    @faults.push(Fault { stage, place: :inside, is_loss: true, id: message.id })
+    return
+  }
+
+  @events.push(departure)
   if hop.fate is :lost_inside | :doubled_inside {
     @faults.push(Fault { stage, place: :inside, is_loss: hop.fate is :lost_inside, id: message.id })
   }
