@@ -1050,6 +1050,57 @@ test "a mark that can't be saved is answered with `down`" {
   })
 }
 
+test "of two processes that race to join under one name, only one is acknowledged" {
+  with_open_stage(() => {
+    datagrams = [join("push a", "08:30:20"), join("push a", "08:30:21"), join("push a", "08:30:20")]
+    replies = simulate(only: [], () => tasks.map_index(3, i => send(datagrams[i], "service-{i}")))
+    expect replies[2] == replies[0]
+    expect replies[..2].sorted() == ["ERR conflict JOIN push a", "OK JOIN push a"]
+  })
+}
+
+test "a LEAVE and the last tallies may come in any order" {
+  with_open_stage(() => {
+    submit(join("push a", "08:20:00"))
+    datagrams = [
+      leave("push a", "08:30:40"),
+      pushed("a", "08:20:00", [101, 103], at: "08:30:40"),
+      pushed("a", "08:20:00", [101], last: "08:30:10", at: "08:30:20"),
+      join("push a", "08:20:00"),
+    ]
+    replies = simulate(only: [], () => tasks.map_index(4, i => send(datagrams[i], "service-{i}")))
+    expect replies.all(reply => reply.starts_with("OK "))
+    expect ask(show_problems) == message_is_lost
+  })
+}
+
+test "whatever fails, a sender whose JOIN was acknowledged is awaited" {
+  with_102_unaccounted_for(() => {
+    datagram = join("push p2", "08:30:05")
+    replies = simulate(() => tasks.map_index(2, i => send(datagram, "service-{i}")))
+    power_loss()
+    start([])
+
+    answer = ask(show_problems)
+    was_acknowledged = replies.any(reply => reply.starts_with("OK "))
+    expect answer == p2_is_awaited or (answer == message_is_lost and not was_acknowledged)
+  })
+}
+
+test "whatever fails, an acknowledged LEAVE ends the wait for its sender" {
+  with_102_unaccounted_for(() => {
+    submit(join("push p2", "08:20:00"))
+    datagram = leave("push p2", "08:29:59")
+    replies = simulate(() => tasks.map_index(2, i => send(datagram, "service-{i}")))
+    power_loss()
+    start([])
+
+    answer = ask(show_problems)
+    was_acknowledged = replies.any(reply => reply.starts_with("OK "))
+    expect answer == message_is_lost or (answer == p2_is_awaited and not was_acknowledged)
+  })
+}
+
 test "a shutdown doesn't wait for an idle client" {
   with_server(() => {
     _ = write_bytes("team", "{show_minute}\n", 1s)
