@@ -69,10 +69,13 @@ fn State.has_kept_report(self, key: MemberKey, window: Window) -> Bool {
 
 // A stage's joined senders that a minute has no report for, though they hadn't left when it began.
 fn State.silent_members(self, minute: Minute, stage: Name, window: Window) -> List<Name> {
-  @members.all().under(stage).keys().map(key => key.1).filter(sender => {
-    @member((stage, sender), window) is some(member)
-      and not member.has_left_before(minute)
-      and not @reports.has((minute, stage, sender))
+  from = max(minute, @kept(window).oldest)
+  @members.all().under(stage).to_list().filter_map((((_, sender), member)) => {
+    if member.has_left_before(from) or @reports.has((minute, stage, sender)) {
+      none
+    } else {
+      sender
+    }
   })
 }
 

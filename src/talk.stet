@@ -12,11 +12,11 @@ import ./views
 
 const max_line_size = 256
 
-// A query holds one minute's reports at a time, which is about 1 MB at the limits.
+// A query holds one minute's reports at a time, which is about 20 MB if 10,000 senders have joined.
 pub const options: listener.Options = listener.Options {
   idle_timeout: 5m,
   shutdown_timeout: 4s,
-  limits: tasks.Limits { cpu: :per_slice(10s), memory: 16 << 20 },
+  limits: tasks.Limits { cpu: :per_slice(10s), memory: 64 << 20 },
 }
 
 pub fn handle_connection(edit connection: listener.Connection, timing: Timing, keep: Duration) {

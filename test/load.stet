@@ -1,6 +1,7 @@
 // Runs the built server at its limits: 32 stages, 1,000 senders, the longest names and the largest
 // counters. It sends an hour of tallies, or as many minutes as MINUTES says, and then a minute that
 // overflows with refused ones. It kills the server, and checks each query's answer after a restart.
+// Then it does the same with 10,000 senders that have joined.
 import exec
 import io
 import net
@@ -10,6 +11,7 @@ import time
 
 const stage_count = 32
 const sender_count = 1_000
+const member_count = 10_000
 const batch_size = 100
 
 const zero = "0:0:0"
@@ -41,7 +43,7 @@ fn tally(stage: Int, sender: Int, start: Moment) -> Text {
     + " dropped={dropped} held={zero} out={sent}"
 }
 
-// Sends the batch again until a reply has come for each of its tallies.
+// Sends the batch again until a reply has come for each of its datagrams.
 fn submit(socket: net.Socket, batch: [Text], status: Str = "OK") {
   var unanswered = Set.of(batch.map(datagram => subject(datagram)))
   for _ in 0..10 {
@@ -53,7 +55,7 @@ fn submit(socket: net.Socket, batch: [Text], status: Str = "OK") {
         :ok(_, _) = Udp.receive(socket, edit reply, 1_200) else return
         line = reply.utf8_lossy()
         if not line.starts_with("{status} ") { panic("expected {status}, but got {line}") }
-        unanswered.swap_remove(subject(line.trim_prefix("ERR ")))
+        unanswered.swap_remove(subject(line))
       }
     })
 
@@ -63,8 +65,12 @@ fn submit(socket: net.Socket, batch: [Text], status: Str = "OK") {
   panic("the server isn't answering")
 }
 
-// The stage, the sender and the minute of a tally or a reply.
-fn subject(line: Str) -> Text { line.words().list()[1..4].join(" ") }
+// The stage and the sender of a datagram or a reply, and its minute if it has one.
+fn subject(line: Str) -> Text {
+  line.words()
+    .filter(word => word.ends_with("_") or (word.ends_with("Z") and not word.has('=')))
+    .join(" ")
+}
 
 fn submit_minute(socket: net.Socket, start: Moment, unlisted_senders: Size) {
   datagrams = List.filled_by(first_stage_senders + unlisted_senders, i => tally(0, i, start))
@@ -82,6 +88,40 @@ fn submit_partial_tallies(socket: net.Socket, start: Moment) {
   for batch in datagrams.chunks(batch_size) { submit(socket, batch, "ERR partial") }
 }
 
+// It's from a sender of the second stage, so that three checks may have to wait for it.
+fn announcement(verb: Str, number: Int, at: Moment) -> Text {
+  "{verb} {name("s", 1)} {name("n", number + 1)} at={time.format(at)}"
+}
+
+// They all join before the full minute, report for it, and leave in the one after it.
+fn submit_members(socket: net.Socket, joined_at: Moment, full: Moment) {
+  began = Clock.monotonic()
+  datagrams = List.filled_by(member_count, i => announcement("JOIN", i, joined_at))
+  for batch in datagrams.chunks(batch_size) { submit(socket, batch) }
+  Console.print("{member_count} JOINs: {Clock.monotonic() - began}")
+  submit(socket, [announcement("JOIN", member_count, joined_at)], "ERR full")
+
+  parting = List.filled_by(member_count, i => tally(1, i + 1, full))
+    + List.filled_by(member_count, i => announcement("LEAVE", i, full + 1m))
+  for batch in parting.chunks(batch_size) { submit(socket, batch) }
+}
+
+fn check_members(port: net.Port, first: Moment, last: Moment, minutes: Int) {
+  counted = ask(port, "MINUTE {minute_text(last)}")
+  if not counted[2].contains("tallies=10001/10001 in=10001000000000000 ") { panic("{counted[2]}") }
+
+  // With a longer patience, every one of them is awaited in every minute.
+  span = "{minute_text(first)} {minute_text(last)}"
+  problems = ask(port, "PROBLEMS {span}")
+  if problems.count(line => line.contains(" * waiting ")) != minutes
+      or not problems[0].ends_with(" +10990") {
+    panic("the problems begin with {problems[0]}")
+  }
+
+  second_stage = ask(port, "SUMMARY {span}")[1]
+  if not second_stage.contains(" minutes={minutes} waiting={minutes} ") { panic("{second_stage}") }
+}
+
 fn ask(port: net.Port, query: Str) -> List<Text> {
   began = Clock.monotonic()
   connection = net.connect("127.0.0.1", port)
@@ -96,7 +136,7 @@ fn ask(port: net.Port, query: Str) -> List<Text> {
   answer.utf8_lossy().lines().map(line => copy line)
 }
 
-fn start_server(port: net.Port) -> exec.Child {
+fn start_server(port: net.Port, patience: Str = "2m") -> exec.Child {
   program = Env.get("PROGRAM") else panic("PROGRAM isn't set")
   address = "127.0.0.1:{port}"
   command = exec.any_program(program, [
@@ -108,6 +148,8 @@ fn start_server(port: net.Port) -> exec.Child {
     address,
     "--keep",
     "25h",
+    "--patience",
+    patience,
   ])
   :started(server) = exec.start(command, exec.Start { output: :pipe, error: :inherit })
     else panic("the server didn't start")
@@ -159,5 +201,10 @@ fn main() {
     panic("{last_stage}")
   }
 
-  if exec.stop(restarted, :term, 30s) is not :exited(0) { panic("the server didn't stop cleanly") }
+  submit_members(socket, first, last)
+  _ = exec.stop(restarted, :kill, 10s)
+  patient = start_server(port, "1h")
+  check_members(port, first, last, minutes)
+
+  if exec.stop(patient, :term, 30s) is not :exited(0) { panic("the server didn't stop cleanly") }
 }
