@@ -77,7 +77,7 @@ pub fn State.adopt(edit self, pipeline: Pipeline, earliest: Minute) {
   }
 
   claim identical(@reports, old @reports) and @kept_from == old @kept_from
-  claim identical(@marks, old @marks)
+  claim identical(@marks, old @marks) and identical(@members, old @members)
 
   from = max(earliest, @end_of_reports())
   prove from == first
@@ -163,6 +163,7 @@ pub fn State.record(edit self, submission: Submission, window: Window) -> Outcom
   // tally makes the server forget a sender, and one that it knows is never turned away as `full`.
   claim if shows_traffic and had_room { not @overlooks(its_key) }
   claim identical(@pipelines, old @pipelines) and @kept_from == old @kept_from
+  claim identical(@members, old @members)
   claim every key: Key {
     @reports.has(key) == (old self).reports.has(key) or (key == its_key and @reports.has(key))
   }
@@ -268,7 +269,11 @@ fn State.is_full_for(self, key: Key, window: Window) -> Bool {
 // Removes the oldest minute and returns true, if it has expired. It has to go all at once, with the
 // senders that left in it, since what was left of it might not balance.
 pub fn State.expire_one(edit self, window: Window) -> Bool {
-  claim result == any key: Key { (old @reports).has(key) and key.0 < window.oldest }
+  claim result
+    == (any key: Key { (old @reports).has(key) and key.0 < window.oldest } or any key: MemberKey {
+      (old @members).row(key)?.left_at is some(at) and at < beginning(window.oldest)
+    })
+
   claim identical(@pipelines, old @pipelines)
 
   // **Missing tallies.** A report only goes once it has expired, and with all the rest of its
@@ -280,12 +285,22 @@ pub fn State.expire_one(edit self, window: Window) -> Bool {
       })
   }
 
-  // A mark goes exactly when its minute's reports do.
+  // A joined sender only goes once its LEAVE's minute has expired, and no report is left of any
+  // minute that it was there for.
+  claim every key: MemberKey {
+    @members.row(key) == (old @members).row(key)
+      or (not @members.has(key)
+        and (old @members).row(key)?.left_at is some(at)
+        and at < beginning(window.oldest)
+        and at < beginning(@kept_from)
+        and every other: Key {
+          if beginning(other.0) <= at { not @reports.has(other) }
+        })
+  }
+
+  // A mark goes exactly when its minute's reports do, or the senders that left in it.
   claim every mark: Mark {
-    @marks.has(mark)
-      == ((old @marks).has(mark) and not any key: Key {
-        key.0 == mark.0 and (old @reports).has(key) and not @reports.has(key)
-      })
+    @marks.has(mark) == ((old @marks).has(mark) and not @has_removed(mark.0, old self))
   }
 
   // That minute then stays expired, and nothing later has to.
@@ -293,10 +308,8 @@ pub fn State.expire_one(edit self, window: Window) -> Bool {
     if (old @reports).has(key) and not @reports.has(key) { key.0 < @kept_from }
   }
 
-  claim old @kept_from <= @kept_from
-  claim @kept_from == old @kept_from or any key: Key {
-    (old @reports).has(key) and not @reports.has(key) and @kept_from == key.0 + 1
-  }
+  claim old @kept_from <= @kept_from <= max(old @kept_from, window.oldest)
+  claim @kept_from == old @kept_from or @has_removed(@kept_from - 1, old self)
 
   minute = @first_minute() else return false
   if minute >= window.oldest { return false }

@@ -297,6 +297,22 @@ test "a name can't join a stage that counts or awaits it in a kept minute" {
   expect state.join("x", 3_600, during, stage: "b") is :accepted
 }
 
+type Letter = Char where 'a' <= it <= 'c'
+
+test "a name is found among any reports, however far apart their minutes are" (
+  rows: List<(EarlyMinute, Letter, Letter)>,
+  oldest: EarlyMinute,
+) {
+  spacing = each(1, 1_000_000_000)
+  var state = state_with("a:")
+  for (step, stage, sender) in rows {
+    state.reports.put((step * spacing, "{stage}", "{sender}"), :missing)
+  }
+
+  expect state.has_kept_report(("b", "b"), Window { ..window, oldest: oldest * spacing })
+    == rows.any(((step, stage, sender)) => step >= oldest and stage == 'b' and sender == 'b')
+}
+
 // A tally with traffic from the sender "x".
 fn busy_submission(minute: Minute, since: Moment) -> Submission {
   Submission { stage: "a", sender: "x", minute, counting_since: since, tally: busy_tally }

@@ -11,11 +11,46 @@ pub type Answer = accepted | future | expired | unknown_stage | unknown_sender |
 
 // A sender is forgotten as soon as its LEAVE's minute expires, though its row goes a little later.
 fn State.member(self, key: MemberKey, window: Window) -> Member? {
+  claim result == @remembered(key, window)
+
   member = try @members.get(key)
   if member.has_left_before(@kept(window).oldest) { none } else { member }
 }
 
 pub fn State.announce(edit self, announcement: Announcement, window: Window) -> Answer {
+  spec its_key = (announcement.stage, announcement.sender)
+
+  // **Outcomes.** It's refused exactly when there's a reason to, and the first one is given.
+  claim result == (old self).due_answer(announcement, window)
+
+  // **Resends.** Once it's accepted it's remembered. Then it changes nothing, and nor does a
+  // refusal.
+  claim if result is :accepted { @remembers(announcement, window) }
+  claim if result is not :accepted or (old self).remembers(announcement, window) {
+    identical(self, old self)
+  }
+
+  // **Missing tallies.** No sender is forgotten, has its JOIN or LEAVE moved, or leaves
+  // unannounced.
+  claim every key: MemberKey {
+    if key != its_key {
+      @remembered(key, window) == (old self).remembered(key, window)
+    }
+  }
+
+  claim if @remembered(its_key, window) is some(member) {
+    match (old self).remembered(its_key, window) {
+      none => member.left_at is none
+      some(before) => member == before
+        or (announcement.verb is :leave
+          and before.left_at is none
+          and member.joined_at == before.joined_at)
+    }
+  }
+
+  // Nor does a minute that's kept expire, or lose anything.
+  claim @keeps_all_of(old self, window)
+
   Announcement { verb, stage, sender, at } = announcement
   key = (stage, sender)
   known = @member(key, window)
@@ -56,55 +91,114 @@ fn is_repeat(announcement: Announcement, member: Member) -> Bool {
 fn State.pipeline_in_file(self) -> Pipeline { @pipeline_at(minutes.last) }
 
 // Whether a sender is counted or awaited in a minute that's kept. --keep may be very long, so this
-// skips the minutes that have no reports.
+// skips the minutes that have no reports. It's only tested, since the prover doesn't know which
+// rows `from` gives when the keys are tuples.
 fn State.has_kept_report(self, key: MemberKey, window: Window) -> Bool {
   var minute = @kept(window).oldest
   loop {
-    if @reports.has((minute, key.0, key.1)) { return true }
-    var later = @reports.all().after(minute)
-    next = later.next() else return false
-    minute = next.key().0
+    wanted = (minute, key.0, key.1)
+    var rows = @reports.all().from(wanted)
+    found = (rows.next() else return false).key()
+    if found == wanted { return true }
+    minute = Minute.of(max(minute + 1, found.0)) else return false
   }
 }
 
 // A stage's joined senders that a minute has no report for, though they hadn't left when it began.
 fn State.silent_members(self, minute: Minute, stage: Name, window: Window) -> List<Name> {
+  claim result.all_distinct(sender => sender)
+  claim every sender: Name {
+    result.has(sender)
+      == (@remembered((stage, sender), window) is some(member)
+        and not member.has_left_before(minute)
+        and not @reports.has((minute, stage, sender)))
+  }
+
   from = max(minute, @kept(window).oldest)
-  @members.all().under(stage).to_list().filter_map((((_, sender), member)) => {
-    if member.has_left_before(from) or @reports.has((minute, stage, sender)) {
-      none
-    } else {
-      sender
-    }
+  rows = @members.all().under(stage).to_list()
+  prove every (key, member) in rows { key.0 == stage and @members.row(key) == member }
+  prove every sender: Name {
+    if @members.row((stage, sender)) is some(member) { rows.has(((stage, sender), member)) }
+  }
+
+  prove rows.all_distinct(row => row.0)
+  silent = rows.filter(((key, member)) => {
+    not member.has_left_before(from) and not @reports.has((minute, stage, key.1))
   })
+
+  prove every (key, member) in silent { key.0 == stage and @members.row(key) == member }
+  prove silent.all_distinct(row => row.0)
+  silent.map(row => row.0.1)
 }
 
 fn State.has_all_its_members(self, window: Window) -> Bool {
+  claim result == (@remembered_count(window) >= 10_000)
+
+  if @members.size() < max_members { return false }
   oldest = @kept(window).oldest
-  @members.size() >= max_members
-    and @members.all().values().count(member => not member.has_left_before(oldest)) >= max_members
+  @members.all().to_list().count(((_, member)) => not member.has_left_before(oldest)) >= max_members
 }
 
 // Frees a forgotten sender's name. Its minutes have to go with it, or they could be balanced
 // without it if --keep were raised.
 fn State.remove_forgotten(edit self, key: MemberKey, window: Window) {
-  while @members.has(key) and @expire_one(@kept(window)) {}
+  claim @keeps_all_of(old self, window)
+  claim every other: MemberKey {
+    @remembered(other, window) == (old self).remembered(other, window)
+  }
+
+  while @members.has(key) {
+    invariant @keeps_all_of(old self, window)
+    invariant every other: MemberKey {
+      @remembered(other, window) == (old self).remembered(other, window)
+    }
+
+    if not @expire_one(@kept(window)) { panic("a forgotten sender's last minute has expired") }
+  }
 }
 
 // The earliest minute that has a report or a LEAVE.
 fn State.first_minute(self) -> Minute? {
-  var rows = @reports.all()
-  var first = rows.next().map(row => row.key().0)
-  for member in @members.all().values() {
-    left_at = member.left_at else continue
-    minute = minutes.containing(left_at) else panic("a LEAVE's minute was once kept")
-    first = min(first else minute, minute)
+  claim every key: Key {
+    if @reports.has(key) { result is some(first) and first <= key.0 }
   }
 
-  first
+  claim every key: MemberKey {
+    if @members.row(key)?.left_at is some(at) { result is some(first) and beginning(first) <= at }
+  }
+
+  claim if result is some(first) {
+    any key: Key { @reports.has(key) and key.0 == first }
+      or any key: MemberKey { @has_left_in(key, first) }
+  }
+
+  var rows = @reports.all()
+  reported = rows.next().map(row => row.key().0)
+  left_at = @first_leave() else return reported
+  left_in = minutes.containing(left_at) else panic("a LEAVE's minute was once kept")
+  min(reported else left_in, left_in)
+}
+
+fn State.first_leave(self) -> Moment? {
+  claim every key: MemberKey {
+    if @members.row(key)?.left_at is some(at) { result is some(first) and first <= at }
+  }
+
+  claim result is none or any key: MemberKey { @members.row(key)?.left_at == result }
+
+  @members.all().to_list().filter_map(((_, member)) => member.left_at).min()
 }
 
 fn State.remove_members_through(edit self, minute: Minute) {
+  claim identical(self, State { ..old self, members: @members })
+  claim every key: MemberKey {
+    if (old @members).row(key)?.left_at is some(at) and at < beginning(minute) + 1m {
+      not @members.has(key)
+    } else {
+      @members.row(key) == (old @members).row(key)
+    }
+  }
+
   for (key, member) in @members.all().to_list() {
     if member.left_at is some(at) and at < minutes.end(minute) { @members.remove(key) }
   }

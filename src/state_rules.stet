@@ -29,6 +29,68 @@ spec fn State.remembered(self, key: MemberKey, window: Window) -> Member? {
   if member.left_at is some(at) and @is_too_old(at, window) { none } else { member }
 }
 
+spec fn State.remembered_count(self, window: Window) -> Int {
+  @members.entries()
+    .count(((_, member)) => not (member.left_at is some(at) and @is_too_old(at, window)))
+}
+
+spec fn State.remembers(self, announcement: Announcement, window: Window) -> Bool {
+  Announcement { verb, stage, sender, at } = announcement
+  member = @remembered((stage, sender), window) else return false
+  if verb is :join { member.joined_at == at } else { member.left_at == at }
+}
+
+// README.md's replies to a JOIN or a LEAVE, in the order that they apply. It takes the word of
+// `has_kept_report`.
+spec fn State.due_answer(self, announcement: Announcement, window: Window) -> Answer {
+  Announcement { verb, stage, sender, at } = announcement
+  if @remembers(announcement, window) { return :accepted }
+  if at > window.now + 10s { return :future }
+  if @is_too_old(at, window) { return :expired }
+
+  known = @remembered((stage, sender), window)
+  if verb is :leave {
+    member = known else return :unknown_sender
+    return if member.left_at is none and member.joined_at <= at { :accepted } else { :conflict }
+  }
+
+  file = @pipeline_at(minutes.last).stages
+  if not file.any(each => each.name == stage) { return :unknown_stage }
+  if file.any(each => each.name == stage and each.senders.has(sender))
+      or known is not none
+      or @has_kept_report((stage, sender), window) {
+    return :conflict
+  }
+
+  if @remembered_count(window) >= 10_000 { :full } else { :accepted }
+}
+
+// ## Expiry
+
+spec fn State.has_left_in(self, key: MemberKey, minute: Int) -> Bool {
+  @members.row(key)?.left_at is some(at)
+    and minute * 60_000_000 <= at.micros() < (minute + 1) * 60_000_000
+}
+
+// Whether a report of this minute has gone since `before`, or a sender that left in it has.
+spec fn State.has_removed(self, minute: Int, before: State) -> Bool {
+  any key: Key {
+    key.0 == minute and before.reports.has(key) and not @reports.has(key)
+  } or any key: MemberKey { before.has_left_in(key, minute) and not @members.has(key) }
+}
+
+// Whether the same minutes are kept as before, with the same pipelines, reports and marks.
+spec fn State.keeps_all_of(self, before: State, window: Window) -> Bool {
+  identical(@pipelines, before.pipelines)
+    and before.kept_from <= @kept_from <= max(before.kept_from, window.oldest)
+    and every key: Key {
+      if not before.has_expired(key.0, window) { @reports.row(key) == before.reports.row(key) }
+    }
+    and every mark: Mark {
+      if not before.has_expired(mark.0, window) { @marks.has(mark) == before.marks.has(mark) }
+    }
+}
+
 // ## Tallies
 
 spec fn State.may_be_short(self, submission: Submission, window: Window) -> Bool {
@@ -214,6 +276,34 @@ pub proof fn a_marked_stage_is_waited_for(
   spec own = state.pipeline_at(minute).stages
   claim if own.get(at) is some(stage)
       and state.marks.has((minute, stage.name))
+      and state.stages_at(minute, window) returns stages
+      and balance.judge(stages, minute, patience) returns all {
+    all[at].inside is :waiting(_)
+      and all[at].arriving is none | some(:waiting(_))
+      and (at + 1 == own.size or all[at + 1].arriving is some(:waiting(_)))
+  }
+}
+
+// **Deploys.** So is each check that needs a sender that had joined before the minute's patience
+// ran out, and hadn't left when the minute began, until it has a tally from after that
+// patience or from its LEAVE.
+pub proof fn a_joined_sender_is_waited_for(
+  state: State,
+  minute: Minute,
+  window: Window,
+  patience: Duration,
+  at: Int,
+  sender: Name,
+) {
+  spec own = state.pipeline_at(minute).stages
+  spec deadline = minutes.end(minute) + patience
+  claim if own.get(at) is some(stage)
+      and not state.has_expired(minute, window)
+      and state.members.row((stage.name, sender)) is some(member)
+      and member.joined_at < deadline
+      and not (member.left_at is some(left_at) and left_at < beginning(minute))
+      and not (state.reports.row((minute, stage.name, sender)) is some(:newest(tally))
+        and tally.taken_at >= min(deadline, member.left_at else deadline))
       and state.stages_at(minute, window) returns stages
       and balance.judge(stages, minute, patience) returns all {
     all[at].inside is :waiting(_)
