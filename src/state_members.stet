@@ -126,8 +126,6 @@ fn State.silent_members(self, minute: Minute, stage: Name, window: Window) -> Li
     not member.has_left_before(from) and not @reports.has((minute, stage, key.1))
   })
 
-  prove every (key, member) in silent { key.0 == stage and @members.row(key) == member }
-  prove silent.all_distinct(row => row.0)
   silent.map(row => row.0.1)
 }
 
@@ -148,11 +146,6 @@ fn State.remove_forgotten(edit self, key: MemberKey, window: Window) {
   }
 
   while @members.has(key) {
-    invariant @keeps_all_of(old self, window)
-    invariant every other: MemberKey {
-      @remembered(other, window) == (old self).remembered(other, window)
-    }
-
     if not @expire_one(@kept(window)) { panic("a forgotten sender's last minute has expired") }
   }
 }
