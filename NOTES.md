@@ -83,7 +83,8 @@ SPEC.md is a short brief. The owner has confirmed these answers.
 - Once a minute's tallies have been removed, it and all earlier minutes stay `expired`, even if the
   clock goes back or `--keep` is raised. Until then, either of those makes it a kept minute again.
   The senders that left in a minute are removed with it, and count as its tallies do for this rule.
-  A JOIN that takes a forgotten sender's name has that sender's last minute removed at once.
+  Once a JOIN has taken a forgotten sender's name, that sender's minutes stay `expired` too, and a
+  query that's under way leaves out those that are still to be removed.
 - A tally is compared only with its sender's newest, so a contradiction of an older one is missed.
 - Verdicts are worked out at each query, so a new `--patience` or `--slow` applies to the past too.
 - A datagram gets no reply if it's too long, doesn't begin with `TALLY `, `JOIN ` or `LEAVE `, or is

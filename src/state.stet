@@ -32,8 +32,8 @@ pub type State {
   // expires.
   marks: store.Table<Mark, ()> = store.Table(),
   members: store.Table<MemberKey, Member> = store.Table(),
-  // The minute after the last one that was removed. Earlier ones stay expired even if the clock
-  // goes back or --keep is raised, since resends might bring back only some of their senders.
+  // The minute after the last one that was removed or closed. Earlier ones stay expired even if the
+  // clock goes back or --keep is raised, since resends might bring back only some of their senders.
   kept_from: Minute = 0,
 }
 

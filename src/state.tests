@@ -388,11 +388,14 @@ test "a forgotten sender is unknown even before it's removed, and its name is fr
 
   expect state.join("x", 0, third_is_oldest) is :expired
   expect state.leave("x", 3_600, third_is_oldest) is :unknown_sender
-  expect state.reports.size() == 3
+  expect not state.is_closed(1)
 
   expect state.join("x", 3_600, third_is_oldest) is :accepted
-  expect state.reports.all().keys() == [(2, "a", "listed")]
+  expect state.is_closed(1) and not state.is_closed(2)
   expect state.submit("a", "listed", 1) is :expired
+
+  while state.expire_one(third_is_oldest) {}
+  expect state.reports.all().keys() == [(2, "a", "listed")] and state.members.size() == 1
 }
 
 // ## Clocks that jump

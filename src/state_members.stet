@@ -48,8 +48,13 @@ pub fn State.announce(edit self, announcement: Announcement, window: Window) -> 
     }
   }
 
-  // Nor does a minute that's kept expire, or lose anything.
-  claim @keeps_all_of(old self, window)
+  // If a forgotten one is replaced, its minutes stay expired. Nothing else changes.
+  claim if (old @members).row(its_key)?.left_at is some(left_at) {
+    @members.row(its_key) == (old @members).row(its_key) or left_at < beginning(@kept_from)
+  }
+
+  claim old @kept_from <= @kept_from <= max(old @kept_from, window.oldest)
+  claim identical(self, State { ..old self, members: @members, kept_from: @kept_from })
 
   Announcement { verb, stage, sender, at } = announcement
   key = (stage, sender)
@@ -67,7 +72,7 @@ pub fn State.announce(edit self, announcement: Announcement, window: Window) -> 
       }
 
       if @has_all_its_members(window) { return :full }
-      @remove_forgotten(key, window)
+      @close_minutes_of(key)
       @members.put(key, Member { joined_at: at })
     }
     :leave => {
@@ -137,17 +142,20 @@ fn State.has_all_its_members(self, window: Window) -> Bool {
   @members.all().to_list().count(((_, member)) => not member.has_left_before(oldest)) >= max_members
 }
 
-// Frees a forgotten sender's name. Its minutes have to go with it, or they could be balanced
-// without it if --keep were raised.
-fn State.remove_forgotten(edit self, key: MemberKey, window: Window) {
-  claim @keeps_all_of(old self, window)
-  claim every other: MemberKey {
-    @remembered(other, window) == (old self).remembered(other, window)
-  }
+// A JOIN is about to replace a forgotten sender. Its minutes have to stay expired, or they could be
+// balanced without it if --keep were raised. There may be too many to remove in one change.
+fn State.close_minutes_of(edit self, key: MemberKey) {
+  left_at = @members.get(key)?.left_at else return
+  @kept_from = max(@kept_from, minute_of_leave(left_at) + 1)
+}
 
-  while @members.has(key) {
-    if not @expire_one(@kept(window)) { panic("a forgotten sender's last minute has expired") }
-  }
+// Whether a minute still has reports, though a sender that was there for it may have been replaced.
+pub fn State.is_closed(self, minute: Minute) -> Bool {
+  minute < @kept_from and @reports.count_under(minute) > 0
+}
+
+fn minute_of_leave(at: Moment) -> Minute {
+  minutes.containing(at) else panic("a LEAVE's minute was once kept")
 }
 
 // The earliest minute that has a report or a LEAVE.
@@ -168,7 +176,7 @@ fn State.first_minute(self) -> Minute? {
   var rows = @reports.all()
   reported = rows.next().map(row => row.key().0)
   left_at = @first_leave() else return reported
-  left_in = minutes.containing(left_at) else panic("a LEAVE's minute was once kept")
+  left_in = minute_of_leave(left_at)
   min(reported else left_in, left_in)
 }
 

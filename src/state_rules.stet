@@ -79,18 +79,6 @@ spec fn State.has_removed(self, minute: Int, before: State) -> Bool {
   } or any key: MemberKey { before.has_left_in(key, minute) and not @members.has(key) }
 }
 
-// Whether the same minutes are kept as before, with the same pipelines, reports and marks.
-spec fn State.keeps_all_of(self, before: State, window: Window) -> Bool {
-  identical(@pipelines, before.pipelines)
-    and before.kept_from <= @kept_from <= max(before.kept_from, window.oldest)
-    and every key: Key {
-      if not before.has_expired(key.0, window) { @reports.row(key) == before.reports.row(key) }
-    }
-    and every mark: Mark {
-      if not before.has_expired(mark.0, window) { @marks.has(mark) == before.marks.has(mark) }
-    }
-}
-
 // ## Tallies
 
 spec fn State.may_be_short(self, submission: Submission, window: Window) -> Bool {

@@ -58,6 +58,9 @@ fn answer(edit connection: listener.Connection, query: Query, window: Window, ti
 fn visit_minutes(span: Span, window: Window, visit: fn([Stage], Minute) fails listener.EndReason) {
   for minute in span.first..span.end {
     if not tasks.yield_now() { fail listener.EndReason.aborted }
+
+    // It has expired since the query began, and what's left of it might not balance.
+    if database.state().is_closed(minute) { continue }
     stages = database.state().stages_at(minute, window)
     visit(stages, minute)
   }
