@@ -1,9 +1,10 @@
 # Notes
 
 ## Open questions
-- **Can a stage go quiet while a joined sender of its own has sent nothing?** It can, if the stage has
-  some believed tally, and that sender joined late enough: its JOIN stands as an empty tally, as it
-  does for `behind`. Otherwise each deploy would take `holding` away from all the minutes before it.
+- **Can a stage go quiet while a joined sender of its own has sent nothing?** It can, if the stage
+  has some believed tally, and that sender joined late enough: its JOIN stands as an empty tally, as
+  it does for `behind`. Otherwise each deploy would take `holding` away from all the minutes before
+  it.
 - **Can a name join if an earlier pipeline listed it?** It can, unless it has a tally in a kept
   minute. The minutes that list it go on waiting for it as a listed sender.
 
@@ -23,12 +24,12 @@ SPEC.md is a short brief. The owner has confirmed these answers.
 - **Who may send and read?** Anyone who can reach the ports. The brief has no accounts.
 - **Does `partial` begin ten seconds before the minute?** No. Senders allow for their clocks.
 - **What if a `partial` tally came before its minute began?** It's judged afresh when it's resent.
-- **Is a tally disputed just because its `last` is before the previous `at`?** No. That would shut out
-  senders whose `last` only lags.
+- **Is a tally disputed just because its `last` is before the previous `at`?** No. That would shut
+  out senders whose `last` only lags.
 - **Does a `partial` tally withdraw a loss?** No. Going back to `waiting` would hide real losses too.
 - **Does `unknown_stage` make anything wait?** No, or one mistyped stage would hide every finding.
-- **What if the clock or `--keep` moves?** A minute that was removed stays expired, and one that has a
-  saved tally keeps its pipeline. "Other rules" has the details.
+- **What if the clock or `--keep` moves?** A minute that was removed stays expired, and one that has
+  a saved tally keeps its pipeline. "Other rules" has the details.
 
 ## Rules that must always hold
 1. A missing tally is never reported as lost messages. While the server remembers a sender whose
@@ -60,7 +61,8 @@ SPEC.md is a short brief. The owner has confirmed these answers.
 - A listed sender counts toward a minute's 2,000 only once it has reported, and is never turned away.
 - A joined sender counts toward the 2,000 once it's counted or awaited, like any unlisted one.
 - A `waiting` line names joined senders among the unlisted ones, in the order of their names. If one
-  check names `push/*=missing` and another names a sender of push, `PROBLEMS` has both, with `*` last.
+  check names `push/*=missing` and another names a sender of push, `PROBLEMS` has both, with `*`
+  last.
 - A JOIN never stands as a *final* tally, even if the LEAVE has the same time.
 - A JOIN or LEAVE from before 1970 is `expired`.
 - If an awaited sender or a mark can't be saved, the reply is `down` in place of `partial`, `future`
@@ -74,7 +76,7 @@ SPEC.md is a short brief. The owner has confirmed these answers.
 - A pipeline has at most 32 stages and 1,000 senders. A name has 1 to 64 letters, digits, `-`, `_`
   or `.`. In the file, `#` starts a comment. A count is at most 10^12.
 - A sender that loses its counts leaves its unfinished minutes `waiting` until they expire. To avoid
-  that, it has to save its counts across restarts.
+  that, it has to save its counts across restarts, or join under a new name at each start.
 - Counts are net for each check and minute: three losses and a duplicate are `lost 2`. A loss and a
   duplicate of the same message cancel out.
 - A stage that keeps releasing a minute's messages keeps that minute `waiting`. So a mailbox for

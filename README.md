@@ -7,7 +7,8 @@ were created. The team asks over TCP, and gets lines like this one:
     2027-01-09T12:30Z push arriving lost 1 id=102
 
 ## Try it
-List the stages in order, each with the senders (the running instances) that must report for it.
+List the stages in order, each with the senders (the running instances) that must report for it. A
+stage may list nobody, as in `push:`, if its senders [join and leave](#deploys).
 
     stet build
     printf 'gateway: g1\nfanout: f1\npush: p1 p2\n' > tmp/chat.txt
@@ -68,7 +69,8 @@ ask(f"PROBLEMS {minute} {minute}")
 | `--data` | `data` | The folder that they're saved in. |
 
 There's no sign-in, so listen only on a network that you trust. With 1,000 senders, a day's tallies
-took about 220 MB of memory and 440 MB of disk, and a query over the whole day took a second.
+took about 220 MB of memory and 440 MB of disk, and a query over the whole day took a second. With
+10,000 joined senders that were awaited in every minute, it took half a minute.
 
 ## Sending tallies
 A tally is one datagram of up to 1,200 bytes, with all of these fields, in this order:
@@ -93,9 +95,9 @@ Send a fresh tally regularly for every recent minute, **even if it's empty or un
 30 seconds, for an hour. That's how the server learns that nothing more has come. Once you've
 forgotten a minute, don't count its stragglers.
 
-**If your clock may be behind the one that dates the messages, add that much to `since`,** but not to
-`last`, and never round `since` down. Otherwise a restart in a minute's first seconds can seem to come
-before it, and the messages that were forgotten look lost or doubled.
+**If your clock may be behind the one that dates the messages, add that much to `since`,** but not
+to `last`, and never round `since` down. Otherwise a restart in a minute's first seconds can seem to
+come before it, and the messages that were forgotten look lost or doubled.
 
 **Give each running process its own name.** Two that share one aren't always noticed, and then one's
 tally replaces the other's, whose messages look lost or doubled.
@@ -103,8 +105,8 @@ tally replaces the other's, whose messages look lost or doubled.
 **Keep `last` up to date.** A tally isn't disputed just because its `last` is before the previous
 `at`, even if its counts have grown. A `last` that lags can show a false loss or `holding`.
 
-**A `partial` tally doesn't withdraw a loss.** A straggler that reaches a sender after it has lost its
-counts stays `lost`, if that sender's earlier tally had completed the check.
+**A `partial` tally doesn't withdraw a loss.** A straggler that reaches a sender after it has lost
+its counts stays `lost`, if that sender's earlier tally had completed the check.
 
 The reply is `OK` once the tally is on disk, or `ERR` and a reason. Either is followed by the stage,
 sender, minute and `at`, unless the tally was malformed. It's always safe to resend. A tally that
@@ -115,10 +117,10 @@ and a `partial` one from before its minute began can then make its sender awaite
 |-|-|
 | `malformed` | A field is missing or impossible. |
 | `unknown_stage` | The pipeline had no such stage in that minute. Nothing waits for it, so that sender's traffic can look lost or doubled. |
-| `partial` | `since` is after the start of the minute, so the counts may be short. |
+| `partial` | `since` is after the start of the minute, and after the sender's JOIN if it has one, so the counts may be short. |
 | `future`, `expired` | A time is over 10 seconds ahead of the server's, or the minute is no longer kept. |
 | `disputed` | Two of this sender's tallies contradict each other, as when a count goes down. None is believed for that minute. |
-| `full` | The sender isn't listed, counted or awaited, and the minute already has 2,000. |
+| `full` | The sender isn't listed, joined, counted or awaited, and the minute already has 2,000. |
 | `down` | It may not have been saved. Send it again. |
 
 ### Senders that aren't listed
@@ -131,20 +133,108 @@ begun and still be kept, and its pipeline has to have that stage. Awaited sender
 minute's 2,000. A refused tally changes nothing if it's empty, or if the minute already has that
 sender.
 
-Once a minute has its 2,000, a stage is *marked* if one of its tallies has a count above zero, and is
-refused as `full` or would otherwise have made its sender awaited. A marked stage has one more awaited
-sender, however many were turned away. It's written `push/*=full`, comes after the stage's other
-senders, and doesn't count toward the 2,000. The mark is on disk before the reply is sent, and lasts
-until the minute expires, so the checks that need that stage never get a verdict.
+Once a minute has its 2,000, a stage is *marked* if one of its tallies has a count above zero, and
+is refused as `full` or would otherwise have made its sender awaited. A marked stage has one more
+awaited sender, however many were turned away. It's written `push/*=full`, comes after the stage's
+other senders, and doesn't count toward the 2,000. The mark is on disk before the reply is sent, and
+lasts until the minute expires, so the checks that need that stage never get a verdict.
 
 **An unlisted sender's traffic can look lost or doubled in any minute for which it's neither counted
-nor awaited, and its stage isn't marked, even if it reported for other minutes.** So list a sender a
-few minutes before it takes traffic, and keep it reporting until it's been taken off the list.
+nor awaited, and its stage isn't marked, even if it reported for other minutes.** So have a sender
+join, or else list it a few minutes before it takes traffic, and keep it reporting until it's been
+taken off the list.
 
 ### Changing the pipeline
 Edit the file and restart. The edit applies to messages that are created from the next minute on.
 A message that takes another route than its minute's pipeline can look lost or doubled, as when a
 new filter drops one from an earlier minute. So distrust the minutes around a change of stages.
+
+## Deploys
+A listed sender that restarts leaves its unfinished minutes waiting for good. To avoid that, have
+each process take a new name when it starts, and announce it on the tallies' port:
+
+    JOIN stage sender at=T
+    LEAVE stage sender at=T
+
+1. Send JOIN until it's acknowledged, and only then take traffic and send tallies.
+2. Report on every recent minute as usual, including those from before the JOIN, with the JOIN's time
+   as `since`. Add nothing to that for your clock.
+3. After stopping work, send LEAVE, and a last tally for each recent minute with an `at` that's no
+   earlier. Resend them until they're acknowledged.
+
+Anyone may send LEAVE for a process that has crashed.
+
+To try it, stop the server above, and start this one:
+
+    printf 'gateway: g1\npush:\n' > tmp/deploy.txt
+    tmp/main --pipeline tmp/deploy.txt --data tmp/deploy --tallies 127.0.0.1:8125 --queries 127.0.0.1:8126
+
+Then run this, after the definitions from the first example. `old` hands over to `new`, and message
+102 reaches neither.
+
+```python
+def send(datagram):
+    udp = socket.socket(type=socket.SOCK_DGRAM)
+    udp.sendto(datagram.encode(), ("127.0.0.1", 8125))
+    assert udp.recv(1200).startswith(b"OK ")
+
+def report(who, ids, since, last, at):
+    send(f"TALLY {who} {minute} since={stamp(start + since)} last={stamp(start + last)}"
+         f" at={stamp(start + at)} in={counter(ids)} copied=0:0:0 dropped=0:0:0 held=0:0:0"
+         f" out={counter(ids)}")
+
+send(f"JOIN push old at={stamp(start - 600)}")
+send(f"JOIN push new at={stamp(start + 20)}")
+send(f"LEAVE push old at={stamp(start + 25)}")
+report("gateway g1", [101, 102, 103], since=-600, last=30, at=290)
+report("push new", [103], since=20, last=30, at=290)
+ask(f"PROBLEMS {minute} {minute}")
+report("push old", [101], since=-600, last=10, at=25)
+ask(f"PROBLEMS {minute} {minute}")
+```
+
+    2027-01-09T12:30Z * waiting push/old=missing
+    END
+    2027-01-09T12:30Z push arriving lost 1 id=102
+    END
+
+The reply is `OK` once it's on disk, or `ERR` and a reason. Either is followed by the verb, stage and
+sender, unless it was malformed. A repeat of one that's remembered gets `OK`. Otherwise the first
+reason that applies is given, and a refusal changes nothing.
+
+| Reason | Meaning |
+|-|-|
+| `malformed`, `future`, `expired` | As for tallies, going by `T`. |
+| `unknown_stage` | A JOIN for a stage that the current pipeline file lacks. |
+| `unknown_sender` | A LEAVE for a sender that hasn't joined. |
+| `conflict` | A JOIN for a name that, in this stage, the file lists, has already joined, or is counted or awaited in a kept minute. A LEAVE for one that has left, or from before its JOIN. |
+| `full` | A JOIN while 10,000 joined senders are remembered. Each is forgotten once its LEAVE's minute expires. |
+| `down` | It may not have been saved. Send it again. |
+
+A joined sender is treated as unlisted, with these differences. None applies in a minute whose
+pipeline lists it.
+1. Its tally isn't `partial` if `since` is no later than its JOIN. One that was sent before it joined
+   is judged afresh when it's resent.
+2. It's never turned away at the 2,000.
+3. In a minute where it's neither counted nor awaited, it stands as an empty tally taken at its JOIN,
+   unless the minute began after its LEAVE. A check for which that's too early waits for it as
+   `missing`, and only then does `tallies=` include it. It isn't a believed tally.
+4. If its tally is empty, its `last` doesn't count as a message's time.
+5. Its tally is *final* if `last` is no later than its LEAVE, and `at` no earlier. A final tally is
+   judged as if taken at the moment of the query, with nothing held. If it did hold messages, its
+   `last` is taken to be its LEAVE. They're lost inside the stage, unless another of its senders
+   counts them as `held`, `dropped` or `out`. That one doesn't count them as `in` again.
+
+### Limits
+**A crash leaves its unfinished minutes waiting,** since no final tally comes. So does every later
+minute, until somebody sends its LEAVE. Until then it also keeps its place among the 10,000.
+
+**A LEAVE that's dated too early can show a false loss.** It can make an outdated tally final, or
+excuse the sender from a minute that it worked in, and it can't be corrected. So never round its time
+down. For a crashed process, use a time that's surely after the crash, by that process's clock too.
+
+**If your clock may be behind the one that dates the messages, wait that long between stopping work
+and LEAVE.** Otherwise you may have handled messages of a minute that seems to begin after you left.
 
 ## Reading
 A query is one line. The answer is some lines and then `END`, or else `ERR syntax`, `ERR expired`,
@@ -159,11 +249,12 @@ A query is one line. The answer is some lines and then `END`, or else `ERR synta
 Each stage has two checks. `arriving` compares its `in` with the `out` of the stage before it.
 `inside` compares `in + copied` with `out + dropped + held`. A check's reports are *complete* when
 each of its senders has a tally from at least the patience after the minute ended, and after the
-last message that any of them counted.
+last message that any of them counted. A stage with no believed tally in a minute isn't `behind`,
+hasn't gone quiet, and makes each check that needs it wait.
 
 | Finding | Meaning |
 |-|-|
-| `waiting push/p2=missing` | The reports aren't complete. That sender's is `missing`, `disputed`, or `stale`, which means taken too early. `push/*=full` stands for those that a full minute turned away. After ten senders, `+N` counts the rest. |
+| `waiting push/p2=missing` | The reports aren't complete. That sender's is `missing`, `disputed`, or `stale`, which means taken too early. `push/*=full` stands for those that a full minute turned away, and `push/*=missing` for a stage with no believed tally, if the check names none of its senders. After ten senders, `+N` counts the rest. |
 | `balanced` | The counts and both sums agree. |
 | `lost N`, `doubled N` | There are N too few, or too many. `id=…` follows if they're all one message. |
 | `mismatched` | The counts agree, but not the sums: some messages were lost, and as many doubled. |
@@ -177,7 +268,8 @@ these has to be true as well:
 - **Its queue has stood still:** the tally's `at` is at least `--slow` after its own `last`. So a
   stuck queue shows even while tallies upstream are missing, but one that's still moving doesn't.
 - **The stage before has gone quiet:** each of its senders has a believed tally from at least
-  `--slow` after the minute ended, and after the last message that any of them counted.
+  `--slow` after the minute ended, and after the last message that any of them counted. A JOIN may
+  stand in for one, so long as the stage has some believed tally.
 
 If a quiet stage starts sending again, the next one can show `holding` until the first has reported
 again.
@@ -199,10 +291,18 @@ the calls that return, and take the store's word for what its tables do.
   tally undoes that. This holds for a stage of the pipeline, in a minute that has begun and is kept.
 - A tally marks its stage exactly when "Senders that aren't listed" says that it does.
 - Making such a sender awaited, or marking its stage, is all that a refusal can change, apart from
-  `disputed`. A sender that's listed, counted or awaited is never refused as `full`.
+  `disputed`. A sender that's listed, joined, counted or awaited is never refused as `full`.
 - The reply is `OK` exactly when the store has said that it saved a change that ended as accepted.
 - Expiry removes only minutes that are no longer kept, and each of them all at once, with its
   marks. No tally brings one back, whatever happens to the clock or to `--keep`.
+
+**Joining and leaving,** once a datagram has been read:
+- A JOIN or LEAVE is refused exactly when a reason applies, and gets the first that does. Finding a
+  name among the kept minutes' senders, for `conflict`, is only tested.
+- One that's accepted is remembered. A repeat or a refusal changes nothing. No JOIN, LEAVE or tally
+  makes the server forget a sender, or moves its times.
+- The reply is `OK` exactly when the store has said that it saved a change that ended as accepted.
+- A sender is removed or replaced only once its LEAVE's minute has expired, which then stays expired.
 
 **Choosing what to balance:**
 - A new pipeline applies from the minute that it's adopted for, or from after the last minute that
@@ -210,13 +310,17 @@ the calls that return, and take the store's word for what its tables do.
   can't change the pipeline of a saved tally.
 - No pipeline has a stage twice, or a sender twice in a stage.
 - A minute is judged on the stages of its own pipeline, in order. Each stage has every sender that's
-  listed, counted or awaited, once, with that sender's own report. If it's marked, one more with
-  no tally comes last. It has nobody else.
+  listed, counted or awaited, or whose JOIN stands as a tally, once, with that sender's own report.
+  A joined sender's is changed just as rules 4 and 5 of "Deploys" say. If the stage is marked, one
+  more with no tally comes last. It has nobody else.
 
 **Verdicts:**
 - A check is `waiting` exactly when its reports aren't complete. So while the server knows of a
-  sender whose tally is missing or disputed, or a stage is marked, no check that needs it reports a
-  loss or a duplicate.
+  sender whose tally is missing or disputed, or a stage is marked or has no believed tally, no check
+  that needs it reports a loss or a duplicate. The exception is a sender whose JOIN stands as a tally
+  that's late enough for the check.
+- If a sender joined less than the patience after a minute's end, and hadn't left when it began, each
+  check that needs it waits at least until it has a believed tally from that time or from its LEAVE.
 - A complete check is `balanced` exactly when the counts and both sums agree, allowing for drops,
   copies and queues. Otherwise it gives the exact difference in count, or `mismatched`.
 - Up to any stage, the losses charged, less the duplicates, plus the differences at checks that are
@@ -229,6 +333,8 @@ the calls that return, and take the store's word for what its tables do.
 - A verdict's text begins with `balanced`, `lost` or `doubled` exactly when that's what it is.
 - While a sender of the stage before has no believed tally, or one from less than `--slow` after the
   minute's end or its own `last`, `holding` is at most what's in the queues that have stood still.
+  That's also so while that stage has no believed tally at all. It leaves out a sender whose JOIN
+  stands as a tally from at least `--slow` after the minute's end.
 
 ## What's only tested
 - **That complete reports tell the truth about the messages.** The proofs take each tally at its
@@ -236,12 +342,18 @@ the calls that return, and take the store's word for what its tables do.
   refused, repeated and reordered, senders restart, clocks are up to ten seconds off, and the
   pipeline changes. Its senders allow for their clocks in `since`, and its links are quicker than
   the patience. It leaves out the checks that need an unlisted sender that the server can't know of.
-- **`behind`, `delayed` and the rest of `holding`,** against the same model.
-- **What comes before and after the proved parts:** reading datagrams, queries and options, the hash,
-  passing on the clock and `--keep`, adopting a pipeline from the next minute, running expiry,
-  refusing queries about expired minutes, naming who is awaited, summaries, and each answer's lines.
-- **That acknowledged tallies, awaited senders and marks survive crashes and disk faults,** in
-  simulation. test/load.stet runs the built server at its limits, through a kill and a restart.
+- **That a deploy hides no loss or duplicate, and invents none.** In the same model, each stage's two
+  senders join, leave and hand over their queues at any time, and LEAVEs come late. Where one
+  crashes, it's only checked that nothing is invented.
+- **`behind`, `delayed` and the rest of `holding`,** against the same model, or by examples where
+  senders have joined.
+- **What comes before and after the proved parts:** reading datagrams, queries and options, the
+  hash, passing on the clock and `--keep`, adopting a pipeline from the next minute, running expiry,
+  refusing queries about expired minutes, naming who is awaited, `tallies=`, summaries, and each
+  answer's lines.
+- **That acknowledged tallies, JOINs and LEAVEs, awaited senders and marks survive crashes and disk
+  faults,** in simulation. test/load.stet runs the built server at its limits, through a kill and a
+  restart.
 
 Overflow and indexes are checked at run time, where the compiler hasn't ruled them out. So are saved
 pipelines, for repeated names, as they're loaded.
