@@ -54,7 +54,7 @@ spec fn State.due_answer(self, announcement: Announcement, window: Window) -> An
     return if member.left_at is none and member.joined_at <= at { :accepted } else { :conflict }
   }
 
-  file = @pipeline_at(minutes.last).stages
+  file = @pipeline_at(4_223_371_679).stages  // the last minute of 9999
   if not file.any(each => each.name == stage) { return :unknown_stage }
   if file.any(each => each.name == stage and each.senders.has(sender))
       or known is not none
