@@ -1,12 +1,10 @@
 # Notes
 
 ## Open questions
-- **Can a stage go quiet while a joined sender of its own has sent nothing?** It can, if the stage
-  has some believed tally, and that sender joined late enough: its JOIN stands as an empty tally, as
-  it does for `behind`. Otherwise each deploy would take `holding` away from all the minutes before
-  it.
-- **Can a name join if an earlier pipeline listed it?** It can, unless it has a tally in a kept
-  minute. The minutes that list it go on waiting for it as a listed sender.
+- **What if a check is waiting only for silent senders, and the others' tallies don't balance?** It
+  goes on waiting, and names them. A silent sender may still be handling messages, so settling it as
+  `lost`, `doubled` or `mismatched` would break rules 1 and 10. The price is that a real loss there
+  shows only as `waiting`, until that sender reports, or has a LEAVE from before the minute.
 
 ## Settled questions
 SPEC.md is a short brief. The owner has confirmed these answers.
@@ -30,6 +28,12 @@ SPEC.md is a short brief. The owner has confirmed these answers.
 - **Does `unknown_stage` make anything wait?** No, or one mistyped stage would hide every finding.
 - **What if the clock or `--keep` moves?** A minute that was removed stays expired, and one that has
   a saved tally keeps its pipeline. "Other rules" has the details.
+- **Can a stage go quiet while a joined sender of its own has sent nothing?** It can, if the stage
+  has some believed tally, and that sender joined late enough: its JOIN stands as an empty tally, as
+  it does for `behind`. Otherwise each deploy would take `holding` away from all the minutes before
+  it.
+- **Can a name join if an earlier pipeline listed it?** It can, unless it has a tally in a kept
+  minute. The minutes that list it go on waiting for it as a listed sender.
 
 ## Rules that must always hold
 1. A missing tally is never reported as lost messages. While the server remembers a sender whose
@@ -56,6 +60,10 @@ SPEC.md is a short brief. The owner has confirmed these answers.
     invents none.
 12. An acknowledged JOIN or LEAVE survives a crash, and resending it changes nothing. Nor does one
     that's refused change anything.
+13. With `--silence`, a healthy minute whose other reports are complete doesn't wait for a silent
+    sender.
+14. Without `--silence`, nobody is silent, and no check is settled while it lacks a tally that it
+    needs.
 
 ## Other rules
 - A listed sender counts toward a minute's 2,000 only once it has reported, and is never turned away.
@@ -63,6 +71,11 @@ SPEC.md is a short brief. The owner has confirmed these answers.
 - A `waiting` line names joined senders among the unlisted ones, in the order of their names. If one
   check names `push/*=missing` and another names a sender of push, `PROBLEMS` has both, with `*`
   last.
+- Each check is settled by itself, so a stage's `inside` can be `balanced` while its `arriving` waits
+  for a silent sender.
+- A silent sender still keeps its stage from being `behind`, and from going quiet.
+- Only a sender's own tallies end its silence, whether they're believed, disputed or left it awaited.
+  One for a later minute doesn't, and nor does being listed in an earlier one.
 - A JOIN never stands as a *final* tally, even if the LEAVE has the same time.
 - A JOIN or LEAVE from before 1970 is `expired`.
 - If an awaited sender or a mark can't be saved, the reply is `down` in place of `partial`, `future`
@@ -88,7 +101,8 @@ SPEC.md is a short brief. The owner has confirmed these answers.
   Once a JOIN has taken a forgotten sender's name, that sender's minutes stay `expired` too, and a
   query that's under way leaves out those that are still to be removed.
 - A tally is compared only with its sender's newest, so a contradiction of an older one is missed.
-- Verdicts are worked out at each query, so a new `--patience` or `--slow` applies to the past too.
+- Verdicts are worked out at each query, so a new `--patience`, `--slow` or `--silence` applies to
+  the past too.
 - A datagram gets no reply if it's too long, doesn't begin with `TALLY `, `JOIN ` or `LEAVE `, or is
   shorter than its reply would be. A query of over 256 bytes, or five idle minutes, closes the
   connection.
