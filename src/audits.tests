@@ -28,9 +28,9 @@ test "messages that haven't arrived are behind, until the patience runs out" {
 }
 
 test "a missing tally doesn't put a stage behind" {
-  silent = Source { stage: "stage", sender: "silent", report: :missing }
-  expect audits_of([[source([1, 2], [1, 2])], [source([1], [1]), silent]])[1].behind == 0
-  expect audits_of([[source([1], [1]), silent], [source([1, 2], [1, 2])]])[1].behind == 0
+  absent = Source { stage: "stage", sender: "absent", report: :missing }
+  expect audits_of([[source([1, 2], [1, 2])], [source([1], [1]), absent]])[1].behind == 0
+  expect audits_of([[source([1], [1]), absent], [source([1, 2], [1, 2])]])[1].behind == 0
 }
 
 test "a stage has gone quiet only if each of its senders has, since the last message of any" {

@@ -46,10 +46,10 @@ test "a loss or a duplicate is charged to the first stage where it appears" {
 }
 
 test "a loss that a waiting check can't charge isn't passed on, and doesn't hide a later one" {
-  silent = Source { stage: "stage", sender: "silent", report: :missing }
+  absent = Source { stage: "stage", sender: "absent", report: :missing }
   sources: List<List<Source>> = [
     [source([1, 2, 3], [1, 2, 3])],
-    [source([1, 2], [1, 2]), silent],
+    [source([1, 2], [1, 2]), absent],
     [source([1, 2], [1, 2])],
     [source([1], [1])],
   ]
@@ -61,11 +61,11 @@ test "a loss that a waiting check can't charge isn't passed on, and doesn't hide
 
 test "a sender without a tally is awaited, on either side" {
   (report, reason) = each((Report.missing, Gap.missing), (Report.disputed, Gap.disputed))
-  silent = Source { stage: "push", sender: "p2", report }
+  absent = Source { stage: "push", sender: "p2", report }
   waiting = Verdict.waiting([Awaited { stage: "push", sender: "p2", gap: reason }])
-  expect arriving([source([1, 2], [1, 2])], [source([1], [1]), silent]) == waiting
-  expect arriving([source([1], [1]), silent], [source([1, 2], [1, 2])]) == waiting
-  expect inside([source([1], []), silent]) == waiting
+  expect arriving([source([1, 2], [1, 2])], [source([1], [1]), absent]) == waiting
+  expect arriving([source([1], [1]), absent], [source([1, 2], [1, 2])]) == waiting
+  expect inside([source([1], []), absent]) == waiting
 }
 
 test "a stage with no senders is awaited, on either side" {

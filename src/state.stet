@@ -406,7 +406,7 @@ fn State.senders_of(self, minute: Minute, stage: pipelines.Stage, window: Window
   prove every sender in remembered { @reports.has((minute, stage.name, sender)) }
   prove remembered.all_distinct(sender => sender)
 
-  others = remembered + @silent_members(minute, stage.name, window)
+  others = remembered + @idle_members(minute, stage.name, window)
   unlisted = others.filter(sender => not listed.has(sender)).sorted()
   prove unlisted.all_distinct(sender => sender)
   prove every sender in unlisted { others.has(sender) and not stage.senders.has(sender) }

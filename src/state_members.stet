@@ -110,7 +110,7 @@ fn State.has_kept_report(self, key: MemberKey, window: Window) -> Bool {
 }
 
 // A stage's joined senders that a minute has no report for, though they hadn't left when it began.
-fn State.silent_members(self, minute: Minute, stage: Name, window: Window) -> List<Name> {
+fn State.idle_members(self, minute: Minute, stage: Name, window: Window) -> List<Name> {
   claim result.all_distinct(sender => sender)
   claim every sender: Name {
     result.has(sender)
@@ -127,11 +127,11 @@ fn State.silent_members(self, minute: Minute, stage: Name, window: Window) -> Li
   }
 
   prove rows.all_distinct(row => row.0)
-  silent = rows.filter(((key, member)) => {
+  idle = rows.filter(((key, member)) => {
     not member.has_left_before(from) and not @reports.has((minute, stage, key.1))
   })
 
-  silent.map(row => row.0.1)
+  idle.map(row => row.0.1)
 }
 
 fn State.has_all_its_members(self, window: Window) -> Bool {
