@@ -1,4 +1,4 @@
-import ./fixtures { source }
+import ./fixtures { silent, source }
 import ./tallies { Report }
 
 // Each list of sources is a stage. Their minute ends at 60 seconds.
@@ -66,6 +66,18 @@ test "a JOIN that's late enough stands as a tally, but only beside one that's be
   moving = [source([1], [], held: [1], last: 114, at: 115)]
   audits = audits_of([finishing_at(50), own, moving])
   expect (audits[1].behind, audits[2].holding) == if has_reported { (1, 1) } else { (0, 0) }
+}
+
+test "a check that's settled without a silent sender can show a delay, and one that waits can't" {
+  (received, delay) = each(([u64(1)], some(45s)), ([2], none))
+  own = [source(received, received, last: 105), silent]
+  expect audits_of([finishing_at(50), own])[1].delay == delay
+}
+
+test "a stage with a silent sender isn't behind, and hasn't gone quiet" {
+  moving = [source([1], [], held: [1], last: 114, at: 115)]
+  audits = audits_of([[source([1, 2], [1, 2])], [source([1], [1]), silent], moving])
+  expect (audits[1].behind, audits[2].holding) == (0, 0)
 }
 
 test "each sender's queue is timed by its own tally" {

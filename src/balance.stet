@@ -17,6 +17,8 @@ pub data Source {
   report: Report,
   // The JOIN of a sender that's neither counted nor awaited. It stands as an empty tally from then.
   idle_until: Moment? = none,
+  // Whether such a sender joined, and last reported, too long ago to hold up a check that balances.
+  is_silent: Bool = false,
 }
 
 // A stage has a source for each sender that's expected, whether or not it has reported.
@@ -79,6 +81,12 @@ pub fn have_all_reported(sources: [Source], since: Moment) -> Bool {
   has_believed_tally(sources) and sources.all(source => gap(source, since) is none)
 }
 
+// The same, but leaving out the senders that are silent.
+fn have_all_but_silent_reported(sources: [Source], since: Moment) -> Bool {
+  has_believed_tally(sources)
+    and sources.all(source => source.is_silent or gap(source, since) is none)
+}
+
 // The senders that have no tally from the deadline or later. A stage that nobody has reported for
 // is awaited itself, or all that it was sent would look lost.
 fn awaited(stage: Stage, deadline: Moment) -> List<Awaited> {
@@ -129,6 +137,12 @@ fn compare(due: Total, found: Total) -> Verdict {
   if due == found { :balanced } else { :mismatched }
 }
 
+// A silent sender may still be handling messages, so any difference could be its missing tally.
+// Only a check that balances is settled without it.
+fn settle(verdict: Verdict, take gaps: List<Awaited>) -> Verdict {
+  if gaps.is_empty() or verdict is :balanced { verdict } else { :waiting(gaps) }
+}
+
 // Compares what a stage received with what the one before it really sent, so that an earlier loss
 // isn't charged again.
 fn judge_arriving(before: Stage, own: Stage, minute: Minute, patience: Duration) -> Verdict {
@@ -136,19 +150,22 @@ fn judge_arriving(before: Stage, own: Stage, minute: Minute, patience: Duration)
 
   deadline = max(quiet_since(before.sources, minute), quiet_since(own.sources, minute)) + patience
   gaps = awaited(before, deadline) + awaited(own, deadline)
-  if not gaps.is_empty() { return :waiting(gaps) }
-  compare(total(before.sources, :sent), total(own.sources, :received))
+  can_compare = have_all_but_silent_reported(before.sources, deadline)
+    and have_all_but_silent_reported(own.sources, deadline)
+  if not can_compare { return :waiting(gaps) }
+  settle(compare(total(before.sources, :sent), total(own.sources, :received)), gaps)
 }
 
 fn judge_inside(stage: Stage, minute: Minute, patience: Duration) -> Verdict {
   claim is_right_inside(result, stage.sources, minute, patience)
 
   own = stage.sources
-  gaps = awaited(stage, quiet_since(own, minute) + patience)
-  if not gaps.is_empty() { return :waiting(gaps) }
+  deadline = quiet_since(own, minute) + patience
+  gaps = awaited(stage, deadline)
+  if not have_all_but_silent_reported(own, deadline) { return :waiting(gaps) }
   owed = total(own, :received).plus(total(own, :copied))
   accounted_for = total(own, :sent).plus(total(own, :dropped)).plus(total(own, :held))
-  compare(owed, accounted_for)
+  settle(compare(owed, accounted_for), gaps)
 }
 
 pub fn judge(stages: [Stage], minute: Minute, patience: Duration) -> List<Verdicts> {

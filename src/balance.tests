@@ -1,4 +1,4 @@
-import ./fixtures { source }
+import ./fixtures { silent, source }
 
 const patience = 2m
 
@@ -106,4 +106,49 @@ test "no message is named when several are involved" {
   expect link([1, 2, 3], [2]) == :lost(2, none)
   expect link([1, 2, 3, 4], [1, 1, 2]) == :lost(1, none)
   expect link([1, 2, 9], [9, 9]) == :lost(1, none)
+}
+
+// ## Silent senders
+
+const silent_is_awaited = Awaited { stage: "stage", sender: "silent", gap: :missing }
+
+test "a check that balances doesn't wait for a silent sender, on either side" {
+  healthy = source([1], [1])
+  expect arriving([healthy], [healthy, silent]) is :balanced
+  expect arriving([silent, healthy], [healthy]) is :balanced
+  expect arriving([silent, healthy], [silent, healthy, silent]) is :balanced
+  expect inside([healthy, silent]) is :balanced
+}
+
+test "a loss, a duplicate or a swap may be a silent sender's missing tally" {
+  found: List<u64> = each([1], [1, 2, 2], [1, 1])
+  waiting = Verdict.waiting([silent_is_awaited])
+  expect arriving([source([1, 2], [1, 2])], [source(found, found), silent]) == waiting
+  expect arriving([source([1, 2], [1, 2]), silent], [source(found, found)]) == waiting
+  expect inside([source([1, 2], found), silent]) == waiting
+}
+
+test "a check that's waiting for anyone else names the silent sender too" {
+  (other, reason) = each<(Source, Gap)>(
+    (source([], [], at: 179), :stale),
+    (Source { ..silent, sender: "other", is_silent: false }, :missing),
+    (Source { stage: "stage", sender: "other", report: :disputed }, :disputed),
+    (Source { stage: "stage", sender: none, report: :missing }, :full),
+  )
+  healthy = source([1], [1])
+  waiting = Verdict.waiting([
+    silent_is_awaited,
+    Awaited { stage: "stage", sender: other.sender, gap: reason },
+  ])
+  expect arriving([healthy, silent], [healthy, other]) == waiting
+  expect arriving([healthy], [healthy, silent, other]) == waiting
+  expect arriving([healthy, silent, other], [healthy]) == waiting
+  expect inside([healthy, silent, other]) == waiting
+}
+
+test "a stage that has only silent senders is awaited, even if there was no traffic" {
+  waiting = Verdict.waiting([silent_is_awaited])
+  expect arriving([source([], [])], [silent]) == waiting
+  expect arriving([silent], [source([], [])]) == waiting
+  expect inside([silent]) == waiting
 }

@@ -46,3 +46,11 @@ pub fn source(
 
   Source { stage: "stage", sender: "sender", report: :newest(tally) }
 }
+
+pub const silent: Source = Source {
+  stage: "stage",
+  sender: "silent",
+  report: :missing,
+  idle_until: Moment.from_seconds(-600),
+  is_silent: true,
+}
