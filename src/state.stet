@@ -1,5 +1,5 @@
 // The stored data.
-part state_members, state_rules
+part state_members, state_rules, state_silence
 
 import server/saved_state
 import server/store
@@ -322,8 +322,13 @@ pub fn State.expire_one(edit self, window: Window) -> Bool {
 
 // ## Reading
 
-// What's known about a minute, stage by stage.
-pub fn State.stages_at(self, minute: Minute, window: Window) -> List<balance.Stage> {
+// What's known about a minute, stage by stage. With no `silence`, nobody is silent.
+pub fn State.stages_at(
+  self,
+  minute: Minute,
+  window: Window,
+  silence: Duration? = none,
+) -> List<balance.Stage> {
   // They're the stages of that minute's own pipeline, in its order.
   spec own = @pipeline_at(minute).stages
   claim result.size == own.size
@@ -331,8 +336,14 @@ pub fn State.stages_at(self, minute: Minute, window: Window) -> List<balance.Sta
     result[at].name == stage.name and @are_sources_of(result[at].sources, minute, stage, window)
   }
 
-  @pipeline_at(minute).stages
-    .map(stage => balance.Stage { name: stage.name, sources: @sources(minute, stage, window) })
+  @pipeline_at(minute).stages.map(stage => {
+    var sources = @sources(minute, stage, window)
+    if silence is some(period) {
+      @flag_silent(edit sources, minute, stage.name, window, period)
+    }
+
+    balance.Stage { name: stage.name, sources }
+  })
 }
 
 fn State.sources(self, minute: Minute, stage: pipelines.Stage, window: Window) -> List<Source> {

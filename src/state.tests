@@ -398,6 +398,89 @@ test "a forgotten sender is unknown even before it's removed, and its name is fr
   expect state.reports.all().keys() == [(2, "a", "listed")] and state.members.size() == 1
 }
 
+// ## Silent senders
+
+// Those of the first stage.
+fn State.silent_in(
+  self,
+  minute: Minute,
+  silence: Duration?,
+  during: Window = window,
+) -> List<Name> {
+  @stages_at(minute, during, silence)[0].sources
+    .filter(source => source.is_silent)
+    .filter_map(source => source.sender)
+}
+
+test "a sender is silent only once its JOIN is --silence before the minute began" {
+  (silence, is_silent) = each<(Duration?, Bool)>(
+    (1us, true),
+    (5m, true),
+    (5m + 1us, false),
+    (forever, false),
+    (none, false),
+  )
+  var state = state_with("a:")
+  expect state.join("x", 1_500) is :accepted
+  expect state.silent_in(30, silence).has("x") == is_silent
+}
+
+test "any report ends a silence, in its own minute and those that begin within --silence of it" {
+  (silence, last) = each((59s, 30), (1m, 31), (5m - 1us, 34), (5m, 35), (5m + 59s, 35))
+  var state = state_with("a:")
+  expect state.join("x", 0) is :accepted
+  state.reports.put((30, "a", "x"), each(Report.missing, :newest(empty_tally(3600)), :disputed))
+  for minute in 20..40 {
+    expect state.silent_in(minute, silence).has("x") == not 30 <= minute <= last
+  }
+}
+
+test "a report in a minute that's no longer kept doesn't end a silence, even before it's removed" {
+  var state = state_with("a:")
+  expect state.join("x", 0) is :accepted and state.submit("a", "x", 1) is :accepted
+  expect state.silent_in(5, 5m, second_is_oldest).is_empty()
+  expect state.silent_in(5, 5m, third_is_oldest) == ["x"]
+}
+
+test "a sender isn't silent in a minute that lists it, but may be in the next" {
+  var state = state_with("a:")
+  expect state.join("x", 0) is :accepted
+  state.adopt(pipelines.parse("a: x"), 20)
+  state.adopt(pipelines.parse("a:"), 21)
+  expect [19, 20, 21].map(minute => state.silent_in(minute, 5m).has("x")) == [true, false, true]
+}
+
+type Step = Int where 0 <= it <= 6
+
+test "the silent senders are found among any reports, however far apart their minutes are" (
+  rows: List<(Step, Letter, Letter)>,
+  joins: Map<Letter, Step>,
+  oldest: Step,
+  queried: Step,
+  silence: Step,
+) {
+  spacing = each(1, 500_000_000)
+  var state = state_with("b:")
+  for (step, stage, sender) in rows {
+    state.reports.put((step * spacing, "{stage}", "{sender}"), :missing)
+  }
+
+  for sender, step in joins {
+    state.members.put(("b", "{sender}"), Member { joined_at: minutes.start(step * spacing) })
+  }
+
+  heard = rows
+    .filter(((step, stage, _)) => {
+      stage == 'b' and (step == queried or (step >= oldest and 0 < queried - step <= silence))
+    })
+    .map(row => row.2)
+  silent =
+    joins.keys().filter(sender => queried - joins[sender] >= silence and not heard.has(sender))
+  during = Window { ..window, oldest: oldest * spacing }
+  expect state.silent_in(queried * spacing, 1m * silence * spacing, during)
+    == silent.sorted().map(sender => "{sender}")
+}
+
 // ## Clocks that jump
 
 type EarlyMinute = Int where 0 <= it <= 3
