@@ -65,6 +65,7 @@ ask(f"PROBLEMS {minute} {minute}")
 |-|-|-|
 | `--patience` | `2m` | How long a message may be unaccounted for before it's lost. Keep it well above the time between two stages, plus any difference between their clocks. |
 | `--slow` | `10s` | How long a stage may trail the one before it without being late. |
+| `--silence` | none | How long a joined sender may send nothing before healthy minutes [stop waiting for it](#silent-senders). |
 | `--keep` | `24h` | How long a minute's tallies are kept. |
 | `--data` | `data` | The folder that they're saved in. |
 
@@ -225,9 +226,32 @@ pipeline lists it.
    `last` is taken to be its LEAVE. They're lost inside the stage, unless another of its senders
    counts them as `held`, `dropped` or `out`. That one doesn't count them as `in` again.
 
+### Silent senders
+With `--silence 5m`, a process that has crashed stops holding up healthy minutes five minutes after
+the last one that it reported on. Without the option, nobody is silent. A joined sender is *silent*
+in a minute if all of these are true, whether or not it has left since:
+- Its JOIN is at least `--silence` before the minute began.
+- It's neither counted nor awaited in that minute, nor in any kept minute that began at most
+  `--silence` before it.
+- That minute's pipeline doesn't list it.
+
+A check that's waiting only for silent senders is *settled* as `balanced` if the other senders'
+tallies balance, and can then show `delayed`. **If they don't balance, it goes on waiting,** since
+the silent sender may have handled the difference. It gets its verdict once that sender reports, or
+has a LEAVE from before the minute. A check that's also waiting for anyone else, or for a stage with
+no believed tally, reads as it would without the option. `tallies=` includes a silent sender only
+while a check is waiting for it.
+
+Silence is worked out at each query, so a new `--silence` applies to the past too. A silent sender is
+still remembered, and its tallies and its LEAVE are taken as usual.
+
 ### Limits
 **A crash leaves its unfinished minutes waiting,** since no final tally comes. So does every later
-minute, until somebody sends its LEAVE. Until then it also keeps its place among the 10,000.
+minute, until somebody sends its LEAVE, apart from the healthy ones in which it's silent. Until then
+it also keeps its place among the 10,000.
+
+**A settled check says nothing of a silent sender's own messages.** If that sender is still working,
+a fault that only its tally would show, such as a second delivery, stays hidden until the tally comes.
 
 **A LEAVE that's dated too early can show a false loss.** It can make an outdated tally final, or
 excuse the sender from a minute that it worked in, and it can't be corrected. So never round its time
@@ -254,7 +278,7 @@ hasn't gone quiet, and makes each check that needs it wait.
 
 | Finding | Meaning |
 |-|-|
-| `waiting push/p2=missing` | The reports aren't complete. That sender's is `missing`, `disputed`, or `stale`, which means taken too early. `push/*=full` stands for those that a full minute turned away, and `push/*=missing` for a stage with no believed tally, if the check names none of its senders. After ten senders, `+N` counts the rest. |
+| `waiting push/p2=missing` | The reports aren't complete, and the check isn't [settled](#silent-senders). That sender's is `missing`, `disputed`, or `stale`, which means taken too early. `push/*=full` stands for those that a full minute turned away, and `push/*=missing` for a stage with no believed tally, if the check names none of its senders. After ten senders, `+N` counts the rest. |
 | `balanced` | The counts and both sums agree. |
 | `lost N`, `doubled N` | There are N too few, or too many. `id=…` follows if they're all one message. |
 | `mismatched` | The counts agree, but not the sums: some messages were lost, and as many doubled. |

@@ -6,8 +6,9 @@ import ./balance { Source, Stage, Verdict, Verdicts }
 import ./minutes { Minute }
 
 pub data Timing {
-  patience: Duration,  // after this, a message that's unaccounted for is lost
-  slow: Duration,      // after this, a stage that hasn't finished is late
+  patience: Duration,         // after this, a message that's unaccounted for is lost
+  slow: Duration,             // after this, a stage that hasn't finished is late
+  silence: Duration? = none,  // after this, a joined sender that has sent nothing is silent
 }
 
 pub data Audit {

@@ -27,6 +27,7 @@ data Options is cli.Cli {
   queries: net.Address,   // where the team asks about them, over TCP
   patience: Period = 2m,  // how long a message may be unaccounted for before it's lost
   slow: Period = 10s,     // how long a stage may trail the one before it without being late
+  silence: Period?,       // how long before healthy minutes stop waiting for a silent joined sender
   keep: Period = 24h,     // how long to keep a minute's tallies
   data: cli.File?,        // the folder that holds the tallies (data by default)
 }
@@ -60,7 +61,7 @@ fn receive_tallies(socket: net.Socket, keep: Duration) {
 }
 
 fn serve(options: Options) {
-  timing = Timing { patience: options.patience, slow: options.slow }
+  timing = Timing { patience: options.patience, slow: options.slow, silence: options.silence }
   socket = net.listen_udp(options.tallies.host, options.tallies.port)
   has_listened = listener.serve(
     options.queries.host,

@@ -889,6 +889,164 @@ test "a tally isn't final in a minute that lists its sender" {
   })
 }
 
+// ## Silent senders
+
+const a_is_awaited = "* waiting push/a=missing"
+
+fn with_silence(push: Str = "push:", scenario: fn()) {
+  with_pipeline("gateway: g1\n{push}\n", () => {
+    restart_with("--silence 5m")
+    scenario()
+  })
+}
+
+// The tally of a sender of push that joined at 08:20.
+fn submit_pushed(sender: Str, ids: [u64], minute: Str = "08:30") {
+  submit(pushed(sender, "08:20:00", ids, last: "{minute}:30", at: "08:50:00", minute: minute))
+}
+
+fn submit_gateway(ids: [u64], minute: Str = "08:30") {
+  submit(tally("gateway g1", ids, ids, minute: minute, last: "{minute}:30", at: "08:50:00"))
+}
+
+// a and b have joined, and only b has got 101 and reported.
+fn with_a_silent(scenario: fn()) {
+  with_silence(() => {
+    for who in ["push a", "push b"] { submit(join(who, "08:20:00")) }
+    submit_pushed("b", [101])
+    scenario()
+  })
+}
+
+fn expect_the_crash_to_hold_up(minutes: Int) {
+  later = List.filled_by(minutes - 1, i => "2027-03-01T08:3{i + 1}Z {a_is_awaited}\n").join("")
+  span = "2027-03-01T08:30Z 2027-03-01T08:37Z"
+  expect ask("PROBLEMS {span}") == "2027-03-01T08:30Z * waiting push/a=stale\n{later}END"
+  expect ask("SUMMARY {span}").contains("push in=8 lost=0 doubled=0 minutes=8 waiting={minutes} ")
+}
+
+fn expect_the_crash_to_have_passed() {
+  expect_the_crash_to_hold_up(minutes: 6)
+  expect ask("MINUTE 2027-03-01T08:36Z").ends_with("""
+    push counted tallies=1/1 in=1 copied=0 dropped=0 held=0 out=1
+    push arriving balanced
+    push inside balanced
+    END
+    """)
+}
+
+test "a crash holds up only the minutes within --silence of its last tally" {
+  with_silence(() => {
+    for who in ["push a", "push b"] { submit(join(who, "08:20:00")) }
+    submit(pushed("a", "08:20:00", [], last: "08:20:00", at: "08:30:15"))
+    for i in 0..8 {
+      submit_gateway([u64(101 + i)], "08:3{i}")
+      submit_pushed("b", [u64(101 + i)], "08:3{i}")
+    }
+
+    expect_the_crash_to_have_passed()
+    kill()
+    restart_with("--silence 5m")
+    expect_the_crash_to_have_passed()
+
+    restart_with("--silence 2m")
+    expect_the_crash_to_hold_up(minutes: 3)
+    restart_with("")
+    expect_the_crash_to_hold_up(minutes: 8)
+  })
+}
+
+test "a sender that was never heard from is silent, unless it joined too recently" {
+  with_silence(() => {
+    submit(join("push b", "08:20:00"))
+    submit(join("push a", "08:25:00"))
+    submit_gateway([101])
+    submit_pushed("b", [101])
+    expect_push("1/1", [])
+
+    submit(join("push c", "08:25:01"))
+    expect_push("1/3", ["* waiting push/a=missing push/c=missing"])
+  })
+}
+
+test "a silent sender that speaks again is waited for again" {
+  with_a_silent(() => {
+    submit_gateway([101])
+    submit_pushed("a", [], "08:24")
+    expect_push("1/1", [])
+    submit_pushed("a", [], "08:25")
+    expect_push("1/2", [a_is_awaited])
+    submit_pushed("a", [])
+    expect_push("2/2", [])
+  })
+}
+
+test "a sender that has left since is still silent, and still remembered" {
+  with_a_silent(() => {
+    submit_gateway([101])
+    submit(leave("push a", "08:45:00"))
+    expect_push("1/1", [])
+    expect send(join("push a", "08:46:40")) == "ERR conflict JOIN push a"
+  })
+}
+
+test "a minute that's settled without a silent sender shows its delay" {
+  with_a_silent(() => {
+    submit_gateway([101])
+    submit(pushed("b", "08:20:00", [101], last: "08:31:45", at: "08:51:00"))
+    expect_push("1/1", ["push delayed 45s"])
+  })
+}
+
+test "a silent sender is waited for if its stage has nobody else" {
+  with_silence(() => {
+    submit(join("push a", "08:20:00"))
+    submit_gateway([])
+    expect_push("0/1", [a_is_awaited])
+  })
+}
+
+test "a listed sender is never silent" {
+  with_silence("push: p1", () => {
+    submit(join("push b", "08:20:00"))
+    submit_gateway([101])
+    submit_pushed("b", [101])
+    expect_push("1/2", ["* waiting push/p1=missing"])
+  })
+}
+
+test "the server doesn't start with --silence 0s" {
+  scenarios.run(main, autostart: false, files: [("chat.txt", "push:\n")], () => {
+    since = checkpoint()
+    expect scenarios.run_command("{required_flags} --silence 0s").exit_code == 2
+    expect since.was_logged("--silence must be more than 0s")
+  })
+}
+
+// a may have been working all along, with only its tallies going astray.
+test "a silent sender's missing tally isn't a loss, and a loss shows once it's accounted for" {
+  (news, findings) = each<(Text, List<Str>)>(
+    (pushed("a", "08:20:00", [102]), []),
+    (pushed("a", "08:20:00", []), ["push arriving lost 1 id=102"]),
+    (leave("push a", "08:29:59"), ["push arriving lost 1 id=102"]),
+    (leave("push a", "08:45:00"), [a_is_awaited]),
+  )
+  with_a_silent(() => {
+    submit_gateway([101, 102])
+    expect_push("1/2", [a_is_awaited])
+    expect ask(show_minute)
+      .ends_with("push arriving waiting push/a=missing\npush inside balanced\nEND")
+    expect ask(show_summary).contains("push in=1 lost=0 doubled=0 minutes=1 waiting=1 ")
+
+    submit(news)
+    expect ask(show_problems) == problems(findings)
+  })
+}
+
+test "a silent sender is named beside one of the stage before that's missing" {
+  with_a_silent(() => expect_push("1/2", ["* waiting gateway/g1=missing push/a=missing"]))
+}
+
 // ## Clocks that differ
 
 // p1's clock is five seconds behind. It delivered 102 at 08:30:01, and restarted a second later.

@@ -40,28 +40,36 @@ pub fn handle_connection(edit connection: listener.Connection, timing: Timing, k
 fn answer(edit connection: listener.Connection, query: Query, window: Window, timing: Timing) {
   match query {
     :minute(minute) => {
-      lines = views.minute_lines(database.state().stages_at(minute, window), minute, timing)
-      connection.send(lines)
+      stages = database.state().stages_at(minute, window, timing.silence)
+      connection.send(views.minute_lines(stages, minute, timing))
     }
-    :problems(span) => visit_minutes(span, window, (stages, minute) => {
+    :problems(span) => visit_minutes(span, window, timing.silence, (stages, minute) => {
       connection.send(views.problem_lines(stages, minute, timing))
     })
     :summary(span) => {
       var summary = Summary()
-      visit_minutes(span, window, (stages, minute) => summary.add_minute(stages, minute, timing))
+      visit_minutes(span, window, timing.silence, (stages, minute) => {
+        summary.add_minute(stages, minute, timing)
+      })
+
       connection.send(summary.lines())
     }
   }
 }
 
 // Other tasks run between minutes, so that a long query doesn't keep tallies out.
-fn visit_minutes(span: Span, window: Window, visit: fn([Stage], Minute) fails listener.EndReason) {
+fn visit_minutes(
+  span: Span,
+  window: Window,
+  silence: Duration?,
+  visit: fn([Stage], Minute) fails listener.EndReason,
+) {
   for minute in span.first..span.end {
     if not tasks.yield_now() { fail listener.EndReason.aborted }
 
     // It has expired since the query began, and what's left of it might not balance.
     if database.state().is_closed(minute) { continue }
-    stages = database.state().stages_at(minute, window)
+    stages = database.state().stages_at(minute, window, silence)
     visit(stages, minute)
   }
 }
