@@ -1,7 +1,7 @@
 // Sends generated messages through a model of a pipeline, and compares the server's findings with
 // what really happened to them.
 import ./audits { Audit, Timing }
-import ./balance { Verdict }
+import ./balance { Awaited, Verdict }
 import ./datagrams { Announcement, Submission, Verb }
 import ./minutes { Minute, Window }
 import ./pipelines
@@ -33,10 +33,15 @@ fn true_verdict(lost: [u64], doubled: [u64]) -> Verdict {
   if shortfalls.is_empty() { :balanced } else { :mismatched }
 }
 
-fn World.verdicts(self, state: State, at: Int = long_afterward) -> List<(Int, Place, Verdict)> {
+fn World.verdicts(
+  self,
+  state: State,
+  at: Int = long_afterward,
+  silence: Duration? = none,
+) -> List<(Int, Place, Verdict)> {
   var found = List<(Int, Place, Verdict)>()
   for stage, verdicts in balance.judge(
-    state.stages_at(@minute, @window(at)),
+    state.stages_at(@minute, @window(at), silence),
     @minute,
     @patience(),
   ) {
@@ -516,10 +521,15 @@ fn World.report(
 data News { tally_age: Lifetime?, has_leave: Bool }
 data Bulletin { at: HalfMinutes, news: [[News; 2]; stage_count] }
 
+// With a short --silence, a stage's first sender is silent until it reports, though it's working.
 fn World.expect_fair_verdicts(self, state: State, now: Int) {
-  for (stage, place, verdict) in @verdicts(state, now) {
+  with_silence = @verdicts(state, now, 1m)
+  for at, (stage, place, verdict) in @verdicts(state, now) {
     (lost, doubled) = @harm(stage, place)
     expect is_fair(verdict, lost, doubled)
+
+    settled = with_silence[at].2
+    expect settled == verdict or (settled is :balanced and verdict is :waiting(_))
   }
 }
 
@@ -588,4 +598,31 @@ test "a joined sender that crashes gets no stage blamed unfairly" (
   var state = State()
   world.expect_bulletins_to_blame_fairly(edit state, bulletins, crashes)
   world.report_all(edit state, crashes)
+}
+
+test "a sender that died long ago holds up just the checks that have a fault" (
+  messages: Messages,
+  deploys: Deploys,
+  dead_in: StageIndex,
+) {
+  world = deployed(deploys, messages)
+  var state = State()
+  state.adopt(pipelines.parse("s0:\ns1:\ns2:"), 0)
+  joining = Announcement {
+    verb: :join,
+    stage: "s{dead_in}",
+    sender: "dead",
+    at: world.moment(-300),
+  }
+
+  expect state.announce(joining, world.window()) is :accepted
+  world.report_all(edit state, [[false; 2]; stage_count])
+
+  waiting = Verdict.waiting([Awaited { stage: joining.stage, sender: "dead", gap: :missing }])
+  for (stage, place, verdict) in world.verdicts(state, silence: 5m) {
+    (lost, doubled) = world.harm(stage, place)
+    truth = true_verdict(lost, doubled)
+    is_held_up = truth is not :balanced and concerns(stage, place, [dead_in])
+    expect verdict == if is_held_up { waiting } else { truth }
+  }
 }
