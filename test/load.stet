@@ -1,7 +1,7 @@
 // Runs the built server at its limits: 32 stages, 1,000 senders, the longest names and the largest
 // counters. It sends an hour of tallies, or as many minutes as MINUTES says, and then a minute that
 // overflows with refused ones. It kills the server, and checks each query's answer after a restart.
-// Then it does the same with 10,000 senders that have joined.
+// Then it does the same with 10,000 senders that have joined, with and without --silence.
 import exec
 import io
 import net
@@ -122,6 +122,19 @@ fn check_members(port: net.Port, first: Moment, last: Moment, minutes: Int) {
   if not second_stage.contains(" minutes={minutes} waiting={minutes} ") { panic("{second_stage}") }
 }
 
+// They're all silent from that many minutes after their JOINs, until they report for the last.
+fn check_silence(port: net.Port, first: Moment, last: Moment, silent_after: Int) {
+  span = "{minute_text(first)} {minute_text(last)}"
+  waiting = ask(port, "PROBLEMS {span}").count(line => line.contains(" * waiting "))
+  if waiting != silent_after { panic("{waiting} minutes are waiting") }
+
+  second_stage = ask(port, "SUMMARY {span}")[1]
+  if not second_stage.contains(" waiting={silent_after} ") { panic("{second_stage}") }
+
+  counted = ask(port, "MINUTE {minute_text(last - 1m)}")[2]
+  if not counted.contains(" tallies=1/1 ") { panic("{counted}") }
+}
+
 fn ask(port: net.Port, query: Str) -> List<Text> {
   began = Clock.monotonic()
   connection = net.connect("127.0.0.1", port)
@@ -136,10 +149,10 @@ fn ask(port: net.Port, query: Str) -> List<Text> {
   answer.utf8_lossy().lines().map(line => copy line)
 }
 
-fn start_server(port: net.Port, patience: Str = "2m") -> exec.Child {
+fn start_server(port: net.Port, flags: [Text] = []) -> exec.Child {
   program = Env.get("PROGRAM") else panic("PROGRAM isn't set")
   address = "127.0.0.1:{port}"
-  command = exec.any_program(program, [
+  common: List<Text> = [
     "--pipeline",
     "pipeline.txt",
     "--tallies",
@@ -148,9 +161,8 @@ fn start_server(port: net.Port, patience: Str = "2m") -> exec.Child {
     address,
     "--keep",
     "25h",
-    "--patience",
-    patience,
-  ])
+  ]
+  command = exec.any_program(program, common + flags)
   :started(server) = exec.start(command, exec.Start { output: :pipe, error: :inherit })
     else panic("the server didn't start")
   if Exec.stream(server, :output)?.next() is none { panic("the server didn't start") }
@@ -203,8 +215,12 @@ fn main() {
 
   submit_members(socket, first, last)
   _ = exec.stop(restarted, :kill, 10s)
-  patient = start_server(port, "1h")
+  patient = start_server(port, ["--patience", "1h"])
   check_members(port, first, last, minutes)
 
   if exec.stop(patient, :term, 30s) is not :exited(0) { panic("the server didn't stop cleanly") }
+
+  with_silence = start_server(port, ["--silence", "{minutes / 2}m"])
+  check_silence(port, first, last, silent_after: minutes / 2)
+  _ = exec.stop(with_silence, :kill, 10s)
 }
