@@ -26,6 +26,21 @@ spec fn vouch_for(sources: [Source], others: [Source], minute: Minute, patience:
   }
 }
 
+// The same, of those that aren't silent.
+spec fn rest_vouch_for(
+  sources: [Source],
+  others: [Source],
+  minute: Minute,
+  patience: Duration,
+) -> Bool {
+  is_heard_from(sources) and every source in sources {
+    source.is_silent
+      or (vouches_for(source, minutes.end(minute) + patience) and every other in others {
+        if other.report is :newest(seen) { vouches_for(source, seen.last_counted_at + patience) }
+      })
+  }
+}
+
 spec type Measure = count | ids | hashes
 
 spec fn amount(source: Source, flow: Flow, measure: Measure) -> Int {
@@ -91,6 +106,12 @@ spec fn is_right_arriving(
     and vouch_for(before, own, minute, patience)
     and vouch_for(own, before, minute, patience)
     and vouch_for(own, own, minute, patience)
+  is_settled = rest_vouch_for(before, before, minute, patience)
+    and rest_vouch_for(before, own, minute, patience)
+    and rest_vouch_for(own, before, minute, patience)
+    and rest_vouch_for(own, own, minute, patience)
+    and every measure: Measure { gone_between(before, own, measure) == 0 }
+  if is_settled { return verdict is :balanced }
   if not is_complete { return verdict is :waiting(_) }
   describes(
     verdict,
@@ -106,6 +127,9 @@ spec fn is_right_inside(
   minute: Minute,
   patience: Duration,
 ) -> Bool {
+  is_settled = rest_vouch_for(own, own, minute, patience)
+    and every measure: Measure { gone_inside(own, measure) == 0 }
+  if is_settled { return verdict is :balanced }
   if not vouch_for(own, own, minute, patience) { return verdict is :waiting(_) }
   describes(verdict, gone_inside(own, :count), gone_inside(own, :ids), gone_inside(own, :hashes))
 }
@@ -123,26 +147,69 @@ spec fn are_right(all: [Verdicts], stages: [Stage], minute: Minute, patience: Du
 // ## The harm that must never happen
 
 // A sender that hadn't yet joined by this time can't have had any messages by then.
-spec fn lacks_a_tally(stage: Stage, by: Moment) -> Bool {
-  not is_heard_from(stage.sources) or any source in stage.sources {
-    source.report is not :newest(_)
-      and not (source.idle_until is some(joined_at) and joined_at >= by)
-  }
+spec fn lacks_a_tally(source: Source, by: Moment) -> Bool {
+  source.report is not :newest(_) and not (source.idle_until is some(joined_at) and joined_at >= by)
 }
 
-// **Missing tallies.** Nothing that depends on one gets a verdict.
+// Whether each check that needs a stage is waiting, or else is balanced if that's allowed.
+pub spec fn is_waited_for(all: [Verdicts], at: Int, may_balance: Bool) -> Bool {
+  verdicts = all.get(at) else return false
+  is_waiting(verdicts.inside, may_balance)
+    and (at == 0 or is_waiting(verdicts.arriving, may_balance))
+    and (at + 1 == all.size or is_waiting(all[at + 1].arriving, may_balance))
+}
+
+spec fn is_waiting(verdict: Verdict?, may_balance: Bool) -> Bool {
+  verdict is some(:waiting(_)) or (may_balance and verdict is some(:balanced))
+}
+
+// **Missing tallies.** Nothing that depends on one reports a fault. It gets no verdict at all,
+// unless only silent senders lack one.
 pub proof fn a_missing_tally_is_no_loss(
   stages: [Stage],
   minute: Minute,
   patience: Duration,
   at: Int,
 ) {
-  require 0 <= at < stages.size, lacks_a_tally(stages[at], minutes.end(minute) + patience)
+  require 0 <= at < stages.size
 
   spec all = judge(stages, minute, patience)
-  claim all[at].inside is :waiting(_)
-  claim all[at].arriving is none | some(:waiting(_))
-  claim if at + 1 < stages.size { all[at + 1].arriving is some(:waiting(_)) }
+  claim if not is_heard_from(stages[at].sources) { is_waited_for(all, at, may_balance: false) }
+  claim every source in stages[at].sources {
+    if lacks_a_tally(source, minutes.end(minute) + patience) {
+      is_waited_for(all, at, may_balance: source.is_silent)
+    }
+  }
+}
+
+// **Silence.** If every stage accounts for all that it's sent, and everybody who isn't silent has
+// reported since the patience ran out, then nothing waits.
+pub proof fn a_healthy_minute_doesnt_wait(
+  stages: [Stage],
+  minute: Minute,
+  patience: Duration,
+  quiet_from: Moment,
+  at: Int,
+) {
+  require 0 <= at < stages.size, quiet_from >= minutes.end(minute)
+  require every stage in stages {
+    is_heard_from(stage.sources) and every source in stage.sources {
+      match source.report {
+        :newest(tally) =>
+          tally.last_counted_at <= quiet_from and tally.taken_at >= quiet_from + patience
+        :missing => source.is_silent
+        :disputed => false
+      }
+    }
+  }
+
+  require every measure: Measure {
+    gone_inside(stages[at].sources, measure) == 0
+      and (at == 0 or gone_between(stages[at - 1].sources, stages[at].sources, measure) == 0)
+  }
+
+  spec verdicts = judge(stages, minute, patience)[at]
+  claim verdicts.inside is :balanced and verdicts.arriving is none | some(:balanced)
 }
 
 // **Different sums.** They never pass as balanced, whatever the counts are.

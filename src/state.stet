@@ -336,6 +336,14 @@ pub fn State.stages_at(
     result[at].name == stage.name and @are_sources_of(result[at].sources, minute, stage, window)
   }
 
+  // **Silence.** Exactly those that meet the rule are silent, and a stage's mark never is.
+  claim every at, stage in own {
+    every source in result[at].sources {
+      source.is_silent
+        == (source.sender is some(sender) and @is_silent(minute, stage, sender, window, silence))
+    }
+  }
+
   @pipeline_at(minute).stages.map(stage => {
     var sources = @sources(minute, stage, window)
     if silence is some(period) {
@@ -366,6 +374,7 @@ fn State.sources(self, minute: Minute, stage: pipelines.Stage, window: Window) -
 
   // **Duplicates.** Each is there just once, and nobody else is, apart from the stage's mark.
   claim @are_sources_of(result, minute, stage, window)
+  claim every source in result { not source.is_silent }
 
   senders = @senders_of(minute, stage, window)
   var sources = List.filled_by(senders.size, at => {

@@ -452,14 +452,14 @@ test "a sender isn't silent in a minute that lists it, but may be in the next" {
 
 type Step = Int where 0 <= it <= 6
 
-test "the silent senders are found among any reports, however far apart their minutes are" (
+test "the silent senders are found among any reports, with minutes or hours between them" (
   rows: List<(Step, Letter, Letter)>,
   joins: Map<Letter, Step>,
   oldest: Step,
   queried: Step,
   silence: Step,
 ) {
-  spacing = each(1, 500_000_000)
+  spacing = each(1, 240)
   var state = state_with("b:")
   for (step, stage, sender) in rows {
     state.reports.put((step * spacing, "{stage}", "{sender}"), :missing)

@@ -189,6 +189,36 @@ spec fn State.stand_in(
   if member.left_at is some(at) and beginning(minute) > at { none } else { member.joined_at }
 }
 
+// README.md's rule for a silent sender. It also isn't one if it left before the minute, and then
+// nothing waits for it.
+spec fn State.is_silent(
+  self,
+  minute: Minute,
+  stage: pipelines.Stage,
+  sender: Name,
+  window: Window,
+  silence: Duration?,
+) -> Bool {
+  period = silence else return false
+  joined_at = @stand_in(minute, stage, sender, window) else return false
+  @has_been_silent((stage.name, sender), joined_at, minute, window, period)
+}
+
+spec fn State.has_been_silent(
+  self,
+  key: MemberKey,
+  joined_at: Moment,
+  minute: Minute,
+  window: Window,
+  period: Duration,
+) -> Bool {
+  beginning(minute) - joined_at >= period and every earlier: Minute {
+    if earlier < minute and beginning(minute) - beginning(earlier) <= period {
+      @has_expired(earlier, window) or not @reports.has((earlier, key.0, key.1))
+    }
+  }
+}
+
 spec fn State.knows(
   self,
   minute: Minute,
@@ -230,12 +260,14 @@ spec fn State.are_sources_of(
 
 // **Missing tallies.** From the stored rows to the verdicts: while the server knows of a sender and
 // has no tally of its own that it believes, each check that needs one is waiting. That's so unless
-// it joined after the minute's patience, and has shown no traffic.
+// it joined after the minute's patience, and has shown no traffic. If it's silent, they may be
+// balanced, but never report a fault.
 pub proof fn a_known_sender_is_waited_for(
   state: State,
   minute: Minute,
   window: Window,
   patience: Duration,
+  silence: Duration?,
   at: Int,
   sender: Name,
 ) {
@@ -245,11 +277,13 @@ pub proof fn a_known_sender_is_waited_for(
       and state.reports.row((minute, stage.name, sender)) is not some(:newest(_))
       and not (state.stand_in(minute, stage, sender, window) is some(joined_at)
         and joined_at >= minutes.end(minute) + patience)
-      and state.stages_at(minute, window) returns stages
+      and state.stages_at(minute, window, silence) returns stages
       and balance.judge(stages, minute, patience) returns all {
-    all[at].inside is :waiting(_)
-      and all[at].arriving is none | some(:waiting(_))
-      and (at + 1 == own.size or all[at + 1].arriving is some(:waiting(_)))
+    balance.is_waited_for(
+      all,
+      at,
+      may_balance: state.is_silent(minute, stage, sender, window, silence),
+    )
   }
 }
 
@@ -259,27 +293,27 @@ pub proof fn a_marked_stage_is_waited_for(
   minute: Minute,
   window: Window,
   patience: Duration,
+  silence: Duration?,
   at: Int,
 ) {
   spec own = state.pipeline_at(minute).stages
   claim if own.get(at) is some(stage)
       and state.marks.has((minute, stage.name))
-      and state.stages_at(minute, window) returns stages
+      and state.stages_at(minute, window, silence) returns stages
       and balance.judge(stages, minute, patience) returns all {
-    all[at].inside is :waiting(_)
-      and all[at].arriving is none | some(:waiting(_))
-      and (at + 1 == own.size or all[at + 1].arriving is some(:waiting(_)))
+    balance.is_waited_for(all, at, may_balance: false)
   }
 }
 
 // **Deploys.** So is each check that needs a sender that had joined before the minute's patience
 // ran out, and hadn't left when the minute began, until it has a tally from after that
-// patience or from its LEAVE.
+// patience or from its LEAVE. Again, they may be balanced if it's silent.
 pub proof fn a_joined_sender_is_waited_for(
   state: State,
   minute: Minute,
   window: Window,
   patience: Duration,
+  silence: Duration?,
   at: Int,
   sender: Name,
 ) {
@@ -292,10 +326,12 @@ pub proof fn a_joined_sender_is_waited_for(
       and not (member.left_at is some(left_at) and left_at < beginning(minute))
       and not (state.reports.row((minute, stage.name, sender)) is some(:newest(tally))
         and tally.taken_at >= min(deadline, member.left_at else deadline))
-      and state.stages_at(minute, window) returns stages
+      and state.stages_at(minute, window, silence) returns stages
       and balance.judge(stages, minute, patience) returns all {
-    all[at].inside is :waiting(_)
-      and all[at].arriving is none | some(:waiting(_))
-      and (at + 1 == own.size or all[at + 1].arriving is some(:waiting(_)))
+    balance.is_waited_for(
+      all,
+      at,
+      may_balance: state.is_silent(minute, stage, sender, window, silence),
+    )
   }
 }

@@ -11,48 +11,81 @@ fn State.flag_silent(
   window: Window,
   silence: Duration,
 ) {
-  joined_by = minutes.start(minute) - silence
-  idle = sources.filter_map(source => {
-    if (try source.idle_until) <= joined_by { source.sender } else { none }
-  })
+  claim sources.size == (old sources).size
+  claim every at, source in old sources {
+    is_silent = source.sender is some(sender)
+      and source.idle_until is some(joined_at)
+      and @has_been_silent((stage, sender), joined_at, minute, window, silence)
+    sources[at] == Source { ..source, is_silent }
+  }
 
+  idle = sources.filter_map(source => long_joined(source, minute, silence))
   first = max(minute - silence / 1m, @kept(window).oldest)
   silent = @without_reports(Set.of(idle), stage, first, minute)
   for edit source in sources {
-    source.is_silent = source.sender is some(sender) and silent.has(sender)
+    source.is_silent = long_joined(source, minute, silence) is some(sender) and silent.has(sender)
   }
 }
 
+// A source's sender, if its JOIN stands as its tally, and is at least `silence` before the minute.
+fn long_joined(source: Source, minute: Minute, silence: Duration) -> Name? {
+  joined_at = try source.idle_until
+  if minutes.start(minute) - joined_at >= silence { source.sender } else { none }
+}
+
 // The senders that have no report in any minute from `first` up to `end`, but not including it.
-// --silence may be very long, so this skips the minutes that have no reports.
+// It begins with the latest, where a sender that's running will be found.
 fn State.without_reports(
   self,
   take senders: Set<Name>,
   stage: Name,
-  first: Int,
+  first: Minute,
   end: Minute,
 ) -> Set<Name> {
-  var reached = end
-  while not senders.is_empty()
-      and @last_reported_before(reached) is some(minute)
-      and minute >= first {
+  claim every sender: Name {
+    result.has(sender)
+      == ((old senders).has(sender) and every minute: Minute {
+        if first <= minute < end { not @reports.has((minute, stage, sender)) }
+      })
+  }
+
+  for minute in reverse first..end {
+    invariant every sender: Name {
+      senders.has(sender)
+        == ((old senders).has(sender) and every later: Minute {
+          if minute <= later < end { not @reports.has((later, stage, sender)) }
+        })
+    }
+
+    if senders.is_empty() { break }
     @remove_reported(edit senders, minute, stage)
-    reached = minute
   }
 
   senders
 }
 
-fn State.last_reported_before(self, end: Minute) -> Minute? {
-  var rows = @reports.all().before(end).reversed()
-  rows.next().map(row => row.key().0)
-}
-
 // Either the senders or the reports may number thousands, so this goes through whichever are fewer.
 fn State.remove_reported(self, edit senders: Set<Name>, minute: Minute, stage: Name) {
+  claim every sender: Name {
+    senders.has(sender) == ((old senders).has(sender) and not @reports.has((minute, stage, sender)))
+  }
+
   if senders.size <= @reports.count_under((minute, stage)) {
     senders.retain(sender => not @reports.has((minute, stage, sender)))
   } else {
-    for key in @reports.all().under((minute, stage)).keys() { senders.swap_remove(key.2) }
+    keys = @reports.all().under((minute, stage)).keys()
+    prove every sender: Name {
+      @reports.has((minute, stage, sender)) == keys.has((minute, stage, sender))
+    }
+
+    prove every key in keys { key.0 == minute and key.1 == stage }
+    for at, key in keys {
+      invariant every sender: Name {
+        senders.has(sender)
+          == ((old senders).has(sender) and not keys[..at].has((minute, stage, sender)))
+      }
+
+      senders.swap_remove(key.2)
+    }
   }
 }
