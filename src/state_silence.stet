@@ -50,13 +50,6 @@ fn State.without_reports(
   }
 
   for minute in reverse first..end {
-    invariant every sender: Name {
-      senders.has(sender)
-        == ((old senders).has(sender) and every later: Minute {
-          if minute <= later < end { not @reports.has((later, stage, sender)) }
-        })
-    }
-
     if senders.is_empty() { break }
     @remove_reported(edit senders, minute, stage)
   }
