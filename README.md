@@ -71,7 +71,9 @@ ask(f"PROBLEMS {minute} {minute}")
 
 There's no sign-in, so listen only on a network that you trust. With 1,000 senders, a day's tallies
 took about 220 MB of memory and 440 MB of disk, and a query over the whole day took a second. With
-10,000 joined senders that were awaited in every minute, it took half a minute.
+10,000 joined senders that were awaited in every minute, it took half a minute. `--silence` adds
+to that when a stage has many silent senders and many running ones: with 5,000 of each, about a
+millisecond for each minute of `--silence`, in each minute that's asked about. Tallies wait meanwhile.
 
 ## Sending tallies
 A tally is one datagram of up to 1,200 bytes, with all of these fields, in this order:
@@ -219,7 +221,8 @@ pipeline lists it.
 2. It's never turned away at the 2,000.
 3. In a minute where it's neither counted nor awaited, it stands as an empty tally taken at its JOIN,
    unless the minute began after its LEAVE. A check for which that's too early waits for it as
-   `missing`, and only then does `tallies=` include it. It isn't a believed tally.
+   `missing`, unless that check is [settled](#silent-senders). Only while one waits for it does
+   `tallies=` include it. It isn't a believed tally.
 4. If its tally is empty, its `last` doesn't count as a message's time.
 5. Its tally is *final* if `last` is no later than its LEAVE, and `at` no earlier. A final tally is
    judged as if taken at the moment of the query, with nothing held. If it did hold messages, its
@@ -337,14 +340,19 @@ the calls that return, and take the store's word for what its tables do.
   listed, counted or awaited, or whose JOIN stands as a tally, once, with that sender's own report.
   A joined sender's is changed just as rules 4 and 5 of "Deploys" say. If the stage is marked, one
   more with no tally comes last. It has nobody else.
+- Each of those is silent exactly when "Silent senders" says so. Without `--silence`, none is.
 
 **Verdicts:**
-- A check is `waiting` exactly when its reports aren't complete. So while the server knows of a
-  sender whose tally is missing or disputed, or a stage is marked or has no believed tally, no check
-  that needs it reports a loss or a duplicate. The exception is a sender whose JOIN stands as a tally
-  that's late enough for the check.
+- A check is `waiting` exactly when its reports aren't complete and it isn't settled. So while the
+  server knows of a sender whose tally is missing or disputed, silent or not, or a stage is marked or
+  has no believed tally, no check that needs it reports a loss, a duplicate or a mismatch. The
+  exception is a sender whose JOIN stands as a tally that's late enough for the check.
+- A check is settled, as `balanced`, exactly when only silent senders keep it from being complete,
+  each of its stages has a believed tally, and the counts and both sums agree. So a healthy minute
+  whose other reports are complete doesn't wait for a silent sender.
 - If a sender joined less than the patience after a minute's end, and hadn't left when it began, each
   check that needs it waits at least until it has a believed tally from that time or from its LEAVE.
+  If it's silent, the check may be `balanced` instead, but nothing else.
 - A complete check is `balanced` exactly when the counts and both sums agree, allowing for drops,
   copies and queues. Otherwise it gives the exact difference in count, or `mismatched`.
 - Up to any stage, the losses charged, less the duplicates, plus the differences at checks that are
@@ -369,12 +377,13 @@ the calls that return, and take the store's word for what its tables do.
 - **That a deploy hides no loss or duplicate, and invents none.** In the same model, each stage's two
   senders join, leave and hand over their queues at any time, and LEAVEs come late. Where one
   crashes, it's only checked that nothing is invented.
+- **That a waiting check names the same senders with `--silence` as without,** in those deploys.
 - **`behind`, `delayed` and the rest of `holding`,** against the same model, or by examples where
   senders have joined.
 - **What comes before and after the proved parts:** reading datagrams, queries and options, the
-  hash, passing on the clock and `--keep`, adopting a pipeline from the next minute, running expiry,
-  refusing queries about expired minutes, naming who is awaited, `tallies=`, summaries, and each
-  answer's lines.
+  hash, passing on the clock, `--keep` and `--silence`, adopting a pipeline from the next minute,
+  running expiry, refusing queries about expired minutes, naming who is awaited, `tallies=`,
+  summaries, and each answer's lines.
 - **That acknowledged tallies, JOINs and LEAVEs, awaited senders and marks survive crashes and disk
   faults,** in simulation. test/load.stet runs the built server at its limits, through a kill and a
   restart.

@@ -189,8 +189,8 @@ spec fn State.stand_in(
   if member.left_at is some(at) and beginning(minute) > at { none } else { member.joined_at }
 }
 
-// README.md's rule for a silent sender. It also isn't one if it left before the minute, and then
-// nothing waits for it.
+// README.md's rule for a silent sender, among those that hadn't left when the minute began. Nothing
+// waits for the others.
 spec fn State.is_silent(
   self,
   minute: Minute,
