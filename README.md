@@ -302,8 +302,9 @@ If a quiet stage starts sending again, the next one can show `holding` until the
 again.
 
 ## What's proved
-The claims are beside the code, and in src/balance_rules.stet and src/state_rules.stet. They cover
-the calls that return, and take the store's word for what its tables do.
+The claims are beside the code, and in src/balance_rules.stet and src/state_rules.stet. They're about
+the tallies that the server has, so a wrong tally, or a sender that it doesn't know of, can still get
+a healthy stage blamed. They trust Stet's store, and don't say that an answer comes, or how soon.
 
 **Taking tallies in,** once a datagram has been read:
 - A tally is refused as `partial`, `future`, `expired`, `unknown_stage` or `full` exactly when that
@@ -317,9 +318,9 @@ the calls that return, and take the store's word for what its tables do.
   counted or awaited for that minute, or else the minute is full and its stage is marked. No later
   tally undoes that. This holds for a stage of the pipeline, in a minute that has begun and is kept.
 - A tally marks its stage exactly when "Senders that aren't listed" says that it does.
-- Making such a sender awaited, or marking its stage, is all that a refusal can change, apart from
-  `disputed`. A sender that's listed, joined, counted or awaited is never refused as `full`.
-- The reply is `OK` exactly when the store has said that it saved a change that ended as accepted.
+- Apart from `disputed`, a refusal can only make its sender awaited, or mark its stage.
+- A sender that's listed, joined, counted or awaited is never refused as `full`.
+- The reply is `OK` exactly when the outcome is "accepted", and the store says that it's saved.
 - Expiry removes only minutes that are no longer kept, and each of them all at once, with its
   marks. No tally brings one back, whatever happens to the clock or to `--keep`.
 
@@ -328,45 +329,54 @@ the calls that return, and take the store's word for what its tables do.
   name among the kept minutes' senders, for `conflict`, is only tested.
 - One that's accepted is remembered. A repeat or a refusal changes nothing. No JOIN, LEAVE or tally
   makes the server forget a sender, or moves its times.
-- The reply is `OK` exactly when the store has said that it saved a change that ended as accepted.
-- A sender is removed or replaced only once its LEAVE's minute has expired, which then stays expired.
+- The reply is `OK` exactly when the outcome is "accepted", and the store says that it's saved.
+- A sender is forgotten only once its LEAVE's minute has expired. Once expiry has removed the sender,
+  or a JOIN has taken its name, that minute stays expired.
 
 **Choosing what to balance:**
 - A new pipeline applies from the minute that it's adopted for, or from after the last minute that
   has a sender counted or awaited, if that's later. Earlier minutes keep theirs, so a wrong clock
   can't change the pipeline of a saved tally.
 - No pipeline has a stage twice, or a sender twice in a stage.
-- A minute is judged on the stages of its own pipeline, in order. Each stage has every sender that's
-  listed, counted or awaited, or whose JOIN stands as a tally, once, with that sender's own report.
-  A joined sender's is changed just as rules 4 and 5 of "Deploys" say. If the stage is marked, one
-  more with no tally comes last. It has nobody else.
-- Each of those is silent exactly when "Silent senders" says so. Without `--silence`, none is.
+- A minute is judged on the stages of its own pipeline, in order.
+- A stage's senders are exactly those that are listed, counted or awaited, or whose JOIN stands as a
+  tally. A marked stage has one more, which comes last and has no tally.
+- Each sender is added in once, with its own tally. A joined sender's is adjusted just as rules 4 and
+  5 of "Deploys" say.
+- A sender is silent exactly when "Silent senders" says so. Without `--silence`, none is.
 
-**Verdicts:**
+**Verdicts,** which are `waiting`, `balanced`, `lost`, `doubled` and `mismatched`:
 - A check is `waiting` exactly when its reports aren't complete and it isn't settled. So while the
   server knows of a sender whose tally is missing or disputed, silent or not, or a stage is marked or
   has no believed tally, no check that needs it reports a loss, a duplicate or a mismatch. The
   exception is a sender whose JOIN stands as a tally that's late enough for the check.
 - A check is settled, as `balanced`, exactly when only silent senders keep it from being complete,
   each of its stages has a believed tally, and the counts and both sums agree. So a healthy minute
-  whose other reports are complete doesn't wait for a silent sender.
-- If a sender joined less than the patience after a minute's end, and hadn't left when it began, each
-  check that needs it waits at least until it has a believed tally from that time or from its LEAVE.
-  If it's silent, the check may be `balanced` instead, but nothing else.
+  doesn't wait for a silent sender, if another of its stage's senders has reported, and everyone
+  else's reports are complete.
+- A minute waits for each sender that joined less than the patience after its end, and hadn't left
+  when it began. It waits at least for a believed tally that was taken once that patience had run
+  out, or once the sender had left. If the sender is silent, a check may be `balanced` instead, but
+  nothing else.
 - A complete check is `balanced` exactly when the counts and both sums agree, allowing for drops,
-  copies and queues. Otherwise it gives the exact difference in count, or `mismatched`.
+  copies and queues. Otherwise it gives the net difference in count, or `mismatched`. So two losses
+  and a duplicate are `lost 1`, and a loss and a duplicate of the same message are `balanced`.
 - Up to any stage, the losses charged, less the duplicates, plus the differences at checks that are
   still waiting, equal what's missing from that stage's output. So a loss is charged where it first
   shows, and never again, even while an earlier check is waiting.
-- A stage's verdicts depend on no reports but its own and those of the stage before it. One that
-  gets all that it was sent, and accounts for all that it gets, is never blamed.
+- A stage's verdicts depend on no reports but its own and those of the stage before it. If those show
+  that it got all that it was sent, and accounted for it all, it's only ever `balanced` or `waiting`.
 - A message is named exactly when copies of it match the difference in both sums. That doesn't rule
   out other messages with the same two sums, which would take a collision of 64-bit hashes.
 - A verdict's text begins with `balanced`, `lost` or `doubled` exactly when that's what it is.
-- While a sender of the stage before has no believed tally, or one from less than `--slow` after the
-  minute's end or its own `last`, `holding` is at most what's in the queues that have stood still.
-  That's also so while that stage has no believed tally at all. It leaves out a sender whose JOIN
-  stands as a tally from at least `--slow` after the minute's end.
+  Printing the count and the identifier after that word is only tested.
+
+**Backlogs:** while the stage before may still be sending, `holding` is at most what's in the queues
+that have stood still. That's proved when any of these is true of the stage before:
+- It has no believed tally at all.
+- One of its senders has none, and has no JOIN standing as one from at least `--slow` after the
+  minute's end.
+- One of its tallies was taken less than `--slow` after the minute's end, or after its own `last`.
 
 ## What's only tested
 - **That complete reports tell the truth about the messages.** The proofs take each tally at its
@@ -376,7 +386,9 @@ the calls that return, and take the store's word for what its tables do.
   the patience. It leaves out the checks that need an unlisted sender that the server can't know of.
 - **That a deploy hides no loss or duplicate, and invents none.** In the same model, each stage's two
   senders join, leave and hand over their queues at any time, and LEAVEs come late. Where one
-  crashes, it's only checked that nothing is invented.
+  crashes, it's only checked that nothing is invented. Each last tally is taken at the time of the
+  LEAVE. One that's taken minutes later, and arrives before the LEAVE, can show a queue that was
+  handed over as `doubled`, until the LEAVE comes.
 - **That a waiting check names the same senders with `--silence` as without,** in those deploys.
 - **`behind`, `delayed` and the rest of `holding`,** against the same model, or by examples where
   senders have joined.
