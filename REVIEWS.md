@@ -76,3 +76,76 @@ I saw each of these. All but the first and the last two are in README.md or NOTE
   running, a forgotten name joining again, and an edit of the pipeline.
 
 I didn't move the server's clock.
+
+## 2027-01-09, a second look, of commit 196c11f
+This looked where the review above didn't, and has the same conventions. The code hasn't changed
+since, so that review's two bugs are still open. Whatever moves the server's clock ran the real `main`
+in a simulation. The rest was tried on the built server.
+
+### Bugs
+**3. When a queue is handed over a second time, a missing tally is reported as a lost message.**
+- *Input:* 101 stays queued in push through two deploys. Every datagram gets `OK`.
+  1. old joins at -600, and mid at 20. g1 reports 101 (`last` 30, `at` 510).
+  2. old leaves at 40, with a last tally of `in` and `held` 101 (`last` 30, `at` 40).
+  3. mid takes it over, and reports `held` 101 (`last` 45, `at` 480). It has no other message of M.
+     `PROBLEMS` rightly gives `M push holding 1`.
+  4. new joins at 490, and takes the queue at 500. mid leaves at 505, and its last tally has all five
+     counters empty (`last` 500, `at` 505), since `held` is what's in its queues now.
+  5. new's tally hasn't come.
+- *Right answer:* `waiting`, with `push/new=missing`. 101 is in new's queue, new's JOIN was
+  acknowledged, the LEAVEs are truthful, and each handover took seconds. SPEC.md says that a missing
+  tally is never reported as lost messages, and rules 10 and 11 in NOTES.md say so for deploys. The
+  server does answer that way if mid had also handled another message of M, or still counts 101 as
+  `held` in its last tally.
+- *What it did:* `M push inside lost 1 id=101`, with nobody awaited, and `lost=1 waiting=0` in
+  `SUMMARY`. An outdated tally of new's (empty, `at` 495) changed nothing. The loss stood until a tally
+  of new's from after the handover came, and none will if new crashes first.
+- The program follows rule 4 of "Deploys" in README.md here, so that rule and those promises disagree.
+
+**4. A pipeline edit is ignored for hours if the clock was ahead at startup, and false losses show.**
+- *Input:* the server has run with `gateway: g1` and `push: p1`. At 09:00, `filter: f1` is put between
+  them, and it restarts with its clock 8 hours ahead, as on a machine that has just booted. Five
+  seconds later the clock is put right. No sender's clock is ever wrong. For 09:10, g1 reports 1 and 2,
+  f1 drops 2 and passes 1 on, and p1 reports 1.
+- *Right answer:* `OK` for all three, and no finding. README.md says that an edit applies from the next
+  minute. The one exception in NOTES.md needs tallies that were saved ahead of the clock, and there
+  were none.
+- *What it did:* f1 got `ERR unknown_stage`, and 09:10 read `push arriving lost 1 id=2`. f1 was still
+  refused for 15:00. Another restart mended the minutes after it, but 09:10 kept its false loss.
+
+### Gaps, for the owner to decide
+- **A start that fails still changes the pipeline.** I started it with a file that lacked `filter`,
+  and it exited with 1, since its port was in use. I put the file back, and started it in the next
+  minute. That minute refused f1 as `unknown_stage`, and read `push arriving lost 1 id=102` for a
+  message that f1 had dropped. Any minutes until the next start keep the failed start's file.
+- **A queue that's taken over just after the LEAVE can leave its minute waiting for good.** old leaves
+  at 40, new takes its queue at 45, and old's last tally says so (`held` empty, `last` 45, `at` 50).
+  That isn't final, so a real `lost 1 id=102` turned into `push/old=stale`. "Deploys" doesn't say that
+  handing a queue over is part of the work that has to stop first. With bug 3, it's only safe for a
+  leaver to go on counting its queue as `held`, and nothing tells it to.
+- **One straggler erases a later stage's delay.** A minute read `push delayed 105s`. Then g1 got one
+  more message at 300, and dropped it. That left only `gateway delayed 240s`, and push had `late=0`.
+  A delay early in a minute doesn't show either: a message that left g1 at 1 and push at 69 gave no
+  finding. Both follow from README.md's definition.
+- **A finding can go back to `waiting` just before it expires.** old leaves at 59, and its last tallies,
+  at 61, include an empty one for M+1. Once M had expired, old was forgotten, and M+1 went from
+  `lost 1 id=102` to `push/old=stale`.
+- **Senders shouldn't all report at the same instant,** and README.md doesn't say so. A burst of 600
+  tallies was all answered, but half of a burst of 6,000 overflowed the socket. That's 100 senders
+  with an hour's tallies each.
+
+### What else I tried, and found nothing wrong with
+- 1,840 random minutes that followed each message through three stages, with drops, copies, queues and
+  up to three handovers in a row, and no loss. Tallies and LEAVEs came in any order, with a query after
+  each. Five showed a false loss, all among the 920 in which leavers stop counting what they've handed
+  over, as in bug 3. The other 920 showed none.
+- A whole day of 10,000 joined senders, each counted in every minute. It named the one lost message
+  among 14.4 million, in 14 s. It took 1.5 GB of memory and 2.4 GB of disk, and 11 s to restart.
+- 2,000 tallies a second, which is README.md's advice for 1,000 senders, beside three queries over a
+  day of ten deploys, and while either of those days was expiring. All were answered within 0.2 s.
+- Running out of memory. It answered `down`, still took queries, restarted, and recovered by expiry.
+- Data saved by commits 6541fa4, 27ef175 and a29bc98, which read the same after an upgrade. On going
+  back, the first two refused to start, rather than lose data.
+- A 135 MB answer, 50 clients that stop reading beside 800 idle ones, and 20,000 queries on one
+  connection.
+- With joined senders, a clock that leaps two days ahead and back, and one that's put back five hours.
