@@ -889,6 +889,62 @@ test "a tally isn't final in a minute that lists its sender" {
   })
 }
 
+// ## Handovers
+
+// The tally of a sender of push that joined at 08:20, and still has 101 in its queue.
+fn old_with_101(at: Str) -> Text {
+  tally("push old", [101], [], held: [101], since: "08:20:00", last: "08:30:30", at: at)
+}
+
+fn with_101_sent_to_old(scenario: fn()) {
+  with_pipeline("gateway: g1\npush:\n", () => {
+    submit(relayed("gateway g1", [101], at: "08:45:00"))
+    submit(join("push old", "08:20:00"))
+    scenario()
+  })
+}
+
+test "a queue that's handed over twice waits for its newest sender" {
+  with_101_sent_to_old(() => {
+    submit(join("push mid", "08:30:20"))
+    submit(leave("push old", "08:30:40"))
+    submit(old_with_101(at: "08:30:40"))
+    submit(
+      tally("push mid", [], [], held: [101], since: "08:30:20", last: "08:30:45", at: "08:38:00")
+    )
+    expect ask(show_problems) == problems(["push holding 1"])
+
+    submit(join("push new", "08:38:10"))
+    submit(leave("push mid", "08:38:25"))
+    submit(pushed("mid", "08:30:20", [], last: "08:38:20", at: "08:38:25"))
+    expect ask(show_problems) == problems(["* waiting push/new=missing"])
+    kill()
+    start([])
+    expect ask(show_problems) == problems(["* waiting push/new=missing"])
+
+    submit(pushed("new", "08:38:10", [], last: "08:38:10", at: "08:38:15"))
+    expect ask(show_problems) == problems(["* waiting push/new=stale"])
+    submit(tally("push new", [], [101], since: "08:38:10", last: "08:38:30", at: "08:45:00"))
+    expect ask(show_problems) == problems(["push delayed 450s"])
+  })
+}
+
+test "an empty tally's `last` is a message's time once it's later than the JOIN" {
+  with_pipeline("gateway: g1\npush:\n", () => {
+    submit(relayed("gateway g1", [101, 102], at: "08:45:00"))
+    submit(join("push a", "08:20:00"))
+    submit(pushed("a", "08:20:00", [101], at: "08:45:00"))
+    submit(join("push b", "08:38:10"))
+    submit(pushed("b", "08:38:10", [], last: "08:38:10", at: "08:38:15"))
+    expect ask(show_problems) == message_is_lost
+
+    submit(pushed("b", "08:38:10", [], last: "08:38:11", at: "08:40:10"))
+    expect ask(show_problems) == problems(["push behind 1", "* waiting push/b=stale"])
+    submit(pushed("b", "08:38:10", [], last: "08:38:11", at: "08:40:11"))
+    expect ask(show_problems) == problems(["push arriving lost 1 id=102", "push delayed 431s"])
+  })
+}
+
 // ## Silent senders
 
 const a_is_awaited = "* waiting push/a=missing"
