@@ -335,3 +335,38 @@ pub proof fn a_joined_sender_is_waited_for(
     )
   }
 }
+
+// **Handovers.** A sender may have passed its queue on when its counters last changed, even if that
+// left them all empty. So each check that needs a sender that joined less than the patience after
+// that waits for a tally from when that patience ran out, or from its LEAVE.
+pub proof fn an_heir_is_waited_for(
+  state: State,
+  minute: Minute,
+  window: Window,
+  patience: Duration,
+  silence: Duration?,
+  at: Int,
+  giver: Name,
+  heir: Name,
+) {
+  spec own = state.pipeline_at(minute).stages
+  claim if own.get(at) is some(stage)
+      and not state.has_expired(minute, window)
+      and state.reports.row((minute, stage.name, giver)) is some(:newest(given))
+      and state.members.row((stage.name, giver)) is some(giving)
+      and given.last_counted_at > giving.joined_at
+      and state.members.row((stage.name, heir)) is some(member)
+      and member.joined_at < given.last_counted_at + patience
+      and not (member.left_at is some(left_at) and left_at < beginning(minute))
+      and not (state.reports.row((minute, stage.name, heir)) is some(:newest(tally))
+        and (tally.taken_at >= given.last_counted_at + patience
+          or (member.left_at is some(left_at) and tally.taken_at >= left_at)))
+      and state.stages_at(minute, window, silence) returns stages
+      and balance.judge(stages, minute, patience) returns all {
+    balance.is_waited_for(
+      all,
+      at,
+      may_balance: state.is_silent(minute, stage, heir, window, silence),
+    )
+  }
+}

@@ -6,32 +6,11 @@ import ./datagrams { Announcement, Submission, Verb }
 import ./minutes { Minute, Window }
 import ./pipelines
 import ./state { Outcome, State }
-import ./worlds { Layout, Message, Place, Senders, Shift, Skew, World, flawless, stage_count }
+import ./worlds {
+  Layout, Message, Place, Senders, Shift, Skew, World, flawless, is_fair, stage_count, true_verdict,
+}
 
 const long_afterward = 10_000
-
-// Whether a verdict blames a place for nothing but what has happened there.
-fn is_fair(verdict: Verdict, lost: [u64], doubled: [u64]) -> Bool {
-  match verdict {
-    :waiting(_) | :balanced => true
-    :lost(count, id) => count <= lost.size and (id is none or lost.any(each => id == each))
-    :doubled(count, id) => count <= doubled.size and (id is none or doubled.any(each => id == each))
-    :mismatched => lost.size > 0 and doubled.size > 0
-  }
-}
-
-// A loss and a duplicate of the same message cancel out.
-fn true_verdict(lost: [u64], doubled: [u64]) -> Verdict {
-  var shortfalls = Map<u64, Int>()
-  for id in lost { shortfalls.get_or_insert(id, 0) += 1 }
-  for id in doubled { shortfalls.get_or_insert(id, 0) -= 1 }
-
-  shortfalls.retain((_, shortfall) => shortfall != 0)
-  id: u64? = if shortfalls.size == 1 { shortfalls.keys()[0] } else { none }
-  if lost.size > doubled.size { return :lost(lost.size - doubled.size, id) }
-  if lost.size < doubled.size { return :doubled(doubled.size - lost.size, id) }
-  if shortfalls.is_empty() { :balanced } else { :mismatched }
-}
 
 fn World.verdicts(
   self,

@@ -1,5 +1,6 @@
 // A model of a pipeline, which follows messages one by one and says what each sender would report.
 // It knows nothing of how the findings are reached.
+import ./balance { Verdict }
 import ./counters { Counter }
 import ./datagrams { Submission }
 import ./fixtures { counter_of }
@@ -257,6 +258,29 @@ pub fn World.harm(self, stage: Int, place: Place) -> (List<u64>, List<u64>) {
     here.filter(fault => fault.is_loss).map(fault => fault.id),
     here.filter(fault => not fault.is_loss).map(fault => fault.id),
   )
+}
+
+// Whether a verdict blames a place for nothing but what has happened there.
+pub fn is_fair(verdict: Verdict, lost: [u64], doubled: [u64]) -> Bool {
+  match verdict {
+    :waiting(_) | :balanced => true
+    :lost(count, id) => count <= lost.size and (id is none or lost.any(each => id == each))
+    :doubled(count, id) => count <= doubled.size and (id is none or doubled.any(each => id == each))
+    :mismatched => lost.size > 0 and doubled.size > 0
+  }
+}
+
+// A loss and a duplicate of the same message cancel out.
+pub fn true_verdict(lost: [u64], doubled: [u64]) -> Verdict {
+  var shortfalls = Map<u64, Int>()
+  for id in lost { shortfalls.get_or_insert(id, 0) += 1 }
+  for id in doubled { shortfalls.get_or_insert(id, 0) -= 1 }
+
+  shortfalls.retain((_, shortfall) => shortfall != 0)
+  id: u64? = if shortfalls.size == 1 { shortfalls.keys()[0] } else { none }
+  if lost.size > doubled.size { return :lost(lost.size - doubled.size, id) }
+  if lost.size < doubled.size { return :doubled(doubled.size - lost.size, id) }
+  if shortfalls.is_empty() { :balanced } else { :mismatched }
 }
 
 // ## What the server has heard
