@@ -223,7 +223,8 @@ pipeline lists it.
    unless the minute began after its LEAVE. A check for which that's too early waits for it as
    `missing`, unless that check is [settled](#silent-senders). Only while one waits for it does
    `tallies=` include it. It isn't a believed tally.
-4. If its tally is empty, its `last` doesn't count as a message's time.
+4. An empty tally's `last` doesn't count as a message's time if it's no later than the sender's JOIN.
+   A later one counts like any other, since it may be when the sender handed over its queue.
 5. Its tally is *final* if `last` is no later than its LEAVE, and `at` no earlier. A final tally is
    judged as if taken at the moment of the query, with nothing held. If it did hold messages, its
    `last` is taken to be its LEAVE. They're lost inside the stage, unless another of its senders
@@ -358,6 +359,9 @@ a healthy stage blamed. They trust Stet's store, and don't say that an answer co
   when it began. It waits at least for a believed tally that was taken once that patience had run
   out, or once the sender had left. If the sender is silent, a check may be `balanced` instead, but
   nothing else.
+- It waits in the same way for each that joined less than the patience after the `last` of another
+  of its stage's joined senders, even if that tally is empty, so long as its `last` is after its own
+  JOIN. So a queue's new owner is waited for, however many have had it before.
 - A complete check is `balanced` exactly when the counts and both sums agree, allowing for drops,
   copies and queues. Otherwise it gives the net difference in count, or `mismatched`. So two losses
   and a duplicate are `lost 1`, and a loss and a duplicate of the same message are `balanced`.
@@ -388,7 +392,8 @@ that have stood still. That's proved when any of these is true of the stage befo
   senders join, leave and hand over their queues at any time, and LEAVEs come late. Where one
   crashes, it's only checked that nothing is invented. Each last tally is taken at the time of the
   LEAVE. One that's taken minutes later, and arrives before the LEAVE, can show a queue that was
-  handed over as `doubled`, until the LEAVE comes.
+  handed over as `doubled`, until the LEAVE comes. src/handovers.tests passes one stage's queue along
+  up to five senders, whose datagrams come in any order.
 - **That a waiting check names the same senders with `--silence` as without,** in those deploys.
 - **`behind`, `delayed` and the rest of `holding`,** against the same model, or by examples where
   senders have joined.

@@ -13,8 +13,11 @@ pub fn Member.has_left_before(self, minute: Minute) -> Bool {
 pub fn Member.judged(self, tally: Tally, now: Moment) -> Tally {
   var judged = tally
 
-  // An empty tally's `last` is only the time that the sender started.
-  if tally.is_empty() { judged.last_counted_at = Moment.epoch() }
+  // Such a `last` is only the time that the sender started. A later one may be when it handed over
+  // its queue.
+  if tally.is_empty() and tally.last_counted_at <= @joined_at {
+    judged.last_counted_at = Moment.epoch()
+  }
 
   // A final tally can't change any more, and nothing will take its messages out of the queue.
   if @left_at is some(left_at) and tally.last_counted_at <= left_at <= tally.taken_at {

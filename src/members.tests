@@ -28,7 +28,8 @@ test "a queue stays as it is until the tally is final" {
   expect member.judged(tally(30, 99, [1], held: [1]), now) == tally(30, 99, [1], held: [1])
 }
 
-test "an empty tally has no last message, though its `last` still says whether it's final" {
+test "an empty tally has no last message, unless its `last` is later than the JOIN" {
   expect leaver.judged(tally(20, 100, []), now) == tally(0, 900, [])
-  expect leaver.judged(tally(101, 200, []), now) == tally(0, 200, [])
+  expect leaver.judged(tally(21, 100, []), now) == tally(21, 900, [])
+  expect leaver.judged(tally(101, 200, []), now) == tally(101, 200, [])
 }

@@ -150,7 +150,8 @@ spec fn State.overlooks(self, key: Key) -> Bool {
 
 // README.md's rules for the tally of a sender that has joined.
 spec fn as_judged(tally: Tally, member: Member, now: Moment) -> Tally {
-  last = if has_counts(tally) { tally.last_counted_at } else { Moment.epoch() }
+  is_a_message = has_counts(tally) or tally.last_counted_at > member.joined_at
+  last = if is_a_message { tally.last_counted_at } else { Moment.epoch() }
   match member.left_at {
     some(left_at) if tally.last_counted_at <= left_at and tally.taken_at >= left_at => Tally {
       ..tally,
