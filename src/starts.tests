@@ -1,6 +1,7 @@
 // Which pipeline each minute gets, as the real main is started with one file or another.
 import server/scenarios { checkpoint, kill, start }
 import ./main
+import ./minutes { Minute }
 import ./scenes { ask, day_at, submit, tally, tally_port }
 
 with scenarios
@@ -24,18 +25,22 @@ fn start_with(file: File) {
   start([])
 }
 
-type Obstacle = query_port_in_use | tally_port_in_use
+table Obstacle      | exit_code: Int {
+  query_port_in_use | 1
+  tally_port_in_use | 1
+  data_in_use       | 3
+  bad_option        | 2
+}
 
-// The server has to be stopped already.
+// The server has to be stopped, unless it's what is using the data.
 fn fail_to_start(file: File, obstacle: Obstacle) {
-  match obstacle {
-    :query_port_in_use => scenarios.listen_at("squatter", query_port)
-    :tally_port_in_use => scenarios.udp_listen_at("squatter", tally_port)
-  }
+  if obstacle is :query_port_in_use { scenarios.listen_at("squatter", query_port) }
+  if obstacle is :tally_port_in_use { scenarios.udp_listen_at("squatter", tally_port) }
 
   scenarios.write_file("chat.txt", file.text)
-  expect scenarios.run_command(flags).exit_code == 1
-  scenarios.close("squatter")
+  arguments = if obstacle is :bad_option { "{flags} --keep 0s" } else { flags }
+  expect scenarios.run_command(arguments).exit_code == obstacle.exit_code
+  if obstacle is :query_port_in_use | :tally_port_in_use { scenarios.close("squatter") }
 }
 
 fn problems_in(minute: Str) -> Text { ask("PROBLEMS {day_at(minute)} {day_at(minute)}") }
@@ -53,7 +58,7 @@ fn submit_filtered_traffic(minute: Str, at: Str) {
 // ## Starts that fail
 
 test "a start that finds a port in use doesn't change the pipeline" {
-  obstacle = each(Obstacle.all)
+  obstacle = each(Obstacle.query_port_in_use, :tally_port_in_use)
   with_new_folder(() => {
     start_with(:long)
     scenarios.send_sigterm()
@@ -68,11 +73,84 @@ test "a start that finds a port in use doesn't change the pipeline" {
 }
 
 test "a first start that finds a port in use doesn't give the past its pipeline" {
-  obstacle = each(Obstacle.all)
+  obstacle = each(Obstacle.query_port_in_use, :tally_port_in_use)
   with_new_folder(() => {
     fail_to_start(:short, obstacle)
     start_with(:long)
     submit_filtered_traffic("08:30", at: "08:33")
     expect problems_in("08:30") == "END"
+  })
+}
+
+// ## Any history
+
+type FewMinutes = Int where 1 <= it <= 4
+type Step = start(File) | fail_to_start(File, Obstacle) | report(ago: FewMinutes) | wait(FewMinutes)
+type Steps = List<Step> where it.size <= 8
+
+// The minutes that any steps can reach, with the scene's first one in the middle.
+const first_minute: Minute = minutes.parse("2027-03-01T08:10Z") else panic("that's a minute")
+const minute_count = 100
+
+// What README.md and NOTES.md say of each minute's pipeline.
+data Model {
+  files: List<File> = [],  // from `first_minute` on, once a start has succeeded
+  end_of_reports: Minute = 0,
+  running: File? = none,
+}
+
+fn current_minute() -> Minute { checkpoint().at / 60_000 }
+
+fn Model.apply(edit self, file: File) {
+  @files.grow_to(minute_count, file)
+  for minute in max(current_minute() + 1, @end_of_reports)..first_minute + minute_count {
+    @files[minute - first_minute] = file
+  }
+}
+
+fn Model.follow(edit self, step: Step) {
+  match step {
+    :start(file) => {
+      start_with(file)
+      @apply(file)
+      @running = file
+    }
+    :fail_to_start(file, :data_in_use) => if @running is not none {
+      fail_to_start(file, :data_in_use)
+    }
+    :fail_to_start(file, obstacle) => {
+      if @running.take() is not none { kill() }
+      fail_to_start(file, obstacle)
+    }
+    :report(ago) => if @running is not none {
+      minute = current_minute() - ago
+      time = minutes.text(minute)[11..16]
+      submit(tally("gateway g1", [], [], minute: time, last: "08:00:00", at: "08:00:00"))
+      @end_of_reports = max(@end_of_reports, minute + 1)
+    }
+    :wait(count) => scenarios.wait(1m * count)
+  }
+}
+
+// Every minute is waiting for its filter, if it has one.
+fn files_in_force() -> List<File> {
+  scenarios.move_clock(2h)
+  span = "{minutes.text(first_minute)} {minutes.text(first_minute + minute_count - 1)}"
+  ask("PROBLEMS {span}")
+    .lines()
+    .filter(line => line != "END")
+    .map(line => if line.contains(" filter/f1=") { File.long } else { :short })
+}
+
+test "each minute has the pipeline that the starts that succeeded gave it" (
+  steps: Steps,
+  last: File,
+) {
+  with_new_folder(() => {
+    var model = Model {}
+    for step in steps { model.follow(step) }
+
+    if model.running is none { model.follow(:start(last)) }
+    expect files_in_force() == model.files
   })
 }
