@@ -64,6 +64,8 @@ SPEC.md is a short brief. The owner has confirmed these answers.
     sender.
 14. Without `--silence`, nobody is silent, and no check is settled while it lacks a tally that it
     needs.
+15. A start that exits without listening on both ports changes no minute's pipeline. One that
+    succeeds applies its file before it answers anything.
 
 ## Other rules
 - A listed sender counts toward a minute's 2,000 only once it has reported, and is never turned away.

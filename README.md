@@ -149,6 +149,8 @@ taken off the list.
 
 ### Changing the pipeline
 Edit the file and restart. The edit applies to messages that are created from the next minute on.
+A start that exits without listening on both ports changes no minute's pipeline.
+
 A message that takes another route than its minute's pipeline can look lost or doubled, as when a
 new filter drops one from an earlier minute. So distrust the minutes around a change of stages.
 

@@ -52,6 +52,16 @@ fn adopt_from_next_minute(pipeline: Pipeline) {
   })
 }
 
+// This waits until both ports are ours, so that a start that fails changes no minute's pipeline.
+fn begin_serving(pipeline: Pipeline, address: Str) {
+  adopt_from_next_minute(pipeline) catch e {
+    Log.line("can't save the pipeline: {e}")
+    tasks.quit(1)
+  }
+
+  Console.line("listening on {address}")
+}
+
 fn receive_tallies(socket: net.Socket, keep: Duration) {
   intake.serve(socket, keep)
   if not tasks.is_canceled() {
@@ -60,14 +70,14 @@ fn receive_tallies(socket: net.Socket, keep: Duration) {
   }
 }
 
-fn serve(options: Options) {
+fn serve(options: Options, pipeline: Pipeline) {
   timing = Timing { patience: options.patience, slow: options.slow, silence: options.silence }
   socket = net.listen_udp(options.tallies.host, options.tallies.port)
   has_listened = listener.serve(
     options.queries.host,
     options.queries.port,
     talk.options,
-    port => Console.line("listening on {options.queries.line_with_port(port)}"),
+    port => begin_serving(pipeline, options.queries.line_with_port(port)),
     connection => talk.handle_connection(edit connection, timing, options.keep),
     talk.send_goodbye,
     background: () => {
@@ -85,7 +95,6 @@ fn main() {
   pipeline = read_pipeline(options.pipeline)
   data: Path = options.data?.path() else "data"
   with saved_state.Store = database.open_in(data, saved_state.Options {}) {
-    adopt_from_next_minute(pipeline)
-    database.upkeep().run(() => serve(options))
+    database.upkeep().run(() => serve(options, pipeline))
   }
 }

@@ -1,4 +1,5 @@
 // Which pipeline each minute gets, as the real main is started with one file or another.
+import tasks
 import server/scenarios { checkpoint, kill, start }
 import ./main
 import ./minutes { Minute }
@@ -79,6 +80,41 @@ test "a first start that finds a port in use doesn't give the past its pipeline"
     start_with(:long)
     submit_filtered_traffic("08:30", at: "08:33")
     expect problems_in("08:30") == "END"
+  })
+}
+
+// Until then, a new folder has no pipeline at all.
+test "nothing is answered until the file has been saved" {
+  with_new_folder(() => {
+    fail_to_start(:short, :tally_port_in_use)
+    scenarios.write_file("chat.txt", File.long.text)
+    scenarios.set_disk_fault(:slow(1s))
+    _ = scenarios.start_command(flags)
+    scenarios.udp_connect_to("service", tally_port)
+    _ = tasks.all(
+      () => expect first_answer("team", "MINUTE {day_at("08:30")}\n").contains("filter counted "),
+      () => expect first_answer("service", tally("filter f1", [], [])).starts_with("OK "),
+    )
+  })
+}
+
+fn first_answer(client: Str, request: Str) -> Text {
+  loop {
+    answer = scenarios.write_bytes(client, request, 100ms).bytes().utf8_lossy()
+    if not answer.is_empty() { return answer }
+    scenarios.wait(100ms)
+  }
+}
+
+test "the server exits with 1 if it can't save its file" {
+  with_new_folder(() => {
+    start_with(:long)
+    scenarios.send_sigterm()
+    scenarios.write_file("chat.txt", File.short.text)
+    scenarios.set_disk_fault(:full)
+    result = scenarios.run_command(flags)
+    expect result.exit_code == 1 and result.stdout.is_empty()
+    expect result.stderr.contains("can't save the pipeline")
   })
 }
 
