@@ -3,7 +3,7 @@ import tasks
 import server/scenarios { checkpoint, kill, start }
 import ./main
 import ./minutes { Minute }
-import ./scenes { ask, day_at, submit, tally, tally_port }
+import ./scenes { ask, day_at, send, submit, tally, tally_port }
 
 with scenarios
 
@@ -115,6 +115,38 @@ test "the server exits with 1 if it can't save its file" {
     result = scenarios.run_command(flags)
     expect result.exit_code == 1 and result.stdout.is_empty()
     expect result.stderr.contains("can't save the pipeline")
+  })
+}
+
+// ## Clocks that are put back
+
+fn expect_only_the_later_minute_to_have_the_filter() {
+  submit_filtered_traffic("09:10", at: "09:13")
+  expect problems_in("09:10") == "END" and problems_in("08:30") == "END"
+  expect send(tally("filter f1", [101], [101])).starts_with("ERR unknown_stage ")
+}
+
+test "an edit applies soon after a clock that was ahead at startup is put right" {
+  with_new_folder(() => {
+    start_with(:short)
+    for who in ["gateway g1", "push p1"] { submit(tally(who, [101], [101])) }
+
+    kill()
+    scenarios.move_clock(8h)
+    start_with(:long)
+    scenarios.wait(5s)
+    scenarios.move_clock(-8h)
+    scenarios.wait(15m)
+    expect_only_the_later_minute_to_have_the_filter()
+
+    scenarios.move_clock(-5h)
+    scenarios.wait(2m)
+    scenarios.move_clock(5h)
+    expect_only_the_later_minute_to_have_the_filter()
+
+    kill()
+    start([])
+    expect_only_the_later_minute_to_have_the_filter()
   })
 }
 
