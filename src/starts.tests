@@ -153,7 +153,15 @@ test "an edit applies soon after a clock that was ahead at startup is put right"
 // ## Any history
 
 type FewMinutes = Int where 1 <= it <= 4
-type Step = start(File) | fail_to_start(File, Obstacle) | report(ago: FewMinutes) | wait(FewMinutes)
+
+type Step =
+  | start(File)
+  | fail_to_start(File, Obstacle)
+  | report(ago: FewMinutes)
+  | wait(FewMinutes)
+  | put_clock_forward(FewMinutes)
+  | put_clock_back(FewMinutes)
+
 type Steps = List<Step> where it.size <= 8
 
 // The minutes that any steps can reach, with the scene's first one in the middle.
@@ -197,6 +205,12 @@ fn Model.follow(edit self, step: Step) {
       @end_of_reports = max(@end_of_reports, minute + 1)
     }
     :wait(count) => scenarios.wait(1m * count)
+    :put_clock_forward(count) => scenarios.move_clock(1m * count)
+    :put_clock_back(count) => {
+      scenarios.move_clock(-1m * count)
+      scenarios.wait(2s)
+      if @running is some(file) { @apply(file) }
+    }
   }
 }
 
@@ -210,15 +224,40 @@ fn files_in_force() -> List<File> {
     .map(line => if line.contains(" filter/f1=") { File.long } else { :short })
 }
 
-test "each minute has the pipeline that the starts that succeeded gave it" (
-  steps: Steps,
-  last: File,
-) {
+fn expect_the_models_files(steps: [Step], last: File) {
   with_new_folder(() => {
     var model = Model {}
     for step in steps { model.follow(step) }
 
     if model.running is none { model.follow(:start(last)) }
     expect files_in_force() == model.files
+  })
+}
+
+test "each minute has the pipeline that the starts and the clock gave it" (
+  steps: Steps,
+  last: File,
+) {
+  expect_the_models_files(steps, last)
+}
+
+// Few of those histories have an edit and then a clock that goes back, so these all do.
+test "putting the clock back is like starting again, whatever has happened since an edit" (
+  steps: Steps,
+  back: FewMinutes,
+) {
+  edit_file: List<Step> = [:start(:short), :start(:long)]
+  expect_the_models_files(edit_file + steps + [:put_clock_back(back)], :long)
+}
+
+// The store's own time stands still through a step of up to a minute.
+test "so is putting it back by a few seconds, into the minute before" {
+  with_new_folder(() => {
+    start_with(:short)
+    scenarios.wait(65s)
+    start_with(:long)
+    scenarios.move_clock(-20s)
+    scenarios.wait(20s)
+    expect problems_in("09:01").contains(" filter/f1=missing ")
   })
 }
