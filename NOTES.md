@@ -66,6 +66,8 @@ SPEC.md is a short brief. The owner has confirmed these answers.
     needs.
 15. A start that exits without listening on both ports changes no minute's pipeline. One that
     succeeds applies its file before it answers anything.
+16. Neither a failed start nor a move of the clock changes the pipeline of a minute that has a sender
+    counted or awaited.
 
 ## Other rules
 - A listed sender counts toward a minute's 2,000 only once it has reported, and is never turned away.
@@ -88,6 +90,8 @@ SPEC.md is a short brief. The owner has confirmed these answers.
 - If tallies are already saved for the next minute or later, as when the clock is behind, the file
   applies from after the last of those minutes, and the log says so. If the server and a sender once
   had clocks that were both far ahead, edits wait that long, unless the data folder is cleared.
+- The server looks every second for a clock that has been put back. As at a start, the file then
+  applies to each later minute that's after the last saved tally, even one that had already passed.
 - A pipeline has at most 32 stages and 1,000 senders. A name has 1 to 64 letters, digits, `-`, `_`
   or `.`. In the file, `#` starts a comment. A count is at most 10^12.
 - A sender that loses its counts leaves its unfinished minutes `waiting` until they expire. To avoid

@@ -151,6 +151,11 @@ taken off the list.
 Edit the file and restart. The edit applies to messages that are created from the next minute on.
 A start that exits without listening on both ports changes no minute's pipeline.
 
+If the clock is put back while the server runs, then within a minute the file that it read at startup
+applies just as if it had been started at that moment. **Minutes that begin before then keep the
+earlier pipeline,** so an edit is held up for as long as the clock stays ahead. Neither a failed start
+nor a move of the clock changes the pipeline of a minute that has a sender counted or awaited.
+
 A message that takes another route than its minute's pipeline can look lost or doubled, as when a
 new filter drops one from an earlier minute. So distrust the minutes around a change of stages.
 

@@ -9,12 +9,11 @@ import system
 import tasks
 import server/config
 import server/listener
-import server/rules
 import server/saved_state
+import ./adoption
 import ./audits { Timing }
 import ./expiry
 import ./intake
-import ./minutes
 import ./pipelines { Pipeline }
 import ./state { database }
 import ./talk
@@ -41,20 +40,9 @@ fn read_pipeline(file: cli.File) -> Pipeline {
   }
 }
 
-fn adopt_from_next_minute(pipeline: Pipeline) {
-  database.change(rules.no_caller(), (state, tx) => {
-    next = minutes.containing(tx.now + 1m) else panic("the clock is out of range")
-    state.adopt(pipeline, next)
-    if state.end_of_reports() > next {
-      from = minutes.start(state.end_of_reports())
-      tx.log_after_commit("tallies are ahead of the clock, so the pipeline applies from {from}")
-    }
-  })
-}
-
 // This waits until both ports are ours, so that a start that fails changes no minute's pipeline.
 fn begin_serving(pipeline: Pipeline, address: Str) {
-  adopt_from_next_minute(pipeline) catch e {
+  adoption.adopt_from_next_minute(pipeline) catch e {
     Log.line("can't save the pipeline: {e}")
     tasks.quit(1)
   }
@@ -81,7 +69,11 @@ fn serve(options: Options, pipeline: Pipeline) {
     connection => talk.handle_connection(edit connection, timing, options.keep),
     talk.send_goodbye,
     background: () => {
-      _ = tasks.all(() => receive_tallies(socket, options.keep), () => expiry.run(options.keep))
+      _ = tasks.all(
+        () => receive_tallies(socket, options.keep),
+        () => expiry.run(options.keep),
+        () => adoption.follow_clock(pipeline),
+      )
     },
   )
   if not has_listened { tasks.quit(1) }

@@ -150,6 +150,41 @@ test "an edit applies soon after a clock that was ahead at startup is put right"
   })
 }
 
+test "an edit that couldn't be saved when the clock was put right applies once it can be" {
+  with_new_folder(() => {
+    start_with(:short)
+    scenarios.move_clock(8h)
+    start_with(:long)
+    scenarios.set_disk_fault(:full)
+    scenarios.move_clock(-8h)
+    scenarios.wait(1m + 30s)
+    scenarios.set_disk_fault(:ok)
+    scenarios.wait(1m)
+    expect not problems_in("09:01").contains(" filter/f1=missing ")
+    expect problems_in("09:02").contains(" filter/f1=missing ")
+  })
+}
+
+test "a tally that races the clock's being put right keeps the pipeline that accepted it" {
+  with_new_folder(() => {
+    start_with(:long)
+    scenarios.move_clock(8h)
+    start_with(:short)
+    scenarios.wait(55s)
+    early = tally("filter f1", [], [], minute: "09:01", last: "08:00:00", at: "09:00:55")
+    reply = simulate(only: [], () => {
+      scenarios.move_clock(-8h)
+      scenarios.wait(each(0s, 500ms, 900ms, 2s))
+      send(early)
+    })
+
+    scenarios.wait(2m)
+    expect reply.starts_with("OK ") or reply.starts_with("ERR unknown_stage ")
+    expect ask("MINUTE {day_at("09:01")}").contains("filter counted ") == reply.starts_with("OK ")
+    expect not ask("MINUTE {day_at("09:02")}").contains("filter counted ")
+  })
+}
+
 // ## Any history
 
 type FewMinutes = Int where 1 <= it <= 4

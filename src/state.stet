@@ -104,6 +104,12 @@ pub fn State.adopt(edit self, pipeline: Pipeline, earliest: Minute) {
   }
 }
 
+// Whether the last pipeline comes into force later than it would if it were adopted from
+// `earliest`.
+pub fn State.could_adopt_sooner(self, earliest: Minute) -> Bool {
+  @pipelines.all().after(max(earliest, @end_of_reports())).count() > 0
+}
+
 // The minute after the last one that has a report, or 0 if none has.
 pub fn State.end_of_reports(self) -> Minute {
   claim every key: Key {
