@@ -1,3 +1,6 @@
+import system { FakeDisk }
+import tasks
+import server/rules
 import ./fixtures { counter_of, empty_tally }
 
 const window = Window(Moment.from_seconds(3600), 1h)
@@ -523,4 +526,65 @@ test "whatever the clock and --keep do, a minute has every sender that it ever h
       expect state.reports.has(key) or state.reports.count_under(key.0) == 0
     }
   }
+}
+
+// ## What holds up tallies
+
+with Fs, Disk, FileInfo, FileControl = FakeDisk.new()
+
+// At this time, the minutes from 60 to 1,500 are kept.
+const next_day = Window(Moment.from_seconds(90_000), 24h)
+
+// Adds senders that are forgotten but not yet removed, senders that are remembered, and minutes
+// with tallies. Only one sender has left in the first minute.
+fn State.crowd(edit self, forgotten: Size, remembered: Size, minute_count: Size) {
+  @adopt(pipelines.parse("a: listed") catch _ { panic("that's a pipeline") }, 0)
+  for i in 0..forgotten {
+    left_at = Moment.from_ms(59_999 + i * 350)
+    @members.put(("a", "gone{i}"), Member { joined_at: Moment.epoch(), left_at })
+  }
+
+  for i in 0..remembered {
+    left_at: Moment? = if i % 2 == 0 { Moment.from_seconds(3_600 + i) } else { none }
+    @members.put(("a", "s{i}"), Member { joined_at: Moment.epoch(), left_at })
+  }
+
+  for minute in 60..60 + minute_count {
+    submission = Submission { ..busy_submission(minute, Moment.epoch()), sender: "listed" }
+    _ = @record(submission, next_day)
+  }
+}
+
+// It goes through a store, since tables take other work while their rows are unsaved.
+fn crowded_state(forgotten: Size, remembered: Size, minute_count: Size) -> Frozen<State> {
+  with saved_state.Store = database.open_in("data", saved_state.Options {}) {
+    database.change(
+      rules.no_caller(),
+      (state, _) => state.crowd(forgotten, remembered, minute_count),
+    )
+    database.state()
+  }
+}
+
+// A test counts calls and loop passes as CPU time, so this doesn't depend on the machine. It's too
+// little to visit each sender, or each minute.
+fn expect_little_work(state: State, change: concurrent fn(edit State)) {
+  tasks.isolated(limits: tasks.Limits { cpu: :total(50us) }, () => {
+    var draft = copy state
+    change(edit draft)
+  })
+}
+
+test "a JOIN or a LEAVE takes little work, whatever is remembered or has been forgotten" {
+  (remembered, answer) = each((2, Answer.accepted), (9_999, :accepted), (10_000, :full))
+  state = crowded_state(each(0, 10_000), remembered, each(0, 1_440))
+  expect_little_work(state, draft => expect draft.join("new", 4_000, next_day) == answer)
+  expect_little_work(state, draft => expect draft.join("gone0", 4_000, next_day) == answer)
+  expect_little_work(state, draft => expect draft.join("s1", 4_000, next_day) is :conflict)
+  expect_little_work(state, draft => expect draft.leave("s1", 4_000, next_day) is :accepted)
+}
+
+test "so does expiry, apart from what it removes" {
+  state = crowded_state(each(1, 10_000), each(0, 10_000), each(0, 1_440))
+  expect_little_work(state, draft => expect draft.expire_one(next_day))
 }
