@@ -31,7 +31,7 @@ pub type State {
   // The stages that had traffic turned away because the minute was full. They wait until it
   // expires.
   marks: store.Table<Mark, ()> = store.Table(),
-  members: store.Table<MemberKey, Member> = store.Table(),
+  members: store.Table<MemberKey, Member, store.InMemory, MemberIndexes> = store.Table(),
   // The minute after the last one that was removed or closed. Earlier ones stay expired even if the
   // clock goes back or --keep is raised, since resends might bring back only some of their senders.
   kept_from: Minute = 0,

@@ -1,7 +1,9 @@
-import system { FakeDisk }
+import system { FakeDisk, FakeEnv }
 import tasks
 import server/rules
 import ./fixtures { counter_of, empty_tally }
+
+with Fs, Disk, FileInfo, FileControl = FakeDisk.new(), Env = FakeEnv {}
 
 const window = Window(Moment.from_seconds(3600), 1h)
 
@@ -9,6 +11,14 @@ fn state_with(file: Str) -> State {
   var state = State {}
   state.adopt(pipelines.parse(file), 0)
   state
+}
+
+// A table works in another way once its rows have been saved.
+fn as_saved(change: pure fn(edit State)) -> State {
+  with saved_state.Store = database.open_in("data", saved_state.Options {}) {
+    database.change(rules.no_caller(), (state, _) => change(edit state))
+    copy database.state().value
+  }
 }
 
 fn State.submit(edit self, stage: Name, sender: Name, minute: Minute = 0) -> Outcome {
@@ -372,6 +382,31 @@ test "no more than 10,000 senders are remembered, each until its LEAVE's minute 
   expect state.join("newer", 3_600, third_is_oldest) is :full
 }
 
+// Some of the rows are on disk, and the rest are still being changed.
+test "the store's count of the LEAVEs before a time is right, whatever has been put or removed" (
+  saved: List<(Letter, Step?)>,
+  edits: List<(Letter, Step?, Bool)>,
+  time: Step,
+) {
+  var state = as_saved(draft => {
+    for (sender, left_at) in saved { draft.put_member(sender, left_at) }
+  })
+
+  for (sender, left_at, is_removed) in edits {
+    state.put_member(sender, left_at)
+    if is_removed { state.members.remove(("a", "{sender}")) }
+  }
+
+  cutoff = minutes.start(time)
+  expect state.count_leaves_before(cutoff)
+    == state.members.all().values().count(member => member.left_at is some(at) and at < cutoff)
+}
+
+fn State.put_member(edit self, sender: Letter, left_at: Step?) {
+  member = Member { joined_at: Moment.epoch(), left_at: left_at.map(step => minutes.start(step)) }
+  @members.put(("a", "{sender}"), member)
+}
+
 test "a sender is removed with its LEAVE's minute, which then stays expired" {
   var state = state_with("a: listed")
   for name in ["early", "late", "staying"] { expect state.join(name, 0) is :accepted }
@@ -530,8 +565,6 @@ test "whatever the clock and --keep do, a minute has every sender that it ever h
 
 // ## What holds up tallies
 
-with Fs, Disk, FileInfo, FileControl = FakeDisk.new()
-
 // At this time, the minutes from 60 to 1,500 are kept.
 const next_day = Window(Moment.from_seconds(90_000), 24h)
 
@@ -555,15 +588,8 @@ fn State.crowd(edit self, forgotten: Size, remembered: Size, minute_count: Size)
   }
 }
 
-// It goes through a store, since tables take other work while their rows are unsaved.
-fn crowded_state(forgotten: Size, remembered: Size, minute_count: Size) -> Frozen<State> {
-  with saved_state.Store = database.open_in("data", saved_state.Options {}) {
-    database.change(
-      rules.no_caller(),
-      (state, _) => state.crowd(forgotten, remembered, minute_count),
-    )
-    database.state()
-  }
+fn crowded_state(forgotten: Size, remembered: Size, minute_count: Size) -> State {
+  as_saved(state => state.crowd(forgotten, remembered, minute_count))
 }
 
 // A test counts calls and loop passes as CPU time, so this doesn't depend on the machine. It's too

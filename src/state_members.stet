@@ -6,6 +6,14 @@ const max_members = 10_000
 // The stage and the sender.
 type MemberKey = (Name, Name)
 
+data MemberIndexes { left_at: store.Index<Moment> }
+
+MemberIndexes is store.Indexes<MemberKey, Member> {
+  fn add_keys(edit self, _key: MemberKey, member: Member) {
+    if member.left_at is some(at) { @left_at.add(at) }
+  }
+}
+
 // What became of a JOIN or a LEAVE.
 pub type Answer = accepted | future | expired | unknown_stage | unknown_sender | conflict | full
 
@@ -21,7 +29,9 @@ pub fn State.announce(edit self, announcement: Announcement, window: Window) -> 
   spec its_key = (announcement.stage, announcement.sender)
 
   // **Outcomes.** It's refused exactly when there's a reason to, and the first one is given.
-  claim result == (old self).due_answer(announcement, window)
+  claim if (old self).is_rightly_counted(window) {
+    result == (old self).due_answer(announcement, window)
+  }
 
   // **Resends.** Once it's accepted it's remembered. Then it changes nothing, and nor does a
   // refusal.
@@ -135,11 +145,20 @@ fn State.idle_members(self, minute: Minute, stage: Name, window: Window) -> List
 }
 
 fn State.has_all_its_members(self, window: Window) -> Bool {
-  claim result == (@remembered_count(window) >= 10_000)
+  claim if @is_rightly_counted(window) { result == (@remembered_count(window) >= 10_000) }
 
-  if @members.size() < max_members { return false }
-  oldest = @kept(window).oldest
-  @members.all().to_list().count(((_, member)) => not member.has_left_before(oldest)) >= max_members
+  cutoff = minutes.start(@kept(window).oldest)
+  prove @remembered_count(window)
+    == @members.entries().count(((_, member)) => not (member.left_at is some(at) and at < cutoff))
+  prove @remembered_count(window)
+      + @members.entries().count(((_, member)) => member.left_at is some(at) and at < cutoff)
+    == @members.entries().size
+  @members.size() - @count_leaves_before(cutoff) >= max_members
+}
+
+// The store counts them without visiting them.
+fn State.count_leaves_before(self, time: Moment) -> Size {
+  @members.all_by(it => it.left_at).before(time).count()
 }
 
 // A JOIN is about to replace a forgotten sender. Its minutes have to stay expired, or they could be
@@ -187,7 +206,8 @@ fn State.first_leave(self) -> Moment? {
 
   claim result is none or any key: MemberKey { @members.row(key)?.left_at == result }
 
-  @members.all().to_list().filter_map(((_, member)) => member.left_at).min()
+  (_, member) = try @members.all_by(it => it.left_at).limit(1).to_list().first()
+  member.left_at
 }
 
 fn State.remove_members_through(edit self, minute: Minute) {
@@ -200,7 +220,13 @@ fn State.remove_members_through(edit self, minute: Minute) {
     }
   }
 
-  for (key, member) in @members.all().to_list() {
-    if member.left_at is some(at) and at < minutes.end(minute) { @members.remove(key) }
+  for key in @leavers_before(minutes.end(minute)) { @members.remove(key) }
+}
+
+fn State.leavers_before(self, time: Moment) -> List<MemberKey> {
+  claim every key: MemberKey {
+    result.has(key) == (@members.row(key)?.left_at is some(at) and at < time)
   }
+
+  @members.all_by(it => it.left_at).before(time).keys()
 }

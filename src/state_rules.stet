@@ -34,6 +34,14 @@ spec fn State.remembered_count(self, window: Window) -> Int {
     .count(((_, member)) => not (member.left_at is some(at) and @is_too_old(at, window)))
 }
 
+// Whether the store's count of the forgotten senders is right. The claims that need that have to
+// suppose it, since the store tells proofs nothing about the count of a range of an index.
+spec fn State.is_rightly_counted(self, window: Window) -> Bool {
+  cutoff = beginning(max(window.oldest, @kept_from))
+  @count_leaves_before(cutoff)
+    == @members.entries().count(((_, member)) => member.left_at is some(at) and at < cutoff)
+}
+
 spec fn State.remembers(self, announcement: Announcement, window: Window) -> Bool {
   Announcement { verb, stage, sender, at } = announcement
   member = @remembered((stage, sender), window) else return false
