@@ -68,6 +68,8 @@ SPEC.md is a short brief. The owner has confirmed these answers.
     succeeds applies its file before it answers anything.
 16. Neither a failed start nor a move of the clock changes the pipeline of a minute that has a sender
     counted or awaited.
+17. Refused JOINs don't hold up running senders' tallies. A JOIN costs about the same however many
+    senders are remembered or have just been forgotten, and however many minutes are kept.
 
 ## Other rules
 - A listed sender counts toward a minute's 2,000 only once it has reported, and is never turned away.

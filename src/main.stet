@@ -87,6 +87,7 @@ fn main() {
   pipeline = read_pipeline(options.pipeline)
   data: Path = options.data?.path() else "data"
   with saved_state.Store = database.open_in(data, saved_state.Options {}) {
+    state.find_last_reports()
     database.upkeep().run(() => serve(options, pipeline))
   }
 }

@@ -652,6 +652,18 @@ test "a JOIN or a LEAVE is refused with its reason, and a repeat is acknowledged
   })
 }
 
+test "a name that's counted or awaited can't join after a restart either" {
+  with_open_stage(() => {
+    submit(relayed("push u", [101]))
+    expect send(relayed("push v", [102], since: "08:30:05")).starts_with("ERR partial ")
+    kill()
+    start([])
+    for who in ["push u", "push v"] {
+      expect send(join(who, "08:30:20")) == "ERR conflict JOIN {who}"
+    }
+  })
+}
+
 test "an acknowledged JOIN or LEAVE is on disk" {
   with_open_stage(() => {
     submit(join("push a", "08:30:20"))

@@ -118,6 +118,17 @@ test "the server exits with 1 if it can't save its file" {
   })
 }
 
+test "a server whose file is unchanged starts on a full disk, and answers queries" {
+  with_new_folder(() => {
+    start_with(:long)
+    submit_filtered_traffic("08:30", at: "08:33")
+    kill()
+    scenarios.set_disk_fault(:full)
+    start([])
+    expect problems_in("08:30") == "END"
+  })
+}
+
 // ## Clocks that are put back
 
 fn expect_only_the_later_minute_to_have_the_filter() {

@@ -1,6 +1,7 @@
 // The stored data.
-part state_members, state_rules, state_silence
+part state_last_reported, state_members, state_rules, state_silence
 
+import server/rules
 import server/saved_state
 import server/store
 import ./balance { Source }
@@ -28,6 +29,7 @@ pub type State {
   pipelines: store.Table<Minute, Pipeline> = store.Table(),
   // A row that's `missing` is an unlisted sender that's known only from a refused tally.
   reports: store.Table<Key, Report> = store.Table(),
+  last_reported: store.Table<MemberKey, Minute, store.Unsaved> = store.Table(),
   // The stages that had traffic turned away because the minute was full. They wait until it
   // expires.
   marks: store.Table<Mark, ()> = store.Table(),
@@ -78,6 +80,7 @@ pub fn State.adopt(edit self, pipeline: Pipeline, earliest: Minute) {
 
   claim identical(@reports, old @reports) and @kept_from == old @kept_from
   claim identical(@marks, old @marks) and identical(@members, old @members)
+  claim identical(@last_reported, old @last_reported)
 
   from = max(earliest, @end_of_reports())
   prove from == first
@@ -205,6 +208,8 @@ pub fn State.record(edit self, submission: Submission, window: Window) -> Outcom
       or (key == its_key and @report(key) == (old self).report(key).updated(submission.tally))
   }
 
+  claim if (old self).knows_last_reports() { @knows_last_reports() }
+
   Submission { stage, sender, minute, counting_since, tally } = submission
 
   // The messages that the sender counted before it restarted would look lost.
@@ -232,7 +237,7 @@ pub fn State.record(edit self, submission: Submission, window: Window) -> Outcom
   }
 
   after = before.updated(tally)
-  if after != before { @reports.put(key, after) }
+  if after != before { @put_report(key, after) }
   if after is :disputed { :disputed } else { :accepted }
 }
 
@@ -254,7 +259,7 @@ fn State.await_sender(edit self, submission: Submission, window: Window) {
   listed = pipeline.stages.first_where(each => each.name == stage) else return
   key = (minute, stage, sender)
   if not @is_newcomer(key, listed) { return }
-  if @is_full_for(key, window) { @mark(minute, stage) } else { @reports.put(key, :missing) }
+  if @is_full_for(key, window) { @mark(minute, stage) } else { @put_report(key, :missing) }
 }
 
 // A flood of refused tallies writes to the disk only once.
@@ -316,10 +321,11 @@ pub fn State.expire_one(edit self, window: Window) -> Bool {
 
   claim old @kept_from <= @kept_from <= max(old @kept_from, window.oldest)
   claim @kept_from == old @kept_from or @has_removed(@kept_from - 1, old self)
+  claim if (old self).knows_last_reports() { @knows_last_reports() }
 
   minute = @first_minute() else return false
   if minute >= window.oldest { return false }
-  _ = @reports.remove_range(:under(minute))
+  @remove_reports_of(minute)
   _ = @marks.remove_range(:under(minute))
   @remove_members_through(minute)
   @kept_from = max(@kept_from, minute + 1)

@@ -21,6 +21,13 @@ fn as_saved(change: pure fn(edit State)) -> State {
   }
 }
 
+fn as_restarted() -> State {
+  with saved_state.Store = database.open_in("data", saved_state.Options {}) {
+    find_last_reports()
+    copy database.state().value
+  }
+}
+
 fn State.submit(edit self, stage: Name, sender: Name, minute: Minute = 0) -> Outcome {
   tally = empty_tally(3600)
   @record(Submission { stage, sender, minute, counting_since: Moment.epoch(), tally }, window)
@@ -302,8 +309,8 @@ test "a JOIN goes by the pipeline file, even before that's in force, and a LEAVE
 test "a name can't join a stage that counts or awaits it in a kept minute" {
   (minute, answer) = each((49, Answer.accepted), (50, :conflict), (54, :conflict), (61, :conflict))
   var state = state_with("a:\nb:")
-  for other in [48, 51, 54, 58] { state.reports.put((other, "a", "other"), :missing) }
-  state.reports.put((minute, "a", "x"), each(Report.missing, :newest(busy_tally), :disputed))
+  for other in [48, 51, 54, 58] { state.put_report((other, "a", "other"), :missing) }
+  state.put_report((minute, "a", "x"), each(Report.missing, :newest(busy_tally), :disputed))
 
   during = Window(Moment.from_seconds(3650), 10m)
   expect state.join("x", 3_600, during) == answer
@@ -317,13 +324,27 @@ test "a name is found among any reports, however far apart their minutes are" (
   oldest: EarlyMinute,
 ) {
   spacing = each(1, 1_000_000_000)
-  var state = state_with("a:")
-  for (step, stage, sender) in rows {
-    state.reports.put((step * spacing, "{stage}", "{sender}"), :missing)
-  }
+  var state = as_saved(draft => {
+    for (step, stage, sender) in rows {
+      draft.put_report((step * spacing, "{stage}", "{sender}"), :missing)
+    }
+  })
+
+  has_restarted = each(false, true)
+  if has_restarted { state = as_restarted() }
 
   expect state.has_kept_report(("b", "b"), Window { ..window, oldest: oldest * spacing })
     == rows.any(((step, stage, sender)) => step >= oldest and stage == 'b' and sender == 'b')
+}
+
+test "a name is taken until the last of its minutes is removed, and then nothing is left of it" {
+  var state = state_with("a:")
+  for minute in [2, 0] { expect state.submit("a", "x", minute) is :accepted }
+
+  expect state.expire_one(third_is_oldest)
+  expect state.join("x", 3_600, third_is_oldest) is :conflict
+  expect state.expire_one(Window(third_is_oldest.now + 1m, 1h)) and state.last_reported.size() == 0
+  expect state.join("x", 3_600, third_is_oldest) is :accepted
 }
 
 // A tally with traffic from the sender "x".

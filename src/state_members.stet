@@ -105,20 +105,6 @@ fn is_repeat(announcement: Announcement, member: Member) -> Bool {
 // The last one to have been adopted, which may not be in force yet.
 fn State.pipeline_in_file(self) -> Pipeline { @pipeline_at(minutes.last) }
 
-// Whether a sender is counted or awaited in a minute that's kept. --keep may be very long, so this
-// skips the minutes that have no reports. It's only tested, since the prover doesn't know which
-// rows `from` gives when the keys are tuples.
-fn State.has_kept_report(self, key: MemberKey, window: Window) -> Bool {
-  var minute = @kept(window).oldest
-  loop {
-    wanted = (minute, key.0, key.1)
-    var rows = @reports.all().from(wanted)
-    found = (rows.next() else return false).key()
-    if found == wanted { return true }
-    minute = Minute.of(max(minute + 1, found.0)) else return false
-  }
-}
-
 // A stage's joined senders that a minute has no report for, though they hadn't left when it began.
 fn State.idle_members(self, minute: Minute, stage: Name, window: Window) -> List<Name> {
   claim result.all_distinct(sender => sender)

@@ -48,6 +48,19 @@ spec fn State.remembers(self, announcement: Announcement, window: Window) -> Boo
   if verb is :join { member.joined_at == at } else { member.left_at == at }
 }
 
+// Whether `last_reported` has just the senders that have reports, each with the last of its
+// minutes.
+spec fn State.knows_last_reports(self) -> Bool {
+  every key: Key {
+    if @reports.has(key) {
+      @last_reported.row((key.1, key.2)) is some(last) and last >= key.0
+    }
+  }
+    and every key: MemberKey {
+      if @last_reported.row(key) is some(last) { @reports.has((last, key.0, key.1)) }
+    }
+}
+
 // README.md's replies to a JOIN or a LEAVE, in the order that they apply. It takes the word of
 // `has_kept_report`.
 spec fn State.due_answer(self, announcement: Announcement, window: Window) -> Answer {
