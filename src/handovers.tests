@@ -123,10 +123,12 @@ fn Sender.arrivals(self, messages: [Message], edit rng: random.Rng) -> List<Arri
     all.push(Arrival { at: at + delay(edit rng), datagram: @reporting(messages, at) })
   }
 
-  for datagram in [@announcing(:leave, @leaves_at()), @reporting(messages, @leaves_at())] {
-    all.push(Arrival { at: @leaves_at() + delay(edit rng), datagram })
-  }
+  left_at = @leaves_at()
+  all.push(Arrival { at: left_at + delay(edit rng), datagram: @announcing(:leave, left_at) })
 
+  // Its last tally may be taken at any time from then on.
+  taken_at = left_at + delay(edit rng)
+  all.push(Arrival { at: taken_at + delay(edit rng), datagram: @reporting(messages, taken_at) })
   all
 }
 
