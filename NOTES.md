@@ -1,10 +1,7 @@
 # Notes
 
 ## Open questions
-- **What if a check is waiting only for silent senders, and the others' tallies don't balance?** It
-  goes on waiting, and names them. A silent sender may still be handling messages, so settling it as
-  `lost`, `doubled` or `mismatched` would break rules 1 and 10. The price is that a real loss there
-  shows only as `waiting`, until that sender reports, or has a LEAVE from before the minute.
+None.
 
 ## Settled questions
 SPEC.md is a short brief. The owner has confirmed these answers.
@@ -34,6 +31,12 @@ SPEC.md is a short brief. The owner has confirmed these answers.
   it.
 - **Can a name join if an earlier pipeline listed it?** It can, unless it has a tally in a kept
   minute. The minutes that list it go on waiting for it as a listed sender.
+- **What if a check is waiting only for silent senders, and the others' tallies don't balance?** It
+  goes on waiting, and names them. A silent sender may still be handling messages, so settling it as
+  `lost`, `doubled` or `mismatched` would break rules 1 and 10. The price is that a real loss there
+  shows only as `waiting`, until that sender reports, or has a LEAVE from before the minute.
+- **What if a stopped sender's fresh tally overtakes its LEAVE?** The server doesn't guess, since a
+  real duplicate gives the same tallies. Senders wait for the LEAVE to be acknowledged.
 
 ## Rules that must always hold
 1. A missing tally is never reported as lost messages. While the server remembers a sender whose
@@ -57,7 +60,7 @@ SPEC.md is a short brief. The owner has confirmed these answers.
 10. Once a JOIN is acknowledged, a missing or outdated tally of that sender's never shows as a loss
     or a duplicate, if its LEAVE is truthful and messages reach it within the patience.
 11. When senders join, leave and report as README.md says, a deploy hides no loss or duplicate, and
-    invents none.
+    invents none, however often a queue is handed over, and in whatever order the datagrams arrive.
 12. An acknowledged JOIN or LEAVE survives a crash, and resending it changes nothing. Nor does one
     that's refused change anything.
 13. With `--silence`, a healthy minute whose other reports are complete doesn't wait for a silent

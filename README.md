@@ -169,8 +169,10 @@ each process take a new name when it starts, and announce it on the tallies' por
 1. Send JOIN until it's acknowledged, and only then take traffic and send tallies.
 2. Report on every recent minute as usual, including those from before the JOIN, with the JOIN's time
    as `since`. Add nothing to that for your clock.
-3. After stopping work, send LEAVE, and a last tally for each recent minute with an `at` that's no
-   earlier. Resend them until they're acknowledged.
+3. Once you've stopped work, send LEAVE, and send no new tally until it's acknowledged. Then send a
+   last tally for each recent minute, with an `at` that's no earlier than the LEAVE. It gives the
+   counters as they stood at the LEAVE's time, so a queue that's taken over later is still `held` in
+   it. Resend each of these until it's acknowledged.
 
 Anyone may send LEAVE for a process that has crashed.
 
@@ -263,6 +265,13 @@ it also keeps its place among the 10,000.
 
 **A settled check says nothing of a silent sender's own messages.** If that sender is still working,
 a fault that only its tally would show, such as a second delivery, stays hidden until the tally comes.
+
+**A new tally that's sent between stopping work and the LEAVE's acknowledgment can show a false
+duplicate.** If it arrives first, a queue that has been taken over counts twice, and the tallies can't
+tell that from a real duplicate. It reads `doubled` and `holding` until the LEAVE comes.
+
+**A last tally that counts a change from after the LEAVE isn't final.** So if it leaves out a queue
+that was taken over later, its minute can wait for good, and hide a real fault.
 
 **A LEAVE that's dated too early can show a false loss.** It can make an outdated tally final, or
 excuse the sender from a minute that it worked in, and it can't be corrected. So never round its time
@@ -400,16 +409,18 @@ that have stood still. That's proved when any of these is true of the stage befo
 - **That a deploy hides no loss or duplicate, and invents none.** In the same model, each stage's two
   senders join, leave and hand over their queues at any time, and LEAVEs come late. Where one
   crashes, it's only checked that nothing is invented. Each last tally is taken at the time of the
-  LEAVE. One that's taken minutes later, and arrives before the LEAVE, can show a queue that was
-  handed over as `doubled`, until the LEAVE comes. src/handovers.tests passes one stage's queue along
-  up to five senders, whose datagrams come in any order.
+  LEAVE. src/handovers.tests passes one stage's queue along up to five senders, whose last tallies may
+  be taken much later, and whose datagrams come in any order that "Deploys" allows.
 - **That a waiting check names the same senders with `--silence` as without,** in those deploys.
 - **`behind`, `delayed` and the rest of `holding`,** against the same model, or by examples where
   senders have joined.
 - **What comes before and after the proved parts:** reading datagrams, queries and options, the
-  hash, passing on the clock, `--keep` and `--silence`, adopting a pipeline from the next minute,
-  running expiry, refusing queries about expired minutes, naming who is awaited, `tallies=`,
-  summaries, and each answer's lines.
+  hash, passing on the clock, `--keep` and `--silence`, running expiry, refusing queries about expired
+  minutes, naming who is awaited, `tallies=`, summaries, and each answer's lines.
+- **When a pipeline is adopted, and for which minute.** src/starts.tests compares the real `main` with
+  a model, through starts that succeed or fail, and moves of the clock.
+- **That a JOIN, a LEAVE or a step of expiry takes little work,** however much is stored.
+  src/state.tests counts their steps, and test/joins.stet times JOINs on the built server.
 - **That acknowledged tallies, JOINs and LEAVEs, awaited senders and marks survive crashes and disk
   faults,** in simulation. test/load.stet runs the built server at its limits, through a kill and a
   restart.

@@ -124,11 +124,13 @@ fn Sender.arrivals(self, messages: [Message], edit rng: random.Rng) -> List<Arri
   }
 
   left_at = @leaves_at()
-  all.push(Arrival { at: left_at + delay(edit rng), datagram: @announcing(:leave, left_at) })
+  acknowledged_at = left_at + delay(edit rng)
+  all.push(Arrival { at: acknowledged_at, datagram: @announcing(:leave, left_at) })
 
-  // Its last tally may be taken at any time from then on.
+  // Its last tally may be taken at any time from its LEAVE on, but waits for the acknowledgment.
   taken_at = left_at + delay(edit rng)
-  all.push(Arrival { at: taken_at + delay(edit rng), datagram: @reporting(messages, taken_at) })
+  sent_at = max(taken_at, acknowledged_at)
+  all.push(Arrival { at: sent_at + delay(edit rng), datagram: @reporting(messages, taken_at) })
   all
 }
 

@@ -957,6 +957,36 @@ test "an empty tally's `last` is a message's time once it's later than the JOIN"
   })
 }
 
+// old stopped at 08:30:40, and new took 101 over and sent it.
+fn with_101_sent_by_new(scenario: fn()) {
+  with_101_sent_to_old(() => {
+    submit(old_with_101(at: "08:30:35"))
+    submit(join("push new", "08:30:20"))
+    submit(tally("push new", [], [101], since: "08:30:20", last: "08:30:45", at: "08:34:50"))
+    scenario()
+  })
+}
+
+test "a queue that was taken over isn't doubled if the LEAVE goes before the last tally" {
+  with_101_sent_by_new(() => {
+    expect ask(show_problems) == problems(["* waiting push/old=stale"])
+    submit(leave("push old", "08:30:40"))
+    expect ask(show_problems) == problems(["* waiting push/old=stale"])
+    submit(old_with_101(at: "08:34:50"))
+    expect ask(show_problems) == "END"
+  })
+}
+
+// These are just the tallies that a real duplicate would give.
+test "it's doubled until the LEAVE comes, if a fresh tally goes first" {
+  with_101_sent_by_new(() => {
+    submit(old_with_101(at: "08:34:50"))
+    expect ask(show_problems) == problems(["push inside doubled 1 id=101", "push holding 1"])
+    submit(leave("push old", "08:30:40"))
+    expect ask(show_problems) == "END"
+  })
+}
+
 // ## Silent senders
 
 const a_is_awaited = "* waiting push/a=missing"
