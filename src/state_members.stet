@@ -135,8 +135,6 @@ fn State.has_all_its_members(self, window: Window) -> Bool {
 
   cutoff = minutes.start(@kept(window).oldest)
   prove @remembered_count(window)
-    == @members.entries().count(((_, member)) => not (member.left_at is some(at) and at < cutoff))
-  prove @remembered_count(window)
       + @members.entries().count(((_, member)) => member.left_at is some(at) and at < cutoff)
     == @members.entries().size
   @members.size() - @count_leaves_before(cutoff) >= max_members
