@@ -1,7 +1,14 @@
 # Notes
 
 ## Open questions
-None.
+Both are corners in which rule 11 fails, and that the owner's rules, as they stand, call for.
+
+- **What if a sender takes a queue over, and hands it on, at the very time of its JOIN?** Its empty
+  tally then has the JOIN as `last`, which doesn't count, so the next sender may not be waited for. That
+  takes times that are rounded, as to whole seconds, and a sender that works for less than that.
+- **Should a sender be remembered until its last tally's minute expires?** It's forgotten with its
+  LEAVE's minute. If it also reported on a later one, that tally stops being final, so the minute can go
+  back to `waiting` for its last moments.
 
 ## Settled questions
 SPEC.md is a short brief. The owner has confirmed these answers.
