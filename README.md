@@ -377,9 +377,9 @@ a healthy stage blamed. They trust Stet's store, and don't say that an answer co
   when it began. It waits at least for a believed tally that was taken once that patience had run
   out, or once the sender had left. If the sender is silent, a check may be `balanced` instead, but
   nothing else.
-- It waits in the same way for each that joined less than the patience after the `last` of another
-  of its stage's joined senders, even if that tally is empty, so long as its `last` is after its own
-  JOIN. So a queue's new owner is waited for, however many have had it before.
+- The same goes for a patience that runs from the `last` of another of that stage's joined senders,
+  as when that one handed over its queue. Its tally may be empty, so long as its `last` is after its
+  JOIN.
 - A complete check is `balanced` exactly when the counts and both sums agree, allowing for drops,
   copies and queues. Otherwise it gives the net difference in count, or `mismatched`. So two losses
   and a duplicate are `lost 1`, and a loss and a duplicate of the same message are `balanced`.
