@@ -1,15 +1,5 @@
 # Notes
 
-## Open questions
-Both are corners in which rule 11 fails, and that the owner's rules, as they stand, call for.
-
-- **What if a sender takes a queue over, and hands it on, at the very time of its JOIN?** Its empty
-  tally then has the JOIN as `last`, which doesn't count, so the next sender may not be waited for. That
-  takes times that are rounded, as to whole seconds, and a sender that works for less than that.
-- **Should a sender be remembered until its last tally's minute expires?** It's forgotten with its
-  LEAVE's minute. If it also reported on a later one, that tally stops being final, so the minute can go
-  back to `waiting` for its last moments.
-
 ## Settled questions
 SPEC.md is a short brief. The owner has confirmed these answers.
 
@@ -65,9 +55,11 @@ SPEC.md is a short brief. The owner has confirmed these answers.
 9. A stage is never shown as `holding` merely because the tallies of the stage before it are missing,
    or were taken while that stage was still sending.
 10. Once a JOIN is acknowledged, a missing or outdated tally of that sender's never shows as a loss
-    or a duplicate, if its LEAVE is truthful and messages reach it within the patience.
+    or a duplicate, if its LEAVE is truthful and messages reach it within the patience. The
+    exception is a queue that's handed on at the very time of a JOIN.
 11. When senders join, leave and report as README.md says, a deploy hides no loss or duplicate, and
     invents none, however often a queue is handed over, and in whatever order the datagrams arrive.
+    The exceptions are that one, and a leaver that's forgotten before a minute that it reported on.
 12. An acknowledged JOIN or LEAVE survives a crash, and resending it changes nothing. Nor does one
     that's refused change anything.
 13. With `--silence`, a healthy minute whose other reports are complete doesn't wait for a silent

@@ -280,6 +280,13 @@ down. For a crashed process, use a time that's surely after the crash, by that p
 **If your clock may be behind the one that dates the messages, wait that long between stopping work
 and LEAVE.** Otherwise you may have handled messages of a minute that seems to begin after you left.
 
+**A queue that's handed on at the very time of a JOIN can show a false loss.** If a sender takes a
+queue over and hands it on at that time, its empty tally has the JOIN as `last`, just as an idle
+sender's does. So the next sender may not be waited for. The loss goes once that one has reported.
+
+**A leaver is forgotten when its LEAVE's minute expires.** If it also reported on a later minute,
+that tally stops being final, so the minute can go back to `waiting` just before it expires too.
+
 ## Reading
 A query is one line. The answer is some lines and then `END`, or else `ERR syntax`, `ERR expired`,
 `ERR future` or `ERR unknown`, which also closes the connection.
