@@ -3,25 +3,12 @@ import tasks
 import server/scenarios {
   checkpoint, kill, power_loss, send_sigterm, start, stored_rows, write_bytes,
 }
-import ./scenes { ask, join, leave, send, submit, tally, tally_port }
+import ./scenes {
+  ask, ask_minute, ask_problems, ask_summary, flags, join, leave, open_push, problems, restart_with,
+  send, submit, tally, three_stages, two_stages, with_server,
+}
 
 with scenarios
-
-const required_flags =
-  "--pipeline chat.txt --tallies 127.0.0.1:{tally_port} --queries 127.0.0.1:8090"
-
-fn with_pipeline(file: Str, scenario: fn()) {
-  scenarios.run(
-    main,
-    settings: required_flags.words().list(),
-    files: [("chat.txt", file)],
-    scenario,
-  )
-}
-
-fn with_server(scenario: fn()) {
-  with_pipeline("gateway: g1 g2\nfanout: f1\npush: p1\n", scenario)
-}
 
 // ## Receiving tallies
 
@@ -30,7 +17,7 @@ const sample = "TALLY gateway g1 2027-03-01T08:30Z since=2027-03-01T08:00:00Z"
   + " in=1:7:9 copied=0:0:0 dropped=0:0:0 held=0:0:0 out=1:7:9"
 
 test "an acknowledged tally is on disk" {
-  with_server(() => {
+  with_server(three_stages, () => {
     expect send(sample) == "OK gateway g1 2027-03-01T08:30Z at=2027-03-01T08:40:00.000Z"
     power_loss()
     expect stored_rows("reports").size == 1
@@ -38,7 +25,7 @@ test "an acknowledged tally is on disk" {
 }
 
 test "junk gets no reply, or one that's no longer than itself" {
-  with_server(() => {
+  with_server(three_stages, () => {
     expect send("TALLY gateway g1 yesterday") == "ERR malformed"
     expect send("TALLY x") == ""
     expect send("ERR malformed, says another server") == ""
@@ -47,7 +34,7 @@ test "junk gets no reply, or one that's no longer than itself" {
 }
 
 test "a datagram of over 1,200 bytes is dropped, and isn't read in part" {
-  with_server(() => {
+  with_server(three_stages, () => {
     expect send(sample.pad_end(1_201)) == ""
     expect stored_rows("reports").is_empty()
     submit(sample.pad_end(1_200))
@@ -55,7 +42,7 @@ test "a datagram of over 1,200 bytes is dropped, and isn't read in part" {
 }
 
 test "a resent tally gets the same reply, and one that contradicts it is disputed" {
-  with_server(() => {
+  with_server(three_stages, () => {
     reply = send(sample)
     expect send(sample) == reply
     expect send(sample.replace("in=1:7", "in=1:8")).starts_with("ERR disputed gateway g1 ")
@@ -64,7 +51,7 @@ test "a resent tally gets the same reply, and one that contradicts it is dispute
 }
 
 test "a tally is refused if its sender missed part of the minute, or its clock is ahead" {
-  with_server(() => {
+  with_server(three_stages, () => {
     expect send(sample.replace("08:00:00Z", "08:30:01Z")).starts_with("ERR partial ")
     expect send(sample.replace("08:40:00Z", "09:01:00Z")).starts_with("ERR future ")
     expect send(sample.replace("08:30Z", "09:01Z")).starts_with("ERR future ")
@@ -74,7 +61,7 @@ test "a tally is refused if its sender missed part of the minute, or its clock i
 }
 
 test "a sender's clock may be ten seconds ahead, and it may take a tally as it counts a message" {
-  with_server(() => {
+  with_server(three_stages, () => {
     submit(tally("push p1", [1], [1], last: "09:00:10", at: "09:00:10"))
     expect send(tally("push p1", [1], [1], last: "09:00:10", at: "09:00:12"))
       .starts_with("ERR future ")
@@ -82,7 +69,7 @@ test "a sender's clock may be ten seconds ahead, and it may take a tally as it c
 }
 
 test "a tally for a stage that isn't in the pipeline is refused" {
-  with_server(() => {
+  with_server(three_stages, () => {
     expect send(sample.replace("gateway", "gatewy")).starts_with("ERR unknown_stage gatewy g1 ")
   })
 }
@@ -98,7 +85,7 @@ test "the server doesn't start with a bad pipeline" {
 
 // ## Reading a minute
 
-const show_minute = "MINUTE 2027-03-01T08:30Z"
+const query = "MINUTE 2027-03-01T08:30Z"
 
 // Message 2 is filtered out, and message 3 goes to a group of three.
 fn submit_upstream() {
@@ -108,9 +95,9 @@ fn submit_upstream() {
 }
 
 test "a stage is awaited until its tally comes, and then charged" {
-  with_server(() => {
+  with_server(three_stages, () => {
     submit_upstream()
-    expect ask(show_minute) == """
+    expect ask_minute() == """
       gateway counted tallies=2/2 in=3 copied=0 dropped=1 held=0 out=2
       gateway inside balanced
       fanout counted tallies=1/1 in=2 copied=2 dropped=0 held=0 out=4
@@ -123,23 +110,23 @@ test "a stage is awaited until its tally comes, and then charged" {
       """
 
     submit(tally("push p1", [3, 3], [3, 3]))
-    expect ask(show_minute).ends_with("push arriving lost 2\npush inside balanced\nEND")
+    expect ask_minute().ends_with("push arriving lost 2\npush inside balanced\nEND")
   })
 }
 
 test "a single missing message is named" {
-  with_server(() => {
+  with_server(three_stages, () => {
     submit_upstream()
     submit(tally("push p1", [3, 3, 3], [3, 3, 3, 3]))
-    expect ask(show_minute).ends_with("push arriving lost 1 id=1\npush inside doubled 1 id=3\nEND")
+    expect ask_minute().ends_with("push arriving lost 1 id=1\npush inside doubled 1 id=3\nEND")
   })
 }
 
 test "a straggler is behind, then lost, and in the end only delayed" {
-  with_server(() => {
+  with_server(three_stages, () => {
     submit_upstream()
     submit(tally("push p1", [3, 3, 3], [3, 3], held: [3], at: "08:31:30"))
-    expect ask(show_minute).ends_with("""
+    expect ask_minute().ends_with("""
       push arriving waiting push/p1=stale
       push inside waiting push/p1=stale
       push behind 1
@@ -148,86 +135,86 @@ test "a straggler is behind, then lost, and in the end only delayed" {
       """)
 
     submit(tally("push p1", [3, 3, 3], [3, 3, 3], last: "08:31:31", at: "08:34:00"))
-    expect ask(show_minute).contains("push arriving lost 1 id=1\n")
+    expect ask_minute().contains("push arriving lost 1 id=1\n")
 
     submit(tally("push p1", [1, 3, 3, 3], [1, 3, 3, 3], last: "08:36:00"))
-    expect ask(show_minute)
+    expect ask_minute()
       .ends_with("push arriving balanced\npush inside balanced\npush delayed 300s\nEND")
   })
 }
 
 test "a sender that isn't listed is counted" {
-  with_server(() => {
+  with_server(three_stages, () => {
     submit_upstream()
     submit(tally("push p1", [3, 3], [3, 3]))
     submit(tally("push spare", [1, 3], [1, 3]))
-    expect ask(show_minute).contains("push arriving balanced\n")
+    expect ask_minute().contains("push arriving balanced\n")
   })
 }
 
 test "a bad query is refused, and anything else closes the connection" {
-  with_server(() => {
-    reply = write_bytes("team", "MINUTE soon\nMINUTE\nHELLO\n{show_minute}\n", 1s)
+  with_server(three_stages, () => {
+    reply = write_bytes("team", "MINUTE soon\nMINUTE\nHELLO\n{query}\n", 1s)
     expect reply.bytes() == "ERR syntax\nERR syntax\nERR unknown\n"
     expect reply.is_closed()
   })
 }
 
 test "a query of over 256 bytes closes the connection, and so do five idle minutes" {
-  with_server(() => {
-    expect ask(show_minute.pad_end(256)).ends_with("END")
-    too_long = write_bytes("wordy", "{show_minute.pad_end(257)}\n", 1s)
+  with_server(three_stages, () => {
+    expect ask(query.pad_end(256)).ends_with("END")
+    too_long = write_bytes("wordy", "{query.pad_end(257)}\n", 1s)
     expect too_long.bytes().is_empty() and too_long.is_closed()
 
-    expect not write_bytes("idle", "{show_minute}\n", 1s).is_closed()
+    expect not write_bytes("idle", "{query}\n", 1s).is_closed()
     expect not write_bytes("idle", "", 4m + 50s).is_closed()
     expect write_bytes("idle", "", 20s).is_closed()
   })
 }
 
 test "a new pipeline leaves the minute that's under way alone" {
-  with_server(() => {
+  with_server(three_stages, () => {
     scenarios.write_file("chat.txt", "mail: m1\n")
     start([])
     scenarios.wait(1m)
-    expect ask("MINUTE 2027-03-01T09:00Z").starts_with("gateway counted ")
-    expect ask("MINUTE 2027-03-01T09:01Z").starts_with("mail counted ")
+    expect ask_minute("09:00").starts_with("gateway counted ")
+    expect ask_minute("09:01").starts_with("mail counted ")
   })
 }
 
 test "taking a stage and a sender out of the pipeline doesn't change the past" {
-  with_server(() => {
+  with_server(three_stages, () => {
     submit_upstream()
     submit(tally("push p1", [1, 3, 3, 3], [1, 3, 3, 3]))
-    before = ask(show_minute)
+    before = ask_minute()
 
     scenarios.write_file("chat.txt", "gateway: g1\npush: p1\n")
     start([])
     scenarios.wait(1m)
-    expect ask(show_minute) == before
-    expect ask("PROBLEMS 2027-03-01T09:01Z 2027-03-01T09:01Z")
-      == "2027-03-01T09:01Z * waiting gateway/g1=missing push/p1=missing\nEND"
+    expect ask_minute() == before
+    expect ask_problems("09:01")
+      == problems(["* waiting gateway/g1=missing push/p1=missing"], "09:01")
   })
 }
 
 test "a minute is forgotten after a day, and a resend doesn't bring it back" {
-  with_server(() => {
-    expect ask("MINUTE 2027-03-01T09:01Z") == "ERR future"
+  with_server(three_stages, () => {
+    expect ask_minute("09:01") == "ERR future"
     submit(sample)
     scenarios.move_clock(23h + 25m)
     scenarios.wait(2m)
-    expect ask(show_minute).starts_with("gateway counted tallies=1/2 ")
+    expect ask_minute().starts_with("gateway counted tallies=1/2 ")
 
     scenarios.move_clock(5m)
     scenarios.wait(2m)
-    expect ask(show_minute) == "ERR expired"
+    expect ask_minute() == "ERR expired"
     expect send(sample).starts_with("ERR expired ")
     expect stored_rows("reports").is_empty()
   })
 }
 
 test "all the minutes that have expired are removed in one sweep" {
-  with_server(() => {
+  with_server(three_stages, () => {
     submit_three_minutes()
     scenarios.move_clock(24h)
     scenarios.wait(61s)
@@ -241,39 +228,35 @@ test "by default, a message is lost after two minutes, and a stage is late after
     ("08:31:10", "08:33:10", "lost 1 id=1\n"),
     ("08:31:11", "08:33:11", "lost 1 id=1\ngateway delayed 11s\n"),
   )
-  with_pipeline("gateway: g1\n", () => {
+  with_server("gateway: g1\n", () => {
     submit(tally("gateway g1", [1], [], last: last, at: at))
-    expect ask(show_minute).ends_with("gateway inside {findings}END")
+    expect ask_minute().ends_with("gateway inside {findings}END")
   })
 }
 
-fn restart_with(flags: Str) {
-  start("{required_flags} {flags}".words().map(word => copy word))
-}
-
 test "--patience, --slow and --keep each take effect" {
-  with_server(() => {
+  with_server(three_stages, () => {
     submit_upstream()
     submit(tally("push p1", [3, 3, 3], [3, 3, 3], last: "08:31:05"))
-    expect ask(show_minute).ends_with("push arriving lost 1 id=1\npush inside balanced\nEND")
+    expect ask_minute().ends_with("push arriving lost 1 id=1\npush inside balanced\nEND")
 
     restart_with("--slow 4s")
-    expect ask(show_minute).ends_with("push delayed 5s\nEND")
+    expect ask_minute().ends_with("push delayed 5s\nEND")
     restart_with("--patience 9m")
-    expect ask(show_minute).contains("push arriving waiting ")
+    expect ask_minute().contains("push arriving waiting ")
     restart_with("--keep 10m")
-    expect ask(show_minute) == "ERR expired"
+    expect ask_minute() == "ERR expired"
   })
 }
 
 test "with a longer --keep, a minute is neither removed nor refused after a day" {
-  with_server(() => {
+  with_server(three_stages, () => {
     restart_with("--keep 48h")
     submit(tally("gateway g1", [1], [1]))
     scenarios.move_clock(30h)
     scenarios.wait(2m)
     submit(tally("gateway g2", [2], [2]))
-    expect ask(show_minute).starts_with("gateway counted tallies=2/2 ")
+    expect ask_minute().starts_with("gateway counted tallies=2/2 ")
   })
 }
 
@@ -296,9 +279,9 @@ fn submit_three_minutes() {
 }
 
 test "PROBLEMS lists what went wrong and who is awaited, and nothing else" {
-  with_server(() => {
+  with_server(three_stages, () => {
     submit_three_minutes()
-    expect ask("PROBLEMS 2027-03-01T08:29Z 2027-03-01T08:32Z") == """
+    expect ask_problems("08:29", "08:32") == """
       2027-03-01T08:30Z fanout inside lost 1 id=3
       2027-03-01T08:31Z push delayed 45s
       2027-03-01T08:31Z * waiting gateway/g2=missing
@@ -309,7 +292,7 @@ test "PROBLEMS lists what went wrong and who is awaited, and nothing else" {
 }
 
 test "SUMMARY adds up each stage's last hour" {
-  with_server(() => {
+  with_server(three_stages, () => {
     submit_three_minutes()
     expect ask("SUMMARY") == """
       gateway in=5 lost=0 doubled=0 minutes=60 waiting=58 mismatched=0 late=0 worst_delay=0s
@@ -321,7 +304,7 @@ test "SUMMARY adds up each stage's last hour" {
 }
 
 test "a swap, a duplicate, a backlog and a dispute each show in all three queries" {
-  with_pipeline("a: x\nb: x\nc: x\nd: x y\n", () => {
+  with_server("a: x\nb: x\nc: x\nd: x y\n", () => {
     submit(tally("a x", [1, 4], [2, 3]))
     submit(tally("b x", [2, 3, 3, 3], [2, 3, 3, 3]))
     submit(tally("c x", [2], [2], at: "08:31:30"))
@@ -329,7 +312,7 @@ test "a swap, a duplicate, a backlog and a dispute each show in all three querie
     submit(tally("d y", [], []))
     expect send(tally("d y", [2], [2])).starts_with("ERR disputed ")
 
-    expect ask(show_minute) == """
+    expect ask_minute() == """
       a counted tallies=1/1 in=2 copied=0 dropped=0 held=0 out=2
       a inside mismatched
       b counted tallies=1/1 in=4 copied=0 dropped=0 held=0 out=4
@@ -344,14 +327,14 @@ test "a swap, a duplicate, a backlog and a dispute each show in all three querie
       d inside waiting d/y=disputed
       END
       """
-    expect ask("PROBLEMS 2027-03-01T08:30Z 2027-03-01T08:30Z") == """
+    expect ask_problems() == """
       2027-03-01T08:30Z a inside mismatched
       2027-03-01T08:30Z b arriving doubled 2 id=3
       2027-03-01T08:30Z c behind 3
       2027-03-01T08:30Z * waiting c/x=stale d/y=disputed
       END
       """
-    expect ask("SUMMARY 2027-03-01T08:30Z 2027-03-01T08:30Z") == """
+    expect ask_summary() == """
       a in=2 lost=0 doubled=0 minutes=1 waiting=0 mismatched=1 late=0 worst_delay=0s
       b in=4 lost=0 doubled=2 minutes=1 waiting=0 mismatched=0 late=0 worst_delay=0s
       c in=1 lost=0 doubled=0 minutes=1 waiting=1 mismatched=0 late=1 worst_delay=0s
@@ -363,10 +346,6 @@ test "a swap, a duplicate, a backlog and a dispute each show in all three querie
 
 // ## Unlisted senders whose tallies are refused
 
-const show_problems = "PROBLEMS 2027-03-01T08:30Z 2027-03-01T08:30Z"
-const p2_is_awaited = "2027-03-01T08:30Z * waiting push/p2=missing\nEND"
-const message_is_lost = "2027-03-01T08:30Z push arriving lost 1 id=102\nEND"
-
 // The tally of a sender that passed on all that it got.
 fn relayed(who: Str, ids: [u64], since: Str = "08:00:00", at: Str = "08:35:00") -> Text {
   tally(who, ids, ids, since: since, last: "08:30:30", at: at)
@@ -374,7 +353,7 @@ fn relayed(who: Str, ids: [u64], since: Str = "08:00:00", at: Str = "08:35:00") 
 
 // The gateway sent 101 and 102, and push's only listed sender got 101.
 fn with_102_unaccounted_for(scenario: fn()) {
-  with_pipeline("gateway: g1\npush: p1\n", () => {
+  with_server(two_stages, () => {
     submit(relayed("gateway g1", [101, 102]))
     submit(relayed("push p1", [101]))
     scenario()
@@ -382,10 +361,9 @@ fn with_102_unaccounted_for(scenario: fn()) {
 }
 
 fn expect_all_queries_to_await_p2() {
-  expect ask(show_problems) == p2_is_awaited
-  expect ask(show_minute)
-    .contains("push counted tallies=1/2 in=1 copied=0 dropped=0 held=0 out=1\n")
-  expect ask(show_summary).contains("push in=1 lost=0 doubled=0 minutes=1 waiting=1 ")
+  expect ask_problems() == problems(["* waiting push/p2=missing"])
+  expect ask_minute().contains("push counted tallies=1/2 in=1 copied=0 dropped=0 held=0 out=1\n")
+  expect ask_summary().contains("push in=1 lost=0 doubled=0 minutes=1 waiting=1 ")
 }
 
 test "an unlisted sender that missed part of the minute is awaited, even after a restart" {
@@ -405,10 +383,10 @@ test "an accepted tally ends the wait, and resending the refused one doesn't bri
     refused = relayed("push p2", [102], since: "08:30:05")
     expect send(refused).starts_with("ERR partial ")
     submit(relayed("push p2", [102], at: "08:35:30"))
-    expect ask(show_problems) == "END"
+    expect ask_problems() == "END"
 
     expect send(refused).starts_with("ERR partial ")
-    expect ask(show_problems) == "END"
+    expect ask_problems() == "END"
   })
 }
 
@@ -420,7 +398,7 @@ test "an unlisted sender whose clock is ahead is awaited, until its tally is res
 
     scenarios.wait(1m)
     submit(early)
-    expect ask(show_problems) == "END"
+    expect ask_problems() == "END"
   })
 }
 
@@ -428,32 +406,29 @@ test "a refused tally that's empty doesn't hide a loss" {
   with_102_unaccounted_for(() => {
     empty = tally("push p2", [], [], since: "08:33:20", last: "08:33:20", at: "08:35:00")
     expect send(empty).starts_with("ERR partial ")
-    expect ask(show_problems) == message_is_lost
-    expect ask(show_minute).contains("push counted tallies=1/1 ")
+    expect ask_problems() == problems(["push arriving lost 1 id=102"])
+    expect ask_minute().contains("push counted tallies=1/1 ")
   })
 }
 
 test "an unlisted gateway's refused tally doesn't show as a duplicate downstream" {
-  with_pipeline("gateway: g1\npush: p1\n", () => {
+  with_server(two_stages, () => {
     submit(relayed("gateway g1", [101]))
     submit(relayed("push p1", [101, 102]))
     expect send(relayed("gateway g2", [102], since: "08:30:05")).starts_with("ERR partial ")
-    expect ask(show_problems) == "2027-03-01T08:30Z * waiting gateway/g2=missing\nEND"
-    expect ask(show_minute).contains("push inside balanced\n")
+    expect ask_problems() == problems(["* waiting gateway/g2=missing"])
+    expect ask_minute().contains("push inside balanced\n")
   })
 }
 
 test "a refused tally for a stage that isn't in the pipeline doesn't hide a loss" {
   with_102_unaccounted_for(() => {
     expect send(relayed("mail m1", [102], since: "08:30:05")).starts_with("ERR partial mail m1 ")
-    expect ask(show_problems) == message_is_lost
+    expect ask_problems() == problems(["push arriving lost 1 id=102"])
   })
 }
 
 // ## Full minutes
-
-const show_summary = "SUMMARY 2027-03-01T08:30Z 2027-03-01T08:30Z"
-const push_is_marked = "2027-03-01T08:30Z * waiting push/*=full\nEND"
 
 fn submit_idle_gateways(count: Size, at: Str = "08:35:00") {
   for numbers in List.filled_by(count, i => i).chunks(50) {
@@ -471,8 +446,8 @@ fn with_full_minute(scenario: fn()) {
 }
 
 fn expect_all_queries_to_await_the_mark() {
-  expect ask(show_problems) == push_is_marked
-  expect ask(show_minute) == """
+  expect ask_problems() == problems(["* waiting push/*=full"])
+  expect ask_minute() == """
     gateway counted tallies=1999/1999 in=2 copied=0 dropped=0 held=0 out=2
     gateway inside balanced
     push counted tallies=1/2 in=1 copied=0 dropped=0 held=0 out=1
@@ -480,13 +455,13 @@ fn expect_all_queries_to_await_the_mark() {
     push inside waiting push/*=full
     END
     """
-  expect ask(show_summary).contains("push in=1 lost=0 doubled=0 minutes=1 waiting=1 ")
+  expect ask_summary().contains("push in=1 lost=0 doubled=0 minutes=1 waiting=1 ")
 }
 
 test "traffic that a full minute turns away is awaited, even after a restart" {
   with_full_minute(() => {
     expect send(relayed("push p2", [])).starts_with("ERR full push p2 ")
-    expect ask(show_problems) == message_is_lost
+    expect ask_problems() == problems(["push arriving lost 1 id=102"])
 
     for (who, id) in [("push p2", u64(102)), ("push p2", 102), ("push p3", 103)] {
       expect send(relayed(who, [id]))
@@ -503,8 +478,8 @@ test "traffic that a full minute turns away is awaited, even after a restart" {
 test "a sender that a full minute has no room to await leaves its stage waiting" {
   with_full_minute(() => {
     expect send(relayed("gateway g2", [103], since: "08:30:05")).starts_with("ERR partial ")
-    expect ask(show_problems) == problems(["push behind 1", "* waiting gateway/*=full"])
-    answer = ask(show_minute)
+    expect ask_problems() == problems(["push behind 1", "* waiting gateway/*=full"])
+    answer = ask_minute()
     expect answer.starts_with("gateway counted tallies=1999/2000 ")
     expect answer.contains("push inside balanced\n")
   })
@@ -519,7 +494,7 @@ test "a mark comes after its stage's other senders, whichever checks are waiting
       expect send(relayed(who, [103])).starts_with("ERR full ")
     }
 
-    expect ask(show_problems)
+    expect ask_problems()
       == problems(["* waiting gateway/g1=stale gateway/*=full push/p1=stale push/*=full"])
   })
 }
@@ -527,18 +502,11 @@ test "a mark comes after its stage's other senders, whichever checks are waiting
 test "a stage that isn't in the pipeline makes nothing wait, even in a full minute" {
   with_full_minute(() => {
     expect send(relayed("mail m1", [102])).starts_with("ERR unknown_stage ")
-    expect ask(show_problems) == message_is_lost
+    expect ask_problems() == problems(["push arriving lost 1 id=102"])
   })
 }
 
 // ## Backlogs
-
-fn with_two_stages(scenario: fn()) { with_pipeline("gateway: g1\npush: p1\n", scenario) }
-
-// What PROBLEMS says of 08:30 if it has these findings.
-fn problems(findings: [Str]) -> Text {
-  findings.map(finding => "2027-03-01T08:30Z {finding}\n").join("") + "END"
-}
 
 const both_are_stale = "* waiting gateway/g1=stale push/p1=stale"
 
@@ -548,7 +516,7 @@ fn push_with_102(at: Str) -> Text {
 }
 
 test "a stage isn't holding a message that has just come from a backlog before it" {
-  with_two_stages(() => {
+  with_server(two_stages, () => {
     submit(
       tally(
         "gateway g1",
@@ -560,8 +528,8 @@ test "a stage isn't holding a message that has just come from a backlog before i
       )
     )
     submit(push_with_102(at: "08:31:55"))
-    expect ask(show_problems) == problems(["gateway holding 2", both_are_stale])
-    expect ask(show_summary) == """
+    expect ask_problems() == problems(["gateway holding 2", both_are_stale])
+    expect ask_summary() == """
       gateway in=3 lost=0 doubled=0 minutes=1 waiting=1 mismatched=0 late=1 worst_delay=0s
       push in=2 lost=0 doubled=0 minutes=1 waiting=1 mismatched=0 late=0 worst_delay=0s
       END
@@ -570,34 +538,34 @@ test "a stage isn't holding a message that has just come from a backlog before i
 }
 
 test "with no tally from the stage before, a queue is holding once it has stood still" {
-  with_two_stages(() => {
+  with_server(two_stages, () => {
     waiting = "* waiting gateway/g1=missing push/p1=stale"
     submit(push_with_102(at: "08:32:03"))
-    expect ask(show_problems) == problems([waiting])
+    expect ask_problems() == problems([waiting])
     submit(push_with_102(at: "08:32:04"))
-    expect ask(show_problems) == problems(["push holding 1", waiting])
+    expect ask_problems() == problems(["push holding 1", waiting])
   })
 }
 
 test "a queue that's still moving is holding once the stage before has gone quiet" {
-  with_two_stages(() => {
+  with_server(two_stages, () => {
     submit(relayed("gateway g1", [101, 102, 103], at: "08:31:09"))
     submit(
       tally("push p1", [101, 102, 103], [101], held: [102, 103], last: "08:31:54", at: "08:31:55")
     )
-    expect ask(show_problems) == problems([both_are_stale])
+    expect ask_problems() == problems([both_are_stale])
     submit(relayed("gateway g1", [101, 102, 103], at: "08:31:10"))
-    expect ask(show_problems) == problems(["push holding 2", both_are_stale])
+    expect ask_problems() == problems(["push holding 2", both_are_stale])
   })
 }
 
 test "a queue that has stood still isn't holding until the stage before's last message is old" {
-  with_two_stages(() => {
+  with_server(two_stages, () => {
     submit(tally("gateway g1", [101, 102], [101], held: [102], last: "08:31:40", at: "08:31:40"))
     submit(tally("push p1", [101], [], held: [101], last: "08:31:30", at: "08:31:49"))
-    expect ask(show_problems) == problems(["gateway holding 1", both_are_stale])
+    expect ask_problems() == problems(["gateway holding 1", both_are_stale])
     submit(tally("push p1", [101], [], held: [101], last: "08:31:30", at: "08:31:50"))
-    expect ask(show_problems) == problems(["gateway holding 1", "push holding 1", both_are_stale])
+    expect ask_problems() == problems(["gateway holding 1", "push holding 1", both_are_stale])
   })
 }
 
@@ -605,23 +573,23 @@ test "a queue that has stood still isn't holding until the stage before's last m
 
 // The gateway sent 101, 102 and 103.
 fn with_open_stage(scenario: fn()) {
-  with_pipeline("gateway: g1\npush:\n", () => {
+  with_server(open_push, () => {
     submit(relayed("gateway g1", [101, 102, 103], at: "08:40:00"))
     scenario()
   })
 }
 
 fn expect_push_to_have_nobody() {
-  expect ask(show_problems) == problems(["* waiting push/*=missing"])
-  expect ask(show_minute).contains("push counted tallies=0/0 ")
-  expect ask(show_summary).contains("push in=0 lost=0 doubled=0 minutes=1 waiting=1 ")
+  expect ask_problems() == problems(["* waiting push/*=missing"])
+  expect ask_minute().contains("push counted tallies=0/0 ")
+  expect ask_summary().contains("push in=0 lost=0 doubled=0 minutes=1 waiting=1 ")
 }
 
 test "a stage that lists nobody is awaited until somebody reports for it" {
   with_open_stage(() => {
     expect_push_to_have_nobody()
     submit(relayed("push u", [101, 103]))
-    expect ask(show_problems) == message_is_lost
+    expect ask_problems() == problems(["push arriving lost 1 id=102"])
   })
 }
 
@@ -723,8 +691,8 @@ fn with_103_unaccounted_for(scenario: fn()) {
 }
 
 fn expect_push(tallies: Str, findings: [Str]) {
-  expect ask(show_problems) == problems(findings)
-  expect ask(show_minute).contains("push counted tallies={tallies} ")
+  expect ask_problems() == problems(findings)
+  expect ask_minute().contains("push counted tallies={tallies} ")
 }
 
 test "a sender is awaited only if it joined before the patience ran out" {
@@ -764,12 +732,11 @@ test "a sender that crashed is awaited until the minute of its LEAVE, and no lon
     submit(tally("gateway g1", [201], [201], minute: "08:31", last: "08:31:30"))
     submit(pushed("b", "08:30:20", [201], last: "08:31:30", minute: "08:31"))
 
-    query = "PROBLEMS 2027-03-01T08:30Z 2027-03-01T08:31Z"
     first = "2027-03-01T08:30Z * waiting push/a=stale\n"
     second = "2027-03-01T08:31Z * waiting push/a=missing\n"
-    expect ask(query) == "{first}{second}END"
+    expect ask_problems("08:30", "08:31") == "{first}{second}END"
     submit(leave("push a", left_at))
-    expect ask(query) == "{first}{if is_awaited_next { second } else { "" }}END"
+    expect ask_problems("08:30", "08:31") == "{first}{if is_awaited_next { second } else { "" }}END"
   })
 }
 
@@ -781,7 +748,7 @@ test "a stage isn't heard from just because a sender has joined it since" {
 }
 
 test "joined senders are named among the unlisted ones, after the listed ones" {
-  with_pipeline("push: z\n", () => {
+  with_server("push: z\n", () => {
     for who in ["push d", "push a"] { submit(join(who, "08:20:00")) }
     submit(relayed("push b", [101], at: "08:31:00"))
     expect_push("1/4", ["* waiting push/z=missing push/a=missing push/b=stale push/d=missing"])
@@ -790,7 +757,7 @@ test "joined senders are named among the unlisted ones, after the listed ones" {
 
 // a joined late enough for its own stage's checks, but not for the next stage's.
 test "a sender that only the next stage waits for is in its own stage's count" {
-  with_pipeline("push:\nmail: m1\n", () => {
+  with_server("push:\nmail: m1\n", () => {
     submit(join("push a", "08:33:00"))
     submit(tally("mail m1", [101], [101], last: "08:31:05"))
     expect_push("0/1", ["* waiting push/a=missing push/*=missing"])
@@ -798,7 +765,7 @@ test "a sender that only the next stage waits for is in its own stage's count" {
 }
 
 test "a joined sender is awaited like any listed one in a minute that lists it" {
-  with_two_stages(() => {
+  with_server(two_stages, () => {
     submit(relayed("gateway g1", [101]))
     submit(relayed("push u", []))
     scenarios.write_file("chat.txt", "gateway: g1\npush:\n")
@@ -811,10 +778,9 @@ test "a joined sender is awaited like any listed one in a minute that lists it" 
 // ## Final tallies
 
 fn expect_the_deploy_to_have_lost_102() {
-  expect ask(show_problems) == message_is_lost
-  expect ask(show_minute)
-    .contains("push counted tallies=2/2 in=2 copied=0 dropped=0 held=0 out=2\n")
-  expect ask(show_summary).contains("push in=2 lost=1 doubled=0 minutes=1 waiting=0 ")
+  expect ask_problems() == problems(["push arriving lost 1 id=102"])
+  expect ask_minute().contains("push counted tallies=2/2 in=2 copied=0 dropped=0 held=0 out=2\n")
+  expect ask_summary().contains("push in=2 lost=1 doubled=0 minutes=1 waiting=0 ")
 }
 
 test "a deploy doesn't hide a loss, even after a restart and resends" {
@@ -828,9 +794,9 @@ test "a deploy doesn't hide a loss, even after a restart and resends" {
   final = pushed("a", "08:20:00", [101], last: "08:30:10", at: "08:30:25")
   with_open_stage(() => {
     for datagram in handover { submit(datagram) }
-    expect ask(show_problems) == problems(["* waiting push/a=missing"])
+    expect ask_problems() == problems(["* waiting push/a=missing"])
     submit(outdated)
-    expect ask(show_problems) == problems(["* waiting push/a=stale"])
+    expect ask_problems() == problems(["* waiting push/a=stale"])
     submit(final)
     expect_the_deploy_to_have_lost_102()
 
@@ -859,34 +825,32 @@ test "what a sender held when it left is lost, until another of the stage's send
         at: "08:31:40",
       )
     )
-    expect ask(show_problems) == problems(["push inside lost 1 id=102", "push delayed 40s"])
-    expect ask(show_minute)
-      .contains("push counted tallies=1/1 in=3 copied=0 dropped=0 held=0 out=2\n")
+    expect ask_problems() == problems(["push inside lost 1 id=102", "push delayed 40s"])
+    expect ask_minute().contains("push counted tallies=1/1 in=3 copied=0 dropped=0 held=0 out=2\n")
 
     submit(join("push b", "08:33:20"))
-    expect ask(show_problems) == problems(["* waiting push/b=missing"])
+    expect ask_problems() == problems(["* waiting push/b=missing"])
     submit(tally("push b", [], [102], since: "08:33:20", last: "08:33:30"))
-    expect ask(show_problems) == problems(["push delayed 150s"])
+    expect ask_problems() == problems(["push delayed 150s"])
   })
 }
 
 test "a final tally is stale until the server's clock has passed the patience" {
-  with_pipeline("gateway: g1\npush:\n", () => {
+  with_server(open_push, () => {
     submit(join("push a", "08:49:00"))
     submit(leave("push a", "08:59:40"))
     submit(pushed("a", "08:49:00", [101], last: "08:59:30", at: "08:59:40", minute: "08:59"))
 
-    query = "MINUTE 2027-03-01T08:59Z"
-    expect ask(query).contains("push inside waiting push/a=stale\n")
+    expect ask_minute("08:59").contains("push inside waiting push/a=stale\n")
     scenarios.wait(1m + 55s)
-    expect ask(query).contains("push inside waiting push/a=stale\n")
+    expect ask_minute("08:59").contains("push inside waiting push/a=stale\n")
     scenarios.wait(5s)
-    expect ask(query).contains("push inside balanced\n")
+    expect ask_minute("08:59").contains("push inside balanced\n")
   })
 }
 
 test "a tally isn't final in a minute that lists its sender" {
-  with_pipeline("push:\n", () => {
+  with_server("push:\n", () => {
     submit(join("push a", "08:20:00"))
     scenarios.write_file("chat.txt", "push: a\n")
     start([])
@@ -896,8 +860,7 @@ test "a tally isn't final in a minute that lists its sender" {
       submit(pushed("a", "08:20:00", [101], last: "09:01:00", at: "09:01:30", minute: minute))
     }
 
-    expect ask("PROBLEMS 2027-03-01T09:00Z 2027-03-01T09:01Z")
-      == "2027-03-01T09:01Z * waiting push/a=stale\nEND"
+    expect ask_problems("09:00", "09:01") == problems(["* waiting push/a=stale"], "09:01")
   })
 }
 
@@ -909,7 +872,7 @@ fn old_with_101(at: Str) -> Text {
 }
 
 fn with_101_sent_to_old(scenario: fn()) {
-  with_pipeline("gateway: g1\npush:\n", () => {
+  with_server(open_push, () => {
     submit(relayed("gateway g1", [101], at: "08:45:00"))
     submit(join("push old", "08:20:00"))
     scenario()
@@ -924,36 +887,36 @@ test "a queue that's handed over twice waits for its newest sender" {
     submit(
       tally("push mid", [], [], held: [101], since: "08:30:20", last: "08:30:45", at: "08:38:00")
     )
-    expect ask(show_problems) == problems(["push holding 1"])
+    expect ask_problems() == problems(["push holding 1"])
 
     submit(join("push new", "08:38:10"))
     submit(leave("push mid", "08:38:25"))
     submit(pushed("mid", "08:30:20", [], last: "08:38:20", at: "08:38:25"))
-    expect ask(show_problems) == problems(["* waiting push/new=missing"])
+    expect ask_problems() == problems(["* waiting push/new=missing"])
     kill()
     start([])
-    expect ask(show_problems) == problems(["* waiting push/new=missing"])
+    expect ask_problems() == problems(["* waiting push/new=missing"])
 
     submit(pushed("new", "08:38:10", [], last: "08:38:10", at: "08:38:15"))
-    expect ask(show_problems) == problems(["* waiting push/new=stale"])
+    expect ask_problems() == problems(["* waiting push/new=stale"])
     submit(tally("push new", [], [101], since: "08:38:10", last: "08:38:30", at: "08:45:00"))
-    expect ask(show_problems) == problems(["push delayed 450s"])
+    expect ask_problems() == problems(["push delayed 450s"])
   })
 }
 
 test "an empty tally's `last` is a message's time once it's later than the JOIN" {
-  with_pipeline("gateway: g1\npush:\n", () => {
+  with_server(open_push, () => {
     submit(relayed("gateway g1", [101, 102], at: "08:45:00"))
     submit(join("push a", "08:20:00"))
     submit(pushed("a", "08:20:00", [101], at: "08:45:00"))
     submit(join("push b", "08:38:10"))
     submit(pushed("b", "08:38:10", [], last: "08:38:10", at: "08:38:15"))
-    expect ask(show_problems) == message_is_lost
+    expect ask_problems() == problems(["push arriving lost 1 id=102"])
 
     submit(pushed("b", "08:38:10", [], last: "08:38:11", at: "08:40:10"))
-    expect ask(show_problems) == problems(["push behind 1", "* waiting push/b=stale"])
+    expect ask_problems() == problems(["push behind 1", "* waiting push/b=stale"])
     submit(pushed("b", "08:38:10", [], last: "08:38:11", at: "08:40:11"))
-    expect ask(show_problems) == problems(["push arriving lost 1 id=102", "push delayed 431s"])
+    expect ask_problems() == problems(["push arriving lost 1 id=102", "push delayed 431s"])
   })
 }
 
@@ -969,11 +932,11 @@ fn with_101_sent_by_new(scenario: fn()) {
 
 test "a queue that was taken over isn't doubled if the LEAVE goes before the last tally" {
   with_101_sent_by_new(() => {
-    expect ask(show_problems) == problems(["* waiting push/old=stale"])
+    expect ask_problems() == problems(["* waiting push/old=stale"])
     submit(leave("push old", "08:30:40"))
-    expect ask(show_problems) == problems(["* waiting push/old=stale"])
+    expect ask_problems() == problems(["* waiting push/old=stale"])
     submit(old_with_101(at: "08:34:50"))
-    expect ask(show_problems) == "END"
+    expect ask_problems() == "END"
   })
 }
 
@@ -981,9 +944,9 @@ test "a queue that was taken over isn't doubled if the LEAVE goes before the las
 test "it's doubled until the LEAVE comes, if a fresh tally goes first" {
   with_101_sent_by_new(() => {
     submit(old_with_101(at: "08:34:50"))
-    expect ask(show_problems) == problems(["push inside doubled 1 id=101", "push holding 1"])
+    expect ask_problems() == problems(["push inside doubled 1 id=101", "push holding 1"])
     submit(leave("push old", "08:30:40"))
-    expect ask(show_problems) == "END"
+    expect ask_problems() == "END"
   })
 }
 
@@ -992,7 +955,7 @@ test "it's doubled until the LEAVE comes, if a fresh tally goes first" {
 const a_is_awaited = "* waiting push/a=missing"
 
 fn with_silence(push: Str = "push:", scenario: fn()) {
-  with_pipeline("gateway: g1\n{push}\n", () => {
+  with_server("gateway: g1\n{push}\n", () => {
     restart_with("--silence 5m")
     scenario()
   })
@@ -1018,14 +981,14 @@ fn with_a_silent(scenario: fn()) {
 
 fn expect_the_crash_to_hold_up(minutes: Int) {
   later = List.filled_by(minutes - 1, i => "2027-03-01T08:3{i + 1}Z {a_is_awaited}\n").join("")
-  span = "2027-03-01T08:30Z 2027-03-01T08:37Z"
-  expect ask("PROBLEMS {span}") == "2027-03-01T08:30Z * waiting push/a=stale\n{later}END"
-  expect ask("SUMMARY {span}").contains("push in=8 lost=0 doubled=0 minutes=8 waiting={minutes} ")
+  expect ask_problems("08:30", "08:37") == "2027-03-01T08:30Z * waiting push/a=stale\n{later}END"
+  expect ask_summary("08:30", "08:37")
+    .contains("push in=8 lost=0 doubled=0 minutes=8 waiting={minutes} ")
 }
 
 fn expect_the_crash_to_have_passed() {
   expect_the_crash_to_hold_up(minutes: 6)
-  expect ask("MINUTE 2027-03-01T08:36Z").ends_with("""
+  expect ask_minute("08:36").ends_with("""
     push counted tallies=1/1 in=1 copied=0 dropped=0 held=0 out=1
     push arriving balanced
     push inside balanced
@@ -1116,7 +1079,7 @@ test "a listed sender is never silent" {
 test "the server doesn't start with --silence 0s" {
   scenarios.run(main, autostart: false, files: [("chat.txt", "push:\n")], () => {
     since = checkpoint()
-    expect scenarios.run_command("{required_flags} --silence 0s").exit_code == 2
+    expect scenarios.run_command("{flags} --silence 0s").exit_code == 2
     expect since.was_logged("--silence must be more than 0s")
   })
 }
@@ -1132,12 +1095,11 @@ test "a silent sender's missing tally isn't a loss, and a loss shows once it's a
   with_a_silent(() => {
     submit_gateway([101, 102])
     expect_push("1/2", [a_is_awaited])
-    expect ask(show_minute)
-      .ends_with("push arriving waiting push/a=missing\npush inside balanced\nEND")
-    expect ask(show_summary).contains("push in=1 lost=0 doubled=0 minutes=1 waiting=1 ")
+    expect ask_minute().ends_with("push arriving waiting push/a=missing\npush inside balanced\nEND")
+    expect ask_summary().contains("push in=1 lost=0 doubled=0 minutes=1 waiting=1 ")
 
     submit(news)
-    expect ask(show_problems) == problems(findings)
+    expect ask_problems() == problems(findings)
   })
 }
 
@@ -1151,13 +1113,13 @@ test "a silent sender is named beside one of the stage before that's missing" {
 // Without the allowance, its tally is just what a sender that never got 102 would send.
 test "a restart that a slow clock dates before the minute looks like a loss, unless it's allowed for" {
   (since, reply, answer) = each(
-    ("08:29:57", "OK ", message_is_lost),
-    ("08:30:02", "ERR partial ", "2027-03-01T08:30Z * waiting push/p1=missing\nEND"),
+    ("08:29:57", "OK ", problems(["push arriving lost 1 id=102"])),
+    ("08:30:02", "ERR partial ", problems(["* waiting push/p1=missing"])),
   )
-  with_pipeline("gateway: g1\npush: p1\n", () => {
+  with_server(two_stages, () => {
     submit(relayed("gateway g1", [101, 102]))
     expect send(relayed("push p1", [101], since: since)).starts_with(reply)
-    expect ask(show_problems) == answer
+    expect ask_problems() == answer
   })
 }
 
@@ -1171,14 +1133,14 @@ test "a minute that was removed stays expired, if --keep is raised or the clock 
     if is_clock_wrong { scenarios.move_clock(-48h) } else { restart_with("--keep 24h") }
 
     replies = [send(relayed("gateway g1", [101, 102])), send(relayed("push p1", [101]))]
-    expect ask(show_problems) == "ERR expired"
+    expect ask_problems() == "ERR expired"
     expect replies.all(reply => reply.starts_with("ERR expired "))
     submit(tally("push p1", [], [], minute: "08:31"))
   })
 }
 
 test "after a leap of the clock has removed the minute that's under way, the next one works" {
-  with_pipeline("gateway: g1\n", () => {
+  with_server("gateway: g1\n", () => {
     submit(tally("gateway g1", [], [], minute: "09:00", last: "08:00:00", at: "09:00:00"))
     scenarios.move_clock(48h)
     scenarios.wait(61s)
@@ -1193,7 +1155,7 @@ test "after a leap of the clock has removed the minute that's under way, the nex
 
 // Without fanout, its two copies would look like duplicates.
 test "starting with a clock that's behind doesn't give the past a later pipeline" {
-  with_server(() => {
+  with_server(three_stages, () => {
     submit_upstream()
     submit(tally("push p1", [1, 3, 3, 3], [1, 3, 3, 3]))
     scenarios.write_file("chat.txt", "gateway: g1 g2\npush: p1\n")
@@ -1207,33 +1169,33 @@ test "starting with a clock that's behind doesn't give the past a later pipeline
     start([])
     expect since.was_logged("so the pipeline applies from 2027-03-01T08:31:00")
     scenarios.move_clock(error)
-    expect ask(show_problems) == "END"
-    expect ask("PROBLEMS 2027-03-01T09:01Z 2027-03-01T09:01Z")
-      == "2027-03-01T09:01Z * waiting gateway/g1=missing gateway/g2=missing push/p1=missing\nEND"
+    expect ask_problems() == "END"
+    expect ask_problems("09:01")
+      == problems(["* waiting gateway/g1=missing gateway/g2=missing push/p1=missing"], "09:01")
   })
 }
 
 // ## Races and failures
 
 test "tallies that race each other and their own copies leave the newest" {
-  with_server(() => {
+  with_server(three_stages, () => {
     (older, newer) = (tally("push p1", [1], [1], at: "08:31:00"), tally("push p1", [1, 2], [1, 2]))
     datagrams = [newer, older, newer, tally("push p2", [3], [3])]
     replies = simulate(only: [], () => tasks.map_index(4, i => send(datagrams[i], "service-{i}")))
     expect replies.all(reply => reply.starts_with("OK "))
-    expect ask(show_minute).contains("push counted tallies=2/2 in=3 ")
+    expect ask_minute().contains("push counted tallies=2/2 in=3 ")
   })
 }
 
 test "whatever fails, an acknowledged tally is kept, and an unsaved one is awaited" {
-  with_server(() => {
+  with_server(three_stages, () => {
     submit_upstream()
     datagram = tally("push p1", [1, 3, 3, 3], [1, 3, 3, 3])
     replies = simulate(() => tasks.map_index(2, i => send(datagram, "service-{i}")))
     power_loss()
     start([])
 
-    answer = ask(show_minute)
+    answer = ask_minute()
     was_acknowledged = replies.any(reply => reply.starts_with("OK "))
     expect answer.contains("push arriving balanced\n")
       or (answer.contains("push arriving waiting push/p1=missing\n") and not was_acknowledged)
@@ -1247,7 +1209,7 @@ test "a refused tally that races an accepted one doesn't replace it" {
     replies = simulate(only: [], () => tasks.map_index(3, i => send(datagrams[i], "service-{i}")))
     expect replies[0].starts_with("ERR partial ") and replies[2] == replies[0]
     expect replies[1].starts_with("OK ")
-    expect ask(show_problems) == "END"
+    expect ask_problems() == "END"
   })
 }
 
@@ -1258,9 +1220,10 @@ test "whatever fails, an unlisted sender that was told of its refusal is awaited
     power_loss()
     start([])
 
-    answer = ask(show_problems)
+    answer = ask_problems()
     was_told = replies.any(reply => reply.starts_with("ERR partial "))
-    expect answer == p2_is_awaited or (answer == message_is_lost and not was_told)
+    expect answer == problems(["* waiting push/p2=missing"])
+      or (answer == problems(["push arriving lost 1 id=102"]) and not was_told)
   })
 }
 
@@ -1278,8 +1241,8 @@ test "of two senders that race for a minute's last place, one is counted and the
     replies = simulate(only: [], () => tasks.map_index(2, i => send(datagrams[i], "service-{i}")))
     expect replies.count(reply => reply.starts_with("OK ")) == 1
     expect replies.count(reply => reply.starts_with("ERR full ")) == 1
-    expect ask(show_problems) == push_is_marked
-    expect ask(show_minute).contains("push counted tallies=2/3 in=2 ")
+    expect ask_problems() == problems(["* waiting push/*=full"])
+    expect ask_minute().contains("push counted tallies=2/3 in=2 ")
   })
 }
 
@@ -1292,9 +1255,10 @@ test "whatever fails, a stage is marked once a sender has been told that the min
     power_loss()
     start([])
 
-    answer = ask(show_problems)
+    answer = ask_problems()
     was_told = replies.any(reply => reply.starts_with("ERR full "))
-    expect answer == push_is_marked or (answer == message_is_lost and not was_told)
+    expect answer == problems(["* waiting push/*=full"])
+      or (answer == problems(["push arriving lost 1 id=102"]) and not was_told)
   })
 }
 
@@ -1326,7 +1290,7 @@ test "a LEAVE and the last tallies may come in any order" {
     ]
     replies = simulate(only: [], () => tasks.map_index(4, i => send(datagrams[i], "service-{i}")))
     expect replies.all(reply => reply.starts_with("OK "))
-    expect ask(show_problems) == message_is_lost
+    expect ask_problems() == problems(["push arriving lost 1 id=102"])
   })
 }
 
@@ -1337,9 +1301,10 @@ test "whatever fails, a sender whose JOIN was acknowledged is awaited" {
     power_loss()
     start([])
 
-    answer = ask(show_problems)
+    answer = ask_problems()
     was_acknowledged = replies.any(reply => reply.starts_with("OK "))
-    expect answer == p2_is_awaited or (answer == message_is_lost and not was_acknowledged)
+    expect answer == problems(["* waiting push/p2=missing"])
+      or (answer == problems(["push arriving lost 1 id=102"]) and not was_acknowledged)
   })
 }
 
@@ -1351,15 +1316,16 @@ test "whatever fails, an acknowledged LEAVE ends the wait for its sender" {
     power_loss()
     start([])
 
-    answer = ask(show_problems)
+    answer = ask_problems()
     was_acknowledged = replies.any(reply => reply.starts_with("OK "))
-    expect answer == message_is_lost or (answer == p2_is_awaited and not was_acknowledged)
+    expect answer == problems(["push arriving lost 1 id=102"])
+      or (answer == problems(["* waiting push/p2=missing"]) and not was_acknowledged)
   })
 }
 
 test "a shutdown doesn't wait for an idle client" {
-  with_server(() => {
-    _ = write_bytes("team", "{show_minute}\n", 1s)
+  with_server(three_stages, () => {
+    _ = write_bytes("team", "{query}\n", 1s)
     since = checkpoint()
     send_sigterm()
     expect since.exit_codes() == [0] and checkpoint().at - since.at < 1000

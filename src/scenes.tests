@@ -3,8 +3,37 @@
 import net
 import server/scenarios { udp_connect_to, write_bytes }
 import ./fixtures { counter_of }
+import ./main
+
+// ## The server
 
 pub const tally_port: net.Port = 8125
+pub const query_port: net.Port = 8090
+
+pub const flags =
+  "--pipeline chat.txt --tallies 127.0.0.1:{tally_port} --queries 127.0.0.1:{query_port}"
+
+// Pipeline files.
+pub const two_stages = "gateway: g1\npush: p1\n"
+pub const three_stages = "gateway: g1 g2\nfanout: f1\npush: p1\n"
+pub const open_push = "gateway: g1\npush:\n"
+
+// Starts the server on a new disk.
+pub fn with_server(pipeline: Str, options: Str = "", scenario: fn()) {
+  arguments = "{flags} {options}"
+  scenarios.run(
+    main.main,
+    settings: arguments.words().list(),
+    files: [("chat.txt", pipeline)],
+    scenario,
+  )
+}
+
+pub fn restart_with(options: Str) {
+  scenarios.start("{flags} {options}".words().map(word => copy word))
+}
+
+// ## Datagrams
 
 pub fn day_at(time_of_day: Str) -> Text { "2027-03-01T{time_of_day}Z" }
 
@@ -42,9 +71,27 @@ pub fn send(datagram: Str, client: Str = "service") -> Text {
 
 pub fn submit(datagram: Str) { expect send(datagram).starts_with("OK ") }
 
+// ## Queries
+
 // Sends a query on a new connection, and returns the answer.
 pub fn ask(query: Str) -> Text {
   answer = write_bytes("team", "{query}\n", 10s).bytes().utf8_lossy()
   scenarios.close("team")
   answer.trim_end()
+}
+
+// These ask about 08:30, as a tally reports on it, unless they're given other minutes.
+pub fn ask_minute(minute: Str = "08:30") -> Text { ask("MINUTE {day_at(minute)}") }
+
+pub fn ask_problems(first: Str = "08:30", last: Str? = none) -> Text {
+  ask("PROBLEMS {day_at(first)} {day_at(last else first)}")
+}
+
+pub fn ask_summary(first: Str = "08:30", last: Str? = none) -> Text {
+  ask("SUMMARY {day_at(first)} {day_at(last else first)}")
+}
+
+// What PROBLEMS says of a minute that has these findings.
+pub fn problems(findings: [Str], minute: Str = "08:30") -> Text {
+  findings.map(finding => "{day_at(minute)} {finding}\n").join("") + "END"
 }

@@ -3,14 +3,11 @@ import tasks
 import server/scenarios { checkpoint, kill, start }
 import ./main
 import ./minutes { Minute }
-import ./scenes { ask, day_at, send, submit, tally, tally_port }
+import ./scenes {
+  ask, ask_minute, ask_problems, day_at, flags, query_port, send, submit, tally, tally_port,
+}
 
 with scenarios
-
-const query_port = 8090
-
-const flags =
-  "--pipeline chat.txt --tallies 127.0.0.1:{tally_port} --queries 127.0.0.1:{query_port}"
 
 table File | text: Str {
   long     | "gateway: g1\nfilter: f1\npush: p1\n"
@@ -44,8 +41,6 @@ fn fail_to_start(file: File, obstacle: Obstacle) {
   if obstacle is :query_port_in_use | :tally_port_in_use { scenarios.close("squatter") }
 }
 
-fn problems_in(minute: Str) -> Text { ask("PROBLEMS {day_at(minute)} {day_at(minute)}") }
-
 // The filter drops 102, and passes 101 on.
 fn submit_filtered_traffic(minute: Str, at: Str) {
   (last, taken_at) = ("{minute}:30", "{at}:00")
@@ -69,7 +64,7 @@ test "a start that finds a port in use doesn't change the pipeline" {
     start_with(:long)
     scenarios.wait(2m)
     submit_filtered_traffic("09:01", at: "09:04")
-    expect problems_in("09:01") == "END"
+    expect ask_problems("09:01") == "END"
   })
 }
 
@@ -79,7 +74,7 @@ test "a first start that finds a port in use doesn't give the past its pipeline"
     fail_to_start(:short, obstacle)
     start_with(:long)
     submit_filtered_traffic("08:30", at: "08:33")
-    expect problems_in("08:30") == "END"
+    expect ask_problems("08:30") == "END"
   })
 }
 
@@ -125,7 +120,7 @@ test "a server whose file is unchanged starts on a full disk, and answers querie
     kill()
     scenarios.set_disk_fault(:full)
     start([])
-    expect problems_in("08:30") == "END"
+    expect ask_problems("08:30") == "END"
   })
 }
 
@@ -133,7 +128,7 @@ test "a server whose file is unchanged starts on a full disk, and answers querie
 
 fn expect_only_the_later_minute_to_have_the_filter() {
   submit_filtered_traffic("09:10", at: "09:13")
-  expect problems_in("09:10") == "END" and problems_in("08:30") == "END"
+  expect ask_problems("09:10") == "END" and ask_problems("08:30") == "END"
   expect send(tally("filter f1", [101], [101])).starts_with("ERR unknown_stage ")
 }
 
@@ -171,8 +166,8 @@ test "an edit that couldn't be saved when the clock was put right applies once i
     scenarios.wait(1m + 30s)
     scenarios.set_disk_fault(:ok)
     scenarios.wait(1m)
-    expect not problems_in("09:01").contains(" filter/f1=missing ")
-    expect problems_in("09:02").contains(" filter/f1=missing ")
+    expect not ask_problems("09:01").contains(" filter/f1=missing ")
+    expect ask_problems("09:02").contains(" filter/f1=missing ")
   })
 }
 
@@ -191,8 +186,8 @@ test "a tally that races the clock's being put right keeps the pipeline that acc
 
     scenarios.wait(2m)
     expect reply.starts_with("OK ") or reply.starts_with("ERR unknown_stage ")
-    expect ask("MINUTE {day_at("09:01")}").contains("filter counted ") == reply.starts_with("OK ")
-    expect not ask("MINUTE {day_at("09:02")}").contains("filter counted ")
+    expect ask_minute("09:01").contains("filter counted ") == reply.starts_with("OK ")
+    expect not ask_minute("09:02").contains("filter counted ")
   })
 }
 
@@ -304,6 +299,6 @@ test "so is putting it back by a few seconds, into the minute before" {
     start_with(:long)
     scenarios.move_clock(-20s)
     scenarios.wait(20s)
-    expect problems_in("09:01").contains(" filter/f1=missing ")
+    expect ask_problems("09:01").contains(" filter/f1=missing ")
   })
 }
