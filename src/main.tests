@@ -62,9 +62,8 @@ test "a tally is refused if its sender missed part of the minute, or its clock i
 
 test "a sender's clock may be ten seconds ahead, and it may take a tally as it counts a message" {
   with_server(three_stages, () => {
-    submit(tally("push p1", [1], [1], last: "09:00:10", at: "09:00:10"))
-    expect send(tally("push p1", [1], [1], last: "09:00:10", at: "09:00:12"))
-      .starts_with("ERR future ")
+    submit(tally("push p1", [1], last: "09:00:10", at: "09:00:10"))
+    expect send(tally("push p1", [1], last: "09:00:10", at: "09:00:12")).starts_with("ERR future ")
   })
 }
 
@@ -90,7 +89,7 @@ const query = "MINUTE 2027-03-01T08:30Z"
 // Message 2 is filtered out, and message 3 goes to a group of three.
 fn submit_upstream() {
   submit(tally("gateway g1", [1, 2], [1], dropped: [2]))
-  submit(tally("gateway g2", [3], [3]))
+  submit(tally("gateway g2", [3]))
   submit(tally("fanout f1", [1, 3], [1, 3, 3, 3], copied: [3, 3]))
 }
 
@@ -109,7 +108,7 @@ test "a stage is awaited until its tally comes, and then charged" {
       END
       """
 
-    submit(tally("push p1", [3, 3], [3, 3]))
+    submit(tally("push p1", [3, 3]))
     expect ask_minute().ends_with("push arriving lost 2\npush inside balanced\nEND")
   })
 }
@@ -134,10 +133,10 @@ test "a straggler is behind, then lost, and in the end only delayed" {
       END
       """)
 
-    submit(tally("push p1", [3, 3, 3], [3, 3, 3], last: "08:31:31", at: "08:34:00"))
+    submit(tally("push p1", [3, 3, 3], last: "08:31:31", at: "08:34:00"))
     expect ask_minute().contains("push arriving lost 1 id=1\n")
 
-    submit(tally("push p1", [1, 3, 3, 3], [1, 3, 3, 3], last: "08:36:00"))
+    submit(tally("push p1", [1, 3, 3, 3], last: "08:36:00"))
     expect ask_minute()
       .ends_with("push arriving balanced\npush inside balanced\npush delayed 300s\nEND")
   })
@@ -146,8 +145,8 @@ test "a straggler is behind, then lost, and in the end only delayed" {
 test "a sender that isn't listed is counted" {
   with_server(three_stages, () => {
     submit_upstream()
-    submit(tally("push p1", [3, 3], [3, 3]))
-    submit(tally("push spare", [1, 3], [1, 3]))
+    submit(tally("push p1", [3, 3]))
+    submit(tally("push spare", [1, 3]))
     expect ask_minute().contains("push arriving balanced\n")
   })
 }
@@ -185,7 +184,7 @@ test "a new pipeline leaves the minute that's under way alone" {
 test "taking a stage and a sender out of the pipeline doesn't change the past" {
   with_server(three_stages, () => {
     submit_upstream()
-    submit(tally("push p1", [1, 3, 3, 3], [1, 3, 3, 3]))
+    submit(tally("push p1", [1, 3, 3, 3]))
     before = ask_minute()
 
     scenarios.write_file("chat.txt", "gateway: g1\npush: p1\n")
@@ -237,7 +236,7 @@ test "by default, a message is lost after two minutes, and a stage is late after
 test "--patience, --slow and --keep each take effect" {
   with_server(three_stages, () => {
     submit_upstream()
-    submit(tally("push p1", [3, 3, 3], [3, 3, 3], last: "08:31:05"))
+    submit(tally("push p1", [3, 3, 3], last: "08:31:05"))
     expect ask_minute().ends_with("push arriving lost 1 id=1\npush inside balanced\nEND")
 
     restart_with("--slow 4s")
@@ -252,30 +251,31 @@ test "--patience, --slow and --keep each take effect" {
 test "with a longer --keep, a minute is neither removed nor refused after a day" {
   with_server(three_stages, () => {
     restart_with("--keep 48h")
-    submit(tally("gateway g1", [1], [1]))
+    submit(tally("gateway g1", [1]))
     scenarios.move_clock(30h)
     scenarios.wait(2m)
-    submit(tally("gateway g2", [2], [2]))
+    submit(tally("gateway g2", [2]))
     expect ask_minute().starts_with("gateway counted tallies=2/2 ")
   })
 }
 
 // ## Reading many minutes
 
-// At 08:29 all is well, at 08:30 fanout loses a copy, and at 08:31 push is slow and g2 is silent.
+// At 08:29 all is well, at 08:30 fanout loses a copy, and at 08:31 push is slow and g2's tally is
+// missing.
 fn submit_three_minutes() {
   for who in ["gateway g1", "fanout f1", "push p1"] {
-    submit(tally(who, [9], [9], minute: "08:29", last: "08:29:59"))
+    submit(tally(who, [9], minute: "08:29", last: "08:29:59"))
   }
 
-  submit(tally("gateway g2", [], [], minute: "08:29", last: "08:00:00"))
+  submit(tally("gateway g2", [], minute: "08:29", last: "08:20:00"))
   submit(tally("gateway g1", [1, 2], [1], dropped: [2]))
-  submit(tally("gateway g2", [3], [3]))
+  submit(tally("gateway g2", [3]))
   submit(tally("fanout f1", [1, 3], [1, 3, 3], copied: [3, 3]))
-  submit(tally("push p1", [1, 3, 3], [1, 3, 3]))
-  submit(tally("gateway g1", [4], [4], minute: "08:31", last: "08:31:59"))
-  submit(tally("fanout f1", [4, 5], [4, 5], minute: "08:31", last: "08:31:59"))
-  submit(tally("push p1", [4, 5], [4, 5], minute: "08:31", last: "08:32:45"))
+  submit(tally("push p1", [1, 3, 3]))
+  submit(tally("gateway g1", [4], minute: "08:31", last: "08:31:59"))
+  submit(tally("fanout f1", [4, 5], minute: "08:31", last: "08:31:59"))
+  submit(tally("push p1", [4, 5], minute: "08:31", last: "08:32:45"))
 }
 
 test "PROBLEMS lists what went wrong and who is awaited, and nothing else" {
@@ -306,11 +306,11 @@ test "SUMMARY adds up each stage's last hour" {
 test "a swap, a duplicate, a backlog and a dispute each show in all three queries" {
   with_server("a: x\nb: x\nc: x\nd: x y\n", () => {
     submit(tally("a x", [1, 4], [2, 3]))
-    submit(tally("b x", [2, 3, 3, 3], [2, 3, 3, 3]))
-    submit(tally("c x", [2], [2], at: "08:31:30"))
-    submit(tally("d x", [2], [2]))
-    submit(tally("d y", [], []))
-    expect send(tally("d y", [2], [2])).starts_with("ERR disputed ")
+    submit(tally("b x", [2, 3, 3, 3]))
+    submit(tally("c x", [2], at: "08:31:30"))
+    submit(tally("d x", [2]))
+    submit(tally("d y", []))
+    expect send(tally("d y", [2])).starts_with("ERR disputed ")
 
     expect ask_minute() == """
       a counted tallies=1/1 in=2 copied=0 dropped=0 held=0 out=2
@@ -346,16 +346,11 @@ test "a swap, a duplicate, a backlog and a dispute each show in all three querie
 
 // ## Unlisted senders whose tallies are refused
 
-// The tally of a sender that passed on all that it got.
-fn relayed(who: Str, ids: [u64], since: Str = "08:00:00", at: Str = "08:35:00") -> Text {
-  tally(who, ids, ids, since: since, last: "08:30:30", at: at)
-}
-
 // The gateway sent 101 and 102, and push's only listed sender got 101.
 fn with_102_unaccounted_for(scenario: fn()) {
   with_server(two_stages, () => {
-    submit(relayed("gateway g1", [101, 102]))
-    submit(relayed("push p1", [101]))
+    submit(tally("gateway g1", [101, 102]))
+    submit(tally("push p1", [101]))
     scenario()
   })
 }
@@ -368,8 +363,8 @@ fn expect_all_queries_to_await_p2() {
 
 test "an unlisted sender that missed part of the minute is awaited, even after a restart" {
   with_102_unaccounted_for(() => {
-    expect send(relayed("push p2", [102], since: "08:30:05"))
-      == "ERR partial push p2 2027-03-01T08:30Z at=2027-03-01T08:35:00.000Z"
+    expect send(tally("push p2", [102], since: "08:30:05"))
+      == "ERR partial push p2 2027-03-01T08:30Z at=2027-03-01T08:40:00.000Z"
     expect_all_queries_to_await_p2()
 
     kill()
@@ -380,9 +375,9 @@ test "an unlisted sender that missed part of the minute is awaited, even after a
 
 test "an accepted tally ends the wait, and resending the refused one doesn't bring it back" {
   with_102_unaccounted_for(() => {
-    refused = relayed("push p2", [102], since: "08:30:05")
+    refused = tally("push p2", [102], since: "08:30:05")
     expect send(refused).starts_with("ERR partial ")
-    submit(relayed("push p2", [102], at: "08:35:30"))
+    submit(tally("push p2", [102], at: "08:40:30"))
     expect ask_problems() == "END"
 
     expect send(refused).starts_with("ERR partial ")
@@ -392,7 +387,7 @@ test "an accepted tally ends the wait, and resending the refused one doesn't bri
 
 test "an unlisted sender whose clock is ahead is awaited, until its tally is resent in time" {
   with_102_unaccounted_for(() => {
-    early = relayed("push p2", [102], at: "09:01:00")
+    early = tally("push p2", [102], at: "09:01:00")
     expect send(early).starts_with("ERR future ")
     expect_all_queries_to_await_p2()
 
@@ -404,7 +399,7 @@ test "an unlisted sender whose clock is ahead is awaited, until its tally is res
 
 test "a refused tally that's empty doesn't hide a loss" {
   with_102_unaccounted_for(() => {
-    empty = tally("push p2", [], [], since: "08:33:20", last: "08:33:20", at: "08:35:00")
+    empty = tally("push p2", [], since: "08:33:20", last: "08:33:20", at: "08:35:00")
     expect send(empty).starts_with("ERR partial ")
     expect ask_problems() == problems(["push arriving lost 1 id=102"])
     expect ask_minute().contains("push counted tallies=1/1 ")
@@ -413,9 +408,9 @@ test "a refused tally that's empty doesn't hide a loss" {
 
 test "an unlisted gateway's refused tally doesn't show as a duplicate downstream" {
   with_server(two_stages, () => {
-    submit(relayed("gateway g1", [101]))
-    submit(relayed("push p1", [101, 102]))
-    expect send(relayed("gateway g2", [102], since: "08:30:05")).starts_with("ERR partial ")
+    submit(tally("gateway g1", [101]))
+    submit(tally("push p1", [101, 102]))
+    expect send(tally("gateway g2", [102], since: "08:30:05")).starts_with("ERR partial ")
     expect ask_problems() == problems(["* waiting gateway/g2=missing"])
     expect ask_minute().contains("push inside balanced\n")
   })
@@ -423,16 +418,16 @@ test "an unlisted gateway's refused tally doesn't show as a duplicate downstream
 
 test "a refused tally for a stage that isn't in the pipeline doesn't hide a loss" {
   with_102_unaccounted_for(() => {
-    expect send(relayed("mail m1", [102], since: "08:30:05")).starts_with("ERR partial mail m1 ")
+    expect send(tally("mail m1", [102], since: "08:30:05")).starts_with("ERR partial mail m1 ")
     expect ask_problems() == problems(["push arriving lost 1 id=102"])
   })
 }
 
 // ## Full minutes
 
-fn submit_idle_gateways(count: Size, at: Str = "08:35:00") {
+fn submit_idle_gateways(count: Size) {
   for numbers in List.filled_by(count, i => i).chunks(50) {
-    replies = tasks.map(numbers, i => send(relayed("gateway idle{i}", [], at: at), "idle-{i % 50}"))
+    replies = tasks.map(numbers, i => send(tally("gateway idle{i}", []), "idle-{i % 50}"))
     expect replies.all(reply => reply.starts_with("OK "))
   }
 }
@@ -460,12 +455,12 @@ fn expect_all_queries_to_await_the_mark() {
 
 test "traffic that a full minute turns away is awaited, even after a restart" {
   with_full_minute(() => {
-    expect send(relayed("push p2", [])).starts_with("ERR full push p2 ")
+    expect send(tally("push p2", [])).starts_with("ERR full push p2 ")
     expect ask_problems() == problems(["push arriving lost 1 id=102"])
 
     for (who, id) in [("push p2", u64(102)), ("push p2", 102), ("push p3", 103)] {
-      expect send(relayed(who, [id]))
-        == "ERR full {who} 2027-03-01T08:30Z at=2027-03-01T08:35:00.000Z"
+      expect send(tally(who, [id]))
+        == "ERR full {who} 2027-03-01T08:30Z at=2027-03-01T08:40:00.000Z"
       expect_all_queries_to_await_the_mark()
     }
 
@@ -477,7 +472,7 @@ test "traffic that a full minute turns away is awaited, even after a restart" {
 
 test "a sender that a full minute has no room to await leaves its stage waiting" {
   with_full_minute(() => {
-    expect send(relayed("gateway g2", [103], since: "08:30:05")).starts_with("ERR partial ")
+    expect send(tally("gateway g2", [103], since: "08:30:05")).starts_with("ERR partial ")
     expect ask_problems() == problems(["push behind 1", "* waiting gateway/*=full"])
     answer = ask_minute()
     expect answer.starts_with("gateway counted tallies=1999/2000 ")
@@ -487,12 +482,11 @@ test "a sender that a full minute has no room to await leaves its stage waiting"
 
 // g1's tally is late enough for its own stage's check, but not for the next stage's.
 test "a mark comes after its stage's other senders, whichever checks are waiting for them" {
-  with_full_minute(() => {
-    submit_idle_gateways(1_998, at: "08:40:00")
-    submit(tally("push p1", [101, 102], [101, 102], last: "08:34:00", at: "08:35:30"))
-    for who in ["push p2", "gateway g2"] {
-      expect send(relayed(who, [103])).starts_with("ERR full ")
-    }
+  with_server(two_stages, () => {
+    submit(tally("gateway g1", [101, 102], at: "08:35:00"))
+    submit(tally("push p1", [101, 102], last: "08:34:00", at: "08:35:30"))
+    submit_idle_gateways(1_998)
+    for who in ["push p2", "gateway g2"] { expect send(tally(who, [103])).starts_with("ERR full ") }
 
     expect ask_problems()
       == problems(["* waiting gateway/g1=stale gateway/*=full push/p1=stale push/*=full"])
@@ -501,7 +495,7 @@ test "a mark comes after its stage's other senders, whichever checks are waiting
 
 test "a stage that isn't in the pipeline makes nothing wait, even in a full minute" {
   with_full_minute(() => {
-    expect send(relayed("mail m1", [102])).starts_with("ERR unknown_stage ")
+    expect send(tally("mail m1", [102])).starts_with("ERR unknown_stage ")
     expect ask_problems() == problems(["push arriving lost 1 id=102"])
   })
 }
@@ -509,11 +503,6 @@ test "a stage that isn't in the pipeline makes nothing wait, even in a full minu
 // ## Backlogs
 
 const both_are_stale = "* waiting gateway/g1=stale push/p1=stale"
-
-// Push got 102 at 08:31:54, and still has it.
-fn push_with_102(at: Str) -> Text {
-  tally("push p1", [101, 102], [101], held: [102], last: "08:31:54", at: at)
-}
 
 test "a stage isn't holding a message that has just come from a backlog before it" {
   with_server(two_stages, () => {
@@ -527,7 +516,7 @@ test "a stage isn't holding a message that has just come from a backlog before i
         at: "08:31:40",
       )
     )
-    submit(push_with_102(at: "08:31:55"))
+    submit(tally("push p1", [101, 102], [101], held: [102], last: "08:31:54", at: "08:31:55"))
     expect ask_problems() == problems(["gateway holding 2", both_are_stale])
     expect ask_summary() == """
       gateway in=3 lost=0 doubled=0 minutes=1 waiting=1 mismatched=0 late=1 worst_delay=0s
@@ -540,21 +529,21 @@ test "a stage isn't holding a message that has just come from a backlog before i
 test "with no tally from the stage before, a queue is holding once it has stood still" {
   with_server(two_stages, () => {
     waiting = "* waiting gateway/g1=missing push/p1=stale"
-    submit(push_with_102(at: "08:32:03"))
+    submit(tally("push p1", [101, 102], [101], held: [102], last: "08:31:54", at: "08:32:03"))
     expect ask_problems() == problems([waiting])
-    submit(push_with_102(at: "08:32:04"))
+    submit(tally("push p1", [101, 102], [101], held: [102], last: "08:31:54", at: "08:32:04"))
     expect ask_problems() == problems(["push holding 1", waiting])
   })
 }
 
 test "a queue that's still moving is holding once the stage before has gone quiet" {
   with_server(two_stages, () => {
-    submit(relayed("gateway g1", [101, 102, 103], at: "08:31:09"))
+    submit(tally("gateway g1", [101, 102, 103], at: "08:31:09"))
     submit(
       tally("push p1", [101, 102, 103], [101], held: [102, 103], last: "08:31:54", at: "08:31:55")
     )
     expect ask_problems() == problems([both_are_stale])
-    submit(relayed("gateway g1", [101, 102, 103], at: "08:31:10"))
+    submit(tally("gateway g1", [101, 102, 103], at: "08:31:10"))
     expect ask_problems() == problems(["push holding 2", both_are_stale])
   })
 }
@@ -574,7 +563,7 @@ test "a queue that has stood still isn't holding until the stage before's last m
 // The gateway sent 101, 102 and 103.
 fn with_open_stage(scenario: fn()) {
   with_server(open_push, () => {
-    submit(relayed("gateway g1", [101, 102, 103], at: "08:40:00"))
+    submit(tally("gateway g1", [101, 102, 103]))
     scenario()
   })
 }
@@ -588,7 +577,7 @@ fn expect_push_to_have_nobody() {
 test "a stage that lists nobody is awaited until somebody reports for it" {
   with_open_stage(() => {
     expect_push_to_have_nobody()
-    submit(relayed("push u", [101, 103]))
+    submit(tally("push u", [101, 103]))
     expect ask_problems() == problems(["push arriving lost 1 id=102"])
   })
 }
@@ -613,8 +602,8 @@ test "a JOIN or a LEAVE is refused with its reason, and a repeat is acknowledged
       expect send(datagram) == reply
     }
 
-    expect send(relayed("push a", [101], since: "08:30:21")).starts_with("ERR partial ")
-    submit(relayed("push u", [101]))
+    expect send(tally("push a", [101], since: "08:30:21")).starts_with("ERR partial ")
+    submit(tally("push u", [101]))
     expect send(join("push u", "08:30:20")) == "ERR conflict JOIN push u"
     expect stored_rows("members").size == 1
   })
@@ -622,8 +611,8 @@ test "a JOIN or a LEAVE is refused with its reason, and a repeat is acknowledged
 
 test "a name that's counted or awaited can't join after a restart either" {
   with_open_stage(() => {
-    submit(relayed("push u", [101]))
-    expect send(relayed("push v", [102], since: "08:30:05")).starts_with("ERR partial ")
+    submit(tally("push u", [101]))
+    expect send(tally("push v", [102], since: "08:30:05")).starts_with("ERR partial ")
     kill()
     start([])
     for who in ["push u", "push v"] {
@@ -670,22 +659,10 @@ test "a sender is removed a day after it has left, and one that hasn't left is k
 
 // ## Senders that have joined, and haven't reported
 
-// A joined sender of push, which has counted since its JOIN and passed on all that it got.
-fn pushed(
-  sender: Str,
-  joined_at: Str,
-  ids: [u64],
-  last: Str = "08:30:30",
-  at: Str = "08:40:00",
-  minute: Str = "08:30",
-) -> Text {
-  tally("push {sender}", ids, ids, minute: minute, since: joined_at, last: last, at: at)
-}
-
 fn with_103_unaccounted_for(scenario: fn()) {
   with_open_stage(() => {
     submit(join("push a", "08:20:00"))
-    submit(pushed("a", "08:20:00", [101, 102]))
+    submit(tally("push a", [101, 102]))
     scenario()
   })
 }
@@ -700,7 +677,7 @@ test "a sender is awaited only if it joined before the patience ran out" {
     submit(join("push b", "08:33:00"))
     expect_push("1/1", ["push arriving lost 1 id=103"])
 
-    submit(pushed("b", "08:33:00", [], last: "08:33:00", at: "08:33:20"))
+    submit(tally("push b", [], since: "08:33:00", last: "08:33:00", at: "08:33:20"))
     expect_push("2/2", ["push arriving lost 1 id=103"])
 
     submit(join("push c", "08:32:59"))
@@ -713,11 +690,11 @@ test "a sender that joined late is awaited once it has shown a straggler" {
     submit(join("push b", "08:36:40"))
     expect_push("1/1", ["push arriving lost 1 id=103"])
 
-    expect send(pushed("b", "08:36:40", [103], last: "08:36:50", at: "10:30:00"))
+    expect send(tally("push b", [103], since: "08:36:40", last: "08:36:50", at: "10:30:00"))
       .starts_with("ERR future ")
     expect_push("1/2", ["* waiting push/b=missing"])
 
-    submit(pushed("b", "08:36:40", [103], last: "08:36:50"))
+    submit(tally("push b", [103], since: "08:36:40", last: "08:36:50"))
     expect_push("2/2", ["push delayed 350s"])
   })
 }
@@ -726,11 +703,11 @@ test "a sender that crashed is awaited until the minute of its LEAVE, and no lon
   (left_at, is_awaited_next) = each(("08:30:59", false), ("08:31:00", true))
   with_open_stage(() => {
     submit(join("push a", "08:20:00"))
-    submit(pushed("a", "08:20:00", [101], last: "08:30:10", at: "08:30:15"))
+    submit(tally("push a", [101], last: "08:30:10", at: "08:30:15"))
     submit(join("push b", "08:30:20"))
-    submit(pushed("b", "08:30:20", [103]))
-    submit(tally("gateway g1", [201], [201], minute: "08:31", last: "08:31:30"))
-    submit(pushed("b", "08:30:20", [201], last: "08:31:30", minute: "08:31"))
+    submit(tally("push b", [103], since: "08:30:20"))
+    submit(tally("gateway g1", [201], minute: "08:31"))
+    submit(tally("push b", [201], minute: "08:31", since: "08:30:20"))
 
     first = "2027-03-01T08:30Z * waiting push/a=stale\n"
     second = "2027-03-01T08:31Z * waiting push/a=missing\n"
@@ -750,7 +727,7 @@ test "a stage isn't heard from just because a sender has joined it since" {
 test "joined senders are named among the unlisted ones, after the listed ones" {
   with_server("push: z\n", () => {
     for who in ["push d", "push a"] { submit(join(who, "08:20:00")) }
-    submit(relayed("push b", [101], at: "08:31:00"))
+    submit(tally("push b", [101], at: "08:31:00"))
     expect_push("1/4", ["* waiting push/z=missing push/a=missing push/b=stale push/d=missing"])
   })
 }
@@ -759,15 +736,15 @@ test "joined senders are named among the unlisted ones, after the listed ones" {
 test "a sender that only the next stage waits for is in its own stage's count" {
   with_server("push:\nmail: m1\n", () => {
     submit(join("push a", "08:33:00"))
-    submit(tally("mail m1", [101], [101], last: "08:31:05"))
+    submit(tally("mail m1", [101], last: "08:31:05"))
     expect_push("0/1", ["* waiting push/a=missing push/*=missing"])
   })
 }
 
 test "a joined sender is awaited like any listed one in a minute that lists it" {
   with_server(two_stages, () => {
-    submit(relayed("gateway g1", [101]))
-    submit(relayed("push u", []))
+    submit(tally("gateway g1", [101]))
+    submit(tally("push u", []))
     scenarios.write_file("chat.txt", "gateway: g1\npush:\n")
     start([])
     submit(join("push p1", "08:45:00"))
@@ -788,10 +765,10 @@ test "a deploy doesn't hide a loss, even after a restart and resends" {
     join("push a", "08:20:00"),
     join("push b", "08:30:20"),
     leave("push a", "08:30:25"),
-    pushed("b", "08:30:20", [103]),
+    tally("push b", [103], since: "08:30:20"),
   ]
-  outdated = pushed("a", "08:20:00", [101], last: "08:30:10", at: "08:30:24")
-  final = pushed("a", "08:20:00", [101], last: "08:30:10", at: "08:30:25")
+  outdated = tally("push a", [101], last: "08:30:10", at: "08:30:24")
+  final = tally("push a", [101], last: "08:30:10", at: "08:30:25")
   with_open_stage(() => {
     for datagram in handover { submit(datagram) }
     expect ask_problems() == problems(["* waiting push/a=missing"])
@@ -805,7 +782,7 @@ test "a deploy doesn't hide a loss, even after a restart and resends" {
     expect_the_deploy_to_have_lost_102()
 
     for datagram in handover[..] + [final, outdated] { submit(datagram) }
-    submit(relayed("gateway g1", [101, 102, 103], at: "08:40:00"))
+    submit(tally("gateway g1", [101, 102, 103]))
     expect_the_deploy_to_have_lost_102()
   })
 }
@@ -814,17 +791,7 @@ test "what a sender held when it left is lost, until another of the stage's send
   with_open_stage(() => {
     submit(join("push a", "08:20:00"))
     submit(leave("push a", "08:31:40"))
-    submit(
-      tally(
-        "push a",
-        [101, 102, 103],
-        [101, 103],
-        held: [102],
-        since: "08:20:00",
-        last: "08:30:30",
-        at: "08:31:40",
-      )
-    )
+    submit(tally("push a", [101, 102, 103], [101, 103], held: [102], at: "08:31:40"))
     expect ask_problems() == problems(["push inside lost 1 id=102", "push delayed 40s"])
     expect ask_minute().contains("push counted tallies=1/1 in=3 copied=0 dropped=0 held=0 out=2\n")
 
@@ -839,7 +806,7 @@ test "a final tally is stale until the server's clock has passed the patience" {
   with_server(open_push, () => {
     submit(join("push a", "08:49:00"))
     submit(leave("push a", "08:59:40"))
-    submit(pushed("a", "08:49:00", [101], last: "08:59:30", at: "08:59:40", minute: "08:59"))
+    submit(tally("push a", [101], minute: "08:59", since: "08:49:00", at: "08:59:40"))
 
     expect ask_minute("08:59").contains("push inside waiting push/a=stale\n")
     scenarios.wait(1m + 55s)
@@ -857,7 +824,7 @@ test "a tally isn't final in a minute that lists its sender" {
     scenarios.wait(5m)
     submit(leave("push a", "09:01:30"))
     for minute in ["09:00", "09:01"] {
-      submit(pushed("a", "08:20:00", [101], last: "09:01:00", at: "09:01:30", minute: minute))
+      submit(tally("push a", [101], minute: minute, last: "09:01:00", at: "09:01:30"))
     }
 
     expect ask_problems("09:00", "09:01") == problems(["* waiting push/a=stale"], "09:01")
@@ -866,14 +833,9 @@ test "a tally isn't final in a minute that lists its sender" {
 
 // ## Handovers
 
-// The tally of a sender of push that joined at 08:20, and still has 101 in its queue.
-fn old_with_101(at: Str) -> Text {
-  tally("push old", [101], [], held: [101], since: "08:20:00", last: "08:30:30", at: at)
-}
-
 fn with_101_sent_to_old(scenario: fn()) {
   with_server(open_push, () => {
-    submit(relayed("gateway g1", [101], at: "08:45:00"))
+    submit(tally("gateway g1", [101], at: "08:45:00"))
     submit(join("push old", "08:20:00"))
     scenario()
   })
@@ -883,21 +845,19 @@ test "a queue that's handed over twice waits for its newest sender" {
   with_101_sent_to_old(() => {
     submit(join("push mid", "08:30:20"))
     submit(leave("push old", "08:30:40"))
-    submit(old_with_101(at: "08:30:40"))
-    submit(
-      tally("push mid", [], [], held: [101], since: "08:30:20", last: "08:30:45", at: "08:38:00")
-    )
+    submit(tally("push old", [101], [], held: [101], at: "08:30:40"))
+    submit(tally("push mid", [], held: [101], since: "08:30:20", last: "08:30:45", at: "08:38:00"))
     expect ask_problems() == problems(["push holding 1"])
 
     submit(join("push new", "08:38:10"))
     submit(leave("push mid", "08:38:25"))
-    submit(pushed("mid", "08:30:20", [], last: "08:38:20", at: "08:38:25"))
+    submit(tally("push mid", [], since: "08:30:20", last: "08:38:20", at: "08:38:25"))
     expect ask_problems() == problems(["* waiting push/new=missing"])
     kill()
     start([])
     expect ask_problems() == problems(["* waiting push/new=missing"])
 
-    submit(pushed("new", "08:38:10", [], last: "08:38:10", at: "08:38:15"))
+    submit(tally("push new", [], since: "08:38:10", last: "08:38:10", at: "08:38:15"))
     expect ask_problems() == problems(["* waiting push/new=stale"])
     submit(tally("push new", [], [101], since: "08:38:10", last: "08:38:30", at: "08:45:00"))
     expect ask_problems() == problems(["push delayed 450s"])
@@ -906,16 +866,16 @@ test "a queue that's handed over twice waits for its newest sender" {
 
 test "an empty tally's `last` is a message's time once it's later than the JOIN" {
   with_server(open_push, () => {
-    submit(relayed("gateway g1", [101, 102], at: "08:45:00"))
+    submit(tally("gateway g1", [101, 102], at: "08:45:00"))
     submit(join("push a", "08:20:00"))
-    submit(pushed("a", "08:20:00", [101], at: "08:45:00"))
+    submit(tally("push a", [101], at: "08:45:00"))
     submit(join("push b", "08:38:10"))
-    submit(pushed("b", "08:38:10", [], last: "08:38:10", at: "08:38:15"))
+    submit(tally("push b", [], since: "08:38:10", last: "08:38:10", at: "08:38:15"))
     expect ask_problems() == problems(["push arriving lost 1 id=102"])
 
-    submit(pushed("b", "08:38:10", [], last: "08:38:11", at: "08:40:10"))
+    submit(tally("push b", [], since: "08:38:10", last: "08:38:11", at: "08:40:10"))
     expect ask_problems() == problems(["push behind 1", "* waiting push/b=stale"])
-    submit(pushed("b", "08:38:10", [], last: "08:38:11", at: "08:40:11"))
+    submit(tally("push b", [], since: "08:38:10", last: "08:38:11", at: "08:40:11"))
     expect ask_problems() == problems(["push arriving lost 1 id=102", "push delayed 431s"])
   })
 }
@@ -923,7 +883,7 @@ test "an empty tally's `last` is a message's time once it's later than the JOIN"
 // old stopped at 08:30:40, and new took 101 over and sent it.
 fn with_101_sent_by_new(scenario: fn()) {
   with_101_sent_to_old(() => {
-    submit(old_with_101(at: "08:30:35"))
+    submit(tally("push old", [101], [], held: [101], at: "08:30:35"))
     submit(join("push new", "08:30:20"))
     submit(tally("push new", [], [101], since: "08:30:20", last: "08:30:45", at: "08:34:50"))
     scenario()
@@ -935,7 +895,7 @@ test "a queue that was taken over isn't doubled if the LEAVE goes before the las
     expect ask_problems() == problems(["* waiting push/old=stale"])
     submit(leave("push old", "08:30:40"))
     expect ask_problems() == problems(["* waiting push/old=stale"])
-    submit(old_with_101(at: "08:34:50"))
+    submit(tally("push old", [101], [], held: [101], at: "08:34:50"))
     expect ask_problems() == "END"
   })
 }
@@ -943,7 +903,7 @@ test "a queue that was taken over isn't doubled if the LEAVE goes before the las
 // These are just the tallies that a real duplicate would give.
 test "it's doubled until the LEAVE comes, if a fresh tally goes first" {
   with_101_sent_by_new(() => {
-    submit(old_with_101(at: "08:34:50"))
+    submit(tally("push old", [101], [], held: [101], at: "08:34:50"))
     expect ask_problems() == problems(["push inside doubled 1 id=101", "push holding 1"])
     submit(leave("push old", "08:30:40"))
     expect ask_problems() == "END"
@@ -961,20 +921,11 @@ fn with_silence(push: Str = "push:", scenario: fn()) {
   })
 }
 
-// The tally of a sender of push that joined at 08:20.
-fn submit_pushed(sender: Str, ids: [u64], minute: Str = "08:30") {
-  submit(pushed(sender, "08:20:00", ids, last: "{minute}:30", at: "08:50:00", minute: minute))
-}
-
-fn submit_gateway(ids: [u64], minute: Str = "08:30") {
-  submit(tally("gateway g1", ids, ids, minute: minute, last: "{minute}:30", at: "08:50:00"))
-}
-
 // a and b have joined, and only b has got 101 and reported.
 fn with_a_silent(scenario: fn()) {
   with_silence(() => {
     for who in ["push a", "push b"] { submit(join(who, "08:20:00")) }
-    submit_pushed("b", [101])
+    submit(tally("push b", [101]))
     scenario()
   })
 }
@@ -999,10 +950,10 @@ fn expect_the_crash_to_have_passed() {
 test "a crash holds up only the minutes within --silence of its last tally" {
   with_silence(() => {
     for who in ["push a", "push b"] { submit(join(who, "08:20:00")) }
-    submit(pushed("a", "08:20:00", [], last: "08:20:00", at: "08:30:15"))
+    submit(tally("push a", [], last: "08:20:00", at: "08:30:15"))
     for i in 0..8 {
-      submit_gateway([u64(101 + i)], "08:3{i}")
-      submit_pushed("b", [u64(101 + i)], "08:3{i}")
+      submit(tally("gateway g1", [u64(101 + i)], minute: "08:3{i}"))
+      submit(tally("push b", [u64(101 + i)], minute: "08:3{i}"))
     }
 
     expect_the_crash_to_have_passed()
@@ -1021,8 +972,8 @@ test "a sender that was never heard from is silent, unless it joined too recentl
   with_silence(() => {
     submit(join("push b", "08:20:00"))
     submit(join("push a", "08:25:00"))
-    submit_gateway([101])
-    submit_pushed("b", [101])
+    submit(tally("gateway g1", [101]))
+    submit(tally("push b", [101]))
     expect_push("1/1", [])
 
     submit(join("push c", "08:25:01"))
@@ -1032,19 +983,19 @@ test "a sender that was never heard from is silent, unless it joined too recentl
 
 test "a silent sender that speaks again is waited for again" {
   with_a_silent(() => {
-    submit_gateway([101])
-    submit_pushed("a", [], "08:24")
+    submit(tally("gateway g1", [101]))
+    submit(tally("push a", [], minute: "08:24"))
     expect_push("1/1", [])
-    submit_pushed("a", [], "08:25")
+    submit(tally("push a", [], minute: "08:25"))
     expect_push("1/2", [a_is_awaited])
-    submit_pushed("a", [])
+    submit(tally("push a", []))
     expect_push("2/2", [])
   })
 }
 
 test "a sender that has left since is still silent, and still remembered" {
   with_a_silent(() => {
-    submit_gateway([101])
+    submit(tally("gateway g1", [101]))
     submit(leave("push a", "08:45:00"))
     expect_push("1/1", [])
     expect send(join("push a", "08:46:40")) == "ERR conflict JOIN push a"
@@ -1053,8 +1004,8 @@ test "a sender that has left since is still silent, and still remembered" {
 
 test "a minute that's settled without a silent sender shows its delay" {
   with_a_silent(() => {
-    submit_gateway([101])
-    submit(pushed("b", "08:20:00", [101], last: "08:31:45", at: "08:51:00"))
+    submit(tally("gateway g1", [101]))
+    submit(tally("push b", [101], last: "08:31:45", at: "08:41:00"))
     expect_push("1/1", ["push delayed 45s"])
   })
 }
@@ -1062,7 +1013,7 @@ test "a minute that's settled without a silent sender shows its delay" {
 test "a silent sender is waited for if its stage has nobody else" {
   with_silence(() => {
     submit(join("push a", "08:20:00"))
-    submit_gateway([])
+    submit(tally("gateway g1", []))
     expect_push("0/1", [a_is_awaited])
   })
 }
@@ -1070,8 +1021,8 @@ test "a silent sender is waited for if its stage has nobody else" {
 test "a listed sender is never silent" {
   with_silence("push: p1", () => {
     submit(join("push b", "08:20:00"))
-    submit_gateway([101])
-    submit_pushed("b", [101])
+    submit(tally("gateway g1", [101]))
+    submit(tally("push b", [101]))
     expect_push("1/2", ["* waiting push/p1=missing"])
   })
 }
@@ -1087,13 +1038,13 @@ test "the server doesn't start with --silence 0s" {
 // a may have been working all along, with only its tallies going astray.
 test "a silent sender's missing tally isn't a loss, and a loss shows once it's accounted for" {
   (news, findings) = each<(Text, List<Str>)>(
-    (pushed("a", "08:20:00", [102]), []),
-    (pushed("a", "08:20:00", []), ["push arriving lost 1 id=102"]),
+    (tally("push a", [102]), []),
+    (tally("push a", []), ["push arriving lost 1 id=102"]),
     (leave("push a", "08:29:59"), ["push arriving lost 1 id=102"]),
     (leave("push a", "08:45:00"), [a_is_awaited]),
   )
   with_a_silent(() => {
-    submit_gateway([101, 102])
+    submit(tally("gateway g1", [101, 102]))
     expect_push("1/2", [a_is_awaited])
     expect ask_minute().ends_with("push arriving waiting push/a=missing\npush inside balanced\nEND")
     expect ask_summary().contains("push in=1 lost=0 doubled=0 minutes=1 waiting=1 ")
@@ -1117,8 +1068,8 @@ test "a restart that a slow clock dates before the minute looks like a loss, unl
     ("08:30:02", "ERR partial ", problems(["* waiting push/p1=missing"])),
   )
   with_server(two_stages, () => {
-    submit(relayed("gateway g1", [101, 102]))
-    expect send(relayed("push p1", [101], since: since)).starts_with(reply)
+    submit(tally("gateway g1", [101, 102]))
+    expect send(tally("push p1", [101], since: since)).starts_with(reply)
     expect ask_problems() == answer
   })
 }
@@ -1127,28 +1078,28 @@ test "a restart that a slow clock dates before the minute looks like a loss, unl
 test "a minute that was removed stays expired, if --keep is raised or the clock is put back" {
   is_clock_wrong = each(false, true)
   with_102_unaccounted_for(() => {
-    submit(relayed("push p2", [102]))
+    submit(tally("push p2", [102]))
     if is_clock_wrong { scenarios.move_clock(48h) } else { restart_with("--keep 10m") }
     scenarios.wait(61s)
     if is_clock_wrong { scenarios.move_clock(-48h) } else { restart_with("--keep 24h") }
 
-    replies = [send(relayed("gateway g1", [101, 102])), send(relayed("push p1", [101]))]
+    replies = [send(tally("gateway g1", [101, 102])), send(tally("push p1", [101]))]
     expect ask_problems() == "ERR expired"
     expect replies.all(reply => reply.starts_with("ERR expired "))
-    submit(tally("push p1", [], [], minute: "08:31"))
+    submit(tally("push p1", [], minute: "08:31"))
   })
 }
 
 test "after a leap of the clock has removed the minute that's under way, the next one works" {
   with_server("gateway: g1\n", () => {
-    submit(tally("gateway g1", [], [], minute: "09:00", last: "08:00:00", at: "09:00:00"))
+    submit(tally("gateway g1", [], minute: "09:00", last: "08:20:00", at: "09:00:00"))
     scenarios.move_clock(48h)
     scenarios.wait(61s)
     scenarios.move_clock(-48h - 1m)
     expect ask("PROBLEMS") == "END" and ask("SUMMARY") == "END"
 
     scenarios.wait(4m)
-    submit(tally("gateway g1", [1], [], minute: "09:01", last: "09:01:30", at: "09:04:00"))
+    submit(tally("gateway g1", [1], [], minute: "09:01", at: "09:04:00"))
     expect ask("PROBLEMS").starts_with("2027-03-01T09:01Z gateway inside lost 1 id=1\n")
   })
 }
@@ -1157,7 +1108,7 @@ test "after a leap of the clock has removed the minute that's under way, the nex
 test "starting with a clock that's behind doesn't give the past a later pipeline" {
   with_server(three_stages, () => {
     submit_upstream()
-    submit(tally("push p1", [1, 3, 3, 3], [1, 3, 3, 3]))
+    submit(tally("push p1", [1, 3, 3, 3]))
     scenarios.write_file("chat.txt", "gateway: g1 g2\npush: p1\n")
     start([])
     scenarios.wait(2m)
@@ -1179,8 +1130,8 @@ test "starting with a clock that's behind doesn't give the past a later pipeline
 
 test "tallies that race each other and their own copies leave the newest" {
   with_server(three_stages, () => {
-    (older, newer) = (tally("push p1", [1], [1], at: "08:31:00"), tally("push p1", [1, 2], [1, 2]))
-    datagrams = [newer, older, newer, tally("push p2", [3], [3])]
+    (older, newer) = (tally("push p1", [1], at: "08:31:00"), tally("push p1", [1, 2]))
+    datagrams = [newer, older, newer, tally("push p2", [3])]
     replies = simulate(only: [], () => tasks.map_index(4, i => send(datagrams[i], "service-{i}")))
     expect replies.all(reply => reply.starts_with("OK "))
     expect ask_minute().contains("push counted tallies=2/2 in=3 ")
@@ -1190,7 +1141,7 @@ test "tallies that race each other and their own copies leave the newest" {
 test "whatever fails, an acknowledged tally is kept, and an unsaved one is awaited" {
   with_server(three_stages, () => {
     submit_upstream()
-    datagram = tally("push p1", [1, 3, 3, 3], [1, 3, 3, 3])
+    datagram = tally("push p1", [1, 3, 3, 3])
     replies = simulate(() => tasks.map_index(2, i => send(datagram, "service-{i}")))
     power_loss()
     start([])
@@ -1204,8 +1155,8 @@ test "whatever fails, an acknowledged tally is kept, and an unsaved one is await
 
 test "a refused tally that races an accepted one doesn't replace it" {
   with_102_unaccounted_for(() => {
-    refused = relayed("push p2", [102], since: "08:30:05")
-    datagrams = [refused, relayed("push p2", [102], at: "08:35:30"), refused]
+    refused = tally("push p2", [102], since: "08:30:05")
+    datagrams = [refused, tally("push p2", [102], at: "08:40:30"), refused]
     replies = simulate(only: [], () => tasks.map_index(3, i => send(datagrams[i], "service-{i}")))
     expect replies[0].starts_with("ERR partial ") and replies[2] == replies[0]
     expect replies[1].starts_with("OK ")
@@ -1215,7 +1166,7 @@ test "a refused tally that races an accepted one doesn't replace it" {
 
 test "whatever fails, an unlisted sender that was told of its refusal is awaited" {
   with_102_unaccounted_for(() => {
-    datagram = relayed("push p2", [102], since: "08:30:05")
+    datagram = tally("push p2", [102], since: "08:30:05")
     replies = simulate(() => tasks.map_index(2, i => send(datagram, "service-{i}")))
     power_loss()
     start([])
@@ -1230,14 +1181,14 @@ test "whatever fails, an unlisted sender that was told of its refusal is awaited
 test "a refusal that can't be saved is answered with `down`" {
   with_102_unaccounted_for(() => {
     scenarios.set_disk_fault(:full)
-    expect send(relayed("push p2", [102], since: "08:30:05")).starts_with("ERR down push p2 ")
+    expect send(tally("push p2", [102], since: "08:30:05")).starts_with("ERR down push p2 ")
   })
 }
 
 test "of two senders that race for a minute's last place, one is counted and the other marked" {
   with_102_unaccounted_for(() => {
     submit_idle_gateways(1_997)
-    datagrams = [relayed("push p2", [102]), relayed("push p3", [103])]
+    datagrams = [tally("push p2", [102]), tally("push p3", [103])]
     replies = simulate(only: [], () => tasks.map_index(2, i => send(datagrams[i], "service-{i}")))
     expect replies.count(reply => reply.starts_with("OK ")) == 1
     expect replies.count(reply => reply.starts_with("ERR full ")) == 1
@@ -1249,7 +1200,7 @@ test "of two senders that race for a minute's last place, one is counted and the
 test "whatever fails, a stage is marked once a sender has been told that the minute is full" {
   with_full_minute(() => {
     replies = simulate(() => tasks.map_index(2, i => {
-      send(relayed("push spare{i}", [102]), "service-{i}")
+      send(tally("push spare{i}", [102]), "service-{i}")
     }))
 
     power_loss()
@@ -1263,10 +1214,10 @@ test "whatever fails, a stage is marked once a sender has been told that the min
 }
 
 test "a mark that can't be saved is answered with `down`" {
-  since = each("08:00:00", "08:30:05")
+  since = each("08:20:00", "08:30:05")
   with_full_minute(() => {
     scenarios.set_disk_fault(:full)
-    expect send(relayed("push p2", [102], since: since)).starts_with("ERR down push p2 ")
+    expect send(tally("push p2", [102], since: since)).starts_with("ERR down push p2 ")
   })
 }
 
@@ -1284,8 +1235,8 @@ test "a LEAVE and the last tallies may come in any order" {
     submit(join("push a", "08:20:00"))
     datagrams = [
       leave("push a", "08:30:40"),
-      pushed("a", "08:20:00", [101, 103], at: "08:30:40"),
-      pushed("a", "08:20:00", [101], last: "08:30:10", at: "08:30:20"),
+      tally("push a", [101, 103], at: "08:30:40"),
+      tally("push a", [101], last: "08:30:10", at: "08:30:20"),
       join("push a", "08:20:00"),
     ]
     replies = simulate(only: [], () => tasks.map_index(4, i => send(datagrams[i], "service-{i}")))

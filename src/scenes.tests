@@ -37,22 +37,25 @@ pub fn restart_with(options: Str) {
 
 pub fn day_at(time_of_day: Str) -> Text { "2027-03-01T{time_of_day}Z" }
 
-// A tally's datagram. By default it's for 08:30, and was taken long after its last message.
+// A tally's datagram. By default it's for 08:30, from a sender that has counted since 08:20 and
+// passed on all that it got. Its last message was halfway through the minute, and it was taken at
+// 08:40, long after the patience ran out.
 pub fn tally(
   who: Str,
   received: [u64],
-  sent: [u64],
+  sent: [u64]? = none,
   copied: [u64] = [],
   dropped: [u64] = [],
   held: [u64] = [],
   minute: Str = "08:30",
-  since: Str = "08:00:00",
-  last: Str = "08:30:59",
+  since: Str = "08:20:00",
+  last: Str? = none,
   at: Str = "08:40:00",
 ) -> Text {
-  "TALLY {who} {day_at(minute)} since={day_at(since)} last={day_at(last)} at={day_at(at)}"
-    + " in={field(received)} copied={field(copied)} dropped={field(dropped)} held={field(held)}"
-    + " out={field(sent)}"
+  halfway = "{minute}:30"
+  "TALLY {who} {day_at(minute)} since={day_at(since)} last={day_at(last else halfway)}"
+    + " at={day_at(at)} in={field(received)} copied={field(copied)} dropped={field(dropped)}"
+    + " held={field(held)} out={field(sent else received)}"
 }
 
 pub fn join(who: Str, at: Str) -> Text { "JOIN {who} at={day_at(at)}" }

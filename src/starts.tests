@@ -43,12 +43,9 @@ fn fail_to_start(file: File, obstacle: Obstacle) {
 
 // The filter drops 102, and passes 101 on.
 fn submit_filtered_traffic(minute: Str, at: Str) {
-  (last, taken_at) = ("{minute}:30", "{at}:00")
-  submit(tally("gateway g1", [101, 102], [101, 102], minute: minute, last: last, at: taken_at))
-  submit(
-    tally("filter f1", [101, 102], [101], dropped: [102], minute: minute, last: last, at: taken_at)
-  )
-  submit(tally("push p1", [101], [101], minute: minute, last: last, at: taken_at))
+  submit(tally("gateway g1", [101, 102], minute: minute, at: at))
+  submit(tally("filter f1", [101, 102], [101], dropped: [102], minute: minute, at: at))
+  submit(tally("push p1", [101], minute: minute, at: at))
 }
 
 // ## Starts that fail
@@ -63,7 +60,7 @@ test "a start that finds a port in use doesn't change the pipeline" {
     scenarios.wait(2m + 30s)
     start_with(:long)
     scenarios.wait(2m)
-    submit_filtered_traffic("09:01", at: "09:04")
+    submit_filtered_traffic("09:01", at: "09:04:00")
     expect ask_problems("09:01") == "END"
   })
 }
@@ -73,7 +70,7 @@ test "a first start that finds a port in use doesn't give the past its pipeline"
   with_new_folder(() => {
     fail_to_start(:short, obstacle)
     start_with(:long)
-    submit_filtered_traffic("08:30", at: "08:33")
+    submit_filtered_traffic("08:30", at: "08:33:00")
     expect ask_problems("08:30") == "END"
   })
 }
@@ -88,7 +85,7 @@ test "nothing is answered until the file has been saved" {
     scenarios.udp_connect_to("service", tally_port)
     _ = tasks.all(
       () => expect first_answer("team", "MINUTE {day_at("08:30")}\n").contains("filter counted "),
-      () => expect first_answer("service", tally("filter f1", [], [])).starts_with("OK "),
+      () => expect first_answer("service", tally("filter f1", [])).starts_with("OK "),
     )
   })
 }
@@ -116,7 +113,7 @@ test "the server exits with 1 if it can't save its file" {
 test "a server whose file is unchanged starts on a full disk, and answers queries" {
   with_new_folder(() => {
     start_with(:long)
-    submit_filtered_traffic("08:30", at: "08:33")
+    submit_filtered_traffic("08:30", at: "08:33:00")
     kill()
     scenarios.set_disk_fault(:full)
     start([])
@@ -127,15 +124,15 @@ test "a server whose file is unchanged starts on a full disk, and answers querie
 // ## Clocks that are put back
 
 fn expect_only_the_later_minute_to_have_the_filter() {
-  submit_filtered_traffic("09:10", at: "09:13")
+  submit_filtered_traffic("09:10", at: "09:13:00")
   expect ask_problems("09:10") == "END" and ask_problems("08:30") == "END"
-  expect send(tally("filter f1", [101], [101])).starts_with("ERR unknown_stage ")
+  expect send(tally("filter f1", [101])).starts_with("ERR unknown_stage ")
 }
 
 test "an edit applies soon after a clock that was ahead at startup is put right" {
   with_new_folder(() => {
     start_with(:short)
-    for who in ["gateway g1", "push p1"] { submit(tally(who, [101], [101])) }
+    for who in ["gateway g1", "push p1"] { submit(tally(who, [101])) }
 
     kill()
     scenarios.move_clock(8h)
@@ -177,7 +174,7 @@ test "a tally that races the clock's being put right keeps the pipeline that acc
     scenarios.move_clock(8h)
     start_with(:short)
     scenarios.wait(55s)
-    early = tally("filter f1", [], [], minute: "09:01", last: "08:00:00", at: "09:00:55")
+    early = tally("filter f1", [], minute: "09:01", last: "08:20:00", at: "09:00:55")
     reply = simulate(only: [], () => {
       scenarios.move_clock(-8h)
       scenarios.wait(each(0s, 500ms, 900ms, 2s))
@@ -242,7 +239,7 @@ fn Model.follow(edit self, step: Step) {
     :report(ago) => if @running is not none {
       minute = current_minute() - ago
       time = minutes.text(minute)[11..16]
-      submit(tally("gateway g1", [], [], minute: time, last: "08:00:00", at: "08:00:00"))
+      submit(tally("gateway g1", [], minute: time, last: "08:20:00", at: "08:20:00"))
       @end_of_reports = max(@end_of_reports, minute + 1)
     }
     :wait(count) => scenarios.wait(1m * count)
