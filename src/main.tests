@@ -347,12 +347,9 @@ test "a swap, a duplicate, a backlog and a dispute each show in all three querie
 // ## Unlisted senders whose tallies are refused
 
 // The gateway sent 101 and 102, and push's only listed sender got 101.
-fn with_102_unaccounted_for(scenario: fn()) {
-  with_server(two_stages, () => {
-    submit(tally("gateway g1", [101, 102]))
-    submit(tally("push p1", [101]))
-    scenario()
-  })
+fn submit_all_but_102() {
+  submit(tally("gateway g1", [101, 102]))
+  submit(tally("push p1", [101]))
 }
 
 fn expect_all_queries_to_await_p2() {
@@ -362,7 +359,8 @@ fn expect_all_queries_to_await_p2() {
 }
 
 test "an unlisted sender that missed part of the minute is awaited, even after a restart" {
-  with_102_unaccounted_for(() => {
+  with_server(two_stages, () => {
+    submit_all_but_102()
     expect send(tally("push p2", [102], since: "08:30:05"))
       == "ERR partial push p2 2027-03-01T08:30Z at=2027-03-01T08:40:00.000Z"
     expect_all_queries_to_await_p2()
@@ -374,7 +372,8 @@ test "an unlisted sender that missed part of the minute is awaited, even after a
 }
 
 test "an accepted tally ends the wait, and resending the refused one doesn't bring it back" {
-  with_102_unaccounted_for(() => {
+  with_server(two_stages, () => {
+    submit_all_but_102()
     refused = tally("push p2", [102], since: "08:30:05")
     expect send(refused).starts_with("ERR partial ")
     submit(tally("push p2", [102], at: "08:40:30"))
@@ -386,7 +385,8 @@ test "an accepted tally ends the wait, and resending the refused one doesn't bri
 }
 
 test "an unlisted sender whose clock is ahead is awaited, until its tally is resent in time" {
-  with_102_unaccounted_for(() => {
+  with_server(two_stages, () => {
+    submit_all_but_102()
     early = tally("push p2", [102], at: "09:01:00")
     expect send(early).starts_with("ERR future ")
     expect_all_queries_to_await_p2()
@@ -398,7 +398,8 @@ test "an unlisted sender whose clock is ahead is awaited, until its tally is res
 }
 
 test "a refused tally that's empty doesn't hide a loss" {
-  with_102_unaccounted_for(() => {
+  with_server(two_stages, () => {
+    submit_all_but_102()
     empty = tally("push p2", [], since: "08:33:20", last: "08:33:20", at: "08:35:00")
     expect send(empty).starts_with("ERR partial ")
     expect ask_problems() == problems(["push arriving lost 1 id=102"])
@@ -417,7 +418,8 @@ test "an unlisted gateway's refused tally doesn't show as a duplicate downstream
 }
 
 test "a refused tally for a stage that isn't in the pipeline doesn't hide a loss" {
-  with_102_unaccounted_for(() => {
+  with_server(two_stages, () => {
+    submit_all_but_102()
     expect send(tally("mail m1", [102], since: "08:30:05")).starts_with("ERR partial mail m1 ")
     expect ask_problems() == problems(["push arriving lost 1 id=102"])
   })
@@ -425,19 +427,12 @@ test "a refused tally for a stage that isn't in the pipeline doesn't hide a loss
 
 // ## Full minutes
 
+// Unlisted gateways with no traffic, which take up the minute's 2,000 places.
 fn submit_idle_gateways(count: Size) {
   for numbers in List.filled_by(count, i => i).chunks(50) {
     replies = tasks.map(numbers, i => send(tally("gateway idle{i}", []), "idle-{i % 50}"))
     expect replies.all(reply => reply.starts_with("OK "))
   }
-}
-
-// Unlisted gateways with no traffic take all the places that are left.
-fn with_full_minute(scenario: fn()) {
-  with_102_unaccounted_for(() => {
-    submit_idle_gateways(1_998)
-    scenario()
-  })
 }
 
 fn expect_all_queries_to_await_the_mark() {
@@ -454,7 +449,9 @@ fn expect_all_queries_to_await_the_mark() {
 }
 
 test "traffic that a full minute turns away is awaited, even after a restart" {
-  with_full_minute(() => {
+  with_server(two_stages, () => {
+    submit_all_but_102()
+    submit_idle_gateways(1_998)
     expect send(tally("push p2", [])).starts_with("ERR full push p2 ")
     expect ask_problems() == problems(["push arriving lost 1 id=102"])
 
@@ -471,7 +468,9 @@ test "traffic that a full minute turns away is awaited, even after a restart" {
 }
 
 test "a sender that a full minute has no room to await leaves its stage waiting" {
-  with_full_minute(() => {
+  with_server(two_stages, () => {
+    submit_all_but_102()
+    submit_idle_gateways(1_998)
     expect send(tally("gateway g2", [103], since: "08:30:05")).starts_with("ERR partial ")
     expect ask_problems() == problems(["push behind 1", "* waiting gateway/*=full"])
     answer = ask_minute()
@@ -494,7 +493,9 @@ test "a mark comes after its stage's other senders, whichever checks are waiting
 }
 
 test "a stage that isn't in the pipeline makes nothing wait, even in a full minute" {
-  with_full_minute(() => {
+  with_server(two_stages, () => {
+    submit_all_but_102()
+    submit_idle_gateways(1_998)
     expect send(tally("mail m1", [102])).starts_with("ERR unknown_stage ")
     expect ask_problems() == problems(["push arriving lost 1 id=102"])
   })
@@ -560,14 +561,6 @@ test "a queue that has stood still isn't holding until the stage before's last m
 
 // ## Stages that list nobody
 
-// The gateway sent 101, 102 and 103.
-fn with_open_stage(scenario: fn()) {
-  with_server(open_push, () => {
-    submit(tally("gateway g1", [101, 102, 103]))
-    scenario()
-  })
-}
-
 fn expect_push_to_have_nobody() {
   expect ask_problems() == problems(["* waiting push/*=missing"])
   expect ask_minute().contains("push counted tallies=0/0 ")
@@ -575,7 +568,8 @@ fn expect_push_to_have_nobody() {
 }
 
 test "a stage that lists nobody is awaited until somebody reports for it" {
-  with_open_stage(() => {
+  with_server(open_push, () => {
+    submit(tally("gateway g1", [101, 102, 103]))
     expect_push_to_have_nobody()
     submit(tally("push u", [101, 103]))
     expect ask_problems() == problems(["push arriving lost 1 id=102"])
@@ -585,7 +579,7 @@ test "a stage that lists nobody is awaited until somebody reports for it" {
 // ## Joining and leaving
 
 test "a JOIN or a LEAVE is refused with its reason, and a repeat is acknowledged" {
-  with_open_stage(() => {
+  with_server(open_push, () => {
     expect send(join("push a", "08:30:20")) == "OK JOIN push a"
     for (datagram, reply) in [
       (join("push a", "08:30:21"), "ERR conflict JOIN push a"),
@@ -610,7 +604,7 @@ test "a JOIN or a LEAVE is refused with its reason, and a repeat is acknowledged
 }
 
 test "a name that's counted or awaited can't join after a restart either" {
-  with_open_stage(() => {
+  with_server(open_push, () => {
     submit(tally("push u", [101]))
     expect send(tally("push v", [102], since: "08:30:05")).starts_with("ERR partial ")
     kill()
@@ -622,7 +616,7 @@ test "a name that's counted or awaited can't join after a restart either" {
 }
 
 test "an acknowledged JOIN or LEAVE is on disk" {
-  with_open_stage(() => {
+  with_server(open_push, () => {
     submit(join("push a", "08:30:20"))
     power_loss()
     start([])
@@ -638,7 +632,7 @@ test "a JOIN or a LEAVE that can't be saved is answered with `down`" {
     (join("push b", "08:30:20"), "ERR down JOIN push b"),
     (leave("push a", "08:30:25"), "ERR down LEAVE push a"),
   )
-  with_open_stage(() => {
+  with_server(open_push, () => {
     submit(join("push a", "08:30:20"))
     scenarios.set_disk_fault(:full)
     expect send(datagram) == reply
@@ -646,7 +640,8 @@ test "a JOIN or a LEAVE that can't be saved is answered with `down`" {
 }
 
 test "a sender is removed a day after it has left, and one that hasn't left is kept" {
-  with_open_stage(() => {
+  with_server(open_push, () => {
+    submit(tally("gateway g1", [101, 102, 103]))
     for who in ["push a", "push b"] { submit(join(who, "08:20:00")) }
     submit(leave("push a", "08:40:00"))
     scenarios.move_clock(24h)
@@ -659,12 +654,11 @@ test "a sender is removed a day after it has left, and one that hasn't left is k
 
 // ## Senders that have joined, and haven't reported
 
-fn with_103_unaccounted_for(scenario: fn()) {
-  with_open_stage(() => {
-    submit(join("push a", "08:20:00"))
-    submit(tally("push a", [101, 102]))
-    scenario()
-  })
+// The gateway sent 101, 102 and 103, and push's only joined sender got the first two.
+fn submit_all_but_103() {
+  submit(tally("gateway g1", [101, 102, 103]))
+  submit(join("push a", "08:20:00"))
+  submit(tally("push a", [101, 102]))
 }
 
 fn expect_push(tallies: Str, findings: [Str]) {
@@ -673,7 +667,8 @@ fn expect_push(tallies: Str, findings: [Str]) {
 }
 
 test "a sender is awaited only if it joined before the patience ran out" {
-  with_103_unaccounted_for(() => {
+  with_server(open_push, () => {
+    submit_all_but_103()
     submit(join("push b", "08:33:00"))
     expect_push("1/1", ["push arriving lost 1 id=103"])
 
@@ -686,7 +681,8 @@ test "a sender is awaited only if it joined before the patience ran out" {
 }
 
 test "a sender that joined late is awaited once it has shown a straggler" {
-  with_103_unaccounted_for(() => {
+  with_server(open_push, () => {
+    submit_all_but_103()
     submit(join("push b", "08:36:40"))
     expect_push("1/1", ["push arriving lost 1 id=103"])
 
@@ -701,7 +697,8 @@ test "a sender that joined late is awaited once it has shown a straggler" {
 
 test "a sender that crashed is awaited until the minute of its LEAVE, and no longer" {
   (left_at, is_awaited_next) = each(("08:30:59", false), ("08:31:00", true))
-  with_open_stage(() => {
+  with_server(open_push, () => {
+    submit(tally("gateway g1", [101, 102, 103]))
     submit(join("push a", "08:20:00"))
     submit(tally("push a", [101], last: "08:30:10", at: "08:30:15"))
     submit(join("push b", "08:30:20"))
@@ -718,7 +715,8 @@ test "a sender that crashed is awaited until the minute of its LEAVE, and no lon
 }
 
 test "a stage isn't heard from just because a sender has joined it since" {
-  with_open_stage(() => {
+  with_server(open_push, () => {
+    submit(tally("gateway g1", [101, 102, 103]))
     submit(join("push a", "08:45:00"))
     expect_push_to_have_nobody()
   })
@@ -769,7 +767,8 @@ test "a deploy doesn't hide a loss, even after a restart and resends" {
   ]
   outdated = tally("push a", [101], last: "08:30:10", at: "08:30:24")
   final = tally("push a", [101], last: "08:30:10", at: "08:30:25")
-  with_open_stage(() => {
+  with_server(open_push, () => {
+    submit(tally("gateway g1", [101, 102, 103]))
     for datagram in handover { submit(datagram) }
     expect ask_problems() == problems(["* waiting push/a=missing"])
     submit(outdated)
@@ -788,7 +787,8 @@ test "a deploy doesn't hide a loss, even after a restart and resends" {
 }
 
 test "what a sender held when it left is lost, until another of the stage's senders counts it" {
-  with_open_stage(() => {
+  with_server(open_push, () => {
+    submit(tally("gateway g1", [101, 102, 103]))
     submit(join("push a", "08:20:00"))
     submit(leave("push a", "08:31:40"))
     submit(tally("push a", [101, 102, 103], [101, 103], held: [102], at: "08:31:40"))
@@ -833,16 +833,10 @@ test "a tally isn't final in a minute that lists its sender" {
 
 // ## Handovers
 
-fn with_101_sent_to_old(scenario: fn()) {
+test "a queue that's handed over twice waits for its newest sender" {
   with_server(open_push, () => {
     submit(tally("gateway g1", [101], at: "08:45:00"))
     submit(join("push old", "08:20:00"))
-    scenario()
-  })
-}
-
-test "a queue that's handed over twice waits for its newest sender" {
-  with_101_sent_to_old(() => {
     submit(join("push mid", "08:30:20"))
     submit(leave("push old", "08:30:40"))
     submit(tally("push old", [101], [], held: [101], at: "08:30:40"))
@@ -881,17 +875,17 @@ test "an empty tally's `last` is a message's time once it's later than the JOIN"
 }
 
 // old stopped at 08:30:40, and new took 101 over and sent it.
-fn with_101_sent_by_new(scenario: fn()) {
-  with_101_sent_to_old(() => {
-    submit(tally("push old", [101], [], held: [101], at: "08:30:35"))
-    submit(join("push new", "08:30:20"))
-    submit(tally("push new", [], [101], since: "08:30:20", last: "08:30:45", at: "08:34:50"))
-    scenario()
-  })
+fn hand_101_over() {
+  submit(tally("gateway g1", [101]))
+  submit(join("push old", "08:20:00"))
+  submit(tally("push old", [101], [], held: [101], at: "08:30:35"))
+  submit(join("push new", "08:30:20"))
+  submit(tally("push new", [], [101], since: "08:30:20", last: "08:30:45", at: "08:34:50"))
 }
 
 test "a queue that was taken over isn't doubled if the LEAVE goes before the last tally" {
-  with_101_sent_by_new(() => {
+  with_server(open_push, () => {
+    hand_101_over()
     expect ask_problems() == problems(["* waiting push/old=stale"])
     submit(leave("push old", "08:30:40"))
     expect ask_problems() == problems(["* waiting push/old=stale"])
@@ -902,7 +896,8 @@ test "a queue that was taken over isn't doubled if the LEAVE goes before the las
 
 // These are just the tallies that a real duplicate would give.
 test "it's doubled until the LEAVE comes, if a fresh tally goes first" {
-  with_101_sent_by_new(() => {
+  with_server(open_push, () => {
+    hand_101_over()
     submit(tally("push old", [101], [], held: [101], at: "08:34:50"))
     expect ask_problems() == problems(["push inside doubled 1 id=101", "push holding 1"])
     submit(leave("push old", "08:30:40"))
@@ -914,20 +909,10 @@ test "it's doubled until the LEAVE comes, if a fresh tally goes first" {
 
 const a_is_awaited = "* waiting push/a=missing"
 
-fn with_silence(push: Str = "push:", scenario: fn()) {
-  with_server("gateway: g1\n{push}\n", () => {
-    restart_with("--silence 5m")
-    scenario()
-  })
-}
-
 // a and b have joined, and only b has got 101 and reported.
-fn with_a_silent(scenario: fn()) {
-  with_silence(() => {
-    for who in ["push a", "push b"] { submit(join(who, "08:20:00")) }
-    submit(tally("push b", [101]))
-    scenario()
-  })
+fn submit_all_but_a() {
+  for who in ["push a", "push b"] { submit(join(who, "08:20:00")) }
+  submit(tally("push b", [101]))
 }
 
 fn expect_the_crash_to_hold_up(minutes: Int) {
@@ -948,7 +933,7 @@ fn expect_the_crash_to_have_passed() {
 }
 
 test "a crash holds up only the minutes within --silence of its last tally" {
-  with_silence(() => {
+  with_server(open_push, "--silence 5m", () => {
     for who in ["push a", "push b"] { submit(join(who, "08:20:00")) }
     submit(tally("push a", [], last: "08:20:00", at: "08:30:15"))
     for i in 0..8 {
@@ -969,7 +954,7 @@ test "a crash holds up only the minutes within --silence of its last tally" {
 }
 
 test "a sender that was never heard from is silent, unless it joined too recently" {
-  with_silence(() => {
+  with_server(open_push, "--silence 5m", () => {
     submit(join("push b", "08:20:00"))
     submit(join("push a", "08:25:00"))
     submit(tally("gateway g1", [101]))
@@ -982,7 +967,8 @@ test "a sender that was never heard from is silent, unless it joined too recentl
 }
 
 test "a silent sender that speaks again is waited for again" {
-  with_a_silent(() => {
+  with_server(open_push, "--silence 5m", () => {
+    submit_all_but_a()
     submit(tally("gateway g1", [101]))
     submit(tally("push a", [], minute: "08:24"))
     expect_push("1/1", [])
@@ -994,7 +980,8 @@ test "a silent sender that speaks again is waited for again" {
 }
 
 test "a sender that has left since is still silent, and still remembered" {
-  with_a_silent(() => {
+  with_server(open_push, "--silence 5m", () => {
+    submit_all_but_a()
     submit(tally("gateway g1", [101]))
     submit(leave("push a", "08:45:00"))
     expect_push("1/1", [])
@@ -1003,7 +990,8 @@ test "a sender that has left since is still silent, and still remembered" {
 }
 
 test "a minute that's settled without a silent sender shows its delay" {
-  with_a_silent(() => {
+  with_server(open_push, "--silence 5m", () => {
+    submit_all_but_a()
     submit(tally("gateway g1", [101]))
     submit(tally("push b", [101], last: "08:31:45", at: "08:41:00"))
     expect_push("1/1", ["push delayed 45s"])
@@ -1011,7 +999,7 @@ test "a minute that's settled without a silent sender shows its delay" {
 }
 
 test "a silent sender is waited for if its stage has nobody else" {
-  with_silence(() => {
+  with_server(open_push, "--silence 5m", () => {
     submit(join("push a", "08:20:00"))
     submit(tally("gateway g1", []))
     expect_push("0/1", [a_is_awaited])
@@ -1019,7 +1007,7 @@ test "a silent sender is waited for if its stage has nobody else" {
 }
 
 test "a listed sender is never silent" {
-  with_silence("push: p1", () => {
+  with_server(two_stages, "--silence 5m", () => {
     submit(join("push b", "08:20:00"))
     submit(tally("gateway g1", [101]))
     submit(tally("push b", [101]))
@@ -1043,7 +1031,8 @@ test "a silent sender's missing tally isn't a loss, and a loss shows once it's a
     (leave("push a", "08:29:59"), ["push arriving lost 1 id=102"]),
     (leave("push a", "08:45:00"), [a_is_awaited]),
   )
-  with_a_silent(() => {
+  with_server(open_push, "--silence 5m", () => {
+    submit_all_but_a()
     submit(tally("gateway g1", [101, 102]))
     expect_push("1/2", [a_is_awaited])
     expect ask_minute().ends_with("push arriving waiting push/a=missing\npush inside balanced\nEND")
@@ -1055,7 +1044,10 @@ test "a silent sender's missing tally isn't a loss, and a loss shows once it's a
 }
 
 test "a silent sender is named beside one of the stage before that's missing" {
-  with_a_silent(() => expect_push("1/2", ["* waiting gateway/g1=missing push/a=missing"]))
+  with_server(open_push, "--silence 5m", () => {
+    submit_all_but_a()
+    expect_push("1/2", ["* waiting gateway/g1=missing push/a=missing"])
+  })
 }
 
 // ## Clocks that differ
@@ -1077,7 +1069,8 @@ test "a restart that a slow clock dates before the minute looks like a loss, unl
 // p2 delivered 102, and has been shut down since. The listed senders go on resending.
 test "a minute that was removed stays expired, if --keep is raised or the clock is put back" {
   is_clock_wrong = each(false, true)
-  with_102_unaccounted_for(() => {
+  with_server(two_stages, () => {
+    submit_all_but_102()
     submit(tally("push p2", [102]))
     if is_clock_wrong { scenarios.move_clock(48h) } else { restart_with("--keep 10m") }
     scenarios.wait(61s)
@@ -1154,7 +1147,8 @@ test "whatever fails, an acknowledged tally is kept, and an unsaved one is await
 }
 
 test "a refused tally that races an accepted one doesn't replace it" {
-  with_102_unaccounted_for(() => {
+  with_server(two_stages, () => {
+    submit_all_but_102()
     refused = tally("push p2", [102], since: "08:30:05")
     datagrams = [refused, tally("push p2", [102], at: "08:40:30"), refused]
     replies = simulate(only: [], () => tasks.map_index(3, i => send(datagrams[i], "service-{i}")))
@@ -1165,7 +1159,8 @@ test "a refused tally that races an accepted one doesn't replace it" {
 }
 
 test "whatever fails, an unlisted sender that was told of its refusal is awaited" {
-  with_102_unaccounted_for(() => {
+  with_server(two_stages, () => {
+    submit_all_but_102()
     datagram = tally("push p2", [102], since: "08:30:05")
     replies = simulate(() => tasks.map_index(2, i => send(datagram, "service-{i}")))
     power_loss()
@@ -1179,14 +1174,16 @@ test "whatever fails, an unlisted sender that was told of its refusal is awaited
 }
 
 test "a refusal that can't be saved is answered with `down`" {
-  with_102_unaccounted_for(() => {
+  with_server(two_stages, () => {
+    submit_all_but_102()
     scenarios.set_disk_fault(:full)
     expect send(tally("push p2", [102], since: "08:30:05")).starts_with("ERR down push p2 ")
   })
 }
 
 test "of two senders that race for a minute's last place, one is counted and the other marked" {
-  with_102_unaccounted_for(() => {
+  with_server(two_stages, () => {
+    submit_all_but_102()
     submit_idle_gateways(1_997)
     datagrams = [tally("push p2", [102]), tally("push p3", [103])]
     replies = simulate(only: [], () => tasks.map_index(2, i => send(datagrams[i], "service-{i}")))
@@ -1198,7 +1195,9 @@ test "of two senders that race for a minute's last place, one is counted and the
 }
 
 test "whatever fails, a stage is marked once a sender has been told that the minute is full" {
-  with_full_minute(() => {
+  with_server(two_stages, () => {
+    submit_all_but_102()
+    submit_idle_gateways(1_998)
     replies = simulate(() => tasks.map_index(2, i => {
       send(tally("push spare{i}", [102]), "service-{i}")
     }))
@@ -1215,14 +1214,16 @@ test "whatever fails, a stage is marked once a sender has been told that the min
 
 test "a mark that can't be saved is answered with `down`" {
   since = each("08:20:00", "08:30:05")
-  with_full_minute(() => {
+  with_server(two_stages, () => {
+    submit_all_but_102()
+    submit_idle_gateways(1_998)
     scenarios.set_disk_fault(:full)
     expect send(tally("push p2", [102], since: since)).starts_with("ERR down push p2 ")
   })
 }
 
 test "of two processes that race to join under one name, only one is acknowledged" {
-  with_open_stage(() => {
+  with_server(open_push, () => {
     datagrams = [join("push a", "08:30:20"), join("push a", "08:30:21"), join("push a", "08:30:20")]
     replies = simulate(only: [], () => tasks.map_index(3, i => send(datagrams[i], "service-{i}")))
     expect replies[2] == replies[0]
@@ -1231,7 +1232,8 @@ test "of two processes that race to join under one name, only one is acknowledge
 }
 
 test "a LEAVE and the last tallies may come in any order" {
-  with_open_stage(() => {
+  with_server(open_push, () => {
+    submit(tally("gateway g1", [101, 102, 103]))
     submit(join("push a", "08:20:00"))
     datagrams = [
       leave("push a", "08:30:40"),
@@ -1246,7 +1248,8 @@ test "a LEAVE and the last tallies may come in any order" {
 }
 
 test "whatever fails, a sender whose JOIN was acknowledged is awaited" {
-  with_102_unaccounted_for(() => {
+  with_server(two_stages, () => {
+    submit_all_but_102()
     datagram = join("push p2", "08:30:05")
     replies = simulate(() => tasks.map_index(2, i => send(datagram, "service-{i}")))
     power_loss()
@@ -1260,7 +1263,8 @@ test "whatever fails, a sender whose JOIN was acknowledged is awaited" {
 }
 
 test "whatever fails, an acknowledged LEAVE ends the wait for its sender" {
-  with_102_unaccounted_for(() => {
+  with_server(two_stages, () => {
+    submit_all_but_102()
     submit(join("push p2", "08:20:00"))
     datagram = leave("push p2", "08:29:59")
     replies = simulate(() => tasks.map_index(2, i => send(datagram, "service-{i}")))
