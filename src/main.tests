@@ -4,8 +4,9 @@ import server/scenarios {
   checkpoint, kill, power_loss, send_sigterm, start, stored_rows, write_bytes,
 }
 import ./scenes {
-  ask, ask_minute, ask_problems, ask_summary, flags, join, leave, open_push, problems, restart_with,
-  send, submit, tally, three_stages, two_stages, with_server,
+  ask, ask_minute, ask_problems, ask_summary, join, leave, open_push, problems, restart_with, send,
+  submit, submit_all_but_102, submit_idle_gateways, submit_three_minutes, submit_upstream, tally,
+  three_stages, two_stages, with_server,
 }
 
 with scenarios
@@ -73,25 +74,23 @@ test "a tally for a stage that isn't in the pipeline is refused" {
   })
 }
 
-test "the server doesn't start with a bad pipeline" {
-  scenarios.run(main, autostart: false, files: [("bad.txt", "gateway: g1\npush\n")], () => {
-    since = checkpoint()
-    expect scenarios.run_command("--pipeline bad.txt --tallies :8125 --queries :8090").exit_code
-      == 2
-    expect since.was_logged("line 2: expected STAGE: SENDER...")
+// p1's clock is five seconds behind. It delivered 102 at 08:30:01, and restarted a second later.
+// Without the allowance, its tally is just what a sender that never got 102 would send.
+test "a restart that a slow clock dates before the minute looks like a loss, unless it's allowed for" {
+  (since, reply, answer) = each(
+    ("08:29:57", "OK ", problems(["push arriving lost 1 id=102"])),
+    ("08:30:02", "ERR partial ", problems(["* waiting push/p1=missing"])),
+  )
+  with_server(two_stages, () => {
+    submit(tally("gateway g1", [101, 102]))
+    expect send(tally("push p1", [101], since: since)).starts_with(reply)
+    expect ask_problems() == answer
   })
 }
 
 // ## Reading a minute
 
 const query = "MINUTE 2027-03-01T08:30Z"
-
-// Message 2 is filtered out, and message 3 goes to a group of three.
-fn submit_upstream() {
-  submit(tally("gateway g1", [1, 2], [1], dropped: [2]))
-  submit(tally("gateway g2", [3]))
-  submit(tally("fanout f1", [1, 3], [1, 3, 3, 3], copied: [3, 3]))
-}
 
 test "a stage is awaited until its tally comes, and then charged" {
   with_server(three_stages, () => {
@@ -171,31 +170,6 @@ test "a query of over 256 bytes closes the connection, and so do five idle minut
   })
 }
 
-test "a new pipeline leaves the minute that's under way alone" {
-  with_server(three_stages, () => {
-    scenarios.write_file("chat.txt", "mail: m1\n")
-    start([])
-    scenarios.wait(1m)
-    expect ask_minute("09:00").starts_with("gateway counted ")
-    expect ask_minute("09:01").starts_with("mail counted ")
-  })
-}
-
-test "taking a stage and a sender out of the pipeline doesn't change the past" {
-  with_server(three_stages, () => {
-    submit_upstream()
-    submit(tally("push p1", [1, 3, 3, 3]))
-    before = ask_minute()
-
-    scenarios.write_file("chat.txt", "gateway: g1\npush: p1\n")
-    start([])
-    scenarios.wait(1m)
-    expect ask_minute() == before
-    expect ask_problems("09:01")
-      == problems(["* waiting gateway/g1=missing push/p1=missing"], "09:01")
-  })
-}
-
 test "a minute is forgotten after a day, and a resend doesn't bring it back" {
   with_server(three_stages, () => {
     expect ask_minute("09:01") == "ERR future"
@@ -260,23 +234,6 @@ test "with a longer --keep, a minute is neither removed nor refused after a day"
 }
 
 // ## Reading many minutes
-
-// At 08:29 all is well, at 08:30 fanout loses a copy, and at 08:31 push is slow and g2's tally is
-// missing.
-fn submit_three_minutes() {
-  for who in ["gateway g1", "fanout f1", "push p1"] {
-    submit(tally(who, [9], minute: "08:29", last: "08:29:59"))
-  }
-
-  submit(tally("gateway g2", [], minute: "08:29", last: "08:20:00"))
-  submit(tally("gateway g1", [1, 2], [1], dropped: [2]))
-  submit(tally("gateway g2", [3]))
-  submit(tally("fanout f1", [1, 3], [1, 3, 3], copied: [3, 3]))
-  submit(tally("push p1", [1, 3, 3]))
-  submit(tally("gateway g1", [4], minute: "08:31", last: "08:31:59"))
-  submit(tally("fanout f1", [4, 5], minute: "08:31", last: "08:31:59"))
-  submit(tally("push p1", [4, 5], minute: "08:31", last: "08:32:45"))
-}
 
 test "PROBLEMS lists what went wrong and who is awaited, and nothing else" {
   with_server(three_stages, () => {
@@ -345,12 +302,6 @@ test "a swap, a duplicate, a backlog and a dispute each show in all three querie
 }
 
 // ## Unlisted senders whose tallies are refused
-
-// The gateway sent 101 and 102, and push's only listed sender got 101.
-fn submit_all_but_102() {
-  submit(tally("gateway g1", [101, 102]))
-  submit(tally("push p1", [101]))
-}
 
 fn expect_all_queries_to_await_p2() {
   expect ask_problems() == problems(["* waiting push/p2=missing"])
@@ -426,14 +377,6 @@ test "a refused tally for a stage that isn't in the pipeline doesn't hide a loss
 }
 
 // ## Full minutes
-
-// Unlisted gateways with no traffic, which take up the minute's 2,000 places.
-fn submit_idle_gateways(count: Size) {
-  for numbers in List.filled_by(count, i => i).chunks(50) {
-    replies = tasks.map(numbers, i => send(tally("gateway idle{i}", []), "idle-{i % 50}"))
-    expect replies.all(reply => reply.starts_with("OK "))
-  }
-}
 
 fn expect_all_queries_to_await_the_mark() {
   expect ask_problems() == problems(["* waiting push/*=full"])
@@ -1015,14 +958,6 @@ test "a listed sender is never silent" {
   })
 }
 
-test "the server doesn't start with --silence 0s" {
-  scenarios.run(main, autostart: false, files: [("chat.txt", "push:\n")], () => {
-    since = checkpoint()
-    expect scenarios.run_command("{flags} --silence 0s").exit_code == 2
-    expect since.was_logged("--silence must be more than 0s")
-  })
-}
-
 // a may have been working all along, with only its tallies going astray.
 test "a silent sender's missing tally isn't a loss, and a loss shows once it's accounted for" {
   (news, findings) = each<(Text, List<Str>)>(
@@ -1047,75 +982,6 @@ test "a silent sender is named beside one of the stage before that's missing" {
   with_server(open_push, "--silence 5m", () => {
     submit_all_but_a()
     expect_push("1/2", ["* waiting gateway/g1=missing push/a=missing"])
-  })
-}
-
-// ## Clocks that differ
-
-// p1's clock is five seconds behind. It delivered 102 at 08:30:01, and restarted a second later.
-// Without the allowance, its tally is just what a sender that never got 102 would send.
-test "a restart that a slow clock dates before the minute looks like a loss, unless it's allowed for" {
-  (since, reply, answer) = each(
-    ("08:29:57", "OK ", problems(["push arriving lost 1 id=102"])),
-    ("08:30:02", "ERR partial ", problems(["* waiting push/p1=missing"])),
-  )
-  with_server(two_stages, () => {
-    submit(tally("gateway g1", [101, 102]))
-    expect send(tally("push p1", [101], since: since)).starts_with(reply)
-    expect ask_problems() == answer
-  })
-}
-
-// p2 delivered 102, and has been shut down since. The listed senders go on resending.
-test "a minute that was removed stays expired, if --keep is raised or the clock is put back" {
-  is_clock_wrong = each(false, true)
-  with_server(two_stages, () => {
-    submit_all_but_102()
-    submit(tally("push p2", [102]))
-    if is_clock_wrong { scenarios.move_clock(48h) } else { restart_with("--keep 10m") }
-    scenarios.wait(61s)
-    if is_clock_wrong { scenarios.move_clock(-48h) } else { restart_with("--keep 24h") }
-
-    replies = [send(tally("gateway g1", [101, 102])), send(tally("push p1", [101]))]
-    expect ask_problems() == "ERR expired"
-    expect replies.all(reply => reply.starts_with("ERR expired "))
-    submit(tally("push p1", [], minute: "08:31"))
-  })
-}
-
-test "after a leap of the clock has removed the minute that's under way, the next one works" {
-  with_server("gateway: g1\n", () => {
-    submit(tally("gateway g1", [], minute: "09:00", last: "08:20:00", at: "09:00:00"))
-    scenarios.move_clock(48h)
-    scenarios.wait(61s)
-    scenarios.move_clock(-48h - 1m)
-    expect ask("PROBLEMS") == "END" and ask("SUMMARY") == "END"
-
-    scenarios.wait(4m)
-    submit(tally("gateway g1", [1], [], minute: "09:01", at: "09:04:00"))
-    expect ask("PROBLEMS").starts_with("2027-03-01T09:01Z gateway inside lost 1 id=1\n")
-  })
-}
-
-// Without fanout, its two copies would look like duplicates.
-test "starting with a clock that's behind doesn't give the past a later pipeline" {
-  with_server(three_stages, () => {
-    submit_upstream()
-    submit(tally("push p1", [1, 3, 3, 3]))
-    scenarios.write_file("chat.txt", "gateway: g1 g2\npush: p1\n")
-    start([])
-    scenarios.wait(2m)
-
-    error = each(1h, 24h * 365 * 50)
-    kill()
-    scenarios.move_clock(-error)
-    since = checkpoint()
-    start([])
-    expect since.was_logged("so the pipeline applies from 2027-03-01T08:31:00")
-    scenarios.move_clock(error)
-    expect ask_problems() == "END"
-    expect ask_problems("09:01")
-      == problems(["* waiting gateway/g1=missing gateway/g2=missing push/p1=missing"], "09:01")
   })
 }
 

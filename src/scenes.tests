@@ -1,6 +1,7 @@
 // Helpers for tests that run the real main on a simulated network, disk and clock. The clock starts
 // just after 09:00 on 2027-03-01.
 import net
+import tasks
 import server/scenarios { udp_connect_to, write_bytes }
 import ./fixtures { counter_of }
 import ./main
@@ -97,4 +98,44 @@ pub fn ask_summary(first: Str = "08:30", last: Str? = none) -> Text {
 // What PROBLEMS says of a minute that has these findings.
 pub fn problems(findings: [Str], minute: Str = "08:30") -> Text {
   findings.map(finding => "{day_at(minute)} {finding}\n").join("") + "END"
+}
+
+// ## Traffic that several files' tests begin with
+
+// Message 2 is filtered out, and message 3 goes to a group of three.
+pub fn submit_upstream() {
+  submit(tally("gateway g1", [1, 2], [1], dropped: [2]))
+  submit(tally("gateway g2", [3]))
+  submit(tally("fanout f1", [1, 3], [1, 3, 3, 3], copied: [3, 3]))
+}
+
+// At 08:29 all is well, at 08:30 fanout loses a copy, and at 08:31 push is slow and g2's tally is
+// missing.
+pub fn submit_three_minutes() {
+  for who in ["gateway g1", "fanout f1", "push p1"] {
+    submit(tally(who, [9], minute: "08:29", last: "08:29:59"))
+  }
+
+  submit(tally("gateway g2", [], minute: "08:29", last: "08:20:00"))
+  submit(tally("gateway g1", [1, 2], [1], dropped: [2]))
+  submit(tally("gateway g2", [3]))
+  submit(tally("fanout f1", [1, 3], [1, 3, 3], copied: [3, 3]))
+  submit(tally("push p1", [1, 3, 3]))
+  submit(tally("gateway g1", [4], minute: "08:31", last: "08:31:59"))
+  submit(tally("fanout f1", [4, 5], minute: "08:31", last: "08:31:59"))
+  submit(tally("push p1", [4, 5], minute: "08:31", last: "08:32:45"))
+}
+
+// The gateway sent 101 and 102, and push's only listed sender got 101.
+pub fn submit_all_but_102() {
+  submit(tally("gateway g1", [101, 102]))
+  submit(tally("push p1", [101]))
+}
+
+// Unlisted gateways with no traffic, which take up the minute's 2,000 places.
+pub fn submit_idle_gateways(count: Size) {
+  for numbers in List.filled_by(count, i => i).chunks(50) {
+    replies = tasks.map(numbers, i => send(tally("gateway idle{i}", []), "idle-{i % 50}"))
+    expect replies.all(reply => reply.starts_with("OK "))
+  }
 }

@@ -1,10 +1,11 @@
-// Which pipeline each minute gets, as the real main is started with one file or another.
+// What starts of the real main, and moves of its clock, do to each minute's pipeline and expiry.
 import tasks
 import server/scenarios { checkpoint, kill, start }
 import ./main
 import ./minutes { Minute }
 import ./scenes {
-  ask, ask_minute, ask_problems, day_at, flags, query_port, send, submit, tally, tally_port,
+  ask, ask_minute, ask_problems, day_at, flags, problems, query_port, restart_with, send, submit,
+  submit_all_but_102, submit_upstream, tally, tally_port, three_stages, two_stages, with_server,
 }
 
 with scenarios
@@ -48,7 +49,51 @@ fn submit_filtered_traffic(minute: Str, at: Str) {
   submit(tally("push p1", [101], minute: minute, at: at))
 }
 
+// ## Edits
+
+test "a new pipeline leaves the minute that's under way alone" {
+  with_server(three_stages, () => {
+    scenarios.write_file("chat.txt", "mail: m1\n")
+    start([])
+    scenarios.wait(1m)
+    expect ask_minute("09:00").starts_with("gateway counted ")
+    expect ask_minute("09:01").starts_with("mail counted ")
+  })
+}
+
+test "taking a stage and a sender out of the pipeline doesn't change the past" {
+  with_server(three_stages, () => {
+    submit_upstream()
+    submit(tally("push p1", [1, 3, 3, 3]))
+    before = ask_minute()
+
+    scenarios.write_file("chat.txt", "gateway: g1\npush: p1\n")
+    start([])
+    scenarios.wait(1m)
+    expect ask_minute() == before
+    expect ask_problems("09:01")
+      == problems(["* waiting gateway/g1=missing push/p1=missing"], "09:01")
+  })
+}
+
 // ## Starts that fail
+
+test "the server doesn't start with a bad pipeline" {
+  scenarios.run(main.main, autostart: false, files: [("bad.txt", "gateway: g1\npush\n")], () => {
+    since = checkpoint()
+    expect scenarios.run_command("--pipeline bad.txt --tallies :8125 --queries :8090").exit_code
+      == 2
+    expect since.was_logged("line 2: expected STAGE: SENDER...")
+  })
+}
+
+test "the server doesn't start with --silence 0s" {
+  scenarios.run(main.main, autostart: false, files: [("chat.txt", "push:\n")], () => {
+    since = checkpoint()
+    expect scenarios.run_command("{flags} --silence 0s").exit_code == 2
+    expect since.was_logged("--silence must be more than 0s")
+  })
+}
 
 test "a start that finds a port in use doesn't change the pipeline" {
   obstacle = each(Obstacle.query_port_in_use, :tally_port_in_use)
@@ -185,6 +230,61 @@ test "a tally that races the clock's being put right keeps the pipeline that acc
     expect reply.starts_with("OK ") or reply.starts_with("ERR unknown_stage ")
     expect ask_minute("09:01").contains("filter counted ") == reply.starts_with("OK ")
     expect not ask_minute("09:02").contains("filter counted ")
+  })
+}
+
+// Without fanout, its two copies would look like duplicates.
+test "starting with a clock that's behind doesn't give the past a later pipeline" {
+  with_server(three_stages, () => {
+    submit_upstream()
+    submit(tally("push p1", [1, 3, 3, 3]))
+    scenarios.write_file("chat.txt", "gateway: g1 g2\npush: p1\n")
+    start([])
+    scenarios.wait(2m)
+
+    error = each(1h, 24h * 365 * 50)
+    kill()
+    scenarios.move_clock(-error)
+    since = checkpoint()
+    start([])
+    expect since.was_logged("so the pipeline applies from 2027-03-01T08:31:00")
+    scenarios.move_clock(error)
+    expect ask_problems() == "END"
+    expect ask_problems("09:01")
+      == problems(["* waiting gateway/g1=missing gateway/g2=missing push/p1=missing"], "09:01")
+  })
+}
+
+// ## Clocks that leap ahead, and come back
+
+// p2 delivered 102, and has been shut down since. The listed senders go on resending.
+test "a minute that was removed stays expired, if --keep is raised or the clock is put back" {
+  is_clock_wrong = each(false, true)
+  with_server(two_stages, () => {
+    submit_all_but_102()
+    submit(tally("push p2", [102]))
+    if is_clock_wrong { scenarios.move_clock(48h) } else { restart_with("--keep 10m") }
+    scenarios.wait(61s)
+    if is_clock_wrong { scenarios.move_clock(-48h) } else { restart_with("--keep 24h") }
+
+    replies = [send(tally("gateway g1", [101, 102])), send(tally("push p1", [101]))]
+    expect ask_problems() == "ERR expired"
+    expect replies.all(reply => reply.starts_with("ERR expired "))
+    submit(tally("push p1", [], minute: "08:31"))
+  })
+}
+
+test "after a leap of the clock has removed the minute that's under way, the next one works" {
+  with_server("gateway: g1\n", () => {
+    submit(tally("gateway g1", [], minute: "09:00", last: "08:20:00", at: "09:00:00"))
+    scenarios.move_clock(48h)
+    scenarios.wait(61s)
+    scenarios.move_clock(-48h - 1m)
+    expect ask("PROBLEMS") == "END" and ask("SUMMARY") == "END"
+
+    scenarios.wait(4m)
+    submit(tally("gateway g1", [1], [], minute: "09:01", at: "09:04:00"))
+    expect ask("PROBLEMS").starts_with("2027-03-01T09:01Z gateway inside lost 1 id=1\n")
   })
 }
 
