@@ -100,6 +100,12 @@ pub fn problems(findings: [Str], minute: Str = "08:30") -> Text {
   findings.map(finding => "{day_at(minute)} {finding}\n").join("") + "END"
 }
 
+// Checks what PROBLEMS says of 08:30, and the `tallies=` that MINUTE gives for push.
+pub fn expect_push(tallies: Str, findings: [Str]) {
+  expect ask_problems() == problems(findings)
+  expect ask_minute().contains("push counted tallies={tallies} ")
+}
+
 // ## Traffic that several files' tests begin with
 
 // Message 2 is filtered out, and message 3 goes to a group of three.
