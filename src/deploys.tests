@@ -81,6 +81,30 @@ test "a sender that crashed is awaited until the minute of its LEAVE, and no lon
   })
 }
 
+test "a queue that's lost in a crash reads `holding`, if a late enough tally had shown it" {
+  with_server(open_push, () => {
+    submit(tally("gateway g1", [101, 102]))
+    submit(join("push a", "08:20:00"))
+    submit(tally("push a", [101, 102], [101], held: [102], at: "08:35:00"))
+    submit(leave("push a", "08:35:20"))
+    expect ask_problems() == problems(["push holding 1"])
+    expect ask_summary()
+      .lines()
+      .has("push in=2 lost=0 doubled=0 minutes=1 waiting=0 mismatched=0 late=1 worst_delay=0s")
+  })
+}
+
+test "a tally with traffic that overtakes its JOIN uses up the name" {
+  with_server(open_push, () => {
+    submit(tally("gateway g1", [101]))
+    early = tally("push a", [101], since: "08:30:20")
+    expect send(early).starts_with("ERR partial ")
+    expect send(join("push a", "08:30:20")) == "ERR conflict JOIN push a"
+    expect send(early).starts_with("ERR partial ")
+    expect ask_problems() == problems(["* waiting push/a=missing"])
+  })
+}
+
 test "a stage isn't heard from just because a sender has joined it since" {
   with_server(open_push, () => {
     submit(tally("gateway g1", [101, 102, 103]))
@@ -238,6 +262,25 @@ test "an empty tally's `last` is a message's time once it's later than the JOIN"
     expect ask_problems() == problems(["push behind 1", "* waiting push/b=stale"])
     submit(tally("push b", [], since: "08:38:10", last: "08:38:11", at: "08:40:11"))
     expect ask_problems() == problems(["push arriving lost 1 id=102", "push delayed 431s"])
+  })
+}
+
+test "a queue that's handed on at the very time of a JOIN looks lost, until its heir reports" {
+  (last, finding) =
+    each(("08:32:30", "push inside lost 1 id=101"), ("08:32:31", "* waiting push/new=missing"))
+  with_server(open_push, () => {
+    submit(tally("gateway g1", [101]))
+    submit(join("push old", "08:20:00"))
+    submit(leave("push old", "08:30:40"))
+    submit(tally("push old", [101], [], held: [101], at: "08:30:40"))
+    submit(join("push mid", "08:32:30"))
+    submit(leave("push mid", "08:32:35"))
+    submit(tally("push mid", [], since: "08:32:30", last: last, at: "08:32:35"))
+    submit(join("push new", "08:33:10"))
+    expect ask_problems() == problems([finding])
+
+    submit(tally("push new", [], [101], since: "08:33:10", last: "08:33:15"))
+    expect ask_problems() == problems(["push delayed 135s"])
   })
 }
 

@@ -146,3 +146,20 @@ test "a JOIN or a LEAVE that can't be saved is answered with `down`" {
     expect send(datagram) == reply
   })
 }
+
+test "a time may have an offset or a fraction, and is the same time in UTC" {
+  with_server(open_push, () => {
+    joining = join("push a", "08:20:00")
+    for datagram in [joining.replace("08:20:00Z", "10:20:00+02:00"), joining] {
+      expect send(datagram) == "OK JOIN push a"
+    }
+
+    submit(tally("gateway g1", [101]))
+    report = tally("push a", [101], last: "08:31:15.5", at: "08:45:00")
+    for datagram in [report.replace("08:45:00Z", "10:45:00+02:00"), report] {
+      expect send(datagram) == "OK push a 2027-03-01T08:30Z at=2027-03-01T08:45:00.000Z"
+    }
+
+    expect ask_problems() == problems(["push delayed 15.5s"])
+  })
+}

@@ -4,8 +4,9 @@ import server/scenarios { checkpoint, kill, start }
 import ./main
 import ./minutes { Minute }
 import ./scenes {
-  ask, ask_minute, ask_problems, day_at, flags, problems, query_port, restart_with, send, submit,
-  submit_all_but_102, submit_upstream, tally, tally_port, three_stages, two_stages, with_server,
+  ask, ask_minute, ask_problems, ask_summary, day_at, flags, problems, query_port, restart_with,
+  send, submit, submit_all_but_102, submit_upstream, tally, tally_port, three_stages, two_stages,
+  with_server,
 }
 
 with scenarios
@@ -73,6 +74,19 @@ test "taking a stage and a sender out of the pipeline doesn't change the past" {
     expect ask_minute() == before
     expect ask_problems("09:01")
       == problems(["* waiting gateway/g1=missing push/p1=missing"], "09:01")
+  })
+}
+
+test "a summary across an edit has the stages in the order that they first appear" {
+  with_server(File.short.text, () => {
+    start_with(:long)
+    scenarios.wait(1m)
+    expect ask_summary("09:00", "09:01") == """
+      gateway in=0 lost=0 doubled=0 minutes=2 waiting=2 mismatched=0 late=0 worst_delay=0s
+      push in=0 lost=0 doubled=0 minutes=2 waiting=2 mismatched=0 late=0 worst_delay=0s
+      filter in=0 lost=0 doubled=0 minutes=1 waiting=1 mismatched=0 late=0 worst_delay=0s
+      END
+      """
   })
 }
 

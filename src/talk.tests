@@ -1,7 +1,7 @@
 // How the real main answers queries.
 import server/scenarios { write_bytes }
 import ./scenes {
-  ask, ask_minute, ask_problems, ask_summary, problems, restart_with, send, submit,
+  ask, ask_minute, ask_problems, ask_summary, join, open_push, problems, restart_with, send, submit,
   submit_three_minutes, submit_upstream, tally, three_stages, two_stages, with_server,
 }
 
@@ -57,6 +57,18 @@ test "a straggler is behind, then lost, and in the end only delayed" {
     submit(tally("push p1", [1, 3, 3, 3], last: "08:36:00"))
     expect ask_minute()
       .ends_with("push arriving balanced\npush inside balanced\npush delayed 300s\nEND")
+  })
+}
+
+test "one straggler upstream erases a later stage's delay" {
+  with_server(open_push, () => {
+    submit(tally("gateway g1", [101], at: "08:34:50"))
+    submit(join("push a", "08:20:00"))
+    submit(tally("push a", [101], last: "08:32:45"))
+    expect ask_problems() == problems(["push delayed 105s"])
+
+    submit(tally("gateway g1", [101, 102], [101], dropped: [102], last: "08:35:00"))
+    expect ask_problems() == problems(["gateway delayed 240s"])
   })
 }
 
