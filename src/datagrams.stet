@@ -29,7 +29,7 @@ pub fn is_for_us(datagram: [u8]) -> Bool {
 }
 
 // Every field is required, since a counter that was left out by mistake would look like a loss.
-pub fn parse(datagram: [u8]) -> Submission? {
+pub fn parse_tally(datagram: [u8]) -> Submission? {
   ["TALLY", stage, sender, minute, since, last, at, received, copied, dropped, held, sent] =
     (try datagram.utf8()).words().list()[..] else return none
   tally = Tally {

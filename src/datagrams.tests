@@ -14,7 +14,7 @@ test "each field is read into its own place" {
   }
 
   counting_since = Moment.from_seconds(9)
-  expect parse("{sample}\n")
+  expect parse_tally("{sample}\n")
     == Submission { stage: "fanout", sender: "f-1", minute: 2, counting_since, tally }
 }
 
@@ -32,12 +32,12 @@ test "a tally with a missing, misplaced or impossible field isn't read" {
     ("f-1", "f".repeat(65)),
     ("00:03:00Z", "00:06:00Z"),
   )
-  expect parse(sample.replace(good, bad)) is none
+  expect parse_tally(sample.replace(good, bad)) is none
 }
 
 test "no damage to a tally makes the parser panic" (at: u8, junk: List<u8>) {
   cut = min(Int(at), sample.size)
-  _ = parse(concat([sample.bytes[..cut], junk, sample.bytes[cut..]]))
+  _ = parse_tally(concat([sample.bytes[..cut], junk, sample.bytes[cut..]]))
 }
 
 const joining = "JOIN push p-1 at=1970-01-01T00:05:00.250Z"

@@ -5,7 +5,7 @@ import server/rules
 import server/saved_state
 import ./datagrams
 import ./minutes { Window }
-import ./state { Answer, Outcome, State, database }
+import ./state { AnnouncementOutcome, State, TallyOutcome, database }
 
 data Datagram { peer: net.Peer, bytes: List<u8> }
 
@@ -45,11 +45,11 @@ fn respond(datagram: [u8], keep: Duration) -> Text {
   // **Crashes.** A tally is acknowledged exactly when the store has saved a change that accepted
   // it.
   claim result.starts_with("OK")
-    == any saved_state.Database<State>.change<Outcome>(_, _) returned outcome {
+    == any saved_state.Database<State>.change<TallyOutcome>(_, _) returned outcome {
       outcome is :accepted
     }
 
-  submission = datagrams.parse(datagram) else return "ERR malformed"
+  submission = datagrams.parse_tally(datagram) else return "ERR malformed"
   outcome = database.change(
     rules.no_caller(),
     (state, tx) => state.record(submission, Window(tx.now, keep)),
@@ -65,7 +65,9 @@ fn respond(datagram: [u8], keep: Duration) -> Text {
 fn respond_to_announcement(datagram: [u8], keep: Duration) -> Text {
   // **Crashes.** So is a JOIN or a LEAVE.
   claim result.starts_with("OK")
-    == any saved_state.Database<State>.change<Answer>(_, _) returned answer { answer is :accepted }
+    == any saved_state.Database<State>.change<AnnouncementOutcome>(_, _) returned answer {
+      answer is :accepted
+    }
 
   announcement = datagrams.parse_announcement(datagram) else return "ERR malformed"
   answer = database.change(

@@ -22,7 +22,7 @@ type Period = Duration where it > 0s
 
 data Options is cli.Cli {
   pipeline: cli.File,     // the file that lists the stages and their senders
-  tallies: net.Address,   // where services send their tallies, over UDP
+  tallies: net.Address,   // where services send their tallies, JOINs and LEAVEs, over UDP
   queries: net.Address,   // where the team asks about them, over TCP
   patience: Period = 2m,  // how long a message may be unaccounted for before it's lost
   slow: Period = 10s,     // how long a stage may trail the one before it without being late
@@ -50,7 +50,7 @@ fn begin_serving(pipeline: Pipeline, address: Str) {
   Console.line("listening on {address}")
 }
 
-fn receive_tallies(socket: net.Socket, keep: Duration) {
+fn receive_datagrams(socket: net.Socket, keep: Duration) {
   intake.serve(socket, keep)
   if not tasks.is_canceled() {
     Log.line("the socket for tallies failed")
@@ -70,7 +70,7 @@ fn serve(options: Options, pipeline: Pipeline) {
     talk.send_goodbye,
     background: () => {
       _ = tasks.all(
-        () => receive_tallies(socket, options.keep),
+        () => receive_datagrams(socket, options.keep),
         () => expiry.run(options.keep),
         () => adoption.follow_clock(pipeline),
       )

@@ -137,7 +137,7 @@ fn State.pipeline_at(self, minute: Minute) -> Pipeline {
 // ## Tallies
 
 // What became of a tally. Only the first two put its counts to use.
-pub type Outcome = accepted | disputed | partial | future | expired | unknown_stage | full
+pub type TallyOutcome = accepted | disputed | partial | future | expired | unknown_stage | full
 
 // The part of the window that's still there.
 pub fn State.kept(self, window: Window) -> Window {
@@ -146,7 +146,7 @@ pub fn State.kept(self, window: Window) -> Window {
 
 fn State.report(self, key: Key) -> Report { @reports.get(key) else :missing }
 
-pub fn State.record(edit self, submission: Submission, window: Window) -> Outcome {
+pub fn State.record(edit self, submission: Submission, window: Window) -> TallyOutcome {
   spec its_key = (submission.minute, submission.stage, submission.sender)
   spec had_room = (old self).has_room_for(its_key, window)
   spec was_overlooked = (old self).overlooks(its_key)
@@ -159,7 +159,7 @@ pub fn State.record(edit self, submission: Submission, window: Window) -> Outcom
   claim match (old self).due_refusal(submission, window) {
     some(refusal) => result == refusal
     none => @report(its_key) == (old self).report(its_key).updated(submission.tally)
-      and result == if @report(its_key) is :disputed { Outcome.disputed } else { :accepted }
+      and result == if @report(its_key) is :disputed { TallyOutcome.disputed } else { :accepted }
   }
 
   // **False losses.** Counts that may be short, or that vouch for time that hasn't passed, are

@@ -28,7 +28,7 @@ fn as_restarted() -> State {
   }
 }
 
-fn State.submit(edit self, stage: Name, sender: Name, minute: Minute = 0) -> Outcome {
+fn State.submit(edit self, stage: Name, sender: Name, minute: Minute = 0) -> TallyOutcome {
   tally = empty_tally(3600)
   @record(Submission { stage, sender, minute, counting_since: Moment.epoch(), tally }, window)
 }
@@ -63,17 +63,17 @@ test "a new pipeline waits for the minutes that already have reports, and no lon
 
 test "each refusal begins exactly at its limit, and the first that applies is given" {
   (stage, minute, since, at, outcome) = each(
-    ("a", 55, 3_300_000, 3_660_000, Outcome.accepted),
-    ("a", 55, 3_300_001, 3_660_000, Outcome.partial),
-    ("a", 55, 0, 3_660_001, Outcome.future),
-    ("a", 61, 0, 3_650_000, Outcome.accepted),
-    ("a", 62, 0, 3_650_000, Outcome.future),
-    ("a", 50, 0, 3_650_000, Outcome.accepted),
-    ("a", 49, 0, 3_650_000, Outcome.expired),
-    ("b", 55, 0, 3_650_000, Outcome.unknown_stage),
-    ("b", 49, 3_300_000, 3_660_001, Outcome.partial),
-    ("b", 49, 0, 3_660_001, Outcome.future),
-    ("b", 49, 0, 3_650_000, Outcome.expired),
+    ("a", 55, 3_300_000, 3_660_000, TallyOutcome.accepted),
+    ("a", 55, 3_300_001, 3_660_000, TallyOutcome.partial),
+    ("a", 55, 0, 3_660_001, TallyOutcome.future),
+    ("a", 61, 0, 3_650_000, TallyOutcome.accepted),
+    ("a", 62, 0, 3_650_000, TallyOutcome.future),
+    ("a", 50, 0, 3_650_000, TallyOutcome.accepted),
+    ("a", 49, 0, 3_650_000, TallyOutcome.expired),
+    ("b", 55, 0, 3_650_000, TallyOutcome.unknown_stage),
+    ("b", 49, 3_300_000, 3_660_001, TallyOutcome.partial),
+    ("b", 49, 0, 3_660_001, TallyOutcome.future),
+    ("b", 49, 0, 3_650_000, TallyOutcome.expired),
   )
   tally = Tally { ..empty_tally(0), taken_at: Moment.from_ms(at) }
   submission = Submission {
@@ -200,14 +200,14 @@ fn full_state(minute: Minute) -> State {
 
 test "a full minute marks a stage only for traffic that's refused as full, or would be awaited" {
   (minute, since, at, outcome, is_marked) = each(
-    (55, 0, 3_650, Outcome.full, true),
-    (55, 3_301, 3_650, Outcome.partial, true),
-    (55, 0, 3_661, Outcome.future, true),
-    (61, 0, 3_660, Outcome.full, true),
-    (61, 3_661, 3_660, Outcome.partial, false),
-    (61, 0, 3_661, Outcome.future, false),
-    (49, 0, 3_650, Outcome.expired, false),
-    (49, 3_301, 3_650, Outcome.partial, false),
+    (55, 0, 3_650, TallyOutcome.full, true),
+    (55, 3_301, 3_650, TallyOutcome.partial, true),
+    (55, 0, 3_661, TallyOutcome.future, true),
+    (61, 0, 3_660, TallyOutcome.full, true),
+    (61, 3_661, 3_660, TallyOutcome.partial, false),
+    (61, 0, 3_661, TallyOutcome.future, false),
+    (49, 0, 3_650, TallyOutcome.expired, false),
+    (49, 3_301, 3_650, TallyOutcome.partial, false),
   )
   has_traffic = each(true, false)
   tally = Tally { ..empty_tally(at), held: if has_traffic { one_message } else { counter_of([]) } }
@@ -246,17 +246,17 @@ fn State.join(
   at: Int,
   during: Window = window,
   stage: Name = "a",
-) -> Answer {
+) -> AnnouncementOutcome {
   @announce(Announcement { verb: :join, stage, sender, at: Moment.from_seconds(at) }, during)
 }
 
-fn State.leave(edit self, sender: Name, at: Int, during: Window = window) -> Answer {
+fn State.leave(edit self, sender: Name, at: Int, during: Window = window) -> AnnouncementOutcome {
   @announce(Announcement { verb: :leave, stage: "a", sender, at: Moment.from_seconds(at) }, during)
 }
 
 test "each refusal of a JOIN or a LEAVE begins exactly at its limit, and the first is given" {
-  (verb, stage, sender, at, answer) = each(
-    (datagrams.Verb.join, "a", "new", 3_660_000, Answer.accepted),
+  (verb, stage, sender, at, outcome) = each(
+    (datagrams.Verb.join, "a", "new", 3_660_000, AnnouncementOutcome.accepted),
     (:join, "a", "new", 3_660_001, :future),
     (:join, "a", "new", 3_000_000, :accepted),
     (:join, "a", "new", 2_999_999, :expired),
@@ -280,8 +280,8 @@ test "each refusal of a JOIN or a LEAVE begins exactly at its limit, and the fir
 
   before = state.members.all().to_list()
   announcement = Announcement { verb, stage, sender, at: Moment.from_ms(at) }
-  expect state.announce(announcement, Window(Moment.from_seconds(3650), 10m)) == answer
-  expect (state.members.all().to_list() != before) == (answer is :accepted)
+  expect state.announce(announcement, Window(Moment.from_seconds(3650), 10m)) == outcome
+  expect (state.members.all().to_list() != before) == (outcome is :accepted)
 }
 
 test "a repeat is acknowledged, even if it would now be refused" {
@@ -307,13 +307,14 @@ test "a JOIN goes by the pipeline file, even before that's in force, and a LEAVE
 }
 
 test "a name can't join a stage that counts or awaits it in a kept minute" {
-  (minute, answer) = each((49, Answer.accepted), (50, :conflict), (54, :conflict), (61, :conflict))
+  (minute, outcome) =
+    each((49, AnnouncementOutcome.accepted), (50, :conflict), (54, :conflict), (61, :conflict))
   var state = state_with("a:\nb:")
   for other in [48, 51, 54, 58] { state.put_report((other, "a", "other"), :missing) }
   state.put_report((minute, "a", "x"), each(Report.missing, :newest(busy_tally), :disputed))
 
   during = Window(Moment.from_seconds(3650), 10m)
-  expect state.join("x", 3_600, during) == answer
+  expect state.join("x", 3_600, during) == outcome
   expect state.join("x", 3_600, during, stage: "b") is :accepted
 }
 
@@ -354,7 +355,7 @@ fn busy_submission(minute: Minute, since: Moment) -> Submission {
 
 test "a joined sender's tally isn't partial if it has counted since its JOIN, unless it's listed" {
   (minute, since, outcome) = each(
-    (30, 1_820_000, Outcome.accepted),
+    (30, 1_820_000, TallyOutcome.accepted),
     (30, 1_820_001, :partial),
     (20, 1_820_000, :accepted),
     (19, 1_820_000, :partial),
@@ -379,7 +380,7 @@ test "a tally that was partial before its sender joined is judged afresh" {
 }
 
 test "a full minute counts or awaits a joined sender, and doesn't mark its stage" {
-  (since, outcome) = each((1_820, Outcome.accepted), (1_821, :partial))
+  (since, outcome) = each((1_820, TallyOutcome.accepted), (1_821, :partial))
   var state = full_state(30)
   expect state.join("x", 1_820) is :accepted
   expect state.record(busy_submission(30, Moment.from_seconds(since)), window) == outcome
@@ -623,10 +624,11 @@ fn expect_little_work(state: State, change: concurrent fn(edit State)) {
 }
 
 test "a JOIN or a LEAVE takes little work, whatever is remembered or has been forgotten" {
-  (remembered, answer) = each((2, Answer.accepted), (9_999, :accepted), (10_000, :full))
+  (remembered, outcome) =
+    each((2, AnnouncementOutcome.accepted), (9_999, :accepted), (10_000, :full))
   state = crowded_state(each(0, 10_000), remembered, each(0, 1_440))
-  expect_little_work(state, draft => expect draft.join("new", 4_000, next_day) == answer)
-  expect_little_work(state, draft => expect draft.join("gone0", 4_000, next_day) == answer)
+  expect_little_work(state, draft => expect draft.join("new", 4_000, next_day) == outcome)
+  expect_little_work(state, draft => expect draft.join("gone0", 4_000, next_day) == outcome)
   expect_little_work(state, draft => expect draft.join("s1", 4_000, next_day) is :conflict)
   expect_little_work(state, draft => expect draft.leave("s1", 4_000, next_day) is :accepted)
 }

@@ -15,7 +15,14 @@ MemberIndexes is store.Indexes<MemberKey, Member> {
 }
 
 // What became of a JOIN or a LEAVE.
-pub type Answer = accepted | future | expired | unknown_stage | unknown_sender | conflict | full
+pub type AnnouncementOutcome =
+  | accepted
+  | future
+  | expired
+  | unknown_stage
+  | unknown_sender
+  | conflict
+  | full
 
 // A sender is forgotten as soon as its LEAVE's minute expires, though its row goes a little later.
 fn State.member(self, key: MemberKey, window: Window) -> Member? {
@@ -25,12 +32,16 @@ fn State.member(self, key: MemberKey, window: Window) -> Member? {
   if member.has_left_before(@kept(window).oldest) { none } else { member }
 }
 
-pub fn State.announce(edit self, announcement: Announcement, window: Window) -> Answer {
+pub fn State.announce(
+  edit self,
+  announcement: Announcement,
+  window: Window,
+) -> AnnouncementOutcome {
   spec its_key = (announcement.stage, announcement.sender)
 
   // **Outcomes.** It's refused exactly when there's a reason to, and the first one is given.
   claim if (old self).is_rightly_counted(window) {
-    result == (old self).due_answer(announcement, window)
+    result == (old self).due_outcome(announcement, window)
   }
 
   // **Resends.** Once it's accepted it's remembered. Then it changes nothing, and nor does a

@@ -63,7 +63,7 @@ spec fn State.knows_last_reports(self) -> Bool {
 
 // README.md's replies to a JOIN or a LEAVE, in the order that they apply. It takes the word of
 // `has_kept_report`.
-spec fn State.due_answer(self, announcement: Announcement, window: Window) -> Answer {
+spec fn State.due_outcome(self, announcement: Announcement, window: Window) -> AnnouncementOutcome {
   Announcement { verb, stage, sender, at } = announcement
   if @remembers(announcement, window) { return :accepted }
   if at > window.now + 10s { return :future }
@@ -127,7 +127,7 @@ spec fn State.has_expired(self, minute: Minute, window: Window) -> Bool {
 }
 
 // README.md's reasons for refusing a tally, in the order that they apply.
-spec fn State.due_refusal(self, submission: Submission, window: Window) -> Outcome? {
+spec fn State.due_refusal(self, submission: Submission, window: Window) -> TallyOutcome? {
   Submission { stage, sender, minute, .. } = submission
   if @may_be_short(submission, window) { return :partial }
   if is_ahead(submission, window) { return :future }

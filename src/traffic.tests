@@ -5,7 +5,7 @@ import ./balance { Awaited, Verdict }
 import ./datagrams { Announcement, Submission, Verb }
 import ./minutes { Minute, Window }
 import ./pipelines
-import ./state { Outcome, State }
+import ./state { State, TallyOutcome }
 import ./worlds {
   Layout, Message, Place, Senders, Shift, Skew, World, flawless, is_fair, stage_count, true_verdict,
 }
@@ -40,7 +40,7 @@ fn World.deliver(edit self, edit state: State, stage: Int, sender: Int, at: Int)
   if outcome is :accepted { @hear(stage, sender, at) }
 }
 
-fn World.due_outcome(self, stage: Int, sender: Int, at: Int) -> Outcome {
+fn World.due_outcome(self, stage: Int, sender: Int, at: Int) -> TallyOutcome {
   if @has_missed_some(stage, sender, at) { :partial } else { :accepted }
 }
 
@@ -148,9 +148,13 @@ data Round { at: HalfMinutes, goes_missing: [[Bool; 2]; stage_count] }
 type Messages = List<Message> where it.size <= 6
 
 // Returns the tallies that arrived, and what became of each.
-fn World.deliver_round(edit self, edit state: State, round: Round) -> List<(Submission, Outcome)> {
+fn World.deliver_round(
+  edit self,
+  edit state: State,
+  round: Round,
+) -> List<(Submission, TallyOutcome)> {
   at = round.at * 30
-  var delivered = List<(Submission, Outcome)>()
+  var delivered = List<(Submission, TallyOutcome)>()
   for stage in 0..@layout.stage_count() {
     for sender in 0..@layout.sender_count() {
       if round.goes_missing[stage][sender] { continue }
@@ -170,7 +174,7 @@ test "whichever tallies arrive, no stage is blamed unfairly, and in the end ever
 ) {
   var world = World { senders: each(senders, flawless) }
   var state = State()
-  var delivered = List<(Submission, Outcome)>()
+  var delivered = List<(Submission, TallyOutcome)>()
   state.adopt(pipelines.parse(world.layout.pipeline_file()), 0)
   world.send(messages)
 
@@ -285,7 +289,7 @@ type StageIndex = Int where 0 <= it < stage_count
 // A tally from a stage's second sender.
 data Attempt { stage: StageIndex, at: HalfMinutes, flaw: Flaw }
 
-fn World.attempted(self, attempt: Attempt) -> (Submission, Outcome) {
+fn World.attempted(self, attempt: Attempt) -> (Submission, TallyOutcome) {
   var submission = @submission(attempt.stage, 1, attempt.at * 30)
   outcome = @due_outcome(attempt.stage, 1, attempt.at * 30)
   match attempt.flaw {
@@ -307,7 +311,7 @@ fn World.strangers(self, is_known: [Bool]) -> List<Int> {
   @events.filter(event => event.sender == 1 and not is_known[event.stage]).map(event => event.stage)
 }
 
-fn World.makes_known(self, stage: Int, at: Int, outcome: Outcome) -> Bool {
+fn World.makes_known(self, stage: Int, at: Int, outcome: TallyOutcome) -> Bool {
   outcome is :accepted or @shows_traffic(stage, 1, at)
 }
 
@@ -393,7 +397,7 @@ test "a sender that has shown traffic gets no stage blamed, even if there was no
   for attempt in attempts {
     (submission, if_room) = world.attempted(attempt)
     has_room = admitted.has(attempt.stage) or admitted.size < room
-    outcome: Outcome = if if_room is :accepted and not has_room { :full } else { if_room }
+    outcome: TallyOutcome = if if_room is :accepted and not has_room { :full } else { if_room }
     expect state.record(submission, world.window()) == outcome
     if world.makes_known(attempt.stage, attempt.at * 30, outcome) {
       is_known[attempt.stage] = true
