@@ -21,15 +21,25 @@ pub table Verb | word: Str {
 
 pub data Announcement { verb: Verb, stage: Name, sender: Name, at: Moment }
 
-pub fn is_tally(datagram: [u8]) -> Bool { datagram.starts_with("TALLY ") }
+pub type Request = tally(Submission) | announcement(Announcement)
+
+fn is_tally(datagram: [u8]) -> Bool { datagram.starts_with("TALLY ") }
 
 // Anything else gets no reply, so that two servers can't answer each other forever.
 pub fn is_for_us(datagram: [u8]) -> Bool {
   is_tally(datagram) or Verb.all.any(verb => datagram.starts_with("{verb.word} "))
 }
 
+pub fn parse_request(datagram: [u8]) -> Request? {
+  if is_tally(datagram) {
+    :tally(try parse_tally(datagram))
+  } else {
+    :announcement(try parse_announcement(datagram))
+  }
+}
+
 // Every field is required, since a counter that was left out by mistake would look like a loss.
-pub fn parse_tally(datagram: [u8]) -> Submission? {
+fn parse_tally(datagram: [u8]) -> Submission? {
   ["TALLY", stage, sender, minute, since, last, at, received, copied, dropped, held, sent] =
     (try datagram.utf8()).words().list()[..] else return none
   tally = Tally {
@@ -53,7 +63,7 @@ pub fn parse_tally(datagram: [u8]) -> Submission? {
   }
 }
 
-pub fn parse_announcement(datagram: [u8]) -> Announcement? {
+fn parse_announcement(datagram: [u8]) -> Announcement? {
   [word, stage, sender, at] = (try datagram.utf8()).words().list()[..] else return none
   Announcement {
     verb: try Verb.all.first_where(verb => verb.word == word),
@@ -76,9 +86,11 @@ fn parse_number(digits: Str) -> i128? {
   i128.parse(digits) catch _ { return none }
 }
 
-// Identifies the tally in a reply.
-pub fn Submission.label(self) -> Text {
-  "{@stage} {@sender} {minutes.text(@minute)} at={time.format(@tally.taken_at)}"
+// Identifies the request in a reply.
+pub fn Request.label(self) -> Text {
+  match self {
+    :tally(Submission { stage, sender, minute, tally, .. }) =>
+      "{stage} {sender} {minutes.text(minute)} at={time.format(tally.taken_at)}"
+    :announcement(Announcement { verb, stage, sender, .. }) => "{verb.word} {stage} {sender}"
+  }
 }
-
-pub fn Announcement.label(self) -> Text { "{@verb.word} {@stage} {@sender}" }

@@ -2,7 +2,7 @@
 // the server's verdicts with what really happened to the messages.
 import random
 import ./balance { Verdict }
-import ./datagrams { Announcement, Submission, Verb }
+import ./datagrams { Announcement, Request, Submission, Verb }
 import ./fixtures { counter_of, empty_tally }
 import ./minutes { Minute, Window }
 import ./pipelines
@@ -99,14 +99,13 @@ fn Sender.tally(self, messages: [Message], at: Int) -> Tally {
 
 // ## What the server hears
 
-type Datagram = announcement(Announcement) | tally(Submission)
-data Arrival { at: Int, datagram: Datagram }
+data Arrival { at: Int, datagram: Request }
 
-fn Sender.announcing(self, verb: Verb, at: Int) -> Datagram {
+fn Sender.announcing(self, verb: Verb, at: Int) -> Request {
   :announcement(Announcement { verb, stage: "push", sender: @name(), at: @clock(at) })
 }
 
-fn Sender.reporting(self, messages: [Message], at: Int) -> Datagram {
+fn Sender.reporting(self, messages: [Message], at: Int) -> Request {
   counting_since = @clock(@joins_at())
   tally = @tally(messages, at)
   :tally(Submission { stage: "push", sender: @name(), minute, counting_since, tally })

@@ -3,7 +3,7 @@ import net
 import tasks
 import server/rules
 import server/saved_state
-import ./datagrams
+import ./datagrams { Request }
 import ./minutes { Window }
 import ./state { AnnouncementOutcome, State, TallyOutcome, database }
 
@@ -29,55 +29,49 @@ fn next_datagram(socket: net.Socket) -> tasks.Next<Datagram> {
 
 fn handle_datagram(socket: net.Socket, datagram: Datagram, keep: Duration) {
   if not datagrams.is_for_us(datagram.bytes) { return }
-  line = if datagrams.is_tally(datagram.bytes) {
-    respond(datagram.bytes, keep)
-  } else {
-    respond_to_announcement(datagram.bytes, keep)
-  }
-
-  reply = "{line}\n"
+  reply = "{respond(datagram.bytes, keep)}\n"
 
   // The peer's address can be forged, so a longer reply could be used to flood someone else.
   if reply.size <= datagram.bytes.size { _ = Udp.reply(socket, datagram.peer, reply) }
 }
 
+// Returns the reply to a tally, a JOIN or a LEAVE.
 fn respond(datagram: [u8], keep: Duration) -> Text {
-  // **Crashes.** A tally is acknowledged exactly when the store has saved a change that accepted
-  // it.
+  // **Crashes.** Each is acknowledged exactly when the store has saved a change that accepted it.
   claim result.starts_with("OK")
-    == any saved_state.Database<State>.change<TallyOutcome>(_, _) returned outcome {
-      outcome is :accepted
+    == any saved_state.Database<State>.change<RequestOutcome>(_, _) returned outcome {
+      outcome is :tally(:accepted) | :announcement(:accepted)
     }
 
-  submission = datagrams.parse_tally(datagram) else return "ERR malformed"
+  request = datagrams.parse_request(datagram) else return "ERR malformed"
   outcome = database.change(
     rules.no_caller(),
-    (state, tx) => state.record(submission, Window(tx.now, keep)),
+    (state, tx) => apply(edit state, request, Window(tx.now, keep)),
   ) catch e {
-    Log.line("can't save a tally: {e}")
-    return "ERR down {submission.label()}"
-  }
-
-  status = if outcome is :accepted { "OK" } else { "ERR {outcome.name}" }
-  "{status} {submission.label()}"
-}
-
-fn respond_to_announcement(datagram: [u8], keep: Duration) -> Text {
-  // **Crashes.** So is a JOIN or a LEAVE.
-  claim result.starts_with("OK")
-    == any saved_state.Database<State>.change<AnnouncementOutcome>(_, _) returned answer {
-      answer is :accepted
+    match request {
+      :tally(_) => Log.line("can't save a tally: {e}")
+      :announcement(announcement) => Log.line("can't save a {announcement.verb.word}: {e}")
     }
 
-  announcement = datagrams.parse_announcement(datagram) else return "ERR malformed"
-  answer = database.change(
-    rules.no_caller(),
-    (state, tx) => state.announce(announcement, Window(tx.now, keep)),
-  ) catch e {
-    Log.line("can't save a {announcement.verb.word}: {e}")
-    return "ERR down {announcement.label()}"
+    return "ERR down {request.label()}"
   }
 
-  status = if answer is :accepted { "OK" } else { "ERR {answer.name}" }
-  "{status} {announcement.label()}"
+  "{outcome.status()} {request.label()}"
+}
+
+type RequestOutcome = tally(TallyOutcome) | announcement(AnnouncementOutcome)
+
+fn apply(edit state: State, request: Request, window: Window) -> RequestOutcome {
+  match request {
+    :tally(submission) => :tally(state.record(submission, window))
+    :announcement(announcement) => :announcement(state.announce(announcement, window))
+  }
+}
+
+fn RequestOutcome.status(self) -> Text {
+  match self {
+    :tally(:accepted) | :announcement(:accepted) => "OK"
+    :tally(refusal) => "ERR {refusal.name}"
+    :announcement(refusal) => "ERR {refusal.name}"
+  }
 }
