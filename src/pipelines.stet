@@ -21,6 +21,14 @@ pub type Pipeline { pub readonly stages: List<Stage> }
 pub Stage is store.Row
 pub Pipeline is store.Row
 
+// What a pipeline says of a stage's sender.
+pub type Listing = listed | unlisted | no_such_stage
+
+pub fn Pipeline.listing(self, stage: Name, sender: Name) -> Listing {
+  found = @stages.first_where(each => each.name == stage) else return :no_such_stage
+  if found.senders.has(sender) { :listed } else { :unlisted }
+}
+
 pub data Invalid { reason: Text }
 
 // Reads a line for each stage, such as "gateway: g1 g2" or "push:". A # starts a comment.

@@ -211,6 +211,8 @@ pub fn State.record(edit self, submission: Submission, window: Window) -> TallyO
   claim if (old self).knows_last_reports() { @knows_last_reports() }
 
   Submission { stage, sender, minute, counting_since, tally } = submission
+  key = (minute, stage, sender)
+  has_expired = minute < @kept(window).oldest
 
   // The messages that the sender counted before it restarted would look lost.
   is_partial =
@@ -219,56 +221,57 @@ pub fn State.record(edit self, submission: Submission, window: Window) -> TallyO
   // A tally from the future would vouch for time that hasn't passed.
   is_future = max(tally.taken_at, minutes.start(minute)) > window.now + max_clock_lead
   if is_partial or is_future {
-    @await_sender(submission, @kept(window))
+    // It can still show that its sender handled messages. They would look lost or doubled if the
+    // minute were balanced without that sender, so it's awaited.
+    has_traffic = not tally.is_empty() and not has_expired and minute <= window.current
+    if has_traffic and @admit(key, tally, window) is :newcomer { @put_report(key, :missing) }
     return if is_partial { :partial } else { :future }
   }
 
-  if minute < @kept(window).oldest { return :expired }
-
-  pipeline = @pipeline_at(minute)
-  listed = pipeline.stages.first_where(each => each.name == stage) else return :unknown_stage
-  key = (minute, stage, sender)
-  before = @report(key)
-
-  // An unlisted sender is counted too, or the messages that it handled would look lost.
-  if @is_newcomer(key, listed) and @is_full_for(key, window) {
-    if not tally.is_empty() { @mark(minute, stage) }
-    return :full
+  if has_expired { return :expired }
+  match @admit(key, tally, window) {
+    :no_such_stage => :unknown_stage
+    :turned_away => :full
+    :known | :newcomer => @count_tally(key, tally)
   }
-
-  after = before.updated(tally)
-  if after != before { @put_report(key, after) }
-  if after is :disputed { :disputed } else { :accepted }
 }
 
 // A joined sender had no messages before its JOIN. That isn't known of one that the minute lists.
 fn State.has_counted_since_joining(self, submission: Submission, window: Window) -> Bool {
   Submission { stage, sender, minute, counting_since, .. } = submission
   member = @member((stage, sender), window) else return false
-  counting_since <= member.joined_at
-    and not @pipeline_at(minute).stages.any(each => each.name == stage and each.senders.has(sender))
+  counting_since <= member.joined_at and @pipeline_at(minute).listing(stage, sender) is not :listed
 }
 
-// A refused tally can still show that its sender handled messages. They would look lost or doubled
-// if the minute were balanced without it.
-fn State.await_sender(edit self, submission: Submission, window: Window) {
-  Submission { stage, sender, minute, tally, .. } = submission
-  if tally.is_empty() or not window.oldest <= minute <= window.current { return }
+// A known sender is listed, counted or awaited. A newcomer isn't yet, but there's room for it.
+type Admission = known | newcomer | turned_away | no_such_stage
 
-  pipeline = @pipeline_at(minute)
-  listed = pipeline.stages.first_where(each => each.name == stage) else return
-  key = (minute, stage, sender)
-  if not @is_newcomer(key, listed) { return }
-  if @is_full_for(key, window) { @mark(minute, stage) } else { @put_report(key, :missing) }
+// Decides whether a minute takes a sender. An unlisted one is taken too, or the messages that it
+// handled would look lost. If it has traffic and there's no room, its stage is marked instead.
+fn State.admit(edit self, key: Key, tally: Tally, window: Window) -> Admission {
+  (minute, stage, sender) = key
+  match @pipeline_at(minute).listing(stage, sender) {
+    :no_such_stage => :no_such_stage
+    :listed => :known
+    :unlisted if @reports.has(key) => :known
+    :unlisted if not @is_full_for(key, window) => :newcomer
+    :unlisted => {
+      if not tally.is_empty() { @mark(minute, stage) }
+      :turned_away
+    }
+  }
+}
+
+fn State.count_tally(edit self, key: Key, tally: Tally) -> TallyOutcome {
+  before = @report(key)
+  after = before.updated(tally)
+  if after != before { @put_report(key, after) }
+  if after is :disputed { :disputed } else { :accepted }
 }
 
 // A flood of refused tallies writes to the disk only once.
 fn State.mark(edit self, minute: Minute, stage: Name) {
   if not @marks.has((minute, stage)) { @marks.put((minute, stage), ()) }
-}
-
-fn State.is_newcomer(self, key: Key, listed: pipelines.Stage) -> Bool {
-  not @reports.has(key) and not listed.senders.has(key.2)
 }
 
 fn State.is_full_for(self, key: Key, window: Window) -> Bool {

@@ -86,9 +86,9 @@ pub fn State.announce(
 
   match verb {
     :join => {
-      pipeline = @pipeline_in_file()
-      listed = pipeline.stages.first_where(each => each.name == stage) else return :unknown_stage
-      if listed.senders.has(sender) or known is not none or @has_kept_report(key, window) {
+      listing = @pipeline_in_file().listing(stage, sender)
+      if listing is :no_such_stage { return :unknown_stage }
+      if listing is :listed or known is not none or @has_kept_report(key, window) {
         return :conflict
       }
 
