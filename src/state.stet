@@ -1,5 +1,5 @@
 // The stored data.
-part state_last_reported, state_members, state_rules, state_silence
+part state_expiry, state_last_reported, state_members, state_rules, state_silence
 
 import server/rules
 import server/saved_state
@@ -139,11 +139,6 @@ fn State.pipeline_at(self, minute: Minute) -> Pipeline {
 // What became of a tally. Only the first two put its counts to use.
 pub type TallyOutcome = accepted | disputed | partial | future | expired | unknown_stage | full
 
-// The part of the window that's still there.
-pub fn State.kept(self, window: Window) -> Window {
-  Window { ..window, oldest: max(window.oldest, @kept_from) }
-}
-
 fn State.report(self, key: Key) -> Report { @reports.get(key) else :missing }
 
 pub fn State.record(edit self, submission: Submission, window: Window) -> TallyOutcome {
@@ -278,61 +273,6 @@ fn State.is_full_for(self, key: Key, window: Window) -> Bool {
   (minute, stage, sender) = key
   @reports.count_under(minute) >= max_senders_per_minute
     and @member((stage, sender), window) is none
-}
-
-// Removes the oldest minute and returns true, if it has expired. It has to go all at once, with the
-// senders that left in it, since what was left of it might not balance.
-pub fn State.expire_one(edit self, window: Window) -> Bool {
-  claim result
-    == (any key: Key { (old @reports).has(key) and key.0 < window.oldest } or any key: MemberKey {
-      (old @members).row(key)?.left_at is some(at) and at < beginning(window.oldest)
-    })
-
-  claim identical(@pipelines, old @pipelines)
-
-  // **Missing tallies.** A report only goes once it has expired, and with all the rest of its
-  // minute.
-  claim every key: Key {
-    @reports.row(key) == (old @reports).row(key)
-      or (key.0 < window.oldest and every other: Key {
-        if other.0 == key.0 { not @reports.has(other) }
-      })
-  }
-
-  // A joined sender only goes once its LEAVE's minute has expired, and no report is left of any
-  // minute that it was there for.
-  claim every key: MemberKey {
-    @members.row(key) == (old @members).row(key)
-      or (not @members.has(key)
-        and (old @members).row(key)?.left_at is some(at)
-        and at < beginning(window.oldest)
-        and at < beginning(@kept_from)
-        and every other: Key {
-          if beginning(other.0) <= at { not @reports.has(other) }
-        })
-  }
-
-  // A mark goes exactly when its minute's reports do, or the senders that left in it.
-  claim every mark: Mark {
-    @marks.has(mark) == ((old @marks).has(mark) and not @has_removed(mark.0, old self))
-  }
-
-  // That minute then stays expired, and nothing later has to.
-  claim every key: Key {
-    if (old @reports).has(key) and not @reports.has(key) { key.0 < @kept_from }
-  }
-
-  claim old @kept_from <= @kept_from <= max(old @kept_from, window.oldest)
-  claim @kept_from == old @kept_from or @has_removed(@kept_from - 1, old self)
-  claim if (old self).knows_last_reports() { @knows_last_reports() }
-
-  minute = @first_minute() else return false
-  if minute >= window.oldest { return false }
-  @remove_reports_of(minute)
-  _ = @marks.remove_range(:under(minute))
-  @remove_members_through(minute)
-  @kept_from = max(@kept_from, minute + 1)
-  true
 }
 
 // ## Reading

@@ -45,24 +45,3 @@ fn State.note_report(edit self, key: Key) {
   if @last_reported.get((stage, sender)) is some(last) and last >= minute { return }
   @last_reported.put((stage, sender), minute)
 }
-
-// It has to be the earliest minute that has any.
-fn State.remove_reports_of(edit self, minute: Minute) {
-  claim every key: MemberKey {
-    is_done = (old @last_reported).row(key) == minute and (old @reports).has((minute, key.0, key.1))
-    @last_reported.row(key) == if is_done { none } else { (old @last_reported).row(key) }
-  }
-
-  keys = @reports.all().under(minute).keys()
-  prove every key: Key { keys.has(key) == (key.0 == minute and @reports.has(key)) }
-  for at, (_, stage, sender) in keys {
-    invariant every key: MemberKey {
-      is_done = (old @last_reported).row(key) == minute and keys[..at].has((minute, key.0, key.1))
-      @last_reported.row(key) == if is_done { none } else { (old @last_reported).row(key) }
-    }
-
-    if @last_reported.get((stage, sender)) == minute { @last_reported.remove((stage, sender)) }
-  }
-
-  _ = @reports.remove_range(:under(minute))
-}

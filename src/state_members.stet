@@ -156,42 +156,8 @@ fn State.count_leaves_before(self, time: Moment) -> Size {
   @members.all_by(it => it.left_at).before(time).count()
 }
 
-// A JOIN is about to replace a forgotten sender. Its minutes have to stay expired, or they could be
-// balanced without it if --keep were raised. There may be too many to remove in one change.
-fn State.close_minutes_of(edit self, key: MemberKey) {
-  left_at = @members.get(key)?.left_at else return
-  @kept_from = max(@kept_from, minute_of_leave(left_at) + 1)
-}
-
-// Whether a minute still has reports, though a sender that was there for it may have been replaced.
-pub fn State.is_closed(self, minute: Minute) -> Bool {
-  minute < @kept_from and @reports.count_under(minute) > 0
-}
-
 fn minute_of_leave(at: Moment) -> Minute {
   minutes.containing(at) else panic("a LEAVE's minute was once kept")
-}
-
-// The earliest minute that has a report or a LEAVE.
-fn State.first_minute(self) -> Minute? {
-  claim every key: Key {
-    if @reports.has(key) { result is some(first) and first <= key.0 }
-  }
-
-  claim every key: MemberKey {
-    if @members.row(key)?.left_at is some(at) { result is some(first) and beginning(first) <= at }
-  }
-
-  claim if result is some(first) {
-    any key: Key { @reports.has(key) and key.0 == first }
-      or any key: MemberKey { @has_left_in(key, first) }
-  }
-
-  var rows = @reports.all()
-  reported = rows.next().map(row => row.key().0)
-  left_at = @first_leave() else return reported
-  left_in = minute_of_leave(left_at)
-  min(reported else left_in, left_in)
 }
 
 fn State.first_leave(self) -> Moment? {
@@ -203,19 +169,6 @@ fn State.first_leave(self) -> Moment? {
 
   (_, member) = try @members.all_by(it => it.left_at).limit(1).to_list().first()
   member.left_at
-}
-
-fn State.remove_members_through(edit self, minute: Minute) {
-  claim identical(self, State { ..old self, members: @members })
-  claim every key: MemberKey {
-    if (old @members).row(key)?.left_at is some(at) and at < beginning(minute) + 1m {
-      not @members.has(key)
-    } else {
-      @members.row(key) == (old @members).row(key)
-    }
-  }
-
-  for key in @leavers_before(minutes.end(minute)) { @members.remove(key) }
 }
 
 fn State.leavers_before(self, time: Moment) -> List<MemberKey> {
