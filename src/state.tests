@@ -7,6 +7,8 @@ with Fs, Disk, FileInfo, FileControl = FakeDisk.new(), Env = FakeEnv {}
 
 const window = Window(Moment.from_seconds(3600), 1h)
 
+// Tests add reports by `record` or `put_report`, which keep `last_reported` right, as the server
+// does.
 fn state_with(file: Str) -> State {
   var state = State {}
   state.adopt(pipelines.parse(file), 0)
@@ -172,7 +174,7 @@ test "whether a refused sender is listed goes by its minute's pipeline" {
 test "a refused tally leaves a report alone, even an empty or a disputed one" {
   report = each(Report.newest(empty_tally(3600)), :disputed)
   var state = state_with("a: listed")
-  state.reports.put((0, "a", "known"), report)
+  state.put_report((0, "a", "known"), report)
   state.refuse("known")
   expect state.report((0, "a", "known")) == report
 }
@@ -194,7 +196,7 @@ test "awaited senders fill a minute too, keep their places in it, and expire wit
 
 fn full_state(minute: Minute) -> State {
   var state = state_with("a: listed\nb: listed")
-  for i in 0..max_senders_per_minute { state.reports.put((minute, "b", "s{i}"), :missing) }
+  for i in 0..max_senders_per_minute { state.put_report((minute, "b", "s{i}"), :missing) }
   state
 }
 
@@ -222,7 +224,7 @@ test "a full minute marks a stage only for traffic that's refused as full, or wo
 
 test "a refused sender that a full minute already knows doesn't mark its stage" {
   var state = full_state(0)
-  state.reports.put((0, "a", "awaited"), :missing)
+  state.put_report((0, "a", "awaited"), :missing)
   for sender in ["listed", "awaited"] { state.refuse(sender) }
 
   expect state.marks.size() == 0
@@ -489,7 +491,7 @@ test "any report ends a silence, in its own minute and those that begin within -
   (silence, last) = each((59s, 30), (1m, 31), (5m - 1us, 34), (5m, 35), (5m + 59s, 35))
   var state = state_with("a:")
   expect state.join("x", 0) is :accepted
-  state.reports.put((30, "a", "x"), each(Report.missing, :newest(empty_tally(3600)), :disputed))
+  state.put_report((30, "a", "x"), each(Report.missing, :newest(empty_tally(3600)), :disputed))
   for minute in 20..40 {
     expect state.silent_in(minute, silence).has("x") == not 30 <= minute <= last
   }
@@ -522,7 +524,7 @@ test "the silent senders are found among any reports, with minutes or hours betw
   spacing = each(1, 240)
   var state = state_with("b:")
   for (step, stage, sender) in rows {
-    state.reports.put((step * spacing, "{stage}", "{sender}"), :missing)
+    state.put_report((step * spacing, "{stage}", "{sender}"), :missing)
   }
 
   for sender, step in joins {
