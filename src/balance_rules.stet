@@ -277,19 +277,12 @@ spec fn undecided_through(all: [Verdicts], stages: [Stage], at: Int) -> Int {
 }
 
 // **First stage only.** At every stage, the charges so far add up to exactly what's missing there.
-// So a loss is charged where it first shows, and no later stage is charged for it again.
+// So a loss is charged where it first shows, and no later stage is charged for it again. If some
+// checks are waiting, their differences stay with them, and no later stage is charged instead.
 pub proof fn a_loss_is_charged_once(stages: [Stage], minute: Minute, patience: Duration, at: Int) {
   require 0 <= at < stages.size
 
   spec all = judge(stages, minute, patience)
-  claim if every i in 0..=at {
-    all[i].inside is not :waiting(_) and all[i].arriving is not some(:waiting(_))
-  } {
-    charged_through(all, at) == due_from(stages, at) - reported(stages[at].sources, :sent, :count)
-  }
-
-  // If some checks are waiting, their differences stay with them. No later stage is charged
-  // instead.
   claim charged_through(all, at) + undecided_through(all, stages, at)
     == due_from(stages, at) - reported(stages[at].sources, :sent, :count)
 

@@ -142,67 +142,9 @@ pub type TallyOutcome = accepted | disputed | partial | future | expired | unkno
 fn State.report(self, key: Key) -> Report { @reports.get(key) else :missing }
 
 pub fn State.record(edit self, submission: Submission, window: Window) -> TallyOutcome {
-  spec its_key = (submission.minute, submission.stage, submission.sender)
-  spec had_room = (old self).has_room_for(its_key, window)
-  spec was_overlooked = (old self).overlooks(its_key)
-  spec shows_traffic = (old self).shows_traffic(submission, window)
-  spec its_mark = (submission.minute, submission.stage)
-  spec is_crowded_out = (old self).crowds_out(submission, window)
-
-  // **Outcomes.** A tally is refused exactly when there's a reason to, and the first one is given.
-  // Any other goes into its sender's report, and is accepted unless that's now disputed.
-  claim match (old self).due_refusal(submission, window) {
-    some(refusal) => result == refusal
-    none => @report(its_key) == (old self).report(its_key).updated(submission.tally)
-      and result == if @report(its_key) is :disputed { TallyOutcome.disputed } else { :accepted }
-  }
-
-  // **False losses.** Counts that may be short, or that vouch for time that hasn't passed, are
-  // never added in, whatever the reply is.
-  claim if (old self).may_be_short(submission, window) or is_ahead(submission, window) {
-    every key: Key { @report(key) == (old self).report(key) }
-  }
-
-  // **Missing tallies.** Whatever the outcome, a sender that has shown traffic isn't overlooked. No
-  // tally makes the server forget a sender, and one that it knows is never turned away as `full`.
-  claim if shows_traffic and had_room { not @overlooks(its_key) }
-  claim identical(@pipelines, old @pipelines) and @kept_from == old @kept_from
-  claim identical(@members, old @members)
-  claim every key: Key {
-    @reports.has(key) == (old self).reports.has(key) or (key == its_key and @reports.has(key))
-  }
-
-  claim if result is :full { was_overlooked and not had_room }
-
-  // Nor does one bring back a part of a minute that was removed, whatever the window is.
-  claim if submission.minute < @kept_from { identical(self, old self) }
-
-  // **Full minutes.** However full it is, traffic is never left out without a trace. Nothing else
-  // marks a stage, and no tally takes a mark away.
-  claim if shows_traffic and @overlooks(its_key) { @marks.has(its_mark) }
-  claim every mark: Mark {
-    @marks.has(mark) == ((old @marks).has(mark) or (mark == its_mark and is_crowded_out))
-  }
-
-  // **Refusals.** The most that one does is to make such a sender awaited, or to mark its stage for
-  // the first time. It adds no counts.
-  claim if result is not :accepted | :disputed {
-    identical(self, old self)
-      or (shows_traffic and had_room and was_overlooked and @report(its_key) is :missing)
-      or (is_crowded_out and not (old @marks).has(its_mark) and identical(@reports, old @reports))
-  }
-
-  // **Resends.** They leave the whole state as it was.
-  claim if result is :accepted | :disputed { tallies.covers(@report(its_key), submission.tally) }
-  claim if tallies.covers((old self).report(its_key), submission.tally) {
-    identical(self, old self)
-  }
-
-  claim every key: Key {
-    @report(key) == (old self).report(key)
-      or (key == its_key and @report(key) == (old self).report(key).updated(submission.tally))
-  }
-
+  // These say all that it does. state_rules.stet proves from them that it does no harm.
+  claim result == (old self).due_tally_outcome(submission, window)
+  claim @has_recorded(old self, submission, window)
   claim if (old self).knows_last_reports() { @knows_last_reports() }
 
   Submission { stage, sender, minute, counting_since, tally } = submission
@@ -316,18 +258,8 @@ fn State.sources(self, minute: Minute, stage: pipelines.Stage, window: Window) -
     result[at].report == @report((minute, stage.name, sender))
   }
 
-  // Nor is an unlisted one that's remembered.
-  claim every sender: Name {
-    if @reports.has((minute, stage.name, sender)) {
-      result.has(Source {
-        stage: stage.name,
-        sender,
-        report: @due_report(minute, stage, sender, window),
-      })
-    }
-  }
-
-  // **Duplicates.** Each is there just once, and nobody else is, apart from the stage's mark.
+  // Nor is any other that the minute knows of. **Duplicates.** Each is there just once, and nobody
+  // else is, apart from the stage's mark.
   claim @are_sources_of(result, minute, stage, window)
   claim every source in result { not source.is_silent }
 

@@ -41,7 +41,7 @@ pub fn State.announce(
 
   // **Outcomes.** It's refused exactly when there's a reason to, and the first one is given.
   claim if (old self).is_rightly_counted(window) {
-    result == (old self).due_outcome(announcement, window)
+    result == (old self).due_announcement_outcome(announcement, window)
   }
 
   // **Resends.** Once it's accepted it's remembered. Then it changes nothing, and nor does a

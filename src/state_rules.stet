@@ -63,7 +63,11 @@ spec fn State.knows_last_reports(self) -> Bool {
 
 // README.md's replies to a JOIN or a LEAVE, in the order that they apply. It takes the word of
 // `has_kept_report`.
-spec fn State.due_outcome(self, announcement: Announcement, window: Window) -> AnnouncementOutcome {
+spec fn State.due_announcement_outcome(
+  self,
+  announcement: Announcement,
+  window: Window,
+) -> AnnouncementOutcome {
   Announcement { verb, stage, sender, at } = announcement
   if @remembers(announcement, window) { return :accepted }
   if at > window.now + 10s { return :future }
@@ -165,6 +169,55 @@ spec fn State.overlooks(self, key: Key) -> Bool {
   (minute, name, sender) = key
   stage = @pipeline_at(minute).stages.first_where(each => each.name == name) else return false
   not stage.senders.has(sender) and not @reports.has(key)
+}
+
+// A tally that isn't refused is accepted, unless it leaves its sender disputed.
+spec fn State.due_tally_outcome(self, submission: Submission, window: Window) -> TallyOutcome {
+  if @due_refusal(submission, window) is some(refusal) { return refusal }
+  if @due_row(submission, window) is some(:disputed) { :disputed } else { :accepted }
+}
+
+spec fn key_of(submission: Submission) -> Key {
+  (submission.minute, submission.stage, submission.sender)
+}
+
+// What a tally leaves as its sender's report. The most that a refused one does is to make a sender
+// that has shown traffic awaited.
+spec fn State.due_row(self, submission: Submission, window: Window) -> Report? {
+  key = key_of(submission)
+  if @due_refusal(submission, window) is none { return @report(key).updated(submission.tally) }
+  if @shows_traffic(submission, window) and @overlooks(key) and @has_room_for(key, window) {
+    return :missing
+  }
+
+  @reports.row(key)
+}
+
+// Whether this is `before` once it has been given a tally. Only its sender's report and its stage's
+// mark can change, and neither is written unless it does.
+spec fn State.has_recorded(self, before: State, submission: Submission, window: Window) -> Bool {
+  its_key = key_of(submission)
+  its_mark = (submission.minute, submission.stage)
+  is_marked = before.marks.has(its_mark) or before.crowds_out(submission, window)
+  has_its_row = @reports.row(its_key) == before.due_row(submission, window) and every key: Key {
+    key == its_key or @reports.row(key) == before.reports.row(key)
+  }
+
+  has_its_mark = @marks.has(its_mark) == is_marked and every mark: Mark {
+    mark == its_mark or @marks.has(mark) == before.marks.has(mark)
+  }
+
+  has_its_row
+    and has_its_mark
+    and identical(self, State {
+      ..before,
+      reports: @reports,
+      last_reported: @last_reported,
+      marks: @marks,
+    })
+    and (@reports.row(its_key) != before.reports.row(its_key)
+      or identical(self, State { ..before, marks: @marks }))
+    and (is_marked != before.marks.has(its_mark) or identical(@marks, before.marks))
 }
 
 // ## Reading
@@ -279,6 +332,87 @@ spec fn State.are_sources_of(
       }
     }
 }
+
+// ## The harm that a tally must never do
+
+// **False losses.** Counts that may be short, or that vouch for time that hasn't passed, are never
+// added in. Nor are those of any other tally that's refused.
+pub proof fn refused_counts_are_never_added(
+  before: State,
+  after: State,
+  submission: Submission,
+  window: Window,
+) {
+  require after.has_recorded(before, submission, window)
+
+  claim if before.may_be_short(submission, window)
+      or is_ahead(submission, window)
+      or before.due_tally_outcome(submission, window) is not :accepted | :disputed {
+    every key: Key { after.report(key) == before.report(key) }
+  }
+}
+
+// **Missing tallies.** Whatever the outcome, a sender that has shown traffic isn't overlooked,
+// unless the minute is full and its stage is marked. No tally makes the server forget a sender or a
+// mark, and a sender that it knows is never turned away.
+pub proof fn traffic_leaves_a_trace(
+  before: State,
+  after: State,
+  submission: Submission,
+  window: Window,
+) {
+  require after.has_recorded(before, submission, window)
+
+  spec its_key = key_of(submission)
+  spec had_room = before.has_room_for(its_key, window)
+  claim if before.shows_traffic(submission, window) and after.overlooks(its_key) {
+    not had_room and after.marks.has((submission.minute, submission.stage))
+  }
+
+  claim every key: Key {
+    if before.reports.has(key) { after.reports.has(key) }
+  }
+
+  claim every mark: Mark {
+    if before.marks.has(mark) { after.marks.has(mark) }
+  }
+
+  claim if before.due_tally_outcome(submission, window) is :full {
+    before.overlooks(its_key) and not had_room
+  }
+}
+
+// **Resends.** Once a tally has been taken into account, it leaves the whole state as it was.
+pub proof fn a_resend_changes_nothing(
+  before: State,
+  after: State,
+  submission: Submission,
+  window: Window,
+) {
+  require after.has_recorded(before, submission, window)
+
+  claim if before.due_tally_outcome(submission, window) is :accepted | :disputed {
+    tallies.covers(after.report(key_of(submission)), submission.tally)
+  }
+
+  claim if tallies.covers(before.report(key_of(submission)), submission.tally) {
+    identical(after, before)
+  }
+}
+
+// **Expiry.** No tally brings back a part of a minute that was removed, whatever the window is.
+pub proof fn a_removed_minute_stays_removed(
+  before: State,
+  after: State,
+  submission: Submission,
+  window: Window,
+) {
+  require after.has_recorded(before, submission, window)
+
+  claim if submission.minute < before.kept_from { identical(after, before) }
+}
+
+// ## The harm that a query must never do
 
 // **Missing tallies.** From the stored rows to the verdicts: while the server knows of a sender and
 // has no tally of its own that it believes, each check that needs one is waiting. That's so unless
