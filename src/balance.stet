@@ -24,12 +24,15 @@ pub data Source {
 // A stage has a source for each sender that's expected, whether or not it has reported.
 pub data Stage { name: Name, sources: List<Source> }
 
-// A stale tally was taken too early to vouch for the end of the patience.
-pub type Gap = missing | disputed | stale | full
+// What keeps a stage's reports from being complete.
+pub type Gap =
+  | missing(sender: Name)
+  | disputed(sender: Name)
+  | stale(sender: Name)  // Its tally was taken too early to vouch for the end of the patience.
+  | mark                 // The minute was full, and turned some of the stage's traffic away.
+  | unheard              // The stage has no believed tally, and nobody to name.
 
-// With no sender, it's a stage's mark if it's `full`, and otherwise a stage that has nobody to
-// name.
-pub data Awaited { stage: Name, sender: Name?, gap: Gap }
+pub data Awaited { stage: Name, gap: Gap }
 
 // A difference has an `id` if copies of that one message make up all of it.
 pub type Verdict =
@@ -64,11 +67,12 @@ pub fn quiet_since(sources: [Source], minute: Minute) -> Moment {
 }
 
 fn gap(source: Source, deadline: Moment) -> Gap? {
+  sender = source.sender else return :mark
   match source.report {
     :missing if source.idle_until is some(joined_at) and joined_at >= deadline => none
-    :missing => if source.sender is none { :full } else { :missing }
-    :disputed => :disputed
-    :newest(tally) => if tally.taken_at < deadline { :stale } else { none }
+    :missing => :missing(sender)
+    :disputed => :disputed(sender)
+    :newest(tally) => if tally.taken_at < deadline { :stale(sender) } else { none }
   }
 }
 
@@ -95,11 +99,11 @@ fn awaited(stage: Stage, deadline: Moment) -> List<Awaited> {
       and every source in stage.sources { vouches_for(source, deadline) })
 
   senders = stage.sources.filter_map(source => {
-    Awaited { stage: source.stage, sender: source.sender, gap: try gap(source, deadline) }
+    Awaited { stage: stage.name, gap: try gap(source, deadline) }
   })
 
   if senders.is_empty() and not has_believed_tally(stage.sources) {
-    return [Awaited { stage: stage.name, sender: none, gap: :missing }]
+    return [Awaited { stage: stage.name, gap: :unheard }]
   }
 
   senders

@@ -60,16 +60,19 @@ test "a loss that a waiting check can't charge isn't passed on, and doesn't hide
 }
 
 test "a sender without a tally is awaited, on either side" {
-  (report, reason) = each((Report.missing, Gap.missing), (Report.disputed, Gap.disputed))
+  (report, reason) =
+    each((Report.missing, Gap.missing("p2")), (Report.disputed, Gap.disputed("p2")))
   absent = Source { stage: "push", sender: "p2", report }
-  waiting = Verdict.waiting([Awaited { stage: "push", sender: "p2", gap: reason }])
-  expect arriving([source([1, 2], [1, 2])], [source([1], [1]), absent]) == waiting
-  expect arriving([source([1], [1]), absent], [source([1, 2], [1, 2])]) == waiting
-  expect inside([source([1], []), absent]) == waiting
+  other = stage_of([source([1, 2], [1, 2])])
+  own = Stage { name: "push", sources: [source([1], [1]), absent] }
+  waiting = Verdict.waiting([Awaited { stage: "push", gap: reason }])
+  expect judge_arriving(other, own, 0, patience) == waiting
+  expect judge_arriving(own, other, 0, patience) == waiting
+  expect judge_inside(Stage { ..own, sources: [source([1], []), absent] }, 0, patience) == waiting
 }
 
 test "a stage with no senders is awaited, on either side" {
-  waiting = Verdict.waiting([Awaited { stage: "stage", sender: none, gap: :missing }])
+  waiting = Verdict.waiting([Awaited { stage: "stage", gap: :unheard }])
   expect arriving([source([1], [1])], []) == waiting
   expect arriving([], [source([1], [1])]) == waiting
   expect inside([]) == waiting
@@ -77,7 +80,7 @@ test "a stage with no senders is awaited, on either side" {
 
 test "a stage's mark is a sender to name, even if it has no other" {
   mark = Source { stage: "stage", sender: none, report: :missing }
-  expect inside([mark]) == :waiting([Awaited { stage: "stage", sender: none, gap: :full }])
+  expect inside([mark]) == :waiting([Awaited { stage: "stage", gap: :mark }])
 }
 
 test "nothing is lost until the patience has run out after the minute" {
@@ -110,7 +113,7 @@ test "no message is named when several are involved" {
 
 // ## Silent senders
 
-const silent_is_awaited = Awaited { stage: "stage", sender: "silent", gap: :missing }
+const silent_is_awaited = Awaited { stage: "stage", gap: :missing("silent") }
 
 test "a check that balances doesn't wait for a silent sender, on either side" {
   healthy = source([1], [1])
@@ -130,16 +133,13 @@ test "a loss, a duplicate or a swap may be a silent sender's missing tally" {
 
 test "a check that's waiting for anyone else names the silent sender too" {
   (other, reason) = each<(Source, Gap)>(
-    (source([], [], at: 179), :stale),
-    (Source { ..silent, sender: "other", is_silent: false }, :missing),
-    (Source { stage: "stage", sender: "other", report: :disputed }, :disputed),
-    (Source { stage: "stage", sender: none, report: :missing }, :full),
+    (source([], [], at: 179), :stale("sender")),
+    (Source { ..silent, sender: "other", is_silent: false }, :missing("other")),
+    (Source { stage: "stage", sender: "other", report: :disputed }, :disputed("other")),
+    (Source { stage: "stage", sender: none, report: :missing }, :mark),
   )
   healthy = source([1], [1])
-  waiting = Verdict.waiting([
-    silent_is_awaited,
-    Awaited { stage: "stage", sender: other.sender, gap: reason },
-  ])
+  waiting = Verdict.waiting([silent_is_awaited, Awaited { stage: "stage", gap: reason }])
   expect arriving([healthy, silent], [healthy, other]) == waiting
   expect arriving([healthy], [healthy, silent, other]) == waiting
   expect arriving([healthy, silent, other], [healthy]) == waiting

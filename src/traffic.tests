@@ -601,7 +601,7 @@ test "a sender that died long ago holds up just the checks that have a fault" (
   expect state.announce(joining, world.window()) is :accepted
   world.report_all(edit state, [[false; 2]; stage_count])
 
-  waiting = Verdict.waiting([Awaited { stage: joining.stage, sender: "dead", gap: :missing }])
+  waiting = Verdict.waiting([Awaited { stage: joining.stage, gap: :missing("dead") }])
   for (stage, place, verdict) in world.verdicts(state, silence: 5m) {
     (lost, doubled) = world.harm(stage, place)
     truth = true_verdict(lost, doubled)

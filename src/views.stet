@@ -1,19 +1,19 @@
 // The text that the messaging team reads. Every line ends with a newline.
 import ./audits { Audit, Timing }
-import ./balance { Awaited, Stage, Verdict }
+import ./balance { Awaited, Gap, Stage, Verdict }
 import ./minutes { Minute }
-import ./tallies
+import ./tallies { Name }
 
 const max_senders_named = 10
 
 // Each stage's counts, verdicts and delays.
 pub fn minute_lines(stages: [Stage], minute: Minute, timing: Timing) -> Text {
   all_audits = audits.audit(stages, minute, timing)
-  awaited = all_awaited(all_audits)
+  gaps = gaps_by_stage(all_audits)
   var out = ""
   for at, audit in all_audits {
     stage = stages[at]
-    out.add("{stage.name} counted {counts_text(stage, awaited)}\n")
+    out.add("{stage.name} counted {counts_text(stage, gaps)}\n")
     for (check, verdict) in audit.checks() {
       out.add("{stage.name} {check} {verdict_text(verdict)}\n")
     }
@@ -41,33 +41,47 @@ pub fn problem_lines(stages: [Stage], minute: Minute, timing: Timing) -> Text {
     for lateness in lateness_texts(audit) { out.add("{place} {lateness}\n") }
   }
 
-  awaited = all_awaited(all_audits).keys()
+  awaited = all_awaited(all_audits)
   if not awaited.is_empty() {
-    out.add("{minutes.text(minute)} * waiting {awaited_text(with_stars_last(awaited))}\n")
+    out.add("{minutes.text(minute)} * waiting {awaited_text(awaited)}\n")
   }
 
   out
 }
 
-fn all_awaited(all_audits: [Audit]) -> Set<Awaited> {
-  var all = Set<Awaited>()
+// All that a minute's checks are waiting for in one stage. Its senders are in the order that they
+// were first named. It has at most one `*`, since a marked stage is never `unheard`.
+data StageGaps { senders: Set<Gap> = Set(), star: Gap? = none }
+
+fn gaps_by_stage(all_audits: [Audit]) -> Map<Name, StageGaps> {
+  var by_stage = Map<Name, StageGaps>()
   for audit in all_audits {
-    if audit.verdicts.arriving is some(:waiting(awaited)) { all.extend(awaited) }
-    if audit.verdicts.inside is :waiting(awaited) { all.extend(awaited) }
+    if audit.verdicts.arriving is some(:waiting(awaited)) { add_gaps(edit by_stage, awaited) }
+    if audit.verdicts.inside is :waiting(awaited) { add_gaps(edit by_stage, awaited) }
+  }
+
+  by_stage
+}
+
+fn add_gaps(edit by_stage: Map<Name, StageGaps>, awaited: [Awaited]) {
+  for each in awaited {
+    edit gaps = by_stage.get_or_insert(each.stage, StageGaps {})
+    match each.gap {
+      :missing(_) | :disputed(_) | :stale(_) => _ = gaps.senders.add(each.gap)
+      :mark | :unheard => gaps.star = each.gap
+    }
+  }
+}
+
+// Each stage's senders, and then its `*`.
+fn all_awaited(all_audits: [Audit]) -> List<Awaited> {
+  var all = List<Awaited>()
+  for stage, gaps in gaps_by_stage(all_audits) {
+    for gap in gaps.senders { all.push(Awaited { stage, gap }) }
+    if gaps.star is some(gap) { all.push(Awaited { stage, gap }) }
   }
 
   all
-}
-
-// A stage's senders are together, but a later check may have added some after its `*`.
-fn with_stars_last(take awaited: List<Awaited>) -> List<Awaited> {
-  for at in 1..awaited.size {
-    if awaited[at - 1].sender is none and awaited[at - 1].stage == awaited[at].stage {
-      awaited.swap(at - 1, at)
-    }
-  }
-
-  awaited
 }
 
 fn lateness_texts(audit: Audit) -> List<Text> {
@@ -79,10 +93,12 @@ fn lateness_texts(audit: Audit) -> List<Text> {
 }
 
 // A sender whose JOIN stands as its tally is left out, unless a check is waiting for it.
-fn counts_text(stage: Stage, awaited: Set<Awaited>) -> Text {
+fn counts_text(stage: Stage, by_stage: Map<Name, StageGaps>) -> Text {
   expected = stage.sources.count(source => {
     source.idle_until is none
-      or awaited.has(Awaited { stage: source.stage, sender: source.sender, gap: :missing })
+      or (source.sender is some(sender)
+        and by_stage.get(stage.name) is some(gaps)
+        and gaps.senders.has(:missing(sender)))
   })
 
   var out = "tallies={stage.sources.count(source => source.report is :newest(_))}/{expected}"
@@ -114,7 +130,7 @@ fn id_text(id: u64?) -> Text {
 
 fn awaited_text(awaited: [Awaited]) -> Text {
   named = awaited.first_items(max_senders_named)
-    .map(each => "{each.stage}/{each.sender else "*"}={each.gap.name}")
+    .map(each => "{each.stage}/{gap_text(each.gap)}")
     .join(" ")
   if awaited.size > max_senders_named {
     "{named} +{awaited.size - max_senders_named}"
@@ -123,8 +139,18 @@ fn awaited_text(awaited: [Awaited]) -> Text {
   }
 }
 
+fn gap_text(gap: Gap) -> Text {
+  match gap {
+    :missing(sender) => "{sender}=missing"
+    :disputed(sender) => "{sender}=disputed"
+    :stale(sender) => "{sender}=stale"
+    :mark => "*=full"
+    :unheard => "*=missing"
+  }
+}
+
 test "a long list of awaited senders is cut short" {
-  awaited = List.filled(12, Awaited { stage: "a", sender: "x", gap: :stale })
+  awaited = List.filled(12, Awaited { stage: "a", gap: :stale("x") })
   expect awaited_text(awaited) == "{"a/x=stale ".repeat(10)}+2"
   expect awaited_text(awaited[..10]) == "a/x=stale ".repeat(10).trim_end()
 }
