@@ -72,7 +72,7 @@ fn not_arrived_by(due_at: Moment, before: [Source], own: [Source]) -> i128 {
 // Until the stage before has gone quiet, a message in a queue may have only just come. Then only a
 // queue that has stood still is known to be late.
 fn held_late(source: Source, due_at: Moment, slow: Duration, has_handover_ended: Bool) -> i128 {
-  :newest(tally) = source.report else return 0
+  :reporter(_, :newest(tally)) = source else return 0
   has_stood_still = tally.taken_at >= tally.last_counted_at + slow
   is_late = tally.taken_at >= due_at and (has_handover_ended or has_stood_still)
   if is_late { tally.held.count } else { 0 }
@@ -82,15 +82,15 @@ fn held_late(source: Source, due_at: Moment, slow: Duration, has_handover_ended:
 
 // Whether, for all that its report shows, a sender may still be passing messages on.
 spec fn may_be_sending(source: Source, minute: Minute, slow: Duration) -> Bool {
-  :newest(tally) = source.report
-    else return not (source.idle_until is some(joined_at)
-      and joined_at >= minutes.end(minute) + slow)
+  :reporter(_, :newest(tally)) = source
+    else return not (source is :stand_in(stand_in)
+      and stand_in.joined_at >= minutes.end(minute) + slow)
   tally.taken_at < minutes.end(minute) + slow or tally.taken_at < tally.last_counted_at + slow
 }
 
 // The messages that a sender's own tally shows to have been in its queues for at least `slow`.
 spec fn stuck_in(source: Source, slow: Duration) -> Int {
-  :newest(tally) = source.report else return 0
+  :reporter(_, :newest(tally)) = source else return 0
   if tally.last_counted_at + slow <= tally.taken_at { tally.held.count } else { 0 }
 }
 

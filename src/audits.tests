@@ -1,5 +1,5 @@
+import ./balance { StandIn }
 import ./fixtures { silent, source }
-import ./tallies { Report }
 
 // Each list of sources is a stage. Their minute ends at 60 seconds.
 fn audits_of(sources: List<List<Source>>) -> List<Audit> {
@@ -28,19 +28,19 @@ test "messages that haven't arrived are behind, until the patience runs out" {
 }
 
 test "a missing tally doesn't put a stage behind" {
-  absent = Source { stage: "stage", sender: "absent", report: :missing }
+  absent = Source.reporter("absent", :missing)
   expect audits_of([[source([1, 2], [1, 2])], [source([1], [1]), absent]])[1].behind == 0
   expect audits_of([[source([1], [1]), absent], [source([1, 2], [1, 2])]])[1].behind == 0
 }
 
 test "a stage has gone quiet only if each of its senders has, since the last message of any" {
   (other, holding) = each(
-    (source([], [], at: 110).report, 1),
-    (source([], [], at: 109).report, 0),
-    (Report.missing, 0),
-    (Report.disputed, 0),
+    (source([], [], at: 110), 1),
+    (source([], [], at: 109), 0),
+    (Source.reporter("other", :missing), 0),
+    (Source.reporter("other", :disputed), 0),
   )
-  before = [source([1], [1], last: 100), Source { stage: "stage", sender: "other", report: other }]
+  before = [source([1], [1], last: 100), other]
   own = [source([1], [], held: [1], last: 114, at: 115)]
   expect audits_of([before, own])[1].holding == holding
 }
@@ -54,7 +54,7 @@ test "a stage with no senders isn't behind, and hasn't gone quiet" {
 }
 
 fn joining_at(at: Int) -> Source {
-  Source { stage: "stage", sender: "new", report: :missing, idle_until: Moment.from_seconds(at) }
+  :stand_in(StandIn { sender: "new", joined_at: Moment.from_seconds(at) })
 }
 
 test "a JOIN that's late enough stands as a tally, but only beside one that's believed" {

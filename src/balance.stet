@@ -10,14 +10,17 @@ import ./counters { Total }
 import ./minutes { Minute }
 import ./tallies { Flow, Name, Report }
 
-// A source with no sender stands for all those that a full minute turned away, and has no tally.
-pub data Source {
-  stage: Name,
-  sender: Name?,
-  report: Report,
-  // The JOIN of a sender that's neither counted nor awaited. It stands as an empty tally from then.
-  idle_until: Moment? = none,
-  // Whether such a sender joined, and last reported, too long ago to hold up a check that balances.
+// Somebody whose messages a stage's counts have to allow for.
+pub type Source =
+  | reporter(sender: Name, report: Report)  // a sender that's listed, counted or awaited
+  | stand_in(StandIn)                       // any other sender that has joined
+  | mark                                    // all those that a full minute turned away
+
+// A JOIN that stands as its sender's tally: an empty one, taken at that time.
+pub data StandIn {
+  sender: Name,
+  joined_at: Moment,
+  // Whether it joined, and last reported, too long ago to hold up a check that balances.
   is_silent: Bool = false,
 }
 
@@ -51,44 +54,49 @@ pub data Verdicts { arriving: Verdict?, inside: Verdict }
 pub fn quiet_since(sources: [Source], minute: Minute) -> Moment {
   claim result >= minutes.end(minute)
   claim every source in sources {
-    if source.report is :newest(tally) { result >= tally.last_counted_at }
+    if source is :reporter(_, :newest(tally)) { result >= tally.last_counted_at }
   }
 
   claim result == minutes.end(minute) or any source in sources {
-    source.report is :newest(tally) and result == tally.last_counted_at
+    source is :reporter(_, :newest(tally)) and result == tally.last_counted_at
   }
 
   var latest = minutes.end(minute)
   for source in sources {
-    if source.report is :newest(tally) { latest = max(latest, tally.last_counted_at) }
+    if source is :reporter(_, :newest(tally)) { latest = max(latest, tally.last_counted_at) }
   }
 
   latest
 }
 
 fn gap(source: Source, deadline: Moment) -> Gap? {
-  sender = source.sender else return :mark
-  match source.report {
-    :missing if source.idle_until is some(joined_at) and joined_at >= deadline => none
-    :missing => :missing(sender)
-    :disputed => :disputed(sender)
-    :newest(tally) => if tally.taken_at < deadline { :stale(sender) } else { none }
+  match source {
+    :reporter(sender, :missing) => :missing(sender)
+    :reporter(sender, :disputed) => :disputed(sender)
+    :reporter(sender, :newest(tally)) => if tally.taken_at < deadline {
+      :stale(sender)
+    } else {
+      none
+    }
+    :stand_in(StandIn { sender, joined_at, .. }) => if joined_at < deadline {
+      :missing(sender)
+    } else {
+      none
+    }
+    :mark => :mark
   }
 }
 
 fn has_believed_tally(sources: [Source]) -> Bool {
-  sources.any(source => source.report is :newest(_))
+  sources.any(source => source is :reporter(_, :newest(_)))
 }
 
 // Whether a stage has been heard from, and each of its senders has a tally from `since` or later.
-pub fn have_all_reported(sources: [Source], since: Moment) -> Bool {
-  has_believed_tally(sources) and sources.all(source => gap(source, since) is none)
-}
-
-// The same, but leaving out the senders that are silent.
-fn have_all_but_silent_reported(sources: [Source], since: Moment) -> Bool {
-  has_believed_tally(sources)
-    and sources.all(source => source.is_silent or gap(source, since) is none)
+pub fn have_all_reported(sources: [Source], since: Moment, excuse_silent: Bool = false) -> Bool {
+  has_believed_tally(sources) and sources.all(source => {
+    (excuse_silent and source is :stand_in(StandIn { is_silent: true, .. }))
+      or gap(source, since) is none
+  })
 }
 
 // The senders that have no tally from the deadline or later. A stage that nobody has reported for
@@ -119,7 +127,7 @@ pub fn total(sources: [Source], flow: Flow) -> Total {
 
   var sum = Total {}
   for source in sources {
-    if source.report is :newest(tally) { sum = sum.plus(tally.counter(flow).total()) }
+    if source is :reporter(_, :newest(tally)) { sum = sum.plus(tally.counter(flow).total()) }
   }
 
   sum
@@ -154,8 +162,8 @@ fn judge_arriving(before: Stage, own: Stage, minute: Minute, patience: Duration)
 
   deadline = max(quiet_since(before.sources, minute), quiet_since(own.sources, minute)) + patience
   gaps = awaited(before, deadline) + awaited(own, deadline)
-  can_compare = have_all_but_silent_reported(before.sources, deadline)
-    and have_all_but_silent_reported(own.sources, deadline)
+  can_compare = have_all_reported(before.sources, deadline, excuse_silent: true)
+    and have_all_reported(own.sources, deadline, excuse_silent: true)
   if not can_compare { return :waiting(gaps) }
   settle(compare(total(before.sources, :sent), total(own.sources, :received)), gaps)
 }
@@ -166,7 +174,7 @@ fn judge_inside(stage: Stage, minute: Minute, patience: Duration) -> Verdict {
   own = stage.sources
   deadline = quiet_since(own, minute) + patience
   gaps = awaited(stage, deadline)
-  if not have_all_but_silent_reported(own, deadline) { return :waiting(gaps) }
+  if not have_all_reported(own, deadline, excuse_silent: true) { return :waiting(gaps) }
   owed = total(own, :received).plus(total(own, :copied))
   accounted_for = total(own, :sent).plus(total(own, :dropped)).plus(total(own, :held))
   settle(compare(owed, accounted_for), gaps)

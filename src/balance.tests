@@ -46,7 +46,7 @@ test "a loss or a duplicate is charged to the first stage where it appears" {
 }
 
 test "a loss that a waiting check can't charge isn't passed on, and doesn't hide a later one" {
-  absent = Source { stage: "stage", sender: "absent", report: :missing }
+  absent = Source.reporter("absent", :missing)
   sources: List<List<Source>> = [
     [source([1, 2, 3], [1, 2, 3])],
     [source([1, 2], [1, 2]), absent],
@@ -62,7 +62,7 @@ test "a loss that a waiting check can't charge isn't passed on, and doesn't hide
 test "a sender without a tally is awaited, on either side" {
   (report, reason) =
     each((Report.missing, Gap.missing("p2")), (Report.disputed, Gap.disputed("p2")))
-  absent = Source { stage: "push", sender: "p2", report }
+  absent = Source.reporter("p2", report)
   other = stage_of([source([1, 2], [1, 2])])
   own = Stage { name: "push", sources: [source([1], [1]), absent] }
   waiting = Verdict.waiting([Awaited { stage: "push", gap: reason }])
@@ -79,8 +79,7 @@ test "a stage with no senders is awaited, on either side" {
 }
 
 test "a stage's mark is a sender to name, even if it has no other" {
-  mark = Source { stage: "stage", sender: none, report: :missing }
-  expect inside([mark]) == :waiting([Awaited { stage: "stage", gap: :mark }])
+  expect inside([:mark]) == :waiting([Awaited { stage: "stage", gap: :mark }])
 }
 
 test "nothing is lost until the patience has run out after the minute" {
@@ -134,9 +133,12 @@ test "a loss, a duplicate or a swap may be a silent sender's missing tally" {
 test "a check that's waiting for anyone else names the silent sender too" {
   (other, reason) = each<(Source, Gap)>(
     (source([], [], at: 179), :stale("sender")),
-    (Source { ..silent, sender: "other", is_silent: false }, :missing("other")),
-    (Source { stage: "stage", sender: "other", report: :disputed }, :disputed("other")),
-    (Source { stage: "stage", sender: none, report: :missing }, :mark),
+    (
+      :stand_in(StandIn { sender: "other", joined_at: Moment.from_seconds(-600) }),
+      :missing("other"),
+    ),
+    (:reporter("other", :disputed), :disputed("other")),
+    (:mark, :mark),
   )
   healthy = source([1], [1])
   waiting = Verdict.waiting([silent_is_awaited, Awaited { stage: "stage", gap: reason }])

@@ -5,23 +5,29 @@ part of balance
 // ## The rules
 
 pub spec fn is_heard_from(sources: [Source]) -> Bool {
-  any source in sources { source.report is :newest(_) }
+  any source in sources { source is :reporter(_, :newest(_)) }
 }
 
 // Whether a sender's tally is from this time or later, or else the JOIN that stands for it is.
 pub spec fn vouches_for(source: Source, time: Moment) -> Bool {
-  match source.report {
-    :newest(tally) => tally.taken_at >= time
-    :missing => source.idle_until is some(joined_at) and joined_at >= time
-    :disputed => false
+  match source {
+    :reporter(_, :newest(tally)) => tally.taken_at >= time
+    :stand_in(stand_in) => stand_in.joined_at >= time
+    :reporter(_, :missing | :disputed) | :mark => false
   }
+}
+
+pub spec fn is_silent(source: Source) -> Bool {
+  source is :stand_in(stand_in) and stand_in.is_silent
 }
 
 // Each of `sources` has a tally from `patience` after the minute, and after whatever `others` saw.
 spec fn vouch_for(sources: [Source], others: [Source], minute: Minute, patience: Duration) -> Bool {
   is_heard_from(sources) and every source in sources {
     vouches_for(source, minutes.end(minute) + patience) and every other in others {
-      if other.report is :newest(seen) { vouches_for(source, seen.last_counted_at + patience) }
+      if other is :reporter(_, :newest(seen)) {
+        vouches_for(source, seen.last_counted_at + patience)
+      }
     }
   }
 }
@@ -34,9 +40,11 @@ spec fn rest_vouch_for(
   patience: Duration,
 ) -> Bool {
   is_heard_from(sources) and every source in sources {
-    source.is_silent
+    is_silent(source)
       or (vouches_for(source, minutes.end(minute) + patience) and every other in others {
-        if other.report is :newest(seen) { vouches_for(source, seen.last_counted_at + patience) }
+        if other is :reporter(_, :newest(seen)) {
+          vouches_for(source, seen.last_counted_at + patience)
+        }
       })
   }
 }
@@ -44,7 +52,7 @@ spec fn rest_vouch_for(
 spec type Measure = count | ids | hashes
 
 spec fn amount(source: Source, flow: Flow, measure: Measure) -> Int {
-  :newest(tally) = source.report else return 0
+  :reporter(_, :newest(tally)) = source else return 0
   counter = match flow {
     :received => tally.received
     :copied => tally.copied
@@ -148,7 +156,8 @@ spec fn are_right(all: [Verdicts], stages: [Stage], minute: Minute, patience: Du
 
 // A sender that hadn't yet joined by this time can't have had any messages by then.
 spec fn lacks_a_tally(source: Source, by: Moment) -> Bool {
-  source.report is not :newest(_) and not (source.idle_until is some(joined_at) and joined_at >= by)
+  source is not :reporter(_, :newest(_))
+    and not (source is :stand_in(stand_in) and stand_in.joined_at >= by)
 }
 
 // Whether each check that needs a stage is waiting, or else is balanced if that's allowed.
@@ -177,7 +186,7 @@ pub proof fn a_missing_tally_is_no_loss(
   claim if not is_heard_from(stages[at].sources) { is_waited_for(all, at, may_balance: false) }
   claim every source in stages[at].sources {
     if lacks_a_tally(source, minutes.end(minute) + patience) {
-      is_waited_for(all, at, may_balance: source.is_silent)
+      is_waited_for(all, at, may_balance: is_silent(source))
     }
   }
 }
@@ -194,11 +203,10 @@ pub proof fn a_healthy_minute_doesnt_wait(
   require 0 <= at < stages.size, quiet_from >= minutes.end(minute)
   require every stage in stages {
     is_heard_from(stage.sources) and every source in stage.sources {
-      match source.report {
-        :newest(tally) =>
+      match source {
+        :reporter(_, :newest(tally)) =>
           tally.last_counted_at <= quiet_from and tally.taken_at >= quiet_from + patience
-        :missing => source.is_silent
-        :disputed => false
+        else => is_silent(source)
       }
     }
   }

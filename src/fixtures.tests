@@ -1,5 +1,5 @@
 // Values that several modules' tests use.
-import ./balance { Source }
+import ./balance { Source, StandIn }
 import ./counters { Counter }
 import ./tallies { Tally }
 
@@ -44,13 +44,8 @@ pub fn source(
     sent: counter_of(sent),
   }
 
-  Source { stage: "stage", sender: "sender", report: :newest(tally) }
+  :reporter("sender", :newest(tally))
 }
 
-pub const silent: Source = Source {
-  stage: "stage",
-  sender: "silent",
-  report: :missing,
-  idle_until: Moment.from_seconds(-600),
-  is_silent: true,
-}
+pub const silent: Source =
+  :stand_in(StandIn { sender: "silent", joined_at: Moment.from_seconds(-600), is_silent: true })

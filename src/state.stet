@@ -4,7 +4,7 @@ part state_expiry, state_last_reported, state_members, state_rules, state_silenc
 import server/rules
 import server/saved_state
 import server/store
-import ./balance { Source }
+import ./balance { Source, StandIn }
 import ./datagrams { Announcement, Submission }
 import ./members { Member }
 import ./minutes { Minute, Window }
@@ -236,8 +236,9 @@ pub fn State.stages_at(
   // **Silence.** Exactly those that meet the rule are silent, and a stage's mark never is.
   claim every at, stage in own {
     every source in result[at].sources {
-      source.is_silent
-        == (source.sender is some(sender) and @is_silent(minute, stage, sender, window, silence))
+      balance.is_silent(source)
+        == (sender_of(source) is some(sender)
+          and @is_silent(minute, stage, sender, window, silence))
     }
   }
 
@@ -255,13 +256,13 @@ fn State.sources(self, minute: Minute, stage: pipelines.Stage, window: Window) -
   // **Missing tallies.** A listed sender is never left out, even if nothing has come from it.
   claim result.size >= stage.senders.size
   claim every at, sender in stage.senders {
-    result[at].report == @report((minute, stage.name, sender))
+    result[at] == :reporter(sender, @report((minute, stage.name, sender)))
   }
 
   // Nor is any other that the minute knows of. **Duplicates.** Each is there just once, and nobody
   // else is, apart from the stage's mark.
   claim @are_sources_of(result, minute, stage, window)
-  claim every source in result { not source.is_silent }
+  claim every source in result { not balance.is_silent(source) }
 
   senders = @senders_of(minute, stage, window)
   var sources = List.filled_by(senders.size, at => {
@@ -270,22 +271,19 @@ fn State.sources(self, minute: Minute, stage: pipelines.Stage, window: Window) -
     @source((minute, stage.name, senders[at]), member, window.now)
   })
 
-  if @marks.has((minute, stage.name)) {
-    sources.push(Source { stage: stage.name, sender: none, report: :missing })
-  }
-
+  if @marks.has((minute, stage.name)) { sources.push(:mark) }
   sources
 }
 
+// `member` is none unless the sender has joined, and the minute doesn't list it.
 fn State.source(self, key: Key, member: Member?, now: Moment) -> Source {
-  (_, stage, sender) = key
-  report = @reports.get(key)
-    else return Source { stage, sender, report: :missing, idle_until: member?.joined_at }
-  if member is some(joined) and report is :newest(tally) {
-    return Source { stage, sender, report: :newest(joined.judged(tally, now)) }
+  sender = key.2
+  joined = member else return :reporter(sender, @report(key))
+  match @reports.get(key) {
+    none => :stand_in(StandIn { sender, joined_at: joined.joined_at })
+    some(:newest(tally)) => :reporter(sender, :newest(joined.judged(tally, now)))
+    some(report) => :reporter(sender, report)
   }
-
-  Source { stage, sender, report }
 }
 
 // The senders that are listed for a stage, followed by the others in the order of their names.
@@ -313,7 +311,7 @@ fn State.senders_of(self, minute: Minute, stage: pipelines.Stage, window: Window
   prove every sender in remembered { @reports.has((minute, stage.name, sender)) }
   prove remembered.all_distinct(sender => sender)
 
-  others = remembered + @idle_members(minute, stage.name, window)
+  others = remembered + @senders_with_stand_ins(minute, stage.name, window)
   unlisted = others.filter(sender => not listed.has(sender)).sorted()
   prove unlisted.all_distinct(sender => sender)
   prove every sender in unlisted { others.has(sender) and not stage.senders.has(sender) }

@@ -469,9 +469,9 @@ fn State.silent_in(
   silence: Duration?,
   during: Window = window,
 ) -> List<Name> {
-  @stages_at(minute, during, silence)[0].sources
-    .filter(source => source.is_silent)
-    .filter_map(source => source.sender)
+  @stages_at(minute, during, silence)[0].sources.filter_map(source => {
+    if source is :stand_in(stand_in) and stand_in.is_silent { some(stand_in.sender) } else { none }
+  })
 }
 
 test "a sender is silent only once its JOIN is --silence before the minute began" {

@@ -117,7 +117,8 @@ fn is_repeat(announcement: Announcement, member: Member) -> Bool {
 fn State.pipeline_in_file(self) -> Pipeline { @pipeline_at(minutes.last) }
 
 // A stage's joined senders that a minute has no report for, though they hadn't left when it began.
-fn State.idle_members(self, minute: Minute, stage: Name, window: Window) -> List<Name> {
+// Each one's JOIN stands as its tally, unless the minute lists it.
+fn State.senders_with_stand_ins(self, minute: Minute, stage: Name, window: Window) -> List<Name> {
   claim result.all_distinct(sender => sender)
   claim every sender: Name {
     result.has(sender)
@@ -134,11 +135,11 @@ fn State.idle_members(self, minute: Minute, stage: Name, window: Window) -> List
   }
 
   prove rows.all_distinct(row => row.0)
-  idle = rows.filter(((key, member)) => {
+  unreported = rows.filter(((key, member)) => {
     not member.has_left_before(from) and not @reports.has((minute, stage, key.1))
   })
 
-  idle.map(row => row.0.1)
+  unreported.map(row => row.0.1)
 }
 
 fn State.has_all_its_members(self, window: Window) -> Bool {

@@ -306,8 +306,16 @@ spec fn State.knows(
     or @stand_in(minute, stage, sender, window) is not none
 }
 
+spec fn sender_of(source: Source) -> Name? {
+  match source {
+    :reporter(sender, _) => sender
+    :stand_in(stand_in) => stand_in.sender
+    :mark => none
+  }
+}
+
 // Whether there's one source for each sender that's listed or remembered, with that sender's own
-// report, then one with no tally if the stage is marked, and no other source.
+// report or JOIN, then the stage's mark if it has one, and no other source.
 spec fn State.are_sources_of(
   self,
   sources: [Source],
@@ -315,20 +323,22 @@ spec fn State.are_sources_of(
   stage: pipelines.Stage,
   window: Window,
 ) -> Bool {
-  sources.all_distinct(source => source.sender)
+  sources.all_distinct(source => sender_of(source))
     and every sender: Name {
       if @knows(minute, stage, sender, window) {
-        any source in sources { source.sender == sender }
+        any source in sources { sender_of(source) == sender }
       }
     }
     and @marks.has((minute, stage.name))
-      == (sources.size > 0 and sources[sources.size - 1].sender is none)
+      == (sources.size > 0 and sources[sources.size - 1] is :mark)
     and every at, source in sources {
-      source.stage == stage.name and match source.sender {
-        some(sender) => @knows(minute, stage, sender, window)
-          and source.report == @due_report(minute, stage, sender, window)
-          and source.idle_until == @stand_in(minute, stage, sender, window)
-        none => at == sources.size - 1 and source.report is :missing and source.idle_until is none
+      match source {
+        :reporter(sender, report) => (stage.senders.has(sender)
+            or @reports.has((minute, stage.name, sender)))
+          and report == @due_report(minute, stage, sender, window)
+        :stand_in(StandIn { sender, joined_at, .. }) =>
+          @stand_in(minute, stage, sender, window) == joined_at
+        :mark => at == sources.size - 1
       }
     }
 }

@@ -13,24 +13,29 @@ fn State.flag_silent(
 ) {
   claim sources.size == (old sources).size
   claim every at, source in old sources {
-    is_silent = source.sender is some(sender)
-      and source.idle_until is some(joined_at)
-      and @has_been_silent((stage, sender), joined_at, minute, window, silence)
-    sources[at] == Source { ..source, is_silent }
+    sources[at] == match source {
+      :stand_in(StandIn { sender, joined_at, .. }) => Source.stand_in(StandIn {
+        sender,
+        joined_at,
+        is_silent: @has_been_silent((stage, sender), joined_at, minute, window, silence),
+      })
+      :reporter(_, _) | :mark => source
+    }
   }
 
-  idle = sources.filter_map(source => long_joined(source, minute, silence))
+  candidates = sources.filter_map(source => long_joined(source, minute, silence))
   first = max(minute - silence / 1m, @kept(window).oldest)
-  silent = @without_reports(Set.of(idle), stage, first, minute)
+  silent = @without_reports(Set.of(candidates), stage, first, minute)
   for edit source in sources {
-    source.is_silent = long_joined(source, minute, silence) is some(sender) and silent.has(sender)
+    is_silent = long_joined(source, minute, silence) is some(sender) and silent.has(sender)
+    if edit source is :stand_in(stand_in) { stand_in.is_silent = is_silent }
   }
 }
 
 // A source's sender, if its JOIN stands as its tally, and is at least `silence` before the minute.
 fn long_joined(source: Source, minute: Minute, silence: Duration) -> Name? {
-  joined_at = try source.idle_until
-  if minutes.start(minute) - joined_at >= silence { source.sender } else { none }
+  :stand_in(stand_in) = source else return none
+  if minutes.start(minute) - stand_in.joined_at >= silence { stand_in.sender } else { none }
 }
 
 // The senders that have no report in any minute from `first` up to `end`, but not including it.

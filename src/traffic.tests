@@ -407,7 +407,7 @@ test "a sender that has shown traffic gets no stage blamed, even if there was no
     world.expect_only_strangers_to_mislead(state, is_known)
     for at, stage in state.stages_at(world.minute, world.window()) {
       is_marked = is_known[at] and not admitted.has(at)
-      expect stage.sources.count(source => source.sender is none) == if is_marked { 1 } else { 0 }
+      expect stage.sources.count(source => source is :mark) == if is_marked { 1 } else { 0 }
     }
   }
 

@@ -95,13 +95,11 @@ fn lateness_texts(audit: Audit) -> List<Text> {
 // A sender whose JOIN stands as its tally is left out, unless a check is waiting for it.
 fn counts_text(stage: Stage, by_stage: Map<Name, StageGaps>) -> Text {
   expected = stage.sources.count(source => {
-    source.idle_until is none
-      or (source.sender is some(sender)
-        and by_stage.get(stage.name) is some(gaps)
-        and gaps.senders.has(:missing(sender)))
+    :stand_in(stand_in) = source else return true
+    by_stage.get(stage.name) is some(gaps) and gaps.senders.has(:missing(stand_in.sender))
   })
 
-  var out = "tallies={stage.sources.count(source => source.report is :newest(_))}/{expected}"
+  var out = "tallies={stage.sources.count(source => source is :reporter(_, :newest(_)))}/{expected}"
   for flow in tallies.Flow.all {
     out.add(" {flow.label}={balance.total(stage.sources, flow).count}")
   }
