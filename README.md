@@ -349,10 +349,9 @@ a healthy stage blamed. They trust Stet's store, and don't say that an answer co
   marks. No tally brings one back, whatever happens to the clock or to `--keep`.
 
 **Joining and leaving,** once a datagram has been read:
-- A JOIN or LEAVE is refused exactly when a reason applies, and gets the first that does. That takes
-  two things to be right, which are only tested. One is the store's count of the senders that are
-  forgotten but not yet removed, for `full`. The other is the table of each sender's last minute, for
-  `conflict`, as it's filled at startup. Tallies and expiry are proved to keep that table right.
+- A JOIN or LEAVE is refused exactly when a reason applies, and gets the first that does. To find
+  whether a name is counted or awaited, the server asks a table of each sender's last minute. Tallies
+  and expiry are proved to keep that table right, but filling it at startup is only tested.
 - One that's accepted is remembered. A repeat or a refusal changes nothing. No JOIN, LEAVE or tally
   makes the server forget a sender, or moves its times.
 - The reply is `OK` exactly when the outcome is "accepted", and the store says that it's saved.

@@ -1,5 +1,5 @@
 // The stored data.
-part state_expiry, state_last_reported, state_members, state_rules, state_silence
+part state_expiry, state_last_reported, state_leaves, state_members, state_rules, state_silence
 
 import server/rules
 import server/saved_state

@@ -407,27 +407,34 @@ test "no more than 10,000 senders are remembered, each until its LEAVE's minute 
 }
 
 // Some of the rows are on disk, and the rest are still being changed.
-test "the store's count of the LEAVEs before a time is right, whatever has been put or removed" (
+test "the count of the LEAVEs before a minute is right, whatever has been put or removed" (
   saved: List<(Letter, Step?)>,
   edits: List<(Letter, Step?, Bool)>,
   time: Step,
 ) {
+  spacing = each(1, 7, 100, 500_000_000)
   var state = as_saved(draft => {
-    for (sender, left_at) in saved { draft.put_member(sender, left_at) }
+    for (sender, left_at) in saved { draft.put_member(sender, left_at, spacing) }
   })
 
   for (sender, left_at, is_removed) in edits {
-    state.put_member(sender, left_at)
+    state.put_member(sender, left_at, spacing)
     if is_removed { state.members.remove(("a", "{sender}")) }
   }
 
-  cutoff = minutes.start(time)
-  expect state.count_leaves_before(cutoff)
-    == state.members.all().values().count(member => member.left_at is some(at) and at < cutoff)
+  cutoff = minutes.start(time * spacing)
+  count = state.members.all().values().count(member => member.left_at is some(at) and at < cutoff)
+  for limit in 0..=3 {
+    expect state.has_more_leaves_than(limit, time * spacing) == (count > limit)
+  }
 }
 
-fn State.put_member(edit self, sender: Letter, left_at: Step?) {
-  member = Member { joined_at: Moment.epoch(), left_at: left_at.map(step => minutes.start(step)) }
+fn State.put_member(edit self, sender: Letter, left_at: Step?, spacing: Size) {
+  member = Member {
+    joined_at: Moment.epoch(),
+    left_at: left_at.map(step => minutes.start(step * spacing)),
+  }
+
   @members.put(("a", "{sender}"), member)
 }
 
@@ -633,6 +640,27 @@ test "a JOIN or a LEAVE takes little work, whatever is remembered or has been fo
   expect_little_work(state, draft => expect draft.join("gone0", 4_000, next_day) == outcome)
   expect_little_work(state, draft => expect draft.join("s1", 4_000, next_day) is :conflict)
   expect_little_work(state, draft => expect draft.leave("s1", 4_000, next_day) is :accepted)
+}
+
+// `oldest` is the last minute of a wide block, so the day before it takes the most blocks to count.
+test "so does a JOIN, if the forgotten senders left over a whole day, or decades apart" {
+  oldest = 60_000 * 512 - 1
+  (minute_count, spacing) = each((1_440, 1), (3, 10_000_000))
+  (remembered, outcome) = each((9_999, AnnouncementOutcome.accepted), (10_000, :full))
+  during = Window(minutes.start(oldest) + 1h, 1h)
+  state = as_saved(draft => {
+    draft.crowd(0, 0, 0)
+    for i in 0..10_000 {
+      left_at = minutes.start(oldest - (1 + i % minute_count) * spacing)
+      draft.members.put(("a", "gone{i}"), Member { joined_at: Moment.epoch(), left_at })
+    }
+
+    for i in 0..remembered {
+      draft.members.put(("a", "s{i}"), Member { joined_at: Moment.epoch() })
+    }
+  })
+
+  expect_little_work(state, draft => expect draft.join("new", oldest * 60, during) == outcome)
 }
 
 test "so does expiry, apart from what it removes" {

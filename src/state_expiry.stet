@@ -70,6 +70,13 @@ pub fn State.expire_one(edit self, window: Window) -> Bool {
   _ = @marks.remove_range(:under(minute))
   @remove_members_through(minute)
   @kept_from = max(@kept_from, minute + 1)
+
+  // The claim about marks passes without these, but only after a long search.
+  prove @has_removed(minute, old self)
+  prove every other: Minute {
+    if other != minute { not @has_removed(other, old self) }
+  }
+
   true
 }
 
@@ -90,8 +97,7 @@ fn State.first_minute(self) -> Minute? {
 
   var rows = @reports.all()
   reported = rows.next().map(row => row.key().0)
-  left_at = @first_leave() else return reported
-  left_in = minute_of_leave(left_at)
+  left_in = @first_leave() else return reported
   min(reported else left_in, left_in)
 }
 
@@ -126,5 +132,5 @@ fn State.remove_members_through(edit self, minute: Minute) {
     }
   }
 
-  for key in @leavers_before(minutes.end(minute)) { @members.remove(key) }
+  for key in @leavers_through(minute) { @members.remove(key) }
 }

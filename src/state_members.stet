@@ -6,14 +6,6 @@ const max_members = 10_000
 // The stage and the sender.
 type MemberKey = (Name, Name)
 
-data MemberIndexes { left_at: store.Index<Moment> }
-
-MemberIndexes is store.Indexes<MemberKey, Member> {
-  fn add_keys(edit self, _key: MemberKey, member: Member) {
-    if member.left_at is some(at) { @left_at.add(at) }
-  }
-}
-
 // What became of a JOIN or a LEAVE.
 pub type AnnouncementOutcome =
   | accepted
@@ -40,9 +32,7 @@ pub fn State.announce(
   spec its_key = (announcement.stage, announcement.sender)
 
   // **Outcomes.** It's refused exactly when there's a reason to, and the first one is given.
-  claim if (old self).is_rightly_counted(window) {
-    result == (old self).due_announcement_outcome(announcement, window)
-  }
+  claim result == (old self).due_announcement_outcome(announcement, window)
 
   // **Resends.** Once it's accepted it's remembered. Then it changes nothing, and nor does a
   // refusal.
@@ -143,39 +133,10 @@ fn State.senders_with_stand_ins(self, minute: Minute, stage: Name, window: Windo
 }
 
 fn State.has_all_its_members(self, window: Window) -> Bool {
-  claim if @is_rightly_counted(window) { result == (@remembered_count(window) >= 10_000) }
+  claim result == (@remembered_count(window) >= 10_000)
 
-  cutoff = minutes.start(@kept(window).oldest)
-  prove @remembered_count(window)
-      + @members.entries().count(((_, member)) => member.left_at is some(at) and at < cutoff)
-    == @members.entries().size
-  @members.size() - @count_leaves_before(cutoff) >= max_members
-}
-
-// The store counts them without visiting them.
-fn State.count_leaves_before(self, time: Moment) -> Size {
-  @members.all_by(it => it.left_at).before(time).count()
-}
-
-fn minute_of_leave(at: Moment) -> Minute {
-  minutes.containing(at) else panic("a LEAVE's minute was once kept")
-}
-
-fn State.first_leave(self) -> Moment? {
-  claim every key: MemberKey {
-    if @members.row(key)?.left_at is some(at) { result is some(first) and first <= at }
-  }
-
-  claim result is none or any key: MemberKey { @members.row(key)?.left_at == result }
-
-  (_, member) = try @members.all_by(it => it.left_at).limit(1).to_list().first()
-  member.left_at
-}
-
-fn State.leavers_before(self, time: Moment) -> List<MemberKey> {
-  claim every key: MemberKey {
-    result.has(key) == (@members.row(key)?.left_at is some(at) and at < time)
-  }
-
-  @members.all_by(it => it.left_at).before(time).keys()
+  if @members.size() < max_members { return false }
+  oldest = @kept(window).oldest
+  prove @remembered_count(window) + @leaves_before(oldest) == @members.entries().size
+  not @has_more_leaves_than(@members.size() - max_members, oldest)
 }

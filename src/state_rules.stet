@@ -34,12 +34,15 @@ spec fn State.remembered_count(self, window: Window) -> Int {
     .count(((_, member)) => not (member.left_at is some(at) and @is_too_old(at, window)))
 }
 
-// Whether the store's count of the forgotten senders is right. The claims that need that have to
-// suppose it, since the store tells proofs nothing about the count of a range of an index.
-spec fn State.is_rightly_counted(self, window: Window) -> Bool {
-  cutoff = beginning(max(window.oldest, @kept_from))
-  @count_leaves_before(cutoff)
-    == @members.entries().count(((_, member)) => member.left_at is some(at) and at < cutoff)
+// Whether a sender left in a minute from `first` up to `end`, but not including it.
+spec fn has_left_between(member: Member, first: Int, end: Int) -> Bool {
+  member.left_at is some(at) and first * 60_000_000 <= at.micros() < end * 60_000_000
+}
+
+// How many of the stored senders left before this minute.
+spec fn State.leaves_before(self, minute: Int) -> Int {
+  @members.entries()
+    .count(((_, member)) => member.left_at is some(at) and at.micros() < minute * 60_000_000)
 }
 
 spec fn State.remembers(self, announcement: Announcement, window: Window) -> Bool {
