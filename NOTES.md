@@ -96,14 +96,6 @@ SPEC.md is a short brief. The owner has confirmed these answers.
   had clocks that were both far ahead, edits wait that long, unless the data folder is cleared.
 - The server looks every second for a clock that has been put back. As at a start, the file then
   applies to each later minute that's after the last saved tally, even one that had already passed.
-- A pipeline has at most 32 stages and 1,000 senders. A name has 1 to 64 letters, digits, `-`, `_`
-  or `.`. In the file, `#` starts a comment. A count is at most 10^12.
-- A sender that loses its counts leaves its unfinished minutes `waiting` until they expire. To avoid
-  that, it has to save its counts across restarts, or join under a new name at each start.
-- Counts are net for each check and minute: three losses and a duplicate are `lost 2`. A loss and a
-  duplicate of the same message cancel out.
-- A stage that keeps releasing a minute's messages keeps that minute `waiting`. So a mailbox for
-  offline recipients should count as `out`, and not as `held`.
 - The first stage's lateness is measured from the end of the minute.
 - Once a minute's tallies have been removed, it and all earlier minutes stay `expired`, even if the
   clock goes back or `--keep` is raised. Until then, either of those makes it a kept minute again.
@@ -111,8 +103,6 @@ SPEC.md is a short brief. The owner has confirmed these answers.
   Once a JOIN has taken a forgotten sender's name, that sender's minutes stay `expired` too, and a
   query that's under way leaves out those that are still to be removed.
 - A tally is compared only with its sender's newest, so a contradiction of an older one is missed.
-- Verdicts are worked out at each query, so a new `--patience`, `--slow` or `--silence` applies to
-  the past too.
 - A datagram gets no reply if it's too long, doesn't begin with `TALLY `, `JOIN ` or `LEAVE `, or is
   shorter than its reply would be. A query of over 256 bytes, or five idle minutes, closes the
   connection.

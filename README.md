@@ -8,7 +8,7 @@ were created. The team asks over TCP, and gets lines like this one:
 
 ## Try it
 List the stages in order, each with the senders (the running instances) that must report for it. A
-stage may list nobody, as in `push:`, if its senders [join and leave](#deploys).
+stage may list nobody, as in `push:`, if its senders [join and leave](#deploys). A `#` starts a comment.
 
     stet build
     printf 'gateway: g1\nfanout: f1\npush: p1 p2\n' > tmp/chat.txt
@@ -69,11 +69,8 @@ ask(f"PROBLEMS {minute} {minute}")
 | `--keep` | `24h` | How long a minute's tallies are kept. |
 | `--data` | `data` | The folder that they're saved in. |
 
-There's no sign-in, so listen only on a network that you trust. With 1,000 senders, a day's tallies
-took about 220 MB of memory and 440 MB of disk, and a query over the whole day took a second. With
-10,000 joined senders that were awaited in every minute, it took half a minute. `--silence` adds
-to that when a stage has many silent senders and many running ones: with 5,000 of each, about a
-millisecond for each minute of `--silence`, in each minute that's asked about. Tallies wait meanwhile.
+Findings are worked out at each query, so a new `--patience`, `--slow` or `--silence` applies to the
+past too.
 
 ## Sending tallies
 A tally is one datagram of up to 1,200 bytes, with all of these fields, in this order:
@@ -98,18 +95,7 @@ Send a fresh tally regularly for every recent minute, **even if it's empty or un
 30 seconds, for an hour. That's how the server learns that nothing more has come. Once you've
 forgotten a minute, don't count its stragglers.
 
-**If your clock may be behind the one that dates the messages, add that much to `since`,** but not
-to `last`, and never round `since` down. Otherwise a restart in a minute's first seconds can seem to
-come before it, and the messages that were forgotten look lost or doubled.
-
-**Give each running process its own name.** Two that share one aren't always noticed, and then one's
-tally replaces the other's, whose messages look lost or doubled.
-
-**Keep `last` up to date.** A tally isn't disputed just because its `last` is before the previous
-`at`, even if its counts have grown. A `last` that lags can show a false loss or `holding`.
-
-**A `partial` tally doesn't withdraw a loss.** A straggler that reaches a sender after it has lost
-its counts stays `lost`, if that sender's earlier tally had completed the check.
+Read [what senders have to get right](#what-senders-have-to-get-right) before you write one.
 
 The reply is `OK` once the tally is on disk, or `ERR` and a reason. Either is followed by the stage,
 sender, minute and `at`, unless the tally was malformed. It's always safe to resend. A tally that
@@ -142,22 +128,13 @@ awaited sender, however many were turned away. It's written `push/*=full`, comes
 other senders, and doesn't count toward the 2,000. The mark is on disk before the reply is sent, and
 lasts until the minute expires, so the checks that need that stage never get a verdict.
 
-**An unlisted sender's traffic can look lost or doubled in any minute for which it's neither counted
-nor awaited, and its stage isn't marked, even if it reported for other minutes.** So have a sender
-join, or else list it a few minutes before it takes traffic, and keep it reporting until it's been
-taken off the list.
-
 ### Changing the pipeline
 Edit the file and restart. The edit applies to messages that are created from the next minute on.
 A start that exits without listening on both ports changes no minute's pipeline.
 
 If the clock is put back while the server runs, then within a minute the file that it read at startup
-applies just as if it had been started at that moment. **Minutes that begin before then keep the
-earlier pipeline,** so an edit is held up for as long as the clock stays ahead. Neither a failed start
-nor a move of the clock changes the pipeline of a minute that has a sender counted or awaited.
-
-A message that takes another route than its minute's pipeline can look lost or doubled, as when a
-new filter drops one from an earlier minute. So distrust the minutes around a change of stages.
+applies just as if it had been started at that moment. Neither a failed start nor a move of the clock
+changes the pipeline of a minute that has a sender counted or awaited.
 
 ## Deploys
 A listed sender that restarts leaves its unfinished minutes waiting for good. To avoid that, have
@@ -255,37 +232,7 @@ has a LEAVE from before the minute. A check that's also waiting for anyone else,
 no believed tally, reads as it would without the option. `tallies=` includes a silent sender only
 while a check is waiting for it.
 
-Silence is worked out at each query, so a new `--silence` applies to the past too. A silent sender is
-still remembered, and its tallies and its LEAVE are taken as usual.
-
-### Limits
-**A crash leaves its unfinished minutes waiting,** since no final tally comes. So does every later
-minute, until somebody sends its LEAVE, apart from the healthy ones in which it's silent. Until then
-it also keeps its place among the 10,000.
-
-**A settled check says nothing of a silent sender's own messages.** If that sender is still working,
-a fault that only its tally would show, such as a second delivery, stays hidden until the tally comes.
-
-**A new tally that's sent between stopping work and the LEAVE's acknowledgment can show a false
-duplicate.** If it arrives first, a queue that has been taken over counts twice, and the tallies can't
-tell that from a real duplicate. It reads `doubled` and `holding` until the LEAVE comes.
-
-**A last tally that counts a change from after the LEAVE isn't final.** So if it leaves out a queue
-that was taken over later, its minute can wait for good, and hide a real fault.
-
-**A LEAVE that's dated too early can show a false loss.** It can make an outdated tally final, or
-excuse the sender from a minute that it worked in, and it can't be corrected. So never round its time
-down. For a crashed process, use a time that's surely after the crash, by that process's clock too.
-
-**If your clock may be behind the one that dates the messages, wait that long between stopping work
-and LEAVE.** Otherwise you may have handled messages of a minute that seems to begin after you left.
-
-**A queue that's handed on at the very time of a JOIN can show a false loss.** If a sender takes a
-queue over and hands it on at that time, its empty tally has the JOIN as `last`, just as an idle
-sender's does. So the next sender may not be waited for. The loss goes once that one has reported.
-
-**A leaver is forgotten when its LEAVE's minute expires.** If it also reported on a later minute,
-that tally stops being final, so the minute can go back to `waiting` just before it expires too.
+A silent sender is still remembered, and its tallies and its LEAVE are taken as usual.
 
 ## Reading
 A query is one line. The answer is some lines and then `END`, or else `ERR syntax`, `ERR expired`,
@@ -322,8 +269,87 @@ these has to be true as well:
   `--slow` after the minute ended, and after the last message that any of them counted. A JOIN may
   stand in for one, so long as the stage has some believed tally.
 
-If a quiet stage starts sending again, the next one can show `holding` until the first has reported
-again.
+## Limits
+### Access and saved data
+- **There's no sign-in,** so listen only on a network that you trust. Anyone who can reach the ports
+  can read the findings, or erase one for good with a contradictory tally.
+- **A data file that's cut short loses acknowledged tallies.** The server takes it for an interrupted
+  write, and starts with what's left. The only sign is a line in the log.
+
+### Size and speed
+- A pipeline is one chain of at most 32 stages, which list at most 1,000 senders in all. A name has 1
+  to 64 letters, digits, `-`, `_` or `.`. A count is at most 10^12.
+- Once a minute has 2,000 senders, it takes only those that are listed or have joined. The server
+  remembers at most 10,000 joined senders.
+- With 1,000 senders, a day's tallies took about 220 MB of memory and 440 MB of disk, and a query over
+  the whole day took a second. With 10,000 joined senders that were awaited in every minute, it took
+  half a minute.
+- `--silence` adds to that when a stage has many silent senders and many running ones. With 5,000 of
+  each, it adds about a millisecond for each minute of `--silence`, in each minute that's asked about.
+  Tallies wait meanwhile.
+
+### What senders have to get right
+- **Don't all report at once.** A burst of 600 tallies was all answered, but about half of a burst of
+  6,000 went unanswered. Spread them out, and resend any that gets no reply.
+- **Give each running process its own name.** Two that share one aren't always noticed, and then one's
+  tally replaces the other's, whose messages look lost or doubled.
+- **If your clock may be behind the one that dates the messages, add that much to `since`,** but not
+  to `last`, and never round `since` down. Otherwise a restart in a minute's first seconds can seem to
+  come before it, and the messages that were forgotten look lost or doubled.
+- **Keep `last` up to date.** A tally isn't disputed just because its `last` is before the previous
+  `at`, even if its counts have grown. A `last` that lags can show a false loss or `holding`.
+- **Count a mailbox for offline recipients as `out`, and not as `held`.** A stage that keeps releasing
+  a minute's messages keeps that minute `waiting`.
+- **Wait for the JOIN's acknowledgment.** A tally with traffic that overtakes its JOIN uses up the
+  name. It's refused as `partial` and makes its sender awaited, so the JOIN gets `conflict`, and the
+  minute waits for good.
+- **Wait for the LEAVE's acknowledgment too.** A new tally that's sent between stopping work and then
+  can show a false duplicate. If it arrives first, a queue that has been taken over counts twice, and
+  the tallies can't tell that from a real duplicate. It reads `doubled` and `holding` until the LEAVE
+  comes.
+- **Count no change from after the LEAVE.** A last tally that does isn't final. So if it leaves out a
+  queue that was taken over later, its minute can wait for good, and hide a real fault.
+- **Never date a LEAVE too early,** or round its time down. That can make an outdated tally final, or
+  excuse the sender from a minute that it worked in. Either can show a false loss, and the LEAVE can't
+  be corrected. For a crashed process, use a time that's surely after the crash, by its clock too.
+- **If your clock may be behind the one that dates the messages, wait that long between stopping work
+  and LEAVE.** Otherwise you may have handled messages of a minute that seems to begin after you left.
+
+### Findings that can be false
+- **An unlisted sender's traffic can look lost or doubled** in any minute for which it's neither
+  counted nor awaited, and its stage isn't marked, even if it reported for other minutes. So have a
+  sender join, or else list it a few minutes before it takes traffic, and keep it reporting until it's
+  been taken off the list.
+- **A message that takes another route than its minute's pipeline can look lost or doubled,** as when
+  a new filter drops one from an earlier minute. So distrust the minutes around a change of stages.
+- **An edit of the pipeline is held up for as long as the server's clock stays ahead.** The minutes
+  that begin before the clock is put right keep the earlier pipeline.
+- **A `partial` tally doesn't withdraw a loss.** A straggler that reaches a sender after it has lost
+  its counts stays `lost`, if that sender's earlier tally had completed the check.
+- **A queue that's handed on at the very time of a JOIN can show a false loss.** If a sender takes a
+  queue over and hands it on at that time, its empty tally has the JOIN as `last`, just as an idle
+  sender's does. So the next sender may not be waited for. The loss goes once that one has reported.
+- **If a quiet stage starts sending again, the next one can show `holding`** until the first has
+  reported again.
+
+### Faults that can stay hidden
+- **Counts are net, for each check and minute.** Two losses and a duplicate are `lost 1`, and a loss
+  and a duplicate of the same message are `balanced`.
+- **One straggler upstream can erase a later stage's delay, and a delay early in a minute may not
+  show.** That's because `delayed` compares only the times at which two stages finished with the minute.
+- **A sender that loses its counts leaves its unfinished minutes `waiting`** until they expire. To
+  avoid that, it has to save its counts across restarts, or join under a new name at each start.
+- **A joined sender's crash leaves its unfinished minutes `waiting`,** since no final tally comes. So
+  does every later minute, until somebody sends its LEAVE, apart from the healthy ones in which it's
+  silent. Until then it also keeps its place among the 10,000.
+- **A queue that's lost in a crash can read `holding` for good,** and never `lost` or `waiting`. That
+  happens if the sender's newest tally showed the queue, and was late enough to complete the check.
+- **A real loss beside a silent sender reads `waiting`,** until that sender reports, or has a LEAVE
+  from before the minute.
+- **A settled check says nothing of a silent sender's own messages.** If that sender is still working,
+  a fault that only its tally would show, such as a second delivery, stays hidden until the tally comes.
+- **A leaver is forgotten when its LEAVE's minute expires.** If it also reported on a later minute,
+  that tally stops being final, so the minute can go back to `waiting` just before it expires too.
 
 ## What's proved
 The claims are beside the code, and in src/balance_rules.stet and src/state_rules.stet. They're about
@@ -387,8 +413,7 @@ a healthy stage blamed. They trust Stet's store, and don't say that an answer co
   as when that one handed over its queue. Its tally may be empty, so long as its `last` is after its
   JOIN.
 - A complete check is `balanced` exactly when the counts and both sums agree, allowing for drops,
-  copies and queues. Otherwise it gives the net difference in count, or `mismatched`. So two losses
-  and a duplicate are `lost 1`, and a loss and a duplicate of the same message are `balanced`.
+  copies and queues. Otherwise it gives the net difference in count, or `mismatched`.
 - Up to any stage, the losses charged, less the duplicates, plus the differences at checks that are
   still waiting, equal what's missing from that stage's output. So a loss is charged where it first
   shows, and never again, even while an earlier check is waiting.
