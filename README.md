@@ -1,21 +1,44 @@
 # Where the Messages Went Missing
 
-A server that finds where a message pipeline delays, loses or duplicates traffic, without tracing
-each message. Every service sends it small tallies over UDP, one for each minute in which messages
-were created. The team asks over TCP, and gets lines like this one:
+This server tells a messaging team where its pipeline delays, loses or duplicates messages, without
+tracing each one.
+
+A message passes through a chain of services, which are the pipeline's *stages*. Each running
+instance of a service is a *sender*. For each minute in which messages were created, a sender sends
+the server a small *tally* over UDP, which says how many of them it has received, dropped, copied,
+queued and passed on. Once all the tallies are in, the server compares each stage with the one
+before it. The team asks for its findings over TCP, and gets lines like this one:
 
     2027-01-09T12:30Z push arriving lost 1 id=102
 
+That says that of the messages that were created at 12:30, the one whose identifier is 102 never
+arrived at the stage `push`.
+
+After the example below, this page covers [sending tallies](#sending-tallies), [deploys](#deploys),
+[reading the findings](#reading), [the limits](#limits), [what's proved](#whats-proved) and
+[what's only tested](#whats-only-tested).
+
 ## Try it
-List the stages in order, each with the senders (the running instances) that must report for it. A
-stage may list nobody, as in `push:`, if its senders [join and leave](#deploys). A `#` starts a comment.
+The server reads a file that lists the stages in order, each with the senders that must report for
+it. A `#` starts a comment. A stage may list nobody, as in `push:`, if its senders
+[join and leave](#deploys). These commands build the server, write such a file and start it:
 
     stet build
     printf 'gateway: g1\nfanout: f1\npush: p1 p2\n' > tmp/chat.txt
     tmp/main --pipeline tmp/chat.txt --tallies 127.0.0.1:8125 --queries 127.0.0.1:8126
 
-Then run this in Python. It plays the services, and asks about a minute before and after the last
-tally has come.
+It's ready when it prints `listening on 127.0.0.1:8126`. A first start also logs three warnings,
+and none of them means that anything has gone wrong:
+
+- `app: WARNING: the data folder has no store` says that the server is starting with no tallies. If
+  you set the environment variable `DATA_THERE=1` for later starts, it will refuse to start without
+  its data, as when the path is mistyped or a disk isn't mounted.
+- `journal: state wasn't in data` says that it has created a new, empty store in that folder.
+- `backup: the server doesn't know of any backup` comes at every start. Set `BACKUP_SENT=none` if the
+  tallies need no backup, or see `stet doc BACKUPS` if they do.
+
+Now run this in Python, in another terminal. It plays the services, and asks about one minute before
+and after the last tally has come.
 
 ```python
 import socket, time
@@ -55,11 +78,42 @@ tally("push p2", [103], [103], last=105)
 ask(f"PROBLEMS {minute} {minute}")
 ```
 
+Your minute will differ. At first the server is waiting for p2, which may have the missing messages.
+Once p2 has reported, it names the one that was lost, and says that push was slow:
+
     2027-01-09T12:30Z * waiting push/p2=missing
     END
     2027-01-09T12:30Z push arriving lost 1 id=102
     2027-01-09T12:30Z push delayed 45s
     END
+
+`MINUTE` shows all that's known about one minute, and `SUMMARY` adds up each stage over a range of
+minutes. Add these lines to the same program:
+
+```python
+ask(f"MINUTE {minute}")
+ask(f"SUMMARY {minute} {minute}")
+```
+
+    gateway counted tallies=1/1 in=3 copied=0 dropped=1 held=0 out=2
+    gateway inside balanced
+    fanout counted tallies=1/1 in=2 copied=2 dropped=0 held=0 out=4
+    fanout arriving balanced
+    fanout inside balanced
+    push counted tallies=2/2 in=3 copied=0 dropped=0 held=0 out=3
+    push arriving lost 1 id=102
+    push inside balanced
+    push delayed 45s
+    END
+    gateway in=3 lost=0 doubled=0 minutes=1 waiting=0 mismatched=0 late=0 worst_delay=0s
+    fanout in=2 lost=0 doubled=0 minutes=1 waiting=0 mismatched=0 late=0 worst_delay=0s
+    push in=3 lost=1 doubled=0 minutes=1 waiting=0 mismatched=0 late=1 worst_delay=45s
+    END
+
+`tallies=2/2` says that the server believes two tallies, of the two that it expects.
+
+## Options
+`--pipeline`, `--tallies` and `--queries` are required, as above. The others have defaults.
 
 | Option | Default | Meaning |
 |-|-|-|
@@ -89,7 +143,8 @@ A tally is one datagram of up to 1,200 bytes, with all of these fields, in this 
 
 Each `C` is `count:ids:hashes`, in decimal: how many messages, the sum of their unsigned 64-bit
 identifiers, and the sum of `mix` (above) of each. A copy keeps its message's identifier. The sums
-are exact, so keep them in 128 bits.
+are exact, so keep them in 128 bits. Without the hashes, two losses and a duplicate would look like
+the loss of one message that never existed.
 
 Send a fresh tally regularly for every recent minute, **even if it's empty or unchanged**: say every
 30 seconds, for an hour. That's how the server learns that nothing more has come. Once you've
@@ -158,8 +213,8 @@ To try it, stop the server above, and start this one:
     printf 'gateway: g1\npush:\n' > tmp/deploy.txt
     tmp/main --pipeline tmp/deploy.txt --data tmp/deploy --tallies 127.0.0.1:8125 --queries 127.0.0.1:8126
 
-Then run this, after the definitions from the first example. `old` hands over to `new`, and message
-102 reaches neither.
+Then run this, after the first example's lines up to the end of `ask`. In it, `old` hands over to
+`new`, and message 102 reaches neither.
 
 ```python
 def send(datagram):
@@ -200,10 +255,10 @@ reason that applies is given, and a refusal changes nothing.
 | `full` | A JOIN while 10,000 joined senders are remembered. Each is forgotten once its LEAVE's minute expires. |
 | `down` | It may not have been saved. Send it again. |
 
-A joined sender is treated as unlisted, with these differences. None applies in a minute whose
-pipeline lists it.
+A name may join even if an earlier pipeline listed it. A joined sender is treated as unlisted, with
+these differences. None applies in a minute whose pipeline lists it.
 1. Its tally isn't `partial` if `since` is no later than its JOIN. One that was sent before it joined
-   is judged afresh when it's resent.
+   is judged afresh when it's resent, unless it [used up the name](#what-senders-have-to-get-right).
 2. It's never turned away at the 2,000.
 3. In a minute where it's neither counted nor awaited, it stands as an empty tally taken at its JOIN,
    unless the minute began after its LEAVE. A check for which that's too early waits for it as
@@ -248,7 +303,8 @@ Each stage has two checks. `arriving` compares its `in` with the `out` of the st
 `inside` compares `in + copied` with `out + dropped + held`. A check's reports are *complete* when
 each of its senders has a tally from at least the patience after the minute ended, and after the
 last message that any of them counted. A stage with no believed tally in a minute isn't `behind`,
-hasn't gone quiet, and makes each check that needs it wait.
+hasn't gone quiet, and makes each check that needs it wait. No finding is final: if a lost message
+turns up after all, the next tallies withdraw the loss.
 
 | Finding | Meaning |
 |-|-|
@@ -258,7 +314,7 @@ hasn't gone quiet, and makes each check that needs it wait.
 | `mismatched` | The counts agree, but not the sums: some messages were lost, and as many doubled. |
 | `behind N` | At least N messages are late in arriving, and it's too early to call them lost. |
 | `holding N` | N messages are late in leaving the stage's queues. |
-| `delayed 45s` | The stage finished with the minute that long after the stage before it did. |
+| `delayed 45s` | The stage finished with the minute that long after the stage before it did. The first stage is timed from the end of the minute. |
 
 A sender's `held` counts toward `holding` once its tally is from at least `--slow` after the minute
 ended, and after the last message that the stage before has reported. Past the first stage, one of
@@ -352,9 +408,11 @@ these has to be true as well:
   that tally stops being final, so the minute can go back to `waiting` just before it expires too.
 
 ## What's proved
-The claims are beside the code, and in src/balance_rules.stet and src/state_rules.stet. They're about
-the tallies that the server has, so a wrong tally, or a sender that it doesn't know of, can still get
-a healthy stage blamed. They trust Stet's store, and don't say that an answer comes, or how soon.
+Stet's compiler proves the statements below for every input, and `stet prove` checks them again. The
+claims that state them are beside the code, and in src/balance_rules.stet and src/state_rules.stet.
+They're about the tallies that the server has, so a wrong tally, or a sender that it doesn't know of,
+can still get a healthy stage blamed. They trust Stet's store, and don't say that an answer comes, or
+how soon.
 
 **Taking tallies in,** once a datagram has been read:
 - A tally is refused as `partial`, `future`, `expired`, `unknown_stage` or `full` exactly when that
@@ -432,6 +490,8 @@ that have stood still. That's proved when any of these is true of the stage befo
 - One of its tallies was taken less than `--slow` after the minute's end, or after its own `last`.
 
 ## What's only tested
+These are checked by tests, and not proved. `stet test --scripts` runs them all.
+
 - **That complete reports tell the truth about the messages.** The proofs take each tally at its
   word. src/traffic.tests follows each message through a model pipeline, while tallies are lost,
   refused, repeated and reordered, senders restart, clocks are up to ten seconds off, and the

@@ -61,8 +61,8 @@ pub spec fn covers(report: Report, tally: Tally) -> Bool {
   report is :disputed or (report is :newest(kept) and tally.leads_to(kept))
 }
 
-// The contradictions that are looked for. NOTES.md says why one other isn't. This is kept apart
-// from `leads_to`, so that one slip can't change both.
+// The contradictions that are looked for. README.md's limits name one that isn't. This is kept
+// apart from `leads_to`, so that one slip can't change both.
 spec fn contradict(earlier: Tally, later: Tally) -> Bool {
   if earlier.taken_at == later.taken_at { return earlier != later }
   later.last_counted_at < earlier.last_counted_at
