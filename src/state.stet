@@ -259,8 +259,8 @@ fn State.sources(self, minute: Minute, stage: pipelines.Stage, window: Window) -
     result[at] == :reporter(sender, @report((minute, stage.name, sender)))
   }
 
-  // Nor is any other that the minute knows of. **Duplicates.** Each is there just once, and nobody
-  // else is, apart from the stage's mark.
+  // **Duplicates.** Each sender that the minute knows of is there just once, and nobody else is,
+  // apart from the stage's mark.
   claim @are_sources_of(result, minute, stage, window)
   claim every source in result { not balance.is_silent(source) }
 

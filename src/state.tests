@@ -1,3 +1,5 @@
+// These add reports by `record` or `put_report`, which keep `last_reported` right, as the server
+// does.
 import system { FakeDisk, FakeEnv }
 import tasks
 import server/rules
@@ -7,8 +9,6 @@ with Fs, Disk, FileInfo, FileControl = FakeDisk.new(), Env = FakeEnv {}
 
 const window = Window(Moment.from_seconds(3600), 1h)
 
-// Tests add reports by `record` or `put_report`, which keep `last_reported` right, as the server
-// does.
 fn state_with(file: Str) -> State {
   var state = State {}
   state.adopt(pipelines.parse(file), 0)
